@@ -1,0 +1,71 @@
+// The local time, and the hours of the day that somebody has agreed to.
+import time
+import zone { Zone }
+
+const minutes_per_day = 24 * 60
+
+pub type SecondOfDay = Int where 0 <= it < 24 * 60 * 60
+
+// One instant, and what the local calendar and clock show then.
+pub data Now { moment: Moment, date: time.Date, second: SecondOfDay }
+
+pub fn Now.at(moment: Moment, local_zone: Zone) -> Now {
+  local = local_zone.to_local(moment)
+  Now { moment, date: local.date, second: local.time.ms_since_midnight() / 1000 }
+}
+
+// The wall clock can be set back, and no time is taken to have passed if it was.
+pub fn Now.since(self, earlier: Moment) -> Duration { max(@moment - earlier, 0s) }
+
+// A part of every day, written as 09:00-12:30. It counts minutes from midnight, and leaves out
+// `to`.
+pub data Window { from: Int, to: Int } where 0 <= from < to <= minutes_per_day
+
+pub Window is Shown {
+  fn text(self) -> Text { "{clock_text(@from)}-{clock_text(@to)}" }
+}
+
+pub Window is FromText {
+  misfit = "must be hours within one day, such as 09:00-12:30"
+
+  fn read(text: Str) -> Window? {
+    (start, end) = text.cut('-')
+    from = try parse_clock(start)
+    to = try parse_clock(try end)
+    if 0 <= from < to <= minutes_per_day { Window { from, to } } else { none }
+  }
+}
+
+fn clock_text(minute: Int) -> Text { "{(minute / 60).zero_pad(2)}:{(minute % 60).zero_pad(2)}" }
+
+fn parse_clock(text: Str) -> Int? {
+  if text.size != 5 { return none }
+  if text == "24:00" { return minutes_per_day }
+  (try time.TimeOfDay.parse(text)).ms_since_midnight() / 60_000
+}
+
+pub spec fn is_agreed(hours: [Window], second: Int) -> Bool {
+  any window in hours { window.from * 60 <= second < window.to * 60 }
+}
+
+pub fn cover(hours: [Window], second: SecondOfDay) -> Bool {
+  claim result == is_agreed(hours, second)
+
+  has_minute(hours, second / 60)
+}
+
+// Whether the hours last without a break from `start` until `length` later, even past midnight.
+pub fn cover_for(hours: [Window], start: SecondOfDay, length: Duration) -> Bool {
+  claim if result { is_agreed(hours, start) }
+
+  if not cover(hours, start) { return false }
+  for minute in start / 60 + 1..=(start + length.seconds()) / 60 {
+    if not has_minute(hours, minute % minutes_per_day) { return false }
+  }
+
+  true
+}
+
+fn has_minute(hours: [Window], minute: Int) -> Bool {
+  hours.any(window => window.from <= minute < window.to)
+}

@@ -1,0 +1,47 @@
+fn windows(text: Str) -> List<Window> {
+  text.words().map(word => Window.read(word) else panic("that's a window"))
+}
+
+test "a window reads back from its text" (window: Window) {
+  expect Window.read("{window}") == window
+}
+
+test "hours that are backward, empty or misspelled are refused" {
+  text = each("17:00-09:00", "09:00-09:00", "9:00-17:00", "09:00", "09:00-24:01", "09:60-11:00", "")
+  expect Window.read(text) is none
+}
+
+test "a window has its first second, and not its end" {
+  morning = windows("09:00-12:00")
+  expect not cover(morning, 9 * 3600 - 1) and cover(morning, 9 * 3600)
+  expect cover(morning, 12 * 3600 - 1) and not cover(morning, 12 * 3600)
+  expect not cover([], 10 * 3600)
+}
+
+test "a stretch of time may cross windows that touch, but no gap" {
+  expect cover_for(windows("10:00-11:00 09:00-10:00"), 10 * 3600 - 30, 5m)
+  expect not cover_for(windows("09:00-10:00 10:01-11:00"), 10 * 3600 - 30, 5m)
+  expect cover_for(windows("00:00-24:00"), 24 * 3600 - 30, 5m)
+  expect not cover_for(windows("20:00-24:00"), 24 * 3600 - 30, 5m)
+}
+
+test "a stretch is covered when each of its seconds is" (
+  hours: List<Window>,
+  start: SecondOfDay,
+  seconds: u8,
+) {
+  var is_covered = true
+  for passed in 0..=Int(seconds) {
+    second = (start + passed) % 86_400
+    if not hours.any(w => w.from * 60 <= second < w.to * 60) { is_covered = false }
+  }
+
+  expect cover_for(hours, start, 1s * Int(seconds)) == is_covered
+}
+
+test "hours go by the local clock, in summer too" {
+  london = zone.parse_posix("GMT0BST,M3.5.0/1,M10.5.0") else panic("that's a zone")
+  moment = time.parse("2027-06-30T23:30:00Z") else panic("that's a time")
+  now = Now.at(moment, london)
+  expect "{now.date}" == "2027-07-01" and now.second == 30 * 60
+}
