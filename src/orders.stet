@@ -1,0 +1,62 @@
+// What the worker tells the switch: one JSON object on each line, named by its field "order".
+import json { Json }
+import time
+
+pub type Order =
+  | queued(Queued)       // A call or a callback has been recorded.
+  | set_aside(SetAside)  // This adviser is now the one who is kept for the caller.
+  | release(Release)     // No adviser is kept for the caller any more.
+  | dial(Dial)
+  | hang_up(HangUp)
+  | missed(Missed)         // Somebody who was dialed didn't come to the phone, or didn't stay.
+  | offer_callback(Offer)  // The caller is holding, and can't be put through for now.
+  | connect(Connect)
+  | refused(Refused)  // An event was ignored.
+
+pub Order is Json { tag = :member("order") }
+
+pub type Role = caller | relative | captioner
+
+pub data Queued { caller: Text, ticket: Int, ahead: Int }
+pub data SetAside { caller: Text, adviser: Text }
+pub data Release { caller: Text }
+
+pub data Dial {
+  call: Text,
+  phone: Text,
+  role: Role,
+  caller: Text,
+  adviser: Text,
+  // The switch must drop an order that reaches it after this, when the agreed hours may be over.
+  ring_until: Moment,
+}
+
+pub data HangUp { call: Text }
+
+// `retry_after` is none if that was the day's last try.
+pub data Missed { caller: Text, role: Role, retry_after: Moment? }
+
+pub type Obstacle = closed | helper_unavailable
+pub data Offer { caller: Text, reason: Obstacle }
+
+pub type Kind = live | callback
+
+pub data Connect {
+  caller: Text,
+  adviser: Text,
+  calls: List<Text>,
+  kind: Kind,
+  waited_seconds: time.Seconds,  // since the caller first joined the line
+  held_seconds: time.Seconds,    // since they last called or picked up
+  previous_adviser: Text?,
+}
+
+pub data Refused { event: Text, reason: Text }
+
+pub fn to_lines(orders: [Order]) -> Text { orders.map(order => json.encode(order) + "\n").join("") }
+
+test "each order is one line" {
+  orders: List<Order> = [:hang_up(HangUp { call: "a\nb" }), :release(Release { caller: "ann" })]
+  expect to_lines(orders).lines()
+    == [`{"order":"hang_up","call":"a\nb"}`, `{"order":"release","caller":"ann"}`]
+}
