@@ -1,6 +1,4 @@
-fn windows(text: Str) -> List<Window> {
-  text.words().map(word => Window.read(word) else panic("that's a window"))
-}
+import ./helpers { windows }
 
 test "a window reads back from its text" (window: Window) {
   expect Window.read("{window}") == window

@@ -1,0 +1,14 @@
+// Values that the tests of several modules share.
+import time
+import zone { Zone }
+import ./hours { Now, Window }
+
+// The time on the tests' first day, in UTC, and then `later` after that.
+pub fn at(clock: Str, later: Duration = 0s) -> Now {
+  moment = time.parse("2027-01-11T{clock}:00Z") else panic("that's a time of day")
+  Now.at(moment + later, Zone.new_utc())
+}
+
+pub fn windows(text: Str) -> List<Window> {
+  text.words().map(word => Window.read(word) else panic("that's a window"))
+}

@@ -1,0 +1,86 @@
+// The advisers: what each is doing, and when each is likely to be free.
+import ./estimates { Recent }
+import ./hours { Now }
+
+type Activity =
+  | away
+  | free(since: Moment)
+  | talking(since: Moment)
+  | writing_notes(since: Moment, call_began: Moment)
+  | interrupted  // The conversation broke off, so its length says nothing about the next one.
+
+type Adviser {
+  activity: Activity = :away,
+  whole_calls: Recent = Recent.new(),  // from being put through until being free
+  notes: Recent = Recent.new(),        // from the end of the conversation until being free
+}
+
+pub type Outlook = free(since: Moment) | due(at: Moment) | unknown
+
+// An adviser who is on duty.
+pub data Opening { adviser: Text, outlook: Outlook }
+
+pub type Team { advisers: Map<Text, Adviser> = Map() }
+
+pub fn Team.new() -> Team { Team {} }
+
+pub fn Team.set_free(edit self, name: Str, now: Now) {
+  edit adviser = @advisers.get_or_insert(name, Adviser {})
+  if adviser.activity is :free(_) { return }
+  if adviser.activity is :writing_notes(since, call_began) {
+    adviser.notes.add(now.since(since))
+    adviser.whole_calls.add(now.since(call_began))
+  }
+
+  adviser.activity = :free(now.moment)
+}
+
+pub fn Team.set_away(edit self, name: Str) {
+  if edit @advisers.get(name) is some(adviser) { adviser.activity = :away }
+}
+
+pub fn Team.begin_call(edit self, name: Str, now: Now) {
+  edit adviser = @advisers.get(name) else panic("an opening names an adviser of the team")
+  adviser.activity = :talking(now.moment)
+}
+
+// An adviser who went away during the call stays away.
+pub fn Team.end_call(edit self, name: Str, was_finished: Bool, now: Now) {
+  edit adviser = @advisers.get(name) else panic("a call's adviser is one of the team")
+  if adviser.activity is :talking(began) {
+    adviser.activity = if was_finished { :writing_notes(now.moment, began) } else { :interrupted }
+  }
+}
+
+// The advisers on duty: first the free ones, by how long they've been free, and then the others,
+// by when they're due.
+pub fn Team.openings(self, now: Now) -> List<Opening> {
+  var openings = List<Opening>()
+  for name, adviser in @advisers {
+    if adviser.outlook(now) is some(outlook) { openings.push(Opening { adviser: name, outlook }) }
+  }
+
+  openings.sorted_by(opening => match opening.outlook {
+    :free(since) => (0, since)
+    :due(at) => (1, at)
+    :unknown => (2, now.moment)
+  })
+}
+
+fn Adviser.outlook(self, now: Now) -> Outlook? {
+  match @activity {
+    :away => none
+    :free(since) => :free(since)
+    :talking(since) => predict(@whole_calls, since, now)
+    :writing_notes(since, _) => predict(@notes, since, now)
+    :interrupted => :unknown
+  }
+}
+
+fn predict(recent: Recent, began: Moment, now: Now) -> Outlook {
+  if recent.likely_length(now.since(began)) is some(length) {
+    :due(began + length)
+  } else {
+    :unknown
+  }
+}
