@@ -1,0 +1,124 @@
+// One caller's wish for help: the people who have to be on the call, and how far it has got.
+import ./events { Helper }
+import ./hours { Now }
+import ./orders { Missed, Order, Release, Role }
+import ./party { Contact, Party, Retries }
+
+// Tickets count up, so a lower one is an earlier place.
+pub data Place { caller: Text, ticket: Size, since: Moment }
+
+pub type Stage =
+  | waiting
+  | dialing(adviser: Text, is_promised: Bool)  // It's promised once its turn has come.
+  | talking(adviser: Text)
+
+// A live caller and a callback are the same thing. They differ only in whether the caller's phone
+// is on the line, or has yet to be rung.
+pub type Request {
+  pub readonly place: Place,
+  pub readonly parties: Parties,
+  pub readonly stage: Stage = :waiting,
+}
+
+type Parties = List<Party> where it.size >= 1  // The caller comes first.
+
+pub fn Request.new(take place: Place) -> Request {
+  Request { place, parties: [Party.new(:caller, none)] }
+}
+
+pub fn Request.is_owed_a_callback(self) -> Bool { @parties[0].contact is not none }
+
+pub fn Request.has_call(self, call: Str) -> Bool { @parties.any(party => party.call() == call) }
+
+pub fn Request.call_in(edit self, call: Str, now: Now, edit orders: List<Order>) {
+  @parties[0].call_in(call, now, edit orders)
+}
+
+pub fn Request.agree(edit self, take contact: Contact, edit orders: List<Order>) {
+  @parties[0].agree(contact, edit orders)
+}
+
+// A helper who was already needed carries on as before, whether ringing or resting after a miss.
+pub fn Request.set_helpers(edit self, helpers: [Helper], edit orders: List<Order>) {
+  var former = copy @parties[1..], parties: List<Party> = [@parties[0]]
+  for helper in helpers {
+    fresh = helper_party(helper)
+    if parties.any(party => is_same_person(party, fresh)) { continue }
+    kept = former.find_where(party => is_same_person(party, fresh))
+    parties.push(if kept is some(at) { former.remove(at) } else { fresh })
+  }
+
+  for edit party in former { party.hang_up(edit orders) }
+  @parties = parties
+}
+
+pub fn helper_party(helper: Helper) -> Party {
+  role: Role = match helper.role {
+    :relative => :relative
+    :captioner => :captioner
+  }
+
+  Helper { phone, hours, answer_seconds, .. } = helper
+  Party.new(role, Contact { phone, hours, answer_seconds })
+}
+
+fn is_same_person(a: Party, b: Party) -> Bool { a.role == b.role and a.contact == b.contact }
+
+pub fn Request.call_ended(
+  edit self,
+  call: Str,
+  retries: Retries,
+  now: Now,
+  edit orders: List<Order>,
+) {
+  at = @parties.find_where(party => party.call() == call) else return
+  was_dialed = not (@parties[at].leg is :on_line(on_line) and not on_line.was_dialed)
+  @parties[at].forget_call()
+  if was_dialed and @stage is :dialing(_, _) { @miss(at, retries, now, edit orders) }
+}
+
+fn Request.miss(edit self, at: Size, retries: Retries, now: Now, edit orders: List<Order>) {
+  retry_after = @parties[at].miss(retries, now)
+  orders.push(:missed(Missed { caller: @place.caller, role: @parties[at].role, retry_after }))
+}
+
+// Gives up on phones that have rung for long enough, and on an attempt that can't succeed.
+pub fn Request.review(edit self, retries: Retries, now: Now, edit orders: List<Order>) {
+  if @stage is not :dialing(_, _) { return }
+  for at in 0..@parties.size {
+    if @parties[at].leg is :ringing(ringing) and now.moment >= ringing.until {
+      @parties[at].hang_up(edit orders)
+      @miss(at, retries, now, edit orders)
+    }
+  }
+
+  can_go_on = @parties.all(party => match party.leg {
+    :idle => party.may_ring_for(party.ring_time(), now)
+    :ringing(_) => party.may_ring_for(0s, now)
+    :on_line(_) => true
+  })
+
+  if not can_go_on or @parties.all(party => party.leg is :idle) { @call_off(edit orders) }
+}
+
+// Ends an attempt. A caller who is on the line may go on holding.
+pub fn Request.call_off(edit self, edit orders: List<Order>) {
+  if @stage is not :dialing(_, _) { return }
+  for at, edit party in @parties {
+    if at > 0 or party.leg is :ringing(_) { party.hang_up(edit orders) }
+  }
+
+  @stage = :waiting
+  orders.push(:release(Release { caller: @place.caller }))
+}
+
+// The quicker parties are rung later, so their hours have to last as long as the slowest one's
+// ring.
+pub fn Request.can_be_gathered(self, now: Now) -> Bool {
+  var longest = 0s
+  for party in @parties {
+    if party.leg is :idle { longest = max(longest, party.ring_time()) }
+  }
+
+  @parties.all(party => party.leg is not :idle or party.may_ring_for(longest, now))
+}

@@ -1,0 +1,69 @@
+import ./helpers { at, windows }
+import ./orders { HangUp }
+
+const retries = Retries { tries_per_day: 3, pause: 10m }
+
+fn son(hours: Str) -> Helper {
+  Helper { role: :relative, phone: "0202", hours: windows(hours) }
+}
+
+fn callback_for_ann(helpers: [Helper]) -> Request {
+  var request = Request.new(Place { caller: "ann", ticket: 1, since: at("09:00").moment })
+  var orders = List<Order>()
+  request.agree(
+    Contact { phone: "0101", hours: windows("09:00-12:00"), answer_seconds: 90 },
+    edit orders,
+  )
+  request.set_helpers(helpers, edit orders)
+  request
+}
+
+// Ann and her son have both been ringing since 10:00, as "a" and "b".
+fn ringing_both() -> Request {
+  var request = callback_for_ann([son("10:00-11:00")])
+  request.stage = :dialing("kim", true)
+  request.parties[0].ring("a", at("10:00"))
+  request.parties[1].ring("b", at("10:00"))
+  request
+}
+
+test "a call can only be gathered in hours that everyone has agreed to" {
+  request = callback_for_ann([son("10:00-11:00")])
+  expect not request.can_be_gathered(at("09:59")) and request.can_be_gathered(at("10:00"))
+  expect request.can_be_gathered(at("10:56")) and not request.can_be_gathered(at("10:57"))
+}
+
+test "a helper who doesn't answer ends the attempt, and the caller may go on holding" {
+  var request = ringing_both(), orders = List<Order>()
+  request.parties[0].pick_up(at("10:01"))
+  request.review(retries, at("10:01", 59s), edit orders)
+  expect orders.is_empty()
+  request.review(retries, at("10:02"), edit orders)
+  expect orders == [
+    :hang_up(HangUp { call: "b" }),
+    :missed(Missed { caller: "ann", role: :relative, retry_after: at("10:12").moment }),
+    :release(Release { caller: "ann" }),
+  ]
+  expect request.has_call("a") and not request.can_be_gathered(at("10:11"))
+}
+
+test "when the caller's phone is busy, the helper isn't left ringing" {
+  var request = ringing_both(), orders = List<Order>()
+  request.call_ended("a", retries, at("10:00"), edit orders)
+  request.review(retries, at("10:00"), edit orders)
+  expect orders.has(:hang_up(HangUp { call: "b" })) and request.stage is :waiting
+}
+
+test "a clock that jumps out of the agreed hours stops the ringing" {
+  var request = ringing_both(), orders = List<Order>()
+  request.review(retries, at("09:01"), edit orders)
+  expect not request.has_call("a") and not request.has_call("b")
+}
+
+test "a helper who is named again keeps ringing, and one who is dropped stops" {
+  var request = ringing_both(), orders = List<Order>()
+  request.set_helpers([son("10:00-11:00"), son("10:00-11:00")], edit orders)
+  expect orders.is_empty() and request.parties.size == 2 and request.has_call("b")
+  request.set_helpers([], edit orders)
+  expect orders == [:hang_up(HangUp { call: "b" })] and request.parties.size == 1
+}
