@@ -59,8 +59,8 @@ pub fn Party.call(self) -> Str? {
   }
 }
 
-pub fn Party.ring(edit self, call: Str, now: Now) {
-  @leg = :ringing(Ringing { call, since: now.moment, until: now.moment + @ring_time() })
+pub fn Party.ring(edit self, call: Str, length: Duration, now: Now) {
+  @leg = :ringing(Ringing { call, since: now.moment, until: now.moment + length })
 }
 
 pub fn Party.pick_up(edit self, now: Now) {

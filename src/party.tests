@@ -27,7 +27,7 @@ test "a retry comes after a pause and rings for longer, until the day's tries ar
 
 test "calling in stops the ringing, and saying so twice changes nothing" {
   var ann = Party.new(:caller, mornings()), orders = List<Order>()
-  ann.ring("out-1-1", at("10:00"))
+  ann.ring("out-1-1", 2m, at("10:00"))
   ann.call_in("c2", at("10:01"), edit orders)
   ann.call_in("c2", at("10:02"), edit orders)
   expect orders == [:hang_up(HangUp { call: "out-1-1" })]
@@ -36,7 +36,7 @@ test "calling in stops the ringing, and saying so twice changes nothing" {
 
 test "new hours stop a ring that the old ones allowed" {
   var ann = Party.new(:caller, mornings()), orders = List<Order>()
-  ann.ring("out-1-1", at("10:00"))
+  ann.ring("out-1-1", 2m, at("10:00"))
   ann.agree(mornings(), edit orders)
   expect orders.is_empty()
   ann.agree(Contact { ..mornings(), hours: windows("14:00-15:00") }, edit orders)

@@ -1,8 +1,10 @@
 // One caller's wish for help: the people who have to be on the call, and how far it has got.
 import ./events { Helper }
+import ./history { History }
 import ./hours { Now }
-import ./orders { Missed, Order, Release, Role }
+import ./orders { Connect, Dial, Missed, Order, Release, Role, SetAside }
 import ./party { Contact, Party, Retries }
+import ./team { Opening, Outlook }
 
 // Tickets count up, so a lower one is an earlier place.
 pub data Place { caller: Text, ticket: Size, since: Moment }
@@ -18,6 +20,7 @@ pub type Request {
   pub readonly place: Place,
   pub readonly parties: Parties,
   pub readonly stage: Stage = :waiting,
+  dials: Size = 0,
 }
 
 type Parties = List<Party> where it.size >= 1  // The caller comes first.
@@ -121,4 +124,105 @@ pub fn Request.can_be_gathered(self, now: Now) -> Bool {
   }
 
   @parties.all(party => party.leg is not :idle or party.may_ring_for(longest, now))
+}
+
+// Moves the request on, given the adviser whose turn it has. It's put through if everyone is ready,
+// and otherwise each phone is rung when that should bring its owner there as the adviser is free.
+pub fn Request.proceed(
+  edit self,
+  opening: Opening,
+  history: History,
+  now: Now,
+  edit orders: List<Order>,
+) {
+  if opening.outlook is :free(_) and @parties.all(party => party.leg is :on_line(_)) {
+    return @connect(opening.adviser, history, now, edit orders)
+  }
+
+  if @stage is :dialing(_, _) {
+    @set_aside(opening, edit orders)
+  } else if opening.outlook is :unknown {
+    return
+  }
+
+  meeting = @meeting_time(opening.outlook, history, now)
+  for at in 0..@parties.size {
+    party = @parties[at]
+    to_answer = history.time_to_answer(party)
+    if party.leg is not :idle or now.moment + to_answer < meeting { continue }
+
+    // Somebody who has proved slower than they said gets a longer ring, if their hours have room.
+    generous = max(party.ring_time(), to_answer * 2)
+    length = if party.may_ring_for(generous, now) { generous } else { party.ring_time() }
+    if party.may_ring_for(length, now) {
+      @set_aside(opening, edit orders)
+      @dial(at, length, now, edit orders)
+    }
+  }
+}
+
+// The soonest that the adviser and every party are likely to be there together.
+fn Request.meeting_time(self, outlook: Outlook, history: History, now: Now) -> Moment {
+  var meeting = if outlook is :due(moment) { moment } else { now.moment }
+  for party in @parties {
+    rung_at = match party.leg {
+      :idle => now.moment
+      :ringing(ringing) => ringing.since
+      :on_line(_) => continue
+    }
+
+    meeting = max(meeting, rung_at + history.time_to_answer(party))
+  }
+
+  meeting
+}
+
+fn Request.set_aside(edit self, opening: Opening, edit orders: List<Order>) {
+  if not (@stage is :dialing(adviser, _) and adviser == opening.adviser) {
+    orders.push(:set_aside(SetAside { caller: @place.caller, adviser: opening.adviser }))
+  }
+
+  @stage = :dialing(opening.adviser, opening.outlook is :free(_))
+}
+
+fn Request.dial(edit self, at: Size, length: Duration, now: Now, edit orders: List<Order>) {
+  :dialing(adviser, _) = @stage else panic("an adviser is set aside before anybody is dialed")
+  @dials += 1
+  call = "{events.dialed_prefix}{@place.ticket}-{@dials}"
+  edit party = @parties[at]
+  contact = party.contact else panic("only somebody who has agreed to it is dialed")
+  orders.push(:dial(Dial {
+    call,
+    phone: contact.phone,
+    role: party.role,
+    caller: @place.caller,
+    adviser,
+    ring_until: now.moment + length,
+  }))
+
+  party.ring(call, length, now)
+}
+
+fn Request.connect(edit self, adviser: Str, history: History, now: Now, edit orders: List<Order>) {
+  :on_line(caller) = @parties[0].leg else panic("everyone is on the line")
+  orders.push(:connect(Connect {
+    caller: @place.caller,
+    adviser,
+    calls: @parties.filter_map(party => party.call().map(call => copy call)),
+    kind: if caller.was_dialed { :callback } else { :live },
+    waited_seconds: now.since(@place.since).round_down(1s),
+    held_seconds: now.since(caller.since).round_down(1s),
+    previous_adviser: history.last_adviser(@place.caller),
+  }))
+
+  @stage = :talking(adviser)
+}
+
+pub fn Request.call_answered(edit self, call: Str, edit history: History, now: Now) {
+  for edit party in @parties {
+    if party.leg is :ringing(ringing) and ringing.call == call and party.contact is some(contact) {
+      history.note_pickup(contact.phone, now.since(ringing.since))
+      party.pick_up(now)
+    }
+  }
 }

@@ -22,8 +22,8 @@ fn callback_for_ann(helpers: [Helper]) -> Request {
 fn ringing_both() -> Request {
   var request = callback_for_ann([son("10:00-11:00")])
   request.stage = :dialing("kim", true)
-  request.parties[0].ring("a", at("10:00"))
-  request.parties[1].ring("b", at("10:00"))
+  request.parties[0].ring("a", 210s, at("10:00"))
+  request.parties[1].ring("b", 2m, at("10:00"))
   request
 }
 
@@ -66,4 +66,75 @@ test "a helper who is named again keeps ringing, and one who is dropped stops" {
   expect orders.is_empty() and request.parties.size == 2 and request.has_call("b")
   request.set_helpers([], edit orders)
   expect orders == [:hang_up(HangUp { call: "b" })] and request.parties.size == 1
+}
+
+// Gives the request its turn every second for five minutes from 10:00, and says who is rung when.
+fn dial_times(take request: Request, outlook: Outlook, history: History) -> List<Text> {
+  var times = List<Text>()
+  for second in 0..300 {
+    var orders = List<Order>()
+    request.proceed(
+      Opening { adviser: "kim", outlook },
+      history,
+      at("10:00", 1s * second),
+      edit orders,
+    )
+    for order in orders {
+      if order is :dial(dial) { times.push("{dial.role.name} {second}") }
+    }
+  }
+
+  times
+}
+
+test "each party is rung so as to pick up when the adviser is due" {
+  request = callback_for_ann([son("10:00-11:00")])
+  expect dial_times(request, :due(at("10:04").moment), History.new())
+    == ["caller 150", "relative 195"]
+}
+
+test "with a free adviser the slowest is rung at once, and the others so as to meet them" {
+  request = callback_for_ann([son("10:00-11:00")])
+  expect dial_times(request, :free(at("09:00").moment), History.new())
+    == ["caller 0", "relative 45"]
+}
+
+test "nobody is rung ahead of an adviser whose finish can't be guessed" {
+  expect dial_times(callback_for_ann([]), :unknown, History.new()) == []
+}
+
+test "how long a phone really took counts for more than what its owner said" {
+  var history = History.new(), earlier = ringing_both()
+  earlier.call_answered("a", edit history, at("10:02"))
+  expect dial_times(callback_for_ann([]), :due(at("10:04").moment), history) == ["caller 120"]
+}
+
+test "a call is put through only when the adviser and every party are there" {
+  var request = ringing_both(), history = History.new(), orders = List<Order>()
+  free_kim = Opening { adviser: "kim", outlook: :free(at("09:00").moment) }
+  request.call_answered("a", edit history, at("10:01"))
+  request.proceed(free_kim, history, at("10:01"), edit orders)
+  request.call_answered("b", edit history, at("10:01", 5s))
+  request.proceed(Opening { ..free_kim, outlook: :unknown }, history, at("10:01", 5s), edit orders)
+  expect orders.is_empty()
+  request.proceed(free_kim, history, at("10:01", 9s), edit orders)
+  expect orders == [
+    :connect(Connect {
+      caller: "ann",
+      adviser: "kim",
+      calls: ["a", "b"],
+      kind: :callback,
+      waited_seconds: 61m + 9s,
+      held_seconds: 9s,
+      previous_adviser: none,
+    }),
+  ]
+}
+
+test "a phone that took longer than its usual ring is rung for longer" {
+  var history = History.new(), request = callback_for_ann([]), orders = List<Order>()
+  history.note_pickup("0101", 4m)
+  free_kim = Opening { adviser: "kim", outlook: :free(at("09:00").moment) }
+  request.proceed(free_kim, history, at("10:00"), edit orders)
+  expect orders[1] is :dial(dial) and dial.ring_until == at("10:08").moment
 }

@@ -1,0 +1,21 @@
+// What earlier calls have taught: who helped each caller, and how long each phone takes to answer.
+import ./estimates { Recent }
+import ./party { Party }
+
+pub type History { advisers: Map<Text, Text> = Map(), pickups: Map<Text, Recent> = Map() }
+
+pub fn History.new() -> History { History {} }
+
+pub fn History.note_help(edit self, caller: Str, adviser: Str) { @advisers[caller] = adviser }
+
+pub fn History.last_adviser(self, caller: Str) -> Text? { @advisers.get(caller) }
+
+pub fn History.note_pickup(edit self, phone: Str, after: Duration) {
+  @pickups.get_or_insert(phone, Recent.new()).add(after)
+}
+
+// How long their phone is likely to ring. Until it has been answered once, we take their word.
+pub fn History.time_to_answer(self, party: Party) -> Duration {
+  contact = party.contact else return 0s
+  @pickups.get(contact.phone)?.typical() else (1s * contact.answer_seconds)
+}
