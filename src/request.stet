@@ -2,7 +2,7 @@
 import ./events { Helper }
 import ./history { History }
 import ./hours { Now }
-import ./orders { Connect, Dial, Missed, Order, Release, Role, SetAside }
+import ./orders { Connect, Dial, Missed, Obstacle, Offer, Order, Release, Role, SetAside }
 import ./party { Contact, Party, Retries }
 import ./team { Opening, Outlook }
 
@@ -21,6 +21,7 @@ pub type Request {
   pub readonly parties: Parties,
   pub readonly stage: Stage = :waiting,
   dials: Size = 0,
+  explained: Obstacle? = none,  // what the caller has been told on their present call
 }
 
 type Parties = List<Party> where it.size >= 1  // The caller comes first.
@@ -31,9 +32,19 @@ pub fn Request.new(take place: Place) -> Request {
 
 pub fn Request.is_owed_a_callback(self) -> Bool { @parties[0].contact is not none }
 
+// They hung up without asking for a callback. Their place is kept in case they call again.
+pub fn Request.has_left(self) -> Bool {
+  @stage is :waiting and @parties[0].leg is :idle and not @is_owed_a_callback()
+}
+
+pub fn Request.adviser_set_aside(self) -> Text? {
+  if @stage is :dialing(adviser, _) { adviser } else { none }
+}
+
 pub fn Request.has_call(self, call: Str) -> Bool { @parties.any(party => party.call() == call) }
 
 pub fn Request.call_in(edit self, call: Str, now: Now, edit orders: List<Order>) {
+  if not @has_call(call) { @explained = none }
   @parties[0].call_in(call, now, edit orders)
 }
 
@@ -113,6 +124,23 @@ pub fn Request.call_off(edit self, edit orders: List<Order>) {
 
   @stage = :waiting
   orders.push(:release(Release { caller: @place.caller }))
+}
+
+pub fn Request.hang_up_all(edit self, edit orders: List<Order>) {
+  @call_off(edit orders)
+  for edit party in @parties { party.hang_up(edit orders) }
+  @stage = :waiting
+}
+
+// Tells a caller who is holding, once, that they'd be holding in vain.
+pub fn Request.explain(edit self, obstacle: Obstacle?, edit orders: List<Order>) {
+  is_holding = @stage is :waiting and @parties[0].leg is :on_line(_)
+  to_explain = if is_holding { obstacle } else { none }
+  if to_explain is some(reason) and to_explain != @explained {
+    orders.push(:offer_callback(Offer { caller: @place.caller, reason }))
+  }
+
+  @explained = to_explain
 }
 
 // The quicker parties are rung later, so their hours have to last as long as the slowest one's
@@ -221,7 +249,11 @@ fn Request.connect(edit self, adviser: Str, history: History, now: Now, edit ord
 pub fn Request.call_answered(edit self, call: Str, edit history: History, now: Now) {
   for edit party in @parties {
     if party.leg is :ringing(ringing) and ringing.call == call and party.contact is some(contact) {
-      history.note_pickup(contact.phone, now.since(ringing.since))
+      // News that comes after the ring should have stopped says nothing about how long they took.
+      if now.moment <= ringing.until {
+        history.note_pickup(contact.phone, now.since(ringing.since))
+      }
+
       party.pick_up(now)
     }
   }

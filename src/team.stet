@@ -35,6 +35,10 @@ pub fn Team.set_free(edit self, name: Str, now: Now) {
   adviser.activity = :free(now.moment)
 }
 
+pub fn Team.is_free(self, name: Str) -> Bool {
+  @advisers.get(name) is some(adviser) and adviser.activity is :free(_)
+}
+
 pub fn Team.set_away(edit self, name: Str) {
   if edit @advisers.get(name) is some(adviser) { adviser.activity = :away }
 }

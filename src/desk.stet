@@ -1,0 +1,136 @@
+// The whole state of the line, and how each event changes it. Nothing here reads a clock or a pipe.
+part dispatch
+
+import json
+import ./events { Call, Callback, Event, Helper }
+import ./history { History }
+import ./hours { Now, Window }
+import ./orders { HangUp, Order, Queued, Refused }
+import ./party { Contact, Retries }
+import ./request { Place, Request }
+import ./team { Team }
+import ./turns { Standing }
+
+pub data Policy { open: List<Window>, retries: Retries }
+
+pub type Desk {
+  pub readonly line: List<Request> = [],  // from front to back
+  tickets_given: Size = 0,
+  team: Team = Team.new(),
+  history: History = History.new(),
+}
+
+table Refusal   | reason: Str {
+  not_in_line   | "that caller has no request"
+  not_talking   | "that caller isn't with an adviser"
+  still_talking | "that adviser is with a caller, until `helped` or `cut_off`"
+  call_in_use   | "that call belongs to somebody else"
+}
+
+pub fn Desk.new() -> Desk { Desk {} }
+
+// Takes in what has happened since the last step, if anything has, and says what to do now. All of
+// the events come before any decision, so that none is made on news that's already out of date.
+pub fn Desk.step(edit self, happened: [Event], policy: Policy, now: Now) -> List<Order> {
+  var orders = List<Order>()
+  for event in happened {
+    @handle(event, policy, now, edit orders) catch refusal {
+      orders.push(:refused(Refused { event: json.encode(event), reason: refusal.reason }))
+    }
+  }
+
+  @dispatch(policy, now, edit orders)
+  orders
+}
+
+fn Desk.handle(edit self, event: Event, policy: Policy, now: Now, edit orders: List<Order>) {
+  match event {
+    :call(call) => @take_call(call, now, edit orders)
+    :callback(callback) => @take_callback(callback, now, edit orders)
+    :cancel(who) => @cancel(who.caller, now, edit orders)
+    :answered(which) => match @find_call(which.call) {
+      some(at) => @line[at].call_answered(which.call, edit @history, now)
+      // It was picked up just as we gave up on it.
+      none => orders.push(:hang_up(HangUp { call: which.call }))
+    }
+    :ended(which) => if @find_call(which.call) is some(at) {
+      @line[at].call_ended(which.call, policy.retries, now, edit orders)
+    }
+    :helped(who) => @finish(who.caller, now)
+    :cut_off(who) => {
+      at = @find(who.caller) else fail Refusal.not_in_line
+      if @line[at].stage is not :talking(_) { fail Refusal.not_talking }
+      @break_off(at, now, edit orders)
+    }
+    :free(who) => {
+      if @line.any(request => request.stage == :talking(who.adviser)) { fail Refusal.still_talking }
+      @team.set_free(who.adviser, now)
+    }
+    :away(who) => @team.set_away(who.adviser)
+  }
+}
+
+fn Desk.find(self, caller: Str) -> Size? {
+  @line.find_where(request => request.place.caller == caller)
+}
+
+fn Desk.find_call(self, call: Str) -> Size? { @line.find_where(request => request.has_call(call)) }
+
+// Returns the caller's position, which is at the back only if they had none.
+fn Desk.join(edit self, caller: Str, now: Now) -> Size {
+  if @find(caller) is some(at) { return at }
+  @tickets_given += 1
+  @line.push(Request.new(Place { caller, ticket: @tickets_given, since: now.moment }))
+  @line.size - 1
+}
+
+fn Desk.take_call(edit self, call: Call, now: Now, edit orders: List<Order>) {
+  known = @find_call(call.call)
+  if known is not none and known != @find(call.caller) { fail Refusal.call_in_use }
+  at = @join(call.caller, now)
+  if known is none { @break_off(at, now, edit orders) }
+  if @line[at].stage is not :talking(_) {
+    @line[at].call_in(call.call, now, edit orders)
+    if call.helpers is some(helpers) { @line[at].set_helpers(helpers, edit orders) }
+  }
+
+  @confirm(at, edit orders)
+}
+
+fn Desk.take_callback(edit self, callback: Callback, now: Now, edit orders: List<Order>) {
+  Callback { caller, phone, hours, answer_seconds, helpers } = callback
+  at = @join(caller, now)
+  @break_off(at, now, edit orders)
+  @line[at].agree(Contact { phone, hours, answer_seconds }, edit orders)
+  if helpers is some(named) { @line[at].set_helpers(named, edit orders) }
+  @confirm(at, edit orders)
+}
+
+fn Desk.confirm(self, at: Size, edit orders: List<Order>) {
+  Place { caller, ticket, .. } = @line[at].place
+  ahead = @line[..at].count(request => request.stage is not :talking(_) and not request.has_left())
+  orders.push(:queued(Queued { caller, ticket, ahead }))
+}
+
+// If the request had been put through, it goes back to waiting at the place that it had.
+fn Desk.break_off(edit self, at: Size, now: Now, edit orders: List<Order>) {
+  if @line[at].stage is :talking(adviser) {
+    @team.end_call(adviser, false, now)
+    @line[at].hang_up_all(edit orders)
+  }
+}
+
+fn Desk.cancel(edit self, caller: Str, now: Now, edit orders: List<Order>) {
+  at = @find(caller) else fail Refusal.not_in_line
+  @break_off(at, now, edit orders)
+  @line[at].hang_up_all(edit orders)
+  _ = @line.remove(at)
+}
+
+fn Desk.finish(edit self, caller: Str, now: Now) {
+  at = @find(caller) else fail Refusal.not_in_line
+  :talking(adviser) = @line[at].stage else fail Refusal.not_talking
+  @team.end_call(adviser, true, now)
+  @history.note_help(caller, adviser)
+  _ = @line.remove(at)
+}

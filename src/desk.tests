@@ -1,0 +1,188 @@
+import ./events { Adviser, CallId, Caller }
+import ./helpers { at, windows }
+
+// A desk and its clock. Each method returns the orders that were given, in short.
+type Scene { desk: Desk = Desk.new(), passed: Duration = 0s }
+
+fn Scene.now(self) -> Now { at("10:00", @passed) }
+
+fn policy() -> Policy {
+  Policy { open: windows("09:00-17:00"), retries: Retries { tries_per_day: 2, pause: 10m } }
+}
+
+fn Scene.tell(edit self, happened: [Event]) -> Text {
+  @desk.step(happened, policy(), @now()).filter_map(order => in_short(order)).join(", ")
+}
+
+// Each step's orders come after the number of seconds into the wait.
+fn Scene.wait(edit self, length: Duration) -> Text {
+  var told = List<Text>()
+  for second in 1..=length.seconds() {
+    @passed += 1s
+    given = @tell([])
+    if given != "" { told.push("{second}: {given}") }
+  }
+
+  told.join("; ")
+}
+
+fn Scene.callers(self) -> Text { @desk.line.map(request => request.place.caller).join(" ") }
+
+fn in_short(order: Order) -> Text? {
+  match order {
+    :queued(_) => none
+    :set_aside(kept) => "keep {kept.adviser} for {kept.caller}"
+    :release(released) => "release {released.caller}"
+    :dial(dial) => "dial {dial.phone} as {dial.call}"
+    :hang_up(hung_up) => "hang up {hung_up.call}"
+    :missed(missed) => "missed {missed.role.name}"
+    :offer_callback(offer) => "tell {offer.caller} {offer.reason.name}"
+    :connect(connect) => "connect {connect.caller} to {connect.adviser}"
+    :refused(refused) => "refused: {refused.reason}"
+  }
+}
+
+// A caller's phone number is their name, and so is the id of their first call.
+fn call(caller: Str) -> Event { :call(Call { caller, call: caller }) }
+
+fn callback(caller: Str, hours: Str = "09:00-17:00", helpers: List<Helper>? = none) -> Event {
+  :callback(Callback { caller, phone: caller, hours: windows(hours), answer_seconds: 60, helpers })
+}
+
+fn captioner(hours: Str = "09:00-17:00") -> Helper {
+  Helper { role: :captioner, phone: "captions", hours: windows(hours), answer_seconds: 10 }
+}
+
+fn answered(id: Str) -> Event { :answered(CallId { call: id }) }
+fn ended(id: Str) -> Event { :ended(CallId { call: id }) }
+fn helped(caller: Str) -> Event { :helped(Caller { caller }) }
+fn free(adviser: Str) -> Event { :free(Adviser { adviser }) }
+fn away(adviser: Str) -> Event { :away(Adviser { adviser }) }
+
+test "somebody who chose a callback is helped before a later caller who holds" {
+  var scene = Scene {}
+  expect scene.tell([call("ann"), call("bob"), callback("ann"), ended("ann")]) == ""
+  expect scene.tell([free("kim")]) == "keep kim for ann, dial ann as out-1-1"
+  expect scene.wait(70s) == ""
+  expect scene.tell([answered("out-1-1")]) == "connect ann to kim"
+  expect scene.tell([helped("ann"), free("kim")]) == "connect bob to kim"
+}
+
+test "calling again keeps one request at the earlier place, even after just hanging up" {
+  var scene = Scene {}
+  _ = scene.tell([call("ann"), ended("ann"), callback("bob"), call("cy")])
+  again: List<Event> = [call("bob"), callback("bob"), :call(Call { caller: "ann", call: "again" })]
+  expect scene.desk.step(again, policy(), scene.now()).last()
+    == :queued(Queued { caller: "ann", ticket: 1, ahead: 0 })
+  expect scene.callers() == "ann bob cy"
+  expect scene.tell([free("kim")]) == "connect ann to kim"
+}
+
+test "calling in while being rung uses the adviser who was set aside" {
+  var scene = Scene {}
+  _ = scene.tell([callback("ann"), call("bob"), free("kim")])
+  expect scene.tell([call("ann")]) == "hang up out-1-1, connect ann to kim"
+  expect scene.tell([answered("out-1-1")]) == "hang up out-1-1"
+}
+
+test "a place is kept outside the agreed hours, and is first when they begin" {
+  var scene = Scene {}
+  expect scene.tell([callback("ann", "10:05-11:00"), call("bob"), call("cy"), free("kim")])
+    == "connect bob to kim"
+  expect scene.wait(5m) == ""
+  expect scene.tell([helped("bob"), free("kim")]) == "keep kim for ann, dial ann as out-1-1"
+}
+
+test "an unanswered call is tried again, and is still owed after the day's last try" {
+  var scene = Scene {}
+  _ = scene.tell([callback("ann"), free("kim")])
+  expect scene.wait(1h).split_text("; ").list() == [
+    "150: hang up out-1-1, missed caller, release ann",
+    "750: keep kim for ann, dial ann as out-1-2",
+    "960: hang up out-1-2, missed caller, release ann",
+  ]
+  expect scene.callers() == "ann"
+}
+
+test "a live caller's captioner is dialed, and they're told once if there's none to be had" {
+  var scene = Scene {}
+  with_captions: Event = :call(Call { caller: "ann", call: "ann", helpers: [captioner()] })
+  expect scene.tell([with_captions, free("kim")]) == "keep kim for ann, dial captions as out-1-1"
+  expect scene.tell([ended("out-1-1")])
+    == "missed captioner, release ann, tell ann helper_unavailable"
+  expect scene.wait(10m) == "600: keep kim for ann, dial captions as out-1-2"
+  expect scene.tell([answered("out-1-2")]) == "connect ann to kim"
+}
+
+test "the adviser who helped before takes over, if they come free while the phone rings" {
+  var scene = Scene {}
+  _ = scene.tell([call("ann"), free("kim")])
+  expect scene.tell([helped("ann"), callback("ann"), free("lee")])
+    == "keep lee for ann, dial ann as out-2-1"
+  expect scene.tell([call("bob"), free("kim")]) == "keep kim for ann, connect bob to lee"
+  expect scene.tell([answered("out-2-1")]) == "connect ann to kim"
+}
+
+// Kim's calls take five minutes, and she has just begun one with Zed.
+fn with_kim_busy() -> Scene {
+  var scene = Scene {}
+  _ = scene.tell([call("zed"), free("kim")])
+  for _ in 0..3 {
+    scene.passed += 5m
+    _ = scene.tell([helped("zed"), free("kim"), call("zed")])
+  }
+
+  scene
+}
+
+test "a slow answerer is rung before the adviser finishes, and holds if the call overruns" {
+  var scene = with_kim_busy()
+  _ = scene.tell([callback("ann"), call("bob")])
+  expect scene.wait(5m) == "240: keep kim for ann, dial ann as out-5-1"
+  expect scene.tell([answered("out-5-1")]) == "" and scene.wait(1m) == ""
+  expect scene.tell([helped("zed"), free("kim")]) == "connect ann to kim"
+}
+
+test "an adviser who comes free first goes to the earlier callback, and not to a later caller" {
+  var scene = with_kim_busy()
+  _ = scene.tell([callback("ann"), call("bob")])
+  _ = scene.wait(250s)
+  expect scene.tell([free("lee")]) == "keep lee for ann"
+  expect scene.tell([helped("zed"), free("kim")]) == "connect bob to kim"
+}
+
+test "when an adviser goes away another takes over, or else the ringing stops" {
+  var scene = Scene {}
+  _ = scene.tell([callback("ann"), free("kim"), free("lee")])
+  expect scene.tell([away("kim")]) == "keep lee for ann"
+  expect scene.tell([away("lee")]) == "hang up out-1-1, release ann"
+  expect scene.tell([free("kim")]) == "keep kim for ann, dial ann as out-1-2"
+}
+
+test "asking for a callback just as the call is put through keeps the place" {
+  var scene = Scene {}
+  _ = scene.tell([call("ann"), call("bob"), free("kim")])
+  expect scene.tell([callback("ann"), ended("ann")]) == "hang up ann"
+  expect scene.tell([free("kim")]) == "keep kim for ann, dial ann as out-1-1"
+}
+
+test "a caller who is cut off goes back to their place, and one who cancels leaves" {
+  var scene = Scene {}
+  _ = scene.tell([call("ann"), callback("ann"), call("bob"), free("kim")])
+  expect scene.tell([:cut_off(Caller { caller: "ann" }), free("kim")])
+    == "hang up ann, keep kim for ann, dial ann as out-1-1"
+  expect scene.tell([:cancel(Caller { caller: "ann" })])
+    == "hang up out-1-1, release ann, connect bob to kim"
+  expect scene.callers() == "bob"
+}
+
+test "news that can't be true is refused" {
+  var scene = Scene {}
+  _ = scene.tell([call("ann"), call("bob"), free("kim")])
+  expect scene.tell([free("kim")]) == "refused: {Refusal.still_talking.reason}"
+  expect scene.tell([helped("bob")]) == "refused: {Refusal.not_talking.reason}"
+  expect scene.tell([helped("cy")]) == "refused: {Refusal.not_in_line.reason}"
+  expect scene.tell([:call(Call { caller: "cy", call: "bob" })])
+    == "refused: {Refusal.call_in_use.reason}"
+  expect scene.tell([call("ann")]) == "" and scene.callers() == "ann bob"
+}

@@ -1,0 +1,46 @@
+// Matches the line with the advisers. It starts afresh at every step, so whichever adviser really
+// finishes first goes to the earliest place, whatever had been predicted.
+part of desk
+
+fn Desk.dispatch(edit self, policy: Policy, now: Now, edit orders: List<Order>) {
+  for edit request in @line { request.review(policy.retries, now, edit orders) }
+
+  standings = @line.map(request => standing(request, @team, now))
+  var openings = @team.openings(now)
+  var in_turn = turns.in_turn(standings, openings.size)
+  in_turn.truncate(openings.size)
+
+  // A request stays with the adviser who is set aside for it, unless the one who helped before is
+  // free. The second wish is the stronger because it's granted last.
+  turns.grant_wishes(edit openings, in_turn.map(at => @line[at].adviser_set_aside()))
+  turns.grant_wishes(
+    edit openings,
+    in_turn.map(at => @history.last_adviser(@line[at].place.caller)),
+  )
+
+  for at, edit request in @line {
+    // This only happens when an adviser has gone away.
+    if request.stage is :dialing(_, _) and not in_turn.has(at) { request.call_off(edit orders) }
+    request.explain(
+      if standings[at] is :unreachable { :helper_unavailable } else { none },
+      edit orders,
+    )
+  }
+
+  for turn, at in in_turn {
+    @line[at].proceed(openings[turn], @history, now, edit orders)
+    if @line[at].stage is :talking(adviser) { @team.begin_call(adviser, now) }
+  }
+}
+
+fn standing(request: Request, advisers: Team, now: Now) -> Standing {
+  match request.stage {
+    :waiting => if request.can_be_gathered(now) { :waiting } else { :unreachable }
+    :dialing(adviser, is_promised) => if is_promised and advisers.is_free(adviser) {
+      :promised
+    } else {
+      :dialed
+    }
+    :talking(_) => :unreachable
+  }
+}
