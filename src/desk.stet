@@ -1,30 +1,33 @@
 // The whole state of the line, and how each event changes it. Nothing here reads a clock or a pipe.
-part dispatch
+part dispatch, calendar
 
 import json
+import time
 import ./events { Call, Callback, Event, Helper }
 import ./history { History }
 import ./hours { Now, Window }
-import ./orders { HangUp, Order, Queued, Refused }
+import ./orders { HangUp, Obstacle, Order, Queued, Refused }
 import ./party { Contact, Retries }
 import ./request { Place, Request }
 import ./team { Team }
 import ./turns { Standing }
 
-pub data Policy { open: List<Window>, retries: Retries }
+pub data Policy { open: Window, retries: Retries }
 
 pub type Desk {
   pub readonly line: List<Request> = [],  // from front to back
   tickets_given: Size = 0,
   team: Team = Team.new(),
   history: History = History.new(),
+  open_day: time.Date? = none,  // It's none while the line is closed.
 }
 
-table Refusal   | reason: Str {
-  not_in_line   | "that caller has no request"
-  not_talking   | "that caller isn't with an adviser"
-  still_talking | "that adviser is with a caller, until `helped` or `cut_off`"
-  call_in_use   | "that call belongs to somebody else"
+table Refusal     | reason: Str {
+  not_in_line     | "that caller has no request"
+  not_talking     | "that caller isn't with an adviser"
+  still_talking   | "that adviser is with a caller, until `helped` or `cut_off`"
+  call_in_use     | "that call belongs to somebody else"
+  no_common_hours | "the line is never open at a time when everyone may be rung"
 }
 
 pub fn Desk.new() -> Desk { Desk {} }
@@ -33,6 +36,7 @@ pub fn Desk.new() -> Desk { Desk {} }
 // the events come before any decision, so that none is made on news that's already out of date.
 pub fn Desk.step(edit self, happened: [Event], policy: Policy, now: Now) -> List<Order> {
   var orders = List<Order>()
+  @follow_calendar(policy, now)
   for event in happened {
     @handle(event, policy, now, edit orders) catch refusal {
       orders.push(:refused(Refused { event: json.encode(event), reason: refusal.reason }))
@@ -46,7 +50,7 @@ pub fn Desk.step(edit self, happened: [Event], policy: Policy, now: Now) -> List
 fn Desk.handle(edit self, event: Event, policy: Policy, now: Now, edit orders: List<Order>) {
   match event {
     :call(call) => @take_call(call, now, edit orders)
-    :callback(callback) => @take_callback(callback, now, edit orders)
+    :callback(callback) => @take_callback(callback, policy, now, edit orders)
     :cancel(who) => @cancel(who.caller, now, edit orders)
     :answered(which) => match @find_call(which.call) {
       some(at) => @line[at].call_answered(which.call, edit @history, now)
@@ -97,11 +101,26 @@ fn Desk.take_call(edit self, call: Call, now: Now, edit orders: List<Order>) {
   @confirm(at, edit orders)
 }
 
-fn Desk.take_callback(edit self, callback: Callback, now: Now, edit orders: List<Order>) {
+fn Desk.take_callback(
+  edit self,
+  callback: Callback,
+  policy: Policy,
+  now: Now,
+  edit orders: List<Order>,
+) {
   Callback { caller, phone, hours, answer_seconds, helpers } = callback
+  contact = Contact { phone, hours, answer_seconds }
+  var contacts: List<Contact> = [contact]
+  if helpers is some(named) {
+    contacts.append(named.map(helper => request.contact_of(helper)))
+  } else if @find(caller) is some(known) {
+    contacts.append(@line[known].parties[1..].filter_map(helper => helper.contact))
+  }
+
+  if not party.can_meet(contacts, policy.open) { fail Refusal.no_common_hours }
   at = @join(caller, now)
   @break_off(at, now, edit orders)
-  @line[at].agree(Contact { phone, hours, answer_seconds }, edit orders)
+  @line[at].agree(contact, edit orders)
   if helpers is some(named) { @line[at].set_helpers(named, edit orders) }
   @confirm(at, edit orders)
 }

@@ -7,7 +7,7 @@ type Scene { desk: Desk = Desk.new(), passed: Duration = 0s }
 fn Scene.now(self) -> Now { at("10:00", @passed) }
 
 fn policy() -> Policy {
-  Policy { open: windows("09:00-17:00"), retries: Retries { tries_per_day: 2, pause: 10m } }
+  Policy { open: windows("09:00-17:00")[0], retries: Retries { tries_per_day: 2, pause: 10m } }
 }
 
 fn Scene.tell(edit self, happened: [Event]) -> Text {
@@ -185,4 +185,36 @@ test "news that can't be true is refused" {
   expect scene.tell([:call(Call { caller: "cy", call: "bob" })])
     == "refused: {Refusal.call_in_use.reason}"
   expect scene.tell([call("ann")]) == "" and scene.callers() == "ann bob"
+}
+
+test "a callback that could never be made is refused, and the caller keeps their place" {
+  var scene = Scene {}
+  refusal = "refused: {Refusal.no_common_hours.reason}"
+  _ = scene.tell([:call(Call { caller: "ann", call: "ann", helpers: [captioner("09:00-11:00")] })])
+  expect scene.tell([callback("ann", "11:00-12:00")]) == refusal
+  expect scene.tell([callback("bob", "17:00-20:00")]) == refusal
+  expect scene.tell([callback("bob", "12:00-12:02")]) == refusal
+  expect scene.tell([callback("bob", "09:00-12:00", [captioner("11:58-13:00")])]) == refusal
+  expect scene.callers() == "ann"
+  expect scene.tell([callback("bob", "09:00-12:00", [captioner("11:57-13:00")])]) == ""
+}
+
+test "at closing a ring is seen through, holders are told, and callbacks are first next day" {
+  var scene = Scene { passed: 6h + 59m }
+  _ = scene.tell([callback("ann", "09:00-18:00"), callback("bob"), call("cy"), call("dee")])
+  expect scene.tell([ended("dee"), free("kim")]) == "keep kim for ann, dial ann as out-1-1"
+  expect scene.wait(1m) == "60: tell cy closed"
+  expect scene.tell([answered("out-1-1")]) == "connect ann to kim"
+  expect scene.tell([helped("ann"), free("kim"), callback("cy"), ended("cy")]) == ""
+  expect scene.callers() == "bob cy"
+  scene.passed = 23h
+  expect scene.tell([call("eve")]) == "keep kim for bob, dial bob as out-2-1"
+}
+
+test "a new day brings new tries" {
+  var scene = Scene {}
+  _ = scene.tell([callback("ann"), free("kim")])
+  _ = scene.wait(1h)
+  scene.passed = 24h
+  expect scene.tell([]) == "keep kim for ann, dial ann as out-1-3"
 }

@@ -5,7 +5,7 @@ part of desk
 fn Desk.dispatch(edit self, policy: Policy, now: Now, edit orders: List<Order>) {
   for edit request in @line { request.review(policy.retries, now, edit orders) }
 
-  standings = @line.map(request => standing(request, @team, now))
+  standings = @standings(now)
   var openings = @team.openings(now)
   var in_turn = turns.in_turn(standings, openings.size)
   in_turn.truncate(openings.size)
@@ -18,19 +18,31 @@ fn Desk.dispatch(edit self, policy: Policy, now: Now, edit orders: List<Order>) 
     in_turn.map(at => @history.last_adviser(@line[at].place.caller)),
   )
 
+  obstacle: Obstacle = if @open_day is none { :closed } else { :helper_unavailable }
   for at, edit request in @line {
     // This only happens when an adviser has gone away.
     if request.stage is :dialing(_, _) and not in_turn.has(at) { request.call_off(edit orders) }
-    request.explain(
-      if standings[at] is :unreachable { :helper_unavailable } else { none },
-      edit orders,
-    )
+    request.explain(if standings[at] is :unreachable { obstacle } else { none }, edit orders)
   }
 
   for turn, at in in_turn {
     @line[at].proceed(openings[turn], @history, now, edit orders)
     if @line[at].stage is :talking(adviser) { @team.begin_call(adviser, now) }
   }
+}
+
+// After closing, a call that's being dialed is seen through, so those ahead of it are still served.
+// Nobody else is, since a caller who went on holding would then pass those who chose a callback.
+fn Desk.standings(self, now: Now) -> List<Standing> {
+  var standings = @line.map(request => standing(request, @team, now))
+  if @open_day is none {
+    for at in reverse 0..standings.size {
+      if standings[at] is :dialed | :promised { break }
+      standings[at] = :unreachable
+    }
+  }
+
+  standings
 }
 
 fn standing(request: Request, advisers: Team, now: Now) -> Standing {

@@ -66,14 +66,17 @@ pub fn Request.set_helpers(edit self, helpers: [Helper], edit orders: List<Order
   @parties = parties
 }
 
-pub fn helper_party(helper: Helper) -> Party {
+pub fn contact_of(helper: Helper) -> Contact {
+  Contact { phone: helper.phone, hours: helper.hours, answer_seconds: helper.answer_seconds }
+}
+
+fn helper_party(helper: Helper) -> Party {
   role: Role = match helper.role {
     :relative => :relative
     :captioner => :captioner
   }
 
-  Helper { phone, hours, answer_seconds, .. } = helper
-  Party.new(role, Contact { phone, hours, answer_seconds })
+  Party.new(role, contact_of(helper))
 }
 
 fn is_same_person(a: Party, b: Party) -> Bool { a.role == b.role and a.contact == b.contact }
@@ -130,6 +133,10 @@ pub fn Request.hang_up_all(edit self, edit orders: List<Order>) {
   @call_off(edit orders)
   for edit party in @parties { party.hang_up(edit orders) }
   @stage = :waiting
+}
+
+pub fn Request.begin_day(edit self) {
+  for edit party in @parties { party.begin_day() }
 }
 
 // Tells a caller who is holding, once, that they'd be holding in vain.
