@@ -1,17 +1,79 @@
-// Opening and closing.
+// Opening, closing and the day's report.
 part of desk
 
 // A line that's always open closes at midnight, and opens again at once.
-fn Desk.follow_calendar(edit self, policy: Policy, now: Now) {
+fn Desk.follow_calendar(edit self, policy: Policy, now: Now, edit orders: List<Order>) {
   is_open = hours.cover([policy.open], now.second)
-  if @open_day is some(day) and (day != now.date or not is_open) { @close() }
+  if @open_day is some(day) and (day != now.date or not is_open) {
+    @close(day, policy, edit orders)
+  }
+
   if is_open and @open_day is none {
     @open_day = now.date
     for edit request in @line { request.begin_day() }
   }
 }
 
-fn Desk.close(edit self) {
+fn Desk.close(edit self, day: time.Date, policy: Policy, edit orders: List<Order>) {
+  closing = Report { ..@report_so_far(day, policy), is_final: true }
+  orders.push(:report(closing))
+  @last_report = closing
+  @tally = Tally {}
   @line.retain(request => not request.has_left())
   @open_day = none
+}
+
+pub fn Desk.report_so_far(self, today: time.Date, policy: Policy) -> Report {
+  unserved = @line.filter(request => request.stage is not :talking(_))
+  Report {
+    date: @open_day else today,
+    is_final: false,
+    tally: @tally,
+    holding: unserved.count(request => request.parties[0].leg is :on_line(_)),
+    hung_up: unserved.count(request => request.has_left()),
+    owed: unserved.filter_map(request => owed_to(request, policy)),
+  }
+}
+
+fn owed_to(request: Request, policy: Policy) -> Owed? {
+  contact = try request.parties[0].contact
+  Owed {
+    caller: request.place.caller,
+    ticket: request.place.ticket,
+    since: request.place.since,
+    phone: contact.phone,
+    hours: contact.hours,
+    helpers: request.parties.size - 1,
+    misses_today: request.parties.sum(person => person.misses_today),
+    has_common_hours: party.can_meet(
+      request.parties.filter_map(person => person.contact),
+      policy.open,
+    ),
+  }
+}
+
+fn count(edit tally: Tally, order: Order) {
+  match order {
+    :dial(_) => tally.dials += 1
+    :missed(_) => tally.misses += 1
+    :connect(connection) => {
+      match connection.kind {
+        :live => tally.live.add(connection.waited_seconds)
+        :callback => {
+          tally.callbacks.add(connection.waited_seconds)
+          tally.after_pickup.add(connection.held_seconds)
+        }
+      }
+
+      if connection.previous_adviser is not none { tally.returning += 1 }
+      if connection.previous_adviser == connection.adviser { tally.same_adviser += 1 }
+    }
+    :queued(_)
+      | :set_aside(_)
+      | :release(_)
+      | :hang_up(_)
+      | :offer_callback(_)
+      | :refused(_)
+      | :report(_) => {}
+  }
 }

@@ -8,6 +8,7 @@ import ./history { History }
 import ./hours { Now, Window }
 import ./orders { HangUp, Obstacle, Order, Queued, Refused }
 import ./party { Contact, Retries }
+import ./report { Owed, Report, Tally }
 import ./request { Place, Request }
 import ./team { Team }
 import ./turns { Standing }
@@ -20,6 +21,8 @@ pub type Desk {
   team: Team = Team.new(),
   history: History = History.new(),
   open_day: time.Date? = none,  // It's none while the line is closed.
+  tally: Tally = Tally {},      // since the last closing
+  pub readonly last_report: Report? = none,
 }
 
 table Refusal     | reason: Str {
@@ -36,7 +39,7 @@ pub fn Desk.new() -> Desk { Desk {} }
 // the events come before any decision, so that none is made on news that's already out of date.
 pub fn Desk.step(edit self, happened: [Event], policy: Policy, now: Now) -> List<Order> {
   var orders = List<Order>()
-  @follow_calendar(policy, now)
+  @follow_calendar(policy, now, edit orders)
   for event in happened {
     @handle(event, policy, now, edit orders) catch refusal {
       orders.push(:refused(Refused { event: json.encode(event), reason: refusal.reason }))
@@ -44,6 +47,7 @@ pub fn Desk.step(edit self, happened: [Event], policy: Policy, now: Now) -> List
   }
 
   @dispatch(policy, now, edit orders)
+  for order in orders { count(edit @tally, order) }
   orders
 }
 

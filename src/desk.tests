@@ -39,6 +39,7 @@ fn in_short(order: Order) -> Text? {
     :offer_callback(offer) => "tell {offer.caller} {offer.reason.name}"
     :connect(connect) => "connect {connect.caller} to {connect.adviser}"
     :refused(refused) => "refused: {refused.reason}"
+    :report(closing) => "report {closing.owed.size} owed"
   }
 }
 
@@ -203,7 +204,7 @@ test "at closing a ring is seen through, holders are told, and callbacks are fir
   var scene = Scene { passed: 6h + 59m }
   _ = scene.tell([callback("ann", "09:00-18:00"), callback("bob"), call("cy"), call("dee")])
   expect scene.tell([ended("dee"), free("kim")]) == "keep kim for ann, dial ann as out-1-1"
-  expect scene.wait(1m) == "60: tell cy closed"
+  expect scene.wait(1m) == "60: report 2 owed, tell cy closed"
   expect scene.tell([answered("out-1-1")]) == "connect ann to kim"
   expect scene.tell([helped("ann"), free("kim"), callback("cy"), ended("cy")]) == ""
   expect scene.callers() == "bob cy"
@@ -216,5 +217,51 @@ test "a new day brings new tries" {
   _ = scene.tell([callback("ann"), free("kim")])
   _ = scene.wait(1h)
   scene.passed = 24h
-  expect scene.tell([]) == "keep kim for ann, dial ann as out-1-3"
+  expect scene.tell([]) == "report 1 owed, keep kim for ann, dial ann as out-1-3"
+}
+
+test "the closing report has the connections, the waits and what's owed" {
+  var scene = Scene {}
+  _ = scene.tell([
+    call("ann"),
+    callback("bob"),
+    call("cy"),
+    callback("dee", "09:00-09:30", [captioner()]),
+  ])
+  scene.passed = 1m
+  _ = scene.tell([free("kim"), ended("cy")])
+  scene.passed = 4m
+  _ = scene.tell([helped("ann"), free("kim"), call("ann")])
+  scene.passed = 5m
+  _ = scene.tell([answered("out-2-1")])
+  scene.passed = 10m
+  _ = scene.tell([helped("bob"), free("kim"), call("eve")])
+  scene.passed = 7h
+  expect scene.tell([]) == "report 1 owed, tell eve closed"
+  expect scene.desk.last_report?.text() == """
+    Report for 2027-01-11, at closing
+                           calls  mean wait  longest
+    Connected live             2      3m30s    6m00s
+    Connected by callback      1      5m00s    5m00s
+      after picking up         1      0m00s    0m00s
+    Same adviser as before: 1 of 1
+    Phones dialed: 1, of which missed: 0
+    Still holding: 1
+    Hung up without a callback: 1
+    Callbacks still owed: 1
+    ticket  caller  phone  helpers  misses  hours
+         4  dee     dee          1       0  09:00-09:30
+
+    """
+  expect scene.desk.report_so_far(scene.now().date, policy()).tally == Tally {}
+}
+
+test "the report points out a callback that new helpers have made impossible" {
+  var scene = Scene {}
+  late_captions: Event =
+    :call(Call { caller: "ann", call: "ann", helpers: [captioner("15:00-16:00")] })
+  _ = scene.tell([callback("ann", "09:00-12:00"), late_captions, ended("ann")])
+  expect scene.desk.report_so_far(scene.now().date, policy())
+    .text()
+    .contains("no time suits everyone")
 }

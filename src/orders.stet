@@ -1,6 +1,7 @@
 // What the worker tells the switch: one JSON object on each line, named by its field "order".
 import json { Json }
 import time
+import ./report { Report }
 
 pub type Order =
   | queued(Queued)       // A call or a callback has been recorded.
@@ -12,6 +13,7 @@ pub type Order =
   | offer_callback(Offer)  // The caller is holding, and can't be put through for now.
   | connect(Connect)
   | refused(Refused)  // An event was ignored.
+  | report(Report)
 
 pub Order is Json { tag = :member("order") }
 
