@@ -39,16 +39,29 @@ pub fn Desk.new() -> Desk { Desk {} }
 // the events come before any decision, so that none is made on news that's already out of date.
 pub fn Desk.step(edit self, happened: [Event], policy: Policy, now: Now) -> List<Order> {
   var orders = List<Order>()
+  @take_in(happened, policy, now, edit orders)
+  @dispatch(policy, now, edit orders)
+  for order in orders { count(edit @tally, order) }
+  orders
+}
+
+// The last step before the worker ends. It begins nothing, and reports on the day so far.
+pub fn Desk.stop(edit self, happened: [Event], policy: Policy, now: Now) -> List<Order> {
+  var orders = List<Order>()
+  @take_in(happened, policy, now, edit orders)
+  for order in orders { count(edit @tally, order) }
+  orders.push(:report(@report_so_far(now.date, policy)))
+  for edit request in @line { request.let_go(edit orders) }
+  orders
+}
+
+fn Desk.take_in(edit self, happened: [Event], policy: Policy, now: Now, edit orders: List<Order>) {
   @follow_calendar(policy, now, edit orders)
   for event in happened {
     @handle(event, policy, now, edit orders) catch refusal {
       orders.push(:refused(Refused { event: json.encode(event), reason: refusal.reason }))
     }
   }
-
-  @dispatch(policy, now, edit orders)
-  for order in orders { count(edit @tally, order) }
-  orders
 }
 
 fn Desk.handle(edit self, event: Event, policy: Policy, now: Now, edit orders: List<Order>) {

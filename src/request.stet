@@ -135,6 +135,17 @@ pub fn Request.hang_up_all(edit self, edit orders: List<Order>) {
   @stage = :waiting
 }
 
+// For when the worker won't hear what becomes of the calls. Those that it dialed are hung up, and
+// one that the caller made is left to the switch. A conversation goes on.
+pub fn Request.let_go(edit self, edit orders: List<Order>) {
+  if @stage is :talking(_) { return }
+  if @parties[0].call() is some(call) and not call.starts_with(events.dialed_prefix) {
+    @parties[0].forget_call()
+  }
+
+  @hang_up_all(edit orders)
+}
+
 pub fn Request.begin_day(edit self) {
   for edit party in @parties { party.begin_day() }
 }

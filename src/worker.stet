@@ -1,0 +1,66 @@
+// The event loop. It listens to the switch, watches the clock and waits for a signal, all at once.
+import io
+import streams
+import system
+import tasks
+import zone { Zone }
+import ./desk { Desk, Policy }
+import ./events { Event }
+import ./hours { Now }
+import ./orders { Order, Refused }
+
+// How often the clock is looked at while the switch says nothing.
+const tick = 1s
+
+pub data InputBroke {}
+
+InputBroke is Shown {
+  fn text(self) -> LogLine { "the events can't be read" }
+}
+
+// What the switch has said since the last step.
+type News { events: List<Event> = [], refusals: List<Order> = [], is_last: Bool = false }
+
+// Works until the events end or the task is canceled, and then stops every phone that's ringing.
+pub fn run(policy: Policy, local_zone: Zone) {
+  var state = Desk.new(), lines = streams.LineReader.new(system.no_limit)
+  loop {
+    news = listen(edit lines)
+    now = Now.at(Clock.now(), local_zone)
+    if news.is_last {
+      return send(news.refusals + state.stop(news.events, policy, now))
+    }
+
+    given = news.refusals + state.step(news.events, policy, now)
+    if not given.is_empty() { send(given) }
+  }
+}
+
+fn listen(edit lines: streams.LineReader) -> News {
+  var chunk = List<u8>(), has_ended = false
+  match tasks.limit_waits(tick, () => Stdin.read(65_536)) {
+    :ok(bytes) => chunk = bytes
+    :closed => has_ended = true
+    :timed_out | :canceled => {}
+    :failed(_) | :malformed => fail InputBroke {}
+  }
+
+  var news = News { is_last: has_ended or tasks.is_canceled() }
+  while (lines.next_from_buffer(edit chunk, has_ended) catch _ { panic("lines have no limit") }) {
+    line = lines.line()
+    if line.trim().is_empty() { continue }
+    event = events.parse(line) catch e {
+      news.refusals.push(:refused(Refused { event: line.utf8_lossy(), reason: "{e}" }))
+      continue
+    }
+
+    news.events.push(event)
+  }
+
+  news
+}
+
+// A signal doesn't cut this short.
+fn send(given: [Order]) {
+  tasks.uncanceled(forever, () => io.write_stdout(orders.to_lines(given)))
+}
