@@ -73,6 +73,7 @@ fn count(edit tally: Tally, order: Order) {
       | :release(_)
       | :hang_up(_)
       | :offer_callback(_)
+      | :ask_outcome(_)
       | :refused(_)
       | :report(_) => {}
   }

@@ -1,12 +1,13 @@
 // The whole state of the line, and how each event changes it. Nothing here reads a clock or a pipe.
 part dispatch, calendar
 
+import bytes { Bytes }
 import json
 import time
 import ./events { Call, Callback, Event, Helper }
 import ./history { History }
 import ./hours { Now, Window }
-import ./orders { HangUp, Obstacle, Order, Queued, Refused }
+import ./orders { HangUp, Obstacle, Order, Queued, Refused, Talk }
 import ./party { Contact, Retries }
 import ./report { Owed, Report, Tally }
 import ./request { Place, Request }
@@ -33,6 +34,8 @@ table Refusal     | reason: Str {
   no_common_hours | "the line is never open at a time when everyone may be rung"
 }
 
+pub Desk is Bytes
+
 pub fn Desk.new() -> Desk { Desk {} }
 
 // Takes in what has happened since the last step, if anything has, and says what to do now. All of
@@ -52,6 +55,21 @@ pub fn Desk.stop(edit self, happened: [Event], policy: Policy, now: Now) -> List
   for order in orders { count(edit @tally, order) }
   orders.push(:report(@report_so_far(now.date, policy)))
   for edit request in @line { request.let_go(edit orders) }
+  orders
+}
+
+// Takes over from an earlier worker, which may have crashed before its last orders got out. Every
+// place is kept, but the switch has to say again who is holding and who is free.
+pub fn Desk.resume(edit self) -> List<Order> {
+  var orders = List<Order>()
+  @team.set_all_away()
+  for edit request in @line {
+    request.let_go(edit orders)
+    if request.stage is :talking(adviser) {
+      orders.push(:ask_outcome(Talk { caller: request.place.caller, adviser }))
+    }
+  }
+
   orders
 }
 

@@ -39,6 +39,7 @@ fn in_short(order: Order) -> Text? {
     :offer_callback(offer) => "tell {offer.caller} {offer.reason.name}"
     :connect(connect) => "connect {connect.caller} to {connect.adviser}"
     :refused(refused) => "refused: {refused.reason}"
+    :ask_outcome(talk) => "ask about {talk.caller}"
     :report(closing) => "report {closing.owed.size} owed"
   }
 }

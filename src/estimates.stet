@@ -1,4 +1,5 @@
 // Guesses how long something will take from how long it took lately.
+import bytes { Bytes }
 
 const samples_kept = 50
 
@@ -6,6 +7,8 @@ const samples_kept = 50
 const samples_needed = 3
 
 pub type Recent { lengths: List<Duration> = [] }
+
+pub Recent is Bytes
 
 pub fn Recent.new() -> Recent { Recent {} }
 

@@ -1,8 +1,11 @@
 // What earlier calls have taught: who helped each caller, and how long each phone takes to answer.
+import bytes { Bytes }
 import ./estimates { Recent }
 import ./party { Party }
 
 pub type History { advisers: Map<Text, Text> = Map(), pickups: Map<Text, Recent> = Map() }
+
+pub History is Bytes
 
 pub fn History.new() -> History { History {} }
 

@@ -1,17 +1,20 @@
 // callback-line: holds callers' places after they hang up, and times each return call.
 import cli
+import error
 import io
 import sockets
 import system
 import zone
 import ./desk { Policy }
-import ./hours { Window }
+import ./hours { Now, Window }
+import ./ledger
 import ./party { Retries }
 import ./worker
 
 // Holds callers' places after they hang up, and calls them back when an adviser will be free.
 type Command =
-  | run(Run)  // read the switch's events, and write its orders
+  | run(folder: cli.File, Run)  // read the switch's events, and write its orders
+  | report(folder: cli.File)    // print the last closing report, and how things stand now
 
 data Run {
   open: Window = Window { from: 0, to: 24 * 60 },  // the line's opening hours
@@ -32,25 +35,43 @@ Run is cli.Cli {
 // How long the last orders have to get out, after a signal.
 const grace = 10s
 
-fn run(options: Run) -> u8 {
-  local_zone = zone.local(system.time_zone()) catch e { return io.report(2, "callback-line: {e}") }
+fn run(folder: Path, options: Run) {
+  local_zone = zone.local(system.time_zone())
   policy = Policy {
     open: options.open,
     retries: Retries { tries_per_day: options.tries, pause: options.retry_after },
   }
 
-  // A signal is the usual way to stop a worker, so it isn't a failure.
-  (exit_code, _) = sockets.until_signal([:int, :term, :hup], grace, () => {
-    worker.run(policy, local_zone) catch e { return io.report(1, "callback-line: {e}") }
-    0
+  io.make_private_folders(folder)
+  _lock = io.lock("{folder}/", 0s) catch io.Error { reason: :busy, .. } {
+    fail error.other("another worker is using that folder")
+  }
+
+  (_, received) = sockets.until_signal([:int, :term, :hup], grace, () => {
+    worker.run(folder, policy, local_zone)
   })
 
-  exit_code
+  // Events may be left unread, so this mustn't look like the end of the input.
+  if received is some(signal) { Signals.exit_with_signal(signal) }
+}
+
+fn print_reports(folder: Path) {
+  saved = ledger.load(folder) else fail error.other("no worker has used that folder")
+  today = Now.at(Clock.now(), zone.local(system.time_zone())).date
+  if saved.desk.last_report is some(closing) { io.write_stdout(closing.text() + "\n") }
+  io.write_stdout(saved.desk.report_so_far(today, saved.policy).text())
 }
 
 fn main() -> u8 {
   command = cli.read<Command>("callback-line") catch e { return cli.report(e) }
-  match command {
-    :run(options) => run(options)
+  {
+    match command {
+      :run(folder, options) => run(folder.path(), options)
+      :report(folder) => print_reports(folder.path())
+    }
+  } catch e {
+    return io.report(1, "callback-line: {e}")
   }
+
+  0
 }

@@ -1,6 +1,8 @@
 // These tests run the real main on a simulated machine, and play the switch.
 import json
-import server/scenarios { HostProcess, becomes_true, run_command, start_command, wait }
+import server/scenarios {
+  HostProcess, power_loss, read_file, run_command, set_disk_fault, start_command, wait, write_file,
+}
 import ./orders { Order }
 
 fn with_tool(scene: fn()) {
@@ -27,7 +29,7 @@ fn kinds_in(output: Str) -> Text {
 
 test "the worker answers events as they come, and retries by the clock" with scenarios {
   with_tool(() => {
-    process = start_command("run --retry-after 1m")
+    process = start_command("run state --retry-after 1m")
     say(process, [ann_wants_a_callback, kim_is_free])
     expect kinds_in(process.stdout()) == "queued set_aside dial"
     wait(190s)
@@ -41,10 +43,11 @@ test "the worker answers events as they come, and retries by the clock" with sce
 
 test "a signal stops the ringing, and reports what's owed" with scenarios {
   with_tool(() => {
-    process = start_command("run")
+    process = start_command("run state")
     say(process, [ann_wants_a_callback, kim_is_free])
-    process.signal(each(:term, :int))
-    expect process.wait_for_exit(1s) == 0
+    is_ctrl_c = each(false, true)
+    process.signal(if is_ctrl_c { :int } else { :term })
+    expect process.wait_for_exit(1s) == if is_ctrl_c { 130 } else { 143 }
     expect kinds_in(process.stdout()) == "queued set_aside dial report hang_up release"
     expect orders_in(process.stdout())[3] is :report(last) and last.owed.size == 1
   })
@@ -52,7 +55,7 @@ test "a signal stops the ringing, and reports what's owed" with scenarios {
 
 test "a line may come in pieces, with the clock running between them" with scenarios {
   with_tool(() => {
-    process = start_command("run")
+    process = start_command("run state")
     process.type_text(bob_calls[..20])
     wait(5s)
     say(process, [bob_calls[20..], kim_is_free])
@@ -62,14 +65,14 @@ test "a line may come in pieces, with the clock running between them" with scena
 
 test "a bad line is refused, and the rest still count" with scenarios {
   with_tool(() => {
-    result = run_command("run", input: concat(["nonsense\n\n", [0xff], "\n", bob_calls]))
+    result = run_command("run state", input: concat(["nonsense\n\n", [0xff], "\n", bob_calls]))
     expect result.exit_code == 0 and kinds_in(result.stdout) == "refused refused queued report"
   })
 }
 
 test "the worker fails if nobody takes its orders" with scenarios {
   with_tool(() => {
-    process = start_command("run")
+    process = start_command("run state")
     process.close_output()
     say(process, [bob_calls])
     expect process.wait_for_exit(1s) == 1
@@ -79,7 +82,80 @@ test "the worker fails if nobody takes its orders" with scenarios {
 test "a wrong option is refused" with scenarios {
   with_tool(() => {
     for wrong in ["--open 17:00-09:00", "--tries 0", "--retry-after 0s"] {
-      expect run_command("run {wrong}").exit_code == 2
+      expect run_command("run state {wrong}").exit_code == 2
     }
+  })
+}
+
+test "after a kill or a power cut, the ring is stopped and the place is still first"
+    with scenarios {
+  with_tool(() => {
+    first = start_command("run state")
+    say(first, [ann_wants_a_callback, bob_calls, kim_is_free])
+    if each(true, false) { first.signal(:kill) } else { power_loss() }
+    wait(1s)
+    second = start_command("run state")
+    say(second, [bob_calls, kim_is_free])
+    expect kinds_in(second.stdout()) == "hang_up release queued set_aside dial"
+    expect orders_in(second.stdout())[4] is :dial(dial) and dial.call == "out-1-2"
+  })
+}
+
+test "a restart asks how a conversation went, rather than guessing" with scenarios {
+  with_tool(() => {
+    first = start_command("run state")
+    say(first, [bob_calls, kim_is_free])
+    first.signal(:kill)
+    wait(1s)
+    result =
+      run_command("run state", input: `{"event":"cut_off","caller":"bob"}` + "\n" + bob_calls)
+    expect kinds_in(result.stdout) == "ask_outcome hang_up queued report"
+    expect result.stdout.contains(`"ticket":1`)
+  })
+}
+
+test "a promise that can't be saved isn't made" with scenarios {
+  with_tool(() => {
+    process = start_command("run state")
+    wait(1s)
+    set_disk_fault(:full)
+    say(process, [ann_wants_a_callback, kim_is_free])
+    expect process.wait_for_exit(1s) == 1 and process.stdout() == ""
+  })
+}
+
+test "whatever fails during a save, the line is the old one or the new one" with scenarios {
+  with_tool(() => {
+    _ = run_command("run state", input: bob_calls)
+    scenarios.check_all_or_nothing("run state", ann_wants_a_callback, reads: ["report state"])
+  })
+}
+
+test "a second worker is turned away, but a report can be read meanwhile" with scenarios {
+  with_tool(() => {
+    say(start_command("run state"), [ann_wants_a_callback])
+    second = run_command("run state", input: bob_calls)
+    expect second.exit_code == 1 and second.stderr.contains("another worker")
+    expect run_command("report state").stdout.contains("Callbacks still owed: 1")
+  })
+}
+
+test "the closing report comes by the clock, and can be read again" with scenarios {
+  with_tool(() => {
+    process = start_command("run state")
+    say(process, [ann_wants_a_callback])
+    scenarios.move_clock(24h)
+    wait(2s)
+    expect orders_in(process.stdout())[1] is :report(closing) and closing.is_final
+    expect run_command("report state").stdout.contains("at closing")
+  })
+}
+
+test "a damaged line is left alone" with scenarios {
+  with_tool(() => {
+    expect run_command("report state").exit_code == 1
+    write_file("state/line", "nonsense")
+    expect run_command("run state").stderr.contains("damaged")
+    expect read_file("state/line") == "nonsense"
   })
 }

@@ -12,7 +12,8 @@ pub type Order =
   | missed(Missed)         // Somebody who was dialed didn't come to the phone, or didn't stay.
   | offer_callback(Offer)  // The caller is holding, and can't be put through for now.
   | connect(Connect)
-  | refused(Refused)  // An event was ignored.
+  | refused(Refused)   // An event was ignored.
+  | ask_outcome(Talk)  // After a restart: send `helped` or `cut_off` once this call is over.
   | report(Report)
 
 pub Order is Json { tag = :member("order") }
@@ -52,6 +53,8 @@ pub data Connect {
   held_seconds: time.Seconds,    // since they last called or picked up
   previous_adviser: Text?,
 }
+
+pub data Talk { caller: Text, adviser: Text }
 
 pub data Refused { event: Text, reason: Text }
 

@@ -1,4 +1,5 @@
 // One person who has to be on a call: when they may be rung, and what their phone is doing.
+import bytes { Bytes }
 import ./events { AnswerSeconds }
 import ./hours { Now, Window }
 import ./orders { HangUp, Order, Role }
@@ -21,6 +22,8 @@ pub type Party {
   pub readonly misses_today: Size = 0,
   rest: Rest = :over,
 }
+
+pub Party is Bytes
 
 pub fn Party.new(role: Role, take contact: Contact?) -> Party { Party { role, contact } }
 

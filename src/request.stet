@@ -1,4 +1,5 @@
 // One caller's wish for help: the people who have to be on the call, and how far it has got.
+import bytes { Bytes }
 import ./events { Helper }
 import ./history { History }
 import ./hours { Now }
@@ -25,6 +26,8 @@ pub type Request {
 }
 
 type Parties = List<Party> where it.size >= 1  // The caller comes first.
+
+pub Request is Bytes
 
 pub fn Request.new(take place: Place) -> Request {
   Request { place, parties: [Party.new(:caller, none)] }

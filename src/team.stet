@@ -1,4 +1,5 @@
 // The advisers: what each is doing, and when each is likely to be free.
+import bytes { Bytes }
 import ./estimates { Recent }
 import ./hours { Now }
 
@@ -22,6 +23,9 @@ pub data Opening { adviser: Text, outlook: Outlook }
 
 pub type Team { advisers: Map<Text, Adviser> = Map() }
 
+pub Adviser is Bytes
+pub Team is Bytes
+
 pub fn Team.new() -> Team { Team {} }
 
 pub fn Team.set_free(edit self, name: Str, now: Now) {
@@ -41,6 +45,10 @@ pub fn Team.is_free(self, name: Str) -> Bool {
 
 pub fn Team.set_away(edit self, name: Str) {
   if edit @advisers.get(name) is some(adviser) { adviser.activity = :away }
+}
+
+pub fn Team.set_all_away(edit self) {
+  for _, edit adviser in @advisers { adviser.activity = :away }
 }
 
 pub fn Team.begin_call(edit self, name: Str, now: Now) {

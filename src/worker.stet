@@ -7,6 +7,7 @@ import zone { Zone }
 import ./desk { Desk, Policy }
 import ./events { Event }
 import ./hours { Now }
+import ./ledger { Ledger }
 import ./orders { Order, Refused }
 
 // How often the clock is looked at while the switch says nothing.
@@ -22,17 +23,21 @@ InputBroke is Shown {
 type News { events: List<Event> = [], refusals: List<Order> = [], is_last: Bool = false }
 
 // Works until the events end or the task is canceled, and then stops every phone that's ringing.
-pub fn run(policy: Policy, local_zone: Zone) {
-  var state = Desk.new(), lines = streams.LineReader.new(system.no_limit)
+pub fn run(folder: Path, policy: Policy, local_zone: Zone) {
+  var state = Ledger { desk: ledger.load(folder)?.desk else Desk.new(), policy }
+  var lines = streams.LineReader.new(system.no_limit)
+  leftovers = state.desk.resume()
+  commit(folder, state, leftovers)
   loop {
     news = listen(edit lines)
     now = Now.at(Clock.now(), local_zone)
     if news.is_last {
-      return send(news.refusals + state.stop(news.events, policy, now))
+      given = state.desk.stop(news.events, policy, now)
+      return commit(folder, state, news.refusals + given)
     }
 
-    given = news.refusals + state.step(news.events, policy, now)
-    if not given.is_empty() { send(given) }
+    given = news.refusals + state.desk.step(news.events, policy, now)
+    if not (given.is_empty() and news.events.is_empty()) { commit(folder, state, given) }
   }
 }
 
@@ -61,6 +66,12 @@ fn listen(edit lines: streams.LineReader) -> News {
 }
 
 // A signal doesn't cut this short.
-fn send(given: [Order]) {
-  tasks.uncanceled(forever, () => io.write_stdout(orders.to_lines(given)))
+fn commit(folder: Path, state: Ledger, given: [Order]) {
+  // Nobody is told that they have a place until it would survive a power cut.
+  claim before io.write_stdout(_) { ledger.save(_, _) returned _ }
+
+  tasks.uncanceled(forever, () => {
+    ledger.save(folder, state)
+    io.write_stdout(orders.to_lines(given))
+  })
 }

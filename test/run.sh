@@ -14,7 +14,7 @@ await() {
 
 start() {
   : > orders
-  "$PROGRAM" run --retry-after 1s < events > orders &
+  "$PROGRAM" run state --retry-after 1s < events > orders &
   worker=$!
   exec 3> events
 }
@@ -33,6 +33,16 @@ echo '{"event":"free","adviser":"lee"}' >&3
 await '"order":"dial","call":"out-1-2"'
 
 kill -TERM "$worker"
-wait "$worker"
+wait "$worker" 2> /dev/null || [ $? = 143 ]
 await '"order":"hang_up","call":"out-1-2"'
 await '"owed":[{"caller":"ann"'
+
+# Another worker takes over, and is killed while it's ringing her. The third stops that ring.
+start
+echo '{"event":"free","adviser":"lee"}' >&3
+await '"order":"dial","call":"out-1-3"'
+kill -KILL "$worker"
+wait "$worker" 2> /dev/null || true
+"$PROGRAM" run state < /dev/null > orders
+await '"order":"hang_up","call":"out-1-3"'
+"$PROGRAM" report state | grep -q 'Callbacks still owed: 1'
