@@ -16,6 +16,7 @@ data Person {
   helpers: List<Helper> = [],
   adviser: Text? = none,  // who is set aside, or is talking to them
   is_talking: Bool = false,
+  had_turn: Bool = false,  // at the end of the last step
   rests_until: Moment = Moment.epoch(),
 }
 
@@ -46,6 +47,7 @@ pub fn Referee.watch(edit self, happened: [Event], given: [Order], now: Moment) 
   for order in given { @obey(order, now) }
   @check_advisers(now)
   @check_places(before, now)
+  for at in 0..@line.size { @line[at].had_turn = @has_turn(@line[at]) }
 }
 
 fn Referee.person(self, name: Str) -> edit Person {
@@ -60,7 +62,9 @@ fn Referee.join(edit self, name: Str, helpers: List<Helper>?) {
 
 fn Referee.stop_talking(edit self, name: Str) {
   edit person = @person(name)
-  if person.is_talking { (person.is_talking, person.adviser) = (false, none) }
+  if person.is_talking {
+    (person.is_talking, person.had_turn, person.adviser) = (false, false, none)
+  }
 }
 
 fn Referee.hear(edit self, event: Event) {
@@ -157,7 +161,7 @@ fn Referee.check_places(self, before: Referee, now: Moment) {
   dialed = before.line.count(person => person.adviser is not none and not person.is_talking)
   for at, person in @line {
     was = before.line[at]
-    if not @has_turn(person) or before.has_turn(was) { continue }
+    if not @has_turn(person) or was.had_turn { continue }
     undialed_ahead =
       before.line[..at].count(ahead => ahead.adviser is none and not @has_left(ahead))
     if was.adviser is not none and dialed + undialed_ahead > @on_duty.size { continue }
