@@ -25,6 +25,15 @@ pub type Desk {
   tally: Tally = Tally {},      // since the last closing
   pub readonly last_report: Report? = none,
 }
+  // The line is in order of arrival, and nobody is in it twice.
+  claim every request in @line { request.place.ticket <= @tickets_given }
+  // allow(slow-guard): it only runs as the saved line is read, and takes under a second for 10,000.
+  claim every j in 0..@line.size {
+    every i in 0..j {
+      @line[i].place.ticket < @line[j].place.ticket
+        and @line[i].place.caller != @line[j].place.caller
+    }
+  }
 
 table Refusal     | reason: Str {
   not_in_line     | "that caller has no request"
@@ -38,9 +47,30 @@ pub Desk is Bytes
 
 pub fn Desk.new() -> Desk { Desk {} }
 
+spec fn dismisses(event: Event, caller: Str) -> Bool {
+  event is :helped(who) | :cancel(who) and who.caller == caller
+}
+
+spec fn is_kept(was: Request, line: [Request]) -> Bool {
+  any request in line {
+    request.place == was.place and (request.is_owed_a_callback() or not was.is_owed_a_callback())
+  }
+}
+
+// A callback stays owed, at the same place, until its caller is helped or cancels.
+spec fn keeps_promises(before: [Request], after: [Request], happened: [Event]) -> Bool {
+  every was in before {
+    if was.is_owed_a_callback() {
+      is_kept(was, after) or any event in happened { dismisses(event, was.place.caller) }
+    }
+  }
+}
+
 // Takes in what has happened since the last step, if anything has, and says what to do now. All of
 // the events come before any decision, so that none is made on news that's already out of date.
 pub fn Desk.step(edit self, happened: [Event], policy: Policy, now: Now) -> List<Order> {
+  claim keeps_promises(old @line, @line, happened)
+
   var orders = List<Order>()
   @take_in(happened, policy, now, edit orders)
   @dispatch(policy, now, edit orders)
@@ -50,6 +80,8 @@ pub fn Desk.step(edit self, happened: [Event], policy: Policy, now: Now) -> List
 
 // The last step before the worker ends. It begins nothing, and reports on the day so far.
 pub fn Desk.stop(edit self, happened: [Event], policy: Policy, now: Now) -> List<Order> {
+  claim keeps_promises(old @line, @line, happened)
+
   var orders = List<Order>()
   @take_in(happened, policy, now, edit orders)
   for order in orders { count(edit @tally, order) }
@@ -61,6 +93,8 @@ pub fn Desk.stop(edit self, happened: [Event], policy: Policy, now: Now) -> List
 // Takes over from an earlier worker, which may have crashed before its last orders got out. Every
 // place is kept, but the switch has to say again who is holding and who is free.
 pub fn Desk.resume(edit self) -> List<Order> {
+  claim keeps_promises(old @line, @line, [])
+
   var orders = List<Order>()
   @team.set_all_away()
   for edit request in @line {
@@ -74,6 +108,8 @@ pub fn Desk.resume(edit self) -> List<Order> {
 }
 
 fn Desk.take_in(edit self, happened: [Event], policy: Policy, now: Now, edit orders: List<Order>) {
+  claim keeps_promises(old @line, @line, happened)
+
   @follow_calendar(policy, now, edit orders)
   for event in happened {
     @handle(event, policy, now, edit orders) catch refusal {
@@ -83,6 +119,9 @@ fn Desk.take_in(edit self, happened: [Event], policy: Policy, now: Now, edit ord
 }
 
 fn Desk.handle(edit self, event: Event, policy: Policy, now: Now, edit orders: List<Order>) {
+  // Hanging up, choosing a callback and calling again all leave a caller where they were.
+  claim every was in old @line { dismisses(event, was.place.caller) or is_kept(was, @line) }
+
   match event {
     :call(call) => @take_call(call, now, edit orders)
     :callback(callback) => @take_callback(callback, policy, now, edit orders)

@@ -24,6 +24,11 @@ pub type Request {
   dials: Size = 0,
   explained: Obstacle? = none,  // what the caller has been told on their present call
 }
+  // Nothing that happens to a request moves it, or takes back a callback that was promised.
+  claim every method { @place == old @place }
+  claim every method {
+    if (old self).is_owed_a_callback() { @is_owed_a_callback() }
+  }
 
 type Parties = List<Party> where it.size >= 1  // The caller comes first.
 
@@ -235,6 +240,9 @@ fn Request.set_aside(edit self, opening: Opening, edit orders: List<Order>) {
 }
 
 fn Request.dial(edit self, at: Size, length: Duration, now: Now, edit orders: List<Order>) {
+  proved require at < @parties.size and @parties[at].has_agreed_to(now)
+  proved require @stage is :dialing(_, _)
+
   :dialing(adviser, _) = @stage else panic("an adviser is set aside before anybody is dialed")
   @dials += 1
   call = "{events.dialed_prefix}{@place.ticket}-{@dials}"
@@ -253,6 +261,8 @@ fn Request.dial(edit self, at: Size, length: Duration, now: Now, edit orders: Li
 }
 
 fn Request.connect(edit self, adviser: Str, history: History, now: Now, edit orders: List<Order>) {
+  proved require every party in @parties { party.leg is :on_line(_) }
+
   :on_line(caller) = @parties[0].leg else panic("everyone is on the line")
   orders.push(:connect(Connect {
     caller: @place.caller,

@@ -11,13 +11,70 @@ pub type Standing =
 // Takes the line's standings from front to back, and returns the positions of those who get an
 // adviser. The first gets the one who is free soonest, and so on.
 pub fn in_turn(standings: [Standing], on_duty: Size) -> List<Size> {
+  claim every at in result { at < standings.size and standings[at] is not :unreachable }
+  claim every turn, at in result { not result[..turn].has(at) }
+
+  // Nobody who is being dialed is left out, and nobody else is while there's an adviser to spare.
+  claim every at, standing in standings {
+    if standing is :dialed | :promised { result.has(at) }
+  }
+
+  claim result.size >= on_duty
+    or every at, standing in standings { standing is :unreachable or result.has(at) }
+
+  // Nobody gets a turn before an earlier place that can be reached, unless their phones have
+  // already been rung.
+  claim every turn, at in result {
+    if standings[at] is :waiting {
+      every ahead in 0..at {
+        standings[ahead] is :unreachable or result[..turn].has(ahead)
+      }
+    }
+  }
+
+  // Even then, only a promise puts them before an earlier place that has a turn.
+  claim every turn, at in result {
+    standings[at] is :promised or every later in result[turn..] { later >= at }
+  }
+
   var turns = List<Size>()
   for at, standing in standings {
+    invariant every t in turns { t < at and standings[t] is :promised }
+    invariant every i in 0..at {
+      if standings[i] is :promised { turns.has(i) }
+    }
+
+    invariant every turn, t in turns { not turns[..turn].has(t) }
+    invariant turns.size == standings[..at].count(s => s is :promised)
+
     if standing is :promised { turns.push(at) }
   }
 
-  var spare = on_duty - standings.count(standing => standing is :dialed | :promised)
+  var spare = on_duty - turns.size - standings.count(standing => standing is :dialed)
   for at, standing in standings {
+    invariant every t in turns {
+      t < standings.size
+        and (standings[t] is :promised or (t < at and standings[t] is not :unreachable))
+    }
+
+    invariant every turn, t in turns { not turns[..turn].has(t) }
+    invariant every i, s in standings {
+      if s is :promised or (i < at and (s is :dialed or (s is :waiting and spare > 0))) {
+        turns.has(i)
+      }
+    }
+
+    invariant spare + turns.size + standings[at..].count(s => s is :dialed) == on_duty
+    invariant every turn, t in turns {
+      if standings[t] is :waiting {
+        every ahead in 0..t { standings[ahead] is :unreachable or turns[..turn].has(ahead) }
+      }
+    }
+
+    invariant every turn, t in turns {
+      standings[t] is :promised or every later in turns[turn..] { later >= t }
+    }
+
     if standing is :dialed {
       turns.push(at)
     } else if standing is :waiting and spare > 0 {
@@ -32,6 +89,11 @@ pub fn in_turn(standings: [Standing], on_duty: Size) -> List<Size> {
 // Trades free advisers among the turns, to give each the one that it wishes for. Where two wish for
 // the same, the earlier turn wins. Whoever had a free adviser still has one.
 pub fn grant_wishes(edit openings: [Opening], wishes: [Text?]) {
+  claim is_permutation(openings, old openings)
+  claim every turn, opening in openings {
+    (opening.outlook is :free(_)) == ((old openings)[turn].outlook is :free(_))
+  }
+
   for turn, wish in wishes.first_items(openings.size) {
     wished = openings.find_where(opening => opening.adviser == wish) else continue
     is_taken = wished < turn and wishes[wished] == wish
