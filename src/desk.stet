@@ -11,7 +11,7 @@ import ./orders { HangUp, Obstacle, Order, Queued, Refused, Talk }
 import ./party { Contact, Retries }
 import ./report { Owed, Report, Tally }
 import ./request { Place, Request }
-import ./team { Team }
+import ./team { Opening, Team }
 import ./turns { Standing }
 
 pub data Policy { open: Window, retries: Retries }

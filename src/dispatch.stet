@@ -3,6 +3,17 @@
 part of desk
 
 fn Desk.dispatch(edit self, policy: Policy, now: Now, edit orders: List<Order>) {
+  // Each call that's being dialed has an adviser of its own, who is on duty.
+  claim every request in @line {
+    if request.stage is :dialing(adviser, _) { @team.is_on_duty(adviser) }
+  }
+
+  claim every j in 0..@line.size {
+    every i in 0..j {
+      if @line[i].stage is :dialing(a, _) and @line[j].stage is :dialing(b, _) { a != b }
+    }
+  }
+
   for edit request in @line { request.review(policy.retries, now, edit orders) }
 
   standings = @standings(now)
@@ -19,13 +30,41 @@ fn Desk.dispatch(edit self, policy: Policy, now: Now, edit orders: List<Order>) 
   )
 
   obstacle: Obstacle = if @open_day is none { :closed } else { :helper_unavailable }
-  for at, edit request in @line {
-    // This only happens when an adviser has gone away.
-    if request.stage is :dialing(_, _) and not in_turn.has(at) { request.call_off(edit orders) }
-    request.explain(if standings[at] is :unreachable { obstacle } else { none }, edit orders)
+  for at in 0..@line.size {
+    invariant every i in 0..at { @line[i].stage is not :dialing(_, _) or in_turn.has(i) }
+
+    // A call that's being dialed is only left out when an adviser has gone away.
+    if @line[at].stage is :dialing(_, _) and not in_turn.has(at) { @line[at].call_off(edit orders) }
+    @line[at].explain(if standings[at] is :unreachable { obstacle } else { none }, edit orders)
+  }
+
+  @serve(in_turn, openings, now, edit orders)
+}
+
+fn Desk.serve(edit self, in_turn: [Size], openings: [Opening], now: Now, edit orders: List<Order>) {
+  proved require in_turn.size <= openings.size
+  proved require every opening in openings { @team.is_on_duty(opening.adviser) }
+  proved require every at, request in @line {
+    request.stage is not :dialing(_, _) or in_turn.has(at)
+  }
+
+  claim every opening in openings { @team.is_on_duty(opening.adviser) }
+  claim every at, request in @line {
+    if request.stage is :dialing(adviser, _) {
+      any turn in 0..in_turn.size { in_turn[turn] == at and openings[turn].adviser == adviser }
+    }
   }
 
   for turn, at in in_turn {
+    invariant every opening in openings { @team.is_on_duty(opening.adviser) }
+    invariant every i, request in @line {
+      if request.stage is :dialing(adviser, _) {
+        any t in 0..in_turn.size {
+          in_turn[t] == i and (t >= turn or openings[t].adviser == adviser)
+        }
+      }
+    }
+
     @line[at].proceed(openings[turn], @history, now, edit orders)
     if @line[at].stage is :talking(adviser) { @team.begin_call(adviser, now) }
   }

@@ -24,6 +24,11 @@ pub type Request {
   dials: Size = 0,
   explained: Obstacle? = none,  // what the caller has been told on their present call
 }
+  // No phone rings unless an adviser is set aside.
+  claim every party in @parties {
+    if party.leg is :ringing(_) { @stage is :dialing(_, _) }
+  }
+
   // Nothing that happens to a request moves it, or takes back a callback that was promised.
   claim every method { @place == old @place }
   claim every method {
@@ -189,6 +194,8 @@ pub fn Request.proceed(
   now: Now,
   edit orders: List<Order>,
 ) {
+  claim if @stage is :dialing(adviser, _) { adviser == opening.adviser }
+
   if opening.outlook is :free(_) and @parties.all(party => party.leg is :on_line(_)) {
     return @connect(opening.adviser, history, now, edit orders)
   }

@@ -43,6 +43,10 @@ pub fn Team.is_free(self, name: Str) -> Bool {
   @advisers.get(name) is some(adviser) and adviser.activity is :free(_)
 }
 
+pub spec fn Team.is_on_duty(self, name: Str) -> Bool {
+  @advisers.get(name) is some(adviser) and adviser.activity is not :away
+}
+
 pub fn Team.set_away(edit self, name: Str) {
   if edit @advisers.get(name) is some(adviser) { adviser.activity = :away }
 }
@@ -67,6 +71,9 @@ pub fn Team.end_call(edit self, name: Str, was_finished: Bool, now: Now) {
 // The advisers on duty: first the free ones, by how long they've been free, and then the others,
 // by when they're due.
 pub fn Team.openings(self, now: Now) -> List<Opening> {
+  claim result.all_distinct(opening => opening.adviser)
+  claim every opening in result { @is_on_duty(opening.adviser) }
+
   var openings = List<Opening>()
   for name, adviser in @advisers {
     if adviser.outlook(now) is some(outlook) { openings.push(Opening { adviser: name, outlook }) }
