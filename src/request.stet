@@ -250,6 +250,12 @@ fn Request.dial(edit self, at: Size, length: Duration, now: Now, edit orders: Li
   proved require at < @parties.size and @parties[at].has_agreed_to(now)
   proved require @stage is :dialing(_, _)
 
+  // The order names that party's phone, and the adviser who is set aside.
+  claim orders.size == (old orders).size + 1
+  claim orders.last() is some(:dial(order))
+    and order.phone == (old @parties)[at].contact?.phone
+    and order.adviser == @adviser_set_aside()
+
   :dialing(adviser, _) = @stage else panic("an adviser is set aside before anybody is dialed")
   @dials += 1
   call = "{events.dialed_prefix}{@place.ticket}-{@dials}"
@@ -269,6 +275,7 @@ fn Request.dial(edit self, at: Size, length: Duration, now: Now, edit orders: Li
 
 fn Request.connect(edit self, adviser: Str, history: History, now: Now, edit orders: List<Order>) {
   proved require every party in @parties { party.leg is :on_line(_) }
+  claim orders.last() is some(:connect(order)) and order.calls.size == @parties.size
 
   :on_line(caller) = @parties[0].leg else panic("everyone is on the line")
   orders.push(:connect(Connect {
