@@ -79,6 +79,6 @@ test "on a busy day many phones are rung early, and yet few who pick up have to 
 
   expect held.size >= 100
   expect judge.early_dials * 2 >= given.count(order => order is :dial(_))
-  expect held.count(wait => wait == 0s) * 100 >= held.size * 60
-  expect held.count(wait => wait <= 15s) * 100 >= held.size * 85
+  expect held.count(wait => wait == 0s) * 100 >= held.size * 75
+  expect held.count(wait => wait <= 15s) * 100 >= held.size * 90
 }

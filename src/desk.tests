@@ -140,7 +140,7 @@ fn with_kim_busy() -> Scene {
 test "a slow answerer is rung before the adviser finishes, and holds if the call overruns" {
   var scene = with_kim_busy()
   _ = scene.tell([callback("ann"), call("bob")])
-  expect scene.wait(5m) == "240: keep kim for ann, dial ann as out-5-1"
+  expect scene.wait(5m) == "255: keep kim for ann, dial ann as out-5-1"
   expect scene.tell([answered("out-5-1")]) == "" and scene.wait(1m) == ""
   expect scene.tell([helped("zed"), free("kim")]) == "connect ann to kim"
 }
@@ -148,7 +148,7 @@ test "a slow answerer is rung before the adviser finishes, and holds if the call
 test "an adviser who comes free first goes to the earlier callback, and not to a later caller" {
   var scene = with_kim_busy()
   _ = scene.tell([callback("ann"), call("bob")])
-  _ = scene.wait(250s)
+  _ = scene.wait(260s)
   expect scene.tell([free("lee")]) == "keep lee for ann"
   expect scene.tell([helped("zed"), free("kim")]) == "connect bob to kim"
 }

@@ -7,6 +7,9 @@ import ./orders { Connect, Dial, Missed, Obstacle, Offer, Order, Release, Role, 
 import ./party { Contact, Party, Retries }
 import ./team { Opening, Outlook }
 
+// A phone may be answered sooner than usual, so the aim is a little after the adviser is due.
+const margin = 15s
+
 // Tickets count up, so a lower one is an earlier place.
 pub data Place { caller: Text, ticket: Size, since: Moment }
 
@@ -224,7 +227,7 @@ pub fn Request.proceed(
 
 // The soonest that the adviser and every party are likely to be there together.
 fn Request.meeting_time(self, outlook: Outlook, history: History, now: Now) -> Moment {
-  var meeting = if outlook is :due(moment) { moment } else { now.moment }
+  var meeting = if outlook is :due(moment) { moment + margin } else { now.moment }
   for party in @parties {
     rung_at = match party.leg {
       :idle => now.moment

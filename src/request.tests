@@ -87,10 +87,10 @@ fn dial_times(take request: Request, outlook: Outlook, history: History) -> List
   times
 }
 
-test "each party is rung so as to pick up when the adviser is due" {
+test "each party is rung so as to pick up just after the adviser is due" {
   request = callback_for_ann([son("10:00-11:00")])
   expect dial_times(request, :due(at("10:04").moment), History.new())
-    == ["caller 150", "relative 195"]
+    == ["caller 165", "relative 210"]
 }
 
 test "with a free adviser the slowest is rung at once, and the others so as to meet them" {
@@ -106,7 +106,7 @@ test "nobody is rung ahead of an adviser whose finish can't be guessed" {
 test "how long a phone really took counts for more than what its owner said" {
   var history = History.new(), earlier = ringing_both()
   earlier.call_answered("a", edit history, at("10:02"))
-  expect dial_times(callback_for_ann([]), :due(at("10:04").moment), history) == ["caller 120"]
+  expect dial_times(callback_for_ann([]), :due(at("10:04").moment), history) == ["caller 135"]
 }
 
 test "a call is put through only when the adviser and every party are there" {
