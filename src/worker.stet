@@ -24,6 +24,8 @@ type News { events: List<Event> = [], refusals: List<Order> = [], is_last: Bool 
 
 // Works until the events end or the task is canceled, and then stops every phone that's ringing.
 pub fn run(folder: Path, policy: Policy, local_zone: Zone) {
+  claim never uses Stdout except [commit]
+
   var state = Ledger { desk: ledger.load(folder)?.desk else Desk.new(), policy }
   var lines = streams.LineReader.new(system.no_limit)
   leftovers = state.desk.resume()
