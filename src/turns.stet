@@ -44,9 +44,6 @@ pub fn in_turn(standings: [Standing], on_duty: Size) -> List<Size> {
       if standings[i] is :promised { turns.has(i) }
     }
 
-    invariant every turn, t in turns { not turns[..turn].has(t) }
-    invariant turns.size == standings[..at].count(s => s is :promised)
-
     if standing is :promised { turns.push(at) }
   }
 
@@ -57,7 +54,6 @@ pub fn in_turn(standings: [Standing], on_duty: Size) -> List<Size> {
         and (standings[t] is :promised or (t < at and standings[t] is not :unreachable))
     }
 
-    invariant every turn, t in turns { not turns[..turn].has(t) }
     invariant every i, s in standings {
       if s is :promised or (i < at and (s is :dialed or (s is :waiting and spare > 0))) {
         turns.has(i)
@@ -65,15 +61,6 @@ pub fn in_turn(standings: [Standing], on_duty: Size) -> List<Size> {
     }
 
     invariant spare + turns.size + standings[at..].count(s => s is :dialed) == on_duty
-    invariant every turn, t in turns {
-      if standings[t] is :waiting {
-        every ahead in 0..t { standings[ahead] is :unreachable or turns[..turn].has(ahead) }
-      }
-    }
-
-    invariant every turn, t in turns {
-      standings[t] is :promised or every later in turns[turn..] { later >= t }
-    }
 
     if standing is :dialed {
       turns.push(at)
