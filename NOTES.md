@@ -13,3 +13,21 @@
 4. If I call again I still have one request, with my earlier place.
 5. I'm not put through until everyone I need is on the line.
 6. A callback that I was promised is owed until I've been helped or I cancel, even past closing or a crash.
+
+## Other rules
+- When a callback's turn comes, a free adviser waits while the phones ring, even if others are holding.
+- While somebody needed is outside their hours or between tries, others go past, and the place is kept. A call that's already being dialed is seen through even if an earlier place then becomes reachable.
+- Hanging up without a callback keeps the place until closing, in case the caller calls again. They're never dialed.
+- Callers are told apart by the switch's `caller` id, compared exactly, and not by phone number.
+- A newer callback replaces the phone and hours. `helpers` replaces the helpers, and leaving it out keeps them.
+- A callback is refused if the line is never open when all of its parties can be rung. A refused event changes nothing.
+- A phone rings for twice its `answer_seconds` plus 30 seconds, and a minute more for each miss that day. One that has proved slower rings for twice its usual time, if the hours have room. No ring begins that wouldn't fit in the agreed hours.
+- A busy phone is a miss, and so is hanging up after answering but before being put through. Misses are counted for each party of a request, and start again at opening. A caller's own start again when they call in or change their details.
+- When a party misses, the helpers are hung up on. A caller who is on the line may go on holding.
+- An adviser's finish is predicted from their own last 50 calls. Until three of those have lasted longer than the present one, nobody is rung ahead for that adviser.
+- If an adviser who was set aside goes away and there aren't enough others, a ring is stopped, and that isn't a miss.
+- A call or a callback from somebody who has been put through means that the conversation broke off, so they keep their place. Arrange a follow-up after `helped`.
+- After closing, no new turns are given except to those ahead of a call that's being dialed. Callbacks are still taken. A line that's always open closes and reports at midnight.
+- A wait is counted from first joining the line, nights included. A caller who is cut off and put through again counts as two connections.
+- Stopping or restarting the worker hangs up the calls that it dialed and hasn't put through.
+- Who helped each caller, and how long each phone takes to answer, are kept for good in the worker's folder, which only its owner can read.
