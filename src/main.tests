@@ -159,3 +159,34 @@ test "a damaged line is left alone" with scenarios {
     expect read_file("state/line") == "nonsense"
   })
 }
+
+test "after a restart nobody is rung until an adviser says that they're free" with scenarios {
+  with_tool(() => {
+    first = start_command("run state")
+    say(first, [ann_wants_a_callback, kim_is_free])
+    first.signal(each(:kill, :term))
+    wait(1s)
+    second = start_command("run state")
+    wait(1m)
+    expect not kinds_in(second.stdout()).contains("dial")
+    say(second, [kim_is_free])
+    expect kinds_in(second.stdout()).ends_with("set_aside dial")
+  })
+}
+
+// The simulated clock starts just after 09:00 UTC on 1 March, which is 23:00 the day before here.
+test "agreed hours, opening hours and the report's date go by the local clock" with scenarios {
+  scenarios.run(main, autostart: false, settings: ["TZ=HST10"], () => {
+    process = start_command("run state --open 08:00-23:30")
+    say(process, [
+      `{"event":"callback","caller":"ann","phone":"0101","hours":["08:00-12:00"]}`,
+      `{"event":"callback","caller":"bob","phone":"0202","hours":["22:00-24:00"]}`,
+      kim_is_free,
+    ])
+    expect orders_in(process.stdout()).last() is some(:dial(dial)) and dial.phone == "0202"
+    scenarios.move_clock(30m)
+    wait(2s)
+    reports = run_command("report state").stdout
+    expect reports.contains("2027-02-28, at closing") and reports.contains("2027-02-28, so far")
+  })
+}

@@ -138,3 +138,12 @@ test "a phone that took longer than its usual ring is rung for longer" {
   request.proceed(free_kim, history, at("10:00"), edit orders)
   expect orders[1] is :dial(dial) and dial.ring_until == at("10:08").moment
 }
+
+test "the longer ring is only given while it fits in the agreed hours" {
+  (start, until) = each(("11:51", at("11:59")), ("11:52", at("11:55", 30s)))
+  var history = History.new(), request = callback_for_ann([]), orders = List<Order>()
+  history.note_pickup("0101", 4m)
+  free_kim = Opening { adviser: "kim", outlook: :free(at("09:00").moment) }
+  request.proceed(free_kim, history, at(start), edit orders)
+  expect orders[1] is :dial(dial) and dial.ring_until == until.moment
+}
