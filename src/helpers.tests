@@ -12,3 +12,7 @@ pub fn at(clock: Str, later: Duration = 0s) -> Now {
 pub fn windows(text: Str) -> List<Window> {
   text.words().map(word => Window.read(word) else panic("that's a window"))
 }
+
+pub fn london() -> Zone {
+  zone.parse_posix("GMT0BST,M3.5.0/1,M10.5.0") else panic("that's a zone")
+}

@@ -7,12 +7,22 @@ const minutes_per_day = 24 * 60
 pub type SecondOfDay = Int where 0 <= it < 24 * 60 * 60
 
 // One instant, and what the local calendar and clock show then.
-pub data Now { moment: Moment, date: time.Date, second: SecondOfDay }
+pub data Now { moment: Moment, date: time.Date, second: SecondOfDay, next_change: ClockChange? }
+
+// When the clocks are next put forward or back, and what they show then.
+pub data ClockChange { seconds_away: Size, second: SecondOfDay } where seconds_away >= 1
 
 pub fn Now.at(moment: Moment, local_zone: Zone) -> Now {
   local = local_zone.to_local(moment)
-  Now { moment, date: local.date, second: local.time.ms_since_midnight() / 1000 }
+  next_change = local_zone.next_change(moment).map(change => ClockChange {
+    seconds_away: change.seconds() - moment.seconds(),
+    second: second_of(local_zone.to_local(change)),
+  })
+
+  Now { moment, date: local.date, second: second_of(local), next_change }
 }
+
+fn second_of(local: zone.LocalTime) -> SecondOfDay { local.time.ms_since_midnight() / 1000 }
 
 // The wall clock can be set back, and no time is taken to have passed if it was.
 pub fn Now.since(self, earlier: Moment) -> Duration { max(@moment - earlier, 0s) }
@@ -64,6 +74,19 @@ pub fn cover_for(hours: [Window], start: SecondOfDay, length: Duration) -> Bool 
   }
 
   true
+}
+
+// The same, from now until a moment, even if the clocks change in between.
+pub fn cover_until(hours: [Window], now: Now, until: Moment) -> Bool {
+  claim if result { is_agreed(hours, now.second) }
+
+  seconds = until.seconds() - now.moment.seconds()
+  if now.next_change is some(change) and seconds >= change.seconds_away {
+    cover_for(hours, now.second, 1s * (change.seconds_away - 1))
+      and cover_for(hours, change.second, 1s * (seconds - change.seconds_away))
+  } else {
+    cover_for(hours, now.second, 1s * seconds)
+  }
 }
 
 fn has_minute(hours: [Window], minute: Int) -> Bool {

@@ -1,4 +1,4 @@
-import ./helpers { windows }
+import ./helpers { london, windows }
 
 test "a window reads back from its text" (window: Window) {
   expect Window.read("{window}") == window
@@ -38,8 +38,23 @@ test "a stretch is covered when each of its seconds is" (
 }
 
 test "hours go by the local clock, in summer too" {
-  london = zone.parse_posix("GMT0BST,M3.5.0/1,M10.5.0") else panic("that's a zone")
   moment = time.parse("2027-06-30T23:30:00Z") else panic("that's a time")
-  now = Now.at(moment, london)
+  now = Now.at(moment, london())
   expect "{now.date}" == "2027-07-01" and now.second == 30 * 60
+}
+
+test "around a change of the clocks, a stretch is covered when the zone says so at each second" {
+  change = time.parse(each("2027-03-28T01:00:00Z", "2027-10-31T01:00:00Z")) else panic("a time")
+  hours = windows(each("00:00-01:00", "00:58-01:00 02:00-02:01", "01:00-01:01 01:59-02:00"))
+  local_zone = london()
+  for lead in [121s, 61s, 60s, 1s, 300ms, 0s, -1s] {
+    now = Now.at(change - lead, local_zone)
+    var is_covered = true
+    for passed in 0..200 {
+      until = now.moment + 1s * passed
+      minute = local_zone.to_local(until).time.ms_since_midnight() / 60_000
+      if not hours.any(w => w.from <= minute < w.to) { is_covered = false }
+      expect cover_until(hours, now, until) == is_covered
+    }
+  }
 }

@@ -62,7 +62,7 @@ pub fn Party.may_ring_for(self, length: Duration, now: Now) -> Bool {
     :until_tomorrow => false
   }
 
-  is_rested and hours.cover_for(contact.hours, now.second, length)
+  is_rested and hours.cover_until(contact.hours, now, now.moment + length)
 }
 
 pub fn Party.call(self) -> Str? {

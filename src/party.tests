@@ -1,4 +1,5 @@
-import ./helpers { at, windows }
+import time
+import ./helpers { at, london, windows }
 
 const twice = Retries { tries_per_day: 2, pause: 10m }
 
@@ -41,4 +42,22 @@ test "new hours stop a ring that the old ones allowed" {
   expect orders.is_empty()
   ann.agree(Contact { ..mornings(), hours: windows("14:00-15:00") }, edit orders)
   expect orders == [:hang_up(HangUp { call: "out-1-1" })] and not ann.may_ring(at("10:00"))
+}
+
+test "a ring can't overrun the agreed hours by a part of a second" {
+  ann = Party.new(:caller, mornings())
+  expect ann.may_ring_for(239s + 400ms, at("11:56", 500ms))
+  expect not ann.may_ring_for(239s + 900ms, at("11:56", 500ms))
+}
+
+test "a ring has to fit the agreed hours when the clocks change in the middle of it" {
+  (moment, agreed, fits) = each(
+    ("2027-03-28T00:59:00Z", "00:00-01:30", false),  // 01:00 becomes 02:00.
+    ("2027-03-28T00:59:00Z", "00:00-01:00 02:00-03:00", true),
+    ("2027-10-31T00:59:00Z", "01:30-09:00", false),  // 02:00 becomes 01:00.
+    ("2027-10-31T00:59:00Z", "01:00-02:00", true),
+  )
+
+  now = Now.at(time.parse(moment) else panic("that's a time"), london())
+  expect Party.new(:caller, Contact { ..mornings(), hours: windows(agreed) }).may_ring(now) == fits
 }
