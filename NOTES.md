@@ -19,7 +19,7 @@
 - While somebody needed is outside their hours or between tries, others go past, and the place is kept. A call that's already being dialed is seen through even if an earlier place then becomes reachable.
 - Hanging up without a callback keeps the place until closing, in case the caller calls again. They're never dialed.
 - Callers are told apart by the switch's `caller` id, compared exactly, and not by phone number.
-- A newer callback replaces the phone and hours. `helpers` replaces the helpers, and leaving it out keeps them.
+- A newer callback replaces the phone and hours. `helpers` replaces the helpers, and leaving it out keeps them. A helper who is replaced is hung up on, even if the call has just been put through, and a new one is rung the next time that it is.
 - A callback is refused if the line is never open when all of its parties can be rung. A refused event changes nothing.
 - A phone rings for twice its `answer_seconds` plus 30 seconds, and a minute more for each miss that day. One that has proved slower rings for twice its usual time, if the hours have room. No ring begins that wouldn't fit in the agreed hours.
 - A busy phone is a miss, and so is hanging up after answering but before being put through. Misses are counted for each party of a request, and start again at opening. A caller's own start again when they call in or change their details.

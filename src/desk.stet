@@ -167,11 +167,8 @@ fn Desk.take_call(edit self, call: Call, now: Now, edit orders: List<Order>) {
   if known is not none and known != @find(call.caller) { fail Refusal.call_in_use }
   at = @join(call.caller, now)
   if known is none { @break_off(at, now, edit orders) }
-  if @line[at].stage is not :talking(_) {
-    @line[at].call_in(call.call, now, edit orders)
-    if call.helpers is some(helpers) { @line[at].set_helpers(helpers, edit orders) }
-  }
-
+  if @line[at].stage is not :talking(_) { @line[at].call_in(call.call, now, edit orders) }
+  if call.helpers is some(helpers) { @line[at].set_helpers(helpers, edit orders) }
   @confirm(at, edit orders)
 }
 

@@ -266,3 +266,11 @@ test "the report points out a callback that new helpers have made impossible" {
     .text()
     .contains("no time suits everyone")
 }
+
+test "helpers who are named just as the call is put through are still recorded" {
+  var scene = Scene {}
+  _ = scene.tell([call("ann"), free("kim")])
+  expect scene.tell([:call(Call { caller: "ann", call: "ann", helpers: [captioner()] })]) == ""
+  _ = scene.tell([:cut_off(Caller { caller: "ann" })])
+  expect scene.tell([call("ann"), free("kim")]) == "keep kim for ann, dial captions as out-1-1"
+}
