@@ -15,7 +15,7 @@ fn rehearse(
   length: Duration,
 ) -> (List<Order>, Referee) {
   policy = Policy { open: windows(open)[0], retries: Retries { tries_per_day: 3, pause: 5m } }
-  var state = Desk.new(), judge = Referee.new(policy.open), all_given = List<Order>()
+  var state = Desk.new(), judge = Referee.new(policy), all_given = List<Order>()
   var phones = Switch.new(habits, seed, at("09:00"))
   for start in starts {
     for second in 0..length.seconds() {

@@ -1,91 +1,131 @@
 // Watches the events and the orders, and checks the rules in NOTES.md. It keeps its own books, and
-// calls none of the desk's logic.
+// calls none of the desk's logic. Its local time is UTC.
 import time
+import ./desk { Policy }
 import ./events { Event, Helper }
 import ./hours { Window }
-import ./orders { Connect, Dial, Order }
+import ./orders { Connect, Dial, Missed, Order, Role }
+import ./party { Contact }
 
-// Every phone in these tests has its ring over within this time.
-const longest_ring = 15m
+data Phone { call: Text, rings_until: Moment? = none, is_miss_if_ended: Bool = false }
 
-data Person {
-  name: Text,
-  ticket: Int? = none,
-  phone: Text? = none,
-  hours: List<Window> = [],
-  helpers: List<Helper> = [],
-  adviser: Text? = none,  // who is set aside, or is talking to them
-  is_talking: Bool = false,
-  had_turn: Bool = false,  // at the end of the last step
+// A caller or a helper.
+data Party {
+  role: Role,
+  contact: Contact? = none,
+  phone: Phone? = none,
+  misses: Int = 0,
   rests_until: Moment = Moment.epoch(),
 }
 
-data Phone { caller: Text, is_callers: Bool, is_ringing: Bool }
+data Person {
+  name: Text,
+  ticket: Int,
+  parties: List<Party> = [Party { role: :caller }],
+  adviser: Text? = none,  // who is set aside, or is talking to them
+  is_talking: Bool = false,
+  had_turn: Bool = false,  // at the end of the last step
+}
+
+// The orders that the present step has to give.
+data Due { tickets: List<(Text, Int)> = [], hang_ups: List<Text> = [], misses: List<Missed> = [] }
 
 pub type Referee {
-  open: Window,
+  policy: Policy,
   line: List<Person> = [],
-  phones: Map<Text, Phone> = Map(),
+  tickets: Int = 0,
+  open_day: time.Date? = none,
   on_duty: Set<Text> = Set(),
   free: Set<Text> = Set(),
+  due: Due = Due {},
   pub readonly early_dials: Int = 0,  // those that were made before the adviser was free
 }
 
-pub fn Referee.new(open: Window) -> Referee { Referee { open } }
+pub fn Referee.new(policy: Policy) -> Referee { Referee { policy } }
 
 pub fn Referee.watch(edit self, happened: [Event], given: [Order], now: Moment) {
-  // A closing comes before the events of its step.
-  if given.first() is some(:report(closing)) {
-    owed = @line.filter(person => person.phone is not none and not person.is_talking)
-    expect closing.owed.map(each_owed => each_owed.caller) == owed.map(person => person.name)
-    gone = @line.filter(person => @has_left(person)).map(person => person.name)
-    @line.retain(person => not gone.has(person.name))
-  }
-
-  for event in happened { @hear(event) }
+  @follow_calendar(given, now)
+  for event in happened { @hear(event, now) }
   before = copy self
   for order in given { @obey(order, now) }
+  expect @due == Due {}
   @check_advisers(now)
   @check_places(before, now)
   for at in 0..@line.size { @line[at].had_turn = @has_turn(@line[at]) }
 }
 
-fn Referee.person(self, name: Str) -> edit Person {
-  @line.first_where(person => person.name == name) else panic("{name} isn't in line")
-}
-
-fn Referee.join(edit self, name: Str, helpers: List<Helper>?) {
-  if not @line.any(person => person.name == name) { @line.push(Person { name }) }
-  @stop_talking(name)
-  if helpers is some(named) { @person(name).helpers = named }
-}
-
-fn Referee.stop_talking(edit self, name: Str) {
-  edit person = @person(name)
-  if person.is_talking {
-    (person.is_talking, person.had_turn, person.adviser) = (false, false, none)
+// A closing comes before the events of its step.
+fn Referee.follow_calendar(edit self, given: [Order], now: Moment) {
+  today = if is_within([@policy.open], now, now) { some(time.date(now)) } else { none }
+  has_closed = @open_day is not none and @open_day != today
+  expect given.count(order => order is :report(_)) == if has_closed { 1 } else { 0 }
+  if has_closed {
+    owed = @line.filter(person => person.is_owed() and not person.is_talking)
+    expect given[0] is :report(closing)
+      and closing.owed.map(each_owed => each_owed.caller) == owed.map(person => person.name)
+    @line.retain(person => not person.has_left())
   }
+
+  if today is not none and today != @open_day {
+    for edit person in @line {
+      for edit member in person.parties { member.misses = 0 }
+    }
+  }
+
+  @open_day = today
 }
 
-fn Referee.hear(edit self, event: Event) {
+fn Referee.find(self, name: Str) -> Size? { @line.find_where(person => person.name == name) }
+
+fn Referee.position(self, name: Str) -> Size { @find(name) else panic("{name} isn't in line") }
+
+// The positions of the person and the party.
+fn Referee.find_call(self, call: Str) -> (Size, Size)? {
+  for at, person in @line {
+    if person.parties.find_where(member => member.phone?.call == call) is some(index) {
+      return (at, index)
+    }
+  }
+
+  none
+}
+
+fn Referee.hear(edit self, event: Event, now: Moment) {
   match event {
     :call(call) => {
-      @join(call.caller, call.helpers)
-      @phones[call.call] = Phone { caller: call.caller, is_callers: true, is_ringing: false }
+      at = @join(call.caller, call.helpers)
+      if @find_call(call.call) is none {
+        @stop_talking(at)
+        @must_hang_up(at, 0)
+        contact = @line[at].parties[0].contact
+        @line[at].parties[0] = Party { role: :caller, contact, phone: Phone { call: call.call } }
+      }
     }
     :callback(callback) => {
-      @join(callback.caller, callback.helpers)
-      @person(callback.caller).phone = callback.phone
-      @person(callback.caller).hours = callback.hours
+      at = @join(callback.caller, callback.helpers)
+      @stop_talking(at)
+      @agree(at, Contact {
+        phone: callback.phone,
+        hours: callback.hours,
+        answer_seconds: callback.answer_seconds,
+      })
     }
-    :cancel(who) => @line.retain(person => person.name != who.caller)
-    :helped(who) => {
-      @line.retain(person => person.name != who.caller)
-      @phones.retain((_, phone) => phone.caller != who.caller)
+    :cancel(who) => {
+      at = @position(who.caller)
+      for index in 0..@line[at].parties.size { @must_hang_up(at, index) }
+      _ = @line.remove(at)
     }
-    :cut_off(who) => @stop_talking(who.caller)
-    :answered(which) => if edit @phones.get(which.call) is some(phone) { phone.is_ringing = false }
-    :ended(which) => _ = @phones.swap_remove(which.call)
+    :helped(who) => _ = @line.remove(@position(who.caller))
+    :cut_off(who) => @stop_talking(@position(who.caller))
+    :answered(which) => if @find_call(which.call) is some((at, index)) {
+      if edit @line[at].parties[index].phone is some(phone) { phone.rings_until = none }
+    } else {
+      @due.hang_ups.push(which.call)
+    }
+    :ended(which) => if @find_call(which.call) is some((at, index)) {
+      phone = @line[at].parties[index].phone.take()
+      if phone?.is_miss_if_ended == true and @line[at].is_dialed() { @miss(at, index, now) }
+    }
     :free(who) => {
       @on_duty.add(who.adviser)
       @free.add(who.adviser)
@@ -97,23 +137,80 @@ fn Referee.hear(edit self, event: Event) {
   }
 }
 
+fn Referee.join(edit self, name: Str, helpers: List<Helper>?) -> Size {
+  if @find(name) is none {
+    @tickets += 1
+    @line.push(Person { name, ticket: @tickets })
+  }
+
+  at = @position(name)
+  @due.tickets.push((name, @line[at].ticket))
+  named = helpers else return at
+  var parties: List<Party> = [@line[at].parties[0]]
+  for helper in named {
+    fresh = as_party(helper)
+    parties.push_unique(@line[at].parties.first_where(member => member.is_same(fresh)) else fresh)
+  }
+
+  for index in 0..@line[at].parties.size {
+    if not parties.has(@line[at].parties[index]) { @must_hang_up(at, index) }
+  }
+
+  @line[at].parties = parties
+  at
+}
+
+fn as_party(helper: Helper) -> Party {
+  Helper { role, phone, hours, answer_seconds } = helper
+  Party {
+    role: if role is :relative { :relative } else { :captioner },
+    contact: Contact { phone, hours, answer_seconds },
+  }
+}
+
+fn Referee.agree(edit self, at: Size, contact: Contact) {
+  caller = copy @line[at].parties[0]
+  if caller.contact != contact {
+    if not caller.is_on_line() { @must_hang_up(at, 0) }
+    @line[at].parties[0] = Party { role: :caller, contact }
+  }
+
+  if caller.is_on_line() and caller.phone is some(phone) {
+    @line[at].parties[0].phone = Phone { call: phone.call }
+  }
+}
+
+fn Referee.stop_talking(edit self, at: Size) {
+  if not @line[at].is_talking { return }
+  for index in 0..@line[at].parties.size { @must_hang_up(at, index) }
+  edit person = @line[at]
+  (person.is_talking, person.had_turn, person.adviser) = (false, false, none)
+}
+
+fn Referee.must_hang_up(edit self, at: Size, index: Size) {
+  if @line[at].parties[index].phone.take() is some(phone) { @due.hang_ups.push(phone.call) }
+}
+
+fn Referee.miss(edit self, at: Size, index: Size, now: Moment) {
+  caller = copy @line[at].name
+  edit member = @line[at].parties[index]
+  member.misses += 1
+  has_tries = member.misses < @policy.retries.tries_per_day
+  if has_tries { member.rests_until = now + @policy.retries.pause }
+  retry_after = if has_tries { some(member.rests_until) } else { none }
+  @due.misses.push(Missed { caller, role: member.role, retry_after })
+}
+
 fn Referee.obey(edit self, order: Order, now: Moment) {
   match order {
-    :queued(queued) => {
-      edit person = @person(queued.caller)
-      expect person.ticket is none or person.ticket == queued.ticket
-      person.ticket = queued.ticket
-    }
-    :set_aside(kept) => @person(kept.caller).adviser = kept.adviser
-    :release(released) => for edit person in @line {
-      if person.name == released.caller { person.adviser = none }
+    :queued(queued) => expect @due.tickets.remove(0) == (queued.caller, queued.ticket)
+    :set_aside(kept) => @line[@position(kept.caller)].adviser = kept.adviser
+    :release(released) => if @find(released.caller) is some(at) {
+      (@line[at].adviser, @line[at].had_turn) = (none, false)
     }
     :dial(dial) => @check_dial(dial, now)
-    :hang_up(hung_up) => _ = @phones.swap_remove(hung_up.call)
-    :missed(missed) => {
-      edit person = @person(missed.caller)
-      person.rests_until = max(person.rests_until, missed.retry_after else (now + 24h))
-    }
+    :hang_up(hung_up) => @check_hang_up(hung_up.call, now)
+    :missed(missed) => expect @due.misses.remove(0) == missed
     :connect(connection) => @check_connection(connection)
     :refused(refused) => panic("{refused.event} was refused: {refused.reason}")
     :offer_callback(_) | :ask_outcome(_) | :report(_) => {}
@@ -121,51 +218,73 @@ fn Referee.obey(edit self, order: Order, now: Moment) {
 }
 
 fn Referee.check_dial(edit self, dial: Dial, now: Moment) {
-  person = @person(dial.caller)
-  helper = person.helpers.first_where(helper => helper.phone == dial.phone)
-  expect helper is not none or person.phone == dial.phone
-  expect is_within(helper?.hours else person.hours, now, dial.ring_until)
-  expect person.adviser == dial.adviser and @on_duty.has(dial.adviser)
-  expect not @phones.has(dial.call)
+  at = @position(dial.caller)
+  expect @line[at].adviser == dial.adviser and @on_duty.has(dial.adviser)
+  expect @find_call(dial.call) is none
   if not @free.has(dial.adviser) { @early_dials += 1 }
-  @phones[dial.call] = Phone { caller: dial.caller, is_callers: helper is none, is_ringing: true }
+  index = @line[at].parties.find_where(m => m.role == dial.role and m.contact?.phone == dial.phone)
+    else panic("{dial.phone} isn't one of {dial.caller}'s phones")
+  member = @line[at].parties[index]
+  expect member.phone is none and dial.ring_until >= now + member.ring_time()
+  expect @may_ring(member, now, dial.ring_until)
+  @line[at].parties[index].phone = Phone {
+    call: dial.call,
+    rings_until: dial.ring_until,
+    is_miss_if_ended: true,
+  }
+}
+
+fn Referee.check_hang_up(edit self, call: Str, now: Moment) {
+  if @due.hang_ups.find_where(due => due == call) is some(found) {
+    _ = @due.hang_ups.remove(found)
+    return
+  }
+
+  (at, index) = @find_call(call) else panic("there's no call {call} to hang up")
+  expect index > 0 or not @line[at].parties[0].is_on_line()
+  if @line[at].parties[index].phone.take()?.rings_until is some(until) and now >= until {
+    @miss(at, index, now)
+  }
 }
 
 fn Referee.check_connection(edit self, connection: Connect) {
   expect @free.swap_remove(connection.adviser)
-  expect connection.calls.size == 1 + @person(connection.caller).helpers.size
-  for call in connection.calls {
-    expect @phones[call].caller == connection.caller and not @phones[call].is_ringing
-  }
-
-  @person(connection.caller).adviser = connection.adviser
-  @person(connection.caller).is_talking = true
+  edit person = @line[@position(connection.caller)]
+  expect person.parties.all(member => member.is_on_line())
+  expect connection.calls == person.parties.filter_map(member => member.phone?.call)
+  (person.adviser, person.is_talking) = (connection.adviser, true)
 }
 
 fn Referee.check_advisers(self, now: Moment) {
-  kept = @line.filter(person => not person.is_talking).filter_map(person => person.adviser)
+  kept = @line.filter(person => person.is_dialed()).filter_map(person => person.adviser)
   expect Set.of(kept).size == kept.size and kept.all(adviser => @on_duty.has(adviser))
-  for _, phone in @phones {
-    if phone.is_ringing { expect @person(phone.caller).adviser is not none }
+  for person in @line {
+    for member in person.parties {
+      until = member.phone?.rings_until else continue
+      expect person.is_dialed() and now < until and @may_ring(member, now, now)
+    }
   }
 
   // Nobody waits while an adviser has nothing to do.
-  if is_within([@open], now, now) and @free.any(adviser => not kept.has(adviser)) {
-    expect @line.all(person => not @is_ready(person, now) or @has_turn(person))
+  if @open_day is not none and @free.any(adviser => not kept.has(adviser)) {
+    expect @line.all(person => not @is_passed_over(person, now))
   }
 }
 
 // When somebody's turn comes, everyone ahead of them who could be helped has had theirs. The one
 // exception is a call that was already being dialed, when there aren't advisers enough for both.
+// So nobody is dialed early unless there are enough.
 fn Referee.check_places(self, before: Referee, now: Moment) {
-  dialed = before.line.count(person => person.adviser is not none and not person.is_talking)
+  dialed = @line.count(person => person.is_dialed())
+  served = @line.count(person => person.is_talking) - before.line.count(person => person.is_talking)
   for at, person in @line {
-    was = before.line[at]
-    if not @has_turn(person) or was.had_turn { continue }
-    undialed_ahead =
-      before.line[..at].count(ahead => ahead.adviser is none and not @has_left(ahead))
-    if was.adviser is not none and dialed + undialed_ahead > @on_duty.size { continue }
-    expect @line[..at].all(ahead => not @is_ready(ahead, now) or @has_turn(ahead))
+    if person.adviser is none or person.had_turn { continue }
+    undialed_ahead = @line[..at].count(ahead => ahead.adviser is none and @is_ready(ahead, now))
+    are_enough = dialed + served + undialed_ahead <= @on_duty.size
+    if before.line[at].adviser is none { expect are_enough }
+    if @has_turn(person) and are_enough {
+      expect not @line[..at].any(ahead => @is_passed_over(ahead, now))
+    }
   }
 }
 
@@ -173,23 +292,37 @@ fn Referee.has_turn(self, person: Person) -> Bool {
   person.is_talking or (person.adviser is some(adviser) and @free.has(adviser))
 }
 
-fn Referee.is_on_line(self, person: Person) -> Bool {
-  @phones.any(
-    (_, phone) => phone.caller == person.name and phone.is_callers and not phone.is_ringing
-  )
+fn Referee.is_passed_over(self, person: Person, now: Moment) -> Bool {
+  not @has_turn(person) and (person.is_dialed() or @is_ready(person, now))
 }
 
-fn Referee.has_left(self, person: Person) -> Bool {
-  person.phone is none and person.adviser is none and not @is_on_line(person)
-}
-
+// Everyone who has yet to be rung may be, for as long as the slowest of them needs.
 fn Referee.is_ready(self, person: Person, now: Moment) -> Bool {
-  now >= person.rests_until
-    and (@is_on_line(person) or is_within(person.hours, now, now + longest_ring))
-    and person.helpers.all(helper => is_within(helper.hours, now, now + longest_ring))
+  to_ring = person.parties.filter(member => member.phone is none)
+  longest = to_ring.map(member => member.ring_time()).max() else 0s
+  to_ring.all(member => @may_ring(member, now, now + longest))
 }
+
+fn Referee.may_ring(self, member: Party, now: Moment, until: Moment) -> Bool {
+  member.contact is some(contact)
+    and member.misses < @policy.retries.tries_per_day
+    and now >= member.rests_until
+    and is_within(contact.hours, now, until)
+}
+
+fn Person.is_owed(self) -> Bool { @parties[0].contact is not none }
+fn Person.is_dialed(self) -> Bool { @adviser is not none and not @is_talking }
+
+fn Person.has_left(self) -> Bool {
+  not @is_owed() and @adviser is none and @parties[0].phone is none
+}
+
+fn Party.is_same(self, other: Party) -> Bool { @role == other.role and @contact == other.contact }
+fn Party.is_on_line(self) -> Bool { @phone is some(phone) and phone.rings_until is none }
+fn Party.ring_time(self) -> Duration { 2s * (@contact?.answer_seconds else 0) + 30s + 1m * @misses }
 
 fn is_within(agreed: [Window], from: Moment, to: Moment) -> Bool {
-  midnight = time.date(from).start_of_day()
-  agreed.any(window => midnight + 1m * window.from <= from and to < midnight + 1m * window.to)
+  every minute in from.seconds() / 60..=to.seconds() / 60 {
+    agreed.any(window => window.from <= minute % 1440 < window.to)
+  }
 }
