@@ -1,4 +1,5 @@
 // Whole days on a made-up switch, with the referee watching every step.
+import bytes
 import ./desk { Desk, Policy }
 import ./helpers { at, windows }
 import ./orders { Order }
@@ -20,6 +21,15 @@ fn rehearse(
   for start in starts {
     for second in 0..length.seconds() {
       now = at("09:00", start + 1s * second)
+      if habits.seconds_between_restarts is some(period) and second % period == period - 1 {
+        state = bytes.try_decode<Desk>(bytes.encode(state)) else panic("the line reads back")
+        leftovers = state.resume()
+        judge.watch_restart(leftovers, now.moment)
+        phones.obey(leftovers, now)
+        phones.restart(now)
+        all_given.append(leftovers)
+      }
+
       happened = phones.tick(now)
       given = state.step(happened, policy, now)
       if not (happened.is_empty() and given.is_empty()) or second % 60 == 0 {
@@ -45,6 +55,24 @@ test "the rules hold through two troubled days" {
 
   (given, _) = rehearse(habits, each(0..4), "09:00-12:00", [0h, 24h], 200m)
   expect given.count(order => order is :report(_)) == 2
+  expect not given.any(order => order is :refused(_))
+  expect given.count(order => order is :connect(_)) >= 20
+}
+
+test "the rules hold through restarts and refused events" {
+  set_time_limit(120s)
+  habits = Habits {
+    advisers: each(1, 3),
+    people: 20,
+    seconds_between_calls: 100,
+    mishap_chance: 0.25,
+    nonsense_chance: 0.005,
+    seconds_between_restarts: each(431, 1801),
+  }
+
+  (given, _) = rehearse(habits, each(0..2), "09:00-12:00", [0h, 24h], 200m)
+  expect given.count(order => order is :refused(_)) >= 100
+  expect given.count(order => order is :ask_outcome(_)) >= 3
   expect given.count(order => order is :connect(_)) >= 20
 }
 

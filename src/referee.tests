@@ -1,8 +1,9 @@
 // Watches the events and the orders, and checks the rules in NOTES.md. It keeps its own books, and
 // calls none of the desk's logic. Its local time is UTC.
+import json
 import time
 import ./desk { Policy }
-import ./events { Event, Helper }
+import ./events { Callback, Event, Helper }
 import ./hours { Window }
 import ./orders { Connect, Dial, Missed, Order, Role }
 import ./party { Contact }
@@ -28,7 +29,13 @@ data Person {
 }
 
 // The orders that the present step has to give.
-data Due { tickets: List<(Text, Int)> = [], hang_ups: List<Text> = [], misses: List<Missed> = [] }
+data Due {
+  tickets: List<(Text, Int)> = [],
+  hang_ups: List<Text> = [],
+  misses: List<Missed> = [],
+  refusals: List<Text> = [],
+  questions: List<Text> = [],  // the callers whose outcome has to be asked for
+}
 
 pub type Referee {
   policy: Policy,
@@ -45,13 +52,37 @@ pub fn Referee.new(policy: Policy) -> Referee { Referee { policy } }
 
 pub fn Referee.watch(edit self, happened: [Event], given: [Order], now: Moment) {
   @follow_calendar(given, now)
-  for event in happened { @hear(event, now) }
+  for event in happened {
+    if @is_wrong(event) { @due.refusals.push(json.encode(event)) } else { @hear(event, now) }
+  }
+
   before = copy self
   for order in given { @obey(order, now) }
   expect @due == Due {}
   @check_advisers(now)
   @check_places(before, now)
   for at in 0..@line.size { @line[at].had_turn = @has_turn(@line[at]) }
+}
+
+// A new worker knows of no adviser and of nobody holding, and ends the calls that were dialed.
+pub fn Referee.watch_restart(edit self, given: [Order], now: Moment) {
+  (@on_duty, @free) = (Set(), Set())
+  for at in 0..@line.size {
+    if @line[at].is_talking {
+      @due.questions.push(@line[at].name)
+      continue
+    }
+
+    if not (@line[at].parties[0].phone?.call else "").starts_with("out-") {
+      @line[at].parties[0].phone = none
+    }
+
+    for index in 0..@line[at].parties.size { @must_hang_up(at, index) }
+  }
+
+  for order in given { @obey(order, now) }
+  expect @due == Due {}
+  @check_advisers(now)
 }
 
 // A closing comes before the events of its step.
@@ -90,6 +121,36 @@ fn Referee.find_call(self, call: Str) -> (Size, Size)? {
   none
 }
 
+// Whether the event has to be refused. The books are then left as they are.
+fn Referee.is_wrong(self, event: Event) -> Bool {
+  match event {
+    :call(call) => @find_call(call.call) is some((at, _)) and @line[at].name != call.caller
+    :callback(callback) => not @could_ever_ring(callback)
+    :cancel(who) => @find(who.caller) is none
+    :helped(who) | :cut_off(who) => not (@find(who.caller) is some(at) and @line[at].is_talking)
+    :free(who) => @line.any(person => person.is_talking and person.adviser == who.adviser)
+    :answered(_) | :ended(_) | :away(_) => false
+  }
+}
+
+fn Referee.could_ever_ring(self, callback: Callback) -> Bool {
+  var parties: List<Party> = [Party { role: :caller, contact: contact_in(callback) }]
+  if callback.helpers is some(named) {
+    parties.append(named.map(as_party))
+  } else if @find(callback.caller) is some(at) {
+    parties.append(@line[at].parties[1..].map(m => Party { role: m.role, contact: m.contact }))
+  }
+
+  rested = Person { name: callback.caller, ticket: 0, parties }
+  any minute in @policy.open.from..@policy.open.to {
+    @is_ready(rested, Moment.epoch() + 1m * minute)
+  }
+}
+
+fn contact_in(callback: Callback) -> Contact {
+  Contact { phone: callback.phone, hours: callback.hours, answer_seconds: callback.answer_seconds }
+}
+
 fn Referee.hear(edit self, event: Event, now: Moment) {
   match event {
     :call(call) => {
@@ -104,11 +165,7 @@ fn Referee.hear(edit self, event: Event, now: Moment) {
     :callback(callback) => {
       at = @join(callback.caller, callback.helpers)
       @stop_talking(at)
-      @agree(at, Contact {
-        phone: callback.phone,
-        hours: callback.hours,
-        answer_seconds: callback.answer_seconds,
-      })
+      @agree(at, contact_in(callback))
     }
     :cancel(who) => {
       at = @position(who.caller)
@@ -212,8 +269,9 @@ fn Referee.obey(edit self, order: Order, now: Moment) {
     :hang_up(hung_up) => @check_hang_up(hung_up.call, now)
     :missed(missed) => expect @due.misses.remove(0) == missed
     :connect(connection) => @check_connection(connection)
-    :refused(refused) => panic("{refused.event} was refused: {refused.reason}")
-    :offer_callback(_) | :ask_outcome(_) | :report(_) => {}
+    :refused(refused) => expect @due.refusals.remove(0) == refused.event
+    :ask_outcome(talk) => expect @due.questions.remove(0) == talk.caller
+    :offer_callback(_) | :report(_) => {}
   }
 }
 

@@ -12,6 +12,9 @@ pub data Habits {
   callback_chance: F64 = 0.6,
   // How often somebody has narrow hours, misses a call, hangs up, is cut off or takes a break.
   mishap_chance: F64 = 0.0,
+  // How often, in a quiet second, the switch says things that can't be true.
+  nonsense_chance: F64 = 0.0,
+  seconds_between_restarts: Int? = none,
 }
 
 type Plan = say(Event) | end_talk(caller: Text, number: Int) | finish_notes(adviser: Text)
@@ -21,6 +24,8 @@ pub type Switch {
   rng: random.Rng,
   agenda: List<(Moment, Plan)> = [],
   talks: Map<Text, (Text, Int)> = Map(),  // each caller's adviser, and the conversation's number
+  holding: Map<Text, Text> = Map(),       // the calls that came in and aren't put through yet
+  free: Set<Text> = Set(),
   numbers: Int = 0,
 }
 
@@ -66,7 +71,48 @@ pub fn Switch.tick(edit self, now: Now) -> List<Event> {
     happened = @new_call(now)
   }
 
+  if happened.is_empty()
+      and @habits.nonsense_chance > 0.0
+      and @rng.chance(@habits.nonsense_chance) {
+    return @nonsense()
+  }
+
+  for event in happened { @note(event) }
   happened
+}
+
+fn Switch.note(edit self, event: Event) {
+  if event is :call(call) { @holding[call.call] = call.caller }
+  if event is :ended(which) { _ = @holding.swap_remove(which.call) }
+  if event is :free(who) { @free.add(who.adviser) }
+  if event is :away(who) { @free.swap_remove(who.adviser) }
+}
+
+// Events that the worker has to refuse.
+fn Switch.nonsense(edit self) -> List<Event> {
+  caller = "caller {@rng.below(@habits.people)}"
+  var happened: List<Event> = [
+    :cancel(Caller { caller: "nobody" }),
+    :callback(Callback { caller, phone: "night phone", hours: windows("02:00-03:00") }),
+  ]
+
+  if @talks.get(caller) is some((adviser, _)) {
+    happened.push(:free(Adviser { adviser }))
+  } else {
+    happened.extend([:helped(Caller { caller }), :cut_off(Caller { caller })])
+  }
+
+  for call, _ in @holding { happened.push(:call(Call { caller: "nobody", call })) }
+  happened
+}
+
+// A new worker is told who is holding at once, but an adviser may have gone for a while.
+pub fn Switch.restart(edit self, now: Now) {
+  for call, caller in copy @holding { @later(now, 0, 0, :say(:call(Call { caller, call }))) }
+  for adviser in replace(edit @free, Set()) {
+    pause = if @is_unlucky() { 600 } else { 0 }
+    @later(now, pause, pause, :finish_notes(adviser))
+  }
 }
 
 fn Switch.end_talk(edit self, caller: Str, now: Now) {
@@ -122,7 +168,10 @@ pub fn Switch.obey(edit self, given: [Order], now: Now) {
       @later(now, 700, 900, :finish_notes(kept.adviser))
     }
 
+    if order is :hang_up(hung_up) { _ = @holding.swap_remove(hung_up.call) }
     if order is :connect(connection) {
+      @holding.retain((call, _) => not connection.calls.has(call))
+      @free.swap_remove(connection.adviser)
       @numbers += 1
       @talks[connection.caller] = (connection.adviser, @numbers)
       @later(now, 120, 600, :end_talk(connection.caller, @numbers))
