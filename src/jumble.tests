@@ -1,0 +1,106 @@
+// Events in any order, whether or not they make sense, among a few callers and advisers. Unlike a
+// simulated day, this has them collide within a step, at closing and at the end of the agreed
+// hours.
+import bytes
+import random
+import ./desk { Desk, Policy }
+import ./events { Adviser, Call, CallId, Callback, Caller, Event, Helper }
+import ./helpers { at, windows }
+import ./party { Retries }
+import ./referee { Referee }
+import ./hours { Window }
+
+type Dice { rng: random.Rng, dialed: List<Text> = [] }
+
+fn Dice.pick<T: Copy>(edit self, choices: [T]) -> T { choices[@rng.below(choices.size)] }
+
+fn Dice.hours(edit self) -> List<Window> {
+  windows(@pick([
+    "00:00-24:00",
+    "00:00-24:00",
+    "09:00-09:12",
+    "09:05-09:08 09:08-09:20 09:40-10:10",
+  ]))
+}
+
+fn Dice.helpers(edit self) -> List<Helper>? {
+  if @rng.chance(0.5) { return none }
+  var named = List<Helper>()
+  for (role, phone) in [
+    (events.HelperRole.relative, "son"),
+    (:relative, "aunt"),
+    (:captioner, "c"),
+  ] {
+    if @rng.chance(0.2) {
+      named.push(Helper { role, phone, hours: @hours(), answer_seconds: @pick([5, 70]) })
+    }
+  }
+
+  named
+}
+
+fn Dice.event(edit self) -> Event {
+  caller = @pick(["ann", "bob", "cy", "dee", "eve"])
+  adviser = @pick(["kim", "lee", "max"])
+  incoming = if @rng.chance(0.8) { "from {caller}" } else { "shared" }
+  dialed = @pick(["out-0-0"] + @dialed.last_items(3))
+  match @rng.below(20) {
+    0..=1 => :call(Call { caller, call: incoming, helpers: @helpers() })
+    2..=3 => :callback(Callback {
+      caller,
+      phone: caller,
+      hours: @hours(),
+      answer_seconds: @pick([0, 60]),
+      helpers: @helpers(),
+    })
+    4 => :cancel(Caller { caller })
+    5..=7 => :answered(CallId { call: dialed })
+    8 => :ended(CallId { call: dialed })
+    9..=10 => :ended(CallId { call: incoming })
+    11..=14 => :helped(Caller { caller })
+    15 => :cut_off(Caller { caller })
+    16..=18 => :free(Adviser { adviser })
+    else => :away(Adviser { adviser })
+  }
+}
+
+// Returns how many phones were rung before their adviser was free.
+fn play(seed: Int) -> Int {
+  var dice = Dice { rng: random.new(seed) }
+  policy = Policy {
+    open: windows(dice.pick(["09:00-10:00", "00:00-24:00"]))[0],
+    retries: Retries { tries_per_day: dice.pick([1, 3]), pause: dice.pick([1s, 2m]) },
+  }
+
+  var state = Desk.new(), judge = Referee.new(policy)
+  for day in 0..3 {
+    var passed = 24h * day
+    while passed < 24h * day + 75m {
+      // The clock is sometimes set back.
+      passed += dice.pick([0s, 300ms, 1s, 9700ms, 20s, 45s, 2m, -30s])
+      now = at("08:58", passed)
+      if dice.rng.chance(0.01) {
+        state = bytes.try_decode<Desk>(bytes.encode(state)) else panic("the line reads back")
+        judge.watch_restart(state.resume(), now.moment)
+      }
+
+      happened = List.filled_by(dice.pick([0, 1, 1, 2, 6]), _ => dice.event())
+      given = state.step(happened, policy, now)
+      judge.watch(happened, given, now.moment)
+      for order in given {
+        if order is :dial(dial) { dice.dialed.push(dial.call) }
+      }
+    }
+  }
+
+  judge.early_dials
+}
+
+test "the rules hold whatever the switch says" (seed: u32) { _ = play(seed) }
+
+test "they hold in a fixed set of runs, in which many phones are rung early" {
+  set_time_limit(120s)
+  var early_dials = 0
+  for seed in 0..300 { early_dials += play(seed) }
+  expect early_dials >= 100
+}
