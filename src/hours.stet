@@ -58,19 +58,45 @@ pub spec fn is_agreed(hours: [Window], second: Int) -> Bool {
   any window in hours { window.from * 60 <= second < window.to * 60 }
 }
 
+// Each second on the clock is agreed, from `start` until so many seconds later.
+spec fn is_agreed_for(hours: [Window], start: Int, seconds: Int) -> Bool {
+  every second in start..=start + seconds { is_agreed(hours, second % (24 * 60 * 60)) }
+}
+
+// The same, from now until a moment. If the clocks change before then, it goes by what they show.
+pub spec fn is_agreed_until(hours: [Window], now: Now, until: Moment) -> Bool {
+  seconds = until.seconds() - now.moment.seconds()
+  if now.next_change is some(change) and seconds >= change.seconds_away {
+    is_agreed_for(hours, now.second, change.seconds_away - 1)
+      and is_agreed_for(hours, change.second, seconds - change.seconds_away)
+  } else {
+    is_agreed_for(hours, now.second, seconds)
+  }
+}
+
 pub fn cover(hours: [Window], second: SecondOfDay) -> Bool {
   claim result == is_agreed(hours, second)
 
   has_minute(hours, second / 60)
 }
 
-// Whether the hours last without a break from `start` until `length` later, even past midnight.
-pub fn cover_for(hours: [Window], start: SecondOfDay, length: Duration) -> Bool {
+// Whether the hours last without a break from `start` until `seconds` later, even past midnight.
+pub fn cover_for(hours: [Window], start: SecondOfDay, seconds: Int) -> Bool {
   claim if result { is_agreed(hours, start) }
+  claim if seconds >= 0 { result == is_agreed_for(hours, start, seconds) }
 
   if not cover(hours, start) { return false }
-  for minute in start / 60 + 1..=(start + length.seconds()) / 60 {
-    if not has_minute(hours, minute % minutes_per_day) { return false }
+  for minute in start / 60 + 1..=(start + seconds) / 60 {
+    invariant every second in start..minute * 60 { is_agreed(hours, second % (24 * 60 * 60)) }
+
+    if not has_minute(hours, minute % minutes_per_day) {
+      prove not is_agreed(hours, minute * 60 % (24 * 60 * 60))
+      return false
+    }
+
+    prove every second in minute * 60..minute * 60 + 60 {
+      is_agreed(hours, second % (24 * 60 * 60))
+    }
   }
 
   true
@@ -79,13 +105,14 @@ pub fn cover_for(hours: [Window], start: SecondOfDay, length: Duration) -> Bool 
 // The same, from now until a moment, even if the clocks change in between.
 pub fn cover_until(hours: [Window], now: Now, until: Moment) -> Bool {
   claim if result { is_agreed(hours, now.second) }
+  claim if until >= now.moment { result == is_agreed_until(hours, now, until) }
 
   seconds = until.seconds() - now.moment.seconds()
   if now.next_change is some(change) and seconds >= change.seconds_away {
-    cover_for(hours, now.second, 1s * (change.seconds_away - 1))
-      and cover_for(hours, change.second, 1s * (seconds - change.seconds_away))
+    cover_for(hours, now.second, change.seconds_away - 1)
+      and cover_for(hours, change.second, seconds - change.seconds_away)
   } else {
-    cover_for(hours, now.second, 1s * seconds)
+    cover_for(hours, now.second, seconds)
   }
 }
 

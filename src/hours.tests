@@ -17,10 +17,10 @@ test "a window has its first second, and not its end" {
 }
 
 test "a stretch of time may cross windows that touch, but no gap" {
-  expect cover_for(windows("10:00-11:00 09:00-10:00"), 10 * 3600 - 30, 5m)
-  expect not cover_for(windows("09:00-10:00 10:01-11:00"), 10 * 3600 - 30, 5m)
-  expect cover_for(windows("00:00-24:00"), 24 * 3600 - 30, 5m)
-  expect not cover_for(windows("20:00-24:00"), 24 * 3600 - 30, 5m)
+  expect cover_for(windows("10:00-11:00 09:00-10:00"), 10 * 3600 - 30, 300)
+  expect not cover_for(windows("09:00-10:00 10:01-11:00"), 10 * 3600 - 30, 300)
+  expect cover_for(windows("00:00-24:00"), 24 * 3600 - 30, 300)
+  expect not cover_for(windows("20:00-24:00"), 24 * 3600 - 30, 300)
 }
 
 test "a stretch is covered when each of its seconds is" (
@@ -34,7 +34,7 @@ test "a stretch is covered when each of its seconds is" (
     if not hours.any(w => w.from * 60 <= second < w.to * 60) { is_covered = false }
   }
 
-  expect cover_for(hours, start, 1s * Int(seconds)) == is_covered
+  expect cover_for(hours, start, seconds) == is_covered
 }
 
 test "hours go by the local clock, in summer too" {

@@ -18,6 +18,13 @@ pub type Order =
 
 pub Order is Json { tag = :member("order") }
 
+pub spec fn Order.begins_a_call(self) -> Bool { self is :dial(_) | :connect(_) }
+
+// Nobody is rung or put through.
+pub spec fn are_quiet(orders: [Order]) -> Bool {
+  every order in orders { not order.begins_a_call() }
+}
+
 pub type Role = caller | relative | captioner
 
 pub data Queued { caller: Text, ticket: Int, ahead: Int }

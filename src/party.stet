@@ -37,7 +37,7 @@ pub fn can_meet(contacts: [Contact], open: Window) -> Bool {
   starts = [open.from] + contacts.flat_map(contact => contact.hours.map(window => window.from))
   starts.any(minute => {
     open.from <= minute < open.to
-      and contacts.all(contact => hours.cover_for(contact.hours, minute * 60, longest))
+      and contacts.all(contact => hours.cover_for(contact.hours, minute * 60, longest.seconds()))
   })
 }
 
@@ -51,9 +51,16 @@ pub spec fn Party.has_agreed_to(self, now: Now) -> Bool {
   @contact is some(contact) and hours.is_agreed(contact.hours, now.second)
 }
 
+pub spec fn Party.has_agreed_until(self, now: Now, until: Moment) -> Bool {
+  @contact is some(contact)
+    and until >= now.moment
+    and hours.is_agreed_until(contact.hours, now, until)
+}
+
 // Whether their phone may ring from now until `length` later.
 pub fn Party.may_ring_for(self, length: Duration, now: Now) -> Bool {
   claim if result { @has_agreed_to(now) }
+  claim if result and length >= 0s { @has_agreed_until(now, now.moment + length) }
 
   contact = @contact else return false
   is_rested = match @rest {

@@ -188,6 +188,35 @@ pub fn Request.can_be_gathered(self, now: Now) -> Bool {
   @parties.all(party => party.leg is not :idle or party.may_ring_for(longest, now))
 }
 
+// What has to be true of a request, once a phone has been rung for it or it has been put through.
+pub spec fn Request.bears_out(self, order: Order, now: Now) -> Bool {
+  match order {
+    :dial(dial) => dial.caller == @place.caller
+      and @stage is :dialing(adviser, _)
+      and adviser == dial.adviser
+      and any party in @parties { is_rung_by(party, dial, now) }
+    :connect(connection) => connection.caller == @place.caller
+      and @stage is :talking(adviser)
+      and adviser == connection.adviser
+      and connection.calls.size == @parties.size
+      and every at, party in @parties {
+        party.leg is :on_line(on_line) and on_line.call == connection.calls[at]
+      }
+    else => false
+  }
+}
+
+// The order names their phone, the whole ring is in their hours, and it's on record as ringing.
+spec fn is_rung_by(party: Party, dial: Dial, now: Now) -> Bool {
+  party.contact is some(contact)
+    and contact.phone == dial.phone
+    and party.role == dial.role
+    and party.has_agreed_until(now, dial.ring_until)
+    and party.leg is :ringing(ringing)
+    and ringing.call == dial.call
+    and ringing.until == dial.ring_until
+}
+
 // Moves the request on, given the adviser whose turn it has. It's put through if everyone is ready,
 // and otherwise each phone is rung when that should bring its owner there as the adviser is free.
 pub fn Request.proceed(
@@ -198,6 +227,9 @@ pub fn Request.proceed(
   edit orders: List<Order>,
 ) {
   claim if @stage is :dialing(adviser, _) { adviser == opening.adviser }
+  claim every order in orders {
+    not order.begins_a_call() or (old orders).has(order) or @bears_out(order, now)
+  }
 
   if opening.outlook is :free(_) and @parties.all(party => party.leg is :on_line(_)) {
     return @connect(opening.adviser, history, now, edit orders)
@@ -211,6 +243,13 @@ pub fn Request.proceed(
 
   meeting = @meeting_time(opening.outlook, history, now)
   for at in 0..@parties.size {
+    invariant if @stage is :dialing(adviser, _) { adviser == opening.adviser }
+    invariant every order in orders {
+      not order.begins_a_call()
+        or (old orders).has(order)
+        or (order is :dial(_) and @bears_out(order, now))
+    }
+
     party = @parties[at]
     to_answer = history.time_to_answer(party)
     if party.leg is not :idle or now.moment + to_answer < meeting { continue }
@@ -251,6 +290,7 @@ fn Request.set_aside(edit self, opening: Opening, edit orders: List<Order>) {
 
 fn Request.dial(edit self, at: Size, length: Duration, now: Now, edit orders: List<Order>) {
   proved require at < @parties.size and @parties[at].has_agreed_to(now)
+  proved require @parties[at].has_agreed_until(now, now.moment + length)
   proved require @stage is :dialing(_, _)
 
   // The order names that party's phone, and the adviser who is set aside.
