@@ -7,7 +7,7 @@ import time
 import ./events { Call, Callback, Event, Helper }
 import ./history { History }
 import ./hours { Now, Window }
-import ./orders { HangUp, Obstacle, Order, Queued, Refused, Talk }
+import ./orders { HangUp, Obstacle, Order, Queued, Refused, Talk, are_quiet }
 import ./party { Contact, Retries }
 import ./report { Owed, Report, Tally }
 import ./request { Place, Request }
@@ -66,10 +66,33 @@ spec fn keeps_promises(before: [Request], after: [Request], happened: [Event]) -
   }
 }
 
+// Each order to dial or connect is about a request in the line, whose state bears it out.
+spec fn are_borne_out(given: [Order], line: [Request], now: Now) -> Bool {
+  every order in given {
+    if order.begins_a_call() {
+      any request in line { request.bears_out(order, now) }
+    }
+  }
+}
+
+// Each call that's being dialed has an adviser of its own, who is on duty.
+spec fn have_own_advisers(line: [Request], advisers: Team) -> Bool {
+  (every request in line {
+    if request.stage is :dialing(adviser, _) { advisers.is_on_duty(adviser) }
+  })
+    and every j in 0..line.size {
+      every i in 0..j {
+        if line[i].stage is :dialing(a, _) and line[j].stage is :dialing(b, _) { a != b }
+      }
+    }
+}
+
 // Takes in what has happened since the last step, if anything has, and says what to do now. All of
 // the events come before any decision, so that none is made on news that's already out of date.
 pub fn Desk.step(edit self, happened: [Event], policy: Policy, now: Now) -> List<Order> {
   claim keeps_promises(old @line, @line, happened)
+  claim are_borne_out(result, @line, now)
+  claim have_own_advisers(@line, @team)
 
   var orders = List<Order>()
   @take_in(happened, policy, now, edit orders)
@@ -78,9 +101,14 @@ pub fn Desk.step(edit self, happened: [Event], policy: Policy, now: Now) -> List
   orders
 }
 
+spec fn is_silent(line: [Request]) -> Bool {
+  every request in line { request.stage is not :dialing(_, _) }
+}
+
 // The last step before the worker ends. It begins nothing, and reports on the day so far.
 pub fn Desk.stop(edit self, happened: [Event], policy: Policy, now: Now) -> List<Order> {
   claim keeps_promises(old @line, @line, happened)
+  claim are_quiet(result) and is_silent(@line)
 
   var orders = List<Order>()
   @take_in(happened, policy, now, edit orders)
@@ -94,6 +122,8 @@ pub fn Desk.stop(edit self, happened: [Event], policy: Policy, now: Now) -> List
 // place is kept, but the switch has to say again who is holding and who is free.
 pub fn Desk.resume(edit self) -> List<Order> {
   claim keeps_promises(old @line, @line, [])
+  claim are_quiet(result) and is_silent(@line)
+  claim every name: Text { not @team.is_on_duty(name) }
 
   var orders = List<Order>()
   @team.set_all_away()
@@ -109,6 +139,7 @@ pub fn Desk.resume(edit self) -> List<Order> {
 
 fn Desk.take_in(edit self, happened: [Event], policy: Policy, now: Now, edit orders: List<Order>) {
   claim keeps_promises(old @line, @line, happened)
+  claim if are_quiet(old orders) { are_quiet(orders) }
 
   @follow_calendar(policy, now, edit orders)
   for event in happened {
@@ -121,6 +152,7 @@ fn Desk.take_in(edit self, happened: [Event], policy: Policy, now: Now, edit ord
 fn Desk.handle(edit self, event: Event, policy: Policy, now: Now, edit orders: List<Order>) {
   // Hanging up, choosing a callback and calling again all leave a caller where they were.
   claim every was in old @line { dismisses(event, was.place.caller) or is_kept(was, @line) }
+  claim if are_quiet(old orders) { are_quiet(orders) }
 
   match event {
     :call(call) => @take_call(call, now, edit orders)

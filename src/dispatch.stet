@@ -3,16 +3,9 @@
 part of desk
 
 fn Desk.dispatch(edit self, policy: Policy, now: Now, edit orders: List<Order>) {
-  // Each call that's being dialed has an adviser of its own, who is on duty.
-  claim every request in @line {
-    if request.stage is :dialing(adviser, _) { @team.is_on_duty(adviser) }
-  }
-
-  claim every j in 0..@line.size {
-    every i in 0..j {
-      if @line[i].stage is :dialing(a, _) and @line[j].stage is :dialing(b, _) { a != b }
-    }
-  }
+  proved require are_quiet(orders)
+  claim are_borne_out(orders, @line, now)
+  claim have_own_advisers(@line, @team)
 
   for edit request in @line { request.review(policy.retries, now, edit orders) }
 
@@ -48,6 +41,9 @@ fn Desk.serve(edit self, in_turn: [Size], openings: [Opening], now: Now, edit or
     request.stage is not :dialing(_, _) or in_turn.has(at)
   }
 
+  proved require every turn, at in in_turn { at < @line.size and not in_turn[..turn].has(at) }
+  proved require are_quiet(orders)
+  claim are_borne_out(orders, @line, now)
   claim every opening in openings { @team.is_on_duty(opening.adviser) }
   claim every at, request in @line {
     if request.stage is :dialing(adviser, _) {
@@ -56,6 +52,13 @@ fn Desk.serve(edit self, in_turn: [Size], openings: [Opening], now: Now, edit or
   }
 
   for turn, at in in_turn {
+    invariant @line.size == old @line.size
+    invariant every order in orders {
+      if order.begins_a_call() {
+        any t in 0..turn { @line[in_turn[t]].bears_out(order, now) }
+      }
+    }
+
     invariant every opening in openings { @team.is_on_duty(opening.adviser) }
     invariant every i, request in @line {
       if request.stage is :dialing(adviser, _) {

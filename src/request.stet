@@ -3,7 +3,9 @@ import bytes { Bytes }
 import ./events { Helper }
 import ./history { History }
 import ./hours { Now }
-import ./orders { Connect, Dial, Missed, Obstacle, Offer, Order, Release, Role, SetAside }
+import ./orders {
+  Connect, Dial, Missed, Obstacle, Offer, Order, Release, Role, SetAside, are_quiet,
+}
 import ./party { Contact, Party, Retries }
 import ./team { Opening, Outlook }
 
@@ -70,6 +72,8 @@ pub fn Request.agree(edit self, take contact: Contact, edit orders: List<Order>)
 
 // A helper who was already needed carries on as before, whether ringing or resting after a miss.
 pub fn Request.set_helpers(edit self, helpers: [Helper], edit orders: List<Order>) {
+  claim if are_quiet(old orders) { are_quiet(orders) }
+
   var former = copy @parties[1..], parties: List<Party> = [@parties[0]]
   for helper in helpers {
     fresh = helper_party(helper)
@@ -117,6 +121,8 @@ fn Request.miss(edit self, at: Size, retries: Retries, now: Now, edit orders: Li
 
 // Gives up on phones that have rung for long enough, and on an attempt that can't succeed.
 pub fn Request.review(edit self, retries: Retries, now: Now, edit orders: List<Order>) {
+  claim if are_quiet(old orders) { are_quiet(orders) }
+
   if @stage is not :dialing(_, _) { return }
   for at in 0..@parties.size {
     if @parties[at].leg is :ringing(ringing) and now.moment >= ringing.until {
@@ -136,6 +142,8 @@ pub fn Request.review(edit self, retries: Retries, now: Now, edit orders: List<O
 
 // Ends an attempt. A caller who is on the line may go on holding.
 pub fn Request.call_off(edit self, edit orders: List<Order>) {
+  claim if are_quiet(old orders) { are_quiet(orders) }
+
   if @stage is not :dialing(_, _) { return }
   for at, edit party in @parties {
     if at > 0 or party.leg is :ringing(_) { party.hang_up(edit orders) }
@@ -146,6 +154,8 @@ pub fn Request.call_off(edit self, edit orders: List<Order>) {
 }
 
 pub fn Request.hang_up_all(edit self, edit orders: List<Order>) {
+  claim if are_quiet(old orders) { are_quiet(orders) }
+
   @call_off(edit orders)
   for edit party in @parties { party.hang_up(edit orders) }
   @stage = :waiting
@@ -154,6 +164,9 @@ pub fn Request.hang_up_all(edit self, edit orders: List<Order>) {
 // For when the worker won't hear what becomes of the calls. Those that it dialed are hung up, and
 // one that the caller made is left to the switch. A conversation goes on.
 pub fn Request.let_go(edit self, edit orders: List<Order>) {
+  claim if are_quiet(old orders) { are_quiet(orders) }
+  claim @stage is not :dialing(_, _)
+
   if @stage is :talking(_) { return }
   if @parties[0].call() is some(call) and not call.starts_with(events.dialed_prefix) {
     @parties[0].forget_call()
