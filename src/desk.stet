@@ -67,7 +67,7 @@ spec fn keeps_promises(before: [Request], after: [Request], happened: [Event]) -
 }
 
 // Each order to dial or connect is about a request in the line, whose state bears it out.
-spec fn are_borne_out(given: [Order], line: [Request], now: Now) -> Bool {
+pub spec fn are_borne_out(given: [Order], line: [Request], now: Now) -> Bool {
   every order in given {
     if order.begins_a_call() {
       any request in line { request.bears_out(order, now) }

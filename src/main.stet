@@ -36,6 +36,12 @@ Run is cli.Cli {
 const grace = 10s
 
 fn run(folder: Path, options: Run) {
+  // The worker goes by the machine's time zone.
+  claim before zone.local(rules) { last system.time_zone returned found and rules == found }
+  claim before worker.run(_, _, given) {
+    last zone.local returned found and identical(given, found)
+  }
+
   local_zone = zone.local(system.time_zone())
   policy = Policy {
     open: options.open,

@@ -26,6 +26,19 @@ type News { events: List<Event> = [], refusals: List<Order> = [], is_last: Bool 
 pub fn run(folder: Path, policy: Policy, local_zone: Zone) {
   claim never uses Stdout except [commit]
 
+  // No step is taken until the last worker's advisers and calls have been let go of.
+  claim before Desk.step(_) { Desk.resume returned _ }
+
+  // Whoever is rung or put through, the line that's saved bears it out at the latest local time.
+  claim before Now.at(moment, used) {
+    last Clock.now returned moment and identical(used, local_zone)
+  }
+
+  claim before commit(_, saved, given) {
+    orders.are_quiet(given)
+      or (last Now.at returned now and desk.are_borne_out(given, saved.desk.line, now))
+  }
+
   var state = Ledger { desk: ledger.load(folder)?.desk else Desk.new(), policy }
   var lines = streams.LineReader.new(system.no_limit)
   leftovers = state.desk.resume()
@@ -44,6 +57,8 @@ pub fn run(folder: Path, policy: Policy, local_zone: Zone) {
 }
 
 fn listen(edit lines: streams.LineReader) -> News {
+  claim if succeeds { orders.are_quiet(result.refusals) }
+
   var chunk = List<u8>(), has_ended = false
   match tasks.limit_waits(tick, () => Stdin.read(65_536)) {
     :ok(bytes) => chunk = bytes
@@ -71,6 +86,8 @@ fn listen(edit lines: streams.LineReader) -> News {
 fn commit(folder: Path, state: Ledger, given: [Order]) {
   // Nobody is told that they have a place until it would survive a power cut.
   claim before io.write_stdout(_) { ledger.save(_, _) returned _ }
+  claim before ledger.save(_, saved) { identical(saved, state) }
+  claim before io.write_stdout(text) { text == orders.to_lines(given) }
 
   tasks.uncanceled(forever, () => {
     ledger.save(folder, state)
