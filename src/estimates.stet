@@ -7,12 +7,15 @@ const samples_kept = 50
 const samples_needed = 3
 
 pub type Recent { lengths: List<Duration> = [] }
+  claim every length in @lengths { length >= 0s }
 
 pub Recent is Bytes
 
 pub fn Recent.new() -> Recent { Recent {} }
 
 pub fn Recent.add(edit self, length: Duration) {
+  proved require length >= 0s
+
   if @lengths.size >= samples_kept { _ = @lengths.remove(0) }
   @lengths.push(length)
 }
@@ -32,7 +35,7 @@ pub fn Recent.likely_length(self, elapsed: Duration) -> Duration? {
   longer[(longer.size * 4).ceil_div(5) - 1]
 }
 
-fn recent_minutes(minutes: [Int]) -> Recent { Recent { lengths: minutes.map(n => 1m * n) } }
+fn recent_minutes(minutes: [Size]) -> Recent { Recent { lengths: minutes.map(n => 1m * n) } }
 
 test "the guess grows as a call outlasts the short ones, until there's too little to go by" {
   calls = recent_minutes([9, 2, 3, 1, 4, 20, 5, 6, 8, 7])

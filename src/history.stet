@@ -14,11 +14,15 @@ pub fn History.note_help(edit self, caller: Str, adviser: Str) { @advisers[calle
 pub fn History.last_adviser(self, caller: Str) -> Text? { @advisers.get(caller) }
 
 pub fn History.note_pickup(edit self, phone: Str, after: Duration) {
+  proved require after >= 0s
+
   @pickups.get_or_insert(phone, Recent.new()).add(after)
 }
 
 // How long their phone is likely to ring. Until it has been answered once, we take their word.
 pub fn History.time_to_answer(self, party: Party) -> Duration {
+  claim result >= 0s
+
   contact = party.contact else return 0s
   @pickups.get(contact.phone)?.typical() else (1s * contact.answer_seconds)
 }

@@ -43,6 +43,11 @@ pub fn can_meet(contacts: [Contact], open: Window) -> Bool {
 
 // Each retry rings for longer, in case they were on their way when the last one stopped.
 pub fn Party.ring_time(self) -> Duration {
+  claim result >= 0s
+  claim if @contact is some(contact) {
+    result == 1s * (2 * contact.answer_seconds + 30) + 1m * @misses_today
+  }
+
   contact = @contact else return 0s
   contact.ring_time() + 1m * @misses_today
 }
@@ -57,10 +62,15 @@ pub spec fn Party.has_agreed_until(self, now: Now, until: Moment) -> Bool {
     and hours.is_agreed_until(contact.hours, now, until)
 }
 
+// They aren't between tries, and all of the ring would be in their hours.
+pub spec fn Party.may_be_rung_until(self, now: Now, until: Moment) -> Bool {
+  @has_agreed_until(now, until) and (@rest is :over or (@rest is :until(end) and end <= now.moment))
+}
+
 // Whether their phone may ring from now until `length` later.
 pub fn Party.may_ring_for(self, length: Duration, now: Now) -> Bool {
   claim if result { @has_agreed_to(now) }
-  claim if result and length >= 0s { @has_agreed_until(now, now.moment + length) }
+  claim if length >= 0s { result == @may_be_rung_until(now, now.moment + length) }
 
   contact = @contact else return false
   is_rested = match @rest {

@@ -190,11 +190,39 @@ pub fn Request.explain(edit self, obstacle: Obstacle?, edit orders: List<Order>)
   @explained = to_explain
 }
 
+// Everyone is on a call, or may be rung now for as long as any of the others would have to be.
+spec fn Request.is_reachable(self, now: Now) -> Bool {
+  every party in @parties {
+    every other in @parties {
+      if party.leg is :idle and other.leg is :idle {
+        party.may_be_rung_until(now, now.moment + other.ring_time())
+      }
+    }
+  }
+}
+
+pub spec fn Request.can_take_a_turn(self, now: Now) -> Bool {
+  @stage is :dialing(_, _) or (@stage is :waiting and @is_reachable(now))
+}
+
+// It has been put through, or a free adviser is waiting while its phones ring.
+pub spec fn Request.has_turn(self) -> Bool { @stage is :talking(_) | :dialing(_, true) }
+
 // The quicker parties are rung later, so their hours have to last as long as the slowest one's
 // ring.
 pub fn Request.can_be_gathered(self, now: Now) -> Bool {
+  claim result == @is_reachable(now)
+
   var longest = 0s
-  for party in @parties {
+  for at, party in @parties {
+    invariant longest >= 0s
+    invariant every done in @parties[..at] {
+      if done.leg is :idle { done.ring_time() <= longest }
+    }
+
+    invariant longest == 0s
+      or any done in @parties { done.leg is :idle and done.ring_time() == longest }
+
     if party.leg is :idle { longest = max(longest, party.ring_time()) }
   }
 
@@ -240,6 +268,11 @@ pub fn Request.proceed(
   edit orders: List<Order>,
 ) {
   claim if @stage is :dialing(adviser, _) { adviser == opening.adviser }
+  claim if (old self).can_take_a_turn(now) {
+    @has_turn() == (opening.outlook is :free(_))
+      and if @stage is :talking(adviser) { adviser == opening.adviser }
+  }
+
   claim every order in orders {
     not order.begins_a_call() or (old orders).has(order) or @bears_out(order, now)
   }
@@ -256,7 +289,19 @@ pub fn Request.proceed(
 
   meeting = @meeting_time(opening.outlook, history, now)
   for at in 0..@parties.size {
-    invariant if @stage is :dialing(adviser, _) { adviser == opening.adviser }
+    invariant if @stage is :dialing(adviser, is_promised) {
+      adviser == opening.adviser and is_promised == (opening.outlook is :free(_))
+    }
+
+    invariant (@stage is :talking(_)) == (old @stage is :talking(_)) or @stage is :dialing(_, _)
+    invariant if old @stage is :dialing(_, _) { @stage is :dialing(_, _) }
+    invariant if @stage is :waiting { @parties == old @parties and old @stage is :waiting }
+    invariant if @stage is :waiting and (old self).is_reachable(now) {
+      every done in @parties[..at] {
+        done.leg is not :idle or now.moment + history.time_to_answer(done) < meeting
+      }
+    }
+
     invariant every order in orders {
       not order.begins_a_call()
         or (old orders).has(order)
@@ -279,6 +324,15 @@ pub fn Request.proceed(
 
 // The soonest that the adviser and every party are likely to be there together.
 fn Request.meeting_time(self, outlook: Outlook, history: History, now: Now) -> Moment {
+  // With a free adviser, the slowest party is rung at once.
+  claim if outlook is :free(_)
+      and @stage is :waiting
+      and any party in @parties { party.leg is :idle } {
+    any party in @parties {
+      party.leg is :idle and now.moment + history.time_to_answer(party) >= result
+    }
+  }
+
   var meeting = if outlook is :due(moment) { moment + margin } else { now.moment }
   for party in @parties {
     rung_at = match party.leg {

@@ -21,6 +21,14 @@ pub type Outlook = free(since: Moment) | due(at: Moment) | unknown
 // An adviser who is on duty.
 pub data Opening { adviser: Text, outlook: Outlook }
 
+pub spec fn has_free_first(openings: [Opening]) -> Bool {
+  every j in 0..openings.size {
+    every i in 0..j {
+      openings[i].outlook is :free(_) or openings[j].outlook is not :free(_)
+    }
+  }
+}
+
 pub type Team { advisers: Map<Text, Adviser> = Map() }
 
 pub Adviser is Bytes
@@ -73,6 +81,14 @@ pub fn Team.end_call(edit self, name: Str, was_finished: Bool, now: Now) {
 pub fn Team.openings(self, now: Now) -> List<Opening> {
   claim result.all_distinct(opening => opening.adviser)
   claim every opening in result { @is_on_duty(opening.adviser) }
+  claim every opening in result { (opening.outlook is :free(_)) == @is_free(opening.adviser) }
+  claim every name: Text {
+    if @is_free(name) {
+      any opening in result { opening.adviser == name }
+    }
+  }
+
+  claim has_free_first(result)
 
   var openings = List<Opening>()
   for name, adviser in @advisers {
