@@ -93,6 +93,8 @@ pub fn Desk.step(edit self, happened: [Event], policy: Policy, now: Now) -> List
   claim keeps_promises(old @line, @line, happened)
   claim are_borne_out(result, @line, now)
   claim have_own_advisers(@line, @team)
+  claim go_in_order(old @line, @line, now)
+  claim if hours.is_agreed([policy.open], now.second) { wastes_nobody(@line, @team, now) }
 
   var orders = List<Order>()
   @take_in(happened, policy, now, edit orders)
@@ -137,9 +139,18 @@ pub fn Desk.resume(edit self) -> List<Order> {
   orders
 }
 
+spec fn gives_no_turn(before: [Request], after: [Request]) -> Bool {
+  every request in after {
+    request.stage is :waiting
+      or any was in before { was.place == request.place and was.stage == request.stage }
+  }
+}
+
 fn Desk.take_in(edit self, happened: [Event], policy: Policy, now: Now, edit orders: List<Order>) {
   claim keeps_promises(old @line, @line, happened)
   claim if are_quiet(old orders) { are_quiet(orders) }
+  claim gives_no_turn(old @line, @line)
+  claim (@open_day is not none) == hours.is_agreed([policy.open], now.second)
 
   @follow_calendar(policy, now, edit orders)
   for event in happened {
@@ -153,6 +164,7 @@ fn Desk.handle(edit self, event: Event, policy: Policy, now: Now, edit orders: L
   // Hanging up, choosing a callback and calling again all leave a caller where they were.
   claim every was in old @line { dismisses(event, was.place.caller) or is_kept(was, @line) }
   claim if are_quiet(old orders) { are_quiet(orders) }
+  claim gives_no_turn(old @line, @line)
 
   match event {
     :call(call) => @take_call(call, now, edit orders)

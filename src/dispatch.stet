@@ -2,12 +2,51 @@
 // finishes first goes to the earliest place, whatever had been predicted.
 part of desk
 
+// It could have had a turn now, and hasn't got one.
+spec fn is_passed_over(request: Request, now: Now) -> Bool {
+  request.can_take_a_turn(now) and not request.has_turn()
+}
+
+// When somebody's turn comes, nobody ahead of them is passed over, whether holding or called back.
+// The exception is a call that was already being dialed, which may pass one that isn't yet.
+spec fn go_in_order(before: [Request], after: [Request], now: Now) -> Bool {
+  every j in 0..after.size {
+    every i in 0..j {
+      if after[j].has_turn() and is_passed_over(after[i], now) {
+        any was in before {
+          was.place == after[j].place
+            and (was.has_turn() or (was.stage is :dialing(_, _) and after[i].stage is :waiting))
+        }
+      }
+    }
+  }
+}
+
+// Nobody is passed over while a free adviser isn't set aside for anybody.
+spec fn wastes_nobody(line: [Request], advisers: Team, now: Now) -> Bool {
+  every name: Text {
+    if advisers.is_free(name) and any request in line { is_passed_over(request, now) } {
+      any request in line { request.stage is :dialing(adviser, _) and adviser == name }
+    }
+  }
+}
+
 fn Desk.dispatch(edit self, policy: Policy, now: Now, edit orders: List<Order>) {
   proved require are_quiet(orders)
   claim are_borne_out(orders, @line, now)
   claim have_own_advisers(@line, @team)
+  claim @line.size == old @line.size and @open_day == old @open_day
+  claim every at, request in @line { request.place == (old @line)[at].place }
+  claim go_in_order(old @line, @line, now)
+  claim if @open_day is not none { wastes_nobody(@line, @team, now) }
 
   for edit request in @line { request.review(policy.retries, now, edit orders) }
+
+  spec reviewed = @line
+  prove reviewed.size == old @line.size and every at, request in reviewed {
+    request.stage == (old @line)[at].stage
+      or (request.stage is :waiting and (old @line)[at].stage is :dialing(_, _))
+  }
 
   standings = @standings(now)
   var openings = @team.openings(now)
@@ -22,16 +61,72 @@ fn Desk.dispatch(edit self, policy: Policy, now: Now, edit orders: List<Order>) 
     in_turn.map(at => @history.last_adviser(@line[at].place.caller)),
   )
 
+  prove team.has_free_first(openings)
+  prove every opening in openings {
+    (opening.outlook is :free(_)) == @team.is_free(opening.adviser)
+  }
+
+  prove every name: Text {
+    if @team.is_free(name) {
+      any opening in openings { opening.adviser == name }
+    }
+  }
+
+  prove openings.all_distinct(opening => opening.adviser)
+
   obstacle: Obstacle = if @open_day is none { :closed } else { :helper_unavailable }
   for at in 0..@line.size {
     invariant every i in 0..at { @line[i].stage is not :dialing(_, _) or in_turn.has(i) }
+    invariant @line.size == reviewed.size
+    invariant every i, request in @line {
+      (request.stage == reviewed[i].stage and request.parties == reviewed[i].parties)
+        or (request.stage is :waiting
+          and reviewed[i].stage is :dialing(_, _)
+          and not in_turn.has(i))
+    }
 
     // A call that's being dialed is only left out when an adviser has gone away.
     if @line[at].stage is :dialing(_, _) and not in_turn.has(at) { @line[at].call_off(edit orders) }
     @line[at].explain(if standings[at] is :unreachable { obstacle } else { none }, edit orders)
   }
 
+  spec unserved = @line
+  prove every at in in_turn { @line[at].can_take_a_turn(now) }
+  prove every at, request in @line {
+    if request.can_take_a_turn(now) { reviewed[at].can_take_a_turn(now) }
+  }
+
   @serve(in_turn, openings, now, edit orders)
+  prove every at, request in @line {
+    if is_passed_over(request, now) { reviewed[at].can_take_a_turn(now) }
+  }
+
+  prove every at, request in @line {
+    if request.has_turn() and not (old @line)[at].has_turn() {
+      in_turn.has(at) and standings[at] is :waiting | :dialed
+    }
+  }
+
+  prove every j in 0..@line.size {
+    every i in 0..j {
+      if @line[j].has_turn() and not (old @line)[j].has_turn() and is_passed_over(@line[i], now) {
+        (old @line)[j].stage is :dialing(_, _) and @line[i].stage is :waiting
+      }
+    }
+  }
+
+  prove every turn, j in in_turn {
+    every i in 0..j {
+      if @line[j].has_turn() and is_passed_over(@line[i], now) {
+        standings[i] is not :unreachable and not in_turn[..turn].has(i)
+      }
+    }
+  }
+}
+
+spec fn is_served(request: Request, opening: Opening) -> Bool {
+  request.has_turn() == (opening.outlook is :free(_))
+    and if request.stage is :dialing(adviser, _) | :talking(adviser) { adviser == opening.adviser }
 }
 
 fn Desk.serve(edit self, in_turn: [Size], openings: [Opening], now: Now, edit orders: List<Order>) {
@@ -42,8 +137,19 @@ fn Desk.serve(edit self, in_turn: [Size], openings: [Opening], now: Now, edit or
   }
 
   proved require every turn, at in in_turn { at < @line.size and not in_turn[..turn].has(at) }
+  proved require every at in in_turn { @line[at].can_take_a_turn(now) }
+  proved require openings.all_distinct(opening => opening.adviser)
   proved require are_quiet(orders)
   claim are_borne_out(orders, @line, now)
+  claim @line.size == old @line.size and @open_day == old @open_day
+  claim every at, request in @line { in_turn.has(at) or request == (old @line)[at] }
+  claim every turn, at in in_turn { is_served(@line[at], openings[turn]) }
+  claim every name: Text {
+    @team.is_free(name)
+      == ((old @team).is_free(name)
+        and not any at in in_turn { @line[at].stage is :talking(adviser) and adviser == name })
+  }
+
   claim every opening in openings { @team.is_on_duty(opening.adviser) }
   claim every at, request in @line {
     if request.stage is :dialing(adviser, _) {
@@ -53,6 +159,15 @@ fn Desk.serve(edit self, in_turn: [Size], openings: [Opening], now: Now, edit or
 
   for turn, at in in_turn {
     invariant @line.size == old @line.size
+    invariant every i, request in @line { in_turn[..turn].has(i) or request == (old @line)[i] }
+    invariant every t in 0..turn { is_served(@line[in_turn[t]], openings[t]) }
+    invariant every name: Text {
+      @team.is_free(name)
+        == ((old @team).is_free(name) and not any t in 0..turn {
+          @line[in_turn[t]].stage is :talking(adviser) and adviser == name
+        })
+    }
+
     invariant every order in orders {
       if order.begins_a_call() {
         any t in 0..turn { @line[in_turn[t]].bears_out(order, now) }
@@ -76,6 +191,19 @@ fn Desk.serve(edit self, in_turn: [Size], openings: [Opening], now: Now, edit or
 // After closing, a call that's being dialed is seen through, so those ahead of it are still served.
 // Nobody else is, since a caller who went on holding would then pass those who chose a callback.
 fn Desk.standings(self, now: Now) -> List<Standing> {
+  claim result.size == @line.size
+  claim every at, request in @line {
+    (result[at] is :dialed | :promised) == (request.stage is :dialing(_, _))
+      and (result[at] is not :promised or request.has_turn())
+      and (result[at] is :unreachable or request.can_take_a_turn(now))
+  }
+
+  claim every at, request in @line {
+    if request.can_take_a_turn(now) and result[at] is :unreachable {
+      @open_day is none and every later in at..result.size { result[later] is :unreachable }
+    }
+  }
+
   var standings = @line.map(request => standing(request, @team, now))
   if @open_day is none {
     for at in reverse 0..standings.size {
