@@ -87,12 +87,24 @@ spec fn have_own_advisers(line: [Request], advisers: Team) -> Bool {
     }
 }
 
+// A turn that has come has a free adviser waiting for it, and whoever is put through takes one.
+spec fn turns_are_real(given: [Order], line: [Request], advisers: Team) -> Bool {
+  (every request in line {
+    if request.stage is :dialing(adviser, is_promised) { is_promised == advisers.is_free(adviser) }
+  })
+    and every order in given {
+      if order is :connect(connection) { not advisers.is_free(connection.adviser) }
+    }
+}
+
 // Takes in what has happened since the last step, if anything has, and says what to do now. All of
 // the events come before any decision, so that none is made on news that's already out of date.
 pub fn Desk.step(edit self, happened: [Event], policy: Policy, now: Now) -> List<Order> {
   claim keeps_promises(old @line, @line, happened)
   claim are_borne_out(result, @line, now)
   claim have_own_advisers(@line, @team)
+  claim turns_are_real(result, @line, @team)
+  claim every request in @line { request.rings_in_hours(now) }
   claim go_in_order(old @line, @line, now)
   claim if hours.is_agreed([policy.open], now.second) { wastes_nobody(@line, @team, now) }
 

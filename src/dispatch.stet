@@ -37,6 +37,12 @@ fn Desk.dispatch(edit self, policy: Policy, now: Now, edit orders: List<Order>) 
   claim have_own_advisers(@line, @team)
   claim @line.size == old @line.size and @open_day == old @open_day
   claim every at, request in @line { request.place == (old @line)[at].place }
+  claim turns_are_real(orders, @line, @team)
+  claim every order in orders {
+    if order is :connect(connection) { (old @team).is_free(connection.adviser) }
+  }
+
+  claim every request in @line { request.rings_in_hours(now) }
   claim go_in_order(old @line, @line, now)
   claim if @open_day is not none { wastes_nobody(@line, @team, now) }
 
@@ -78,6 +84,7 @@ fn Desk.dispatch(edit self, policy: Policy, now: Now, edit orders: List<Order>) 
   for at in 0..@line.size {
     invariant every i in 0..at { @line[i].stage is not :dialing(_, _) or in_turn.has(i) }
     invariant @line.size == reviewed.size
+    invariant every request in @line { request.rings_in_hours(now) }
     invariant every i, request in @line {
       (request.stage == reviewed[i].stage and request.parties == reviewed[i].parties)
         or (request.stage is :waiting
@@ -107,18 +114,18 @@ fn Desk.dispatch(edit self, policy: Policy, now: Now, edit orders: List<Order>) 
     }
   }
 
-  prove every j in 0..@line.size {
-    every i in 0..j {
-      if @line[j].has_turn() and not (old @line)[j].has_turn() and is_passed_over(@line[i], now) {
-        (old @line)[j].stage is :dialing(_, _) and @line[i].stage is :waiting
-      }
-    }
-  }
-
   prove every turn, j in in_turn {
     every i in 0..j {
       if @line[j].has_turn() and is_passed_over(@line[i], now) {
         standings[i] is not :unreachable and not in_turn[..turn].has(i)
+      }
+    }
+  }
+
+  prove every j in 0..@line.size {
+    every i in 0..j {
+      if @line[j].has_turn() and not (old @line)[j].has_turn() and is_passed_over(@line[i], now) {
+        (old @line)[j].stage is :dialing(_, _) and @line[i].stage is :waiting
       }
     }
   }
@@ -143,6 +150,16 @@ fn Desk.serve(edit self, in_turn: [Size], openings: [Opening], now: Now, edit or
   claim are_borne_out(orders, @line, now)
   claim @line.size == old @line.size and @open_day == old @open_day
   claim every at, request in @line { in_turn.has(at) or request == (old @line)[at] }
+  claim every at, request in @line {
+    if (old @line)[at].rings_in_hours(now) { request.rings_in_hours(now) }
+  }
+
+  claim every order in orders {
+    if order.begins_a_call() {
+      any at in in_turn { @line[at].bears_out(order, now) }
+    }
+  }
+
   claim every turn, at in in_turn { is_served(@line[at], openings[turn]) }
   claim every name: Text {
     @team.is_free(name)
@@ -160,6 +177,10 @@ fn Desk.serve(edit self, in_turn: [Size], openings: [Opening], now: Now, edit or
   for turn, at in in_turn {
     invariant @line.size == old @line.size
     invariant every i, request in @line { in_turn[..turn].has(i) or request == (old @line)[i] }
+    invariant every i, request in @line {
+      if (old @line)[i].rings_in_hours(now) { request.rings_in_hours(now) }
+    }
+
     invariant every t in 0..turn { is_served(@line[in_turn[t]], openings[t]) }
     invariant every name: Text {
       @team.is_free(name)

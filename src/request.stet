@@ -119,9 +119,18 @@ fn Request.miss(edit self, at: Size, retries: Retries, now: Now, edit orders: Li
   orders.push(:missed(Missed { caller: @place.caller, role: @parties[at].role, retry_after }))
 }
 
+// Every phone that's ringing is within the hours on record, and hasn't rung for longer than
+// ordered.
+pub spec fn Request.rings_in_hours(self, now: Now) -> Bool {
+  every party in @parties {
+    if party.leg is :ringing(ringing) { party.has_agreed_to(now) and now.moment <= ringing.until }
+  }
+}
+
 // Gives up on phones that have rung for long enough, and on an attempt that can't succeed.
 pub fn Request.review(edit self, retries: Retries, now: Now, edit orders: List<Order>) {
   claim if are_quiet(old orders) { are_quiet(orders) }
+  claim @rings_in_hours(now)
 
   if @stage is not :dialing(_, _) { return }
   for at in 0..@parties.size {
@@ -268,6 +277,7 @@ pub fn Request.proceed(
   edit orders: List<Order>,
 ) {
   claim if @stage is :dialing(adviser, _) { adviser == opening.adviser }
+  claim if (old self).rings_in_hours(now) { @rings_in_hours(now) }
   claim if (old self).can_take_a_turn(now) {
     @has_turn() == (opening.outlook is :free(_))
       and if @stage is :talking(adviser) { adviser == opening.adviser }
