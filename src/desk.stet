@@ -1,5 +1,5 @@
 // The whole state of the line, and how each event changes it. Nothing here reads a clock or a pipe.
-part dispatch, calendar
+part dispatch, calendar, rules
 
 import bytes { Bytes }
 import json
@@ -47,56 +47,6 @@ pub Desk is Bytes
 
 pub fn Desk.new() -> Desk { Desk {} }
 
-spec fn dismisses(event: Event, caller: Str) -> Bool {
-  event is :helped(who) | :cancel(who) and who.caller == caller
-}
-
-spec fn is_kept(was: Request, line: [Request]) -> Bool {
-  any request in line {
-    request.place == was.place and (request.is_owed_a_callback() or not was.is_owed_a_callback())
-  }
-}
-
-// A callback stays owed, at the same place, until its caller is helped or cancels.
-spec fn keeps_promises(before: [Request], after: [Request], happened: [Event]) -> Bool {
-  every was in before {
-    if was.is_owed_a_callback() {
-      is_kept(was, after) or any event in happened { dismisses(event, was.place.caller) }
-    }
-  }
-}
-
-// Each order to dial or connect is about a request in the line, whose state bears it out.
-pub spec fn are_borne_out(given: [Order], line: [Request], now: Now) -> Bool {
-  every order in given {
-    if order.begins_a_call() {
-      any request in line { request.bears_out(order, now) }
-    }
-  }
-}
-
-// Each call that's being dialed has an adviser of its own, who is on duty.
-spec fn have_own_advisers(line: [Request], advisers: Team) -> Bool {
-  (every request in line {
-    if request.stage is :dialing(adviser, _) { advisers.is_on_duty(adviser) }
-  })
-    and every j in 0..line.size {
-      every i in 0..j {
-        if line[i].stage is :dialing(a, _) and line[j].stage is :dialing(b, _) { a != b }
-      }
-    }
-}
-
-// A turn that has come has a free adviser waiting for it, and whoever is put through takes one.
-spec fn turns_are_real(given: [Order], line: [Request], advisers: Team) -> Bool {
-  (every request in line {
-    if request.stage is :dialing(adviser, is_promised) { is_promised == advisers.is_free(adviser) }
-  })
-    and every order in given {
-      if order is :connect(connection) { not advisers.is_free(connection.adviser) }
-    }
-}
-
 // Takes in what has happened since the last step, if anything has, and says what to do now. All of
 // the events come before any decision, so that none is made on news that's already out of date.
 pub fn Desk.step(edit self, happened: [Event], policy: Policy, now: Now) -> List<Order> {
@@ -113,10 +63,6 @@ pub fn Desk.step(edit self, happened: [Event], policy: Policy, now: Now) -> List
   @dispatch(policy, now, edit orders)
   for order in orders { count(edit @tally, order) }
   orders
-}
-
-spec fn is_silent(line: [Request]) -> Bool {
-  every request in line { request.stage is not :dialing(_, _) }
 }
 
 // The last step before the worker ends. It begins nothing, and reports on the day so far.
@@ -149,13 +95,6 @@ pub fn Desk.resume(edit self) -> List<Order> {
   }
 
   orders
-}
-
-spec fn gives_no_turn(before: [Request], after: [Request]) -> Bool {
-  every request in after {
-    request.stage is :waiting
-      or any was in before { was.place == request.place and was.stage == request.stage }
-  }
 }
 
 fn Desk.take_in(edit self, happened: [Event], policy: Policy, now: Now, edit orders: List<Order>) {

@@ -2,35 +2,6 @@
 // finishes first goes to the earliest place, whatever had been predicted.
 part of desk
 
-// It could have had a turn now, and hasn't got one.
-spec fn is_passed_over(request: Request, now: Now) -> Bool {
-  request.can_take_a_turn(now) and not request.has_turn()
-}
-
-// When somebody's turn comes, nobody ahead of them is passed over, whether holding or called back.
-// The exception is a call that was already being dialed, which may pass one that isn't yet.
-spec fn go_in_order(before: [Request], after: [Request], now: Now) -> Bool {
-  every j in 0..after.size {
-    every i in 0..j {
-      if after[j].has_turn() and is_passed_over(after[i], now) {
-        any was in before {
-          was.place == after[j].place
-            and (was.has_turn() or (was.stage is :dialing(_, _) and after[i].stage is :waiting))
-        }
-      }
-    }
-  }
-}
-
-// Nobody is passed over while a free adviser isn't set aside for anybody.
-spec fn wastes_nobody(line: [Request], advisers: Team, now: Now) -> Bool {
-  every name: Text {
-    if advisers.is_free(name) and any request in line { is_passed_over(request, now) } {
-      any request in line { request.stage is :dialing(adviser, _) and adviser == name }
-    }
-  }
-}
-
 fn Desk.dispatch(edit self, policy: Policy, now: Now, edit orders: List<Order>) {
   proved require are_quiet(orders)
   claim are_borne_out(orders, @line, now)

@@ -1,0 +1,92 @@
+// The rules in NOTES.md, in the words that the desk's claims use. None of this is ever run.
+part of desk
+
+spec fn dismisses(event: Event, caller: Str) -> Bool {
+  event is :helped(who) | :cancel(who) and who.caller == caller
+}
+
+spec fn is_kept(was: Request, line: [Request]) -> Bool {
+  any request in line {
+    request.place == was.place and (request.is_owed_a_callback() or not was.is_owed_a_callback())
+  }
+}
+
+// A callback stays owed, at the same place, until its caller is helped or cancels.
+spec fn keeps_promises(before: [Request], after: [Request], happened: [Event]) -> Bool {
+  every was in before {
+    if was.is_owed_a_callback() {
+      is_kept(was, after) or any event in happened { dismisses(event, was.place.caller) }
+    }
+  }
+}
+
+// Each order to dial or connect is about a request in the line, whose state bears it out.
+pub spec fn are_borne_out(given: [Order], line: [Request], now: Now) -> Bool {
+  every order in given {
+    if order.begins_a_call() {
+      any request in line { request.bears_out(order, now) }
+    }
+  }
+}
+
+// Each call that's being dialed has an adviser of its own, who is on duty.
+spec fn have_own_advisers(line: [Request], advisers: Team) -> Bool {
+  (every request in line {
+    if request.stage is :dialing(adviser, _) { advisers.is_on_duty(adviser) }
+  })
+    and every j in 0..line.size {
+      every i in 0..j {
+        if line[i].stage is :dialing(a, _) and line[j].stage is :dialing(b, _) { a != b }
+      }
+    }
+}
+
+// A turn that has come has a free adviser waiting for it, and whoever is put through takes one.
+spec fn turns_are_real(given: [Order], line: [Request], advisers: Team) -> Bool {
+  (every request in line {
+    if request.stage is :dialing(adviser, is_promised) { is_promised == advisers.is_free(adviser) }
+  })
+    and every order in given {
+      if order is :connect(connection) { not advisers.is_free(connection.adviser) }
+    }
+}
+
+spec fn is_silent(line: [Request]) -> Bool {
+  every request in line { request.stage is not :dialing(_, _) }
+}
+
+spec fn gives_no_turn(before: [Request], after: [Request]) -> Bool {
+  every request in after {
+    request.stage is :waiting
+      or any was in before { was.place == request.place and was.stage == request.stage }
+  }
+}
+
+// It could have had a turn now, and hasn't got one.
+spec fn is_passed_over(request: Request, now: Now) -> Bool {
+  request.can_take_a_turn(now) and not request.has_turn()
+}
+
+// When somebody's turn comes, nobody ahead of them is passed over, whether holding or called back.
+// The exception is a call that was already being dialed, which may pass one that isn't yet.
+spec fn go_in_order(before: [Request], after: [Request], now: Now) -> Bool {
+  every j in 0..after.size {
+    every i in 0..j {
+      if after[j].has_turn() and is_passed_over(after[i], now) {
+        any was in before {
+          was.place == after[j].place
+            and (was.has_turn() or (was.stage is :dialing(_, _) and after[i].stage is :waiting))
+        }
+      }
+    }
+  }
+}
+
+// Nobody is passed over while a free adviser isn't set aside for anybody.
+spec fn wastes_nobody(line: [Request], advisers: Team, now: Now) -> Bool {
+  every name: Text {
+    if advisers.is_free(name) and any request in line { is_passed_over(request, now) } {
+      any request in line { request.stage is :dialing(adviser, _) and adviser == name }
+    }
+  }
+}
