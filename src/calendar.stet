@@ -3,6 +3,14 @@ part of desk
 
 // A line that's always open closes at midnight, and opens again at once.
 fn Desk.follow_calendar(edit self, policy: Policy, now: Now, edit orders: List<Order>) {
+  spec staying = (old self).staying(policy, now)
+  claim @line.size == staying.size and every at, request in @line {
+    is_same_request(request, staying[at]) and request.stage == staying[at].stage
+  }
+
+  claim (@open_day is not none) == hours.is_agreed([policy.open], now.second)
+  claim if are_quiet(old orders) { are_quiet(orders) }
+
   is_open = hours.cover([policy.open], now.second)
   if @open_day is some(day) and (day != now.date or not is_open) {
     @close(day, policy, edit orders)

@@ -51,6 +51,10 @@ pub fn Desk.new() -> Desk { Desk {} }
 // the events come before any decision, so that none is made on news that's already out of date.
 pub fn Desk.step(edit self, happened: [Event], policy: Policy, now: Now) -> List<Order> {
   claim keeps_promises(old @line, @line, happened)
+  claim any Desk.take_in(_) returned accepted {
+    keeps_places((old self).staying(policy, now), @line, accepted)
+  }
+
   claim are_borne_out(result, @line, now)
   claim have_own_advisers(@line, @team)
   claim turns_are_real(result, @line, @team)
@@ -59,7 +63,7 @@ pub fn Desk.step(edit self, happened: [Event], policy: Policy, now: Now) -> List
   claim if hours.is_agreed([policy.open], now.second) { wastes_nobody(@line, @team, now) }
 
   var orders = List<Order>()
-  @take_in(happened, policy, now, edit orders)
+  _ = @take_in(happened, policy, now, edit orders)
   @dispatch(policy, now, edit orders)
   for order in orders { count(edit @tally, order) }
   orders
@@ -68,10 +72,14 @@ pub fn Desk.step(edit self, happened: [Event], policy: Policy, now: Now) -> List
 // The last step before the worker ends. It begins nothing, and reports on the day so far.
 pub fn Desk.stop(edit self, happened: [Event], policy: Policy, now: Now) -> List<Order> {
   claim keeps_promises(old @line, @line, happened)
+  claim any Desk.take_in(_) returned accepted {
+    keeps_places((old self).staying(policy, now), @line, accepted)
+  }
+
   claim are_quiet(result) and is_silent(@line)
 
   var orders = List<Order>()
-  @take_in(happened, policy, now, edit orders)
+  _ = @take_in(happened, policy, now, edit orders)
   for order in orders { count(edit @tally, order) }
   orders.push(:report(@report_so_far(now.date, policy)))
   for edit request in @line { request.let_go(edit orders) }
@@ -81,7 +89,7 @@ pub fn Desk.stop(edit self, happened: [Event], policy: Policy, now: Now) -> List
 // Takes over from an earlier worker, which may have crashed before its last orders got out. Every
 // place is kept, but the switch has to say again who is holding and who is free.
 pub fn Desk.resume(edit self) -> List<Order> {
-  claim keeps_promises(old @line, @line, [])
+  claim keeps_places(old @line, @line, [])
   claim are_quiet(result) and is_silent(@line)
   claim every name: Text { not @team.is_on_duty(name) }
 
@@ -97,23 +105,49 @@ pub fn Desk.resume(edit self) -> List<Order> {
   orders
 }
 
-fn Desk.take_in(edit self, happened: [Event], policy: Policy, now: Now, edit orders: List<Order>) {
+// For the proofs, it returns the events that weren't refused.
+fn Desk.take_in(
+  edit self,
+  happened: [Event],
+  policy: Policy,
+  now: Now,
+  edit orders: List<Order>,
+) -> ProofOnly<List<Event>> {
+  claim every event in result { happened.has(event) }
+  claim Desk.handle failed _ or result == happened
   claim keeps_promises(old @line, @line, happened)
+  claim keeps_places((old self).staying(policy, now), @line, result)
   claim if are_quiet(old orders) { are_quiet(orders) }
   claim gives_no_turn(old @line, @line)
   claim (@open_day is not none) == hours.is_agreed([policy.open], now.second)
 
   @follow_calendar(policy, now, edit orders)
-  for event in happened {
+  spec var accepted: List<Event> = []
+  for at, event in happened {
+    invariant every taken in accepted { happened.has(taken) }
+    invariant Desk.handle failed _ or accepted == happened[..at]
+    invariant keeps_promises(old @line, @line, happened)
+    invariant keeps_places((old self).staying(policy, now), @line, accepted)
+    invariant gives_no_turn(old @line, @line)
+
     @handle(event, policy, now, edit orders) catch refusal {
       orders.push(:refused(Refused { event: json.encode(event), reason: refusal.reason }))
+      continue
     }
+
+    spec accepted = accepted + [event]
   }
+
+  proof_only(accepted)
 }
 
 fn Desk.handle(edit self, event: Event, policy: Policy, now: Now, edit orders: List<Order>) {
   // Hanging up, choosing a callback and calling again all leave a caller where they were.
   claim every was in old @line { dismisses(event, was.place.caller) or is_kept(was, @line) }
+
+  // Only what can't be true is refused, and that changes nothing.
+  claim if is_impossible(event, old @line) is some(is_wrong) { fails == is_wrong }
+  claim if fails { identical(self, old self) and orders == old orders }
   claim if are_quiet(old orders) { are_quiet(orders) }
   claim gives_no_turn(old @line, @line)
 

@@ -11,12 +11,52 @@ spec fn is_kept(was: Request, line: [Request]) -> Bool {
   }
 }
 
-// A callback stays owed, at the same place, until its caller is helped or cancels.
+spec fn keeps_places(before: [Request], after: [Request], accepted: [Event]) -> Bool {
+  every was in before {
+    is_kept(was, after) or any event in accepted { dismisses(event, was.place.caller) }
+  }
+}
+
+// A callback stays owed, at the same place, until its caller cancels, or is helped by the adviser
+// whom they were put through to.
 spec fn keeps_promises(before: [Request], after: [Request], happened: [Event]) -> Bool {
   every was in before {
     if was.is_owed_a_callback() {
-      is_kept(was, after) or any event in happened { dismisses(event, was.place.caller) }
+      is_kept(was, after) or any event in happened {
+        dismisses(event, was.place.caller) and (event is :cancel(_) or was.stage is :talking(_))
+      }
     }
+  }
+}
+
+// Those who are still in line as a step's events begin. A closing drops nobody but those who hung
+// up without a callback.
+spec fn Desk.staying(self, policy: Policy, now: Now) -> [Request] {
+  is_closing =
+    @open_day is some(day) and (day != now.date or not hours.is_agreed([policy.open], now.second))
+  @line.filter(request => not (is_closing and has_hung_up(request)))
+}
+
+spec fn has_hung_up(request: Request) -> Bool {
+  request.stage is :waiting
+    and request.parties[0].leg is :idle
+    and request.parties[0].contact is none
+}
+
+// Whether the event can't be true. It's none for a callback, which is refused for its hours.
+spec fn is_impossible(event: Event, line: [Request]) -> Bool? {
+  match event {
+    :call(call) => line.first_where(request => request.has_call(call.call)) is some(owner)
+      and owner.place.caller != call.caller
+    :callback(_) => none
+    :cancel(who) => not any request in line { request.place.caller == who.caller }
+    :helped(who) | :cut_off(who) => not any request in line {
+      request.place.caller == who.caller and request.stage is :talking(_)
+    }
+    :free(who) => any request in line {
+      request.stage is :talking(adviser) and adviser == who.adviser
+    }
+    :answered(_) | :ended(_) | :away(_) => false
   }
 }
 
@@ -89,4 +129,8 @@ spec fn wastes_nobody(line: [Request], advisers: Team, now: Now) -> Bool {
       any request in line { request.stage is :dialing(adviser, _) and adviser == name }
     }
   }
+}
+
+spec fn is_same_request(a: Request, b: Request) -> Bool {
+  a.place == b.place and a.is_owed_a_callback() == b.is_owed_a_callback()
 }
