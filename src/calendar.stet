@@ -4,10 +4,8 @@ part of desk
 // A line that's always open closes at midnight, and opens again at once.
 fn Desk.follow_calendar(edit self, policy: Policy, now: Now, edit orders: List<Order>) {
   spec staying = (old self).staying(policy, now)
-  claim @line.size == staying.size and every at, request in @line {
-    is_same_request(request, staying[at]) and request.stage == staying[at].stage
-  }
-
+  claim are_same_requests(staying, @line)
+  claim gives_no_turn(old @line, @line)
   claim (@open_day is not none) == hours.is_agreed([policy.open], now.second)
   claim if are_quiet(old orders) { are_quiet(orders) }
 

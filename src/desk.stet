@@ -7,7 +7,7 @@ import time
 import ./events { Call, Callback, Event, Helper }
 import ./history { History }
 import ./hours { Now, Window }
-import ./orders { HangUp, Obstacle, Order, Queued, Refused, Talk, are_quiet }
+import ./orders { HangUp, Obstacle, Order, Queued, Refused, Role, Talk, are_quiet }
 import ./party { Contact, Retries }
 import ./report { Owed, Report, Tally }
 import ./request { Place, Request }
@@ -53,6 +53,7 @@ pub fn Desk.step(edit self, happened: [Event], policy: Policy, now: Now) -> List
   claim keeps_promises(old @line, @line, happened)
   claim any Desk.take_in(_) returned accepted {
     keeps_places((old self).staying(policy, now), @line, accepted)
+      and follows_news((old self).staying(policy, now), @line, accepted)
   }
 
   claim are_borne_out(result, @line, now)
@@ -74,6 +75,7 @@ pub fn Desk.stop(edit self, happened: [Event], policy: Policy, now: Now) -> List
   claim keeps_promises(old @line, @line, happened)
   claim any Desk.take_in(_) returned accepted {
     keeps_places((old self).staying(policy, now), @line, accepted)
+      and follows_news((old self).staying(policy, now), @line, accepted)
   }
 
   claim are_quiet(result) and is_silent(@line)
@@ -89,7 +91,7 @@ pub fn Desk.stop(edit self, happened: [Event], policy: Policy, now: Now) -> List
 // Takes over from an earlier worker, which may have crashed before its last orders got out. Every
 // place is kept, but the switch has to say again who is holding and who is free.
 pub fn Desk.resume(edit self) -> List<Order> {
-  claim keeps_places(old @line, @line, [])
+  claim are_same_requests(old @line, @line)
   claim are_quiet(result) and is_silent(@line)
   claim every name: Text { not @team.is_on_duty(name) }
 
@@ -117,6 +119,7 @@ fn Desk.take_in(
   claim Desk.handle failed _ or result == happened
   claim keeps_promises(old @line, @line, happened)
   claim keeps_places((old self).staying(policy, now), @line, result)
+  claim follows_news((old self).staying(policy, now), @line, result)
   claim if are_quiet(old orders) { are_quiet(orders) }
   claim gives_no_turn(old @line, @line)
   claim (@open_day is not none) == hours.is_agreed([policy.open], now.second)
@@ -128,6 +131,7 @@ fn Desk.take_in(
     invariant Desk.handle failed _ or accepted == happened[..at]
     invariant keeps_promises(old @line, @line, happened)
     invariant keeps_places((old self).staying(policy, now), @line, accepted)
+    invariant follows_news((old self).staying(policy, now), @line, accepted)
     invariant gives_no_turn(old @line, @line)
 
     @handle(event, policy, now, edit orders) catch refusal {
@@ -144,6 +148,12 @@ fn Desk.take_in(
 fn Desk.handle(edit self, event: Event, policy: Policy, now: Now, edit orders: List<Order>) {
   // Hanging up, choosing a callback and calling again all leave a caller where they were.
   claim every was in old @line { dismisses(event, was.place.caller) or is_kept(was, @line) }
+
+  claim if succeeds {
+    every entry: Entry {
+      is_on_record(entry, @line) == (says_of(entry, event) else is_on_record(entry, old @line))
+    }
+  }
 
   // Only what can't be true is refused, and that changes nothing.
   claim if is_impossible(event, old @line) is some(is_wrong) { fails == is_wrong }

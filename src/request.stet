@@ -34,18 +34,44 @@ pub type Request {
     if party.leg is :ringing(_) { @stage is :dialing(_, _) }
   }
 
+  // The caller comes first, and the rest are helpers.
+  claim every at, party in @parties { (party.role is :caller) == (at == 0) }
+
+  // Only two methods change who is needed, or their phones and hours.
+  claim every method except [agree, set_helpers] { @has_same_people(old self) }
+
   // Nothing that happens to a request moves it, or takes back a callback that was promised.
   claim every method { @place == old @place }
   claim every method {
     if (old self).is_owed_a_callback() { @is_owed_a_callback() }
   }
 
-type Parties = List<Party> where it.size >= 1  // The caller comes first.
+type Parties = List<Party> where it.size >= 1
 
 pub Request is Bytes
 
 pub fn Request.new(take place: Place) -> Request {
   Request { place, parties: [Party.new(:caller, none)] }
+}
+
+pub spec fn Request.has_same_people(self, other: Request) -> Bool {
+  @parties.size == other.parties.size and every at, party in @parties {
+    party.role == other.parties[at].role and party.contact == other.parties[at].contact
+  }
+}
+
+pub spec fn Request.lists(self, role: Role, contact: Contact) -> Bool {
+  any party in @parties { party.role == role and party.contact == contact }
+}
+
+pub spec fn names(helpers: [Helper], role: Role, contact: Contact) -> Bool {
+  any helper in helpers {
+    (role is :relative) == (helper.role is :relative)
+      and (role is :captioner) == (helper.role is :captioner)
+      and contact.phone == helper.phone
+      and contact.hours == helper.hours
+      and contact.answer_seconds == helper.answer_seconds
+  }
 }
 
 pub fn Request.is_owed_a_callback(self) -> Bool { @parties[0].contact is not none }
@@ -67,15 +93,41 @@ pub fn Request.call_in(edit self, call: Str, now: Now, edit orders: List<Order>)
 }
 
 pub fn Request.agree(edit self, take contact: Contact, edit orders: List<Order>) {
+  claim every role: Role {
+    every listed: Contact {
+      @lists(role, listed)
+        == if role is :caller { listed == contact } else { (old self).lists(role, listed) }
+    }
+  }
+
   @parties[0].agree(contact, edit orders)
 }
 
 // A helper who was already needed carries on as before, whether ringing or resting after a miss.
 pub fn Request.set_helpers(edit self, helpers: [Helper], edit orders: List<Order>) {
   claim if are_quiet(old orders) { are_quiet(orders) }
+  claim every role: Role {
+    every listed: Contact {
+      @lists(role, listed)
+        == if role is :caller {
+          (old self).lists(role, listed)
+        } else {
+          names(helpers, role, listed)
+        }
+    }
+  }
 
   var former = copy @parties[1..], parties: List<Party> = [@parties[0]]
-  for helper in helpers {
+  for done, helper in helpers {
+    invariant parties.size >= 1 and parties[0] == @parties[0]
+    invariant every party in parties[1..] {
+      party.contact is some(contact) and names(helpers, party.role, contact)
+    }
+
+    invariant every named in helpers[..done] {
+      any party in parties { is_same_person(party, helper_party(named)) }
+    }
+
     fresh = helper_party(helper)
     if parties.any(party => is_same_person(party, fresh)) { continue }
     kept = former.find_where(party => is_same_person(party, fresh))

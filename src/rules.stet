@@ -131,6 +131,46 @@ spec fn wastes_nobody(line: [Request], advisers: Team, now: Now) -> Bool {
   }
 }
 
-spec fn is_same_request(a: Request, b: Request) -> Bool {
-  a.place == b.place and a.is_owed_a_callback() == b.is_owed_a_callback()
+// Each request has its place, its people, and their phones and hours, as it had.
+spec fn are_same_requests(before: [Request], after: [Request]) -> Bool {
+  after.size == before.size and every at, request in after {
+    request.place == before[at].place and request.has_same_people(before[at])
+  }
+}
+
+// A phone and its hours, for one of the people on a caller's request.
+spec data Entry { caller: Text, role: Role, contact: Contact }
+
+spec fn is_on_record(entry: Entry, line: [Request]) -> Bool {
+  any request in line {
+    request.place.caller == entry.caller and request.lists(entry.role, entry.contact)
+  }
+}
+
+// Whether the event gives that entry or takes it back. It's none if it does neither.
+spec fn says_of(entry: Entry, event: Event) -> Bool? {
+  match event {
+    :callback(callback) if callback.caller == entry.caller => if entry.role is :caller {
+      entry.contact.phone == callback.phone
+        and entry.contact.hours == callback.hours
+        and entry.contact.answer_seconds == callback.answer_seconds
+    } else {
+      request.names(try callback.helpers, entry.role, entry.contact)
+    }
+    :call(call) if call.caller == entry.caller and entry.role is not :caller =>
+      request.names(try call.helpers, entry.role, entry.contact)
+    else => if dismisses(event, entry.caller) { false } else { none }
+  }
+}
+
+spec fn was_last_given(entry: Entry, before: [Request], accepted: [Event]) -> Bool {
+  event = accepted.last() else return is_on_record(entry, before)
+  says_of(entry, event) else was_last_given(entry, before, accepted[..accepted.size - 1])
+}
+
+// The people, phones and hours on record are those that were last given, and no others.
+spec fn follows_news(before: [Request], after: [Request], accepted: [Event]) -> Bool {
+  every entry: Entry {
+    is_on_record(entry, after) == was_last_given(entry, before, accepted)
+  }
 }
