@@ -54,8 +54,10 @@ pub fn Desk.step(edit self, happened: [Event], policy: Policy, now: Now) -> List
   claim any Desk.take_in(_) returned accepted {
     keeps_places((old self).staying(policy, now), @line, accepted)
       and follows_news((old self).staying(policy, now), @line, accepted)
+      and follows_advisers(old @team, @team, accepted)
   }
 
+  claim adds_at_back(old self, self)
   claim are_borne_out(result, @line, now)
   claim have_own_advisers(@line, @team)
   claim turns_are_real(result, @line, @team)
@@ -120,6 +122,8 @@ fn Desk.take_in(
   claim keeps_promises(old @line, @line, happened)
   claim keeps_places((old self).staying(policy, now), @line, result)
   claim follows_news((old self).staying(policy, now), @line, result)
+  claim follows_advisers(old @team, @team, result)
+  claim adds_at_back(old self, self)
   claim if are_quiet(old orders) { are_quiet(orders) }
   claim gives_no_turn(old @line, @line)
   claim (@open_day is not none) == hours.is_agreed([policy.open], now.second)
@@ -132,6 +136,8 @@ fn Desk.take_in(
     invariant keeps_promises(old @line, @line, happened)
     invariant keeps_places((old self).staying(policy, now), @line, accepted)
     invariant follows_news((old self).staying(policy, now), @line, accepted)
+    invariant follows_advisers(old @team, @team, accepted)
+    invariant adds_at_back(old self, self)
     invariant gives_no_turn(old @line, @line)
 
     @handle(event, policy, now, edit orders) catch refusal {
@@ -154,6 +160,9 @@ fn Desk.handle(edit self, event: Event, policy: Policy, now: Now, edit orders: L
       is_on_record(entry, @line) == (says_of(entry, event) else is_on_record(entry, old @line))
     }
   }
+
+  claim if succeeds { follows_advisers(old @team, @team, [event]) }
+  claim adds_at_back(old self, self)
 
   // Only what can't be true is refused, and that changes nothing.
   claim if is_impossible(event, old @line) is some(is_wrong) { fails == is_wrong }
@@ -202,6 +211,8 @@ fn Desk.join(edit self, caller: Str, now: Now) -> Size {
 }
 
 fn Desk.take_call(edit self, call: Call, now: Now, edit orders: List<Order>) {
+  claim if are_quiet(old orders) { are_quiet(orders) }
+
   known = @find_call(call.call)
   if known is not none and known != @find(call.caller) { fail Refusal.call_in_use }
   at = @join(call.caller, now)
@@ -218,6 +229,8 @@ fn Desk.take_callback(
   now: Now,
   edit orders: List<Order>,
 ) {
+  claim if are_quiet(old orders) { are_quiet(orders) }
+
   Callback { caller, phone, hours, answer_seconds, helpers } = callback
   contact = Contact { phone, hours, answer_seconds }
   var contacts: List<Contact> = [contact]

@@ -7,6 +7,7 @@ fn Desk.dispatch(edit self, policy: Policy, now: Now, edit orders: List<Order>) 
   claim are_borne_out(orders, @line, now)
   claim have_own_advisers(@line, @team)
   claim are_same_requests(old @line, @line) and @open_day == old @open_day
+  claim follows_advisers(old @team, @team, []) and @tickets_given == old @tickets_given
   claim turns_are_real(orders, @line, @team)
   claim every order in orders {
     if order is :connect(connection) { (old @team).is_free(connection.adviser) }
@@ -119,6 +120,7 @@ fn Desk.serve(edit self, in_turn: [Size], openings: [Opening], now: Now, edit or
   proved require are_quiet(orders)
   claim are_borne_out(orders, @line, now)
   claim are_same_requests(old @line, @line) and @open_day == old @open_day
+  claim follows_advisers(old @team, @team, []) and @tickets_given == old @tickets_given
   claim every at, request in @line { in_turn.has(at) or request == (old @line)[at] }
   claim every at, request in @line {
     if (old @line)[at].rings_in_hours(now) { request.rings_in_hours(now) }

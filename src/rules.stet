@@ -174,3 +174,24 @@ spec fn follows_news(before: [Request], after: [Request], accepted: [Event]) -> 
     is_on_record(entry, after) == was_last_given(entry, before, accepted)
   }
 }
+
+// An adviser is on duty from an accepted `free` until an `away`.
+spec fn last_said_free(name: Str, before: Team, accepted: [Event]) -> Bool {
+  event = accepted.last() else return before.is_on_duty(name)
+  if event is :free(who) | :away(who) and who.adviser == name { return event is :free(_) }
+  last_said_free(name, before, accepted[..accepted.size - 1])
+}
+
+spec fn follows_advisers(before: Team, after: Team, accepted: [Event]) -> Bool {
+  every name: Text {
+    after.is_on_duty(name) == last_said_free(name, before, accepted)
+  }
+}
+
+// Whoever is new to the line has a later ticket than any that had been given.
+spec fn adds_at_back(before: Desk, after: Desk) -> Bool {
+  after.tickets_given >= before.tickets_given and every request in after.line {
+    request.place.ticket > before.tickets_given
+      or any was in before.line { was.place == request.place }
+  }
+}
