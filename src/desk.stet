@@ -212,6 +212,7 @@ fn Desk.join(edit self, caller: Str, now: Now) -> Size {
 
 fn Desk.take_call(edit self, call: Call, now: Now, edit orders: List<Order>) {
   claim if are_quiet(old orders) { are_quiet(orders) }
+  claim keeps_stages(old @line, @line)
 
   known = @find_call(call.call)
   if known is not none and known != @find(call.caller) { fail Refusal.call_in_use }
@@ -230,6 +231,7 @@ fn Desk.take_callback(
   edit orders: List<Order>,
 ) {
   claim if are_quiet(old orders) { are_quiet(orders) }
+  claim keeps_stages(old @line, @line)
 
   Callback { caller, phone, hours, answer_seconds, helpers } = callback
   contact = Contact { phone, hours, answer_seconds }

@@ -68,7 +68,6 @@ fn Desk.dispatch(edit self, policy: Policy, now: Now, edit orders: List<Order>) 
     @line[at].explain(if standings[at] is :unreachable { obstacle } else { none }, edit orders)
   }
 
-  spec unserved = @line
   prove every at in in_turn { @line[at].can_take_a_turn(now) }
   prove every at, request in @line {
     if request.can_take_a_turn(now) { reviewed[at].can_take_a_turn(now) }
@@ -83,6 +82,11 @@ fn Desk.dispatch(edit self, policy: Policy, now: Now, edit orders: List<Order>) 
     if request.has_turn() and not (old @line)[at].has_turn() {
       in_turn.has(at) and standings[at] is :waiting | :dialed
     }
+  }
+
+  // If somebody is passed over while the line is open, every free adviser was given to a turn.
+  prove if @open_day is not none and any request in @line { is_passed_over(request, now) } {
+    every turn, opening in openings { opening.outlook is not :free(_) or turn < in_turn.size }
   }
 
   prove every turn, j in in_turn {
@@ -118,7 +122,6 @@ fn Desk.serve(edit self, in_turn: [Size], openings: [Opening], now: Now, edit or
   proved require every at in in_turn { @line[at].can_take_a_turn(now) }
   proved require openings.all_distinct(opening => opening.adviser)
   proved require are_quiet(orders)
-  claim are_borne_out(orders, @line, now)
   claim are_same_requests(old @line, @line) and @open_day == old @open_day
   claim follows_advisers(old @team, @team, []) and @tickets_given == old @tickets_given
   claim every at, request in @line { in_turn.has(at) or request == (old @line)[at] }

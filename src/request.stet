@@ -40,6 +40,9 @@ pub type Request {
   // Only two methods change who is needed, or their phones and hours.
   claim every method except [agree, set_helpers] { @has_same_people(old self) }
 
+  // Only `proceed` gives it an adviser.
+  claim every pub method except [proceed] { @stage is :waiting or @stage == old @stage }
+
   // Nothing that happens to a request moves it, or takes back a callback that was promised.
   claim every method { @place == old @place }
   claim every method {

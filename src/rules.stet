@@ -102,6 +102,16 @@ spec fn gives_no_turn(before: [Request], after: [Request]) -> Bool {
   }
 }
 
+// The same, where nobody has left the line.
+spec fn keeps_stages(before: [Request], after: [Request]) -> Bool {
+  every at, request in after {
+    request.stage is :waiting
+      or (at < before.size
+        and request.place == before[at].place
+        and request.stage == before[at].stage)
+  }
+}
+
 // It could have had a turn now, and hasn't got one.
 spec fn is_passed_over(request: Request, now: Now) -> Bool {
   request.can_take_a_turn(now) and not request.has_turn()
