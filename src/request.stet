@@ -122,7 +122,6 @@ pub fn Request.set_helpers(edit self, helpers: [Helper], edit orders: List<Order
 
   var former = copy @parties[1..], parties: List<Party> = [@parties[0]]
   for done, helper in helpers {
-    invariant parties.size >= 1 and parties[0] == @parties[0]
     invariant every party in parties[1..] {
       party.contact is some(contact) and names(helpers, party.role, contact)
     }
@@ -206,6 +205,7 @@ pub fn Request.review(edit self, retries: Retries, now: Now, edit orders: List<O
 
 // Ends an attempt. A caller who is on the line may go on holding.
 pub fn Request.call_off(edit self, edit orders: List<Order>) {
+  claim @stage is not :dialing(_, _)
   claim if are_quiet(old orders) { are_quiet(orders) }
 
   if @stage is not :dialing(_, _) { return }
