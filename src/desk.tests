@@ -274,3 +274,60 @@ test "helpers who are named just as the call is put through are still recorded" 
   _ = scene.tell([:cut_off(Caller { caller: "ann" })])
   expect scene.tell([call("ann"), free("kim")]) == "keep kim for ann, dial captions as out-1-1"
 }
+
+test "a promise ends when its adviser goes away, so the next free one goes to an earlier place" {
+  var scene = Scene {}
+  _ = scene.tell([call("zed"), free("lee"), callback("ann", "10:01-11:00"), callback("bob")])
+  expect scene.tell([free("kim")]) == "keep kim for bob, dial bob as out-3-1"
+  expect scene.wait(1m) == ""
+  expect scene.tell([away("kim"), free("max")])
+    == "keep max for ann, dial ann as out-2-1, keep lee for bob"
+}
+
+test "the adviser who is preferred is the one who helped last" {
+  var scene = Scene {}
+  _ = scene.tell([call("ann"), free("kim")])
+  expect scene.tell([helped("ann"), call("ann"), free("lee")]) == "connect ann to lee"
+  expect scene.tell([helped("ann"), free("kim"), free("lee"), call("ann")]) == "connect ann to lee"
+}
+
+test "those who have hung up or been put through aren't counted as ahead" {
+  var scene = Scene {}
+  _ = scene.tell([call("ann"), call("bob"), ended("bob"), callback("cy"), free("kim")])
+  expect scene.desk.step([call("dee")], policy(), scene.now())
+    == [:queued(Queued { caller: "dee", ticket: 4, ahead: 1 })]
+}
+
+test "conversations that broke off don't get anybody rung early" {
+  var scene = Scene {}
+  _ = scene.tell([call("zed"), free("kim")])
+  for _ in 0..3 {
+    scene.passed += 5m
+    _ = scene.tell([:cut_off(Caller { caller: "zed" }), free("kim"), call("zed")])
+  }
+
+  expect scene.tell([callback("ann")]) == "" and scene.wait(5m) == ""
+}
+
+test "somebody who calls again after closing is told again" {
+  var scene = Scene { passed: 8h }
+  expect scene.tell([call("ann")]) == "tell ann closed"
+  expect scene.tell([ended("ann"), :call(Call { caller: "ann", call: "again" })])
+    == "tell ann closed"
+}
+
+test "a miss in a worker's last step is in its report" {
+  var scene = Scene {}
+  _ = scene.tell([callback("ann"), free("kim")])
+  expect scene.desk.stop([ended("out-1-1")], policy(), scene.now())[1] is :report(last)
+    and last.tally.misses == 1
+}
+
+test "if no worker is running at closing, only those with a callback keep their places" {
+  var scene = Scene {}
+  _ = scene.tell([call("ann"), callback("bob")])
+  _ = scene.desk.resume()
+  scene.passed = 7h
+  _ = scene.tell([call("ann")])
+  expect scene.callers() == "bob ann"
+}

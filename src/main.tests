@@ -190,3 +190,24 @@ test "agreed hours, opening hours and the report's date go by the local clock" w
     expect reports.contains("2027-02-28, at closing") and reports.contains("2027-02-28, so far")
   })
 }
+
+test "news that brings no order is saved too" with scenarios {
+  with_tool(() => {
+    process = start_command("run state")
+    say(process, [ann_wants_a_callback])
+    say(process, [`{"event":"cancel","caller":"ann"}`])
+    process.signal(:kill)
+    wait(1s)
+    expect run_command("report state").stdout.contains("Callbacks still owed: 0")
+  })
+}
+
+test "a phone gets as many tries in a day as the option says" with scenarios {
+  with_tool(() => {
+    tries = each(1, 2)
+    process = start_command("run state --tries {tries} --retry-after 1s")
+    say(process, [ann_wants_a_callback, kim_is_free])
+    wait(10m)
+    expect orders_in(process.stdout()).count(order => order is :dial(_)) == tries
+  })
+}

@@ -147,3 +147,9 @@ test "the longer ring is only given while it fits in the agreed hours" {
   request.proceed(free_kim, history, at(start), edit orders)
   expect orders[1] is :dial(dial) and dial.ring_until == until.moment
 }
+
+test "news of a pickup that comes after the ring was over teaches nothing" {
+  var history = History.new(), earlier = ringing_both()
+  earlier.call_answered("a", edit history, at("10:04"))
+  expect history.time_to_answer(earlier.parties[0]) == 90s
+}

@@ -46,3 +46,8 @@ wait "$worker" 2> /dev/null || true
 "$PROGRAM" run state < /dev/null > orders
 await '"order":"hang_up","call":"out-1-3"'
 "$PROGRAM" report state | grep -q 'Callbacks still owed: 1'
+
+# The folder has callers' phone numbers, so it's private whatever the umask is.
+(umask 0 && "$PROGRAM" run private < /dev/null > /dev/null)
+[ "$(ls -ld private | cut -c1-10)" = drwx------ ]
+[ "$(ls -l private/line | cut -c1-10)" = -rw------- ]
