@@ -5,6 +5,8 @@
 - **May somebody wait for their old adviser?** Not today. The preference only chooses among advisers who are free, so that it can't cost anybody a turn. On a line that's always full it seldom has a choice.
 - **When may we give up on a callback?** Never, today. It's tried a few times each day and reported as owed, until it's put through or canceled.
 - **Are agreed hours the same every day?** Today they are, in the worker's time zone. A callback that's left over is tried in those hours on the next day that an adviser is there.
+- **Does a refused callback withdraw the earlier hours?** Not today. If somebody who is owed a callback gives new hours that can never be met, they're still rung in the old ones. The switch has to tell them of the refusal, and send `cancel` if they no longer agree to those.
+- **Do hours belong to a person or to a request?** To a request, today. A relative who helps two callers is rung for each in the hours that were given with that caller's request.
 
 ## Rules that must always hold
 1. Choosing a callback never costs me my place in line.
@@ -17,16 +19,16 @@
 ## Other rules
 - When a callback's turn comes, a free adviser waits while the phones ring, even if others are holding.
 - While somebody needed is outside their hours or between tries, others go past, and the place is kept. A call that's already being dialed is seen through even if an earlier place then becomes reachable.
-- Hanging up without a callback keeps the place until closing, in case the caller calls again. They're never dialed.
+- Hanging up without a callback keeps the place until closing, in case the caller calls again. They're never dialed. A restart counts as a hang-up until the switch sends `call` again, so if no worker is running at closing, somebody who held throughout without a callback goes to the back.
 - Callers are told apart by the switch's `caller` id, compared exactly, and not by phone number.
 - A newer callback replaces the phone and hours. `helpers` replaces the helpers, and leaving it out keeps them. A helper who is replaced is hung up on, even if the call has just been put through, and a new one is rung the next time that it is.
 - A callback is refused if the line is never open when all of its parties can be rung. A refused event changes nothing.
-- A phone rings for twice its `answer_seconds` plus 30 seconds, and a minute more for each miss that day. One that has proved slower rings for twice its usual time, if the hours have room. No ring begins that wouldn't fit in the agreed hours.
-- A busy phone is a miss, and so is hanging up after answering but before being put through. Misses are counted for each party of a request, and start again at opening. A caller's own start again when they call in or change their details.
+- A phone rings for twice its `answer_seconds` plus 30 seconds, and a minute more for each miss that day. One that has proved slower rings for twice its usual time, if the hours have room. No ring begins that wouldn't fit in the agreed hours, as the clocks will show them if they change meanwhile.
+- A busy phone is a miss, and so is hanging up after answering but before being put through, unless the attempt has been called off. Misses are counted for each party of a request, and start again at opening. A caller's own start again when they call in or change their details.
 - When a party misses, the helpers are hung up on. A caller who is on the line may go on holding.
 - An adviser's finish is predicted from their own last 50 calls. Until three of those have lasted longer than the present one, nobody is rung ahead for that adviser.
 - If an adviser who was set aside goes away and there aren't enough others, a ring is stopped, and that isn't a miss.
-- A call or a callback from somebody who has been put through means that the conversation broke off, so they keep their place. Arrange a follow-up after `helped`.
+- A new call or a callback from somebody who has been put through means that the conversation broke off, so they keep their place. Arrange a follow-up after `helped`.
 - After closing, no new turns are given except to those ahead of a call that's being dialed. Callbacks are still taken. A line that's always open closes and reports at midnight.
 - A wait is counted from first joining the line, nights included. A caller who is cut off and put through again counts as two connections.
 - Stopping or restarting the worker hangs up the calls that it dialed and hasn't put through.

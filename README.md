@@ -60,29 +60,58 @@ that got no `queued`, and then `free` for each adviser who is ready.
 
 ## What's proved
 
-- The line is in order of arrival, and no caller id is in it twice. Hanging up, choosing a callback
-  or calling again leaves a caller at their place. (At closing, those who hung up without a callback
-  are dropped.)
-- A callback stays owed, at its place, until an event says that the caller was helped or canceled.
-- The order of turns: nobody's turn comes before an earlier place that can be reached, unless their
-  phones have already been rung. Preferring an adviser never takes a free one from anybody.
-- The one function that dials is only called at a time of day in that party's recorded hours, and its
-  order names their phone.
-- No phone is ringing unless an adviser is set aside for that request. Each time advisers are given
-  out, every such request ends up with one who is on duty, and no two have the same one.
-- The one function that puts a call through is only called when all of its parties are on the line,
-  and its order has a call for each.
-- Orders are only written after a save of the line has succeeded.
+These hold for every step of the worker, whatever the events. src/rules.stet has the exact words.
+
+**Places**
+- The line is in order of arrival, a newcomer joins at the back, and no caller id is in it twice.
+- Nobody loses their place, or a callback that they're owed, except by an accepted `helped` or
+  `cancel`. Closing drops only those who have no callback and no call on record. A restart drops
+  nobody.
+- A refused event changes nothing. Callbacks aside, an event that could be read is refused exactly
+  when it can't be true, such as `helped` for somebody who wasn't put through.
+
+**Turns**
+- When somebody's turn comes, everyone ahead of them who can be reached has had theirs, whether
+  holding or called back. A turn means being put through, or having a free adviser wait while the
+  phones ring. Somebody can be reached if each party who isn't on a call is not between tries, and
+  has hours that last as long as the slowest one's ring.
+- The one exception is a call that was already being dialed, which may pass one that isn't yet.
+- While the line is open, nobody who can be reached waits while a free adviser is kept for nobody.
+
+**Dialing and connecting**
+- The people, phones and hours on a request are those in the last accepted event that gave them.
+- Every `dial` order names one of those phones, and all of the ring, up to `ring_until`, is in that
+  party's hours. After each step, no phone is on record as ringing outside them.
+- Every `dial` order names the adviser who is set aside for that request. No phone is on record as
+  ringing without one, each is on duty, and no two requests that are being dialed have the same one.
+- An adviser is on duty only from an accepted `free` until an `away` or a restart.
+- Every `connect` order names an adviser who was free, and the call of each party, all of whom are on
+  record as being on the line.
+
+**The worker**
+- It writes orders only after a save has succeeded, and no `dial` or `connect` but those that the
+  saved line bears out, at the time that it last read from the clock, in the machine's time zone.
 
 ## What's only tested
 
-Working out who can be reached, and handing each turn its adviser, so that a callback really is
-served no later than a caller behind it. That the whole ring fits in the agreed hours, and the
-conversion to local time. Recording hours and helpers, and keeping track of each phone, from the switch's events. Dial timing,
-predictions, the preference, retries, closing, the report's figures, and reading the line back
-after a crash.
+- That the exception above only applies when there aren't advisers enough for both, and that nobody
+  is rung ahead of time unless there are enough for those ahead of them.
+- Which callbacks are refused for having no time that suits everyone.
+- Turning the clock and the zone into a local time of day, and reading events from JSON.
+- Keeping track of each phone from `answered` and `ended`, of who is between tries, and of which
+  advisers on duty are free.
+- That the other orders, such as `set_aside` and `hang_up`, tell the switch of each change.
+- Dial timing, predictions, the preference, the report's figures, and reading the line back after a
+  crash.
 
-src/days.tests runs whole days on a made-up switch, with an independent referee checking the rules
-at each step. On its busy days, at least three in four who pick up are put through at once, and nine
-in ten within 15 seconds. A prediction can be wrong, and then the caller holds until an adviser is
-free. The scripts in test/ use real pipes and signals, and a line of 10,000 callbacks.
+An independent referee, src/referee.tests, keeps its own books and checks the rules against the
+orders. It watches whole days on a made-up switch, some with restarts and refused events
+(src/days.tests), and events in any order, with a clock that jumps (src/jumble.tests). On the busy
+days, at least three in four who pick up are put through at once, and nine in ten within 15 seconds.
+A prediction can be wrong, and then the caller holds until an adviser is free. The scripts in test/
+use real pipes and signals, and a line of 10,000 callbacks.
+
+## What's checked as it runs
+
+A saved line is refused as damaged if it's out of order, has a caller twice, or has a phone ringing
+with no adviser set aside.

@@ -80,6 +80,7 @@ pub fn Desk.stop(edit self, happened: [Event], policy: Policy, now: Now) -> List
       and follows_news((old self).staying(policy, now), @line, accepted)
   }
 
+  claim adds_at_back(old self, self)
   claim are_quiet(result) and is_silent(@line)
 
   var orders = List<Order>()
@@ -164,7 +165,7 @@ fn Desk.handle(edit self, event: Event, policy: Policy, now: Now, edit orders: L
   claim if succeeds { follows_advisers(old @team, @team, [event]) }
   claim adds_at_back(old self, self)
 
-  // Only what can't be true is refused, and that changes nothing.
+  // Callbacks aside, just what can't be true is refused. No refusal changes anything.
   claim if is_impossible(event, old @line) is some(is_wrong) { fails == is_wrong }
   claim if fails { identical(self, old self) and orders == old orders }
   claim if are_quiet(old orders) { are_quiet(orders) }
