@@ -60,7 +60,8 @@ that got no `queued`, and then `free` for each adviser who is ready.
 
 ## What's proved
 
-These hold for every step of the worker, whatever the events. src/rules.stet has the exact words.
+These hold for every step of the worker, whatever the events, except that the last step before it
+stops gives no turns. src/rules.stet has the exact words.
 
 **Places**
 - The line is in order of arrival, a newcomer joins at the back, and no caller id is in it twice.
