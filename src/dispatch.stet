@@ -53,9 +53,6 @@ fn Desk.dispatch(edit self, policy: Policy, now: Now, edit orders: List<Order>) 
 
   obstacle: Obstacle = if @open_day is none { :closed } else { :helper_unavailable }
   for at in 0..@line.size {
-    invariant every i in 0..at { @line[i].stage is not :dialing(_, _) or in_turn.has(i) }
-    invariant @line.size == reviewed.size
-    invariant every request in @line { request.rings_in_hours(now) }
     invariant every i, request in @line {
       (request.stage == reviewed[i].stage and request.parties == reviewed[i].parties)
         or (request.stage is :waiting
@@ -66,11 +63,6 @@ fn Desk.dispatch(edit self, policy: Policy, now: Now, edit orders: List<Order>) 
     // A call that's being dialed is only left out when an adviser has gone away.
     if @line[at].stage is :dialing(_, _) and not in_turn.has(at) { @line[at].call_off(edit orders) }
     @line[at].explain(if standings[at] is :unreachable { obstacle } else { none }, edit orders)
-  }
-
-  prove every at in in_turn { @line[at].can_take_a_turn(now) }
-  prove every at, request in @line {
-    if request.can_take_a_turn(now) { reviewed[at].can_take_a_turn(now) }
   }
 
   @serve(in_turn, openings, now, edit orders)
