@@ -331,3 +331,18 @@ test "if no worker is running at closing, only those with a callback keep their 
   _ = scene.tell([call("ann")])
   expect scene.callers() == "bob ann"
 }
+
+test "when an adviser goes away, it's the latest turn that gives way" {
+  var scene = Scene {}
+  _ = scene.tell([callback("ann"), callback("bob"), free("kim"), free("lee")])
+  expect scene.tell([away("kim")]) == "hang up out-2-1, release bob, keep lee for ann"
+}
+
+test "giving a new phone while being rung doesn't lose the turn" {
+  var scene = Scene {}
+  _ = scene.tell([callback("zed", "10:01-11:00"), callback("ann"), callback("bob")])
+  _ = scene.tell([free("kim"), free("lee")])
+  _ = scene.wait(1m)
+  mobile = Callback { caller: "ann", phone: "mobile", hours: windows("09:00-17:00") }
+  expect scene.tell([:callback(mobile)]) == "hang up out-2-1, dial mobile as out-2-2"
+}
