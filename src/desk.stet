@@ -63,6 +63,7 @@ pub fn Desk.step(edit self, happened: [Event], policy: Policy, now: Now) -> List
   claim turns_are_real(result, @line, @team)
   claim every request in @line { request.rings_in_hours(now) }
   claim go_in_order(old @line, @line, now)
+  claim keep_turns(old @line, @line, now)
   claim if hours.is_agreed([policy.open], now.second) { wastes_nobody(@line, @team, now) }
 
   var orders = List<Order>()

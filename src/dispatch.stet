@@ -15,6 +15,7 @@ fn Desk.dispatch(edit self, policy: Policy, now: Now, edit orders: List<Order>) 
 
   claim every request in @line { request.rings_in_hours(now) }
   claim go_in_order(old @line, @line, now)
+  claim keep_turns(old @line, @line, now)
   claim if @open_day is not none { wastes_nobody(@line, @team, now) }
 
   for edit request in @line { request.review(policy.retries, now, edit orders) }

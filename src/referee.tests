@@ -61,6 +61,7 @@ pub fn Referee.watch(edit self, happened: [Event], given: [Order], now: Moment) 
   expect @due == Due {}
   @check_advisers(now)
   @check_places(before, now)
+  @check_turns(before, now)
   for at in 0..@line.size { @line[at].had_turn = @has_turn(@line[at]) }
 }
 
@@ -342,6 +343,16 @@ fn Referee.check_places(self, before: Referee, now: Moment) {
     if before.line[at].adviser is none { expect are_enough }
     if @has_turn(person) and are_enough {
       expect not @line[..at].any(ahead => @is_passed_over(ahead, now))
+    }
+  }
+}
+
+// Whoever loses a turn, and could still be helped, doesn't lose it to anybody behind them.
+fn Referee.check_turns(self, before: Referee, now: Moment) {
+  for at, person in @line {
+    if not (before.line[at].had_turn and @is_passed_over(person, now)) { continue }
+    for later in at + 1..@line.size {
+      expect before.line[later].is_talking or not @has_turn(@line[later])
     }
   }
 }

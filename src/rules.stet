@@ -132,6 +132,24 @@ spec fn go_in_order(before: [Request], after: [Request], now: Now) -> Bool {
   }
 }
 
+spec fn was_promised(request: Request, before: [Request]) -> Bool {
+  any was in before {
+    was.place == request.place and was.stage is :dialing(_, true)
+  }
+}
+
+// If somebody's turn has come and they lose it, though they can still be reached, then nobody
+// behind them has one, except those who had been put through already.
+spec fn keep_turns(before: [Request], after: [Request], now: Now) -> Bool {
+  every j in 0..after.size {
+    every i in 0..j {
+      if after[j].has_turn() and is_passed_over(after[i], now) and was_promised(after[i], before) {
+        any was in before { was.place == after[j].place and was.stage is :talking(_) }
+      }
+    }
+  }
+}
+
 // Nobody is passed over while a free adviser isn't set aside for anybody.
 spec fn wastes_nobody(line: [Request], advisers: Team, now: Now) -> Bool {
   every name: Text {
