@@ -21,13 +21,13 @@
 - While somebody needed is outside their hours or between tries, others go past, and the place is kept. A call that's already being dialed is seen through even if an earlier place then becomes reachable.
 - Hanging up without a callback keeps the place until closing, in case the caller calls again. They're never dialed. A restart counts as a hang-up until the switch sends `call` again, so if no worker is running at closing, somebody who held throughout without a callback goes to the back.
 - Callers are told apart by the switch's `caller` id, compared exactly, and not by phone number.
-- A newer callback replaces the phone and hours. `helpers` replaces the helpers, and leaving it out keeps them. A helper who is replaced is hung up on, even if the call has just been put through, and a new one is rung the next time that it is.
+- A newer callback replaces the phone and hours, and a turn that has come is kept if the new phone may be rung. `helpers` replaces the helpers, and leaving it out keeps them. A helper who is replaced is hung up on, even if the call has just been put through, and a new one is rung the next time that it is.
 - A callback is refused if the line is never open when all of its parties can be rung. A refused event changes nothing.
 - A phone rings for twice its `answer_seconds` plus 30 seconds, and a minute more for each miss that day. One that has proved slower rings for twice its usual time, if the hours have room. No ring begins that wouldn't fit in the agreed hours, as the clocks will show them if they change meanwhile.
 - A busy phone is a miss, and so is hanging up after answering but before being put through, unless the attempt has been called off. Misses are counted for each party of a request, and start again at opening. A caller's own start again when they call in or change their details.
 - When a party misses, the helpers are hung up on. A caller who is on the line may go on holding.
 - An adviser's finish is predicted from their own last 50 calls. Until three of those have lasted longer than the present one, nobody is rung ahead for that adviser.
-- If an adviser who was set aside goes away and there aren't enough others, a ring is stopped, and that isn't a miss.
+- If an adviser who was set aside goes away, the latest of the turns that have come gives way. If there aren't advisers enough for the calls that are being dialed, one is stopped, and that isn't a miss.
 - A new call or a callback from somebody who has been put through means that the conversation broke off, so they keep their place. Arrange a follow-up after `helped`.
 - After closing, no new turns are given except to those ahead of a call that's being dialed. Callbacks are still taken. A line that's always open closes and reports at midnight.
 - A wait is counted from first joining the line, nights included. A caller who is cut off and put through again counts as two connections.

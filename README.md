@@ -77,6 +77,8 @@ stops gives no turns. src/rules.stet has the exact words.
   phones ring. Somebody can be reached if each party who isn't on a call is not between tries, and
   has hours that last as long as the slowest one's ring.
 - The one exception is a call that was already being dialed, which may pass one that isn't yet.
+- Somebody who has a free adviser waiting, and can still be reached, never loses that turn to
+  anybody behind them, even if the adviser goes away.
 - While the line is open, nobody who can be reached waits while a free adviser is kept for nobody.
 
 **Dialing and connecting**

@@ -6,6 +6,7 @@ fn Desk.follow_calendar(edit self, policy: Policy, now: Now, edit orders: List<O
   spec staying = (old self).staying(policy, now)
   claim are_same_requests(staying, @line)
   claim gives_no_turn(old @line, @line)
+  claim ends_no_attempt(old @line, @line)
   claim (@open_day is not none) == hours.is_agreed([policy.open], now.second)
   claim if are_quiet(old orders) { are_quiet(orders) }
 

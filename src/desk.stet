@@ -128,6 +128,7 @@ fn Desk.take_in(
   claim adds_at_back(old self, self)
   claim if are_quiet(old orders) { are_quiet(orders) }
   claim gives_no_turn(old @line, @line)
+  claim ends_no_attempt(old @line, @line)
   claim (@open_day is not none) == hours.is_agreed([policy.open], now.second)
 
   @follow_calendar(policy, now, edit orders)
@@ -141,6 +142,7 @@ fn Desk.take_in(
     invariant follows_advisers(old @team, @team, accepted)
     invariant adds_at_back(old self, self)
     invariant gives_no_turn(old @line, @line)
+    invariant ends_no_attempt(old @line, @line)
 
     @handle(event, policy, now, edit orders) catch refusal {
       orders.push(:refused(Refused { event: json.encode(event), reason: refusal.reason }))
@@ -171,6 +173,7 @@ fn Desk.handle(edit self, event: Event, policy: Policy, now: Now, edit orders: L
   claim if fails { identical(self, old self) and orders == old orders }
   claim if are_quiet(old orders) { are_quiet(orders) }
   claim gives_no_turn(old @line, @line)
+  claim ends_no_attempt(old @line, @line)
 
   match event {
     :call(call) => @take_call(call, now, edit orders)

@@ -26,6 +26,12 @@ fn Desk.dispatch(edit self, policy: Policy, now: Now, edit orders: List<Order>) 
       or (request.stage is :waiting and (old @line)[at].stage is :dialing(_, _))
   }
 
+  prove every at, request in reviewed {
+    if (old @line)[at].stage is :dialing(_, true) and request.can_take_a_turn(now) {
+      request.stage is :dialing(_, true)
+    }
+  }
+
   standings = @standings(now)
   var openings = @team.openings(now)
   var in_turn = turns.in_turn(standings, openings.size)
@@ -94,6 +100,23 @@ fn Desk.dispatch(edit self, policy: Policy, now: Now, edit orders: List<Order>) 
     every i in 0..j {
       if @line[j].has_turn() and not (old @line)[j].has_turn() and is_passed_over(@line[i], now) {
         (old @line)[j].stage is :dialing(_, _) and @line[i].stage is :waiting
+      }
+    }
+  }
+
+  // Whoever was promised an adviser gets one before anybody behind them.
+  prove every turn, j in in_turn {
+    every i in 0..j {
+      if reviewed[i].stage is :dialing(_, true) { in_turn[..turn].has(i) }
+    }
+  }
+
+  prove every j in 0..@line.size {
+    every i in 0..j {
+      if @line[j].has_turn()
+          and is_passed_over(@line[i], now)
+          and (old @line)[i].stage is :dialing(_, true) {
+        (old @line)[j].stage is :talking(_)
       }
     }
   }
@@ -193,9 +216,29 @@ fn Desk.standings(self, now: Now) -> List<Standing> {
     }
   }
 
-  var standings = @line.map(request => standing(request, @team, now))
+  claim keeps_first_promises(result, @line)
+
+  // If advisers who were promised have gone, those who are left go to the earliest promises.
+  var promises = @line.count(request => {
+    request.stage is :dialing(adviser, true) and @team.is_free(adviser)
+  })
+
+  var standings = List<Standing>()
+  for at, request in @line {
+    invariant keeps_first_promises(standings, @line)
+    invariant promises <= 0 or every i in 0..at {
+      if @line[i].stage is :dialing(_, true) { standings[i] is :promised }
+    }
+
+    found = standing(request, promises > 0, now)
+    if found is :promised { promises -= 1 }
+    standings.push(found)
+  }
+
   if @open_day is none {
     for at in reverse 0..standings.size {
+      invariant keeps_first_promises(standings, @line)
+
       if standings[at] is :dialed | :promised { break }
       standings[at] = :unreachable
     }
@@ -204,14 +247,20 @@ fn Desk.standings(self, now: Now) -> List<Standing> {
   standings
 }
 
-fn standing(request: Request, advisers: Team, now: Now) -> Standing {
+spec fn keeps_first_promises(standings: [Standing], line: [Request]) -> Bool {
+  standings.size <= line.size and every j in 0..standings.size {
+    every i in 0..j {
+      if standings[j] is :promised and line[i].stage is :dialing(_, true) {
+        standings[i] is :promised
+      }
+    }
+  }
+}
+
+fn standing(request: Request, can_keep_promise: Bool, now: Now) -> Standing {
   match request.stage {
     :waiting => if request.can_be_gathered(now) { :waiting } else { :unreachable }
-    :dialing(adviser, is_promised) => if is_promised and advisers.is_free(adviser) {
-      :promised
-    } else {
-      :dialed
-    }
+    :dialing(_, is_promised) => if is_promised and can_keep_promise { :promised } else { :dialed }
     :talking(_) => :unreachable
   }
 }

@@ -185,6 +185,7 @@ pub spec fn Request.rings_in_hours(self, now: Now) -> Bool {
 pub fn Request.review(edit self, retries: Retries, now: Now, edit orders: List<Order>) {
   claim if are_quiet(old orders) { are_quiet(orders) }
   claim @rings_in_hours(now)
+  claim if (old self).has_turn() and @can_take_a_turn(now) { @stage == old @stage }
 
   if @stage is not :dialing(_, _) { return }
   for at in 0..@parties.size {
@@ -200,7 +201,9 @@ pub fn Request.review(edit self, retries: Retries, now: Now, edit orders: List<O
     :on_line(_) => true
   })
 
-  if not can_go_on or @parties.all(party => party.leg is :idle) { @call_off(edit orders) }
+  // With no call left there's nothing to see through, but a turn that has come is kept.
+  is_abandoned = not @has_turn() and @parties.all(party => party.leg is :idle)
+  if not can_go_on or is_abandoned { @call_off(edit orders) }
 }
 
 // Ends an attempt. A caller who is on the line may go on holding.
@@ -270,7 +273,7 @@ pub spec fn Request.can_take_a_turn(self, now: Now) -> Bool {
 }
 
 // It has been put through, or a free adviser is waiting while its phones ring.
-pub spec fn Request.has_turn(self) -> Bool { @stage is :talking(_) | :dialing(_, true) }
+pub fn Request.has_turn(self) -> Bool { @stage is :talking(_) | :dialing(_, true) }
 
 // The quicker parties are rung later, so their hours have to last as long as the slowest one's
 // ring.

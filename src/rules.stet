@@ -102,10 +102,19 @@ spec fn gives_no_turn(before: [Request], after: [Request]) -> Bool {
   }
 }
 
-// The same, where nobody has left the line.
+// Whoever was being dialed still is, if they're still in line.
+spec fn ends_no_attempt(before: [Request], after: [Request]) -> Bool {
+  every request in after {
+    every was in before {
+      if was.place == request.place and was.stage is :dialing(_, _) { request.stage == was.stage }
+    }
+  }
+}
+
+// Both of those, where nobody has left the line.
 spec fn keeps_stages(before: [Request], after: [Request]) -> Bool {
   every at, request in after {
-    request.stage is :waiting
+    (request.stage is :waiting and not (at < before.size and before[at].stage is :dialing(_, _)))
       or (at < before.size
         and request.place == before[at].place
         and request.stage == before[at].stage)

@@ -32,9 +32,11 @@ pub fn in_turn(standings: [Standing], on_duty: Size) -> List<Size> {
     }
   }
 
-  // Even then, only a promise puts them before an earlier place that has a turn.
+  // Even then, only a promise puts them before an earlier place, and only if that has none.
   claim every turn, at in result {
-    standings[at] is :promised or every later in result[turn..] { later >= at }
+    every later in result[turn..] {
+      later >= at or (standings[at] is :promised and standings[later] is not :promised)
+    }
   }
 
   var turns = List<Size>()
