@@ -346,3 +346,19 @@ test "giving a new phone while being rung doesn't lose the turn" {
   mobile = Callback { caller: "ann", phone: "mobile", hours: windows("09:00-17:00") }
   expect scene.tell([:callback(mobile)]) == "hang up out-2-1, dial mobile as out-2-2"
 }
+
+test "a quick helper is rung before their hours run out, once the caller's phone is ringing" {
+  var scene = Scene {}
+  son = Helper { role: :relative, phone: "son", hours: windows("09:00-11:00"), answer_seconds: 60 }
+
+  // He has picked up at once before.
+  _ = scene.tell([callback("ann", helpers: [son]), free("kim")])
+  _ = scene.tell([answered("out-1-2")])
+  _ = scene.wait(1m)
+  _ = scene.tell([answered("out-1-1")])
+  scene.passed = 57m
+  expect scene.tell([helped("ann"), callback("ann", helpers: [son]), call("bob"), free("kim")])
+    == "keep kim for ann, dial ann as out-2-1"
+  expect scene.wait(1m).ends_with("dial son as out-2-2")
+  expect scene.tell([answered("out-2-1"), answered("out-2-2")]) == "connect ann to kim"
+}
