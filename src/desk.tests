@@ -1,3 +1,4 @@
+import random
 import ./events { Adviser, CallId, Caller }
 import ./helpers { at, windows }
 
@@ -361,4 +362,64 @@ test "a quick helper is rung before their hours run out, once the caller's phone
     == "keep kim for ann, dial ann as out-2-1"
   expect scene.wait(1m).ends_with("dial son as out-2-2")
   expect scene.tell([answered("out-2-1"), answered("out-2-2")]) == "connect ann to kim"
+}
+
+// Ann has up to two helpers. Each phone has its own pace and its own hours, which may be about to
+// end, and Kim may finish early or late. Returns whether Ann was put through.
+fn gather(seed: Int) -> Bool {
+  var rng = random.new(seed), scene = with_kim_busy()
+  people = List.filled_by(rng.between(1, 3), n => Helper {
+    role: :relative,
+    phone: "phone {n}",
+    hours: windows(if rng.chance(0.5) { "09:00-17:00" } else { "09:00-10:{rng.between(19, 28)}" }),
+    answer_seconds: [0, 10, 45, 90][rng.below(4)],
+  })
+
+  for person in people {
+    if rng.chance(0.7) {
+      scene.desk.history.note_pickup(person.phone, 1s * rng.below(200))
+    }
+  }
+
+  Helper { phone, hours, answer_seconds, .. } = people[0]
+  helpers = copy people[1..]
+  finish = rng.below(480)
+  var agenda: List<(Int, Event)> = [
+    (0, :callback(Callback { caller: "ann", phone, hours, answer_seconds, helpers })),
+    (finish, helped("zed")),
+    (finish + rng.below(60), free("kim")),
+  ]
+
+  var has_rung = false
+  for second in 0..1800 {
+    now = scene.now()
+    happened = agenda.filter(((due, _)) => due == second).map(((_, event)) => event)
+    for order in scene.desk.step(happened, policy(), now) {
+      expect order is not :hang_up(_) | :release(_)
+      if order is :connect(_) { return true }
+      if order is :dial(dial) {
+        has_rung = true
+        ring = (dial.ring_until - now.moment).seconds()
+        agenda.push((second + rng.between(1, ring - 1), answered(dial.call)))
+      }
+    }
+
+    scene.passed += 1s
+  }
+
+  expect not has_rung
+  false
+}
+
+test "once a phone is rung, the call is put through if everybody picks up" (seed: u32) {
+  _ = gather(seed)
+}
+
+test "that's so in a fixed set of attempts, most of which begin" {
+  var connected = 0
+  for seed in 0..400 {
+    if gather(seed) { connected += 1 }
+  }
+
+  expect connected >= 200
 }
