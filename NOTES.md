@@ -24,6 +24,7 @@
 - A newer callback replaces the phone and hours, and a turn that has come is kept if the new phone may be rung. `helpers` replaces the helpers, and leaving it out keeps them. A helper who is replaced is hung up on, even if the call has just been put through, and a new one is rung the next time that it is.
 - A callback is refused if the line is never open when all of its parties can be rung. A refused event changes nothing.
 - A phone rings for twice its `answer_seconds` plus 30 seconds, and a minute more for each miss that day. One that has proved slower rings for twice its usual time, if the hours have room. No ring begins that wouldn't fit in the agreed hours, as the clocks will show them if they change meanwhile.
+- Once one party is rung, another whose hours are about to run out is rung 10 seconds before the last moment that their ring would fit, even if they then have to hold.
 - A busy phone is a miss, and so is hanging up after answering but before being put through, unless the attempt has been called off. Misses are counted for each party of a request, and start again at opening. A caller's own start again when they call in or change their details.
 - When a party misses, the helpers are hung up on. A caller who is on the line may go on holding.
 - An adviser's finish is predicted from their own last 50 calls. Until three of those have lasted longer than the present one, nobody is rung ahead for that adviser.

@@ -12,6 +12,9 @@ import ./team { Opening, Outlook }
 // A phone may be answered sooner than usual, so the aim is a little after the adviser is due.
 const margin = 15s
 
+// A party is rung this long before their last chance, which could fall between two steps.
+const leeway = 10s
+
 // Tickets count up, so a lower one is an earlier place.
 pub data Place { caller: Text, ticket: Size, since: Moment }
 
@@ -356,6 +359,8 @@ pub fn Request.proceed(
   }
 
   meeting = @meeting_time(opening.outlook, history, now)
+  is_under_way =
+    @stage is :dialing(_, _) or @parties.any(party => is_due(party, meeting, history, now))
   for at in 0..@parties.size {
     invariant if @stage is :dialing(adviser, is_promised) {
       adviser == opening.adviser and is_promised == (opening.outlook is :free(_))
@@ -365,9 +370,7 @@ pub fn Request.proceed(
     invariant if old @stage is :dialing(_, _) { @stage is :dialing(_, _) }
     invariant if @stage is :waiting { @parties == old @parties and old @stage is :waiting }
     invariant if @stage is :waiting and (old self).is_reachable(now) {
-      every done in @parties[..at] {
-        done.leg is not :idle or now.moment + history.time_to_answer(done) < meeting
-      }
+      every done in @parties[..at] { not is_due(done, meeting, history, now) }
     }
 
     invariant every order in orders {
@@ -376,12 +379,15 @@ pub fn Request.proceed(
         or (order is :dial(_) and @bears_out(order, now))
     }
 
+    // Once anybody is rung, the others' rings are put off only as long as their hours allow.
     party = @parties[at]
-    to_answer = history.time_to_answer(party)
-    if party.leg is not :idle or now.moment + to_answer < meeting { continue }
+    is_last_chance = is_under_way
+      and party.leg is :idle
+      and not party.may_ring_for(party.ring_time() + leeway, now)
+    if not (is_last_chance or is_due(party, meeting, history, now)) { continue }
 
     // Somebody who has proved slower than they said gets a longer ring, if their hours have room.
-    generous = max(party.ring_time(), to_answer * 2)
+    generous = max(party.ring_time(), history.time_to_answer(party) * 2)
     length = if party.may_ring_for(generous, now) { generous } else { party.ring_time() }
     if party.may_ring_for(length, now) {
       @set_aside(opening, edit orders)
@@ -390,15 +396,18 @@ pub fn Request.proceed(
   }
 }
 
+// They have yet to be rung, and wouldn't pick up before the meeting if they were rung now.
+fn is_due(party: Party, meeting: Moment, history: History, now: Now) -> Bool {
+  party.leg is :idle and now.moment + history.time_to_answer(party) >= meeting
+}
+
 // The soonest that the adviser and every party are likely to be there together.
 fn Request.meeting_time(self, outlook: Outlook, history: History, now: Now) -> Moment {
   // With a free adviser, the slowest party is rung at once.
   claim if outlook is :free(_)
       and @stage is :waiting
       and any party in @parties { party.leg is :idle } {
-    any party in @parties {
-      party.leg is :idle and now.moment + history.time_to_answer(party) >= result
-    }
+    any party in @parties { is_due(party, result, history, now) }
   }
 
   var meeting = if outlook is :due(moment) { moment + margin } else { now.moment }
