@@ -211,3 +211,14 @@ test "a phone gets as many tries in a day as the option says" with scenarios {
     expect orders_in(process.stdout()).count(order => order is :dial(_)) == tries
   })
 }
+
+test "a phone is still hung up if the switch went down before it heard the order" with scenarios {
+  with_tool(() => {
+    first = start_command("run state")
+    say(first, [ann_wants_a_callback, kim_is_free])
+    first.close_output()
+    first.close_input()
+    expect first.wait_for_exit(1s) == 1
+    expect kinds_in(run_command("run state").stdout) == "hang_up release report"
+  })
+}
