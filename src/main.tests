@@ -3,6 +3,7 @@ import json
 import server/scenarios {
   HostProcess, power_loss, read_file, run_command, set_disk_fault, start_command, wait, write_file,
 }
+import ./board { Board }
 import ./orders { Order }
 
 fn with_tool(scene: fn()) {
@@ -220,5 +221,78 @@ test "a phone is still hung up if the switch went down before it heard the order
     first.close_input()
     expect first.wait_for_exit(1s) == 1
     expect kinds_in(run_command("run state").stdout) == "hang_up release report"
+  })
+}
+
+fn ann_needs(phone: Str) -> Text {
+  `{"event":"call","caller":"ann","call":"c2","helpers":[{"role":"relative","phone":"`
+    + phone
+    + `","hours":["00:00-24:00"]}]}`
+}
+
+const lee_is_free = `{"event":"free","adviser":"lee"}`
+
+// A morning with each way that an event can end a call, or put one through.
+const morning: List<Text> = [
+  bob_calls,
+  kim_is_free,
+  ann_needs("son"),
+  ann_wants_a_callback,
+  `{"event":"ended","call":"c2"}`,
+  lee_is_free,
+  `{"event":"answered","call":"out-2-2"}`,
+  `{"event":"ended","call":"out-2-1"}`,
+  ann_needs("son"),
+  ann_needs("aunt"),
+  `{"event":"away","adviser":"lee"}`,
+  lee_is_free,
+  `{"event":"answered","call":"out-2-5"}`,
+  `{"event":"cut_off","caller":"ann"}`,
+  lee_is_free,
+  `{"event":"answered","call":"out-2-6"}`,
+  `{"event":"cancel","caller":"ann"}`,
+]
+
+// Says the lines, and obeys the orders that they bring.
+fn exchange(edit board: Board, process: HostProcess, lines: [Text]) {
+  heard = process.stdout().size
+  for line in lines { board.note(line) }
+  say(process, lines.map(line => line[..]))
+  board.obey(orders_in(process.stdout()[heard..]))
+}
+
+type Outage = next_event | signal | rings_run_out
+
+test "whichever orders are lost, the next worker puts the switch right" with scenarios {
+  set_time_limit(120s)
+  with_tool(() => {
+    var board = Board {}
+    lost = each(0..morning.size)
+    first = start_command("run state")
+    for line in morning[..lost] { exchange(edit board, first, [line]) }
+
+    first.close_output()
+    outage = each(Outage.all)
+    match outage {
+      :next_event => exchange(edit board, first, [morning[lost]])
+      :signal => first.signal(:term)
+      :rings_run_out => wait(3m)
+    }
+
+    first.close_input()
+    expect first.wait_for_exit(1s) == if outage is :signal { 143 } else { 1 }
+
+    // Another worker may come and go before anybody listens.
+    if each(false, true) {
+      unheard = start_command("run state")
+      unheard.close_output()
+      unheard.close_input()
+      expect unheard.wait_for_exit(1s) == 1
+    }
+
+    next = start_command("run state")
+    exchange(edit board, next, [])
+    exchange(edit board, next, board.news())
+    expect board.dialed.is_empty() and board.kept.is_empty()
   })
 }
