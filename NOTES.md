@@ -32,5 +32,5 @@
 - A new call or a callback from somebody who has been put through means that the conversation broke off, so they keep their place. Arrange a follow-up after `helped`.
 - After closing, no new turns are given except to those ahead of a call that's being dialed. Callbacks are still taken. A line that's always open closes and reports at midnight.
 - A wait is counted from first joining the line, nights included. A caller who is cut off and put through again counts as two connections.
-- Stopping or restarting the worker hangs up the calls that it dialed and hasn't put through.
+- Stopping or restarting the worker hangs up the calls that it dialed and hasn't put through. Only the last step's `hang_up` and `release` orders are repeated after a restart, so the switch has to act on all that was written before those.
 - Who helped each caller, and how long each phone takes to answer, are kept for good in the worker's folder, which only its owner can read.

@@ -56,7 +56,8 @@ The other role is `relative`. `answer_seconds` is 45 if it's left out, and at mo
 | `report` | Connections, waits and the callbacks that are `owed`. It comes at closing (`is_final`), and when the worker stops. |
 
 Whenever a worker starts, the switch should send `call` for everyone who is holding, any `callback`
-that got no `queued`, and then `free` for each adviser who is ready.
+that got no `queued`, and then `free` for each adviser who is ready. The new worker begins by repeating
+the last one's final `hang_up` and `release` orders, in case they were lost.
 
 ## What's proved
 

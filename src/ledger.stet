@@ -2,11 +2,36 @@
 import bytes { Bytes }
 import io
 import ./desk { Desk, Policy }
+import ./events
+import ./orders { HangUp, Order, Release }
 
-// The policy is the last worker's, and is only kept for the report.
-pub data Ledger { desk: Desk, policy: Policy }
+pub data Ledger {
+  desk: Desk,
+  policy: Policy,              // It's the last worker's, and is only kept for the report.
+  endings: List<Ending> = [],  // those among the orders that were written after this was saved
+}
 
 pub Ledger is Bytes { is_saved = true }
+
+// An order about something that the desk has already forgotten. If it never got out, only this
+// tells the next worker to give it again.
+pub type Ending = hang_up(call: Text) | release(caller: Text)
+
+// A call that came in is left to the switch, which may since have used its id for another.
+pub fn ending_of(order: Order) -> Ending? {
+  match order {
+    :hang_up(ended) if ended.call.starts_with(events.dialed_prefix) => :hang_up(ended.call)
+    :release(released) => :release(released.caller)
+    else => none
+  }
+}
+
+pub fn Ending.order(self) -> Order {
+  match self {
+    :hang_up(call) => :hang_up(HangUp { call })
+    :release(caller) => :release(Release { caller })
+  }
+}
 
 pub data Damaged {}
 

@@ -39,20 +39,21 @@ pub fn run(folder: Path, policy: Policy, local_zone: Zone) {
       or (last Now.at returned now and desk.are_borne_out(given, saved.desk.line, now))
   }
 
-  var state = Ledger { desk: ledger.load(folder)?.desk else Desk.new(), policy }
+  var state = ledger.load(folder) else Ledger { desk: Desk.new(), policy }
+  state.policy = policy
   var lines = streams.LineReader.new(system.no_limit)
-  leftovers = state.desk.resume()
-  commit(folder, state, leftovers)
+  leftovers = state.endings.map(ending => ending.order()) + state.desk.resume()
+  commit(folder, edit state, leftovers)
   loop {
     news = listen(edit lines)
     now = Now.at(Clock.now(), local_zone)
     if news.is_last {
       given = state.desk.stop(news.events, policy, now)
-      return commit(folder, state, news.refusals + given)
+      return commit(folder, edit state, news.refusals + given)
     }
 
     given = news.refusals + state.desk.step(news.events, policy, now)
-    if not (given.is_empty() and news.events.is_empty()) { commit(folder, state, given) }
+    if not (given.is_empty() and news.events.is_empty()) { commit(folder, edit state, given) }
   }
 }
 
@@ -83,12 +84,13 @@ fn listen(edit lines: streams.LineReader) -> News {
 }
 
 // A signal doesn't cut this short.
-fn commit(folder: Path, state: Ledger, given: [Order]) {
+fn commit(folder: Path, edit state: Ledger, given: [Order]) {
   // Nobody is told that they have a place until it would survive a power cut.
   claim before io.write_stdout(_) { ledger.save(_, _) returned _ }
-  claim before ledger.save(_, saved) { identical(saved, state) }
+  claim before ledger.save(_, saved) { identical(saved.desk, old state.desk) }
   claim before io.write_stdout(text) { text == orders.to_lines(given) }
 
+  state.endings = given.filter_map(order => ledger.ending_of(order))
   tasks.uncanceled(forever, () => {
     ledger.save(folder, state)
     io.write_stdout(orders.to_lines(given))
