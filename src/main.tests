@@ -296,3 +296,19 @@ test "whichever orders are lost, the next worker puts the switch right" with sce
     expect board.dialed.is_empty() and board.kept.is_empty()
   })
 }
+
+test "a caller whose connection never got out isn't hung up on after the restart" with scenarios {
+  with_tool(() => {
+    first = start_command("run state")
+    say(first, [bob_calls])
+    first.close_output()
+    say(first, [kim_is_free])
+    expect first.wait_for_exit(1s) == 1
+
+    second = start_command("run state")
+    never_began = `{"event":"cut_off","caller":"bob"}`
+    say(second, if each(true, false) { [bob_calls, never_began] } else { [never_began, bob_calls] })
+    say(second, [kim_is_free])
+    expect kinds_in(second.stdout()) == "ask_outcome queued connect"
+  })
+}
