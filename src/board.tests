@@ -1,18 +1,20 @@
 // What the switch has on its board, going by the events that it sent and the orders that it heard.
 import json
-import ./events { Event }
+import ./events { Call, Caller, Event }
 import ./orders { Order }
 
 pub data Board {
-  dialed: Set<Text> = Set(),   // calls that the worker dialed, and hasn't put through or hung up
-  kept: Set<Text> = Set(),     // callers who have an adviser set aside
+  holding: Map<Text, Text> = Map(),  // the calls that came in and aren't put through, and whose
+  dialed: Set<Text> = Set(),  // calls that the worker dialed, and hasn't put through or hung up
+  kept: Set<Text> = Set(),  // callers who have an adviser set aside
   talking: Set<Text> = Set(),  // callers who have been put through
-  unbegun: List<Text> = [],    // callers who were asked about, but were never put through
+  unbegun: List<Text> = [],  // callers who were asked about, but were never put through
 }
 
 pub fn Board.note(edit self, line: Str) {
   match json.decode<Event>(line) {
-    :ended(which) => _ = @dialed.swap_remove(which.call)
+    :call(call) => @holding[call.call] = call.caller
+    :ended(which) => @end(which.call)
     :helped(who) | :cut_off(who) => _ = @talking.swap_remove(who.caller)
     else => {}
   }
@@ -22,11 +24,11 @@ pub fn Board.obey(edit self, given: [Order]) {
   for order in given {
     match order {
       :dial(dial) => _ = @dialed.add(dial.call)
-      :hang_up(hung_up) => _ = @dialed.swap_remove(hung_up.call)
+      :hang_up(hung_up) => @end(hung_up.call)
       :set_aside(kept) => _ = @kept.add(kept.caller)
       :release(released) => _ = @kept.swap_remove(released.caller)
       :connect(connection) => {
-        @dialed.retain(call => not connection.calls.has(call))
+        for call in connection.calls { @end(call) }
         @kept.swap_remove(connection.caller)
         @talking.add(connection.caller)
       }
@@ -39,7 +41,14 @@ pub fn Board.obey(edit self, given: [Order]) {
   }
 }
 
+fn Board.end(edit self, call: Str) {
+  @dialed.swap_remove(call)
+  _ = @holding.swap_remove(call)
+}
+
 // What README.md has the switch tell a new worker.
 pub fn Board.news(self) -> List<Text> {
-  @unbegun.map(caller => json.encode(Event.cut_off(events.Caller { caller })))
+  calls = @holding.map((call, caller) => Event.call(Call { caller, call }))
+  outcomes = @unbegun.map(caller => Event.cut_off(Caller { caller }))
+  (calls + outcomes).map(event => json.encode(event))
 }

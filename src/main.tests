@@ -4,6 +4,7 @@ import server/scenarios {
   HostProcess, power_loss, read_file, run_command, set_disk_fault, start_command, wait, write_file,
 }
 import ./board { Board }
+import ./events { Call, Event }
 import ./orders { Order }
 
 fn with_tool(scene: fn()) {
@@ -292,8 +293,21 @@ test "whichever orders are lost, the next worker puts the switch right" with sce
 
     next = start_command("run state")
     exchange(edit board, next, [])
-    exchange(edit board, next, board.news())
+    holding = copy board.holding
+    exchange(
+      edit board,
+      next,
+      if each(false, true) { board.news().reversed() } else { board.news() },
+    )
     expect board.dialed.is_empty() and board.kept.is_empty()
+
+    // Whoever was holding still is, and is put through once they need nobody else.
+    expect board.holding == holding
+    for call, caller in holding {
+      alone = Event.call(Call { caller, call, helpers: [] })
+      exchange(edit board, next, [json.encode(alone), `{"event":"free","adviser":"max"}`])
+      expect board.talking.has(caller)
+    }
   })
 }
 
