@@ -30,6 +30,7 @@
 - An adviser's finish is predicted from their own last 50 calls. Until three of those have lasted longer than the present one, nobody is rung ahead for that adviser.
 - If an adviser who was set aside goes away, the latest of the turns that have come gives way. If there aren't advisers enough for the calls that are being dialed, one is stopped, and that isn't a miss.
 - A new call or a callback from somebody who has been put through means that the conversation broke off, so they keep their place. Arrange a follow-up after `helped`.
+- After a restart, `cut_off` doesn't hang up a call that the caller made before it. They go on holding if the switch sends `call` with the same id, before or after, and otherwise the switch has to end that call.
 - After closing, no new turns are given except to those ahead of a call that's being dialed. Callbacks are still taken. A line that's always open closes and reports at midnight.
 - A wait is counted from first joining the line, nights included. A caller who is cut off and put through again counts as two connections.
 - Stopping or restarting the worker hangs up the calls that it dialed and hasn't put through. Only the last step's `hang_up` and `release` orders are repeated after a restart, so the switch has to act on all that was written before those.

@@ -51,7 +51,7 @@ The other role is `relative`. `answer_seconds` is 45 if it's left out, and at mo
 | `missed` | A party didn't come to the phone. There's no `retry_after` if that was the day's last try. |
 | `offer_callback` | `caller` is holding in vain, because of `closed` or `helper_unavailable`. |
 | `connect` | Join `calls` with `adviser`. Later send `helped` or `cut_off`, and then `free`. |
-| `ask_outcome` | After a restart: `helped` or `cut_off` is still needed for `caller`. |
+| `ask_outcome` | After a restart: `helped` or `cut_off` is still needed for `caller`. If the `connect` never came, send `cut_off`. |
 | `refused` | An event was ignored, for this `reason`. |
 | `report` | Connections, waits and the callbacks that are `owed`. It comes at closing (`is_final`), and when the worker stops. |
 

@@ -222,8 +222,8 @@ fn Desk.take_call(edit self, call: Call, now: Now, edit orders: List<Order>) {
   known = @find_call(call.call)
   if known is not none and known != @find(call.caller) { fail Refusal.call_in_use }
   at = @join(call.caller, now)
-  if known is none { @break_off(at, now, edit orders) }
-  if @line[at].stage is not :talking(_) { @line[at].call_in(call.call, now, edit orders) }
+  if not @line[at].knows_call(call.call) { @break_off(at, now, edit orders) }
+  @line[at].call_in(call.call, now, edit orders)
   if call.helpers is some(helpers) { @line[at].set_helpers(helpers, edit orders) }
   @confirm(at, edit orders)
 }
@@ -265,7 +265,7 @@ fn Desk.confirm(self, at: Size, edit orders: List<Order>) {
 fn Desk.break_off(edit self, at: Size, now: Now, edit orders: List<Order>) {
   if @line[at].stage is :talking(adviser) {
     @team.end_call(adviser, false, now)
-    @line[at].hang_up_all(edit orders)
+    @line[at].break_off(edit orders)
   }
 }
 

@@ -111,7 +111,7 @@ test "a restart asks how a conversation went, rather than guessing" with scenari
     wait(1s)
     result =
       run_command("run state", input: `{"event":"cut_off","caller":"bob"}` + "\n" + bob_calls)
-    expect kinds_in(result.stdout) == "ask_outcome hang_up queued report"
+    expect kinds_in(result.stdout) == "ask_outcome queued report"
     expect result.stdout.contains(`"ticket":1`)
   })
 }

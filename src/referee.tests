@@ -25,7 +25,8 @@ data Person {
   parties: List<Party> = [Party { role: :caller }],
   adviser: Text? = none,  // who is set aside, or is talking to them
   is_talking: Bool = false,
-  had_turn: Bool = false,  // at the end of the last step
+  call_in_doubt: Text? = none,  // their own, which was put through before a restart
+  had_turn: Bool = false,       // at the end of the last step
 }
 
 // The orders that the present step has to give.
@@ -69,13 +70,14 @@ pub fn Referee.watch(edit self, happened: [Event], given: [Order], now: Moment) 
 pub fn Referee.watch_restart(edit self, given: [Order], now: Moment) {
   (@on_duty, @free) = (Set(), Set())
   for at in 0..@line.size {
+    if @line[at].parties[0].phone is some(phone) and not phone.call.starts_with("out-") {
+      if @line[at].is_talking { @line[at].call_in_doubt = phone.call }
+      @line[at].parties[0].phone = none
+    }
+
     if @line[at].is_talking {
       @due.questions.push(@line[at].name)
       continue
-    }
-
-    if not (@line[at].parties[0].phone?.call else "").starts_with("out-") {
-      @line[at].parties[0].phone = none
     }
 
     for index in 0..@line[at].parties.size { @must_hang_up(at, index) }
@@ -157,7 +159,7 @@ fn Referee.hear(edit self, event: Event, now: Moment) {
     :call(call) => {
       at = @join(call.caller, call.helpers)
       if @find_call(call.call) is none {
-        @stop_talking(at)
+        if @line[at].call_in_doubt != call.call { @stop_talking(at) }
         @must_hang_up(at, 0)
         contact = @line[at].parties[0].contact
         @line[at].parties[0] = Party { role: :caller, contact, phone: Phone { call: call.call } }
@@ -240,7 +242,11 @@ fn Referee.agree(edit self, at: Size, contact: Contact) {
 
 fn Referee.stop_talking(edit self, at: Size) {
   if not @line[at].is_talking { return }
-  for index in 0..@line[at].parties.size { @must_hang_up(at, index) }
+  spared = @line[at].call_in_doubt.take()
+  for index in 0..@line[at].parties.size {
+    if @line[at].parties[index].phone?.call != spared { @must_hang_up(at, index) }
+  }
+
   edit person = @line[at]
   (person.is_talking, person.had_turn, person.adviser) = (false, false, none)
 }

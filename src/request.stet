@@ -31,6 +31,9 @@ pub type Request {
   pub readonly stage: Stage = :waiting,
   dials: Size = 0,
   explained: Obstacle? = none,  // what the caller has been told on their present call
+  // The caller's own call, if it was put through before a restart. The order may have been lost,
+  // and then they're still holding on it.
+  call_in_doubt: Text? = none,
 }
   // No phone rings unless an adviser is set aside.
   claim every party in @parties {
@@ -92,6 +95,9 @@ pub fn Request.adviser_set_aside(self) -> Text? {
 }
 
 pub fn Request.has_call(self, call: Str) -> Bool { @parties.any(party => party.call() == call) }
+
+// Whether it's the call that they were last known to be on.
+pub fn Request.knows_call(self, call: Str) -> Bool { @has_call(call) or @call_in_doubt == call }
 
 pub fn Request.call_in(edit self, call: Str, now: Now, edit orders: List<Order>) {
   if not @has_call(call) { @explained = none }
@@ -231,18 +237,32 @@ pub fn Request.hang_up_all(edit self, edit orders: List<Order>) {
   @stage = :waiting
 }
 
+// Goes back to waiting from a conversation. Everyone is hung up on, except a caller whom the switch
+// has said, since a restart, to be holding.
+pub fn Request.break_off(edit self, edit orders: List<Order>) {
+  claim if are_quiet(old orders) { are_quiet(orders) }
+
+  if @stage is not :talking(_) { return }
+  for edit party in @parties {
+    if party.call() != @call_in_doubt { party.hang_up(edit orders) }
+  }
+
+  @call_in_doubt = none
+  @stage = :waiting
+}
+
 // For when the worker won't hear what becomes of the calls. Those that it dialed are hung up, and
 // one that the caller made is left to the switch. A conversation goes on.
 pub fn Request.let_go(edit self, edit orders: List<Order>) {
   claim if are_quiet(old orders) { are_quiet(orders) }
   claim @stage is not :dialing(_, _)
 
-  if @stage is :talking(_) { return }
   if @parties[0].call() is some(call) and not call.starts_with(events.dialed_prefix) {
+    if @stage is :talking(_) { @call_in_doubt = call }
     @parties[0].forget_call()
   }
 
-  @hang_up_all(edit orders)
+  if @stage is not :talking(_) { @hang_up_all(edit orders) }
 }
 
 pub fn Request.begin_day(edit self) {
