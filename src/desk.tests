@@ -423,3 +423,11 @@ test "that's so in a fixed set of attempts, most of which begin" {
 
   expect connected >= 200
 }
+
+test "a callback still counts as one if a helper is added after picking up" {
+  var scene = Scene {}
+  _ = scene.tell([callback("ann"), free("kim")])
+  _ = scene.tell([answered("out-1-1"), callback("ann", helpers: [captioner()])])
+  expect scene.tell([answered("out-1-2")]) == "connect ann to kim"
+  expect (scene.desk.tally.callbacks.count, scene.desk.tally.live.count) == (1, 0)
+}
