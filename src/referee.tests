@@ -317,6 +317,7 @@ fn Referee.check_connection(edit self, connection: Connect) {
   edit person = @line[@position(connection.caller)]
   expect person.parties.all(member => member.is_on_line())
   expect connection.calls == person.parties.filter_map(member => member.phone?.call)
+  expect (connection.kind is :callback) == connection.calls[0].starts_with("out-")
   (person.adviser, person.is_talking) = (connection.adviser, true)
 }
 

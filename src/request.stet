@@ -330,6 +330,7 @@ pub spec fn Request.bears_out(self, order: Order, now: Now) -> Bool {
       and @stage is :talking(adviser)
       and adviser == connection.adviser
       and connection.calls.size == @parties.size
+      and (connection.kind is :callback) == connection.calls[0].starts_with(events.dialed_prefix)
       and every at, party in @parties {
         party.leg is :on_line(on_line) and on_line.call == connection.calls[at]
       }
