@@ -90,7 +90,7 @@ stops gives no turns. src/rules.stet has the exact words.
   ringing without one, each is on duty, and no two requests that are being dialed have the same one.
 - An adviser is on duty only from an accepted `free` until an `away` or a restart.
 - Every `connect` order names an adviser who was free, and the call of each party, all of whom are on
-  record as being on the line.
+  record as being on the line. Its `kind` is `callback` exactly when the caller's call was dialed.
 
 **The worker**
 - It writes orders only after a save has succeeded, and no `dial` or `connect` but those that the

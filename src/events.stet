@@ -8,6 +8,8 @@ pub type Name = Text where not it.is_blank(), "can't be blank"
 // The worker's ids for the calls that it dials begin with this, so the switch's own may not.
 pub const dialed_prefix = "out-"
 
+pub fn is_dialed(call: Str) -> Bool { call.starts_with(dialed_prefix) }
+
 type IncomingCall = Name where not it.starts_with(dialed_prefix), "can't begin with out-"
 pub type AgreedHours = List<Window> where not it.is_empty(), "can't be empty"
 

@@ -20,7 +20,7 @@ pub type Ending = hang_up(call: Text) | release(caller: Text)
 // A call that came in is left to the switch, which may since have used its id for another.
 pub fn ending_of(order: Order) -> Ending? {
   match order {
-    :hang_up(ended) if ended.call.starts_with(events.dialed_prefix) => :hang_up(ended.call)
+    :hang_up(ended) if events.is_dialed(ended.call) => :hang_up(ended.call)
     :release(released) => :release(released.caller)
     else => none
   }

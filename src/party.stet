@@ -10,7 +10,7 @@ pub data Contact { phone: Text, hours: List<Window>, answer_seconds: AnswerSecon
 pub data Retries { tries_per_day: Int, pause: Duration }
 
 pub data Ringing { call: Text, since: Moment, until: Moment }
-pub data OnLine { call: Text, since: Moment, was_dialed: Bool }
+pub data OnLine { call: Text, since: Moment, is_miss_if_ended: Bool }
 pub type Leg = idle | ringing(Ringing) | on_line(OnLine)
 
 type Rest = over | until(Moment) | until_tomorrow
@@ -24,6 +24,7 @@ pub type Party {
 }
 
 pub Party is Bytes
+pub OnLine is Bytes { is_miss_if_ended as "was_dialed" }
 
 pub fn Party.new(role: Role, take contact: Contact?) -> Party { Party { role, contact } }
 
@@ -96,7 +97,7 @@ pub fn Party.ring(edit self, call: Str, length: Duration, now: Now) {
 
 pub fn Party.pick_up(edit self, now: Now) {
   if @leg is :ringing(ringing) {
-    @leg = :on_line(OnLine { call: ringing.call, since: now.moment, was_dialed: true })
+    @leg = :on_line(OnLine { call: ringing.call, since: now.moment, is_miss_if_ended: true })
   }
 }
 
@@ -104,14 +105,17 @@ pub fn Party.pick_up(edit self, now: Now) {
 pub fn Party.call_in(edit self, call: Str, now: Now, edit orders: List<Order>) {
   if @call() == call { return }
   @hang_up(edit orders)
-  @leg = :on_line(OnLine { call, since: now.moment, was_dialed: false })
+  @leg = :on_line(OnLine { call, since: now.moment, is_miss_if_ended: false })
   @forget_misses()
 }
 
 // Takes their newest word on where and when to ring them.
 pub fn Party.agree(edit self, take contact: Contact, edit orders: List<Order>) {
   // Hanging up after asking for a callback isn't a miss.
-  if @leg is :on_line(on_line) { @leg = :on_line(OnLine { ..on_line, was_dialed: false }) }
+  if @leg is :on_line(on_line) {
+    @leg = :on_line(OnLine { ..on_line, is_miss_if_ended: false })
+  }
+
   if @contact == contact { return }
   if @leg is :ringing(_) { @hang_up(edit orders) }
   @contact = contact

@@ -32,7 +32,8 @@ test "calling in stops the ringing, and saying so twice changes nothing" {
   ann.call_in("c2", at("10:01"), edit orders)
   ann.call_in("c2", at("10:02"), edit orders)
   expect orders == [:hang_up(HangUp { call: "out-1-1" })]
-  expect ann.leg == :on_line(OnLine { call: "c2", since: at("10:01").moment, was_dialed: false })
+  expect ann.leg
+    == :on_line(OnLine { call: "c2", since: at("10:01").moment, is_miss_if_ended: false })
 }
 
 test "new hours stop a ring that the old ones allowed" {

@@ -6,7 +6,7 @@ import ./hours { Now }
 import ./orders {
   Connect, Dial, Missed, Obstacle, Offer, Order, Release, Role, SetAside, are_quiet,
 }
-import ./party { Contact, Party, Retries }
+import ./party { Contact, OnLine, Party, Retries }
 import ./team { Opening, Outlook }
 
 // A phone may be answered sooner than usual, so the aim is a little after the adviser is due.
@@ -172,9 +172,9 @@ pub fn Request.call_ended(
   edit orders: List<Order>,
 ) {
   at = @parties.find_where(party => party.call() == call) else return
-  was_dialed = not (@parties[at].leg is :on_line(on_line) and not on_line.was_dialed)
+  is_miss = @parties[at].leg is not :on_line(OnLine { is_miss_if_ended: false, .. })
   @parties[at].forget_call()
-  if was_dialed and @stage is :dialing(_, _) { @miss(at, retries, now, edit orders) }
+  if is_miss and @stage is :dialing(_, _) { @miss(at, retries, now, edit orders) }
 }
 
 fn Request.miss(edit self, at: Size, retries: Retries, now: Now, edit orders: List<Order>) {
@@ -257,7 +257,7 @@ pub fn Request.let_go(edit self, edit orders: List<Order>) {
   claim if are_quiet(old orders) { are_quiet(orders) }
   claim @stage is not :dialing(_, _)
 
-  if @parties[0].call() is some(call) and not call.starts_with(events.dialed_prefix) {
+  if @parties[0].call() is some(call) and not events.is_dialed(call) {
     if @stage is :talking(_) { @call_in_doubt = call }
     @parties[0].forget_call()
   }
@@ -490,7 +490,7 @@ fn Request.connect(edit self, adviser: Str, history: History, now: Now, edit ord
     caller: @place.caller,
     adviser,
     calls: @parties.filter_map(party => party.call().map(call => copy call)),
-    kind: if caller.was_dialed { :callback } else { :live },
+    kind: if events.is_dialed(caller.call) { :callback } else { :live },
     waited_seconds: now.since(@place.since).round_down(1s),
     held_seconds: now.since(caller.since).round_down(1s),
     previous_adviser: history.last_adviser(@place.caller),

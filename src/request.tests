@@ -18,12 +18,12 @@ fn callback_for_ann(helpers: [Helper]) -> Request {
   request
 }
 
-// Ann and her son have both been ringing since 10:00, as "a" and "b".
+// Ann and her son have both been ringing since 10:00.
 fn ringing_both() -> Request {
   var request = callback_for_ann([son("10:00-11:00")])
   request.stage = :dialing("kim", true)
-  request.parties[0].ring("a", 210s, at("10:00"))
-  request.parties[1].ring("b", 2m, at("10:00"))
+  request.parties[0].ring("out-1-1", 210s, at("10:00"))
+  request.parties[1].ring("out-1-2", 2m, at("10:00"))
   request
 }
 
@@ -40,32 +40,32 @@ test "a helper who doesn't answer ends the attempt, and the caller may go on hol
   expect orders.is_empty()
   request.review(retries, at("10:02"), edit orders)
   expect orders == [
-    :hang_up(HangUp { call: "b" }),
+    :hang_up(HangUp { call: "out-1-2" }),
     :missed(Missed { caller: "ann", role: :relative, retry_after: at("10:12").moment }),
     :release(Release { caller: "ann" }),
   ]
-  expect request.has_call("a") and not request.can_be_gathered(at("10:11"))
+  expect request.has_call("out-1-1") and not request.can_be_gathered(at("10:11"))
 }
 
 test "when the caller's phone is busy, the helper isn't left ringing" {
   var request = ringing_both(), orders = List<Order>()
-  request.call_ended("a", retries, at("10:00"), edit orders)
+  request.call_ended("out-1-1", retries, at("10:00"), edit orders)
   request.review(retries, at("10:00"), edit orders)
-  expect orders.has(:hang_up(HangUp { call: "b" })) and request.stage is :waiting
+  expect orders.has(:hang_up(HangUp { call: "out-1-2" })) and request.stage is :waiting
 }
 
 test "a clock that jumps out of the agreed hours stops the ringing" {
   var request = ringing_both(), orders = List<Order>()
   request.review(retries, at("09:01"), edit orders)
-  expect not request.has_call("a") and not request.has_call("b")
+  expect not request.has_call("out-1-1") and not request.has_call("out-1-2")
 }
 
 test "a helper who is named again keeps ringing, and one who is dropped stops" {
   var request = ringing_both(), orders = List<Order>()
   request.set_helpers([son("10:00-11:00"), son("10:00-11:00")], edit orders)
-  expect orders.is_empty() and request.parties.size == 2 and request.has_call("b")
+  expect orders.is_empty() and request.parties.size == 2 and request.has_call("out-1-2")
   request.set_helpers([], edit orders)
-  expect orders == [:hang_up(HangUp { call: "b" })] and request.parties.size == 1
+  expect orders == [:hang_up(HangUp { call: "out-1-2" })] and request.parties.size == 1
 }
 
 // Gives the request its turn every second for five minutes from 10:00, and says who is rung when.
@@ -105,16 +105,16 @@ test "nobody is rung ahead of an adviser whose finish can't be guessed" {
 
 test "how long a phone really took counts for more than what its owner said" {
   var history = History.new(), earlier = ringing_both()
-  earlier.call_answered("a", edit history, at("10:02"))
+  earlier.call_answered("out-1-1", edit history, at("10:02"))
   expect dial_times(callback_for_ann([]), :due(at("10:04").moment), history) == ["caller 135"]
 }
 
 test "a call is put through only when the adviser and every party are there" {
   var request = ringing_both(), history = History.new(), orders = List<Order>()
   free_kim = Opening { adviser: "kim", outlook: :free(at("09:00").moment) }
-  request.call_answered("a", edit history, at("10:01"))
+  request.call_answered("out-1-1", edit history, at("10:01"))
   request.proceed(free_kim, history, at("10:01"), edit orders)
-  request.call_answered("b", edit history, at("10:01", 5s))
+  request.call_answered("out-1-2", edit history, at("10:01", 5s))
   request.proceed(Opening { ..free_kim, outlook: :unknown }, history, at("10:01", 5s), edit orders)
   expect orders.is_empty()
   request.proceed(free_kim, history, at("10:01", 9s), edit orders)
@@ -122,7 +122,7 @@ test "a call is put through only when the adviser and every party are there" {
     :connect(Connect {
       caller: "ann",
       adviser: "kim",
-      calls: ["a", "b"],
+      calls: ["out-1-1", "out-1-2"],
       kind: :callback,
       waited_seconds: 61m + 9s,
       held_seconds: 9s,
@@ -150,6 +150,6 @@ test "the longer ring is only given while it fits in the agreed hours" {
 
 test "news of a pickup that comes after the ring was over teaches nothing" {
   var history = History.new(), earlier = ringing_both()
-  earlier.call_answered("a", edit history, at("10:04"))
+  earlier.call_answered("out-1-1", edit history, at("10:04"))
   expect history.time_to_answer(earlier.parties[0]) == 90s
 }
