@@ -1,7 +1,8 @@
 // These tests run the real main on a simulated machine, and play the switch.
 import json
 import server/scenarios {
-  HostProcess, power_loss, read_file, run_command, set_disk_fault, start_command, wait, write_file,
+  HostProcess, power_loss, read_file, read_file_bytes, run_command, set_disk_fault, start_command,
+  wait, write_file,
 }
 import ./board { Board }
 import ./events { Call, Event }
@@ -324,5 +325,15 @@ test "a caller whose connection never got out isn't hung up on after the restart
     say(second, if each(true, false) { [bob_calls, never_began] } else { [never_began, bob_calls] })
     say(second, [kim_is_free])
     expect kinds_in(second.stdout()) == "ask_outcome queued connect"
+  })
+}
+
+test "a saved line whose hours have been damaged isn't dialed from" with scenarios {
+  with_tool(() => {
+    _ = run_command("run state", input: ann_wants_a_callback.replace("00:00-", "19:00-"))
+    saved = read_file_bytes("state/line") else panic("the line was saved")
+    write_file("state/line", saved.replace("19:00-", "09:00-"))
+    result = run_command("run state", input: kim_is_free + "\n")
+    expect result.exit_code == 1 and result.stderr.contains("damaged") and result.stdout == ""
   })
 }
