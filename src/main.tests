@@ -337,3 +337,19 @@ test "a saved line whose hours have been damaged isn't dialed from" with scenari
     expect result.exit_code == 1 and result.stderr.contains("damaged") and result.stdout == ""
   })
 }
+
+test "a saved line is refused if any byte is changed, or it's cut short" with scenarios {
+  with_tool(() => {
+    process = start_command("run state")
+    say(process, [bob_calls, kim_is_free, ann_wants_a_callback, ann_needs("son"), lee_is_free])
+    process.signal(:kill)
+    saved = read_file_bytes("state/line") else panic("the line was saved")
+    expect run_command("report state").exit_code == 0
+    for at in 0..saved.size {
+      for damaged in [concat([saved[..at], [saved[at] ^ 1], saved[at + 1..]]), copy saved[..at]] {
+        write_file("state/line", damaged)
+        expect run_command("report state").stderr.contains("damaged")
+      }
+    }
+  })
+}
