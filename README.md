@@ -117,5 +117,6 @@ use real pipes and signals, and a line of 10,000 callbacks.
 
 ## What's checked as it runs
 
-A saved line is refused as damaged if it's out of order, has a caller twice, or has a phone ringing
-with no adviser set aside.
+A saved line is refused as damaged if its checksum is wrong. So is one that's out of order, has a
+caller twice, has a phone ringing with no adviser set aside, or has a conversation with an unknown
+adviser.

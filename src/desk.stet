@@ -35,6 +35,11 @@ pub type Desk {
     }
   }
 
+  // Whoever has been put through is with an adviser of the team.
+  claim every request in @line {
+    if request.stage is :talking(adviser) { @team.has(adviser) }
+  }
+
 table Refusal     | reason: Str {
   not_in_line     | "that caller has no request"
   not_talking     | "that caller isn't with an adviser"

@@ -1,5 +1,6 @@
 // The desk as it's kept on disk, so that places and promises outlast the worker.
 import bytes { Bytes }
+import crc
 import io
 import ./desk { Desk, Policy }
 import ./events
@@ -39,11 +40,26 @@ Damaged is Shown {
   fn text(self) -> LogLine { "the saved line is damaged, or is from a newer version" }
 }
 
+// The file is this mark, a checksum of the ledger, and the ledger. Without the checksum, one
+// changed bit could have somebody rung on the wrong number or outside their hours.
+const mark = "line"
+
 // Returns none if no worker has saved anything there.
 pub fn load(folder: Path) -> Ledger? {
   saved = io.read("{folder}/line") catch io.Error { reason: :missing, .. } { return none }
-  bytes.try_decode<Ledger>(saved) else fail Damaged {}
+  bytes.try_decode<Ledger>(checked_contents(saved)) else fail Damaged {}
+}
+
+// Earlier versions saved the ledger alone.
+fn checked_contents(saved: [u8]) -> [u8] {
+  rest = saved.strip_prefix(mark) else return saved
+  checksum = rest.le32(0) else fail Damaged {}
+  if checksum != crc.crc32(0, rest[4..]) { fail Damaged {} }
+  rest[4..]
 }
 
 // It has callers' phone numbers, so only its owner may read it.
-pub fn save(folder: Path, ledger: Ledger) { io.save_private("{folder}/line", bytes.encode(ledger)) }
+pub fn save(folder: Path, ledger: Ledger) {
+  contents = bytes.encode(ledger)
+  io.save_private("{folder}/line", concat([mark, crc.crc32(0, contents).le_bytes(), contents]))
+}

@@ -1,4 +1,5 @@
 // These tests run the real main on a simulated machine, and play the switch.
+import codec
 import json
 import server/scenarios {
   HostProcess, power_loss, read_file, read_file_bytes, run_command, set_disk_fault, start_command,
@@ -351,5 +352,23 @@ test "a saved line is refused if any byte is changed, or it's cut short" with sc
         expect run_command("report state").stderr.contains("damaged")
       }
     }
+  })
+}
+
+// Ann's callback for 09:00-12:00, as it was saved before the file had a checksum.
+const earlier_line = """
+  gr80u4eClxcMRkswMDowMC0yNDowMILmGgmjAxsARsMjh/wBdAtrZZl9rstH2PHfoQV3Eqcxa+sq+uv7wHLo
+  4KEF5j31wl3WKtcg+sCSlADAkgzA+WODywWZZoK3YUswOTowMC0xMjowMEQwMTAxGC2DqxySlPLWHnVK2R2Y
+  ZAZDYW5uAQDgAYdfEMw/IkjGjQ3g+uPr+4PMIUXk2vAAAACDzCFF5NrwAAAAAACDzCFF5NrwAAAAAACCGwxB
+  nmBgGVtRgRsMYA==
+  """
+
+test "a line that an earlier version saved is taken over" with scenarios {
+  with_tool(() => {
+    saved = codec.from_base64(earlier_line.replace("\n", "")) else panic("that's base64")
+    write_file("state/line", saved)
+    expect run_command("run state").exit_code == 0
+    expect run_command("report state").stdout
+      .contains("ann     0101         0       0  09:00-12:00")
   })
 }

@@ -47,6 +47,8 @@ pub fn Team.set_free(edit self, name: Str, now: Now) {
   adviser.activity = :free(now.moment)
 }
 
+pub fn Team.has(self, name: Str) -> Bool { @advisers.has(name) }
+
 pub fn Team.is_free(self, name: Str) -> Bool {
   @advisers.get(name) is some(adviser) and adviser.activity is :free(_)
 }
