@@ -7,6 +7,10 @@
 - **Are agreed hours the same every day?** Today they are, in the worker's time zone. A callback that's left over is tried in those hours on the next day that an adviser is there.
 - **Does a refused callback withdraw the earlier hours?** Not today. If somebody who is owed a callback gives new hours that can never be met, they're still rung in the old ones. The switch has to tell them of the refusal, and send `cancel` if they no longer agree to those.
 - **Do hours belong to a person or to a request?** To a request, today. A relative who helps two callers is rung for each in the hours that were given with that caller's request.
+- **Should a ring be stopped for an earlier place?** Not today. If Bob's phone was rung early and his adviser then goes away, he takes the one who was next for Ann, though she's ahead of him and has been holding all along. The alternative is to hang up on Bob as he walks to the phone.
+- **What if a helper shares the caller's phone?** Today the number is dialed once for each of them. On a home phone one call is busy, which ends the attempt, so they're never put through. The switch has to leave such a helper out. The alternative is one call for each number.
+- **Should `cut_off` hang up on a caller who is still there?** It does today, unless they were put through before a restart. If the fault was at the adviser's end, somebody with no callback has to call again. The alternative is to leave them holding until the switch sends `ended`.
+- **Should a place outlast closing without a callback?** Not today, even on a line that's always open: hang up at 23:59, call at 00:01, and you're at the back. So is somebody who held throughout, if no worker was running at closing. The alternative is to keep such places for a while longer.
 
 ## Rules that must always hold
 1. Choosing a callback never costs me my place in line.
@@ -32,6 +36,6 @@
 - A new call or a callback from somebody who has been put through means that the conversation broke off, so they keep their place. Arrange a follow-up after `helped`.
 - After a restart, `cut_off` doesn't hang up a call that the caller made before it. They go on holding if the switch sends `call` with the same id, before or after, and otherwise the switch has to end that call.
 - After closing, no new turns are given except to those ahead of a call that's being dialed. Callbacks are still taken. A line that's always open closes and reports at midnight.
-- A wait is counted from first joining the line, nights included. A caller who is cut off and put through again counts as two connections.
+- A wait is counted from first joining the line, nights included. A caller who is cut off and put through again counts as two connections. A connection after closing is in the next day's report.
 - Stopping or restarting the worker hangs up the calls that it dialed and hasn't put through. Only the last step's `hang_up` and `release` orders are repeated after a restart, so the switch has to act on all that was written before those.
 - Who helped each caller, and how long each phone takes to answer, are kept for good in the worker's folder, which only its owner can read.

@@ -26,7 +26,8 @@ Kim is kept for her while Bob holds:
   `--retry-after 10m`. All hours are in the machine's time zone, or in `TZ`.
 - `report FOLDER` prints the last closing report and how things stand now, even while a worker runs.
 
-It exits with 1 if it can't read, save or write, and with 2 for a wrong option.
+It exits with 1 if it can't read, save or write, and with 2 for a wrong option. After a signal, it
+ends by that signal.
 
 | `event` | Fields | Meaning |
 |-|-|-|
@@ -56,8 +57,8 @@ The other role is `relative`. `answer_seconds` is 45 if it's left out, and at mo
 | `report` | Connections, waits and the callbacks that are `owed`. It comes at closing (`is_final`), and when the worker stops. |
 
 Whenever a worker starts, the switch should send `call` for everyone who is holding, any `callback`
-that got no `queued`, and then `free` for each adviser who is ready. The new worker begins by repeating
-the last one's final `hang_up` and `release` orders, in case they were lost.
+that got no `queued`, and then `free` for each adviser who is ready. The new worker begins by
+repeating the last one's final `hang_up` and `release` orders, in case they were lost.
 
 ## What's proved
 
@@ -105,8 +106,9 @@ stops gives no turns. src/rules.stet has the exact words.
 - Keeping track of each phone from `answered` and `ended`, of who is between tries, and of which
   advisers on duty are free.
 - That the other orders, such as `set_aside` and `hang_up`, tell the switch of each change.
-- Dial timing, predictions, the preference, the report's figures, and reading the line back after a
-  crash.
+- That an attempt isn't called off while everybody picks up, even as somebody's hours run out.
+- Dial timing, predictions, the preference and the report's figures.
+- Saving the line, reading it back after a crash, and making up for orders that were lost.
 
 An independent referee, src/referee.tests, keeps its own books and checks the rules against the
 orders. It watches whole days on a made-up switch, some with restarts and refused events

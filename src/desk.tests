@@ -431,3 +431,24 @@ test "a callback still counts as one if a helper is added after picking up" {
   expect scene.tell([answered("out-1-2")]) == "connect ann to kim"
   expect (scene.desk.tally.callbacks.count, scene.desk.tally.live.count) == (1, 0)
 }
+
+test "if advisers run short, a phone that was rung early passes an earlier caller who is holding" {
+  var scene = Scene {}
+  _ = scene.tell([call("zed"), free("kim"), call("yan"), free("lee")])
+  for _ in 0..3 {
+    scene.passed += 5m
+    _ = scene.tell([
+      helped("zed"),
+      helped("yan"),
+      free("kim"),
+      free("lee"),
+      call("zed"),
+      call("yan"),
+    ])
+  }
+
+  _ = scene.tell([call("ann"), callback("bob")])
+  expect scene.wait(5m) == "255: keep lee for bob, dial bob as out-10-1"
+  expect scene.tell([away("lee")]) == "keep kim for bob"
+  expect scene.tell([helped("zed"), free("kim"), answered("out-10-1")]) == "connect bob to kim"
+}
