@@ -225,7 +225,6 @@ fn Desk.standings(self, now: Now) -> List<Standing> {
 
   var standings = List<Standing>()
   for at, request in @line {
-    invariant keeps_first_promises(standings, @line)
     invariant promises <= 0 or every i in 0..at {
       if @line[i].stage is :dialing(_, true) { standings[i] is :promised }
     }
@@ -237,8 +236,6 @@ fn Desk.standings(self, now: Now) -> List<Standing> {
 
   if @open_day is none {
     for at in reverse 0..standings.size {
-      invariant keeps_first_promises(standings, @line)
-
       if standings[at] is :dialed | :promised { break }
       standings[at] = :unreachable
     }

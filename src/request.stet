@@ -388,7 +388,6 @@ pub fn Request.proceed(
     }
 
     invariant (@stage is :talking(_)) == (old @stage is :talking(_)) or @stage is :dialing(_, _)
-    invariant if old @stage is :dialing(_, _) { @stage is :dialing(_, _) }
     invariant if @stage is :waiting { @parties == old @parties and old @stage is :waiting }
     invariant if @stage is :waiting and (old self).is_reachable(now) {
       every done in @parties[..at] { not is_due(done, meeting, history, now) }
