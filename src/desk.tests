@@ -1,6 +1,7 @@
 import random
 import ./events { Adviser, CallId, Caller }
 import ./helpers { at, windows }
+import ./orders { Connect }
 
 // A desk and its clock. Each method returns the orders that were given, in short.
 type Scene { desk: Desk = Desk.new(), passed: Duration = 0s }
@@ -451,4 +452,41 @@ test "if advisers run short, a phone that was rung early passes an earlier calle
   expect scene.wait(5m) == "255: keep lee for bob, dial bob as out-10-1"
   expect scene.tell([away("lee")]) == "keep kim for bob"
   expect scene.tell([helped("zed"), free("kim"), answered("out-10-1")]) == "connect bob to kim"
+}
+
+fn relative(phone: Str, hours: Str = "09:00-17:00", answer_seconds: Int = 60) -> Helper {
+  Helper { role: :relative, phone, hours: windows(hours), answer_seconds }
+}
+
+fn Scene.report(self) -> Report { @desk.report_so_far(@now().date, policy()) }
+
+// The calls that the events have joined with an adviser.
+fn Scene.connected_by(edit self, happened: [Event]) -> Connect {
+  [:connect(connection)] = @desk.step(happened, policy(), @now()) else panic("nothing else happens")
+  connection
+}
+
+// Ann's husband is on her own phone, and that and her captioner's are both ringing.
+fn with_shared_phone() -> Scene {
+  var scene = Scene {}
+  slow_captioner = Helper { ..captioner(), answer_seconds: 60 }
+  happened = [callback("ann", helpers: [relative("ann"), slow_captioner]), free("kim")]
+  dials = scene.desk.step(happened, policy(), scene.now()).filter_map(order => {
+    if order is :dial(dial) { some("{dial.call} {dial.phone} {dial.role.name}") } else { none }
+  })
+
+  expect dials == ["out-1-1 ann caller", "out-1-2 captions captioner"]
+  scene
+}
+
+test "answering a shared phone puts everyone there on the line" {
+  var scene = with_shared_phone()
+  expect scene.tell([answered("out-1-1")]) == ""
+  expect scene.connected_by([answered("out-1-2")]).calls == ["out-1-1", "out-1-2"]
+}
+
+test "a shared phone's miss is reported and counted once" {
+  var scene = with_shared_phone()
+  expect scene.tell([ended("out-1-1")]) == "missed caller, hang up out-1-2, release ann"
+  expect scene.report().tally.misses == 1 and scene.report().owed[0].misses_today == 1
 }

@@ -372,3 +372,22 @@ test "a line that an earlier version saved is taken over" with scenarios {
       .contains("ann     0101         0       0  09:00-12:00")
   })
 }
+
+const ann_shares_her_phone =
+  `{"event":"callback","caller":"ann","phone":"0101","hours":["00:00-24:00"],"answer_seconds":45,`
+    + `"helpers":[{"role":"relative","phone":"0101","hours":["00:00-24:00"],"answer_seconds":90}]}`
+
+test "a phone that's shared is dialed once, for as long as the slower of them needs"
+    with scenarios {
+  with_tool(() => {
+    began = Clock.now()
+    result = run_command("run line", input: "{ann_shares_her_phone}\n{kim_is_free}\n")
+    expect result.exit_code == 0
+    expect kinds_in(result.stdout) == "queued set_aside dial report hang_up release"
+    given = orders_in(result.stdout)
+    expect given[2] is :dial(dial)
+      and (dial.call, dial.phone, dial.role) == ("out-1-1", "0101", :caller)
+      and (dial.ring_until - began).seconds() == 210
+    expect given[3] is :report(last) and last.tally.dials == 1
+  })
+}
