@@ -365,13 +365,14 @@ test "a quick helper is rung before their hours run out, once the caller's phone
   expect scene.tell([answered("out-2-1"), answered("out-2-2")]) == "connect ann to kim"
 }
 
-// Ann has up to two helpers. Each phone has its own pace and its own hours, which may be about to
-// end, and Kim may finish early or late. Returns whether Ann was put through.
+// Ann has up to two helpers, and any of them may share a phone. Each has their own pace and their
+// own hours, which may be about to end, and Kim may finish early or late. Returns whether Ann was
+// put through.
 fn gather(seed: Int) -> Bool {
   var rng = random.new(seed), scene = with_kim_busy()
   people = List.filled_by(rng.between(1, 3), n => Helper {
     role: :relative,
-    phone: "phone {n}",
+    phone: "phone {if rng.chance(0.3) { 0 } else { n }}",
     hours: windows(if rng.chance(0.5) { "09:00-17:00" } else { "09:00-10:{rng.between(19, 28)}" }),
     answer_seconds: [0, 10, 45, 90][rng.below(4)],
   })

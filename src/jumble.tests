@@ -23,15 +23,17 @@ fn Dice.hours(edit self) -> List<Window> {
   ]))
 }
 
+// Any of a request's parties may be at home.
+fn Dice.phone(edit self, own: Str) -> Text {
+  if @rng.chance(0.4) { "home" } else { own }
+}
+
 fn Dice.helpers(edit self) -> List<Helper>? {
   if @rng.chance(0.5) { return none }
   var named = List<Helper>()
-  for (role, phone) in [
-    (events.HelperRole.relative, "son"),
-    (:relative, "aunt"),
-    (:captioner, "c"),
-  ] {
+  for (role, own) in [(events.HelperRole.relative, "son"), (:relative, "aunt"), (:captioner, "c")] {
     if @rng.chance(0.2) {
+      phone = @phone(own)
       named.push(Helper { role, phone, hours: @hours(), answer_seconds: @pick([5, 70]) })
     }
   }
@@ -48,7 +50,7 @@ fn Dice.event(edit self) -> Event {
     0..=1 => :call(Call { caller, call: incoming, helpers: @helpers() })
     2..=3 => :callback(Callback {
       caller,
-      phone: caller,
+      phone: @phone(caller),
       hours: @hours(),
       answer_seconds: @pick([0, 60]),
       helpers: @helpers(),

@@ -8,7 +8,14 @@ import ./hours { Window }
 import ./orders { Connect, Dial, Missed, Order, Role }
 import ./party { Contact }
 
-data Phone { call: Text, rings_until: Moment? = none, is_miss_if_ended: Bool = false }
+// A call. Each party who shares it has a copy.
+data Phone {
+  call: Text,
+  number: Text? = none,  // if it was dialed
+  ring_length: Duration = 0s,
+  rings_until: Moment? = none,
+  is_miss_if_ended: Bool = false,
+}
 
 // A caller or a helper.
 data Party {
@@ -16,6 +23,7 @@ data Party {
   contact: Contact? = none,
   phone: Phone? = none,
   misses: Int = 0,
+  has_tries: Bool = true,
   rests_until: Moment = Moment.epoch(),
 }
 
@@ -57,6 +65,7 @@ pub fn Referee.watch(edit self, happened: [Event], given: [Order], now: Moment) 
     if @is_wrong(event) { @due.refusals.push(json.encode(event)) } else { @hear(event, now) }
   }
 
+  for at in 0..@line.size { @share_calls(at, now) }
   before = copy self
   for order in given { @obey(order, now) }
   expect @due == Due {}
@@ -102,7 +111,7 @@ fn Referee.follow_calendar(edit self, given: [Order], now: Moment) {
 
   if today is not none and today != @open_day {
     for edit person in @line {
-      for edit member in person.parties { member.misses = 0 }
+      for edit member in person.parties { (member.misses, member.has_tries) = (0, true) }
     }
   }
 
@@ -113,7 +122,7 @@ fn Referee.find(self, name: Str) -> Size? { @line.find_where(person => person.na
 
 fn Referee.position(self, name: Str) -> Size { @find(name) else panic("{name} isn't in line") }
 
-// The positions of the person and the party.
+// The positions of the person, and of the first party who is on it.
 fn Referee.find_call(self, call: Str) -> (Size, Size)? {
   for at, person in @line {
     if person.parties.find_where(member => member.phone?.call == call) is some(index) {
@@ -177,13 +186,17 @@ fn Referee.hear(edit self, event: Event, now: Moment) {
     }
     :helped(who) => _ = @line.remove(@position(who.caller))
     :cut_off(who) => @stop_talking(@position(who.caller))
-    :answered(which) => if @find_call(which.call) is some((at, index)) {
-      if edit @line[at].parties[index].phone is some(phone) { phone.rings_until = none }
+    :answered(which) => if @find_call(which.call) is some((at, _)) {
+      for edit member in @line[at].parties {
+        if edit member.phone is some(phone) and phone.call == which.call {
+          phone.rings_until = none
+        }
+      }
     } else {
       @due.hang_ups.push(which.call)
     }
     :ended(which) => if @find_call(which.call) is some((at, index)) {
-      phone = @line[at].parties[index].phone.take()
+      phone = @line[at].end_call(index)
       if phone?.is_miss_if_ended == true and @line[at].is_dialed() { @miss(at, index, now) }
     }
     :free(who) => {
@@ -213,7 +226,8 @@ fn Referee.join(edit self, name: Str, helpers: List<Helper>?) -> Size {
   }
 
   for index in 0..@line[at].parties.size {
-    if not parties.has(@line[at].parties[index]) { @must_hang_up(at, index) }
+    call = copy @line[at].parties[index].phone?.call
+    if not parties.any(member => member.phone?.call == call) { @must_hang_up(at, index) }
   }
 
   @line[at].parties = parties
@@ -236,7 +250,7 @@ fn Referee.agree(edit self, at: Size, contact: Contact) {
   }
 
   if caller.is_on_line() and caller.phone is some(phone) {
-    @line[at].parties[0].phone = Phone { call: phone.call }
+    @line[at].parties[0].phone = Phone { call: phone.call, number: phone.number }
   }
 }
 
@@ -251,15 +265,41 @@ fn Referee.stop_talking(edit self, at: Size) {
   (person.is_talking, person.had_turn, person.adviser) = (false, false, none)
 }
 
+// Whoever is needed at a number that already has a call is on that call, if they may be rung. A
+// ring that doesn't suit them has to stop, but isn't too short for a helper if it's the caller's.
+fn Referee.share_calls(edit self, at: Size, now: Moment) {
+  if @line[at].is_talking { return }
+  for index in 0..@line[at].parties.size {
+    person = copy @line[at]
+    member = person.parties[index]
+    if member.phone is not none { continue }
+    first = person.find_number(member.contact?.phone else continue) else continue
+    phone = person.parties[first].phone else panic("that number has a call")
+    until = phone.rings_until else {
+      if @may_ring(member, now, now) { @line[at].parties[index].phone = phone }
+      continue
+    }
+
+    if now >= until { continue }
+    is_long_enough = first == 0 or phone.ring_length >= person.ring_time(member)
+    if is_long_enough and @may_ring(member, now, until) {
+      @line[at].parties[index].phone = phone
+    } else {
+      @must_hang_up(at, first)
+    }
+  }
+}
+
 fn Referee.must_hang_up(edit self, at: Size, index: Size) {
-  if @line[at].parties[index].phone.take() is some(phone) { @due.hang_ups.push(phone.call) }
+  if @line[at].end_call(index) is some(phone) { @due.hang_ups.push(phone.call) }
 }
 
 fn Referee.miss(edit self, at: Size, index: Size, now: Moment) {
   caller = copy @line[at].name
+  @line[at].parties[index].misses += 1
+  has_tries = @line[at].misses_on(@line[at].parties[index]) < @policy.retries.tries_per_day
   edit member = @line[at].parties[index]
-  member.misses += 1
-  has_tries = member.misses < @policy.retries.tries_per_day
+  member.has_tries = has_tries
   if has_tries { member.rests_until = now + @policy.retries.pause }
   retry_after = if has_tries { some(member.rests_until) } else { none }
   @due.misses.push(Missed { caller, role: member.role, retry_after })
@@ -287,15 +327,22 @@ fn Referee.check_dial(edit self, dial: Dial, now: Moment) {
   expect @line[at].adviser == dial.adviser and @on_duty.has(dial.adviser)
   expect @find_call(dial.call) is none
   if not @free.has(dial.adviser) { @early_dials += 1 }
-  index = @line[at].parties.find_where(m => m.role == dial.role and m.contact?.phone == dial.phone)
-    else panic("{dial.phone} isn't one of {dial.caller}'s phones")
-  member = @line[at].parties[index]
-  expect member.phone is none and dial.ring_until >= now + member.ring_time()
-  expect @may_ring(member, now, dial.ring_until)
-  @line[at].parties[index].phone = Phone {
-    call: dial.call,
-    rings_until: dial.ring_until,
-    is_miss_if_ended: true,
+
+  // The number has no call yet, and this one is for everybody there who isn't on another.
+  person = copy @line[at]
+  expect person.find_number(dial.phone) is none
+  expect person.parties.first_where(member => member.awaits(dial.phone))?.role == dial.role
+  for index, member in person.parties {
+    if not member.awaits(dial.phone) { continue }
+    expect dial.ring_until >= now + person.ring_time(member)
+    expect @may_ring(member, now, dial.ring_until)
+    @line[at].parties[index].phone = Phone {
+      call: dial.call,
+      number: dial.phone,
+      ring_length: dial.ring_until - now,
+      rings_until: dial.ring_until,
+      is_miss_if_ended: true,
+    }
   }
 }
 
@@ -307,7 +354,7 @@ fn Referee.check_hang_up(edit self, call: Str, now: Moment) {
 
   (at, index) = @find_call(call) else panic("there's no call {call} to hang up")
   expect index > 0 or not @line[at].parties[0].is_on_line()
-  if @line[at].parties[index].phone.take()?.rings_until is some(until) and now >= until {
+  if @line[at].end_call(index)?.rings_until is some(until) and now >= until {
     @miss(at, index, now)
   }
 }
@@ -316,7 +363,7 @@ fn Referee.check_connection(edit self, connection: Connect) {
   expect @free.swap_remove(connection.adviser)
   edit person = @line[@position(connection.caller)]
   expect person.parties.all(member => member.is_on_line())
-  expect connection.calls == person.parties.filter_map(member => member.phone?.call)
+  expect connection.calls == Set.of(person.parties.filter_map(member => member.phone?.call)).keys()
   expect (connection.kind is :callback) == connection.calls[0].starts_with("out-")
   (person.adviser, person.is_talking) = (connection.adviser, true)
 }
@@ -375,13 +422,13 @@ fn Referee.is_passed_over(self, person: Person, now: Moment) -> Bool {
 // Everyone who has yet to be rung may be, for as long as the slowest of them needs.
 fn Referee.is_ready(self, person: Person, now: Moment) -> Bool {
   to_ring = person.parties.filter(member => member.phone is none)
-  longest = to_ring.map(member => member.ring_time()).max() else 0s
+  longest = to_ring.map(member => person.ring_time(member)).max() else 0s
   to_ring.all(member => @may_ring(member, now, now + longest))
 }
 
 fn Referee.may_ring(self, member: Party, now: Moment, until: Moment) -> Bool {
   member.contact is some(contact)
-    and member.misses < @policy.retries.tries_per_day
+    and member.has_tries
     and now >= member.rests_until
     and is_within(contact.hours, now, until)
 }
@@ -393,9 +440,32 @@ fn Person.has_left(self) -> Bool {
   not @is_owed() and @adviser is none and @parties[0].phone is none
 }
 
+// The first party who is on a call that was dialed to the number.
+fn Person.find_number(self, number: Str) -> Size? {
+  @parties.find_where(member => member.phone?.number == number)
+}
+
+// Takes the party's call from everybody who is on it.
+fn Person.end_call(edit self, index: Size) -> Phone? {
+  ended = try copy @parties[index].phone
+  for edit member in @parties {
+    if member.phone?.call == ended.call { member.phone = none }
+  }
+
+  ended
+}
+
+fn Person.misses_on(self, member: Party) -> Int {
+  @parties.filter(other => other.contact?.phone == member.contact?.phone).sum(other => other.misses)
+}
+
+fn Person.ring_time(self, member: Party) -> Duration {
+  2s * (member.contact?.answer_seconds else 0) + 30s + 1m * @misses_on(member)
+}
+
+fn Party.awaits(self, number: Str) -> Bool { @phone is none and @contact?.phone == number }
 fn Party.is_same(self, other: Party) -> Bool { @role == other.role and @contact == other.contact }
 fn Party.is_on_line(self) -> Bool { @phone is some(phone) and phone.rings_until is none }
-fn Party.ring_time(self) -> Duration { 2s * (@contact?.answer_seconds else 0) + 30s + 1m * @misses }
 
 fn is_within(agreed: [Window], from: Moment, to: Moment) -> Bool {
   every minute in from.seconds() / 60..=to.seconds() / 60 {

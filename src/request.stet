@@ -325,7 +325,12 @@ pub spec fn Request.bears_out(self, order: Order, now: Now) -> Bool {
     :dial(dial) => dial.caller == @place.caller
       and @stage is :dialing(adviser, _)
       and adviser == dial.adviser
-      and any party in @parties { is_rung_by(party, dial, now) }
+      and (any party in @parties { is_rung_by(party, dial, now) and party.role == dial.role })
+      and every party in @parties {
+        if party.contact?.phone == dial.phone and party.leg is not :on_line(_) {
+          is_rung_by(party, dial, now)
+        }
+      }
     :connect(connection) => connection.caller == @place.caller
       and @stage is :talking(adviser)
       and adviser == connection.adviser
@@ -342,7 +347,6 @@ pub spec fn Request.bears_out(self, order: Order, now: Now) -> Bool {
 spec fn is_rung_by(party: Party, dial: Dial, now: Now) -> Bool {
   party.contact is some(contact)
     and contact.phone == dial.phone
-    and party.role == dial.role
     and party.has_agreed_until(now, dial.ring_until)
     and party.leg is :ringing(ringing)
     and ringing.call == dial.call

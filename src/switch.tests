@@ -128,7 +128,7 @@ fn Switch.new_call(edit self, now: Now) -> List<Event> {
   var helpers = List<Helper>()
   for role in events.HelperRole.all {
     if @rng.chance(0.15) {
-      phone = "{role.name} of {caller}"
+      phone = if @rng.chance(0.3) { copy caller } else { "{role.name} of {caller}" }
       agreed = if @is_unlucky() { "10:30-16:00" } else { "08:00-20:00" }
       helpers.push(Helper { role, phone, hours: windows(agreed), answer_seconds: pace(phone) })
     }
