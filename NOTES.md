@@ -8,7 +8,6 @@
 - **Does a refused callback withdraw the earlier hours?** Not today. If somebody who is owed a callback gives new hours that can never be met, they're still rung in the old ones. The switch has to tell them of the refusal, and send `cancel` if they no longer agree to those.
 - **Do hours belong to a person or to a request?** To a request, today. A relative who helps two callers is rung for each in the hours that were given with that caller's request.
 - **Should a ring be stopped for an earlier place?** Not today. If Bob's phone was rung early and his adviser then goes away, he takes the one who was next for Ann, though she's ahead of him and has been holding all along. The alternative is to hang up on Bob as he walks to the phone.
-- **What if a helper shares the caller's phone?** Today the number is dialed once for each of them. On a home phone one call is busy, which ends the attempt, so they're never put through. The switch has to leave such a helper out. The alternative is one call for each number.
 - **Should `cut_off` hang up on a caller who is still there?** It does today, unless they were put through before a restart. If the fault was at the adviser's end, somebody with no callback has to call again. The alternative is to leave them holding until the switch sends `ended`.
 - **Should a place outlast closing without a callback?** Not today, even on a line that's always open: hang up at 23:59, call at 00:01, and you're at the back. So is somebody who held throughout, if no worker was running at closing. The alternative is to keep such places for a while longer.
 
@@ -19,18 +18,22 @@
 4. If I call again I still have one request, with my earlier place.
 5. I'm not put through until everyone I need is on the line.
 6. A callback that I was promised is owed until I've been helped or I cancel, even past closing or a crash.
+7. No number is dialed for my request while it's already ringing or answered for my request.
 
 ## Other rules
 - When a callback's turn comes, a free adviser waits while the phones ring, even if others are holding.
 - While somebody needed is outside their hours or between tries, others go past, and the place is kept. A call that's already being dialed is seen through even if an earlier place then becomes reachable.
 - Hanging up without a callback keeps the place until closing, in case the caller calls again. They're never dialed. A restart counts as a hang-up until the switch sends `call` again, so if no worker is running at closing, somebody who held throughout without a callback goes to the back.
 - Callers are told apart by the switch's `caller` id, compared exactly, and not by phone number.
-- A newer callback replaces the phone and hours, and a turn that has come is kept if the new phone may be rung. `helpers` replaces the helpers, and leaving it out keeps them. A helper who is replaced is hung up on, even if the call has just been put through, and a new one is rung the next time that it is.
+- A newer callback replaces the phone and hours, and a turn that has come is kept if the new phone may be rung. `helpers` replaces the helpers, and leaving it out keeps them. A helper who is replaced is hung up on, unless somebody who is still needed shares their call. That's so even if the call has just been put through, and a new one is rung the next time that it is.
+- Somebody who comes to be needed at a number that's already ringing or answered, such as a new helper, joins that call if they may be rung now. A ring is stopped, and dialed again when it can be, if the rest of it isn't in their hours, or if it's too short for them and the caller isn't on it. That isn't a miss.
+- If the caller calls in, the call that we dialed to them is hung up, and so is a ring if they give new details. A helper who shared it is dialed again.
 - A callback is refused if the line is never open when all of its parties can be rung. A refused event changes nothing.
 - A phone rings for twice its `answer_seconds` plus 30 seconds, and a minute more for each miss that day. One that has proved slower rings for twice its usual time, if the hours have room. No ring begins that wouldn't fit in the agreed hours, as the clocks will show them if they change meanwhile.
 - Once one party is rung, another whose hours are about to run out is rung 10 seconds before the last moment that their ring would fit, even if they then have to hold.
 - A busy phone is a miss, and so is hanging up after answering but before being put through, unless the attempt has been called off. Misses are counted for each party of a request, and start again at opening. A caller's own start again when they call in or change their details.
-- When a party misses, the helpers are hung up on. A caller who is on the line may go on holding.
+- A shared call's miss is counted against the party whose role it's reported with, and goes if that helper is dropped. A phone's tries and its longer rings go by the misses of everybody who has it.
+- When a party misses, the helpers are hung up on. A caller who is on the line may go on holding, with any helper who shares their call.
 - An adviser's finish is predicted from their own last 50 calls. Until three of those have lasted longer than the present one, nobody is rung ahead for that adviser.
 - If an adviser who was set aside goes away, the latest of the turns that have come gives way. If there aren't advisers enough for the calls that are being dialed, one is stopped, and that isn't a miss.
 - A new call or a callback from somebody who has been put through means that the conversation broke off, so they keep their place. Arrange a follow-up after `helped`.

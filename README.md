@@ -43,6 +43,12 @@ ends by that signal.
 A helper looks like `{"role":"captioner","phone":"18001","hours":["08:00-20:00"],"answer_seconds":10}`.
 The other role is `relative`. `answer_seconds` is 45 if it's left out, and at most 3600.
 
+Parties of one request who have the same `phone`, compared exactly, share one call. It rings for as
+long as the slowest of them needs, in hours that they all agreed to, and answering puts them all on
+the line. Its `dial` and `missed` have the role `caller` if the caller shares it, and otherwise the
+first helper's. When the caller has rung us, we can't tell from which phone, so every helper's number
+is dialed. If that's the phone that the caller is on, it's busy, and the helper is missed.
+
 | `order` | Meaning |
 |-|-|
 | `queued` | The call or callback is saved, with this `ticket` and so many `ahead`. |
@@ -51,7 +57,7 @@ The other role is `relative`. `answer_seconds` is 45 if it's left out, and at mo
 | `hang_up` | End `call`, if it hasn't ended. |
 | `missed` | A party didn't come to the phone. There's no `retry_after` if that was the day's last try. |
 | `offer_callback` | `caller` is holding in vain, because of `closed` or `helper_unavailable`. |
-| `connect` | Join `calls` with `adviser`. Later send `helped` or `cut_off`, and then `free`. |
+| `connect` | Join `calls` with `adviser`. A shared call is listed once. Later send `helped` or `cut_off`, and then `free`. |
 | `ask_outcome` | After a restart: `helped` or `cut_off` is still needed for `caller`. If the `connect` never came, send `cut_off`. |
 | `refused` | An event was ignored, for this `reason`. |
 | `report` | Connections, waits and the callbacks that are `owed`. It comes at closing (`is_final`), and when the worker stops. |
@@ -85,13 +91,17 @@ stops gives no turns. src/rules.stet has the exact words.
 
 **Dialing and connecting**
 - The people, phones and hours on a request are those in the last accepted event that gave them.
-- Every `dial` order names one of those phones, and all of the ring, up to `ring_until`, is in that
-  party's hours. After each step, no phone is on record as ringing outside them.
+- Every `dial` order names one of those phones, and all of the ring, up to `ring_until`, is in the
+  hours of everybody who shares it. After each step, no phone is on record as ringing outside them.
+- No number is dialed for a request while it's on record as ringing or answered for that request.
 - Every `dial` order names the adviser who is set aside for that request. No phone is on record as
   ringing without one, each is on duty, and no two requests that are being dialed have the same one.
 - An adviser is on duty only from an accepted `free` until an `away` or a restart.
-- Every `connect` order names an adviser who was free, and the call of each party, all of whom are on
-  record as being on the line. Its `kind` is `callback` exactly when the caller's call was dialed.
+- Every `connect` order names an adviser who was free, and once each, the calls of its parties, all
+  of whom are on record as being on the line. Its `kind` is `callback` exactly when the caller's call
+  was dialed.
+- Changing the helpers doesn't itself hang up the caller's call. If it's still ringing, a new helper's
+  hours may then stop it.
 
 **The worker**
 - It writes orders only after a save has succeeded, and no `dial` or `connect` but those that the
@@ -105,6 +115,7 @@ stops gives no turns. src/rules.stet has the exact words.
 - Turning the clock and the zone into a local time of day, and reading events from JSON.
 - Keeping track of each phone from `answered` and `ended`, of who is between tries, and of which
   advisers on duty are free.
+- How long a shared phone rings, whose role it's given, and that its misses are counted once.
 - That the other orders, such as `set_aside` and `hang_up`, tell the switch of each change.
 - That an attempt isn't called off while everybody picks up, even as somebody's hours run out.
 - Dial timing, predictions, the preference and the report's figures.

@@ -9,6 +9,7 @@ import ./history { History }
 import ./hours { Now, Window }
 import ./orders { HangUp, Obstacle, Order, Queued, Refused, Role, Talk, are_quiet }
 import ./party { Contact, Retries }
+import ./phones
 import ./report { Owed, Report, Tally }
 import ./request { Place, Request }
 import ./team { Opening, Team }

@@ -32,10 +32,39 @@ fn Desk.dispatch(edit self, policy: Policy, now: Now, edit orders: List<Order>) 
     }
   }
 
+  prove every request in reviewed {
+    if request.stage is :waiting and request.can_take_a_turn(now) {
+      phones.are_shared(request.parties, now)
+    }
+  }
+
   standings = @standings(now)
   var openings = @team.openings(now)
   var in_turn = turns.in_turn(standings, openings.size)
   in_turn.truncate(openings.size)
+
+  prove every turn, at in in_turn {
+    every ahead in 0..at {
+      if standings[ahead] is :promised
+          or (standings[ahead] is :dialed and standings[at] is not :promised) {
+        in_turn[..turn].has(ahead)
+      }
+    }
+  }
+
+  prove every turn, at in in_turn {
+    every ahead in 0..at {
+      if standings[at] is :waiting and standings[ahead] is not :unreachable {
+        in_turn[..turn].has(ahead)
+      }
+    }
+  }
+
+  prove every turn, at in in_turn {
+    every ahead in 0..at {
+      if standings[at] is not :promised and in_turn.has(ahead) { in_turn[..turn].has(ahead) }
+    }
+  }
 
   // A request stays with the adviser who is set aside for it, unless the one who helped before is
   // free. The second wish is the stronger because it's granted last.
@@ -80,6 +109,24 @@ fn Desk.dispatch(edit self, policy: Policy, now: Now, edit orders: List<Order>) 
   prove every at, request in @line {
     if request.has_turn() and not (old @line)[at].has_turn() {
       in_turn.has(at) and standings[at] is :waiting | :dialed
+    }
+  }
+
+  prove every turn, at in in_turn {
+    if @line[at].has_turn() {
+      every earlier in in_turn[..turn] { @line[earlier].has_turn() }
+    }
+  }
+
+  prove every at, request in @line {
+    if request.stage is :dialing(_, _) { in_turn.has(at) }
+  }
+
+  prove every j in in_turn {
+    every i in 0..j {
+      if @line[j].has_turn() and standings[j] is not :promised and is_passed_over(@line[i], now) {
+        standings[j] is :dialed and not in_turn.has(i)
+      }
     }
   }
 
@@ -136,6 +183,10 @@ fn Desk.serve(edit self, in_turn: [Size], openings: [Opening], now: Now, edit or
 
   proved require every turn, at in in_turn { at < @line.size and not in_turn[..turn].has(at) }
   proved require every at in in_turn { @line[at].can_take_a_turn(now) }
+  proved require every at in in_turn {
+    @line[at].stage is not :waiting or phones.are_shared(@line[at].parties, now)
+  }
+
   proved require openings.all_distinct(opening => opening.adviser)
   proved require are_quiet(orders)
   claim are_same_requests(old @line, @line) and @open_day == old @open_day

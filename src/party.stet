@@ -2,7 +2,7 @@
 import bytes { Bytes }
 import ./events { AnswerSeconds }
 import ./hours { Now, Window }
-import ./orders { HangUp, Order, Role }
+import ./orders { Role }
 
 // How to reach somebody who has agreed to be rung.
 pub data Contact { phone: Text, hours: List<Window>, answer_seconds: AnswerSeconds }
@@ -10,7 +10,14 @@ pub data Contact { phone: Text, hours: List<Window>, answer_seconds: AnswerSecon
 pub data Retries { tries_per_day: Int, pause: Duration }
 
 pub data Ringing { call: Text, since: Moment, until: Moment }
-pub data OnLine { call: Text, since: Moment, is_miss_if_ended: Bool }
+
+pub data OnLine {
+  call: Text,
+  since: Moment,
+  is_miss_if_ended: Bool,
+  dialed: Text? = none,  // the number, which a caller may since have replaced with another
+}
+
 pub type Leg = idle | ringing(Ringing) | on_line(OnLine)
 
 type Rest = over | until(Moment) | until_tomorrow
@@ -43,14 +50,14 @@ pub fn can_meet(contacts: [Contact], open: Window) -> Bool {
 }
 
 // Each retry rings for longer, in case they were on their way when the last one stopped.
-pub fn Party.ring_time(self) -> Duration {
+pub fn Party.ring_time(self, misses: Size) -> Duration {
   claim result >= 0s
   claim if @contact is some(contact) {
-    result == 1s * (2 * contact.answer_seconds + 30) + 1m * @misses_today
+    result == 1s * (2 * contact.answer_seconds + 30) + 1m * misses
   }
 
   contact = @contact else return 0s
-  contact.ring_time() + 1m * @misses_today
+  contact.ring_time() + 1m * misses
 }
 
 pub spec fn Party.has_agreed_to(self, now: Now) -> Bool {
@@ -91,48 +98,63 @@ pub fn Party.call(self) -> Str? {
   }
 }
 
+// The number that they're on, or would be rung on. It's none while they're on a call that came in,
+// since that could be from any phone.
+pub fn Party.number(self) -> Str? {
+  if @leg is :on_line(on_line) { on_line.dialed } else { @contact?.phone }
+}
+
 pub fn Party.ring(edit self, call: Str, length: Duration, now: Now) {
   @leg = :ringing(Ringing { call, since: now.moment, until: now.moment + length })
 }
 
 pub fn Party.pick_up(edit self, now: Now) {
   if @leg is :ringing(ringing) {
-    @leg = :on_line(OnLine { call: ringing.call, since: now.moment, is_miss_if_ended: true })
+    @leg = :on_line(OnLine {
+      call: ringing.call,
+      since: now.moment,
+      is_miss_if_ended: true,
+      dialed: @contact?.phone,
+    })
   }
 }
 
-// They've called us, so any other call of theirs is given up, and their misses are forgotten.
-pub fn Party.call_in(edit self, call: Str, now: Now, edit orders: List<Order>) {
-  if @call() == call { return }
-  @hang_up(edit orders)
+// Puts them on a call that their number already has, if they may be rung for what's left of it.
+pub fn Party.join(edit self, take leg: Leg, now: Now) {
+  left = if leg is :ringing(ringing) { ringing.until - now.moment } else { 0s }
+  if @may_ring_for(left, now) { @leg = leg }
+}
+
+// They've called us, so their misses are forgotten.
+pub fn Party.call_in(edit self, call: Str, now: Now) {
   @leg = :on_line(OnLine { call, since: now.moment, is_miss_if_ended: false })
   @forget_misses()
 }
 
 // Takes their newest word on where and when to ring them.
-pub fn Party.agree(edit self, take contact: Contact, edit orders: List<Order>) {
+pub fn Party.agree(edit self, take contact: Contact) {
   // Hanging up after asking for a callback isn't a miss.
   if @leg is :on_line(on_line) {
     @leg = :on_line(OnLine { ..on_line, is_miss_if_ended: false })
   }
 
   if @contact == contact { return }
-  if @leg is :ringing(_) { @hang_up(edit orders) }
   @contact = contact
   @forget_misses()
 }
 
-pub fn Party.hang_up(edit self, edit orders: List<Order>) {
-  if @call() is some(call) { orders.push(:hang_up(HangUp { call })) }
-  @forget_call()
-}
-
 pub fn Party.forget_call(edit self) { @leg = :idle }
 
-// Returns when they may be rung again, or none if that isn't today.
-pub fn Party.miss(edit self, retries: Retries, now: Now) -> Moment? {
+// At most, their call has ended.
+pub spec fn Party.is_as_before(self, was: Party) -> Bool {
+  self == was or self == Party { ..was, leg: :idle }
+}
+
+// Their phone had already been missed `earlier` times today. Returns when it may be rung
+// again, or none if that isn't today.
+pub fn Party.miss(edit self, earlier: Size, retries: Retries, now: Now) -> Moment? {
   @misses_today += 1
-  if @misses_today >= retries.tries_per_day {
+  if earlier + 1 >= retries.tries_per_day {
     @rest = :until_tomorrow
     return none
   }

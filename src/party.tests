@@ -7,11 +7,11 @@ fn mornings() -> Contact {
   Contact { phone: "0101", hours: windows("09:00-12:00"), answer_seconds: 60 }
 }
 
-fn Party.may_ring(self, now: Now) -> Bool { @may_ring_for(@ring_time(), now) }
+fn Party.may_ring(self, now: Now) -> Bool { @may_ring_for(@ring_time(@misses_today), now) }
 
 test "a phone is only rung if the whole ring fits in the agreed hours" {
   ann = Party.new(:caller, mornings())
-  expect ann.ring_time() == 150s
+  expect ann.ring_time(0) == 150s
   expect not ann.may_ring(at("08:59", 59s)) and ann.may_ring(at("09:00"))
   expect ann.may_ring(at("11:57")) and not ann.may_ring(at("11:58"))
   expect not Party.new(:caller, none).may_ring(at("10:00"))
@@ -19,30 +19,11 @@ test "a phone is only rung if the whole ring fits in the agreed hours" {
 
 test "a retry comes after a pause and rings for longer, until the day's tries are used up" {
   var ann = Party.new(:caller, mornings())
-  expect ann.miss(twice, at("10:00")) == at("10:10").moment
+  expect ann.miss(0, twice, at("10:00")) == at("10:10").moment
   expect not ann.may_ring(at("10:09")) and ann.may_ring(at("10:10"))
-  expect ann.ring_time() == 210s
-  expect ann.miss(twice, at("10:15")) is none
+  expect ann.ring_time(ann.misses_today) == 210s
+  expect ann.miss(1, twice, at("10:15")) is none
   expect not ann.may_ring(at("11:00"))
-}
-
-test "calling in stops the ringing, and saying so twice changes nothing" {
-  var ann = Party.new(:caller, mornings()), orders = List<Order>()
-  ann.ring("out-1-1", 2m, at("10:00"))
-  ann.call_in("c2", at("10:01"), edit orders)
-  ann.call_in("c2", at("10:02"), edit orders)
-  expect orders == [:hang_up(HangUp { call: "out-1-1" })]
-  expect ann.leg
-    == :on_line(OnLine { call: "c2", since: at("10:01").moment, is_miss_if_ended: false })
-}
-
-test "new hours stop a ring that the old ones allowed" {
-  var ann = Party.new(:caller, mornings()), orders = List<Order>()
-  ann.ring("out-1-1", 2m, at("10:00"))
-  ann.agree(mornings(), edit orders)
-  expect orders.is_empty()
-  ann.agree(Contact { ..mornings(), hours: windows("14:00-15:00") }, edit orders)
-  expect orders == [:hang_up(HangUp { call: "out-1-1" })] and not ann.may_ring(at("10:00"))
 }
 
 test "a ring can't overrun the agreed hours by a part of a second" {

@@ -4,9 +4,10 @@ import ./events { Helper }
 import ./history { History }
 import ./hours { Now }
 import ./orders {
-  Connect, Dial, Missed, Obstacle, Offer, Order, Release, Role, SetAside, are_quiet,
+  Connect, Dial, HangUp, Missed, Obstacle, Offer, Order, Release, Role, SetAside, are_quiet,
 }
 import ./party { Contact, OnLine, Party, Retries }
+import ./phones
 import ./team { Opening, Outlook }
 
 // A phone may be answered sooner than usual, so the aim is a little after the adviser is due.
@@ -101,7 +102,9 @@ pub fn Request.knows_call(self, call: Str) -> Bool { @has_call(call) or @call_in
 
 pub fn Request.call_in(edit self, call: Str, now: Now, edit orders: List<Order>) {
   if not @has_call(call) { @explained = none }
-  @parties[0].call_in(call, now, edit orders)
+  if @parties[0].call() == call { return }
+  @hang_up(0, edit orders)
+  @parties[0].call_in(call, now)
 }
 
 pub fn Request.agree(edit self, take contact: Contact, edit orders: List<Order>) {
@@ -112,11 +115,15 @@ pub fn Request.agree(edit self, take contact: Contact, edit orders: List<Order>)
     }
   }
 
-  @parties[0].agree(contact, edit orders)
+  if @parties[0].leg is :ringing(_) and @parties[0].contact != contact { @hang_up(0, edit orders) }
+  @parties[0].agree(contact)
 }
 
-// A helper who was already needed carries on as before, whether ringing or resting after a miss.
+// A helper who was already needed carries on as before, whether ringing or resting after a miss. A
+// call goes on while anybody who is still needed shares it.
 pub fn Request.set_helpers(edit self, helpers: [Helper], edit orders: List<Order>) {
+  claim @parties[0] == (old @parties)[0]
+  claim if @parties[0].call() is some(call) { spares(call, old orders, orders) }
   claim if are_quiet(old orders) { are_quiet(orders) }
   claim every role: Role {
     every listed: Contact {
@@ -145,8 +152,17 @@ pub fn Request.set_helpers(edit self, helpers: [Helper], edit orders: List<Order
     parties.push(if kept is some(at) { former.remove(at) } else { fresh })
   }
 
-  for edit party in former { party.hang_up(edit orders) }
   @parties = parties
+  for call in phones.calls_of(former) {
+    if not @has_call(call) { orders.push(:hang_up(HangUp { call })) }
+  }
+}
+
+// No order to hang up the call has been added.
+pub spec fn spares(call: Str, before: [Order], after: [Order]) -> Bool {
+  every order in after {
+    if order is :hang_up(ended) and ended.call == call { before.has(order) }
+  }
 }
 
 pub fn contact_of(helper: Helper) -> Contact {
@@ -173,12 +189,29 @@ pub fn Request.call_ended(
 ) {
   at = @parties.find_where(party => party.call() == call) else return
   is_miss = @parties[at].leg is not :on_line(OnLine { is_miss_if_ended: false, .. })
-  @parties[at].forget_call()
+  @forget_call(call)
   if is_miss and @stage is :dialing(_, _) { @miss(at, retries, now, edit orders) }
 }
 
+// Ends the party's call, for everybody who shares it.
+fn Request.hang_up(edit self, at: Size, edit orders: List<Order>) {
+  claim @parties[at].leg is :idle
+  claim every i, party in @parties { party.is_as_before((old @parties)[i]) }
+
+  call = copy @parties[at].call() else return
+  orders.push(:hang_up(HangUp { call }))
+  @forget_call(call)
+}
+
+fn Request.forget_call(edit self, call: Str) {
+  for edit party in @parties {
+    if party.call() == call { party.forget_call() }
+  }
+}
+
 fn Request.miss(edit self, at: Size, retries: Retries, now: Now, edit orders: List<Order>) {
-  retry_after = @parties[at].miss(retries, now)
+  earlier = phones.misses_on(@parties, @parties[at].contact?.phone)
+  retry_after = @parties[at].miss(earlier, retries, now)
   orders.push(:missed(Missed { caller: @place.caller, role: @parties[at].role, retry_after }))
 }
 
@@ -190,39 +223,91 @@ pub spec fn Request.rings_in_hours(self, now: Now) -> Bool {
   }
 }
 
+// Somebody may come to be needed at a number that already has a call, as a new helper is, or a
+// caller who hangs up their own. They join it. A ring that they can't join is stopped, to be dialed
+// again for all of them.
+fn Request.share_calls(edit self, now: Now, edit orders: List<Order>) {
+  claim if are_quiet(old orders) { are_quiet(orders) }
+  claim every party in @parties {
+    party.leg is :idle or any was in old @parties { was.leg == party.leg }
+  }
+
+  claim if @stage is :waiting { phones.are_shared(@parties, now) }
+
+  for at in 0..@parties.size {
+    if @parties[at].leg is not :idle { continue }
+    first = phones.find_call_to(@parties, @parties[at]) else continue
+    leg = copy @parties[first].leg
+
+    // The caller isn't hung up on just because a new helper is slower.
+    is_too_short = first > 0
+      and leg is :ringing(ringing)
+      and ringing.until - ringing.since < phones.time_needed(@parties, @parties[at])
+    if not is_too_short { @parties[at].join(leg, now) }
+    if @parties[at].leg is :idle and leg is :ringing(_) { @hang_up(first, edit orders) }
+  }
+}
+
 // Gives up on phones that have rung for long enough, and on an attempt that can't succeed.
 pub fn Request.review(edit self, retries: Retries, now: Now, edit orders: List<Order>) {
   claim if are_quiet(old orders) { are_quiet(orders) }
   claim @rings_in_hours(now)
   claim if (old self).has_turn() and @can_take_a_turn(now) { @stage == old @stage }
+  claim if @stage is :waiting and @can_take_a_turn(now) { phones.are_shared(@parties, now) }
 
-  if @stage is not :dialing(_, _) { return }
+  if @stage is :talking(_) { return }
   for at in 0..@parties.size {
+    invariant every i in 0..at {
+      if @parties[i].leg is :ringing(ringing) { now.moment < ringing.until }
+    }
+
     if @parties[at].leg is :ringing(ringing) and now.moment >= ringing.until {
-      @parties[at].hang_up(edit orders)
+      @hang_up(at, edit orders)
       @miss(at, retries, now, edit orders)
     }
   }
 
+  @share_calls(now, edit orders)
+  if @stage is :waiting { return }
   can_go_on = @parties.all(party => match party.leg {
-    :idle => party.may_ring_for(party.ring_time(), now)
+    :idle => party.may_ring_for(phones.ring_time(@parties, party), now)
     :ringing(_) => party.may_ring_for(0s, now)
     :on_line(_) => true
   })
 
   // With no call left there's nothing to see through, but a turn that has come is kept.
   is_abandoned = not @has_turn() and @parties.all(party => party.leg is :idle)
+  spec before = @parties
   if not can_go_on or is_abandoned { @call_off(edit orders) }
+  prove every party in before {
+    phones.need_of(@parties, party) == phones.need_of(before, party)
+  } by {
+    phones.same_misses(@parties, before, party.contact?.phone)
+  }
+
+  prove every at, party in @parties {
+    phones.need_of(@parties, party) == phones.need_of(before, before[at])
+  }
+
+  prove if @is_reachable(now) {
+    every party in @parties {
+      if party.leg is :idle { party.may_be_rung_until(now, now.moment) }
+    }
+  }
+
+  prove if not can_go_on { not @is_reachable(now) }
 }
 
-// Ends an attempt. A caller who is on the line may go on holding.
+// Ends an attempt. A caller who is on the line may go on holding, with whoever shares their call.
 pub fn Request.call_off(edit self, edit orders: List<Order>) {
   claim @stage is not :dialing(_, _)
   claim if are_quiet(old orders) { are_quiet(orders) }
+  claim phones.have_only_hung_up(@parties, old @parties)
 
   if @stage is not :dialing(_, _) { return }
-  for at, edit party in @parties {
-    if at > 0 or party.leg is :ringing(_) { party.hang_up(edit orders) }
+  for at in 0..@parties.size {
+    party = @parties[at]
+    if party.leg is :ringing(_) or party.call() != @parties[0].call() { @hang_up(at, edit orders) }
   }
 
   @stage = :waiting
@@ -233,7 +318,7 @@ pub fn Request.hang_up_all(edit self, edit orders: List<Order>) {
   claim if are_quiet(old orders) { are_quiet(orders) }
 
   @call_off(edit orders)
-  for edit party in @parties { party.hang_up(edit orders) }
+  for at in 0..@parties.size { @hang_up(at, edit orders) }
   @stage = :waiting
 }
 
@@ -243,8 +328,8 @@ pub fn Request.break_off(edit self, edit orders: List<Order>) {
   claim if are_quiet(old orders) { are_quiet(orders) }
 
   if @stage is not :talking(_) { return }
-  for edit party in @parties {
-    if party.call() != @call_in_doubt { party.hang_up(edit orders) }
+  for at in 0..@parties.size {
+    if @parties[at].call() != @call_in_doubt { @hang_up(at, edit orders) }
   }
 
   @call_in_doubt = none
@@ -285,7 +370,7 @@ spec fn Request.is_reachable(self, now: Now) -> Bool {
   every party in @parties {
     every other in @parties {
       if party.leg is :idle and other.leg is :idle {
-        party.may_be_rung_until(now, now.moment + other.ring_time())
+        party.may_be_rung_until(now, now.moment + phones.need_of(@parties, other))
       }
     }
   }
@@ -307,13 +392,14 @@ pub fn Request.can_be_gathered(self, now: Now) -> Bool {
   for at, party in @parties {
     invariant longest >= 0s
     invariant every done in @parties[..at] {
-      if done.leg is :idle { done.ring_time() <= longest }
+      if done.leg is :idle { phones.need_of(@parties, done) <= longest }
     }
 
-    invariant longest == 0s
-      or any done in @parties { done.leg is :idle and done.ring_time() == longest }
+    invariant longest == 0s or any done in @parties {
+      done.leg is :idle and phones.need_of(@parties, done) == longest
+    }
 
-    if party.leg is :idle { longest = max(longest, party.ring_time()) }
+    if party.leg is :idle { longest = max(longest, phones.time_needed(@parties, party)) }
   }
 
   @parties.all(party => party.leg is not :idle or party.may_ring_for(longest, now))
@@ -327,18 +413,14 @@ pub spec fn Request.bears_out(self, order: Order, now: Now) -> Bool {
       and adviser == dial.adviser
       and (any party in @parties { is_rung_by(party, dial, now) and party.role == dial.role })
       and every party in @parties {
-        if party.contact?.phone == dial.phone and party.leg is not :on_line(_) {
-          is_rung_by(party, dial, now)
-        }
+        if party.number() == dial.phone { is_rung_by(party, dial, now) }
       }
     :connect(connection) => connection.caller == @place.caller
       and @stage is :talking(adviser)
       and adviser == connection.adviser
-      and connection.calls.size == @parties.size
+      and phones.are_calls_of(connection.calls, @parties)
+      and (every party in @parties { party.leg is :on_line(_) })
       and (connection.kind is :callback) == connection.calls[0].starts_with(events.dialed_prefix)
-      and every at, party in @parties {
-        party.leg is :on_line(on_line) and on_line.call == connection.calls[at]
-      }
     else => false
   }
 }
@@ -362,6 +444,7 @@ pub fn Request.proceed(
   now: Now,
   edit orders: List<Order>,
 ) {
+  proved require @stage is not :waiting or phones.are_shared(@parties, now)
   claim if @stage is :dialing(adviser, _) { adviser == opening.adviser }
   claim if (old self).rings_in_hours(now) { @rings_in_hours(now) }
   claim if (old self).can_take_a_turn(now) {
@@ -391,6 +474,7 @@ pub fn Request.proceed(
       adviser == opening.adviser and is_promised == (opening.outlook is :free(_))
     }
 
+    invariant if (old self).rings_in_hours(now) { @rings_in_hours(now) }
     invariant (@stage is :talking(_)) == (old @stage is :talking(_)) or @stage is :dialing(_, _)
     invariant if @stage is :waiting { @parties == old @parties and old @stage is :waiting }
     invariant if @stage is :waiting and (old self).is_reachable(now) {
@@ -405,15 +489,15 @@ pub fn Request.proceed(
 
     // Once anybody is rung, the others' rings are put off only as long as their hours allow.
     party = @parties[at]
-    is_last_chance = is_under_way
-      and party.leg is :idle
-      and not party.may_ring_for(party.ring_time() + leeway, now)
+    if party.leg is not :idle { continue }
+    needed = phones.ring_time(@parties, party)
+    is_last_chance = is_under_way and not party.may_ring_for(needed + leeway, now)
     if not (is_last_chance or is_due(party, meeting, history, now)) { continue }
 
     // Somebody who has proved slower than they said gets a longer ring, if their hours have room.
-    generous = max(party.ring_time(), history.time_to_answer(party) * 2)
-    length = if party.may_ring_for(generous, now) { generous } else { party.ring_time() }
-    if party.may_ring_for(length, now) {
+    generous = max(needed, history.time_to_answer(party) * 2)
+    length = if phones.may_dial(@parties, party, generous, now) { generous } else { needed }
+    if phones.may_dial(@parties, party, length, now) {
       @set_aside(opening, edit orders)
       @dial(at, length, now, edit orders)
     }
@@ -456,13 +540,31 @@ fn Request.set_aside(edit self, opening: Opening, edit orders: List<Order>) {
   @stage = :dialing(opening.adviser, opening.outlook is :free(_))
 }
 
+// Rings the party's number, for everybody who shares it.
 fn Request.dial(edit self, at: Size, length: Duration, now: Now, edit orders: List<Order>) {
   proved require at < @parties.size and @parties[at].has_agreed_to(now)
-  proved require @parties[at].has_agreed_until(now, now.moment + length)
+  proved require every party in @parties {
+    if party.number() == @parties[at].number() {
+      party.leg is :idle and party.has_agreed_until(now, now.moment + length)
+    }
+  }
+
   proved require @stage is :dialing(_, _)
 
   // The order names that party's phone, and the adviser who is set aside.
   claim orders.size == (old orders).size + 1
+  claim orders[..orders.size - 1] == old orders and @bears_out(orders[orders.size - 1], now)
+  claim every i, party in @parties {
+    was = (old @parties)[i]
+    party == was
+      or (was.leg is :idle
+        and party.number() == was.number()
+        and was.number() == (old @parties)[at].number()
+        and party.has_agreed_to(now)
+        and party.leg is :ringing(ringing)
+        and ringing.until >= now.moment)
+  }
+
   claim orders.last() is some(:dial(order))
     and order.phone == (old @parties)[at].contact?.phone
     and order.adviser == @adviser_set_aside()
@@ -470,29 +572,31 @@ fn Request.dial(edit self, at: Size, length: Duration, now: Now, edit orders: Li
   :dialing(adviser, _) = @stage else panic("an adviser is set aside before anybody is dialed")
   @dials += 1
   call = "{events.dialed_prefix}{@place.ticket}-{@dials}"
-  edit party = @parties[at]
-  contact = party.contact else panic("only somebody who has agreed to it is dialed")
+  phone = copy @parties[at].number() else panic("only somebody who has agreed to it is dialed")
+  first = @parties.first_where(party => party.number() == phone) else panic("they're one of them")
   orders.push(:dial(Dial {
     call,
-    phone: contact.phone,
-    role: party.role,
+    phone,
+    role: first.role,
     caller: @place.caller,
     adviser,
     ring_until: now.moment + length,
   }))
 
-  party.ring(call, length, now)
+  for edit party in @parties {
+    if party.number() == phone { party.ring(call, length, now) }
+  }
 }
 
 fn Request.connect(edit self, adviser: Str, history: History, now: Now, edit orders: List<Order>) {
   proved require every party in @parties { party.leg is :on_line(_) }
-  claim orders.last() is some(:connect(order)) and order.calls.size == @parties.size
+  claim orders.last() is some(:connect(order)) and phones.are_calls_of(order.calls, @parties)
 
   :on_line(caller) = @parties[0].leg else panic("everyone is on the line")
   orders.push(:connect(Connect {
     caller: @place.caller,
     adviser,
-    calls: @parties.filter_map(party => party.call().map(call => copy call)),
+    calls: phones.calls_of(@parties),
     kind: if events.is_dialed(caller.call) { :callback } else { :live },
     waited_seconds: now.since(@place.since).round_down(1s),
     held_seconds: now.since(caller.since).round_down(1s),
@@ -503,14 +607,16 @@ fn Request.connect(edit self, adviser: Str, history: History, now: Now, edit ord
 }
 
 pub fn Request.call_answered(edit self, call: Str, edit history: History, now: Now) {
-  for edit party in @parties {
-    if party.leg is :ringing(ringing) and ringing.call == call and party.contact is some(contact) {
-      // News that comes after the ring should have stopped says nothing about how long they took.
-      if now.moment <= ringing.until {
-        history.note_pickup(contact.phone, now.since(ringing.since))
-      }
+  first = @parties.first_where(party => party.call() == call) else return
 
-      party.pick_up(now)
-    }
+  // News that comes after the ring should have stopped says nothing about how long they took.
+  if first.leg is :ringing(ringing)
+      and now.moment <= ringing.until
+      and first.number() is some(phone) {
+    history.note_pickup(phone, now.since(ringing.since))
+  }
+
+  for edit party in @parties {
+    if party.call() == call { party.pick_up(now) }
   }
 }

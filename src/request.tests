@@ -1,5 +1,4 @@
 import ./helpers { at, windows }
-import ./orders { HangUp }
 
 const retries = Retries { tries_per_day: 3, pause: 10m }
 
@@ -58,6 +57,25 @@ test "a clock that jumps out of the agreed hours stops the ringing" {
   var request = ringing_both(), orders = List<Order>()
   request.review(retries, at("09:01"), edit orders)
   expect not request.has_call("out-1-1") and not request.has_call("out-1-2")
+}
+
+test "calling in stops the ringing, and saying so twice changes nothing" {
+  var request = ringing_both(), orders = List<Order>()
+  request.call_in("c2", at("10:01"), edit orders)
+  request.call_in("c2", at("10:02"), edit orders)
+  expect orders == [:hang_up(HangUp { call: "out-1-1" })]
+  expect request.parties[0].leg
+    == :on_line(OnLine { call: "c2", since: at("10:01").moment, is_miss_if_ended: false })
+}
+
+test "new hours stop a ring that the old ones allowed" {
+  var request = ringing_both(), orders = List<Order>()
+  mornings = copy request.parties[0].contact else panic("she has asked for a callback")
+  request.agree(mornings, edit orders)
+  expect orders.is_empty()
+  request.agree(Contact { ..mornings, hours: windows("14:00-15:00") }, edit orders)
+  expect orders == [:hang_up(HangUp { call: "out-1-1" })]
+  expect not request.can_be_gathered(at("10:00"))
 }
 
 test "a helper who is named again keeps ringing, and one who is dropped stops" {
