@@ -574,3 +574,51 @@ test "a ring that's too short for a caller who would join it is begun again" {
   _ = scene.tell([call("ann"), callback("ann", helpers: [quick]), free("kim")])
   expect scene.tell([ended("ann")]) == "hang up out-1-1, dial ann as out-1-2"
 }
+
+fn cut_off(caller: Str) -> Event { :cut_off(Caller { caller }) }
+
+test "a caller who is cut off goes on holding at their place, until their call ends" {
+  var scene = Scene {}
+  expect scene.tell([call("bob"), call("cy"), free("kim")]) == "connect bob to kim"
+  scene.passed = 1m
+  expect scene.tell([cut_off("bob")]) == ""
+  scene.passed = 3m
+  if each(false, true) {
+    expect scene.tell([ended("bob"), free("lee")]) == "connect cy to lee"
+    return
+  }
+
+  again = scene.connected_by([free("lee")])
+  expect (again.caller, again.adviser, again.kind) == ("bob", "lee", :live)
+  expect again.calls == ["bob"] and again.held_seconds == 2m
+}
+
+// Ann has been called back with her captioner, and put through to Kim.
+fn with_ann_called_back() -> Scene {
+  var scene = with_shared_phone()
+  expect scene.tell([answered("out-1-1"), answered("out-1-2")]) == "connect ann to kim"
+  scene
+}
+
+test "a caller who was called back and cut off holds too, and only their helper is rung again" {
+  var scene = with_ann_called_back()
+  expect scene.tell([cut_off("ann")]) == "hang up out-1-2"
+  expect scene.tell([free("lee")]) == "keep lee for ann, dial captions as out-1-3"
+  again = scene.connected_by([answered("out-1-3")])
+  expect again.calls == ["out-1-1", "out-1-3"] and again.kind is :callback
+}
+
+test "hanging up after being cut off isn't a miss, so it doesn't cost the turn" {
+  var scene = with_ann_called_back()
+  _ = scene.tell([cut_off("ann"), call("bob"), free("lee")])
+  expect scene.tell([ended("out-1-1")]) == "dial ann as out-1-4"
+}
+
+test "a conversation from before a restart is hung up when it's cut off, but the next one isn't" {
+  var scene = with_ann_called_back()
+  _ = scene.desk.resume()
+  expect scene.tell([cut_off("ann")]) == "hang up out-1-1, hang up out-1-2"
+  _ = scene.tell([free("lee")])
+  expect scene.tell([answered("out-1-3"), answered("out-1-4")]) == "connect ann to lee"
+  expect scene.tell([cut_off("ann")]) == "hang up out-1-4"
+}
