@@ -7,7 +7,7 @@ pub data Board {
   holding: Map<Text, Text> = Map(),  // the calls that came in and aren't put through, and whose
   dialed: Set<Text> = Set(),  // calls that the worker dialed, and hasn't put through or hung up
   kept: Set<Text> = Set(),  // callers who have an adviser set aside
-  talking: Set<Text> = Set(),  // callers who have been put through
+  talking: Map<Text, Text> = Map(),  // callers who have been put through, and on which call
   unbegun: List<Text> = [],  // callers who were asked about, but were never put through
 }
 
@@ -15,7 +15,10 @@ pub fn Board.note(edit self, line: Str) {
   match json.decode<Event>(line) {
     :call(call) => @holding[call.call] = call.caller
     :ended(which) => @end(which.call)
-    :helped(who) | :cut_off(who) => _ = @talking.swap_remove(who.caller)
+    :helped(who) => _ = @talking.swap_remove(who.caller)
+    :cut_off(who) => if @talking.swap_remove(who.caller) is some(call) {
+      if events.is_dialed(call) { @dialed.add(call) } else { @holding[call] = who.caller }
+    }
     else => {}
   }
 }
@@ -30,7 +33,7 @@ pub fn Board.obey(edit self, given: [Order]) {
       :connect(connection) => {
         for call in connection.calls { @end(call) }
         @kept.swap_remove(connection.caller)
-        @talking.add(connection.caller)
+        @talking[connection.caller] = connection.calls[0]
       }
       :ask_outcome(talk) => if not @talking.has(talk.caller) {
         @kept.swap_remove(talk.caller)

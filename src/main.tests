@@ -251,6 +251,7 @@ const morning: List<Text> = [
   lee_is_free,
   `{"event":"answered","call":"out-2-5"}`,
   `{"event":"cut_off","caller":"ann"}`,
+  `{"event":"ended","call":"c2"}`,
   lee_is_free,
   `{"event":"answered","call":"out-2-6"}`,
   `{"event":"cancel","caller":"ann"}`,

@@ -11,7 +11,8 @@ import ./party { Contact }
 // A call. Each party who shares it has a copy.
 data Phone {
   call: Text,
-  number: Text? = none,  // if it was dialed
+  number: Text? = none,        // if it was dialed
+  held_since: Moment? = none,  // if they've been holding since they were cut off
   ring_length: Duration = 0s,
   rings_until: Moment? = none,
   is_miss_if_ended: Bool = false,
@@ -33,6 +34,7 @@ data Person {
   parties: List<Party> = [Party { role: :caller }],
   adviser: Text? = none,  // who is set aside, or is talking to them
   is_talking: Bool = false,
+  talked_through_restart: Bool = false,
   call_in_doubt: Text? = none,  // their own, which was put through before a restart
   had_turn: Bool = false,       // at the end of the last step
 }
@@ -86,6 +88,7 @@ pub fn Referee.watch_restart(edit self, given: [Order], now: Moment) {
 
     if @line[at].is_talking {
       @due.questions.push(@line[at].name)
+      @line[at].talked_through_restart = true
       continue
     }
 
@@ -185,7 +188,7 @@ fn Referee.hear(edit self, event: Event, now: Moment) {
       _ = @line.remove(at)
     }
     :helped(who) => _ = @line.remove(@position(who.caller))
-    :cut_off(who) => @stop_talking(@position(who.caller))
+    :cut_off(who) => @cut_off(@position(who.caller), now)
     :answered(which) => if @find_call(which.call) is some((at, _)) {
       for edit member in @line[at].parties {
         if edit member.phone is some(phone) and phone.call == which.call {
@@ -250,19 +253,30 @@ fn Referee.agree(edit self, at: Size, contact: Contact) {
   }
 
   if caller.is_on_line() and caller.phone is some(phone) {
-    @line[at].parties[0].phone = Phone { call: phone.call, number: phone.number }
+    @line[at].parties[0].phone = Phone { ..phone, is_miss_if_ended: false }
   }
 }
 
-fn Referee.stop_talking(edit self, at: Size) {
+// The caller goes on holding, with whoever shares their call.
+fn Referee.cut_off(edit self, at: Size, now: Moment) {
+  if @line[at].talked_through_restart { return @stop_talking(at) }
+  if edit @line[at].parties[0].phone is some(phone) {
+    (phone.held_since, phone.is_miss_if_ended) = (now, false)
+  }
+
+  @stop_talking(at, copy @line[at].parties[0].phone?.call)
+}
+
+fn Referee.stop_talking(edit self, at: Size, holding_on: Text? = none) {
   if not @line[at].is_talking { return }
-  spared = @line[at].call_in_doubt.take()
+  spared = @line[at].call_in_doubt.take() else holding_on
   for index in 0..@line[at].parties.size {
     if @line[at].parties[index].phone?.call != spared { @must_hang_up(at, index) }
   }
 
   edit person = @line[at]
   (person.is_talking, person.had_turn, person.adviser) = (false, false, none)
+  person.talked_through_restart = false
 }
 
 // Whoever is needed at a number that already has a call is on that call, if they may be rung. A
@@ -315,7 +329,7 @@ fn Referee.obey(edit self, order: Order, now: Moment) {
     :dial(dial) => @check_dial(dial, now)
     :hang_up(hung_up) => @check_hang_up(hung_up.call, now)
     :missed(missed) => expect @due.misses.remove(0) == missed
-    :connect(connection) => @check_connection(connection)
+    :connect(connection) => @check_connection(connection, now)
     :refused(refused) => expect @due.refusals.remove(0) == refused.event
     :ask_outcome(talk) => expect @due.questions.remove(0) == talk.caller
     :offer_callback(_) | :report(_) => {}
@@ -359,12 +373,16 @@ fn Referee.check_hang_up(edit self, call: Str, now: Moment) {
   }
 }
 
-fn Referee.check_connection(edit self, connection: Connect) {
+fn Referee.check_connection(edit self, connection: Connect, now: Moment) {
   expect @free.swap_remove(connection.adviser)
   edit person = @line[@position(connection.caller)]
   expect person.parties.all(member => member.is_on_line())
   expect connection.calls == Set.of(person.parties.filter_map(member => member.phone?.call)).keys()
   expect (connection.kind is :callback) == connection.calls[0].starts_with("out-")
+  if person.parties[0].phone?.held_since is some(since) {
+    expect connection.held_seconds.seconds() == max(now - since, 0s).seconds()
+  }
+
   (person.adviser, person.is_talking) = (connection.adviser, true)
 }
 
