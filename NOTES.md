@@ -8,7 +8,6 @@
 - **Does a refused callback withdraw the earlier hours?** Not today. If somebody who is owed a callback gives new hours that can never be met, they're still rung in the old ones. The switch has to tell them of the refusal, and send `cancel` if they no longer agree to those.
 - **Do hours belong to a person or to a request?** To a request, today. A relative who helps two callers is rung for each in the hours that were given with that caller's request.
 - **Should a ring be stopped for an earlier place?** Not today. If Bob's phone was rung early and his adviser then goes away, he takes the one who was next for Ann, though she's ahead of him and has been holding all along. The alternative is to hang up on Bob as he walks to the phone.
-- **Should `cut_off` hang up on a caller who is still there?** It does today, unless they were put through before a restart. If the fault was at the adviser's end, somebody with no callback has to call again. The alternative is to leave them holding until the switch sends `ended`.
 - **Should a place outlast closing without a callback?** Not today, even on a line that's always open: hang up at 23:59, call at 00:01, and you're at the back. So is somebody who held throughout, if no worker was running at closing. The alternative is to keep such places for a while longer.
 
 ## Rules that must always hold
@@ -19,6 +18,7 @@
 5. I'm not put through until everyone I need is on the line.
 6. A callback that I was promised is owed until I've been helped or I cancel, even past closing or a crash.
 7. No number is dialed for my request while it's already ringing or answered for my request.
+8. Being cut off never costs me my place, or the call that I'm still on.
 
 ## Other rules
 - When a callback's turn comes, a free adviser waits while the phones ring, even if others are holding.
@@ -31,14 +31,14 @@
 - A callback is refused if the line is never open when all of its parties can be rung. A refused event changes nothing.
 - A phone rings for twice its `answer_seconds` plus 30 seconds, and a minute more for each miss that day. One that has proved slower rings for twice its usual time, if the hours have room. No ring begins that wouldn't fit in the agreed hours, as the clocks will show them if they change meanwhile.
 - Once one party is rung, another whose hours are about to run out is rung 10 seconds before the last moment that their ring would fit, even if they then have to hold.
-- A busy phone is a miss, and so is hanging up after answering but before being put through, unless the attempt has been called off. Misses are counted for each party of a request, and start again at opening. A caller's own start again when they call in or change their details.
+- A busy phone is a miss, and so is hanging up after answering but before being put through, unless the attempt has been called off. A caller who hangs up after being cut off isn't missed. Misses are counted for each party of a request, and start again at opening. A caller's own start again when they call in or change their details.
 - A shared call's miss is counted against the party whose role it's reported with, and goes if that helper is dropped. A phone's tries and its longer rings go by the misses of everybody who has it.
 - When a party misses, the helpers are hung up on. A caller who is on the line may go on holding, with any helper who shares their call.
 - An adviser's finish is predicted from their own last 50 calls. Until three of those have lasted longer than the present one, nobody is rung ahead for that adviser.
 - If an adviser who was set aside goes away, the latest of the turns that have come gives way. If there aren't advisers enough for the calls that are being dialed, one is stopped, and that isn't a miss.
 - A new call or a callback from somebody who has been put through means that the conversation broke off, so they keep their place. Arrange a follow-up after `helped`.
-- After a restart, `cut_off` doesn't hang up a call that the caller made before it. They go on holding if the switch sends `call` with the same id, before or after, and otherwise the switch has to end that call.
+- A conversation from before a restart is the exception to rule 8: `cut_off` hangs up every call that we dialed for it. It doesn't hang up one that the caller made. They go on holding if the switch sends `call` with the same id, before or after, and otherwise the switch has to end that call.
 - After closing, no new turns are given except to those ahead of a call that's being dialed. Callbacks are still taken. A line that's always open closes and reports at midnight.
 - A wait is counted from first joining the line, nights included. A caller who is cut off and put through again counts as two connections. A connection after closing is in the next day's report.
-- Stopping or restarting the worker hangs up the calls that it dialed and hasn't put through. Only the last step's `hang_up` and `release` orders are repeated after a restart, so the switch has to act on all that was written before those.
+- Stopping or restarting the worker hangs up the calls that it dialed and that aren't with an adviser. Only the last step's `hang_up` and `release` orders are repeated after a restart, so the switch has to act on all that was written before those.
 - Who helped each caller, and how long each phone takes to answer, are kept for good in the worker's folder, which only its owner can read.

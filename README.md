@@ -37,7 +37,7 @@ ends by that signal.
 | `answered` | `call` | A dialed phone was picked up. |
 | `ended` | `call` | A call was hung up, was busy or failed. |
 | `helped` | `caller` | The conversation is over, and the adviser is writing notes. |
-| `cut_off` | `caller` | The conversation never began, or broke off. They go back to their place. |
+| `cut_off` | `caller` | The conversation never began, or broke off. They go on holding at their place, so send `ended` first if they've gone. |
 | `free`, `away` | `adviser` | An adviser is ready for a caller, or takes no more for now. |
 
 A helper looks like `{"role":"captioner","phone":"18001","hours":["08:00-20:00"],"answer_seconds":10}`.
@@ -62,6 +62,9 @@ is dialed. If that's the phone that the caller is on, it's busy, and the helper 
 | `refused` | An event was ignored, for this `reason`. |
 | `report` | Connections, waits and the callbacks that are `owed`. It comes at closing (`is_final`), and when the worker stops. |
 
+After `cut_off`, helpers on other calls are hung up on, and rung again for the next turn. The next
+`connect` counts its `held_seconds` from the `cut_off`.
+
 Whenever a worker starts, the switch should send `call` for everyone who is holding, any `callback`
 that got no `queued`, and then `free` for each adviser who is ready. The new worker begins by
 repeating the last one's final `hang_up` and `release` orders, in case they were lost.
@@ -76,6 +79,8 @@ stops gives no turns. src/rules.stet has the exact words.
 - Nobody loses their place, or a callback that they're owed, except by an accepted `helped` or
   `cancel`. Closing drops only those who have no callback and no call on record. A restart drops
   nobody.
+- `cut_off` doesn't hang up or forget the call that the caller is on, unless the conversation is on
+  record as being from before a restart.
 - A refused event changes nothing. Callbacks aside, an event that could be read is refused exactly
   when it can't be true, such as `helped` for somebody who wasn't put through.
 
@@ -116,6 +121,8 @@ stops gives no turns. src/rules.stet has the exact words.
 - Keeping track of each phone from `answered` and `ended`, of who is between tries, and of which
   advisers on duty are free.
 - How long a shared phone rings, whose role it's given, and that its misses are counted once.
+- That a caller who was cut off goes on holding through later steps, and that their helpers are rung
+  again.
 - That the other orders, such as `set_aside` and `hang_up`, tell the switch of each change.
 - That an attempt isn't called off while everybody picks up, even as somebody's hours run out.
 - Dial timing, predictions, the preference and the report's figures.

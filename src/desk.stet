@@ -171,6 +171,13 @@ fn Desk.handle(edit self, event: Event, policy: Policy, now: Now, edit orders: L
     }
   }
 
+  // Being cut off costs nobody the call that they're on.
+  claim if event is :cut_off(who) {
+    @line.size == old @line.size and every at, was in old @line {
+      if was.place.caller == who.caller { @line[at].holds_on(was, old orders, orders) }
+    }
+  }
+
   claim if succeeds { follows_advisers(old @team, @team, [event]) }
   claim adds_at_back(old self, self)
 
@@ -196,8 +203,9 @@ fn Desk.handle(edit self, event: Event, policy: Policy, now: Now, edit orders: L
     :helped(who) => @finish(who.caller, now)
     :cut_off(who) => {
       at = @find(who.caller) else fail Refusal.not_in_line
-      if @line[at].stage is not :talking(_) { fail Refusal.not_talking }
-      @break_off(at, now, edit orders)
+      :talking(adviser) = @line[at].stage else fail Refusal.not_talking
+      @team.end_call(adviser, false, now)
+      @line[at].cut_off(now, edit orders)
     }
     :free(who) => {
       if @line.any(request => request.stage == :talking(who.adviser)) { fail Refusal.still_talking }

@@ -173,8 +173,8 @@ test "asking for a callback just as the call is put through keeps the place" {
 test "a caller who is cut off goes back to their place, and one who cancels leaves" {
   var scene = Scene {}
   _ = scene.tell([call("ann"), callback("ann"), call("bob"), free("kim")])
-  expect scene.tell([:cut_off(Caller { caller: "ann" }), free("kim")])
-    == "hang up ann, keep kim for ann, dial ann as out-1-1"
+  expect scene.tell([ended("ann"), :cut_off(Caller { caller: "ann" }), free("kim")])
+    == "keep kim for ann, dial ann as out-1-1"
   expect scene.tell([:cancel(Caller { caller: "ann" })])
     == "hang up out-1-1, release ann, connect bob to kim"
   expect scene.callers() == "bob"

@@ -374,6 +374,30 @@ test "a line that an earlier version saved is taken over" with scenarios {
   })
 }
 
+// Bob is talking on out-1-1, and the number that Ann shares is ringing twice, as a worker left them
+// before calls were shared.
+const unshared_line = """
+  bGluZQc+//GDvzSTXruHgpcXDEZLMDA6MDAtMjQ6MDCC5hoJowMbAEbDI2CH/AF0C2tlmX2uy0fY8d+iBncS
+  pzHzqWvrKvrr+8HznkNraW3g4KEF5j31wl3WKtcg+sCSlADBOS6DqxxYN9iAHgrEa7mYZAZHb3V0LTEtMQHA
+  +WODywWZZoK3YUswMDowMC0yNDowMEQwMjAyGC2DqxySlPLWHuKCXLmYZAZDYm9iAQHCG0ZDbGVlAeDgogXm
+  PfXCXdYq1yD6wJKUAMFnAoOrHFg3+pse4oJcuZhkBkdvdXQtMi0xHuKQg8CYZAbA+WODywWZZoK3YUswMDow
+  MC0yNDowMEQwMTAxGC3An20AwWcCg6scWDf6mx7igly5mGQGR291dC0yLTIe4pCDwJhkBsD5Y4PLBZlmgrdh
+  SzAwOjAwLTI0OjAwRDAxMDEYLYOrHJKU8tYe4oJcuZhkBkNhbm4CAuACh18QzD8iSMaNDeD64+v7g8whReTa
+  8AAAAIPMIUXk2vAAAQAAAIPMIUXk2vAAAQAAA4IbDEGeYGJEMDIwMoFXROoBKEEPABlbUYEbDGRDa2ltg8Vw
+  Zo1L3cHznh4KxGu5mGQGgVdEQIFXREBDbGVlg8VwZo1L3cFodx7igly5mGQGgVdEQIFXREA=
+  """
+
+test "so are the calls that an earlier version left" with scenarios {
+  with_tool(() => {
+    saved = codec.from_base64(unshared_line.replace("\n", "")) else panic("that's base64")
+    write_file("state/line", saved)
+    process = start_command("run state")
+    say(process, [`{"event":"cut_off","caller":"bob"}`, kim_is_free, lee_is_free])
+    expect kinds_in(process.stdout())
+      == "ask_outcome hang_up hang_up release report hang_up set_aside dial set_aside dial"
+  })
+}
+
 const ann_shares_her_phone =
   `{"event":"callback","caller":"ann","phone":"0101","hours":["00:00-24:00"],"answer_seconds":45,`
     + `"helpers":[{"role":"relative","phone":"0101","hours":["00:00-24:00"],"answer_seconds":90}]}`

@@ -57,7 +57,7 @@ pub data Connect {
   calls: List<Text>,
   kind: Kind,
   waited_seconds: time.Seconds,  // since the caller first joined the line
-  held_seconds: time.Seconds,    // since they last called or picked up
+  held_seconds: time.Seconds,    // since they last called, picked up or were cut off
   previous_adviser: Text?,
 }
 

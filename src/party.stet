@@ -125,6 +125,13 @@ pub fn Party.join(edit self, take leg: Leg, now: Now) {
   if @may_ring_for(left, now) { @leg = leg }
 }
 
+// Their conversation broke off. They did come to the phone, so hanging up now isn't a miss.
+pub fn Party.hold_again(edit self, now: Now) {
+  if @leg is :on_line(on_line) {
+    @leg = :on_line(OnLine { ..on_line, since: now.moment, is_miss_if_ended: false })
+  }
+}
+
 // They've called us, so their misses are forgotten.
 pub fn Party.call_in(edit self, call: Str, now: Now) {
   @leg = :on_line(OnLine { call, since: now.moment, is_miss_if_ended: false })

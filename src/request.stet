@@ -35,6 +35,7 @@ pub type Request {
   // The caller's own call, if it was put through before a restart. The order may have been lost,
   // and then they're still holding on it.
   call_in_doubt: Text? = none,
+  pub readonly is_inherited: Bool = false,  // The conversation began under an earlier worker.
 }
   // No phone rings unless an adviser is set aside.
   claim every party in @parties {
@@ -49,6 +50,9 @@ pub type Request {
 
   // Only `proceed` gives it an adviser.
   claim every pub method except [proceed] { @stage is :waiting or @stage == old @stage }
+
+  // Only a worker's end makes a conversation an inherited one.
+  claim every method except [let_go] { old @is_inherited or not @is_inherited }
 
   // Nothing that happens to a request moves it, or takes back a callback that was promised.
   claim every method { @place == old @place }
@@ -327,12 +331,37 @@ pub fn Request.hang_up_all(edit self, edit orders: List<Order>) {
 pub fn Request.break_off(edit self, edit orders: List<Order>) {
   claim if are_quiet(old orders) { are_quiet(orders) }
 
+  @leave_adviser(copy @call_in_doubt, edit orders)
+}
+
+// The same, but the caller goes on holding, with whoever shares their call. That's not so for an
+// inherited conversation, since its calls may have ended while no worker was there to hear of it.
+pub fn Request.cut_off(edit self, now: Now, edit orders: List<Order>) {
+  claim if are_quiet(old orders) { are_quiet(orders) }
+  claim @holds_on(old self, old orders, orders)
+
+  if @is_inherited { return @break_off(edit orders) }
+  @parties[0].hold_again(now)
+  @leave_adviser(copy @parties[0].call(), edit orders)
+}
+
+// If the caller was on a call in a conversation that this worker began, they still are.
+pub spec fn Request.holds_on(self, was: Request, before: [Order], after: [Order]) -> Bool {
+  :on_line(had) = was.parties[0].leg else return true
+  was.is_inherited
+    or (@parties[0].leg is :on_line(has)
+      and has.call == had.call
+      and spares(had.call, before, after))
+}
+
+fn Request.leave_adviser(edit self, spared: Text?, edit orders: List<Order>) {
   if @stage is not :talking(_) { return }
   for at in 0..@parties.size {
-    if @parties[at].call() != @call_in_doubt { @hang_up(at, edit orders) }
+    if @parties[at].call() != spared { @hang_up(at, edit orders) }
   }
 
   @call_in_doubt = none
+  @is_inherited = false
   @stage = :waiting
 }
 
@@ -347,7 +376,7 @@ pub fn Request.let_go(edit self, edit orders: List<Order>) {
     @parties[0].forget_call()
   }
 
-  if @stage is not :talking(_) { @hang_up_all(edit orders) }
+  if @stage is :talking(_) { @is_inherited = true } else { @hang_up_all(edit orders) }
 }
 
 pub fn Request.begin_day(edit self) {
