@@ -416,3 +416,48 @@ test "a phone that's shared is dialed once, for as long as the slower of them ne
     expect given[3] is :report(last) and last.tally.dials == 1
   })
 }
+
+fn callback_in(hours: Str, caller: Str = "ann", phone: Str = "0101") -> Text {
+  `{"event":"callback","caller":"`
+    + caller
+    + `","phone":"`
+    + phone
+    + `","hours":["`
+    + hours
+    + `"]}`
+    + "\n"
+}
+
+// Who is owed a callback in the last report, in which hours, and whether any of them suit.
+fn owed_in(output: Str) -> Text {
+  some(:report(last)) = orders_in(output).last() else panic("a report comes last")
+  last.owed.map(owed => "{owed.caller} {owed.hours} {owed.has_common_hours}").join(", ")
+}
+
+test "new hours are taken even if they can't be met, and others are asked for" with scenarios {
+  with_tool(() => {
+    command = "run line --open 09:00-17:00"
+    first = run_command(command, input: callback_in("10:00-13:00") + callback_in("19:00-20:00"))
+    first_in_line = `{"order":"queued","caller":"ann","ticket":1,"ahead":0}`
+    expect first.stdout.lines()[..3]
+      == [first_in_line, first_in_line, `{"order":"ask_hours","caller":"ann"}`]
+    expect first.exit_code == 0 and kinds_in(first.stdout) == "queued queued ask_hours report"
+    expect owed_in(first.stdout) == "ann [19:00-20:00] false"
+
+    input = callback_in("19:00-20:00", "bob", "0202") + callback_in("14:00-16:00")
+    second = run_command(command, input: input)
+    expect second.exit_code == 0 and kinds_in(second.stdout) == "refused queued report"
+    expect second.stdout.lines()[1] == first_in_line
+    expect owed_in(second.stdout) == "ann [14:00-16:00] true"
+  })
+}
+
+test "nobody is rung in hours that they've withdrawn" with scenarios {
+  with_tool(() => {
+    process = start_command("run line --open 09:00-17:00")
+    say(process, [callback_in("09:00-13:00"), kim_is_free])
+    say(process, [callback_in("19:00-20:00")])
+    wait(20m)
+    expect kinds_in(process.stdout()) == "queued set_aside dial hang_up queued ask_hours release"
+  })
+}
