@@ -181,7 +181,7 @@ fn Desk.handle(edit self, event: Event, policy: Policy, now: Now, edit orders: L
   claim if succeeds { follows_advisers(old @team, @team, [event]) }
   claim adds_at_back(old self, self)
 
-  // Callbacks aside, just what can't be true is refused. No refusal changes anything.
+  // First callbacks aside, just what can't be true is refused. No refusal changes anything.
   claim if is_impossible(event, old @line) is some(is_wrong) { fails == is_wrong }
   claim if fails { identical(self, old self) and orders == old orders }
   claim if are_quiet(old orders) { are_quiet(orders) }

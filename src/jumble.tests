@@ -15,6 +15,7 @@ type Dice { rng: random.Rng, dialed: List<Text> = [] }
 fn Dice.pick<T: Copy>(edit self, choices: [T]) -> T { choices[@rng.below(choices.size)] }
 
 fn Dice.hours(edit self) -> List<Window> {
+  if @rng.chance(0.05) { return windows("19:00-20:00") }
   windows(@pick([
     "00:00-24:00",
     "00:00-24:00",

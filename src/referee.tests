@@ -141,6 +141,7 @@ fn Referee.is_wrong(self, event: Event) -> Bool {
   match event {
     :call(call) => @find_call(call.call) is some((at, _)) and @line[at].name != call.caller
     :callback(callback) => not @could_ever_ring(callback)
+      and not (@find(callback.caller) is some(at) and @line[at].is_owed())
     :cancel(who) => @find(who.caller) is none
     :helped(who) | :cut_off(who) => not (@find(who.caller) is some(at) and @line[at].is_talking)
     :free(who) => @line.any(person => person.is_talking and person.adviser == who.adviser)

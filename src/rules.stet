@@ -43,12 +43,13 @@ spec fn has_hung_up(request: Request) -> Bool {
     and request.parties[0].contact is none
 }
 
-// Whether the event can't be true. It's none for a callback, which is refused for its hours.
+// Whether the event can't be true. It's none for a first callback, which is refused for its hours.
+// A newer one can't be, since that would leave the old hours in force.
 spec fn is_impossible(event: Event, line: [Request]) -> Bool? {
   match event {
     :call(call) => line.first_where(request => request.has_call(call.call)) is some(owner)
       and owner.place.caller != call.caller
-    :callback(_) => none
+    :callback(callback) => if is_owed(callback.caller, line) { false } else { none }
     :cancel(who) => not any request in line { request.place.caller == who.caller }
     :helped(who) | :cut_off(who) => not any request in line {
       request.place.caller == who.caller and request.stage is :talking(_)
@@ -57,6 +58,12 @@ spec fn is_impossible(event: Event, line: [Request]) -> Bool? {
       request.stage is :talking(adviser) and adviser == who.adviser
     }
     :answered(_) | :ended(_) | :away(_) => false
+  }
+}
+
+spec fn is_owed(caller: Str, line: [Request]) -> Bool {
+  any request in line {
+    request.place.caller == caller and request.parties[0].contact is not none
   }
 }
 
