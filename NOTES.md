@@ -5,7 +5,6 @@
 - **May somebody wait for their old adviser?** Not today. The preference only chooses among advisers who are free, so that it can't cost anybody a turn. On a line that's always full it seldom has a choice.
 - **When may we give up on a callback?** Never, today. It's tried a few times each day and reported as owed, until it's put through or canceled.
 - **Are agreed hours the same every day?** Today they are, in the worker's time zone. A callback that's left over is tried in those hours on the next day that an adviser is there.
-- **Does a refused callback withdraw the earlier hours?** Not today. If somebody who is owed a callback gives new hours that can never be met, they're still rung in the old ones. The switch has to tell them of the refusal, and send `cancel` if they no longer agree to those.
 - **Do hours belong to a person or to a request?** To a request, today. A relative who helps two callers is rung for each in the hours that were given with that caller's request.
 - **Should a ring be stopped for an earlier place?** Not today. If Bob's phone was rung early and his adviser then goes away, he takes the one who was next for Ann, though she's ahead of him and has been holding all along. The alternative is to hang up on Bob as he walks to the phone.
 - **Should a place outlast closing without a callback?** Not today, even on a line that's always open: hang up at 23:59, call at 00:01, and you're at the back. So is somebody who held throughout, if no worker was running at closing. The alternative is to keep such places for a while longer.
@@ -19,6 +18,7 @@
 6. A callback that I was promised is owed until I've been helped or I cancel, even past closing or a crash.
 7. No number is dialed for my request while it's already ringing or answered for my request.
 8. Being cut off never costs me my place, or the call that I'm still on.
+9. Once I've given new hours, I'm rung only in those.
 
 ## Other rules
 - When a callback's turn comes, a free adviser waits while the phones ring, even if others are holding.
@@ -28,7 +28,7 @@
 - A newer callback replaces the phone and hours, and a turn that has come is kept if the new phone may be rung. `helpers` replaces the helpers, and leaving it out keeps them. A helper who is replaced is hung up on, unless somebody who is still needed shares their call. That's so even if the call has just been put through, and a new one is rung the next time that it is.
 - Somebody who comes to be needed at a number that's already ringing or answered, such as a new helper, joins that call if they may be rung now. A ring is stopped, and dialed again when it can be, if the rest of it isn't in their hours, or if it's too short for them and the caller isn't on it. That isn't a miss.
 - If the caller calls in, the call that we dialed to them is hung up, and so is a ring if they give new details. A helper who shared it is dialed again.
-- A callback is refused if the line is never open when all of its parties can be rung. A refused event changes nothing.
+- No time suits everyone if the line is never open when all of a callback's parties can be rung. A refused event changes nothing.
 - A phone rings for twice its `answer_seconds` plus 30 seconds, and a minute more for each miss that day. One that has proved slower rings for twice its usual time, if the hours have room. No ring begins that wouldn't fit in the agreed hours, as the clocks will show them if they change meanwhile.
 - Once one party is rung, another whose hours are about to run out is rung 10 seconds before the last moment that their ring would fit, even if they then have to hold.
 - A busy phone is a miss, and so is hanging up after answering but before being put through, unless the attempt has been called off. A caller who hangs up after being cut off isn't missed. Misses are counted for each party of a request, and start again at opening. A caller's own start again when they call in or change their details.

@@ -52,6 +52,7 @@ is dialed. If that's the phone that the caller is on, it's busy, and the helper 
 | `order` | Meaning |
 |-|-|
 | `queued` | The call or callback is saved, with this `ticket` and so many `ahead`. |
+| `ask_hours` | It follows `queued` if `caller` was already owed a callback, and no time suits everyone in the new one. They keep their place and stay owed, so ask them for other hours. Anybody else's is refused. |
 | `set_aside`, `release` | `adviser` is now the one kept for `caller`, or nobody is any more. |
 | `dial` | Ring `phone` as `call`. Never ring after `ring_until`. |
 | `hang_up` | End `call`, if it hasn't ended. |
@@ -81,8 +82,9 @@ stops gives no turns. src/rules.stet has the exact words.
   nobody.
 - `cut_off` doesn't hang up or forget the call that the caller is on, unless the conversation is on
   record as being from before a restart.
-- A refused event changes nothing. Callbacks aside, an event that could be read is refused exactly
-  when it can't be true, such as `helped` for somebody who wasn't put through.
+- A refused event changes nothing. First callbacks aside, an event that could be read is refused
+  exactly when it can't be true, such as `helped` for somebody who wasn't put through. So new hours
+  from somebody who is owed a callback are never refused.
 
 **Turns**
 - When somebody's turn comes, everyone ahead of them who can be reached has had theirs, whether
@@ -116,7 +118,7 @@ stops gives no turns. src/rules.stet has the exact words.
 
 - That the exception above only applies when there aren't advisers enough for both, and that nobody
   is rung ahead of time unless there are enough for those ahead of them.
-- Which callbacks are refused for having no time that suits everyone.
+- Which callbacks have no time that suits everyone, and so are refused or get `ask_hours`.
 - Turning the clock and the zone into a local time of day, and reading events from JSON.
 - Keeping track of each phone from `answered` and `ended`, of who is between tries, and of which
   advisers on duty are free.

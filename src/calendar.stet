@@ -76,6 +76,7 @@ fn count(edit tally: Tally, order: Order) {
       if connection.previous_adviser == connection.adviser { tally.same_adviser += 1 }
     }
     :queued(_)
+      | :ask_hours(_)
       | :set_aside(_)
       | :release(_)
       | :hang_up(_)

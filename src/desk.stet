@@ -7,7 +7,7 @@ import time
 import ./events { Call, Callback, Event, Helper }
 import ./history { History }
 import ./hours { Now, Window }
-import ./orders { HangUp, Obstacle, Order, Queued, Refused, Role, Talk, are_quiet }
+import ./orders { AskHours, HangUp, Obstacle, Order, Queued, Refused, Role, Talk, are_quiet }
 import ./party { Contact, Retries }
 import ./phones
 import ./report { Owed, Report, Tally }
@@ -261,12 +261,16 @@ fn Desk.take_callback(
     contacts.append(@line[known].parties[1..].filter_map(helper => helper.contact))
   }
 
-  if not party.can_meet(contacts, policy.open) { fail Refusal.no_common_hours }
+  // Refusing somebody who is already owed a callback would leave their old hours in force.
+  can_meet = party.can_meet(contacts, policy.open)
+  was_owed = @find(caller) is some(known) and @line[known].is_owed_a_callback()
+  if not (can_meet or was_owed) { fail Refusal.no_common_hours }
   at = @join(caller, now)
   @break_off(at, now, edit orders)
   @line[at].agree(contact, edit orders)
   if helpers is some(named) { @line[at].set_helpers(named, edit orders) }
   @confirm(at, edit orders)
+  if not can_meet { orders.push(:ask_hours(AskHours { caller })) }
 }
 
 fn Desk.confirm(self, at: Size, edit orders: List<Order>) {

@@ -33,6 +33,7 @@ fn Scene.callers(self) -> Text { @desk.line.map(request => request.place.caller)
 fn in_short(order: Order) -> Text? {
   match order {
     :queued(_) => none
+    :ask_hours(asked) => "ask {asked.caller} for hours"
     :set_aside(kept) => "keep {kept.adviser} for {kept.caller}"
     :release(released) => "release {released.caller}"
     :dial(dial) => "dial {dial.phone} as {dial.call}"
@@ -621,4 +622,14 @@ test "a conversation from before a restart is hung up when it's cut off, but the
   _ = scene.tell([free("lee")])
   expect scene.tell([answered("out-1-3"), answered("out-1-4")]) == "connect ann to lee"
   expect scene.tell([cut_off("ann")]) == "hang up out-1-4"
+}
+
+test "a caller whose new helper can't make their hours stays owed, and is first once they can" {
+  var scene = Scene {}
+  _ = scene.tell([callback("ann", "09:00-12:00"), call("bob")])
+  expect scene.tell([callback("ann", "09:00-12:00", [captioner("15:00-16:00")])])
+    == "ask ann for hours"
+  expect not scene.report().owed[0].has_common_hours
+  expect scene.tell([callback("ann", "09:00-12:00", [captioner()]), free("kim")])
+    == "keep kim for ann, dial ann as out-1-1"
 }

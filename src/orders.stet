@@ -5,6 +5,7 @@ import ./report { Report }
 
 pub type Order =
   | queued(Queued)       // A call or a callback has been recorded.
+  | ask_hours(AskHours)  // That callback has no time that suits everyone.
   | set_aside(SetAside)  // This adviser is now the one who is kept for the caller.
   | release(Release)     // No adviser is kept for the caller any more.
   | dial(Dial)
@@ -28,6 +29,7 @@ pub spec fn are_quiet(orders: [Order]) -> Bool {
 pub type Role = caller | relative | captioner
 
 pub data Queued { caller: Text, ticket: Int, ahead: Int }
+pub data AskHours { caller: Text }
 pub data SetAside { caller: Text, adviser: Text }
 pub data Release { caller: Text }
 

@@ -42,6 +42,7 @@ data Person {
 // The orders that the present step has to give.
 data Due {
   tickets: List<(Text, Int)> = [],
+  unsuited: List<Text> = [],  // the callers who have to be asked for other hours
   hang_ups: List<Text> = [],
   misses: List<Missed> = [],
   refusals: List<Text> = [],
@@ -179,6 +180,7 @@ fn Referee.hear(edit self, event: Event, now: Moment) {
       }
     }
     :callback(callback) => {
+      if not @could_ever_ring(callback) { @due.unsuited.push(callback.caller) }
       at = @join(callback.caller, callback.helpers)
       @stop_talking(at)
       @agree(at, contact_in(callback))
@@ -323,6 +325,7 @@ fn Referee.miss(edit self, at: Size, index: Size, now: Moment) {
 fn Referee.obey(edit self, order: Order, now: Moment) {
   match order {
     :queued(queued) => expect @due.tickets.remove(0) == (queued.caller, queued.ticket)
+    :ask_hours(asked) => expect @due.unsuited.remove(0) == asked.caller
     :set_aside(kept) => @line[@position(kept.caller)].adviser = kept.adviser
     :release(released) => if @find(released.caller) is some(at) {
       (@line[at].adviser, @line[at].had_turn) = (none, false)

@@ -33,7 +33,7 @@ pub data Owed {
   hours: List<Window>,
   helpers: Size,
   misses_today: Size,
-  // New helpers or new opening hours can leave no time that suits everyone.
+  // New hours, new helpers or new opening hours can leave no time that suits everyone.
   has_common_hours: Bool,
 }
 

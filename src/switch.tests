@@ -88,7 +88,7 @@ fn Switch.note(edit self, event: Event) {
   if event is :away(who) { @free.swap_remove(who.adviser) }
 }
 
-// Events that the worker has to refuse.
+// Events that the worker has to refuse, except the night hours of somebody who is owed a callback.
 fn Switch.nonsense(edit self) -> List<Event> {
   caller = "caller {@rng.below(@habits.people)}"
   var happened: List<Event> = [
