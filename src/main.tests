@@ -461,3 +461,14 @@ test "nobody is rung in hours that they've withdrawn" with scenarios {
     expect kinds_in(process.stdout()) == "queued set_aside dial hang_up queued ask_hours release"
   })
 }
+
+test "the report judges who can be rung by the last worker's opening hours" with scenarios {
+  with_tool(() => {
+    _ = run_command("run line", input: callback_in("19:00-20:00"))
+    expect run_command("report line").stdout.ends_with("19:00-20:00\n")
+    _ = run_command("run line --open 09:00-17:00")
+    expect run_command("report line").stdout.ends_with("19:00-20:00 (no time suits everyone)\n")
+    _ = run_command("run line --open 09:00-21:00")
+    expect run_command("report line").stdout.ends_with("19:00-20:00\n")
+  })
+}
