@@ -25,6 +25,7 @@ Kim is kept for her while Bob holds:
   options are `--open 09:00-17:00` (all day by default), `--tries 3` for each phone in a day, and
   `--retry-after 10m`. All hours are in the machine's time zone, or in `TZ`.
 - `report FOLDER` prints the last closing report and how things stand now, even while a worker runs.
+  It judges who can be rung by the last worker's opening hours.
 
 It exits with 1 if it can't read, save or write, and with 2 for a wrong option. After a signal, it
 ends by that signal.
@@ -113,6 +114,7 @@ stops gives no turns. src/rules.stet has the exact words.
 **The worker**
 - It writes orders only after a save has succeeded, and no `dial` or `connect` but those that the
   saved line bears out, at the time that it last read from the clock, in the machine's time zone.
+- Every save has this worker's opening hours, and the same line that its orders were checked against.
 
 ## What's only tested
 
@@ -128,7 +130,8 @@ stops gives no turns. src/rules.stet has the exact words.
 - That the other orders, such as `set_aside` and `hang_up`, tell the switch of each change.
 - That an attempt isn't called off while everybody picks up, even as somebody's hours run out.
 - Dial timing, predictions, the preference and the report's figures.
-- Saving the line, reading it back after a crash, and making up for orders that were lost.
+- That `report` judges who can be rung by the opening hours that were saved.
+- Writing the line to disk, reading it back after a crash, and making up for orders that were lost.
 
 An independent referee, src/referee.tests, keeps its own books and checks the rules against the
 orders. It watches whole days on a made-up switch, some with restarts and refused events

@@ -39,6 +39,9 @@ pub fn run(folder: Path, policy: Policy, local_zone: Zone) {
       or (last Now.at returned now and desk.are_borne_out(given, saved.desk.line, now))
   }
 
+  // `report` goes by the opening hours that are saved.
+  claim before commit(_, saved, _) { saved.policy == policy }
+
   var state = ledger.load(folder) else Ledger { desk: Desk.new(), policy }
   state.policy = policy
   var lines = streams.LineReader.new(system.no_limit)
@@ -87,8 +90,13 @@ fn listen(edit lines: streams.LineReader) -> News {
 fn commit(folder: Path, edit state: Ledger, given: [Order]) {
   // Nobody is told that they have a place until it would survive a power cut.
   claim before io.write_stdout(_) { ledger.save(_, _) returned _ }
-  claim before ledger.save(_, saved) { identical(saved.desk, old state.desk) }
   claim before io.write_stdout(text) { text == orders.to_lines(given) }
+
+  // The whole ledger is saved as it was handed over, but for the endings among these orders.
+  claim before ledger.save(_, saved) {
+    identical(saved, Ledger { ..old state, endings: saved.endings })
+      and saved.endings == given.filter_map(order => ledger.ending_of(order))
+  }
 
   state.endings = given.filter_map(order => ledger.ending_of(order))
   tasks.uncanceled(forever, () => {
