@@ -1,13 +1,8 @@
 # Notes
 
 ## Open questions
-- **Which phone system?** The spec names none. The worker reads events and writes orders as lines of JSON, and an adapter for the real switch has to translate them.
-- **May somebody wait for their old adviser?** Not today. The preference only chooses among advisers who are free, so that it can't cost anybody a turn. On a line that's always full it seldom has a choice.
-- **When may we give up on a callback?** Never, today. It's tried a few times each day and reported as owed, until it's put through or canceled.
-- **Are agreed hours the same every day?** Today they are, in the worker's time zone. A callback that's left over is tried in those hours on the next day that an adviser is there.
-- **Do hours belong to a person or to a request?** To a request, today. A relative who helps two callers is rung for each in the hours that were given with that caller's request.
-- **Should a ring be stopped for an earlier place?** Not today. If Bob's phone was rung early and his adviser then goes away, he takes the one who was next for Ann, though she's ahead of him and has been holding all along. The alternative is to hang up on Bob as he walks to the phone.
-- **Should a place outlast closing without a callback?** Not today, even on a line that's always open: hang up at 23:59, call at 00:01, and you're at the back. So is somebody who held throughout, if no worker was running at closing. The alternative is to keep such places for a while longer.
+- **Should a refused first callback withdraw a helper's hours?** Not today, since a refused event changes nothing. If a caller who is holding gave a helper's hours in `call`, and their first `callback` gives others that can't be met, the helper may still be rung in the earlier ones. The switch can send `call` again with the new `helpers`.
+- **May a replaced helper stop the caller's phone from ringing?** Only if they share it and their new hours don't cover the rest of the ring, where rule 2 comes first. A call that the caller has answered is never hung up for a helper.
 
 ## Rules that must always hold
 1. Choosing a callback never costs me my place in line.
@@ -21,9 +16,11 @@
 9. Once I've given new hours, I'm rung only in those.
 
 ## Other rules
+- Nobody waits for their old adviser. The preference only chooses among advisers who are free.
+- Agreed hours are the same every day, so a callback that's left over is tried in them on the next day that an adviser is there. They belong to a request: a relative who helps two callers is rung for each in the hours given with that caller's.
 - When a callback's turn comes, a free adviser waits while the phones ring, even if others are holding.
-- While somebody needed is outside their hours or between tries, others go past, and the place is kept. A call that's already being dialed is seen through even if an earlier place then becomes reachable.
-- Hanging up without a callback keeps the place until closing, in case the caller calls again. They're never dialed. A restart counts as a hang-up until the switch sends `call` again, so if no worker is running at closing, somebody who held throughout without a callback goes to the back.
+- While somebody needed is outside their hours or between tries, others go past, and the place is kept. A call that's already being dialed is seen through even if an earlier place then becomes reachable, or if advisers run short while an earlier caller holds.
+- Hanging up without a callback keeps the place until closing, even if that's midnight on a line that's always open, in case the caller calls again. They're never dialed. A restart counts as a hang-up until the switch sends `call` again, so if no worker is running at closing, somebody who held throughout without a callback goes to the back.
 - Callers are told apart by the switch's `caller` id, compared exactly, and not by phone number.
 - A newer callback replaces the phone and hours, and a turn that has come is kept if the new phone may be rung. `helpers` replaces the helpers, and leaving it out keeps them. A helper who is replaced is hung up on, unless somebody who is still needed shares their call. That's so even if the call has just been put through, and a new one is rung the next time that it is.
 - Somebody who comes to be needed at a number that's already ringing or answered, such as a new helper, joins that call if they may be rung now. A ring is stopped, and dialed again when it can be, if the rest of it isn't in their hours, or if it's too short for them and the caller isn't on it. That isn't a miss.
