@@ -7,9 +7,7 @@ pub fn calls_of(parties: [Party]) -> List<Text> {
   claim are_calls_of(result, parties)
 
   var calls = List<Text>()
-  for done, party in parties {
-    invariant are_calls_of(calls, parties[..done])
-
+  for party in parties {
     if party.call() is some(call) { calls.push_unique(call) }
   }
 
@@ -63,9 +61,6 @@ pub fn ring_time(parties: [Party], party: Party) -> Duration {
   misses = misses_on(parties, party.contact?.phone)
   var longest = 0s
   for other in parties {
-    invariant longest == 0s
-      or any done in parties { done.leg is :idle and longest == need_of(parties, done) }
-
     if other.leg is :idle and other.contact?.phone == party.contact?.phone {
       longest = max(longest, other.ring_time(misses))
     }

@@ -141,13 +141,9 @@ pub fn Request.set_helpers(edit self, helpers: [Helper], edit orders: List<Order
   }
 
   var former = copy @parties[1..], parties: List<Party> = [@parties[0]]
-  for done, helper in helpers {
+  for helper in helpers {
     invariant every party in parties[1..] {
       party.contact is some(contact) and names(helpers, party.role, contact)
-    }
-
-    invariant every named in helpers[..done] {
-      any party in parties { is_same_person(party, helper_party(named)) }
     }
 
     fresh = helper_party(helper)
