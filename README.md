@@ -114,7 +114,7 @@ stops gives no turns. src/rules.stet has the exact words.
 **The worker**
 - It writes orders only after a save has succeeded, and no `dial` or `connect` but those that the
   saved line bears out, at the time that it last read from the clock, in the machine's time zone.
-- Every save has this worker's opening hours, and the same line that its orders were checked against.
+- Every save has this worker's opening hours.
 
 ## What's only tested
 

@@ -40,7 +40,7 @@ pub fn run(folder: Path, policy: Policy, local_zone: Zone) {
   }
 
   // `report` goes by the opening hours that are saved.
-  claim before commit(_, saved, _) { saved.policy == policy }
+  claim before ledger.save(_, saved) { saved.policy == policy }
 
   var state = ledger.load(folder) else Ledger { desk: Desk.new(), policy }
   state.policy = policy
