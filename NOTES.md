@@ -2,7 +2,7 @@
 
 ## Open questions
 - **Should a refused first callback withdraw a helper's hours?** Not today, since a refused event changes nothing. If a caller who is holding gave a helper's hours in `call`, and their first `callback` gives others that can't be met, the helper may still be rung in the earlier ones. The switch can send `call` again with the new `helpers`.
-- **May a replaced helper stop the caller's phone from ringing?** Only if they share it and their new hours don't cover the rest of the ring, where rule 2 comes first. A call that the caller has answered is never hung up for a helper.
+- **May a replaced helper stop the caller's phone from ringing?** Today they do if they share it and their hours don't cover the rest of the ring, since rule 2 comes first. So does any new helper who can't be rung now, since that ends the attempt. A call that the caller has answered is never hung up for a helper.
 
 ## Rules that must always hold
 1. Choosing a callback never costs me my place in line.

@@ -47,8 +47,8 @@ The other role is `relative`. `answer_seconds` is 45 if it's left out, and at mo
 Parties of one request who have the same `phone`, compared exactly, share one call. It rings for as
 long as the slowest of them needs, in hours that they all agreed to, and answering puts them all on
 the line. Its `dial` and `missed` have the role `caller` if the caller shares it, and otherwise the
-first helper's. When the caller has rung us, we can't tell from which phone, so every helper's number
-is dialed. If that's the phone that the caller is on, it's busy, and the helper is missed.
+first helper's. When the caller has rung us, we can't tell from which phone, so every helper's
+number is dialed, in that helper's hours. If the caller is on that phone, it's busy, which is a miss.
 
 | `order` | Meaning |
 |-|-|
@@ -106,10 +106,10 @@ stops gives no turns. src/rules.stet has the exact words.
   ringing without one, each is on duty, and no two requests that are being dialed have the same one.
 - An adviser is on duty only from an accepted `free` until an `away` or a restart.
 - Every `connect` order names an adviser who was free, and once each, the calls of its parties, all
-  of whom are on record as being on the line. Its `kind` is `callback` exactly when the caller's call
-  was dialed.
-- Changing the helpers doesn't itself hang up the caller's call. If it's still ringing, a new helper's
-  hours may then stop it.
+  of whom are on record as being on the line. Its `kind` is `callback` exactly when the caller's
+  call was dialed.
+- Dropping or replacing a helper doesn't itself hang up the caller's call. What the rest of the step
+  does is only tested: a ring stops if a new helper's hours rule it out, and an answered call goes on.
 
 **The worker**
 - It writes orders only after a save has succeeded, and no `dial` or `connect` but those that the

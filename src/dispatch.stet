@@ -43,6 +43,7 @@ fn Desk.dispatch(edit self, policy: Policy, now: Now, edit orders: List<Order>) 
   var in_turn = turns.in_turn(standings, openings.size)
   in_turn.truncate(openings.size)
 
+  // What the order of turns still says, now that the last of them may have been cut.
   prove every turn, at in in_turn {
     every ahead in 0..at {
       if standings[ahead] is :promised

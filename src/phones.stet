@@ -100,6 +100,7 @@ pub spec fn have_only_hung_up(a: [Party], b: [Party]) -> Bool {
   a.size == b.size and every at, party in a { party.is_as_before(b[at]) }
 }
 
+// Hanging up leaves each phone's misses as they were.
 pub proof fn same_misses(a: [Party], b: [Party], phone: Str?) {
   require have_only_hung_up(a, b)
   claim misses_of(a, phone) == misses_of(b, phone)

@@ -248,7 +248,8 @@ fn Request.share_calls(edit self, now: Now, edit orders: List<Order>) {
   }
 }
 
-// Gives up on phones that have rung for long enough, and on an attempt that can't succeed.
+// Gives up on phones that have rung for long enough, puts people on the calls that their numbers
+// have, and gives up on an attempt that can't succeed.
 pub fn Request.review(edit self, retries: Retries, now: Now, edit orders: List<Order>) {
   claim if are_quiet(old orders) { are_quiet(orders) }
   claim @rings_in_hours(now)
@@ -279,6 +280,8 @@ pub fn Request.review(edit self, retries: Retries, now: Now, edit orders: List<O
   is_abandoned = not @has_turn() and @parties.all(party => party.leg is :idle)
   spec before = @parties
   if not can_go_on or is_abandoned { @call_off(edit orders) }
+
+  // Hanging up changes nobody's ring time, so whoever couldn't be rung still can't be.
   prove every party in before {
     phones.need_of(@parties, party) == phones.need_of(before, party)
   } by {
