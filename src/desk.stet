@@ -221,6 +221,10 @@ fn Desk.find(self, caller: Str) -> Size? {
 
 fn Desk.find_call(self, call: Str) -> Size? { @line.find_where(request => request.has_call(call)) }
 
+fn Desk.owes_a_callback(self, caller: Str) -> Bool {
+  @find(caller) is some(at) and @line[at].is_owed_a_callback()
+}
+
 // Returns the caller's position, which is at the back only if they had none.
 fn Desk.join(edit self, caller: Str, now: Now) -> Size {
   if @find(caller) is some(at) { return at }
@@ -263,8 +267,7 @@ fn Desk.take_callback(
 
   // Refusing somebody who is already owed a callback would leave their old hours in force.
   can_meet = party.can_meet(contacts, policy.open)
-  was_owed = @find(caller) is some(known) and @line[known].is_owed_a_callback()
-  if not (can_meet or was_owed) { fail Refusal.no_common_hours }
+  if not (can_meet or @owes_a_callback(caller)) { fail Refusal.no_common_hours }
   at = @join(caller, now)
   @break_off(at, now, edit orders)
   @line[at].agree(contact, edit orders)
