@@ -1,12 +1,11 @@
 # Notes
 
 ## Open questions
-- **Should a refused first callback withdraw a helper's hours?** Not today, since a refused event changes nothing. If a caller who is holding gave a helper's hours in `call`, and their first `callback` gives others that can't be met, the helper may still be rung in the earlier ones. The switch can send `call` again with the new `helpers`.
-- **May a replaced helper stop the caller's phone from ringing?** Today they do if they share it and their hours don't cover the rest of the ring, since rule 2 comes first. So does any new helper who can't be rung now, since that ends the attempt. A call that the caller has answered is never hung up for a helper.
+None.
 
 ## Rules that must always hold
 1. Choosing a callback never costs me my place in line.
-2. Nobody rings me, my relative or my captioner outside the hours that each of us agreed to.
+2. Nobody rings me, my relative or my captioner outside the hours that each of us agreed to, or on a day that we didn't.
 3. Nobody rings any of us unless an adviser is set aside for my call, and for nobody else's.
 4. If I call again I still have one request, with my earlier place.
 5. I'm not put through until everyone I need is on the line.
@@ -14,18 +13,27 @@
 7. No number is dialed for my request while it's already ringing or answered for my request.
 8. Being cut off never costs me my place, or the call that I'm still on.
 9. Once I've given new hours, I'm rung only in those.
+10. Nobody is rung for me before the time that I asked for, unless I'm on the line.
+11. Postponing never costs me my place or my callback.
 
 ## Other rules
 - Nobody waits for their old adviser. The preference only chooses among advisers who are free.
-- Agreed hours are the same every day, so a callback that's left over is tried in them on the next day that an adviser is there. They belong to a request: a relative who helps two callers is rung for each in the hours given with that caller's.
+- A callback that's left over is tried on the next day that its hours allow and an adviser is there. If its dates have all gone by, it stays owed. Hours belong to a request: a relative who helps two callers is rung for each in the hours given with that caller's.
 - When a callback's turn comes, a free adviser waits while the phones ring, even if others are holding.
-- While somebody needed is outside their hours or between tries, others go past, and the place is kept. A call that's already being dialed is seen through even if an earlier place then becomes reachable, or if advisers run short while an earlier caller holds.
+- While a request is postponed, or somebody needed is outside their hours or between tries, others go past, and the place is kept. A call that's already being dialed is seen through even if an earlier place then becomes reachable, or if advisers run short while an earlier caller holds.
 - Hanging up without a callback keeps the place until closing, even if that's midnight on a line that's always open, in case the caller calls again. They're never dialed. A restart counts as a hang-up until the switch sends `call` again, so if no worker is running at closing, somebody who held throughout without a callback goes to the back.
 - Callers are told apart by the switch's `caller` id, compared exactly, and not by phone number.
 - A newer callback replaces the phone and hours, and a turn that has come is kept if the new phone may be rung. `helpers` replaces the helpers, and leaving it out keeps them. A helper who is replaced is hung up on, unless somebody who is still needed shares their call. That's so even if the call has just been put through, and a new one is rung the next time that it is.
 - Somebody who comes to be needed at a number that's already ringing or answered, such as a new helper, joins that call if they may be rung now. A ring is stopped, and dialed again when it can be, if the rest of it isn't in their hours, or if it's too short for them and the caller isn't on it. That isn't a miss.
 - If the caller calls in, the call that we dialed to them is hung up, and so is a ring if they give new details. A helper who shared it is dialed again.
-- No time suits everyone if the line is never open when all of a callback's parties can be rung. A refused event changes nothing.
+- A new helper stops the caller's phone from ringing if they share it and their hours don't cover the rest of the ring, or if they can't be rung now, since that ends the attempt. A call that the caller has answered is never hung up for a helper.
+- A refused event changes nothing, so a refused first callback leaves in force the helpers' hours that were given in `call`.
+- A ring has to be over before the hours are, so one of 120 seconds has no room at 09:58 in hours that end at 10:00.
+- `not_before` runs from 00:00 to 23:59, with no seconds. There's no `earliest` after the year 9999, since it couldn't be written.
+- `not_before` goes by what the clock shows. If the clocks go back to before it, the request is held back again, and an attempt under way is called off.
+- `call` and `cut_off` leave `not_before` as it is. A caller who hangs up before that time doesn't join a helper's call to their own number: that call is hung up too.
+- No call that ends while its request is held back is a miss. Events that arrive together are all taken in before an attempt is called off, so a caller whose `answered` comes with their `postpone` is on the line.
+- The last closing report is printed with the `earliest` that it had at closing, or `-` if it's from a version that had none.
 - A phone rings for twice its `answer_seconds` plus 30 seconds, and a minute more for each miss that day. One that has proved slower rings for twice its usual time, if the hours have room. No ring begins that wouldn't fit in the agreed hours, as the clocks will show them if they change meanwhile.
 - Once one party is rung, another whose hours are about to run out is rung 10 seconds before the last moment that their ring would fit, even if they then have to hold.
 - A busy phone is a miss, and so is hanging up after answering but before being put through, unless the attempt has been called off. A caller who hangs up after being cut off isn't missed. Misses are counted for each party of a request, and start again at opening. A caller's own start again when they call in or change their details.
