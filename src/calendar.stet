@@ -12,7 +12,7 @@ fn Desk.follow_calendar(edit self, policy: Policy, now: Now, edit orders: List<O
 
   is_open = hours.cover([policy.open], now.second)
   if @open_day is some(day) and (day != now.date or not is_open) {
-    @close(day, policy, edit orders)
+    @close(policy, now, edit orders)
   }
 
   if is_open and @open_day is none {
@@ -21,8 +21,8 @@ fn Desk.follow_calendar(edit self, policy: Policy, now: Now, edit orders: List<O
   }
 }
 
-fn Desk.close(edit self, day: time.Date, policy: Policy, edit orders: List<Order>) {
-  closing = Report { ..@report_so_far(day, policy), is_final: true }
+fn Desk.close(edit self, policy: Policy, now: Now, edit orders: List<Order>) {
+  closing = Report { ..@report_so_far(policy, now), is_final: true }
   orders.push(:report(closing))
   @last_report = closing
   @tally = Tally {}
@@ -30,20 +30,21 @@ fn Desk.close(edit self, day: time.Date, policy: Policy, edit orders: List<Order
   @open_day = none
 }
 
-pub fn Desk.report_so_far(self, today: time.Date, policy: Policy) -> Report {
+pub fn Desk.report_so_far(self, policy: Policy, now: Now) -> Report {
   unserved = @line.filter(request => request.stage is not :talking(_))
   Report {
-    date: @open_day else today,
+    date: @open_day else now.date,
     is_final: false,
     tally: @tally,
     holding: unserved.count(request => request.parties[0].leg is :on_line(_)),
     hung_up: unserved.count(request => request.has_left()),
-    owed: unserved.filter_map(request => owed_to(request, policy)),
+    owed: unserved.filter_map(request => owed_to(request, policy, now)),
   }
 }
 
-fn owed_to(request: Request, policy: Policy) -> Owed? {
+fn owed_to(request: Request, policy: Policy, now: Now) -> Owed? {
   contact = try request.parties[0].contact
+  soonest = request.earliest(policy.open, now)
   Owed {
     caller: request.place.caller,
     ticket: request.place.ticket,
@@ -52,10 +53,8 @@ fn owed_to(request: Request, policy: Policy) -> Owed? {
     hours: contact.hours,
     helpers: request.parties.size - 1,
     misses_today: request.parties.sum(person => person.misses_today),
-    has_common_hours: party.can_meet(
-      request.parties.filter_map(person => person.contact),
-      policy.open,
-    ),
+    has_common_hours: soonest is not none,
+    earliest: soonest,
   }
 }
 

@@ -4,9 +4,10 @@ part dispatch, calendar, rules
 import bytes { Bytes }
 import json
 import time
+import ./earliest
 import ./events { Call, Callback, Event, Helper }
 import ./history { History }
-import ./hours { Now, Window }
+import ./hours { LocalMinute, Now, Window }
 import ./orders { AskHours, HangUp, Obstacle, Order, Queued, Refused, Role, Talk, are_quiet }
 import ./party { Contact, Retries }
 import ./phones
@@ -93,7 +94,7 @@ pub fn Desk.stop(edit self, happened: [Event], policy: Policy, now: Now) -> List
   var orders = List<Order>()
   _ = @take_in(happened, policy, now, edit orders)
   for order in orders { count(edit @tally, order) }
-  orders.push(:report(@report_so_far(now.date, policy)))
+  orders.push(:report(@report_so_far(policy, now)))
   for edit request in @line { request.let_go(edit orders) }
   orders
 }
@@ -243,7 +244,7 @@ fn Desk.take_call(edit self, call: Call, now: Now, edit orders: List<Order>) {
   if not @line[at].knows_call(call.call) { @break_off(at, now, edit orders) }
   @line[at].call_in(call.call, now, edit orders)
   if call.helpers is some(helpers) { @line[at].set_helpers(helpers, edit orders) }
-  @confirm(at, edit orders)
+  @confirm(at, none, edit orders)
 }
 
 fn Desk.take_callback(
@@ -266,20 +267,20 @@ fn Desk.take_callback(
   }
 
   // Refusing somebody who is already owed a callback would leave their old hours in force.
-  can_meet = party.can_meet(contacts, policy.open)
-  if not (can_meet or @owes_a_callback(caller)) { fail Refusal.no_common_hours }
+  soonest = earliest.find(contacts, policy.open, now.minute())
+  if soonest is none and not @owes_a_callback(caller) { fail Refusal.no_common_hours }
   at = @join(caller, now)
   @break_off(at, now, edit orders)
   @line[at].agree(contact, edit orders)
   if helpers is some(named) { @line[at].set_helpers(named, edit orders) }
-  @confirm(at, edit orders)
-  if not can_meet { orders.push(:ask_hours(AskHours { caller })) }
+  @confirm(at, soonest, edit orders)
+  if soonest is none { orders.push(:ask_hours(AskHours { caller })) }
 }
 
-fn Desk.confirm(self, at: Size, edit orders: List<Order>) {
+fn Desk.confirm(self, at: Size, soonest: LocalMinute?, edit orders: List<Order>) {
   Place { caller, ticket, .. } = @line[at].place
   ahead = @line[..at].count(request => request.stage is not :talking(_) and not request.has_left())
-  orders.push(:queued(Queued { caller, ticket, ahead }))
+  orders.push(:queued(Queued { caller, ticket, ahead, earliest: soonest }))
 }
 
 // If the request had been put through, it goes back to waiting at the place that it had.

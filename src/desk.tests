@@ -253,11 +253,11 @@ test "the closing report has the connections, the waits and what's owed" {
     Still holding: 1
     Hung up without a callback: 1
     Callbacks still owed: 1
-    ticket  caller  phone  helpers  misses  hours
-         4  dee     dee          1       0  09:00-09:30
+    ticket  caller  phone  helpers  misses  earliest          hours
+         4  dee     dee          1       0  2027-01-12 09:00  09:00-09:30
 
     """
-  expect scene.desk.report_so_far(scene.now().date, policy()).tally == Tally {}
+  expect scene.desk.report_so_far(policy(), scene.now()).tally == Tally {}
 }
 
 test "the report points out a callback that new helpers have made impossible" {
@@ -265,9 +265,7 @@ test "the report points out a callback that new helpers have made impossible" {
   late_captions: Event =
     :call(Call { caller: "ann", call: "ann", helpers: [captioner("15:00-16:00")] })
   _ = scene.tell([callback("ann", "09:00-12:00"), late_captions, ended("ann")])
-  expect scene.desk.report_so_far(scene.now().date, policy())
-    .text()
-    .contains("no time suits everyone")
+  expect scene.desk.report_so_far(policy(), scene.now()).text().contains("no time suits everyone")
 }
 
 test "helpers who are named just as the call is put through are still recorded" {
@@ -460,7 +458,7 @@ fn relative(phone: Str, hours: Str = "09:00-17:00", answer_seconds: Int = 60) ->
   Helper { role: :relative, phone, hours: windows(hours), answer_seconds }
 }
 
-fn Scene.report(self) -> Report { @desk.report_so_far(@now().date, policy()) }
+fn Scene.report(self) -> Report { @desk.report_so_far(policy(), @now()) }
 
 // The calls that the events have joined with an adviser.
 fn Scene.connected_by(edit self, happened: [Event]) -> Connect {
@@ -632,4 +630,14 @@ test "a caller whose new helper can't make their hours stays owed, and is first 
   expect not scene.report().owed[0].has_common_hours
   expect scene.tell([callback("ann", "09:00-12:00", [captioner()]), free("kim")])
     == "keep kim for ann, dial ann as out-1-1"
+}
+
+test "each report works out afresh when a callback could first be made" {
+  var scene = Scene {}
+  _ = scene.tell([callback("ann", "09:00-11:00 14:00-15:00")])
+  (passed, expected) =
+    each((59s, "2027-01-11 10:00"), (1h, "2027-01-11 14:00"), (5h, "2027-01-12 09:00"))
+
+  scene.passed = passed
+  expect scene.report().text().ends_with("  {expected}  09:00-11:00, 14:00-15:00\n")
 }

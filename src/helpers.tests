@@ -1,7 +1,7 @@
 // Values that the tests of several modules share.
 import time
 import zone { Zone }
-import ./hours { Now, Window }
+import ./hours { LocalMinute, Now, Window }
 
 // The time on the tests' first day, in UTC, and then `later` after that.
 pub fn at(clock: Str, later: Duration = 0s) -> Now {
@@ -12,6 +12,8 @@ pub fn at(clock: Str, later: Duration = 0s) -> Now {
 pub fn windows(text: Str) -> List<Window> {
   text.words().map(word => Window.read(word) else panic("that's a window"))
 }
+
+pub fn minute(text: Str) -> LocalMinute { LocalMinute.read(text) else panic("that's a minute") }
 
 pub fn london() -> Zone {
   zone.parse_posix("GMT0BST,M3.5.0/1,M10.5.0") else panic("that's a zone")

@@ -2,15 +2,20 @@
 import time
 import zone { Zone }
 
-const minutes_per_day = 24 * 60
+pub const minutes_per_day = 24 * 60
 
-pub type SecondOfDay = Int where 0 <= it < 24 * 60 * 60
+// Local days, minutes and seconds are numbered from the start of 1970 on the local calendar, as
+// though the clocks never changed. These are the minutes of the years 0 to 9999.
+const first_minute = time.min_millis / 60_000
+const last_minute = time.max_millis / 60_000
+
+pub type LocalSecond = Int where first_minute * 60 <= it < (last_minute + 1) * 60
 
 // One instant, and what the local calendar and clock show then.
-pub data Now { moment: Moment, date: time.Date, second: SecondOfDay, next_change: ClockChange? }
+pub data Now { moment: Moment, date: time.Date, second: LocalSecond, next_change: ClockChange? }
 
 // When the clocks are next put forward or back, and what they show then.
-pub data ClockChange { seconds_away: Size, second: SecondOfDay } where seconds_away >= 1
+pub data ClockChange { seconds_away: Size, second: LocalSecond } where seconds_away >= 1
 
 pub fn Now.at(moment: Moment, local_zone: Zone) -> Now {
   local = local_zone.to_local(moment)
@@ -22,10 +27,39 @@ pub fn Now.at(moment: Moment, local_zone: Zone) -> Now {
   Now { moment, date: local.date, second: second_of(local), next_change }
 }
 
-fn second_of(local: zone.LocalTime) -> SecondOfDay { local.time.ms_since_midnight() / 1000 }
+fn second_of(local: zone.LocalTime) -> LocalSecond {
+  local.date.day_number() * minutes_per_day * 60 + local.time.ms_since_midnight() / 1000
+}
 
 // The wall clock can be set back, and no time is taken to have passed if it was.
 pub fn Now.since(self, earlier: Moment) -> Duration { max(@moment - earlier, 0s) }
+
+// A minute on the local calendar and clock, written as 2027-03-01 09:00.
+pub data LocalMinute { number: Int } where first_minute <= number <= last_minute
+
+pub fn LocalMinute.of(number: Int) -> LocalMinute? {
+  if first_minute <= number <= last_minute { LocalMinute { number } } else { none }
+}
+
+pub fn Now.minute(self) -> LocalMinute { LocalMinute { number: @second.floor_div(60) } }
+
+pub LocalMinute is Shown {
+  fn text(self) -> Text {
+    date = time.Date.from_day_number(@number.floor_div(minutes_per_day))
+    "{date} {clock_text(@number.floor_mod(minutes_per_day))}"
+  }
+}
+
+pub LocalMinute is FromText {
+  misfit = "must be a date and a time, such as 2027-03-01 09:00"
+
+  fn read(text: Str) -> LocalMinute? {
+    (date, clock) = text.cut(' ')
+    day = (try time.Date.parse(date)).day_number()
+    minute = try parse_clock(try clock)
+    if minute < minutes_per_day { LocalMinute.of(day * minutes_per_day + minute) } else { none }
+  }
+}
 
 // A part of every day, written as 09:00-12:30. It counts minutes from midnight, and leaves out
 // `to`.
@@ -55,12 +89,14 @@ fn parse_clock(text: Str) -> Int? {
 }
 
 pub spec fn is_agreed(hours: [Window], second: Int) -> Bool {
-  any window in hours { window.from * 60 <= second < window.to * 60 }
+  any window in hours {
+    window.from * 60 <= second.floor_mod(24 * 60 * 60) < window.to * 60
+  }
 }
 
 // Each second on the clock is agreed, from `start` until so many seconds later.
 spec fn is_agreed_for(hours: [Window], start: Int, seconds: Int) -> Bool {
-  every second in start..=start + seconds { is_agreed(hours, second % (24 * 60 * 60)) }
+  every second in start..=start + seconds { is_agreed(hours, second) }
 }
 
 // The same, from now until a moment. If the clocks change before then, it goes by what they show.
@@ -74,29 +110,27 @@ pub spec fn is_agreed_until(hours: [Window], now: Now, until: Moment) -> Bool {
   }
 }
 
-pub fn cover(hours: [Window], second: SecondOfDay) -> Bool {
+pub fn cover(hours: [Window], second: Int) -> Bool {
   claim result == is_agreed(hours, second)
 
-  has_minute(hours, second / 60)
+  has_minute(hours, second.floor_div(60))
 }
 
 // Whether the hours last without a break from `start` until `seconds` later, even past midnight.
-pub fn cover_for(hours: [Window], start: SecondOfDay, seconds: Int) -> Bool {
+pub fn cover_for(hours: [Window], start: Int, seconds: Int) -> Bool {
   claim if result { is_agreed(hours, start) }
   claim if seconds >= 0 { result == is_agreed_for(hours, start, seconds) }
 
   if not cover(hours, start) { return false }
-  for minute in start / 60 + 1..=(start + seconds) / 60 {
-    invariant every second in start..minute * 60 { is_agreed(hours, second % (24 * 60 * 60)) }
+  for minute in start.floor_div(60) + 1..=(start + seconds).floor_div(60) {
+    invariant every second in start..minute * 60 { is_agreed(hours, second) }
 
-    if not has_minute(hours, minute % minutes_per_day) {
-      prove not is_agreed(hours, minute * 60 % (24 * 60 * 60))
+    if not has_minute(hours, minute) {
+      prove not is_agreed(hours, minute * 60)
       return false
     }
 
-    prove every second in minute * 60..minute * 60 + 60 {
-      is_agreed(hours, second % (24 * 60 * 60))
-    }
+    prove every second in minute * 60..minute * 60 + 60 { is_agreed(hours, second) }
   }
 
   true
@@ -117,5 +151,5 @@ pub fn cover_until(hours: [Window], now: Now, until: Moment) -> Bool {
 }
 
 fn has_minute(hours: [Window], minute: Int) -> Bool {
-  hours.any(window => window.from <= minute < window.to)
+  hours.any(window => window.from <= minute.floor_mod(minutes_per_day) < window.to)
 }

@@ -9,6 +9,25 @@ test "hours that are backward, empty or misspelled are refused" {
   expect Window.read(text) is none
 }
 
+test "a minute reads back from its text" (written: LocalMinute) {
+  expect LocalMinute.read("{written}") == written
+}
+
+test "a minute that no calendar or clock shows, or that's written another way, is refused" {
+  text = each(
+    "2099-02-29 14:00",
+    "2099-03-05 24:00",
+    "2099-03-05 14:00:00",
+    "2099-03-05T14:00",
+    "2099-03-05  14:00",
+    "2099-3-5 14:00",
+    "2099-03-05",
+    "14:00",
+  )
+
+  expect LocalMinute.read(text) is none
+}
+
 test "a window has its first second, and not its end" {
   morning = windows("09:00-12:00")
   expect not cover(morning, 9 * 3600 - 1) and cover(morning, 9 * 3600)
@@ -25,12 +44,12 @@ test "a stretch of time may cross windows that touch, but no gap" {
 
 test "a stretch is covered when each of its seconds is" (
   hours: List<Window>,
-  start: SecondOfDay,
+  start: LocalSecond,
   seconds: u8,
 ) {
   var is_covered = true
   for passed in 0..=Int(seconds) {
-    second = (start + passed) % 86_400
+    second = (start + passed).floor_mod(86_400)
     if not hours.any(w => w.from * 60 <= second < w.to * 60) { is_covered = false }
   }
 
@@ -40,7 +59,7 @@ test "a stretch is covered when each of its seconds is" (
 test "hours go by the local clock, in summer too" {
   moment = time.parse("2027-06-30T23:30:00Z") else panic("that's a time")
   now = Now.at(moment, london())
-  expect "{now.date}" == "2027-07-01" and now.second == 30 * 60
+  expect "{now.date}" == "2027-07-01" and "{now.minute()}" == "2027-07-01 00:30"
 }
 
 test "around a change of the clocks, a stretch is covered when the zone says so at each second" {

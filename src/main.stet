@@ -63,9 +63,9 @@ fn run(folder: Path, options: Run) {
 
 fn print_reports(folder: Path) {
   saved = ledger.load(folder) else fail error.other("no worker has used that folder")
-  today = Now.at(Clock.now(), zone.local(system.time_zone())).date
+  now = Now.at(Clock.now(), zone.local(system.time_zone()))
   if saved.desk.last_report is some(closing) { io.write_stdout(closing.text() + "\n") }
-  io.write_stdout(saved.desk.report_so_far(today, saved.policy).text())
+  io.write_stdout(saved.desk.report_so_far(saved.policy, now).text())
 }
 
 fn main() -> u8 {

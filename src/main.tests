@@ -131,7 +131,9 @@ test "a promise that can't be saved isn't made" with scenarios {
 test "whatever fails during a save, the line is the old one or the new one" with scenarios {
   with_tool(() => {
     _ = run_command("run state", input: bob_calls)
-    scenarios.check_all_or_nothing("run state", ann_wants_a_callback, reads: ["report state"])
+
+    // Her hours are far off, so that the report's `earliest` doesn't move as the clock runs.
+    scenarios.check_all_or_nothing("run state", callback_in("23:00-24:00"), reads: ["report state"])
   })
 }
 
@@ -370,7 +372,7 @@ test "a line that an earlier version saved is taken over" with scenarios {
     write_file("state/line", saved)
     expect run_command("run state").exit_code == 0
     expect run_command("report state").stdout
-      .contains("ann     0101         0       0  09:00-12:00")
+      .contains("ann     0101         0       0  2027-03-01 09:00  09:00-12:00")
   })
 }
 
@@ -438,16 +440,19 @@ test "new hours are taken even if they can't be met, and others are asked for" w
   with_tool(() => {
     command = "run line --open 09:00-17:00"
     first = run_command(command, input: callback_in("10:00-13:00") + callback_in("19:00-20:00"))
-    first_in_line = `{"order":"queued","caller":"ann","ticket":1,"ahead":0}`
-    expect first.stdout.lines()[..3]
-      == [first_in_line, first_in_line, `{"order":"ask_hours","caller":"ann"}`]
+    first_in_line = `{"order":"queued","caller":"ann","ticket":1,"ahead":0`
+    expect first.stdout.lines()[..3] == [
+      first_in_line + `,"earliest":"2027-03-01 10:00"}`,
+      first_in_line + "}",
+      `{"order":"ask_hours","caller":"ann"}`,
+    ]
     expect first.exit_code == 0 and kinds_in(first.stdout) == "queued queued ask_hours report"
     expect owed_in(first.stdout) == "ann [19:00-20:00] false"
 
     input = callback_in("19:00-20:00", "bob", "0202") + callback_in("14:00-16:00")
     second = run_command(command, input: input)
     expect second.exit_code == 0 and kinds_in(second.stdout) == "refused queued report"
-    expect second.stdout.lines()[1] == first_in_line
+    expect second.stdout.lines()[1] == first_in_line + `,"earliest":"2027-03-01 14:00"}`
     expect owed_in(second.stdout) == "ann [14:00-16:00] true"
   })
 }

@@ -1,6 +1,7 @@
 // What the worker tells the switch: one JSON object on each line, named by its field "order".
 import json { Json }
 import time
+import ./hours { LocalMinute }
 import ./report { Report }
 
 pub type Order =
@@ -28,7 +29,9 @@ pub spec fn are_quiet(orders: [Order]) -> Bool {
 
 pub type Role = caller | relative | captioner
 
-pub data Queued { caller: Text, ticket: Int, ahead: Int }
+// `earliest` is none after a `call`, or if no time suits everyone.
+pub data Queued { caller: Text, ticket: Int, ahead: Int, earliest: LocalMinute? = none }
+
 pub data AskHours { caller: Text }
 pub data SetAside { caller: Text, adviser: Text }
 pub data Release { caller: Text }

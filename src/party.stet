@@ -38,17 +38,6 @@ pub fn Party.new(role: Role, take contact: Contact?) -> Party { Party { role, co
 // Long enough for somebody who is having a slow day.
 pub fn Contact.ring_time(self) -> Duration { 2s * @answer_seconds + 30s }
 
-// Whether there's a time, while the line is open, when all of these may be rung. If there is, the
-// first one is when the line opens or when somebody's hours begin.
-pub fn can_meet(contacts: [Contact], open: Window) -> Bool {
-  longest = contacts.map(contact => contact.ring_time()).max() else return true
-  starts = [open.from] + contacts.flat_map(contact => contact.hours.map(window => window.from))
-  starts.any(minute => {
-    open.from <= minute < open.to
-      and contacts.all(contact => hours.cover_for(contact.hours, minute * 60, longest.seconds()))
-  })
-}
-
 // Each retry rings for longer, in case they were on their way when the last one stopped.
 pub fn Party.ring_time(self, misses: Size) -> Duration {
   claim result >= 0s

@@ -1,7 +1,7 @@
 // The day's connections and waits, and the callbacks that are still owed.
 import time
 import unicode
-import ./hours { Window }
+import ./hours { LocalMinute, Window }
 
 pub data Waits {
   count: Size = 0,
@@ -35,6 +35,7 @@ pub data Owed {
   misses_today: Size,
   // New hours, new helpers or new opening hours can leave no time that suits everyone.
   has_common_hours: Bool,
+  earliest: LocalMinute? = none,
 }
 
 pub data Report {
@@ -79,9 +80,11 @@ fn minutes_text(wait: Duration) -> Text {
 
 fn owed_table(all_owed: [Owed]) -> Text {
   if all_owed.is_empty() { return "" }
-  var rows: List<List<Text>> = [["ticket", "caller", "phone", "helpers", "misses", "hours"]]
+  var rows: List<List<Text>> = [
+    ["ticket", "caller", "phone", "helpers", "misses", "earliest", "hours"],
+  ]
   for owed in all_owed {
-    var agreed = owed.hours.map(window => "{window}").join(" ")
+    var agreed = owed.hours.map(window => "{window}").join(", ")
     if not owed.has_common_hours { agreed += " (no time suits everyone)" }
     rows.push([
       "{owed.ticket}",
@@ -89,6 +92,7 @@ fn owed_table(all_owed: [Owed]) -> Text {
       owed.phone,
       "{owed.helpers}",
       "{owed.misses_today}",
+      owed.earliest.map(minute => "{minute}") else "-",
       agreed,
     ])
   }

@@ -1,8 +1,9 @@
 // One caller's wish for help: the people who have to be on the call, and how far it has got.
 import bytes { Bytes }
+import ./earliest
 import ./events { Helper }
 import ./history { History }
-import ./hours { Now }
+import ./hours { LocalMinute, Now, Window }
 import ./orders {
   Connect, Dial, HangUp, Missed, Obstacle, Offer, Order, Release, Role, SetAside, are_quiet,
 }
@@ -89,6 +90,10 @@ pub spec fn names(helpers: [Helper], role: Role, contact: Contact) -> Bool {
 }
 
 pub fn Request.is_owed_a_callback(self) -> Bool { @parties[0].contact is not none }
+
+pub fn Request.earliest(self, open: Window, now: Now) -> LocalMinute? {
+  earliest.find(@parties.filter_map(party => party.contact), open, now.minute())
+}
 
 // They hung up without asking for a callback. Their place is kept in case they call again.
 pub fn Request.has_left(self) -> Bool {
