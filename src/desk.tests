@@ -634,10 +634,24 @@ test "a caller whose new helper can't make their hours stays owed, and is first 
 
 test "each report works out afresh when a callback could first be made" {
   var scene = Scene {}
-  _ = scene.tell([callback("ann", "09:00-11:00 14:00-15:00")])
+  _ = scene.tell([callback("ann", "09:00-11:00, 14:00-15:00")])
   (passed, expected) =
     each((59s, "2027-01-11 10:00"), (1h, "2027-01-11 14:00"), (5h, "2027-01-12 09:00"))
 
   scene.passed = passed
   expect scene.report().text().ends_with("  {expected}  09:00-11:00, 14:00-15:00\n")
+}
+
+test "nobody is rung on a day that they didn't agree to, and their place counts on one that they did" {
+  var scene = Scene {}
+  ann = if each(false, true) {
+    callback("ann", "Tue 09:00-17:00")
+  } else {
+    callback("ann", helpers: [captioner("Tue 09:00-17:00")])
+  }
+
+  expect scene.tell([ann, call("bob"), call("cy"), free("kim")]) == "connect bob to kim"
+  scene.passed = 24h
+  expect scene.tell([helped("bob"), free("kim")])
+    == "report 1 owed, keep kim for ann, dial ann as out-1-1"
 }

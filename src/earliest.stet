@@ -10,8 +10,11 @@ pub fn find(contacts: [Contact], open: Window, from: LocalMinute) -> LocalMinute
   // Any later one is a minute at which the line opens, or somebody's hours begin.
   windows = [open] + contacts.flat_map(contact => contact.hours)
   first_day = from.number.floor_div(minutes_per_day)
-  for day in first_day..=first_day + 1 {
-    var starts = windows.map(window => day * minutes_per_day + window.from).sorted()
+  for day in first_day..=first_day + 7 {
+    var starts = windows
+      .filter(window => window.days.has(day))
+      .map(window => day * minutes_per_day + window.from)
+      .sorted()
     starts.dedup()
     for minute in starts {
       if minute > from.number and suits(contacts, open, ring, minute) {

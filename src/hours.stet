@@ -1,6 +1,7 @@
-// The local time, and the hours of the day that somebody has agreed to.
+// The local time, and the days and hours that somebody has agreed to.
 import time
 import zone { Zone }
+import ./weekdays { Days }
 
 pub const minutes_per_day = 24 * 60
 
@@ -61,22 +62,24 @@ pub LocalMinute is FromText {
   }
 }
 
-// A part of every day, written as 09:00-12:30. It counts minutes from midnight, and leaves out
-// `to`.
-pub data Window { from: Int, to: Int } where 0 <= from < to <= minutes_per_day
+// A part of some days, written as 09:00-12:30 or Mon-Fri 09:00-12:30. It counts minutes from
+// midnight, and leaves out `to`.
+pub data Window { days: Days = :daily, from: Int, to: Int } where 0 <= from < to <= minutes_per_day
 
 pub Window is Shown {
-  fn text(self) -> Text { "{clock_text(@from)}-{clock_text(@to)}" }
+  fn text(self) -> Text { "{@days.prefix()}{clock_text(@from)}-{clock_text(@to)}" }
 }
 
 pub Window is FromText {
-  misfit = "must be hours within one day, such as 09:00-12:30"
+  misfit = "must be hours within one day, such as 09:00-12:30 or Mon-Fri 09:00-12:30"
 
   fn read(text: Str) -> Window? {
-    (start, end) = text.cut('-')
+    (first_word, rest) = text.cut(' ')
+    days: Days = if rest is none { :daily } else { try Days.read(first_word) }
+    (start, end) = (rest else first_word).cut('-')
     from = try parse_clock(start)
     to = try parse_clock(try end)
-    if 0 <= from < to <= minutes_per_day { Window { from, to } } else { none }
+    if 0 <= from < to <= minutes_per_day { Window { days, from, to } } else { none }
   }
 }
 
@@ -90,7 +93,8 @@ fn parse_clock(text: Str) -> Int? {
 
 pub spec fn is_agreed(hours: [Window], second: Int) -> Bool {
   any window in hours {
-    window.from * 60 <= second.floor_mod(24 * 60 * 60) < window.to * 60
+    window.days.include(second.floor_div(24 * 60 * 60))
+      and window.from * 60 <= second.floor_mod(24 * 60 * 60) < window.to * 60
   }
 }
 
@@ -151,5 +155,6 @@ pub fn cover_until(hours: [Window], now: Now, until: Moment) -> Bool {
 }
 
 fn has_minute(hours: [Window], minute: Int) -> Bool {
-  hours.any(window => window.from <= minute.floor_mod(minutes_per_day) < window.to)
+  (day, of_day) = (minute.floor_div(minutes_per_day), minute.floor_mod(minutes_per_day))
+  hours.any(window => window.from <= of_day < window.to and window.days.has(day))
 }

@@ -1,4 +1,4 @@
-import ./helpers { london, windows }
+import ./helpers { at, london, windows }
 
 test "a window reads back from its text" (window: Window) {
   expect Window.read("{window}") == window
@@ -6,6 +6,20 @@ test "a window reads back from its text" (window: Window) {
 
 test "hours that are backward, empty or misspelled are refused" {
   text = each("17:00-09:00", "09:00-09:00", "9:00-17:00", "09:00", "09:00-24:01", "09:60-11:00", "")
+  expect Window.read(text) is none
+}
+
+test "days come first, and then one space" {
+  text = each(
+    "Tue",
+    "Tue ",
+    "Tue  09:00-17:00",
+    "Tue\t09:00-17:00",
+    " 09:00-17:00",
+    "09:00-17:00 Tue",
+    "Mon Tue 09:00-17:00",
+    "Tue 09:00-17:00 ",
+  )
   expect Window.read(text) is none
 }
 
@@ -36,10 +50,17 @@ test "a window has its first second, and not its end" {
 }
 
 test "a stretch of time may cross windows that touch, but no gap" {
-  expect cover_for(windows("10:00-11:00 09:00-10:00"), 10 * 3600 - 30, 300)
-  expect not cover_for(windows("09:00-10:00 10:01-11:00"), 10 * 3600 - 30, 300)
+  expect cover_for(windows("10:00-11:00, 09:00-10:00"), 10 * 3600 - 30, 300)
+  expect not cover_for(windows("09:00-10:00, 10:01-11:00"), 10 * 3600 - 30, 300)
   expect cover_for(windows("00:00-24:00"), 24 * 3600 - 30, 300)
   expect not cover_for(windows("20:00-24:00"), 24 * 3600 - 30, 300)
+}
+
+test "it may cross midnight only into a day that's agreed too" {
+  monday_night = at("23:59").second
+  expect not cover_for(windows("Mon 00:00-24:00"), monday_night, 120)
+  expect cover_for(windows("Mon 23:00-24:00, Tue 00:00-01:00"), monday_night, 120)
+  expect not cover_for(windows("Tue 23:00-24:00, Wed 00:00-01:00"), monday_night, 120)
 }
 
 test "a stretch is covered when each of its seconds is" (
@@ -49,8 +70,10 @@ test "a stretch is covered when each of its seconds is" (
 ) {
   var is_covered = true
   for passed in 0..=Int(seconds) {
-    second = (start + passed).floor_mod(86_400)
-    if not hours.any(w => w.from * 60 <= second < w.to * 60) { is_covered = false }
+    (day, second) = ((start + passed).floor_div(86_400), (start + passed).floor_mod(86_400))
+    if not hours.any(w => w.days.has(day) and w.from * 60 <= second < w.to * 60) {
+      is_covered = false
+    }
   }
 
   expect cover_for(hours, start, seconds) == is_covered
@@ -64,7 +87,7 @@ test "hours go by the local clock, in summer too" {
 
 test "around a change of the clocks, a stretch is covered when the zone says so at each second" {
   change = time.parse(each("2027-03-28T01:00:00Z", "2027-10-31T01:00:00Z")) else panic("a time")
-  hours = windows(each("00:00-01:00", "00:58-01:00 02:00-02:01", "01:00-01:01 01:59-02:00"))
+  hours = windows(each("00:00-01:00", "00:58-01:00, 02:00-02:01", "01:00-01:01, 01:59-02:00"))
   local_zone = london()
   for lead in [121s, 61s, 60s, 1s, 300ms, 0s, -1s] {
     now = Now.at(change - lead, local_zone)
@@ -76,4 +99,12 @@ test "around a change of the clocks, a stretch is covered when the zone says so 
       expect cover_until(hours, now, until) == is_covered
     }
   }
+}
+
+test "if the clocks go back at midnight, the day before has to be agreed" {
+  // Saturday's 24:00 becomes its 23:00.
+  chile = zone.parse_posix("<-04>4<-03>,M9.1.6/24,M4.1.6/24") else panic("that's a zone")
+  now = Now.at(time.parse("2027-04-04T02:59:00Z") else panic("that's a time"), chile)
+  expect cover_until(windows("Sat 23:00-24:00"), now, now.moment + 2m)
+  expect not cover_until(windows("Sat 23:30-24:00, Sun 00:00-24:00"), now, now.moment + 2m)
 }

@@ -16,11 +16,15 @@ fn Dice.pick<T: Copy>(edit self, choices: [T]) -> T { choices[@rng.below(choices
 
 fn Dice.hours(edit self) -> List<Window> {
   if @rng.chance(0.05) { return windows("19:00-20:00") }
+  if @rng.chance(0.1) {
+    return windows(@pick(["Tue 00:00-24:00", "Wed-Mon 09:00-09:30, Tue 09:20-11:00"]))
+  }
+
   windows(@pick([
     "00:00-24:00",
     "00:00-24:00",
     "09:00-09:12",
-    "09:05-09:08 09:08-09:20 09:40-10:10",
+    "09:05-09:08, 09:08-09:20, 09:40-10:10",
   ]))
 }
 
@@ -71,7 +75,7 @@ fn Dice.event(edit self) -> Event {
 fn play(seed: Int) -> Int {
   var dice = Dice { rng: random.new(seed) }
   policy = Policy {
-    open: windows(dice.pick(["09:00-10:00", "00:00-24:00"]))[0],
+    open: windows(dice.pick(["09:00-10:00", "00:00-24:00", "Wed-Mon 00:00-24:00"]))[0],
     retries: Retries { tries_per_day: dice.pick([1, 3]), pause: dice.pick([1s, 2m]) },
   }
 

@@ -17,9 +17,10 @@ type Command =
   | report(folder: cli.File)    // print the last closing report, and how things stand now
 
 data Run {
-  open: Window = Window { from: 0, to: 24 * 60 },  // the line's opening hours
-  tries: Tries = 3,                                // how often a phone may be missed in a day
-  retry_after: Pause = 10m,                        // how long to wait after a miss
+  // the line's opening hours, such as "Mon-Fri 09:00-17:00"
+  open: Window = Window { from: 0, to: 24 * 60 },
+  tries: Tries = 3,          // how often a phone may be missed in a day
+  retry_after: Pause = 10m,  // how long to wait after a miss
 }
 
 type Tries = Int where it >= 1, "must be at least 1"
@@ -28,7 +29,7 @@ type Pause = Duration where it >= 1s, "must be at least 1s"
 Command is cli.Cli
 
 Run is cli.Cli {
-  open as "--open HH:MM-HH:MM"
+  open as "--open HOURS"
   retry_after as "--retry-after DURATION"
 }
 

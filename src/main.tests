@@ -477,3 +477,21 @@ test "the report judges who can be rung by the last worker's opening hours" with
     expect run_command("report line").stdout.ends_with("19:00-20:00\n")
   })
 }
+
+// The simulated clock starts on a Monday.
+test "on its other days the line stays closed, and makes no closing report" with scenarios {
+  with_tool(() => {
+    process = start_command(`run line --open "Sat-Mon 00:00-24:00"`)
+    var days = List<Text>()
+    for day in 0..8 {
+      heard = process.stdout().size
+      if day == 1 { say(process, [ann_wants_a_callback, kim_is_free]) }
+      wait(2s)
+      days.push(kinds_in(process.stdout()[heard..]))
+      if day == 5 { say(process, [`{"event":"cancel","caller":"ann"}`]) }
+      scenarios.move_clock(24h)
+    }
+
+    expect days == ["", "report queued", "", "", "", "set_aside dial", "report", "report"]
+  })
+}

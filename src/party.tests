@@ -35,7 +35,7 @@ test "a ring can't overrun the agreed hours by a part of a second" {
 test "a ring has to fit the agreed hours when the clocks change in the middle of it" {
   (moment, agreed, fits) = each(
     ("2027-03-28T00:59:00Z", "00:00-01:30", false),  // 01:00 becomes 02:00.
-    ("2027-03-28T00:59:00Z", "00:00-01:00 02:00-03:00", true),
+    ("2027-03-28T00:59:00Z", "00:00-01:00, 02:00-03:00", true),
     ("2027-10-31T00:59:00Z", "01:30-09:00", false),  // 02:00 becomes 01:00.
     ("2027-10-31T00:59:00Z", "01:00-02:00", true),
   )

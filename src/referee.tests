@@ -41,8 +41,8 @@ data Person {
 
 // The orders that the present step has to give.
 data Due {
-  tickets: List<(Text, Int)> = [],
-  unsuited: List<Text> = [],  // the callers who have to be asked for other hours
+  tickets: List<(Text, Int, Int?)> = [],  // each with the number of its `earliest`
+  unsuited: List<Text> = [],              // the callers who have to be asked for other hours
   hang_ups: List<Text> = [],
   misses: List<Missed> = [],
   refusals: List<Text> = [],
@@ -65,7 +65,7 @@ pub fn Referee.new(policy: Policy) -> Referee { Referee { policy } }
 pub fn Referee.watch(edit self, happened: [Event], given: [Order], now: Moment) {
   @follow_calendar(given, now)
   for event in happened {
-    if @is_wrong(event) { @due.refusals.push(json.encode(event)) } else { @hear(event, now) }
+    if @is_wrong(event, now) { @due.refusals.push(json.encode(event)) } else { @hear(event, now) }
   }
 
   for at in 0..@line.size { @share_calls(at, now) }
@@ -109,7 +109,8 @@ fn Referee.follow_calendar(edit self, given: [Order], now: Moment) {
   if has_closed {
     owed = @line.filter(person => person.is_owed() and not person.is_talking)
     expect given[0] is :report(closing)
-      and closing.owed.map(each_owed => each_owed.caller) == owed.map(person => person.name)
+      and closing.owed.map(each_owed => (each_owed.caller, each_owed.earliest?.number))
+        == owed.map(person => (person.name, @earliest(person, now)))
     @line.retain(person => not person.has_left())
   }
 
@@ -138,11 +139,11 @@ fn Referee.find_call(self, call: Str) -> (Size, Size)? {
 }
 
 // Whether the event has to be refused. The books are then left as they are.
-fn Referee.is_wrong(self, event: Event) -> Bool {
+fn Referee.is_wrong(self, event: Event, now: Moment) -> Bool {
   match event {
     :call(call) => @find_call(call.call) is some((at, _)) and @line[at].name != call.caller
-    :callback(callback) => not @could_ever_ring(callback)
-      and not (@find(callback.caller) is some(at) and @line[at].is_owed())
+    :callback(callback) => not (@find(callback.caller) is some(at) and @line[at].is_owed())
+      and @earliest(@asking(callback), now) is none
     :cancel(who) => @find(who.caller) is none
     :helped(who) | :cut_off(who) => not (@find(who.caller) is some(at) and @line[at].is_talking)
     :free(who) => @line.any(person => person.is_talking and person.adviser == who.adviser)
@@ -150,18 +151,39 @@ fn Referee.is_wrong(self, event: Event) -> Bool {
   }
 }
 
-fn Referee.could_ever_ring(self, callback: Callback) -> Bool {
+// The caller as they would be, if their callback were taken.
+fn Referee.asking(self, callback: Callback) -> Person {
   var parties: List<Party> = [Party { role: :caller, contact: contact_in(callback) }]
   if callback.helpers is some(named) {
     parties.append(named.map(as_party))
   } else if @find(callback.caller) is some(at) {
-    parties.append(@line[at].parties[1..].map(m => Party { role: m.role, contact: m.contact }))
+    parties.append(@line[at].parties[1..])
   }
 
-  rested = Person { name: callback.caller, ticket: 0, parties }
-  any minute in @policy.open.from..@policy.open.to {
-    @is_ready(rested, Moment.epoch() + 1m * minute)
+  Person { name: callback.caller, ticket: 0, parties }
+}
+
+// Tries each minute of a week, after which the hours repeat.
+fn Referee.earliest(self, person: Person, now: Moment) -> Int? {
+  contacts = person.parties.filter_map(member => member.contact)
+  ring = 2s * (contacts.map(contact => contact.answer_seconds).max() else 0) + 30s
+  from = now.seconds() / 60
+  for minute in from..from + 7 * 1440 {
+    start = Moment.from_seconds(minute * 60)
+    if is_within([@policy.open], start, start)
+        and contacts.all(contact => is_within(contact.hours, start, start + ring)) {
+      return minute
+    }
   }
+
+  none
+}
+
+fn Referee.must_say_when(edit self, at: Size, now: Moment) {
+  person = copy @line[at]
+  earliest = @earliest(person, now)
+  @due.tickets.push((person.name, person.ticket, earliest))
+  if earliest is none { @due.unsuited.push(person.name) }
 }
 
 fn contact_in(callback: Callback) -> Contact {
@@ -172,6 +194,7 @@ fn Referee.hear(edit self, event: Event, now: Moment) {
   match event {
     :call(call) => {
       at = @join(call.caller, call.helpers)
+      @due.tickets.push((call.caller, @line[at].ticket, none))
       if @find_call(call.call) is none {
         if @line[at].call_in_doubt != call.call { @stop_talking(at) }
         @must_hang_up(at, 0)
@@ -180,10 +203,10 @@ fn Referee.hear(edit self, event: Event, now: Moment) {
       }
     }
     :callback(callback) => {
-      if not @could_ever_ring(callback) { @due.unsuited.push(callback.caller) }
       at = @join(callback.caller, callback.helpers)
       @stop_talking(at)
       @agree(at, contact_in(callback))
+      @must_say_when(at, now)
     }
     :cancel(who) => {
       at = @position(who.caller)
@@ -223,7 +246,6 @@ fn Referee.join(edit self, name: Str, helpers: List<Helper>?) -> Size {
   }
 
   at = @position(name)
-  @due.tickets.push((name, @line[at].ticket))
   named = helpers else return at
   var parties: List<Party> = [@line[at].parties[0]]
   for helper in named {
@@ -324,7 +346,8 @@ fn Referee.miss(edit self, at: Size, index: Size, now: Moment) {
 
 fn Referee.obey(edit self, order: Order, now: Moment) {
   match order {
-    :queued(queued) => expect @due.tickets.remove(0) == (queued.caller, queued.ticket)
+    :queued(queued) =>
+      expect @due.tickets.remove(0) == (queued.caller, queued.ticket, queued.earliest?.number)
     :ask_hours(asked) => expect @due.unsuited.remove(0) == asked.caller
     :set_aside(kept) => @line[@position(kept.caller)].adviser = kept.adviser
     :release(released) => if @find(released.caller) is some(at) {
@@ -491,6 +514,16 @@ fn Party.is_on_line(self) -> Bool { @phone is some(phone) and phone.rings_until 
 
 fn is_within(agreed: [Window], from: Moment, to: Moment) -> Bool {
   every minute in from.seconds() / 60..=to.seconds() / 60 {
-    agreed.any(window => window.from <= minute % 1440 < window.to)
+    agreed.any(window => window.from <= minute % 1440 < window.to and is_on(window, minute / 1440))
+  }
+}
+
+fn is_on(window: Window, day: Int) -> Bool {
+  match window.days {
+    :daily => true
+    :weekly(first, last) => {
+      weekday = time.Date.from_day_number(day).weekday() - 1
+      if first <= last { first <= weekday <= last } else { not (last < weekday < first) }
+    }
   }
 }

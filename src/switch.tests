@@ -136,7 +136,7 @@ fn Switch.new_call(edit self, now: Now) -> List<Event> {
 
   var happened: List<Event> = [:call(Call { caller, call, helpers })]
   if @rng.chance(@habits.callback_chance) {
-    agreed = windows(if @is_unlucky() { "09:20-09:50 11:00-12:00" } else { "08:00-20:00" })
+    agreed = windows(if @is_unlucky() { "09:20-09:50, 11:00-12:00" } else { "08:00-20:00" })
     happened.push(:callback(Callback {
       caller,
       phone: caller,
