@@ -655,3 +655,13 @@ test "nobody is rung on a day that they didn't agree to, and their place counts 
   expect scene.tell([helped("bob"), free("kim")])
     == "report 1 owed, keep kim for ann, dial ann as out-1-1"
 }
+
+test "somebody whose dates have all gone by stays owed, and isn't rung" {
+  var scene = Scene {}
+  _ = scene.tell([callback("ann", "2027-01-11 09:00-17:00")])
+  scene.passed = 7 * 24h
+  expect scene.tell([free("kim")]) == "report 1 owed"
+  expect scene.report()
+    .text()
+    .ends_with("  -         2027-01-11 09:00-17:00 (no time suits everyone)\n")
+}

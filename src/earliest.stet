@@ -9,8 +9,7 @@ pub fn find(contacts: [Contact], open: Window, from: LocalMinute) -> LocalMinute
 
   // Any later one is a minute at which the line opens, or somebody's hours begin.
   windows = [open] + contacts.flat_map(contact => contact.hours)
-  first_day = from.number.floor_div(minutes_per_day)
-  for day in first_day..=first_day + 7 {
+  for day in days_to_try(windows, from.number.floor_div(minutes_per_day)) {
     var starts = windows
       .filter(window => window.days.has(day))
       .map(window => day * minutes_per_day + window.from)
@@ -24,6 +23,19 @@ pub fn find(contacts: [Contact], open: Window, from: LocalMinute) -> LocalMinute
   }
 
   none
+}
+
+// Weekdays repeat, so after a week only a date can make a difference: on its own day, or to a ring
+// that begins the night before.
+fn days_to_try(windows: [Window], first_day: Int) -> List<Int> {
+  var days = List.filled_by(8, passed => first_day + passed)
+  for window in windows {
+    if window.days is :dated(day) and day > first_day { days.extend([day - 1, day]) }
+  }
+
+  days.sort()
+  days.dedup()
+  days
 }
 
 // As the minute starts, the line is open and everyone's hours have room for the ring.

@@ -1,3 +1,5 @@
+import random
+import ./weekdays { Days }
 import ./helpers { minute, windows }
 
 // Everybody takes the usual 45 seconds, so a ring lasts for two minutes.
@@ -33,4 +35,63 @@ test "it may be a whole week away, and there's none if the days never meet" {
   expect earliest_for(["09:00-10:00"], "Sat-Mon 00:00-24:00", thursday) == "2099-03-07 09:00"
   expect earliest_for(["Sat-Sun 09:00-10:00"], "Mon-Fri 00:00-24:00", thursday) == "never"
   expect earliest_for(["Mon 09:00-10:00", "Tue 09:00-10:00"], "00:00-24:00", thursday) == "never"
+}
+
+test "a date is found however far off it is, unless it has gone by" {
+  today = "2027-01-11 10:00"
+  expect earliest_for(["9999-12-31 09:00-10:00"], "00:00-24:00", today) == "9999-12-31 09:00"
+  expect earliest_for(["2027-01-10 09:00-11:00"], "00:00-24:00", today) == "never"
+  expect earliest_for(["2099-03-07 09:00-10:00"], "Mon-Fri 00:00-24:00", today) == "never"
+  expect earliest_for(["23:59-24:00, 2099-03-06 00:00-00:05"], "00:00-24:00", today)
+    == "2099-03-05 23:59"
+}
+
+// Hours that often begin or end near midnight. Their dates are among a few, two weeks apart.
+fn some_window(edit rng: random.Rng, first_day: Int) -> Window {
+  edges = [0, 1, 3, 60, 600, 603, 1380, 1438, 1439, 1440]
+  start = rng.below(edges.size - 1)
+  days: Days = match rng.below(5) {
+    0 => :daily
+    1..=2 => :weekly(rng.below(7), rng.below(7))
+    else => :dated(first_day + 14 * rng.below(2) + rng.between(-1, 1))
+  }
+
+  Window { days, from: edges[start], to: edges[rng.between(start + 1, edges.size - 1)] }
+}
+
+test "it's the minute that trying each in turn finds" {
+  var rng = random.new(1), found = 0, far = 0
+  for _ in 0..3000 {
+    first_day = rng.between(-20, 20)
+    open = if rng.chance(0.6) {
+      windows("00:00-24:00")[0]
+    } else {
+      some_window(edit rng, first_day)
+    }
+
+    contacts = List.filled_by(rng.between(1, 3), _ => Contact {
+      phone: "1",
+      hours: List.filled_by(rng.between(1, 4), _ => some_window(edit rng, first_day)),
+      answer_seconds: [0, 15, 45, 3600][rng.below(4)],
+    })
+
+    from = first_day * 1440 + [0, 2, 601, 1439][rng.below(4)]
+    ring = 2 * (contacts.map(contact => contact.answer_seconds).max() else 0) + 30
+    var expected: Int? = none
+    for tried in from..from + 24 * 1440 {
+      if hours.cover([open], tried * 60)
+          and contacts.all(contact => hours.cover_for(contact.hours, tried * 60, ring)) {
+        expected = tried
+        break
+      }
+    }
+
+    expect find(contacts, open, LocalMinute { number: from })?.number == expected
+    if expected is some(number) {
+      found += 1
+      if number > from + 8 * 1440 { far += 1 }
+    }
+  }
+
+  expect 1000 <= found <= 2500 and far >= 100
 }

@@ -62,8 +62,8 @@ pub LocalMinute is FromText {
   }
 }
 
-// A part of some days, written as 09:00-12:30 or Mon-Fri 09:00-12:30. It counts minutes from
-// midnight, and leaves out `to`.
+// A part of some days, written as 09:00-12:30, Mon-Fri 09:00-12:30 or 2027-03-01 09:00-12:30. It
+// counts minutes from midnight, and leaves out `to`.
 pub data Window { days: Days = :daily, from: Int, to: Int } where 0 <= from < to <= minutes_per_day
 
 pub Window is Shown {

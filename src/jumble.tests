@@ -17,7 +17,11 @@ fn Dice.pick<T: Copy>(edit self, choices: [T]) -> T { choices[@rng.below(choices
 fn Dice.hours(edit self) -> List<Window> {
   if @rng.chance(0.05) { return windows("19:00-20:00") }
   if @rng.chance(0.1) {
-    return windows(@pick(["Tue 00:00-24:00", "Wed-Mon 09:00-09:30, Tue 09:20-11:00"]))
+    return windows(@pick([
+      "Tue 00:00-24:00",
+      "Wed-Mon 09:00-09:30, Tue 09:20-11:00",
+      "2027-01-11 09:00-24:00, 2027-01-12 00:00-09:30",
+    ]))
   }
 
   windows(@pick([

@@ -18,11 +18,12 @@ type Command =
 
 data Run {
   // the line's opening hours, such as "Mon-Fri 09:00-17:00"
-  open: Window = Window { from: 0, to: 24 * 60 },
+  open: OpeningHours = Window { from: 0, to: 24 * 60 },
   tries: Tries = 3,          // how often a phone may be missed in a day
   retry_after: Pause = 10m,  // how long to wait after a miss
 }
 
+type OpeningHours = Window where it.days is not :dated(_), "can't have a date"
 type Tries = Int where it >= 1, "must be at least 1"
 type Pause = Duration where it >= 1s, "must be at least 1s"
 

@@ -85,7 +85,13 @@ test "the worker fails if nobody takes its orders" with scenarios {
 
 test "a wrong option is refused" with scenarios {
   with_tool(() => {
-    for wrong in ["--open 17:00-09:00", "--tries 0", "--retry-after 0s"] {
+    for wrong in [
+      "--open 17:00-09:00",
+      `--open "2099-03-05 09:00-17:00"`,
+      `--open "Mon-Mon 09:00-17:00"`,
+      "--tries 0",
+      "--retry-after 0s",
+    ] {
       expect run_command("run state {wrong}").exit_code == 2
     }
   })

@@ -163,7 +163,7 @@ fn Referee.asking(self, callback: Callback) -> Person {
   Person { name: callback.caller, ticket: 0, parties }
 }
 
-// Tries each minute of a week, after which the hours repeat.
+// Tries each minute of a week, after which the hours repeat. No test here gives a later date.
 fn Referee.earliest(self, person: Person, now: Moment) -> Int? {
   contacts = person.parties.filter_map(member => member.contact)
   ring = 2s * (contacts.map(contact => contact.answer_seconds).max() else 0) + 30s
@@ -521,6 +521,7 @@ fn is_within(agreed: [Window], from: Moment, to: Moment) -> Bool {
 fn is_on(window: Window, day: Int) -> Bool {
   match window.days {
     :daily => true
+    :dated(only) => day == only
     :weekly(first, last) => {
       weekday = time.Date.from_day_number(day).weekday() - 1
       if first <= last { first <= weekday <= last } else { not (last < weekday < first) }

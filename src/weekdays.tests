@@ -1,4 +1,3 @@
-import time
 import zone
 
 // Those among the seven days from a Monday that the text names, by the calendar's own names.
@@ -17,6 +16,14 @@ test "a range has both of its ends, and may wrap" {
   expect days_in("Mon-Fri", monday) == "Mon Tue Wed Thu Fri"
   expect days_in("Sat-Mon", monday) == "Mon Sat Sun"
   expect days_in("Wed-Tue", monday) == "Mon Tue Wed Thu Fri Sat Sun"
+}
+
+test "a date is for that day alone, and has to exist" {
+  monday = time.Date.parse("2099-03-02") else panic("that's a date")
+  expect days_in("2099-03-05", monday) == "Thu" and days_in("2099-03-12", monday) == ""
+  expect days_in("2096-02-29", monday) == ""
+  text = each("2099-02-29", "2099-3-5", "2099-13-01", "2099-03-05-2099-03-06")
+  expect Days.read(text) is none
 }
 
 test "only those names are read, and a range has two that differ" {
