@@ -5,7 +5,7 @@ import bytes { Bytes }
 import json
 import time
 import ./earliest
-import ./events { Call, Callback, Event, Helper }
+import ./events { Call, Callback, Event, Helper, Postpone }
 import ./history { History }
 import ./hours { LocalMinute, Now, Window }
 import ./orders { AskHours, HangUp, Obstacle, Order, Queued, Refused, Role, Talk, are_quiet }
@@ -45,6 +45,8 @@ pub type Desk {
 table Refusal     | reason: Str {
   not_in_line     | "that caller has no request"
   not_talking     | "that caller isn't with an adviser"
+  not_owed        | "that caller isn't owed a callback"
+  put_through     | "that caller is with an adviser"
   still_talking   | "that adviser is with a caller, until `helped` or `cut_off`"
   call_in_use     | "that call belongs to somebody else"
   no_common_hours | "the line is never open at a time when everyone may be rung"
@@ -192,6 +194,7 @@ fn Desk.handle(edit self, event: Event, policy: Policy, now: Now, edit orders: L
   match event {
     :call(call) => @take_call(call, now, edit orders)
     :callback(callback) => @take_callback(callback, policy, now, edit orders)
+    :postpone(asked) => @postpone(asked, policy, now, edit orders)
     :cancel(who) => @cancel(who.caller, now, edit orders)
     :answered(which) => match @find_call(which.call) {
       some(at) => @line[at].call_answered(which.call, edit @history, now)
@@ -257,7 +260,7 @@ fn Desk.take_callback(
   claim if are_quiet(old orders) { are_quiet(orders) }
   claim keeps_stages(old @line, @line)
 
-  Callback { caller, phone, hours, answer_seconds, helpers } = callback
+  Callback { caller, phone, hours, answer_seconds, helpers, not_before } = callback
   contact = Contact { phone, hours, answer_seconds }
   var contacts: List<Contact> = [contact]
   if helpers is some(named) {
@@ -267,14 +270,32 @@ fn Desk.take_callback(
   }
 
   // Refusing somebody who is already owed a callback would leave their old hours in force.
-  soonest = earliest.find(contacts, policy.open, now.minute())
+  soonest = earliest.find(contacts, policy.open, earliest.start(not_before, now))
   if soonest is none and not @owes_a_callback(caller) { fail Refusal.no_common_hours }
   at = @join(caller, now)
   @break_off(at, now, edit orders)
   @line[at].agree(contact, edit orders)
+  @line[at].postpone(not_before)
   if helpers is some(named) { @line[at].set_helpers(named, edit orders) }
+  @say_when(at, soonest, edit orders)
+}
+
+fn Desk.postpone(edit self, asked: Postpone, policy: Policy, now: Now, edit orders: List<Order>) {
+  claim if are_quiet(old orders) { are_quiet(orders) }
+  claim keeps_stages(old @line, @line)
+
+  at = @find(asked.caller) else fail Refusal.not_in_line
+  if not @line[at].is_owed_a_callback() { fail Refusal.not_owed }
+  if @line[at].stage is :talking(_) { fail Refusal.put_through }
+  @line[at].postpone(asked.not_before)
+  @say_when(at, @line[at].earliest(policy.open, now), edit orders)
+}
+
+fn Desk.say_when(self, at: Size, soonest: LocalMinute?, edit orders: List<Order>) {
   @confirm(at, soonest, edit orders)
-  if soonest is none { orders.push(:ask_hours(AskHours { caller })) }
+  if soonest is none {
+    orders.push(:ask_hours(AskHours { caller: @line[at].place.caller }))
+  }
 }
 
 fn Desk.confirm(self, at: Size, soonest: LocalMinute?, edit orders: List<Order>) {

@@ -1,6 +1,6 @@
 import random
 import ./events { Adviser, CallId, Caller }
-import ./helpers { at, windows }
+import ./helpers { at, minute, windows }
 import ./orders { Connect }
 
 // A desk and its clock. Each method returns the orders that were given, in short.
@@ -664,4 +664,92 @@ test "somebody whose dates have all gone by stays owed, and isn't rung" {
   expect scene.report()
     .text()
     .ends_with("  -         2027-01-11 09:00-17:00 (no time suits everyone)\n")
+}
+
+// Ann's callback, for no sooner than that time on the first day.
+fn callback_from(clock: Str, helpers: List<Helper>? = none) -> Event {
+  :callback(usual) = callback("ann", helpers: helpers) else panic("that's a callback")
+  :callback(Callback { ..usual, not_before: minute("2027-01-11 {clock}") })
+}
+
+test "others go past until the time that was asked for, and then the old place counts" {
+  var scene = Scene {}
+  expect scene.tell([callback_from("10:05"), call("bob"), call("cy"), free("kim")])
+    == "connect bob to kim"
+  expect scene.wait(5m) == ""
+  expect scene.tell([helped("bob"), free("kim")]) == "keep kim for ann, dial ann as out-1-1"
+}
+
+test "nobody is rung ahead of that time for an adviser who is due" {
+  var scene = with_kim_busy()
+  _ = scene.tell([callback_from("10:20")])
+  expect scene.wait(5m) == ""
+  expect scene.tell([helped("zed"), free("kim")]) == "keep kim for ann, dial ann as out-5-1"
+}
+
+test "a callback without a time clears the earlier one, and a past time holds nothing back" {
+  var scene = Scene {}
+  expect scene.tell([callback_from("14:00"), free("kim")]) == ""
+  expect scene.tell([each(callback("ann"), callback_from("10:00"), callback_from("09:00"))])
+    == "keep kim for ann, dial ann as out-1-1"
+}
+
+test "a later time calls off an attempt, and neither a busy phone nor a spent ring is then a miss" {
+  var scene = with_shared_phone()
+  scene.passed = 150s
+  expect scene.tell([callback_from("14:00"), ended("out-1-2")]) == "hang up out-1-1, release ann"
+  expect scene.report().owed[0].misses_today == 0
+}
+
+test "a caller who hangs up before their time doesn't join a helper's call to their number" {
+  var scene = Scene {}
+  expect scene.tell([call("ann"), callback_from("14:00", [relative("ann")]), free("kim")])
+    == "keep kim for ann, dial ann as out-1-1"
+  expect scene.tell([answered("out-1-1"), ended("ann")]) == "hang up out-1-1, release ann"
+}
+
+test "a clock that's set back to before the time holds the request back again" {
+  var scene = Scene {}
+  _ = scene.tell([callback_from("10:00"), free("kim")])
+  scene.passed = -1s
+  expect scene.tell([]) == "hang up out-1-1, release ann"
+}
+
+fn postpone(caller: Str, clock: Str) -> Event {
+  :postpone(Postpone { caller, not_before: minute("2027-01-11 {clock}") })
+}
+
+test "postponing is only for somebody who is owed a callback, and isn't with an adviser" {
+  var scene = with_ann_called_back()
+  _ = scene.tell([call("bob")])
+  expect scene.tell([postpone("ann", "14:00")]) == "refused: {Refusal.put_through.reason}"
+  expect scene.tell([postpone("bob", "14:00")]) == "refused: {Refusal.not_owed.reason}"
+  expect scene.tell([postpone("cy", "14:00")]) == "refused: {Refusal.not_in_line.reason}"
+}
+
+test "changing only the time leaves the misses, and the pause after one" {
+  var scene = Scene {}
+  _ = scene.tell([callback("ann"), free("kim")])
+  expect scene.tell([ended("out-1-1")]) == "missed caller, release ann"
+  expect scene.tell([each(postpone("ann", "10:05"), callback_from("10:05"))]) == ""
+  expect scene.wait(1h).split_text("; ").list() == [
+    "600: keep kim for ann, dial ann as out-1-2",
+    "810: hang up out-1-2, missed caller, release ann",
+  ]
+}
+
+test "a caller who postpones and stays on the line is put through" {
+  var scene = with_shared_phone()
+  expect scene.tell([answered("out-1-1"), postpone("ann", "14:00")]) == ""
+  expect scene.tell([answered("out-1-2")]) == "connect ann to kim"
+
+  // The time applies again once they've gone.
+  expect scene.tell([ended("out-1-1"), cut_off("ann"), free("kim")]) == "hang up out-1-2"
+}
+
+test "hanging up the call on which they postponed isn't a miss, even once the time has come" {
+  var scene = with_shared_phone()
+  _ = scene.tell([answered("out-1-1"), postpone("ann", "10:01")])
+  scene.passed = 1m
+  expect scene.tell([ended("out-1-1")]) == "dial ann as out-1-3"
 }

@@ -1,6 +1,15 @@
 // When a callback could first be made, going by nothing but people's hours and the line's.
-import ./hours { LocalMinute, Window, minutes_per_day }
+import ./hours { LocalMinute, Now, Window, minutes_per_day }
 import ./party { Contact }
+
+// The present minute, or `not_before` if that's later.
+pub fn start(not_before: LocalMinute?, now: Now) -> LocalMinute {
+  if not_before is some(asked) and asked.number > now.minute().number {
+    asked
+  } else {
+    now.minute()
+  }
+}
 
 // The first minute, from `from` on, that suits everyone.
 pub fn find(contacts: [Contact], open: Window, from: LocalMinute) -> LocalMinute? {

@@ -1,6 +1,6 @@
 // What the switch tells the worker: one JSON object on each line, named by its field "event".
 import json { Json }
-import ./hours { Window }
+import ./hours { LocalMinute, Window }
 
 // The id of a caller, an adviser or a call, or a phone number. These are compared exactly.
 pub type Name = Text where not it.is_blank(), "can't be blank"
@@ -21,6 +21,7 @@ pub const usual_answer_seconds = 45
 pub type Event =
   | call(Call)          // Somebody has called, and is holding.
   | callback(Callback)  // Somebody has agreed to be called back.
+  | postpone(Postpone)  // Somebody who is owed a callback doesn't want it before a certain time.
   | cancel(Caller)      // They no longer need help.
   | answered(CallId)    // A call that the worker dialed was picked up.
   | ended(CallId)       // A call was hung up, busy or didn't go through.
@@ -40,7 +41,10 @@ pub data Callback {
   hours: AgreedHours,
   answer_seconds: AnswerSeconds = usual_answer_seconds,
   helpers: List<Helper>? = none,
+  not_before: LocalMinute? = none,  // Leaving it out clears an earlier one.
 }
+
+pub data Postpone { caller: Name, not_before: LocalMinute }
 
 pub type HelperRole = relative | captioner
 

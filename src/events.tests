@@ -30,6 +30,12 @@ test "hours have no default" {
     .contains("such as 09:00-12:30")
 }
 
+test "a postponement needs a time that exists" {
+  postpone = `{"event":"postpone","caller":"ann"`
+  expect complaint(postpone + "}").contains("not_before")
+  expect complaint(postpone + `,"not_before":"2099-02-29 14:00"}`).contains("a date and a time")
+}
+
 test "a misspelled field, a blank name and a call id of the worker's are refused" {
   expect complaint(`{"event":"call","caller":"ann","call":"c1","helper":[]}`).contains("helper")
   expect complaint(`{"event":"free","adviser":" "}`).contains("can't be blank")

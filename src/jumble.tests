@@ -4,19 +4,20 @@
 import bytes
 import random
 import ./desk { Desk, Policy }
-import ./events { Adviser, Call, CallId, Callback, Caller, Event, Helper }
+import ./events { Adviser, Call, CallId, Callback, Caller, Event, Helper, Postpone }
 import ./helpers { at, windows }
 import ./party { Retries }
 import ./referee { Referee }
-import ./hours { Window }
+import ./hours { LocalMinute, Now, Window }
 
-type Dice { rng: random.Rng, dialed: List<Text> = [] }
+// Days and postponements leave fewer phones to ring, so they have runs of their own.
+type Dice { rng: random.Rng, has_days: Bool, dialed: List<Text> = [] }
 
 fn Dice.pick<T: Copy>(edit self, choices: [T]) -> T { choices[@rng.below(choices.size)] }
 
 fn Dice.hours(edit self) -> List<Window> {
   if @rng.chance(0.05) { return windows("19:00-20:00") }
-  if @rng.chance(0.1) {
+  if @has_days and @rng.chance(0.15) {
     return windows(@pick([
       "Tue 00:00-24:00",
       "Wed-Mon 09:00-09:30, Tue 09:20-11:00",
@@ -50,12 +51,17 @@ fn Dice.helpers(edit self) -> List<Helper>? {
   named
 }
 
-fn Dice.event(edit self) -> Event {
+// A time that has gone by, one that's about to come, or one tomorrow.
+fn Dice.not_before(edit self, now: Now) -> LocalMinute {
+  LocalMinute { number: now.minute().number + @pick([-60, 0, 1, 2, 10, 24 * 60]) }
+}
+
+fn Dice.event(edit self, now: Now) -> Event {
   caller = @pick(["ann", "bob", "cy", "dee", "eve"])
   adviser = @pick(["kim", "lee", "max"])
   incoming = if @rng.chance(0.8) { "from {caller}" } else { "shared" }
   dialed = @pick(["out-0-0"] + @dialed.last_items(3))
-  match @rng.below(20) {
+  match @rng.below(if @has_days { 22 } else { 20 }) {
     0..=1 => :call(Call { caller, call: incoming, helpers: @helpers() })
     2..=3 => :callback(Callback {
       caller,
@@ -63,6 +69,7 @@ fn Dice.event(edit self) -> Event {
       hours: @hours(),
       answer_seconds: @pick([0, 60]),
       helpers: @helpers(),
+      not_before: if @has_days and @rng.chance(0.2) { @not_before(now) } else { none },
     })
     4 => :cancel(Caller { caller })
     5..=7 => :answered(CallId { call: dialed })
@@ -71,15 +78,17 @@ fn Dice.event(edit self) -> Event {
     11..=14 => :helped(Caller { caller })
     15 => :cut_off(Caller { caller })
     16..=18 => :free(Adviser { adviser })
-    else => :away(Adviser { adviser })
+    19 => :away(Adviser { adviser })
+    else => :postpone(Postpone { caller, not_before: @not_before(now) })
   }
 }
 
 // Returns how many phones were rung before their adviser was free.
-fn play(seed: Int) -> Int {
-  var dice = Dice { rng: random.new(seed) }
+fn play(seed: Int, has_days: Bool) -> Int {
+  var dice = Dice { rng: random.new(seed), has_days }
+  openings = ["09:00-10:00", "00:00-24:00", "Wed-Mon 00:00-24:00"]
   policy = Policy {
-    open: windows(dice.pick(["09:00-10:00", "00:00-24:00", "Wed-Mon 00:00-24:00"]))[0],
+    open: windows(dice.pick(openings[..if has_days { 3 } else { 2 }]))[0],
     retries: Retries { tries_per_day: dice.pick([1, 3]), pause: dice.pick([1s, 2m]) },
   }
 
@@ -95,7 +104,7 @@ fn play(seed: Int) -> Int {
         judge.watch_restart(state.resume(), now.moment)
       }
 
-      happened = List.filled_by(dice.pick([0, 1, 1, 2, 6]), _ => dice.event())
+      happened = List.filled_by(dice.pick([0, 1, 1, 2, 6]), _ => dice.event(now))
       given = state.step(happened, policy, now)
       judge.watch(happened, given, now.moment)
       for order in given {
@@ -107,11 +116,18 @@ fn play(seed: Int) -> Int {
   judge.early_dials
 }
 
-test "the rules hold whatever the switch says" (seed: u32) { _ = play(seed) }
+test "the rules hold whatever the switch says" (seed: u32) { _ = play(seed, each(false, true)) }
 
 test "they hold in a fixed set of runs, in which many phones are rung early" {
   set_time_limit(120s)
   var early_dials = 0
-  for seed in 0..300 { early_dials += play(seed) }
+  for seed in 0..300 { early_dials += play(seed, false) }
   expect early_dials >= 100
+}
+
+test "and in a fixed set with days and postponements" {
+  set_time_limit(120s)
+  var early_dials = 0
+  for seed in 0..500 { early_dials += play(seed, true) }
+  expect early_dials >= 50
 }

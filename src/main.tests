@@ -7,7 +7,9 @@ import server/scenarios {
 }
 import ./board { Board }
 import ./events { Call, Event }
+import ./helpers { minute }
 import ./orders { Order }
+import ./report { Owed }
 
 fn with_tool(scene: fn()) {
   scenarios.run(main, autostart: false, settings: ["TZ=UTC"], scene)
@@ -499,5 +501,164 @@ test "on its other days the line stays closed, and makes no closing report" with
     }
 
     expect days == ["", "report queued", "", "", "", "set_aside dial", "report", "report"]
+  })
+}
+
+// The `queued` orders, in short.
+fn queued_in(output: Str) -> List<Text> {
+  orders_in(output).filter_map(order => {
+    :queued(queued) = order else return none
+    earliest = queued.earliest.map(found => "{found}") else "-"
+    some("{queued.caller} #{queued.ticket} behind {queued.ahead}: {earliest}")
+  })
+}
+
+const ann_wants_thursday =
+  `{"event":"callback","caller":"ann","phone":"0101","hours":["00:00-24:00"],`
+    + `"not_before":"2099-03-05 14:00"`
+
+test "a caller who rings before their time is served, and their helper is rung" with scenarios {
+  with_tool(() => {
+    helpers = `,"helpers":[{"role":"relative","phone":"0202","hours":["00:00-24:00"]}]}`
+    ann_calls = `{"event":"call","caller":"ann","call":"c1"}`
+    result =
+      run_command("run line", input: "{ann_wants_thursday}{helpers}\n{kim_is_free}\n{ann_calls}\n")
+    expect result.exit_code == 0
+    expect kinds_in(result.stdout) == "queued queued set_aside dial report hang_up release"
+    expect queued_in(result.stdout) == ["ann #1 behind 0: 2099-03-05 14:00", "ann #1 behind 0: -"]
+    expect orders_in(result.stdout)[3] is :dial(dial)
+      and (dial.call, dial.phone, dial.role) == ("out-1-1", "0202", :relative)
+      and (dial.caller, dial.adviser) == ("ann", "kim")
+  })
+}
+
+// The simulated clock starts at 23:00 on 28 February here.
+test "the time is local, and lasts through a closing and a restart" with scenarios {
+  scenarios.run(main, autostart: false, settings: ["TZ=HST10"], () => {
+    asked = ann_wants_thursday.replace("2099-03-05 14:00", "2027-03-01 08:00") + "}"
+    _ = run_command("run line", input: asked)
+    process = start_command("run line")
+    say(process, [kim_is_free])
+    scenarios.move_clock(8h + 58m)
+    wait(1m)
+    expect kinds_in(process.stdout()) == "report"
+    wait(1m)
+    expect kinds_in(process.stdout()) == "report set_aside dial"
+  })
+}
+
+fn postponement(caller: Str, not_before: Str) -> Text {
+  "\{\"event\":\"postpone\",\"caller\":\"{caller}\",\"not_before\":\"{not_before}\"}\n"
+}
+
+fn last_owed(output: Str) -> List<Owed> {
+  given = orders_in(output)
+  some(:report(last)) =
+    given.last_where(order => order is :report(_)) else panic("there's a report")
+  last.owed
+}
+
+test "the earliest minute suits the line, the caller and their relative" with scenarios {
+  with_tool(() => {
+    command = `run line --open "Mon-Fri 09:00-17:00"`
+    asked = `{"event":"callback","caller":"ann","phone":"0101",`
+      + `"hours":["Tue 14:00-16:00","Thu-Sat 08:00-10:00"],"not_before":"2099-03-05 09:00",`
+      + `"helpers":[{"role":"relative","phone":"0202","hours":["Fri-Tue 09:30-15:00"]}]}`
+    first = run_command(command, input: asked)
+    expect first.exit_code == 0 and kinds_in(first.stdout) == "queued report"
+    expect queued_in(first.stdout) == ["ann #1 behind 0: 2099-03-06 09:30"]
+    expect last_owed(first.stdout).map(owed => owed.earliest) == [minute("2099-03-06 09:30")]
+
+    input = postponement("ann", "2099-03-06 09:59") + postponement("bob", "2099-03-06 09:59")
+    second = run_command(command, input: input)
+    expect second.exit_code == 0 and kinds_in(second.stdout) == "queued refused report"
+    expect queued_in(second.stdout) == ["ann #1 behind 0: 2099-03-10 14:00"]
+
+    printed = run_command("report line")
+    expect printed.exit_code == 0
+      and printed.stdout.lines().last_items(2) == [
+        "ticket  caller  phone  helpers  misses  earliest          hours",
+        "     1  ann     0101         1       0  2099-03-10 14:00  Tue 14:00-16:00, Thu-Sat 08:00-10:00",
+      ]
+  })
+}
+
+// Who was kept for whom in each `dial`, and as which call.
+fn dials_in(output: Str) -> List<Text> {
+  orders_in(output).filter_map(order => {
+    :dial(dial) = order else return none
+    some("{dial.adviser} for {dial.caller}: {dial.call}")
+  })
+}
+
+test "a later caller goes past, until the first postpones to a time that has gone" with scenarios {
+  with_tool(() => {
+    bob = callback_in("00:00-24:00", "bob", "0303")
+    first = run_command("run line", input: "{ann_wants_thursday}}\n{bob}{kim_is_free}\n")
+    expect first.exit_code == 0 and dials_in(first.stdout) == ["kim for bob: out-2-1"]
+    expect kinds_in(first.stdout) == "queued queued set_aside dial report hang_up release"
+    expect queued_in(first.stdout)
+      == ["ann #1 behind 0: 2099-03-05 14:00", "bob #2 behind 1: 2027-03-01 09:00"]
+
+    input = postponement("ann", "2020-01-06 09:00") + kim_is_free + "\n"
+    second = run_command("run line", input: input)
+    expect second.exit_code == 0 and dials_in(second.stdout) == ["kim for ann: out-1-1"]
+    expect kinds_in(second.stdout) == "hang_up release queued set_aside dial report hang_up release"
+    expect queued_in(second.stdout) == ["ann #1 behind 0: 2027-03-01 09:00"]
+  })
+}
+
+test "a ring may cross from one date to the next, and hours with no room are asked for again"
+    with scenarios {
+  with_tool(() => {
+    input = callback_in(`2099-03-05 23:59-24:00","2099-03-06 00:00-00:05`)
+      + callback_in("2099-03-05 23:59-24:00", "bob", "0303")
+      + callback_in("2020-01-06 10:00-12:00", "cy", "0404")
+      + callback_in("2099-02-29 10:00-12:00", "di", "0505")
+      + callback_in("tue 10:00-12:00", "ed", "0606")
+      + postponement("ann", "2099-03-06 00:04")
+    result = run_command("run line", input: input)
+    expect result.exit_code == 0
+
+    // Lines that can't be read are refused before the others are taken in.
+    expect kinds_in(result.stdout)
+      == "refused refused queued refused refused queued ask_hours report"
+    reasons = orders_in(result.stdout).filter_map(order => {
+      if order is :refused(refused) { some(refused.reason) } else { none }
+    })
+
+    expect reasons[..2].all(reason => reason.contains("must be hours"))
+    expect reasons[2..].all(reason => reason.contains("never open"))
+    expect queued_in(result.stdout) == ["ann #1 behind 0: 2099-03-05 23:59", "ann #1 behind 0: -"]
+    expect owed_in(result.stdout) == "ann [2099-03-05 23:59-24:00, 2099-03-06 00:00-00:05] false"
+    expect result.stdout.count("earliest") == 1
+  })
+}
+
+test "postponing ends an attempt with no miss, but not while the caller is on the line"
+    with scenarios {
+  with_tool(() => {
+    process = start_command("run line")
+    captioner = `,"helpers":[{"role":"captioner","phone":"18001","hours":["00:00-24:00"]}]}`
+    say(process, [ann_wants_a_callback.replace("}", captioner), kim_is_free])
+    expect dials_in(process.stdout()) == ["kim for ann: out-1-1", "kim for ann: out-1-2"]
+    has_answered = each(false, true)
+    if has_answered { say(process, [`{"event":"answered","call":"out-1-1"}`]) }
+
+    heard = process.stdout().size
+    say(process, [postponement("ann", "2099-03-05 14:00")])
+    if has_answered {
+      expect kinds_in(process.stdout()[heard..]) == "queued"
+      say(process, [`{"event":"ended","call":"out-1-1"}`])
+    }
+
+    wait(20m)
+    expect process.stdout()[heard..].lines()
+      == [
+        `{"order":"queued","caller":"ann","ticket":1,"ahead":0,"earliest":"2099-03-05 14:00"}`,
+        `{"order":"hang_up","call":"out-1-1"}`,
+        `{"order":"hang_up","call":"out-1-2"}`,
+        `{"order":"release","caller":"ann"}`,
+      ].filter(line => not (has_answered and line.contains("out-1-1")))
   })
 }

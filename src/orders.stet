@@ -5,7 +5,7 @@ import ./hours { LocalMinute }
 import ./report { Report }
 
 pub type Order =
-  | queued(Queued)       // A call or a callback has been recorded.
+  | queued(Queued)       // A call, a callback or a postponement has been recorded.
   | ask_hours(AskHours)  // That callback has no time that suits everyone.
   | set_aside(SetAside)  // This adviser is now the one who is kept for the caller.
   | release(Release)     // No adviser is kept for the caller any more.

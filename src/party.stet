@@ -129,14 +129,17 @@ pub fn Party.call_in(edit self, call: Str, now: Now) {
 
 // Takes their newest word on where and when to ring them.
 pub fn Party.agree(edit self, take contact: Contact) {
-  // Hanging up after asking for a callback isn't a miss.
-  if @leg is :on_line(on_line) {
-    @leg = :on_line(OnLine { ..on_line, is_miss_if_ended: false })
-  }
-
+  @excuse()
   if @contact == contact { return }
   @contact = contact
   @forget_misses()
+}
+
+// They've asked to be called back, so hanging up the call that they're on isn't a miss.
+pub fn Party.excuse(edit self) {
+  if @leg is :on_line(on_line) {
+    @leg = :on_line(OnLine { ..on_line, is_miss_if_ended: false })
+  }
 }
 
 pub fn Party.forget_call(edit self) { @leg = :idle }

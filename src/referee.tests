@@ -4,7 +4,7 @@ import json
 import time
 import ./desk { Policy }
 import ./events { Callback, Event, Helper }
-import ./hours { Window }
+import ./hours { LocalMinute, Window }
 import ./orders { Connect, Dial, Missed, Order, Role }
 import ./party { Contact }
 
@@ -32,6 +32,7 @@ data Person {
   name: Text,
   ticket: Int,
   parties: List<Party> = [Party { role: :caller }],
+  not_before: LocalMinute? = none,
   adviser: Text? = none,  // who is set aside, or is talking to them
   is_talking: Bool = false,
   talked_through_restart: Bool = false,
@@ -144,6 +145,8 @@ fn Referee.is_wrong(self, event: Event, now: Moment) -> Bool {
     :call(call) => @find_call(call.call) is some((at, _)) and @line[at].name != call.caller
     :callback(callback) => not (@find(callback.caller) is some(at) and @line[at].is_owed())
       and @earliest(@asking(callback), now) is none
+    :postpone(asked) =>
+      not (@find(asked.caller) is some(at) and @line[at].is_owed() and not @line[at].is_talking)
     :cancel(who) => @find(who.caller) is none
     :helped(who) | :cut_off(who) => not (@find(who.caller) is some(at) and @line[at].is_talking)
     :free(who) => @line.any(person => person.is_talking and person.adviser == who.adviser)
@@ -160,14 +163,14 @@ fn Referee.asking(self, callback: Callback) -> Person {
     parties.append(@line[at].parties[1..])
   }
 
-  Person { name: callback.caller, ticket: 0, parties }
+  Person { name: callback.caller, ticket: 0, parties, not_before: callback.not_before }
 }
 
 // Tries each minute of a week, after which the hours repeat. No test here gives a later date.
 fn Referee.earliest(self, person: Person, now: Moment) -> Int? {
   contacts = person.parties.filter_map(member => member.contact)
   ring = 2s * (contacts.map(contact => contact.answer_seconds).max() else 0) + 30s
-  from = now.seconds() / 60
+  from = max(now.seconds() / 60, person.not_before?.number else 0)
   for minute in from..from + 7 * 1440 {
     start = Moment.from_seconds(minute * 60)
     if is_within([@policy.open], start, start)
@@ -206,6 +209,14 @@ fn Referee.hear(edit self, event: Event, now: Moment) {
       at = @join(callback.caller, callback.helpers)
       @stop_talking(at)
       @agree(at, contact_in(callback))
+      @line[at].not_before = callback.not_before
+      @must_say_when(at, now)
+    }
+    :postpone(asked) => {
+      at = @position(asked.caller)
+      @line[at].not_before = asked.not_before
+      edit caller = @line[at].parties[0]
+      if caller.is_on_line() and edit caller.phone is some(phone) { phone.is_miss_if_ended = false }
       @must_say_when(at, now)
     }
     :cancel(who) => {
@@ -226,7 +237,8 @@ fn Referee.hear(edit self, event: Event, now: Moment) {
     }
     :ended(which) => if @find_call(which.call) is some((at, index)) {
       phone = @line[at].end_call(index)
-      if phone?.is_miss_if_ended == true and @line[at].is_dialed() { @miss(at, index, now) }
+      is_attempt = @line[at].is_dialed() and not @line[at].is_put_off(now)
+      if phone?.is_miss_if_ended == true and is_attempt { @miss(at, index, now) }
     }
     :free(who) => {
       @on_duty.add(who.adviser)
@@ -308,6 +320,12 @@ fn Referee.stop_talking(edit self, at: Size, holding_on: Text? = none) {
 // ring that doesn't suit them has to stop, but isn't too short for a helper if it's the caller's.
 fn Referee.share_calls(edit self, at: Size, now: Moment) {
   if @line[at].is_talking { return }
+
+  // Every call has to end if the request is put off, and none is a miss.
+  if @line[at].is_put_off(now) {
+    for index in 0..@line[at].parties.size { @must_hang_up(at, index) }
+  }
+
   for index in 0..@line[at].parties.size {
     person = copy @line[at]
     member = person.parties[index]
@@ -366,7 +384,7 @@ fn Referee.obey(edit self, order: Order, now: Moment) {
 fn Referee.check_dial(edit self, dial: Dial, now: Moment) {
   at = @position(dial.caller)
   expect @line[at].adviser == dial.adviser and @on_duty.has(dial.adviser)
-  expect @find_call(dial.call) is none
+  expect @find_call(dial.call) is none and not @line[at].is_put_off(now)
   if not @free.has(dial.adviser) { @early_dials += 1 }
 
   // The number has no call yet, and this one is for everybody there who isn't on another.
@@ -417,6 +435,7 @@ fn Referee.check_advisers(self, now: Moment) {
   kept = @line.filter(person => person.is_dialed()).filter_map(person => person.adviser)
   expect Set.of(kept).size == kept.size and kept.all(adviser => @on_duty.has(adviser))
   for person in @line {
+    expect not (person.is_dialed() and person.is_put_off(now))
     for member in person.parties {
       until = member.phone?.rings_until else continue
       expect person.is_dialed() and now < until and @may_ring(member, now, now)
@@ -468,7 +487,7 @@ fn Referee.is_passed_over(self, person: Person, now: Moment) -> Bool {
 fn Referee.is_ready(self, person: Person, now: Moment) -> Bool {
   to_ring = person.parties.filter(member => member.phone is none)
   longest = to_ring.map(member => person.ring_time(member)).max() else 0s
-  to_ring.all(member => @may_ring(member, now, now + longest))
+  not person.is_put_off(now) and to_ring.all(member => @may_ring(member, now, now + longest))
 }
 
 fn Referee.may_ring(self, member: Party, now: Moment, until: Moment) -> Bool {
@@ -480,6 +499,12 @@ fn Referee.may_ring(self, member: Party, now: Moment, until: Moment) -> Bool {
 
 fn Person.is_owed(self) -> Bool { @parties[0].contact is not none }
 fn Person.is_dialed(self) -> Bool { @adviser is not none and not @is_talking }
+
+fn Person.is_put_off(self, now: Moment) -> Bool {
+  @not_before is some(asked)
+    and now < Moment.from_seconds(asked.number * 60)
+    and not @parties[0].is_on_line()
+}
 
 fn Person.has_left(self) -> Bool {
   not @is_owed() and @adviser is none and @parties[0].phone is none

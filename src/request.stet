@@ -37,6 +37,7 @@ pub type Request {
   // and then they're still holding on it.
   call_in_doubt: Text? = none,
   pub readonly is_inherited: Bool = false,  // The conversation began under an earlier worker.
+  pub readonly not_before: LocalMinute? = none,
 }
   // No phone rings unless an adviser is set aside.
   claim every party in @parties {
@@ -48,6 +49,9 @@ pub type Request {
 
   // Only two methods change who is needed, or their phones and hours.
   claim every method except [agree, set_helpers] { @has_same_people(old self) }
+
+  // Only `postpone` changes the time that was asked for.
+  claim every method except [postpone] { @not_before == old @not_before }
 
   // Only `proceed` gives it an adviser.
   claim every pub method except [proceed] { @stage is :waiting or @stage == old @stage }
@@ -92,7 +96,21 @@ pub spec fn names(helpers: [Helper], role: Role, contact: Contact) -> Bool {
 pub fn Request.is_owed_a_callback(self) -> Bool { @parties[0].contact is not none }
 
 pub fn Request.earliest(self, open: Window, now: Now) -> LocalMinute? {
-  earliest.find(@parties.filter_map(party => party.contact), open, now.minute())
+  earliest.find(@parties.filter_map(party => party.contact), open, earliest.start(@not_before, now))
+}
+
+// The clock shows an earlier time than the caller asked for, and they aren't on the line.
+pub spec fn Request.is_too_soon(self, now: Now) -> Bool {
+  @not_before is some(asked)
+    and now.second < asked.number * 60
+    and @parties[0].leg is not :on_line(_)
+}
+
+fn Request.is_held_back(self, now: Now) -> Bool {
+  claim result == @is_too_soon(now)
+
+  asked = @not_before else return false
+  now.minute().number < asked.number and @parties[0].leg is not :on_line(_)
 }
 
 // They hung up without asking for a callback. Their place is kept in case they call again.
@@ -126,6 +144,12 @@ pub fn Request.agree(edit self, take contact: Contact, edit orders: List<Order>)
 
   if @parties[0].leg is :ringing(_) and @parties[0].contact != contact { @hang_up(0, edit orders) }
   @parties[0].agree(contact)
+}
+
+// If that holds the request back, the next review calls off any attempt.
+pub fn Request.postpone(edit self, not_before: LocalMinute?) {
+  @not_before = not_before
+  @parties[0].excuse()
 }
 
 // A helper who was already needed carries on as before, whether ringing or resting after a miss. A
@@ -195,7 +219,9 @@ pub fn Request.call_ended(
   at = @parties.find_where(party => party.call() == call) else return
   is_miss = @parties[at].leg is not :on_line(OnLine { is_miss_if_ended: false, .. })
   @forget_call(call)
-  if is_miss and @stage is :dialing(_, _) { @miss(at, retries, now, edit orders) }
+  if is_miss and @stage is :dialing(_, _) and not @is_held_back(now) {
+    @miss(at, retries, now, edit orders)
+  }
 }
 
 // Ends the party's call, for everybody who shares it.
@@ -262,6 +288,9 @@ pub fn Request.review(edit self, retries: Retries, now: Now, edit orders: List<O
   claim if @stage is :waiting and @can_take_a_turn(now) { phones.are_shared(@parties, now) }
 
   if @stage is :talking(_) { return }
+
+  // This comes first, so that no ring counts as a miss, and the caller joins no helper's call.
+  if @is_held_back(now) { return @call_off(edit orders) }
   for at in 0..@parties.size {
     invariant every i in 0..at {
       if @parties[i].leg is :ringing(ringing) { now.moment < ringing.until }
@@ -398,9 +427,10 @@ pub fn Request.explain(edit self, obstacle: Obstacle?, edit orders: List<Order>)
   @explained = to_explain
 }
 
-// Everyone is on a call, or may be rung now for as long as any of the others would have to be.
+// It isn't too soon, and everyone is on a call, or may be rung now for as long as any of the others
+// would have to be.
 spec fn Request.is_reachable(self, now: Now) -> Bool {
-  every party in @parties {
+  not @is_too_soon(now) and every party in @parties {
     every other in @parties {
       if party.leg is :idle and other.leg is :idle {
         party.may_be_rung_until(now, now.moment + phones.need_of(@parties, other))
@@ -421,6 +451,7 @@ pub fn Request.has_turn(self) -> Bool { @stage is :talking(_) | :dialing(_, true
 pub fn Request.can_be_gathered(self, now: Now) -> Bool {
   claim result == @is_reachable(now)
 
+  if @is_held_back(now) { return false }
   var longest = 0s
   for at, party in @parties {
     invariant longest >= 0s

@@ -50,6 +50,9 @@ spec fn is_impossible(event: Event, line: [Request]) -> Bool? {
     :call(call) => line.first_where(request => request.has_call(call.call)) is some(owner)
       and owner.place.caller != call.caller
     :callback(callback) => if is_owed(callback.caller, line) { false } else { none }
+    :postpone(asked) => not is_owed(asked.caller, line) or any request in line {
+      request.place.caller == asked.caller and request.stage is :talking(_)
+    }
     :cancel(who) => not any request in line { request.place.caller == who.caller }
     :helped(who) | :cut_off(who) => not any request in line {
       request.place.caller == who.caller and request.stage is :talking(_)
