@@ -71,6 +71,7 @@ pub fn Desk.step(edit self, happened: [Event], policy: Policy, now: Now) -> List
   claim have_own_advisers(@line, @team)
   claim turns_are_real(result, @line, @team)
   claim every request in @line { request.rings_in_hours(now) }
+  claim every request in @line { request.waits_until_asked(now) }
   claim go_in_order(old @line, @line, now)
   claim keep_turns(old @line, @line, now)
   claim if hours.is_agreed([policy.open], now.second) { wastes_nobody(@line, @team, now) }
@@ -171,6 +172,13 @@ fn Desk.handle(edit self, event: Event, policy: Policy, now: Now, edit orders: L
   claim if succeeds {
     every entry: Entry {
       is_on_record(entry, @line) == (says_of(entry, event) else is_on_record(entry, old @line))
+    }
+  }
+
+  claim if succeeds {
+    every asked: Asked {
+      is_time_on_record(asked, @line)
+        == (says_of_time(asked, event) else is_time_on_record(asked, old @line))
     }
   }
 

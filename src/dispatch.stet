@@ -14,6 +14,7 @@ fn Desk.dispatch(edit self, policy: Policy, now: Now, edit orders: List<Order>) 
   }
 
   claim every request in @line { request.rings_in_hours(now) }
+  claim every request in @line { request.waits_until_asked(now) }
   claim go_in_order(old @line, @line, now)
   claim keep_turns(old @line, @line, now)
   claim if @open_day is not none { wastes_nobody(@line, @team, now) }
@@ -184,6 +185,7 @@ fn Desk.serve(edit self, in_turn: [Size], openings: [Opening], now: Now, edit or
 
   proved require every turn, at in in_turn { at < @line.size and not in_turn[..turn].has(at) }
   proved require every at in in_turn { @line[at].can_take_a_turn(now) }
+  proved require every at in in_turn { not @line[at].is_too_soon(now) }
   proved require every at in in_turn {
     @line[at].stage is not :waiting or phones.are_shared(@line[at].parties, now)
   }
@@ -203,6 +205,7 @@ fn Desk.serve(edit self, in_turn: [Size], openings: [Opening], now: Now, edit or
     }
   }
 
+  claim every at in in_turn { not @line[at].is_too_soon(now) }
   claim every turn, at in in_turn { is_served(@line[at], openings[turn]) }
   claim every name: Text {
     @team.is_free(name)
@@ -224,6 +227,7 @@ fn Desk.serve(edit self, in_turn: [Size], openings: [Opening], now: Now, edit or
       if (old @line)[i].rings_in_hours(now) { request.rings_in_hours(now) }
     }
 
+    invariant every i in in_turn { not @line[i].is_too_soon(now) }
     invariant every t in 0..turn { is_served(@line[in_turn[t]], openings[t]) }
     invariant every name: Text {
       @team.is_free(name)

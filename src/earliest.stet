@@ -13,6 +13,10 @@ pub fn start(not_before: LocalMinute?, now: Now) -> LocalMinute {
 
 // The first minute, from `from` on, that suits everyone.
 pub fn find(contacts: [Contact], open: Window, from: LocalMinute) -> LocalMinute? {
+  claim if result is some(found) {
+    found.number >= from.number and has_room(contacts, open, found.number)
+  }
+
   ring = contacts.map(contact => contact.ring_time()).max() else 0s
   if suits(contacts, open, ring, from.number) { return from }
 
@@ -32,6 +36,16 @@ pub fn find(contacts: [Contact], open: Window, from: LocalMinute) -> LocalMinute
   }
 
   none
+}
+
+// As the minute starts, the line is open, and each party's hours have room for anybody's first
+// ring.
+spec fn has_room(contacts: [Contact], open: Window, minute: Int) -> Bool {
+  hours.is_agreed([open], minute * 60) and every contact in contacts {
+    every other in contacts {
+      hours.is_agreed_for(contact.hours, minute * 60, 2 * other.answer_seconds + 30)
+    }
+  }
 }
 
 // Weekdays repeat, so after a week only a date can make a difference: on its own day, or to a ring

@@ -99,7 +99,7 @@ pub spec fn is_agreed(hours: [Window], second: Int) -> Bool {
 }
 
 // Each second on the clock is agreed, from `start` until so many seconds later.
-spec fn is_agreed_for(hours: [Window], start: Int, seconds: Int) -> Bool {
+pub spec fn is_agreed_for(hours: [Window], start: Int, seconds: Int) -> Bool {
   every second in start..=start + seconds { is_agreed(hours, second) }
 }
 

@@ -148,6 +148,8 @@ pub fn Request.agree(edit self, take contact: Contact, edit orders: List<Order>)
 
 // If that holds the request back, the next review calls off any attempt.
 pub fn Request.postpone(edit self, not_before: LocalMinute?) {
+  claim @not_before == not_before
+
   @not_before = not_before
   @parties[0].excuse()
 }
@@ -254,6 +256,11 @@ pub spec fn Request.rings_in_hours(self, now: Now) -> Bool {
   }
 }
 
+// While it's too soon, no adviser is kept for it, and so no phone is ringing.
+pub spec fn Request.waits_until_asked(self, now: Now) -> Bool {
+  @stage is not :dialing(_, _) or not @is_too_soon(now)
+}
+
 // Somebody may come to be needed at a number that already has a call, as a new helper is, or a
 // caller who hangs up their own. They join it. A ring that they can't join is stopped, to be dialed
 // again for all of them.
@@ -283,13 +290,14 @@ fn Request.share_calls(edit self, now: Now, edit orders: List<Order>) {
 // have, and gives up on an attempt that can't succeed.
 pub fn Request.review(edit self, retries: Retries, now: Now, edit orders: List<Order>) {
   claim if are_quiet(old orders) { are_quiet(orders) }
-  claim @rings_in_hours(now)
+  claim @rings_in_hours(now) and @waits_until_asked(now)
   claim if (old self).has_turn() and @can_take_a_turn(now) { @stage == old @stage }
   claim if @stage is :waiting and @can_take_a_turn(now) { phones.are_shared(@parties, now) }
 
   if @stage is :talking(_) { return }
 
-  // This comes first, so that no ring counts as a miss, and the caller joins no helper's call.
+  // This can't wait for the check below, or a ring could count as a miss, and the caller could join
+  // a helper's call.
   if @is_held_back(now) { return @call_off(edit orders) }
   for at in 0..@parties.size {
     invariant every i in 0..at {
@@ -304,7 +312,7 @@ pub fn Request.review(edit self, retries: Retries, now: Now, edit orders: List<O
 
   @share_calls(now, edit orders)
   if @stage is :waiting { return }
-  can_go_on = @parties.all(party => match party.leg {
+  can_go_on = not @is_held_back(now) and @parties.all(party => match party.leg {
     :idle => party.may_ring_for(phones.ring_time(@parties, party), now)
     :ringing(_) => party.may_ring_for(0s, now)
     :on_line(_) => true
@@ -475,6 +483,7 @@ pub spec fn Request.bears_out(self, order: Order, now: Now) -> Bool {
     :dial(dial) => dial.caller == @place.caller
       and @stage is :dialing(adviser, _)
       and adviser == dial.adviser
+      and not @is_too_soon(now)
       and (any party in @parties { is_rung_by(party, dial, now) and party.role == dial.role })
       and every party in @parties {
         if party.number() == dial.phone { is_rung_by(party, dial, now) }
@@ -509,6 +518,8 @@ pub fn Request.proceed(
   edit orders: List<Order>,
 ) {
   proved require @stage is not :waiting or phones.are_shared(@parties, now)
+  proved require not @is_too_soon(now)
+  claim not @is_too_soon(now)
   claim if @stage is :dialing(adviser, _) { adviser == opening.adviser }
   claim if (old self).rings_in_hours(now) { @rings_in_hours(now) }
   claim if (old self).can_take_a_turn(now) {
@@ -539,6 +550,7 @@ pub fn Request.proceed(
     }
 
     invariant if (old self).rings_in_hours(now) { @rings_in_hours(now) }
+    invariant not @is_too_soon(now)
     invariant (@stage is :talking(_)) == (old @stage is :talking(_)) or @stage is :dialing(_, _)
     invariant if @stage is :waiting { @parties == old @parties and old @stage is :waiting }
     invariant if @stage is :waiting and (old self).is_reachable(now) {
@@ -613,7 +625,7 @@ fn Request.dial(edit self, at: Size, length: Duration, now: Now, edit orders: Li
     }
   }
 
-  proved require @stage is :dialing(_, _)
+  proved require @stage is :dialing(_, _) and not @is_too_soon(now)
 
   // The order names that party's phone, and the adviser who is set aside.
   claim orders.size == (old orders).size + 1

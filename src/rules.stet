@@ -178,10 +178,12 @@ spec fn wastes_nobody(line: [Request], advisers: Team, now: Now) -> Bool {
   }
 }
 
-// Each request has its place, its people, and their phones and hours, as it had.
+// Each request has its place, its people, their phones and hours, and its time, as it had.
 spec fn are_same_requests(before: [Request], after: [Request]) -> Bool {
   after.size == before.size and every at, request in after {
-    request.place == before[at].place and request.has_same_people(before[at])
+    request.place == before[at].place
+      and request.has_same_people(before[at])
+      and request.not_before == before[at].not_before
   }
 }
 
@@ -215,11 +217,38 @@ spec fn was_last_given(entry: Entry, before: [Request], accepted: [Event]) -> Bo
   says_of(entry, event) else was_last_given(entry, before, accepted[..accepted.size - 1])
 }
 
-// The people, phones and hours on record are those that were last given, and no others.
-spec fn follows_news(before: [Request], after: [Request], accepted: [Event]) -> Bool {
-  every entry: Entry {
-    is_on_record(entry, after) == was_last_given(entry, before, accepted)
+// A time before which a caller doesn't want anybody rung.
+spec data Asked { caller: Text, not_before: LocalMinute }
+
+spec fn is_time_on_record(asked: Asked, line: [Request]) -> Bool {
+  any request in line {
+    request.place.caller == asked.caller and request.not_before == asked.not_before
   }
+}
+
+// Whether the event asks for that time or takes it back. It's none if it does neither.
+spec fn says_of_time(asked: Asked, event: Event) -> Bool? {
+  match event {
+    :callback(callback) if callback.caller == asked.caller =>
+      callback.not_before == asked.not_before
+    :postpone(later) if later.caller == asked.caller => later.not_before == asked.not_before
+    else => if dismisses(event, asked.caller) { false } else { none }
+  }
+}
+
+spec fn was_last_asked(asked: Asked, before: [Request], accepted: [Event]) -> Bool {
+  event = accepted.last() else return is_time_on_record(asked, before)
+  says_of_time(asked, event) else was_last_asked(asked, before, accepted[..accepted.size - 1])
+}
+
+// The people, phones, hours and times on record are those that were last given, and no others.
+spec fn follows_news(before: [Request], after: [Request], accepted: [Event]) -> Bool {
+  (every entry: Entry {
+    is_on_record(entry, after) == was_last_given(entry, before, accepted)
+  })
+    and every asked: Asked {
+      is_time_on_record(asked, after) == was_last_asked(asked, before, accepted)
+    }
 }
 
 // An adviser is on duty from an accepted `free` until an `away`.
