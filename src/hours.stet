@@ -8,7 +8,7 @@ pub const minutes_per_day = 24 * 60
 // Local days, minutes and seconds are numbered from the start of 1970 on the local calendar, as
 // though the clocks never changed. These are the minutes of the years 0 to 9999.
 const first_minute = time.min_millis / 60_000
-const last_minute = time.max_millis / 60_000
+pub const last_minute = time.max_millis / 60_000
 
 pub type LocalSecond = Int where first_minute * 60 <= it < (last_minute + 1) * 60
 
