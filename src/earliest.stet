@@ -28,7 +28,6 @@ pub fn find(contacts: [Contact], open: Window, from: LocalMinute) -> LocalMinute
   windows = [open] + contacts.flat_map(contact => contact.hours)
   first_day = from.number.floor_div(minutes_per_day)
   days = days_to_try(windows, first_day)
-  prove has_all(windows, contacts, open)
   for done, day in days {
     invariant every minute: Int {
       if minute > from.number and is_tried(minute, days[..done], windows) {
@@ -43,17 +42,6 @@ pub fn find(contacts: [Contact], open: Window, from: LocalMinute) -> LocalMinute
       }
 
       if minute > from.number and suits(contacts, open, ring, minute) {
-        prove every earlier in from.number + 1..minute {
-          if is_tried(earlier, days, windows) {
-            is_tried(earlier, days[..done], windows) or starts[..tried].has(earlier)
-          }
-        } by {
-          prove earlier.floor_div(minutes_per_day) <= day
-          prove if earlier.floor_div(minutes_per_day) == day and begins_at(windows, earlier) {
-            starts.has(earlier)
-          }
-        }
-
         proof only_starts_matter(contacts, open, windows, days, from.number, minute)
         return LocalMinute.of(minute)
       }

@@ -65,18 +65,6 @@ proof fn room_a_minute_before(contacts: [Contact], open: Window, windows: [Windo
   require has_all(windows, contacts, open) and has_room(contacts, open, minute)
   require not begins_at(windows, minute)
   claim has_room(contacts, open, minute - 1)
-
-  agreed_a_minute_before([open], minute)
-  prove every contact in contacts {
-    every second in minute * 60 - 60..minute * 60 { hours.is_agreed(contact.hours, second) }
-  } by {
-    agreed_a_minute_before(contact.hours, minute)
-  }
-}
-
-proof fn agreed_a_minute_before(agreed: [Window], minute: Int) {
-  require hours.is_agreed(agreed, minute * 60) and not begins_at(agreed, minute)
-  claim every second in minute * 60 - 60..minute * 60 { hours.is_agreed(agreed, second) }
 }
 
 proof fn room_a_week_before(contacts: [Contact], open: Window, windows: [Window], minute: Int) {
@@ -84,7 +72,6 @@ proof fn room_a_week_before(contacts: [Contact], open: Window, windows: [Window]
   require not is_near_a_date(windows, minute.floor_div(minutes_per_day))
   claim has_room(contacts, open, minute - 7 * minutes_per_day)
 
-  agreed_a_week_before([open], minute, 0)
   prove every contact in contacts {
     every other in contacts {
       hours.is_agreed_for(
@@ -104,7 +91,5 @@ proof fn agreed_a_week_before(agreed: [Window], minute: Int, seconds: Int) {
   claim hours.is_agreed_for(agreed, (minute - 7 * minutes_per_day) * 60, seconds)
 
   start = (minute - 7 * minutes_per_day) * 60
-  prove every second in start..=start + seconds { hours.is_agreed(agreed, second) } by {
-    prove hours.is_agreed(agreed, second + 7 * minutes_per_day * 60)
-  }
+  prove every second in start..=start + seconds { hours.is_agreed(agreed, second) }
 }
