@@ -16,3 +16,17 @@ for n in $(seq 200); do printf '{"event":"free","adviser":"a%s"}\n' "$n"; done |
 sed -n 's/.*"order":"dial".*"role":"caller","caller":"c\([0-9]*\)".*/\1/p' orders | sort -n > dialed
 seq 200 | diff - dialed
 "$PROGRAM" report state | grep -q 'Callbacks still owed: 10000'
+
+# Far dates are found quickly: for 10,000 callers, and among 5,000 dates that a relative can't make.
+far='"hours":["Tue 03:00-04:00","9999-12-30 10:00-11:00"],"not_before":"2099-01-01 00:00"'
+for n in $(seq 10000); do
+  printf '{"event":"callback","caller":"c%s","phone":"0%s",%s}\n' "$n" "$n" "$far"
+done > callbacks
+dates=$(seq 5000 9999 | sed 's/.*/"&-06-01 10:00-11:00"/' | paste -sd, -)
+relative='{"role":"relative","phone":"2","hours":["9999-06-01 10:30-11:00"]}'
+printf '{"event":"callback","caller":"ann","phone":"1","hours":[%s],"helpers":[%s]}\n' \
+  "$dates" "$relative" >> callbacks
+"$PROGRAM" run far --open 09:00-17:00 < callbacks > orders
+[ "$(grep -c '"order":"queued".*"earliest":"9999-12-30 10:00"' orders)" = 10000 ]
+grep -q '"caller":"ann","ticket":10001,"ahead":10000,"earliest":"9999-06-01 10:30"' orders
+[ "$("$PROGRAM" report far | grep -c '  9999-12-30 10:00  Tue 03:00-04:00, 9999')" = 10000 ]
