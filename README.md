@@ -23,7 +23,9 @@ Kim is kept for her while Bob holds:
 
 - `run FOLDER` works until its input ends or it gets a signal, and keeps the line in FOLDER. Its
   options are `--open 09:00-17:00` (all day by default), `--tries 3` for each phone in a day, and
-  `--retry-after 10m`. All hours are in the machine's time zone, or in `TZ`.
+  `--retry-after 10m`. `--open` may have weekdays, as in `"Mon-Fri 09:00-17:00"`, but no date. On
+  other days the line stays closed, and makes no closing report. All days and times are in the
+  machine's time zone, or in `TZ`.
 - `report FOLDER` prints the last closing report and how things stand now, even while a worker runs.
   It judges who can be rung by the last worker's opening hours.
 
@@ -33,13 +35,23 @@ ends by that signal.
 | `event` | Fields | Meaning |
 |-|-|-|
 | `call` | `caller`, `call`, optional `helpers` | Somebody is holding. `caller` is their lasting id, and `call` is the switch's id for this call. |
-| `callback` | `caller`, `phone`, `hours`, optional `answer_seconds` and `helpers` | They've agreed to be called back. Send `ended` when they hang up. |
+| `callback` | `caller`, `phone`, `hours`, optional `answer_seconds`, `helpers` and `not_before` | They've agreed to be called back. Send `ended` when they hang up. |
+| `postpone` | `caller`, `not_before` | Sets that time alone. It's refused unless they're owed a callback and aren't with an adviser. |
 | `cancel` | `caller` | They no longer need help. |
 | `answered` | `call` | A dialed phone was picked up. |
 | `ended` | `call` | A call was hung up, was busy or failed. |
 | `helped` | `caller` | The conversation is over, and the adviser is writing notes. |
 | `cut_off` | `caller` | The conversation never began, or broke off. They go on holding at their place, so send `ended` first if they've gone. |
 | `free`, `away` | `adviser` | An adviser is ready for a caller, or takes no more for now. |
+
+An entry in `hours` is for every day, as `09:00-12:00` is, or begins with a weekday, a range of them
+or a date: `Tue 14:00-16:00`, `Sat-Mon 09:00-12:00`, `2099-03-05 10:00-12:00`. Entries add up, and a
+ring may run across two that touch, even over midnight.
+
+`not_before` looks like `2099-03-05 14:00`. Until then, nobody is dialed for the request and no
+adviser is kept for it, except while the caller is on the line. An attempt under way is called off,
+which isn't a miss, and the caller keeps their place. Each `callback` or `postpone` replaces the
+time, and a `callback` without one clears it.
 
 A helper looks like `{"role":"captioner","phone":"18001","hours":["08:00-20:00"],"answer_seconds":10}`.
 The other role is `relative`. `answer_seconds` is 45 if it's left out, and at most 3600.
@@ -52,8 +64,8 @@ number is dialed, in that helper's hours. If the caller is on that phone, it's b
 
 | `order` | Meaning |
 |-|-|
-| `queued` | The call or callback is saved, with this `ticket` and so many `ahead`. |
-| `ask_hours` | It follows `queued` if `caller` was already owed a callback, and no time suits everyone in the new one. They keep their place and stay owed, so ask them for other hours. Anybody else's is refused. |
+| `queued` | The call, callback or postponement is saved, with this `ticket` and so many `ahead`. After the last two it has `earliest`, unless no time suits everyone. |
+| `ask_hours` | It follows `queued` if `caller` was already owed a callback, and after their `callback` or `postpone` no time suits everyone. They keep their place and stay owed, so ask them for other hours. Anybody else's callback is refused. |
 | `set_aside`, `release` | `adviser` is now the one kept for `caller`, or nobody is any more. |
 | `dial` | Ring `phone` as `call`. Never ring after `ring_until`. |
 | `hang_up` | End `call`, if it hasn't ended. |
@@ -62,7 +74,11 @@ number is dialed, in that helper's hours. If the caller is on that phone, it's b
 | `connect` | Join `calls` with `adviser`. A shared call is listed once. Later send `helped` or `cut_off`, and then `free`. |
 | `ask_outcome` | After a restart: `helped` or `cut_off` is still needed for `caller`. If the `connect` never came, send `cut_off`. |
 | `refused` | An event was ignored, for this `reason`. |
-| `report` | Connections, waits and the callbacks that are `owed`. It comes at closing (`is_final`), and when the worker stops. |
+| `report` | Connections, waits and the callbacks that are `owed`, each with `earliest` and `has_common_hours` worked out afresh. It comes at closing (`is_final`), and when the worker stops. |
+
+`earliest` is the first minute, from the present one on and not before `not_before`, at whose start
+the line is open and every party's hours have room for the slowest one's first ring. It takes no
+account of misses, the queue or clock changes.
 
 After `cut_off`, helpers on other calls are hung up on, and rung again for the next turn. The next
 `connect` counts its `held_seconds` from the `cut_off`.
@@ -79,8 +95,8 @@ stops gives no turns. src/rules.stet has the exact words.
 **Places**
 - The line is in order of arrival, a newcomer joins at the back, and no caller id is in it twice.
 - Nobody loses their place, or a callback that they're owed, except by an accepted `helped` or
-  `cancel`. Closing drops only those who have no callback and no call on record. A restart drops
-  nobody.
+  `cancel`, so postponing costs neither. Closing drops only those who have no callback and no call
+  on record. A restart drops nobody.
 - `cut_off` doesn't hang up or forget the call that the caller is on, unless the conversation is on
   record as being from before a restart.
 - A refused event changes nothing. First callbacks aside, an event that could be read is refused
@@ -90,17 +106,23 @@ stops gives no turns. src/rules.stet has the exact words.
 **Turns**
 - When somebody's turn comes, everyone ahead of them who can be reached has had theirs, whether
   holding or called back. A turn means being put through, or having a free adviser wait while the
-  phones ring. Somebody can be reached if each party who isn't on a call is not between tries, and
-  has hours that last as long as the slowest one's ring.
+  phones ring. Somebody can be reached if their `not_before` isn't holding them back, and each party
+  who isn't on a call is not between tries, and has hours that last as long as the slowest one's
+  ring.
 - The one exception is a call that was already being dialed, which may pass one that isn't yet.
 - Somebody who has a free adviser waiting, and can still be reached, never loses that turn to
   anybody behind them, even if the adviser goes away.
 - While the line is open, nobody who can be reached waits while a free adviser is kept for nobody.
 
 **Dialing and connecting**
-- The people, phones and hours on a request are those in the last accepted event that gave them.
+- The people, phones and hours on a request are those in the last accepted event that gave them, and
+  its `not_before` is that of the last accepted `callback` or `postpone`.
+- While the clock shows an earlier time than that, and the caller isn't on record as being on the
+  line, there's no `dial` order for the request, and each step leaves it with no adviser set aside
+  and no phone on record as ringing.
 - Every `dial` order names one of those phones, and all of the ring, up to `ring_until`, is in the
-  hours of everybody who shares it. After each step, no phone is on record as ringing outside them.
+  days and hours of everybody who shares it. After each step, no phone is on record as ringing
+  outside them.
 - No number is dialed for a request while it's on record as ringing or answered for that request.
 - Every `dial` order names the adviser who is set aside for that request. No phone is on record as
   ringing without one, each is on duty, and no two requests that are being dialed have the same one.
@@ -111,6 +133,11 @@ stops gives no turns. src/rules.stet has the exact words.
 - Dropping or replacing a helper doesn't itself hang up the caller's call. What the rest of the step
   does is only tested: a ring stops if a new helper's hours rule it out, and an answered call goes on.
 
+**Saying when**
+- Given everyone's hours and a minute to start from, the search for `earliest` finds the first
+  minute that suits them all, and finds none only if there's none up to the year 9999.
+  src/earliest.stet has the exact words.
+
 **The worker**
 - It writes orders only after a save has succeeded, and no `dial` or `connect` but those that the
   saved line bears out, at the time that it last read from the clock, in the machine's time zone.
@@ -120,8 +147,12 @@ stops gives no turns. src/rules.stet has the exact words.
 
 - That the exception above only applies when there aren't advisers enough for both, and that nobody
   is rung ahead of time unless there are enough for those ahead of them.
-- Which callbacks have no time that suits everyone, and so are refused or get `ask_hours`.
-- Turning the clock and the zone into a local time of day, and reading events from JSON.
+- That the search for `earliest` is given the right people and starting minute, and that its answer
+  decides `queued`, `ask_hours`, the report and which first callbacks are refused.
+- Turning the clock and the zone into a local date and time, and reading events from JSON, with
+  their weekdays and dates.
+- That postponing counts no miss, and leaves earlier ones and their pause alone.
+- That there's no closing report on a day when the line doesn't open.
 - Keeping track of each phone from `answered` and `ended`, of who is between tries, and of which
   advisers on duty are free.
 - How long a shared phone rings, whose role it's given, and that its misses are counted once.
@@ -138,7 +169,7 @@ orders. It watches whole days on a made-up switch, some with restarts and refuse
 (src/days.tests), and events in any order, with a clock that jumps (src/jumble.tests). On the busy
 days, at least three in four who pick up are put through at once, and nine in ten within 15 seconds.
 A prediction can be wrong, and then the caller holds until an adviser is free. The scripts in test/
-use real pipes and signals, and a line of 10,000 callbacks.
+use real pipes and signals, a line of 10,000 callbacks, and dates as far off as the year 9999.
 
 ## What's checked as it runs
 
