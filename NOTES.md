@@ -1,7 +1,7 @@
 # Notes
 
 ## Open questions
-None.
+- Should a helper's miss use up one of the caller's tries, if the helper's number is one of the caller's two? For now it does, as it does with one number. So with a relative at `phone` and `--tries 3`, a day when nobody answers has two attempts: `phone`, and then both numbers at once.
 
 ## Rules that must always hold
 1. Choosing a callback never costs me my place in line.
@@ -15,6 +15,8 @@ None.
 9. Once I've given new hours, I'm rung only in those.
 10. Nobody is rung for me before the time that I asked for, unless I'm on the line.
 11. Postponing never costs me my place or my callback.
+12. If I miss a call on one of my two numbers, my next try that day is on the other, unless I've called in or changed my details.
+13. A miss on either of my numbers uses up one of the same tries.
 
 ## Other rules
 - Nobody waits for their old adviser. The preference only chooses among advisers who are free.
@@ -23,7 +25,7 @@ None.
 - While a request is postponed, or somebody needed is outside their hours or between tries, others go past, and the place is kept. A call that's already being dialed is seen through even if an earlier place then becomes reachable, or if advisers run short while an earlier caller holds.
 - Hanging up without a callback keeps the place until closing, even if that's midnight on a line that's always open, in case the caller calls again. They're never dialed. A restart counts as a hang-up until the switch sends `call` again, so if no worker is running at closing, somebody who held throughout without a callback goes to the back.
 - Callers are told apart by the switch's `caller` id, compared exactly, and not by phone number.
-- A newer callback replaces the phone and hours, and a turn that has come is kept if the new phone may be rung. `helpers` replaces the helpers, and leaving it out keeps them. A helper who is replaced is hung up on, unless somebody who is still needed shares their call. That's so even if the call has just been put through, and a new one is rung the next time that it is.
+- A newer callback replaces the phones and hours, and a turn that has come is kept if the new phone may be rung. `helpers` replaces the helpers, and leaving it out keeps them. A helper who is replaced is hung up on, unless somebody who is still needed shares their call. That's so even if the call has just been put through, and a new one is rung the next time that it is.
 - Somebody who comes to be needed at a number that's already ringing or answered, such as a new helper, joins that call if they may be rung now. A ring is stopped, and dialed again when it can be, if the rest of it isn't in their hours, or if it's too short for them and the caller isn't on it. That isn't a miss.
 - If the caller calls in, the call that we dialed to them is hung up, and so is a ring if they give new details. A helper who shared it is dialed again.
 - A new helper stops the caller's phone from ringing if they share it and their hours don't cover the rest of the ring, or if they can't be rung now, since that ends the attempt. A call that the caller has answered is never hung up for a helper.
@@ -37,7 +39,10 @@ None.
 - A phone rings for twice its `answer_seconds` plus 30 seconds, and a minute more for each miss that day. One that has proved slower rings for twice its usual time, if the hours have room. No ring begins that wouldn't fit in the agreed hours, as the clocks will show them if they change meanwhile.
 - Once one party is rung, another whose hours are about to run out is rung 10 seconds before the last moment that their ring would fit, even if they then have to hold.
 - A busy phone is a miss, and so is hanging up after answering but before being put through, unless the attempt has been called off. A caller who hangs up after being cut off isn't missed. Misses are counted for each party of a request, and start again at opening. A caller's own start again when they call in or change their details.
-- A shared call's miss is counted against the party whose role it's reported with, and goes if that helper is dropped. A phone's tries and its longer rings go by the misses of everybody who has it.
+- A shared call's miss is counted against the party whose role it's reported with, and goes if that helper is dropped. A phone's tries and its longer rings go by the misses of everybody who has it, and a caller has both of their numbers. Those two have one set of tries, which a helper's miss on either draws on too.
+- A helper at one of the caller's two numbers shares the caller's call only when that's the number that the caller is rung on. Otherwise they get a call of their own.
+- A call that's under way at opening stays on its number. If it's then missed, that's the new day's first miss, and the next try is on the number that wasn't missed. Every opening starts a new day of tries, even a second one on the same date.
+- Swapping `phone` and `other_phone` is a change of details. Giving the same two again isn't.
 - When a party misses, the helpers are hung up on. A caller who is on the line may go on holding, with any helper who shares their call.
 - An adviser's finish is predicted from their own last 50 calls. Until three of those have lasted longer than the present one, nobody is rung ahead for that adviser.
 - If an adviser who was set aside goes away, the latest of the turns that have come gives way. If there aren't advisers enough for the calls that are being dialed, one is stopped, and that isn't a miss.
