@@ -50,6 +50,7 @@ fn owed_to(request: Request, policy: Policy, now: Now) -> Owed? {
     ticket: request.place.ticket,
     since: request.place.since,
     phone: contact.phone,
+    other_phone: contact.other_phone,
     hours: contact.hours,
     helpers: request.parties.size - 1,
     misses_today: request.parties.sum(person => person.misses_today),

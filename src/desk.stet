@@ -268,8 +268,9 @@ fn Desk.take_callback(
   claim if are_quiet(old orders) { are_quiet(orders) }
   claim keeps_stages(old @line, @line)
 
-  Callback { caller, phone, hours, answer_seconds, helpers, not_before } = callback
-  contact = Contact { phone, hours, answer_seconds }
+  Callback { caller, phone, hours, answer_seconds, helpers, not_before, .. } = callback
+  other_phone = if callback.other_phone == phone { none } else { callback.other_phone }
+  contact = Contact { phone, other_phone, hours, answer_seconds }
   var contacts: List<Contact> = [contact]
   if helpers is some(named) {
     contacts.append(named.map(helper => request.contact_of(helper)))

@@ -38,6 +38,7 @@ pub data Call { caller: Name, call: IncomingCall, helpers: List<Helper>? = none 
 pub data Callback {
   caller: Name,
   phone: Name,
+  other_phone: Name? = none,  // Leaving it out removes an earlier one.
   hours: AgreedHours,
   answer_seconds: AnswerSeconds = usual_answer_seconds,
   helpers: List<Helper>? = none,

@@ -45,3 +45,12 @@ test "a misspelled field, a blank name and a call id of the worker's are refused
 test "an event reads back from its JSON" (event: Event) {
   expect parse(json.encode(event)) == event
 }
+
+test "only a caller may give another phone, and it can't be blank" {
+  fields = `{"event":"callback","caller":"ann","phone":"1","hours":["09:00-12:00"]`
+  helper = `{"role":"relative","phone":"2","other_phone":"3","hours":["09:00-12:00"]}`
+  expect complaint(fields + `,"other_phone":"2"}`) == "none"
+  expect complaint(fields + each(`,"other_phone":""}`, `,"other_phone":" "}`))
+    .contains("can't be blank")
+  expect complaint(fields + `,"helpers":[` + helper + "]}").contains("isn't allowed here")
+}

@@ -662,3 +662,58 @@ test "postponing ends an attempt with no miss, but not while the caller is on th
       ].filter(line => not (has_answered and line.contains("out-1-1")))
   })
 }
+
+fn callback_on(caller: Str, phone: Str, other_phone: Str) -> Text {
+  callback_in("00:00-24:00", caller, phone).replace("}", ",\"other_phone\":\"{other_phone}\"}")
+}
+
+// Who is owed a callback in the last report, and on which numbers.
+fn numbers_in(output: Str) -> List<Text> {
+  last_owed(output).map(owed => "{owed.caller} {owed.phone} {owed.other_phone else "-"}")
+}
+
+test "the other phone is reported, and only a callback replaces it" with scenarios {
+  with_tool(() => {
+    input = callback_on("ann", "0101", "0770") + callback_in("00:00-24:00", "bob", "0303")
+    first = run_command("run line", input: "{input}{kim_is_free}\n")
+    expect first.exit_code == 0 and dials_in(first.stdout) == ["kim for ann: out-1-1"]
+    expect orders_in(first.stdout)[3] is :dial(dial) and dial.phone == "0101"
+    expect numbers_in(first.stdout) == ["ann 0101 0770", "bob 0303 -"]
+    expect first.stdout.count("other_phone") == 1
+
+    printed = run_command("report line")
+    expect printed.exit_code == 0
+      and printed.stdout.lines().last_items(3) == [
+        "ticket  caller  phone       helpers  misses  earliest          hours",
+        "     1  ann     0101, 0770        0       0  2027-03-01 09:00  00:00-24:00",
+        "     2  bob     0303              0       0  2027-03-01 09:00  00:00-24:00",
+      ]
+
+    third = run_command(
+      "run line",
+      input: postponement("ann", "2099-03-05 14:00")
+        + `{"event":"call","caller":"ann","call":"c1"}`
+        + "\n"
+        + callback_on("bob", "0303", "0880"),
+    )
+    expect third.exit_code == 0
+    expect queued_in(third.stdout) == [
+      "ann #1 behind 0: 2099-03-05 14:00",
+      "ann #1 behind 0: -",
+      "bob #2 behind 1: 2027-03-01 09:00",
+    ]
+    expect numbers_in(third.stdout) == ["ann 0101 0770", "bob 0303 0880"]
+
+    fourth = run_command(
+      "run line",
+      input: callback_in("00:00-24:00")
+        + callback_on("cy", "0404", "0404")
+        + callback_on("di", "0505", " "),
+    )
+    expect fourth.exit_code == 0 and kinds_in(fourth.stdout) == "refused queued queued report"
+    expect orders_in(fourth.stdout)[0] is :refused(refused)
+      and refused.reason.contains("can't be blank")
+    expect queued_in(fourth.stdout)[1] == "cy #3 behind 2: 2027-03-01 09:00"
+    expect numbers_in(fourth.stdout) == ["ann 0101 -", "bob 0303 0880", "cy 0404 -"]
+  })
+}

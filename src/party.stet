@@ -5,7 +5,12 @@ import ./hours { Now, Window }
 import ./orders { Role }
 
 // How to reach somebody who has agreed to be rung.
-pub data Contact { phone: Text, hours: List<Window>, answer_seconds: AnswerSeconds }
+pub data Contact {
+  phone: Text,
+  other_phone: Text? = none,  // Only a caller may have one, and it's never the same as `phone`.
+  hours: List<Window>,
+  answer_seconds: AnswerSeconds,
+}
 
 pub data Retries { tries_per_day: Int, pause: Duration }
 

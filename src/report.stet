@@ -30,6 +30,7 @@ pub data Owed {
   ticket: Int,
   since: Moment,
   phone: Text,
+  other_phone: Text? = none,
   hours: List<Window>,
   helpers: Size,
   misses_today: Size,
@@ -89,7 +90,7 @@ fn owed_table(all_owed: [Owed]) -> Text {
     rows.push([
       "{owed.ticket}",
       owed.caller,
-      owed.phone,
+      if owed.other_phone is some(other) { "{owed.phone}, {other}" } else { owed.phone },
       "{owed.helpers}",
       "{owed.misses_today}",
       owed.earliest.map(minute => "{minute}") else "-",

@@ -88,6 +88,7 @@ pub spec fn names(helpers: [Helper], role: Role, contact: Contact) -> Bool {
     (role is :relative) == (helper.role is :relative)
       and (role is :captioner) == (helper.role is :captioner)
       and contact.phone == helper.phone
+      and contact.other_phone is none
       and contact.hours == helper.hours
       and contact.answer_seconds == helper.answer_seconds
   }

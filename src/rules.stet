@@ -187,7 +187,7 @@ spec fn are_same_requests(before: [Request], after: [Request]) -> Bool {
   }
 }
 
-// A phone and its hours, for one of the people on a caller's request.
+// The phones and hours of one of the people on a caller's request.
 spec data Entry { caller: Text, role: Role, contact: Contact }
 
 spec fn is_on_record(entry: Entry, line: [Request]) -> Bool {
@@ -201,6 +201,10 @@ spec fn says_of(entry: Entry, event: Event) -> Bool? {
   match event {
     :callback(callback) if callback.caller == entry.caller => if entry.role is :caller {
       entry.contact.phone == callback.phone
+        and (match entry.contact.other_phone {
+          some(other) => callback.other_phone == other and other != callback.phone
+          none => callback.other_phone is none or callback.other_phone == callback.phone
+        })
         and entry.contact.hours == callback.hours
         and entry.contact.answer_seconds == callback.answer_seconds
     } else {
