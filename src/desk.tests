@@ -753,3 +753,98 @@ test "hanging up the call on which they postponed isn't a miss, even once the ti
   scene.passed = 1m
   expect scene.tell([ended("out-1-1")]) == "dial ann as out-1-3"
 }
+
+fn ann_on(phone: Str, other_phone: Text?, helpers: List<Helper>? = none) -> Event {
+  hours = windows("00:00-24:00")
+  :callback(Callback { caller: "ann", phone, other_phone, hours, answer_seconds: 60, helpers })
+}
+
+// Ann didn't answer at home, and her mobile has just begun to ring.
+fn with_mobile_ringing() -> Scene {
+  var scene = Scene {}
+  _ = scene.tell([ann_on("home", "mobile"), free("kim")])
+  expect scene.wait(750s).ends_with("750: keep kim for ann, dial mobile as out-1-2")
+  scene
+}
+
+test "the same details again, a postponement and a call-off all leave the other phone next" {
+  var scene = with_mobile_ringing()
+  expect scene.tell([ann_on("home", "mobile")]) == ""
+  expect scene.tell([each(postpone("ann", "10:13"), away("kim"))]) == "hang up out-1-2, release ann"
+  scene.passed = 13m
+  expect scene.tell([free("kim")]) == "keep kim for ann, dial mobile as out-1-3"
+}
+
+test "so does being cut off on it" {
+  var scene = with_mobile_ringing()
+  expect scene.tell([answered("out-1-2")]) == "connect ann to kim"
+  expect scene.tell([ended("out-1-2"), cut_off("ann"), free("kim")])
+    == "keep kim for ann, dial mobile as out-1-3"
+}
+
+test "calling in or changing either number starts again from the first" {
+  var scene = with_mobile_ringing()
+  (happened, first) = each<(List<Event>, Text)>(
+    ([call("ann"), ended("ann")], "home"),
+    ([ann_on("home", "work")], "home"),
+    ([ann_on("home", "home")], "home"),
+    ([ann_on("mobile", "home")], "mobile"),
+  )
+
+  expect scene.tell(happened) == "hang up out-1-2, dial {first} as out-1-3"
+  expect scene.report().owed[0].misses_today == 0
+}
+
+test "adding another phone is a change of details, unless it's the same number" {
+  var scene = Scene {}
+  _ = scene.tell([ann_on("home", none), free("kim")])
+  _ = scene.tell([ended("out-1-1")])
+  expect scene.tell([ann_on("home", "home")]) == ""
+  expect scene.tell([ann_on("home", "mobile")]) == "keep kim for ann, dial home as out-1-2"
+}
+
+test "a new day begins with the first number" {
+  var scene = with_mobile_ringing()
+  _ = scene.tell([away("kim")])
+  scene.passed = 24h
+  expect scene.tell([free("kim")]) == "report 1 owed, keep kim for ann, dial home as out-1-3"
+}
+
+test "a ring that spans midnight stays on its number, and a miss there is followed by the other" {
+  var scene = Scene { passed: 13h + 49m }
+  all_day = Policy { ..policy(), open: windows("00:00-24:00")[0] }
+  var agenda: List<(Duration, List<Event>)> = [
+    (0s, [ann_on("home", "mobile"), free("kim")]),
+    (0s, [ended("out-1-1")]),
+    (10m, []),
+
+    // It's midnight, and a relative at home can't join the ring on her mobile.
+    (1m, [ann_on("home", "mobile", [relative("home", "00:00-24:00", 300)])]),
+    (0s, [ann_on("home", "mobile", [])]),
+  ]
+
+  if each(false, true) { agenda.push((0s, [answered("out-1-2"), ended("out-1-2")])) }
+  agenda.extend([(3m, []), (10m, [])])
+  var dialed = List<Text>()
+  for (later, happened) in agenda {
+    scene.passed += later
+    for order in scene.desk.step(happened, all_day, scene.now()) {
+      if order is :dial(dial) { dialed.push("{dial.role.name} {dial.phone}") }
+    }
+  }
+
+  expect dialed == ["caller home", "caller mobile", "relative home", "caller home"]
+  expect scene.report().owed[0].misses_today == 1
+}
+
+test "a pickup is learned for the number that was rung, and times only that number's rings" {
+  var scene = with_mobile_ringing()
+  scene.passed += 200s
+  _ = scene.tell([answered("out-1-2")])
+  _ = scene.tell([helped("ann"), ann_on("home", "mobile"), free("kim")])
+  expect scene.wait(1h).split_text("; ").list() == [
+    "150: hang up out-2-1, missed caller, release ann",
+    "750: keep kim for ann, dial mobile as out-2-2",
+    "1150: hang up out-2-2, missed caller, release ann",
+  ]
+}

@@ -24,5 +24,7 @@ pub fn History.time_to_answer(self, party: Party) -> Duration {
   claim result >= 0s
 
   contact = party.contact else return 0s
-  @pickups.get(contact.phone)?.typical() else (1s * contact.answer_seconds)
+  their_word = 1s * contact.answer_seconds
+  number = party.number() else return their_word
+  @pickups.get(number)?.typical() else their_word
 }

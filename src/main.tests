@@ -717,3 +717,74 @@ test "the other phone is reported, and only a callback replaces it" with scenari
     expect numbers_in(fourth.stdout) == ["ann 0101 -", "bob 0303 0880", "cy 0404 -"]
   })
 }
+
+// The dials and misses, in short. Each ring is timed from `began`.
+fn tries_in(output: Str, began: Moment) -> List<Text> {
+  orders_in(output).filter_map(order => match order {
+    :dial(dial) =>
+      some("{dial.call} {dial.role.name} {dial.phone} {(dial.ring_until - began).seconds()}")
+    :missed(missed) =>
+      some("missed {missed.role.name}{if missed.retry_after is none { " for today" } else { "" }}")
+    else => none
+  })
+}
+
+// Says the lines, and gives a retry time to begin.
+fn tries_after(process: HostProcess, lines: [Str]) -> Text {
+  (heard, began) = (process.stdout().size, Clock.now())
+  say(process, lines)
+  at_once = tries_in(process.stdout()[heard..], began)
+  later = process.stdout().size
+  wait(1s)
+  (at_once + tries_in(process.stdout()[later..], began + 1s)).join(", ")
+}
+
+fn ended(call: Str) -> Text { "\{\"event\":\"ended\",\"call\":\"{call}\"}" }
+
+test "two numbers are rung by turns, from the same tries" with scenarios {
+  with_tool(() => {
+    process = start_command("run line --retry-after 1s")
+    expect tries_after(process, [callback_on("ann", "0101", "0770"), kim_is_free])
+      == "out-1-1 caller 0101 120"
+    expect tries_after(process, [ended("out-1-1")]) == "missed caller, out-1-2 caller 0770 180"
+    expect tries_after(process, [ended("out-1-2")]) == "missed caller, out-1-3 caller 0101 240"
+    expect tries_after(process, [ended("out-1-3")]) == "missed caller for today"
+    wait(1h)
+    expect dials_in(process.stdout()).size == 3
+  })
+}
+
+test "a helper's miss doesn't change which number is next" with scenarios {
+  with_tool(() => {
+    process = start_command("run line --retry-after 1s")
+    captioner = `,"helpers":[{"role":"captioner","phone":"18001","hours":["00:00-24:00"]}]}`
+    say(process, [callback_on("ann", "0101", "0770").replace("}", captioner), kim_is_free])
+    expect tries_after(process, [ended("out-1-2")])
+      == "missed captioner, out-1-3 caller 0101 120, out-1-4 captioner 18001 180"
+    expect tries_after(process, [ended("out-1-3")])
+      == "missed caller, out-1-5 caller 0770 180, out-1-6 captioner 18001 180"
+    say(process, [`{"event":"answered","call":"out-1-5"}`, `{"event":"answered","call":"out-1-6"}`])
+    expect orders_in(process.stdout()).last() is some(:connect(connection))
+      and connection.calls == ["out-1-5", "out-1-6"]
+      and connection.kind is :callback
+  })
+}
+
+test "nor does a restart, but new details do" with scenarios {
+  with_tool(() => {
+    first = start_command("run line --retry-after 1s")
+    say(first, [callback_on("ann", "0101", "0770"), kim_is_free])
+    expect tries_after(first, [ended("out-1-1")]) == "missed caller, out-1-2 caller 0770 180"
+    first.signal(each(:term, :kill))
+    wait(1s)
+    second = start_command("run line --retry-after 1s")
+    expect tries_after(second, [kim_is_free]) == "out-1-3 caller 0770 180"
+
+    heard = second.stdout().size
+    expect tries_after(second, [ann_wants_a_callback]) == "out-1-4 caller 0101 120"
+    output = second.stdout()[heard..]
+    expect kinds_in(output) == "hang_up queued dial"
+    expect output.lines()[0] == `{"order":"hang_up","call":"out-1-3"}`
+    expect queued_in(output) == ["ann #1 behind 0: 2027-03-01 09:00"]
+  })
+}

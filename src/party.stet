@@ -14,7 +14,12 @@ pub data Contact {
 
 pub data Retries { tries_per_day: Int, pause: Duration }
 
-pub data Ringing { call: Text, since: Moment, until: Moment }
+pub data Ringing {
+  call: Text,
+  since: Moment,
+  until: Moment,
+  dialed: Text? = none,  // the number, which stays the same if an opening changes which is next
+}
 
 pub data OnLine {
   call: Text,
@@ -32,6 +37,7 @@ pub type Party {
   pub readonly contact: Contact?,  // A caller has none until they ask for a callback.
   pub readonly leg: Leg = :idle,
   pub readonly misses_today: Size = 0,
+  pub readonly last_missed: Text? = none,  // the number of the last of those misses
   rest: Rest = :over,
 }
 
@@ -92,14 +98,26 @@ pub fn Party.call(self) -> Str? {
   }
 }
 
+// The number for their next try. Somebody who has two is rung on the one that wasn't just missed.
+pub fn Party.next_phone(self) -> Str? {
+  contact = try @contact
+  if contact.other_phone is some(other) and @last_missed == contact.phone { return other }
+  contact.phone
+}
+
 // The number that they're on, or would be rung on. It's none while they're on a call that came in,
 // since that could be from any phone.
 pub fn Party.number(self) -> Str? {
-  if @leg is :on_line(on_line) { on_line.dialed } else { @contact?.phone }
+  match @leg {
+    :idle => @next_phone()
+    :ringing(ringing) => ringing.dialed
+    :on_line(on_line) => on_line.dialed
+  }
 }
 
 pub fn Party.ring(edit self, call: Str, length: Duration, now: Now) {
-  @leg = :ringing(Ringing { call, since: now.moment, until: now.moment + length })
+  @leg =
+    :ringing(Ringing { call, since: now.moment, until: now.moment + length, dialed: @next_phone() })
 }
 
 pub fn Party.pick_up(edit self, now: Now) {
@@ -108,7 +126,7 @@ pub fn Party.pick_up(edit self, now: Now) {
       call: ringing.call,
       since: now.moment,
       is_miss_if_ended: true,
-      dialed: @contact?.phone,
+      dialed: ringing.dialed,
     })
   }
 }
@@ -154,10 +172,11 @@ pub spec fn Party.is_as_before(self, was: Party) -> Bool {
   self == was or self == Party { ..was, leg: :idle }
 }
 
-// Their phone had already been missed `earlier` times today. Returns when it may be rung
-// again, or none if that isn't today.
-pub fn Party.miss(edit self, earlier: Size, retries: Retries, now: Now) -> Moment? {
+// They missed a call to `number`, after `earlier` of the day's tries had been used. Returns when
+// they may be rung again, or none if that isn't today.
+pub fn Party.miss(edit self, number: Text?, earlier: Size, retries: Retries, now: Now) -> Moment? {
   @misses_today += 1
+  @last_missed = number
   if earlier + 1 >= retries.tries_per_day {
     @rest = :until_tomorrow
     return none
@@ -169,10 +188,12 @@ pub fn Party.miss(edit self, earlier: Size, retries: Retries, now: Now) -> Momen
 
 pub fn Party.begin_day(edit self) {
   @misses_today = 0
+  @last_missed = none
   if @rest is :until_tomorrow { @rest = :over }
 }
 
 fn Party.forget_misses(edit self) {
   @misses_today = 0
+  @last_missed = none
   @rest = :over
 }

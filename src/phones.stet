@@ -61,7 +61,7 @@ pub fn ring_time(parties: [Party], party: Party) -> Duration {
   misses = misses_on(parties, party.contact?.phone)
   var longest = 0s
   for other in parties {
-    if other.leg is :idle and other.contact?.phone == party.contact?.phone {
+    if other.leg is :idle and other.next_phone() == party.next_phone() {
       longest = max(longest, other.ring_time(misses))
     }
   }

@@ -221,9 +221,10 @@ pub fn Request.call_ended(
 ) {
   at = @parties.find_where(party => party.call() == call) else return
   is_miss = @parties[at].leg is not :on_line(OnLine { is_miss_if_ended: false, .. })
+  number = copy @parties[at].number()
   @forget_call(call)
   if is_miss and @stage is :dialing(_, _) and not @is_held_back(now) {
-    @miss(at, retries, now, edit orders)
+    @miss(at, number, retries, now, edit orders)
   }
 }
 
@@ -243,9 +244,16 @@ fn Request.forget_call(edit self, call: Str) {
   }
 }
 
-fn Request.miss(edit self, at: Size, retries: Retries, now: Now, edit orders: List<Order>) {
+fn Request.miss(
+  edit self,
+  at: Size,
+  number: Text?,
+  retries: Retries,
+  now: Now,
+  edit orders: List<Order>,
+) {
   earlier = phones.misses_on(@parties, @parties[at].contact?.phone)
-  retry_after = @parties[at].miss(earlier, retries, now)
+  retry_after = @parties[at].miss(number, earlier, retries, now)
   orders.push(:missed(Missed { caller: @place.caller, role: @parties[at].role, retry_after }))
 }
 
@@ -306,8 +314,9 @@ pub fn Request.review(edit self, retries: Retries, now: Now, edit orders: List<O
     }
 
     if @parties[at].leg is :ringing(ringing) and now.moment >= ringing.until {
+      number = copy ringing.dialed
       @hang_up(at, edit orders)
-      @miss(at, retries, now, edit orders)
+      @miss(at, number, retries, now, edit orders)
     }
   }
 
@@ -499,13 +508,15 @@ pub spec fn Request.bears_out(self, order: Order, now: Now) -> Bool {
   }
 }
 
-// The order names their phone, the whole ring is in their hours, and it's on record as ringing.
+// The order names a phone of theirs, the whole ring is in their hours, and it's on record as
+// ringing.
 spec fn is_rung_by(party: Party, dial: Dial, now: Now) -> Bool {
   party.contact is some(contact)
-    and contact.phone == dial.phone
+    and (contact.phone == dial.phone or contact.other_phone == dial.phone)
     and party.has_agreed_until(now, dial.ring_until)
     and party.leg is :ringing(ringing)
     and ringing.call == dial.call
+    and ringing.dialed == dial.phone
     and ringing.until == dial.ring_until
 }
 
@@ -643,7 +654,7 @@ fn Request.dial(edit self, at: Size, length: Duration, now: Now, edit orders: Li
   }
 
   claim orders.last() is some(:dial(order))
-    and order.phone == (old @parties)[at].contact?.phone
+    and order.phone == (old @parties)[at].next_phone()
     and order.adviser == @adviser_set_aside()
 
   :dialing(adviser, _) = @stage else panic("an adviser is set aside before anybody is dialed")
