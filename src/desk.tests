@@ -848,3 +848,45 @@ test "a pickup is learned for the number that was rung, and times only that numb
     "1150: hang up out-2-2, missed caller, release ann",
   ]
 }
+
+test "a helper at one of the numbers shares the call only when that one is rung" {
+  var scene = Scene {}
+  (number, first, second) = each(
+    ("home", "dial home as out-1-1", "dial mobile as out-1-2, dial home as out-1-3"),
+    ("mobile", "dial home as out-1-1, dial mobile as out-1-2", "dial mobile as out-1-3"),
+  )
+
+  expect scene.tell([ann_on("home", "mobile", [relative(number)]), free("kim")])
+    == "keep kim for ann, {first}"
+  _ = scene.tell([ended("out-1-1")])
+  expect scene.wait(10m) == "600: keep kim for ann, {second}"
+
+  // Each number that's rung is Ann's, so it gets the minute more.
+  expect scene.wait(209s) == ""
+  if number == "home" { _ = scene.tell([answered("out-1-2")]) }
+  expect scene.connected_by([answered("out-1-3")]).calls.size
+    == if number == "home" { 2 } else { 1 }
+}
+
+test "a slow helper lengthens only the ring that they share" {
+  var scene = Scene {}
+  _ = scene.tell([ann_on("home", "mobile", [relative("home", answer_seconds: 90)]), free("kim")])
+  expect scene.wait(1h).split_text("; ").list() == [
+    "210: hang up out-1-1, missed caller, release ann",
+    "810: keep kim for ann, dial home as out-1-2",
+    "840: dial mobile as out-1-3",
+    "1050: hang up out-1-3, missed caller, hang up out-1-2, release ann",
+  ]
+}
+
+test "a helper's miss on either number uses one of the same tries, and doesn't change the next" {
+  var scene = Scene {}
+  _ = scene.tell([ann_on("home", "mobile", [relative("mobile")]), free("kim")])
+  expect scene.tell([ended("out-1-2")]) == "missed relative, hang up out-1-1, release ann"
+
+  // Only the mobile has been missed, so only it rings for longer.
+  expect scene.wait(1h).split_text("; ").list() == [
+    "600: keep kim for ann, dial home as out-1-3, dial mobile as out-1-4",
+    "750: hang up out-1-3, missed caller, hang up out-1-4, release ann",
+  ]
+}

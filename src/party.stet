@@ -98,6 +98,12 @@ pub fn Party.call(self) -> Str? {
   }
 }
 
+pub fn Party.has_phone(self, phone: Str?) -> Bool {
+  @contact is some(contact)
+    and phone is some(number)
+    and (contact.phone == number or contact.other_phone == number)
+}
+
 // The number for their next try. Somebody who has two is rung on the one that wasn't just missed.
 pub fn Party.next_phone(self) -> Str? {
   contact = try @contact

@@ -30,25 +30,33 @@ pub spec fn are_calls_of(calls: [Text], parties: [Party]) -> Bool {
 pub fn misses_on(parties: [Party], phone: Str?) -> Size {
   claim result == misses_of(parties, phone)
 
-  parties.sum(party => if party.contact?.phone == phone { party.misses_today } else { 0 })
+  parties.sum(party => if party.has_phone(phone) { party.misses_today } else { 0 })
 }
 
 spec fn misses_of(parties: [Party], phone: Str?) -> Int {
-  parties.sum(party => if party.contact?.phone == phone { party.misses_today } else { 0 })
+  parties.sum(party => if party.has_phone(phone) { party.misses_today } else { 0 })
+}
+
+// How many of the day's tries have been used at the party's phone. The caller's two numbers draw on
+// the same ones.
+pub fn tries_used(parties: [Party], party: Party) -> Size {
+  (caller, phone) = (parties[0], party.contact?.phone)
+  if not caller.has_phone(phone) { return misses_on(parties, phone) }
+  parties.sum(other => if caller.has_phone(other.contact?.phone) { other.misses_today } else { 0 })
 }
 
 // How long the party's phone has to ring for their own sake.
 pub fn time_needed(parties: [Party], party: Party) -> Duration {
   claim result == need_of(parties, party)
 
-  party.ring_time(misses_on(parties, party.contact?.phone))
+  party.ring_time(misses_on(parties, party.next_phone()))
 }
 
 pub spec fn need_of(parties: [Party], party: Party) -> Duration {
   claim result >= 0s
 
   contact = party.contact else return 0s
-  misses = min(misses_of(parties, contact.phone), Int.max_value())
+  misses = min(misses_of(parties, party.next_phone()), Int.max_value())
   1s * (2 * contact.answer_seconds + 30) + 1m * misses
 }
 
@@ -58,7 +66,7 @@ pub fn ring_time(parties: [Party], party: Party) -> Duration {
   claim result == 0s
     or any other in parties { other.leg is :idle and result == need_of(parties, other) }
 
-  misses = misses_on(parties, party.contact?.phone)
+  misses = misses_on(parties, party.next_phone())
   var longest = 0s
   for other in parties {
     if other.leg is :idle and other.next_phone() == party.next_phone() {

@@ -252,7 +252,7 @@ fn Request.miss(
   now: Now,
   edit orders: List<Order>,
 ) {
-  earlier = phones.misses_on(@parties, @parties[at].contact?.phone)
+  earlier = phones.tries_used(@parties, @parties[at])
   retry_after = @parties[at].miss(number, earlier, retries, now)
   orders.push(:missed(Missed { caller: @place.caller, role: @parties[at].role, retry_after }))
 }
@@ -337,7 +337,7 @@ pub fn Request.review(edit self, retries: Retries, now: Now, edit orders: List<O
   prove every party in before {
     phones.need_of(@parties, party) == phones.need_of(before, party)
   } by {
-    phones.same_misses(@parties, before, party.contact?.phone)
+    phones.same_misses(@parties, before, party.next_phone())
   }
 
   prove every at, party in @parties {
