@@ -10,8 +10,9 @@ import ./party { Retries }
 import ./referee { Referee }
 import ./hours { LocalMinute, Now, Window }
 
-// Days and postponements leave fewer phones to ring, so they have runs of their own.
-type Dice { rng: random.Rng, has_days: Bool, dialed: List<Text> = [] }
+// Days and postponements leave fewer phones to ring, so they have runs of their own. So do other
+// phones.
+type Dice { rng: random.Rng, has_days: Bool, has_other_phones: Bool, dialed: List<Text> = [] }
 
 fn Dice.pick<T: Copy>(edit self, choices: [T]) -> T { choices[@rng.below(choices.size)] }
 
@@ -36,6 +37,11 @@ fn Dice.hours(edit self) -> List<Window> {
 // Any of a request's parties may be at home.
 fn Dice.phone(edit self, own: Str) -> Text {
   if @rng.chance(0.4) { "home" } else { own }
+}
+
+// It may be the same as their first, or a helper's.
+fn Dice.other_phone(edit self) -> Text? {
+  if @has_other_phones and @rng.chance(0.8) { @pick(["mobile", "home", "son"]) } else { none }
 }
 
 fn Dice.helpers(edit self) -> List<Helper>? {
@@ -66,6 +72,7 @@ fn Dice.event(edit self, now: Now) -> Event {
     2..=3 => :callback(Callback {
       caller,
       phone: @phone(caller),
+      other_phone: @other_phone(),
       hours: @hours(),
       answer_seconds: @pick([0, 60]),
       helpers: @helpers(),
@@ -83,9 +90,8 @@ fn Dice.event(edit self, now: Now) -> Event {
   }
 }
 
-// Returns how many phones were rung before their adviser was free.
-fn play(seed: Int, has_days: Bool) -> Int {
-  var dice = Dice { rng: random.new(seed), has_days }
+fn play(seed: Int, has_days: Bool, has_other_phones: Bool = false) -> Referee {
+  var dice = Dice { rng: random.new(seed), has_days, has_other_phones }
   openings = ["09:00-10:00", "00:00-24:00", "Wed-Mon 00:00-24:00"]
   policy = Policy {
     open: windows(dice.pick(openings[..if has_days { 3 } else { 2 }]))[0],
@@ -113,21 +119,30 @@ fn play(seed: Int, has_days: Bool) -> Int {
     }
   }
 
-  judge.early_dials
+  judge
 }
 
-test "the rules hold whatever the switch says" (seed: u32) { _ = play(seed, each(false, true)) }
+test "the rules hold whatever the switch says" (seed: u32) {
+  _ = play(seed, each(false, true), each(false, true))
+}
 
 test "they hold in a fixed set of runs, in which many phones are rung early" {
   set_time_limit(120s)
   var early_dials = 0
-  for seed in 0..300 { early_dials += play(seed, false) }
+  for seed in 0..300 { early_dials += play(seed, false).early_dials }
   expect early_dials >= 100
 }
 
 test "and in a fixed set with days and postponements" {
   set_time_limit(120s)
   var early_dials = 0
-  for seed in 0..500 { early_dials += play(seed, true) }
+  for seed in 0..500 { early_dials += play(seed, true).early_dials }
   expect early_dials >= 50
+}
+
+test "and in a fixed set where callers have two numbers" {
+  set_time_limit(120s)
+  var other_dials = 0
+  for seed in 0..300 { other_dials += play(seed, seed % 3 == 0, true).other_dials }
+  expect other_dials >= 500
 }

@@ -24,6 +24,7 @@ data Party {
   contact: Contact? = none,
   phone: Phone? = none,
   misses: Int = 0,
+  is_other_next: Bool = false,
   has_tries: Bool = true,
   rests_until: Moment = Moment.epoch(),
 }
@@ -59,6 +60,7 @@ pub type Referee {
   free: Set<Text> = Set(),
   due: Due = Due {},
   pub readonly early_dials: Int = 0,  // those that were made before the adviser was free
+  pub readonly other_dials: Int = 0,  // those to a caller's other phone
 }
 
 pub fn Referee.new(policy: Policy) -> Referee { Referee { policy } }
@@ -117,7 +119,9 @@ fn Referee.follow_calendar(edit self, given: [Order], now: Moment) {
 
   if today is not none and today != @open_day {
     for edit person in @line {
-      for edit member in person.parties { (member.misses, member.has_tries) = (0, true) }
+      for edit member in person.parties {
+        (member.misses, member.has_tries, member.is_other_next) = (0, true, false)
+      }
     }
   }
 
@@ -190,7 +194,9 @@ fn Referee.must_say_when(edit self, at: Size, now: Moment) {
 }
 
 fn contact_in(callback: Callback) -> Contact {
-  Contact { phone: callback.phone, hours: callback.hours, answer_seconds: callback.answer_seconds }
+  Callback { phone, other_phone, hours, answer_seconds, .. } = callback
+  if other_phone == phone { return Contact { phone, hours, answer_seconds } }
+  Contact { phone, other_phone, hours, answer_seconds }
 }
 
 fn Referee.hear(edit self, event: Event, now: Moment) {
@@ -238,7 +244,7 @@ fn Referee.hear(edit self, event: Event, now: Moment) {
     :ended(which) => if @find_call(which.call) is some((at, index)) {
       phone = @line[at].end_call(index)
       is_attempt = @line[at].is_dialed() and not @line[at].is_put_off(now)
-      if phone?.is_miss_if_ended == true and is_attempt { @miss(at, index, now) }
+      if phone?.is_miss_if_ended == true and is_attempt { @miss(at, index, phone?.number, now) }
     }
     :free(who) => {
       @on_duty.add(who.adviser)
@@ -330,7 +336,7 @@ fn Referee.share_calls(edit self, at: Size, now: Moment) {
     person = copy @line[at]
     member = person.parties[index]
     if member.phone is not none { continue }
-    first = person.find_number(member.contact?.phone else continue) else continue
+    first = person.find_number(member.next_number() else continue) else continue
     phone = person.parties[first].phone else panic("that number has a call")
     until = phone.rings_until else {
       if @may_ring(member, now, now) { @line[at].parties[index].phone = phone }
@@ -351,12 +357,13 @@ fn Referee.must_hang_up(edit self, at: Size, index: Size) {
   if @line[at].end_call(index) is some(phone) { @due.hang_ups.push(phone.call) }
 }
 
-fn Referee.miss(edit self, at: Size, index: Size, now: Moment) {
+fn Referee.miss(edit self, at: Size, index: Size, number: Text?, now: Moment) {
   caller = copy @line[at].name
   @line[at].parties[index].misses += 1
-  has_tries = @line[at].misses_on(@line[at].parties[index]) < @policy.retries.tries_per_day
+  has_tries = @line[at].tries_used(@line[at].parties[index]) < @policy.retries.tries_per_day
   edit member = @line[at].parties[index]
   member.has_tries = has_tries
+  member.is_other_next = member.numbers().size == 2 and number == member.numbers()[0]
   if has_tries { member.rests_until = now + @policy.retries.pause }
   retry_after = if has_tries { some(member.rests_until) } else { none }
   @due.misses.push(Missed { caller, role: member.role, retry_after })
@@ -389,6 +396,7 @@ fn Referee.check_dial(edit self, dial: Dial, now: Moment) {
 
   // The number has no call yet, and this one is for everybody there who isn't on another.
   person = copy @line[at]
+  if dial.role is :caller and person.parties[0].is_other_next { @other_dials += 1 }
   expect person.find_number(dial.phone) is none
   expect person.parties.first_where(member => member.awaits(dial.phone))?.role == dial.role
   for index, member in person.parties {
@@ -413,9 +421,8 @@ fn Referee.check_hang_up(edit self, call: Str, now: Moment) {
 
   (at, index) = @find_call(call) else panic("there's no call {call} to hang up")
   expect index > 0 or not @line[at].parties[0].is_on_line()
-  if @line[at].end_call(index)?.rings_until is some(until) and now >= until {
-    @miss(at, index, now)
-  }
+  phone = @line[at].end_call(index)
+  if phone?.rings_until is some(until) and now >= until { @miss(at, index, phone?.number, now) }
 }
 
 fn Referee.check_connection(edit self, connection: Connect, now: Moment) {
@@ -525,15 +532,31 @@ fn Person.end_call(edit self, index: Size) -> Phone? {
   ended
 }
 
-fn Person.misses_on(self, member: Party) -> Int {
-  @parties.filter(other => other.contact?.phone == member.contact?.phone).sum(other => other.misses)
+// The misses of everybody who has any of the numbers.
+fn Person.misses_on(self, numbers: [Text]) -> Int {
+  @parties.filter(other => other.numbers().any(own => numbers.has(own))).sum(other => other.misses)
+}
+
+fn Person.tries_used(self, member: Party) -> Int {
+  callers = @parties[0].numbers()
+  @misses_on(if callers.has(member.numbers()[0]) { callers } else { member.numbers() })
 }
 
 fn Person.ring_time(self, member: Party) -> Duration {
-  2s * (member.contact?.answer_seconds else 0) + 30s + 1m * @misses_on(member)
+  misses = @misses_on([member.next_number() else return 30s])
+  2s * (member.contact?.answer_seconds else 0) + 30s + 1m * misses
 }
 
-fn Party.awaits(self, number: Str) -> Bool { @phone is none and @contact?.phone == number }
+fn Party.numbers(self) -> List<Text> {
+  contact = @contact else return []
+  if contact.other_phone is some(other) { [contact.phone, other] } else { [contact.phone] }
+}
+
+fn Party.next_number(self) -> Text? {
+  @numbers().get(if @is_other_next { 1 } else { 0 })
+}
+
+fn Party.awaits(self, number: Str) -> Bool { @phone is none and @next_number() == number }
 fn Party.is_same(self, other: Party) -> Bool { @role == other.role and @contact == other.contact }
 fn Party.is_on_line(self) -> Bool { @phone is some(phone) and phone.rings_until is none }
 
