@@ -178,6 +178,32 @@ pub spec fn Party.is_as_before(self, was: Party) -> Bool {
   self == was or self == Party { ..was, leg: :idle }
 }
 
+pub spec fn Party.has_same_misses(self, was: Party) -> Bool {
+  @misses_today == was.misses_today and @last_missed == was.last_missed and @rest == was.rest
+}
+
+// The call that they had is on record as missed. Whichever number it was to, it used up a try.
+pub spec fn Party.has_missed(self, was: Party, retries: Retries) -> Bool {
+  @last_missed == was.number()
+    and @misses_today == was.misses_today + 1
+    and if @contact is not none and @misses_today >= retries.tries_per_day {
+      @rest is :until_tomorrow
+    }
+}
+
+pub spec fn Party.has_no_misses(self) -> Bool { @misses_today == 0 and @last_missed is none }
+
+// The first try is on `phone`. With two numbers, no try is on the one that was just missed.
+pub spec fn Party.is_right_to_try(self, number: Str) -> Bool {
+  contact = @contact else return false
+  missed = @last_missed else return number == contact.phone
+  if contact.other_phone is some(other) and other != contact.phone {
+    number != missed
+  } else {
+    true
+  }
+}
+
 // They missed a call to `number`, after `earlier` of the day's tries had been used. Returns when
 // they may be rung again, or none if that isn't today.
 pub fn Party.miss(edit self, number: Text?, earlier: Size, retries: Retries, now: Now) -> Moment? {

@@ -40,6 +40,9 @@ spec fn misses_of(parties: [Party], phone: Str?) -> Int {
 // How many of the day's tries have been used at the party's phone. The caller's two numbers draw on
 // the same ones.
 pub fn tries_used(parties: [Party], party: Party) -> Size {
+  proved require parties.size >= 1
+  claim if party == parties[0] and party.contact is not none { result >= party.misses_today }
+
   (caller, phone) = (parties[0], party.contact?.phone)
   if not caller.has_phone(phone) { return misses_on(parties, phone) }
   parties.sum(other => if caller.has_phone(other.contact?.phone) { other.misses_today } else { 0 })

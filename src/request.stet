@@ -53,6 +53,11 @@ pub type Request {
   // Only `postpone` changes the time that was asked for.
   claim every method except [postpone] { @not_before == old @not_before }
 
+  // Nothing changes the caller's tries, or which number is next, but a miss or a fresh start.
+  claim every method except [call_ended, review, miss, call_in, agree, begin_day] {
+    @parties[0].has_same_misses((old @parties)[0])
+  }
+
   // Only `proceed` gives it an adviser.
   claim every pub method except [proceed] { @stage is :waiting or @stage == old @stage }
 
@@ -129,6 +134,12 @@ pub fn Request.has_call(self, call: Str) -> Bool { @parties.any(party => party.c
 pub fn Request.knows_call(self, call: Str) -> Bool { @has_call(call) or @call_in_doubt == call }
 
 pub fn Request.call_in(edit self, call: Str, now: Now, edit orders: List<Order>) {
+  claim if (old @parties)[0].call() == call {
+    @parties[0].has_same_misses((old @parties)[0])
+  } else {
+    @parties[0].has_no_misses()
+  }
+
   if not @has_call(call) { @explained = none }
   if @parties[0].call() == call { return }
   @hang_up(0, edit orders)
@@ -141,6 +152,12 @@ pub fn Request.agree(edit self, take contact: Contact, edit orders: List<Order>)
       @lists(role, listed)
         == if role is :caller { listed == contact } else { (old self).lists(role, listed) }
     }
+  }
+
+  claim if (old @parties)[0].contact == contact {
+    @parties[0].has_same_misses((old @parties)[0])
+  } else {
+    @parties[0].has_no_misses()
   }
 
   if @parties[0].leg is :ringing(_) and @parties[0].contact != contact { @hang_up(0, edit orders) }
@@ -219,6 +236,16 @@ pub fn Request.call_ended(
   now: Now,
   edit orders: List<Order>,
 ) {
+  spec was = (old @parties)[0]
+  claim if was.call() == call
+      and was.leg is :ringing(_) | :on_line(OnLine { is_miss_if_ended: true, .. })
+      and @stage is :dialing(_, _)
+      and not @is_too_soon(now) {
+    @parties[0].has_missed(was, retries)
+  } else {
+    @parties[0].has_same_misses(was)
+  }
+
   at = @parties.find_where(party => party.call() == call) else return
   is_miss = @parties[at].leg is not :on_line(OnLine { is_miss_if_ended: false, .. })
   number = copy @parties[at].number()
@@ -303,6 +330,15 @@ pub fn Request.review(edit self, retries: Retries, now: Now, edit orders: List<O
   claim if (old self).has_turn() and @can_take_a_turn(now) { @stage == old @stage }
   claim if @stage is :waiting and @can_take_a_turn(now) { phones.are_shared(@parties, now) }
 
+  // A ring of the caller's that has run out is a miss, unless the request is held back.
+  spec was = (old @parties)[0]
+  spec has_run_out = was.leg is :ringing(ringing) and now.moment >= ringing.until
+  claim if has_run_out and not (old self).is_too_soon(now) {
+    @parties[0].has_missed(was, retries)
+  } else {
+    @parties[0].has_same_misses(was)
+  }
+
   if @stage is :talking(_) { return }
 
   // This can't wait for the check below, or a ring could count as a miss, and the caller could join
@@ -311,6 +347,13 @@ pub fn Request.review(edit self, retries: Retries, now: Now, edit orders: List<O
   for at in 0..@parties.size {
     invariant every i in 0..at {
       if @parties[i].leg is :ringing(ringing) { now.moment < ringing.until }
+    }
+
+    invariant at > 0 or @parties[0] == was
+    invariant if at > 0 and has_run_out {
+      @parties[0].has_missed(was, retries)
+    } else {
+      @parties[0].has_same_misses(was)
     }
 
     if @parties[at].leg is :ringing(ringing) and now.moment >= ringing.until {
@@ -431,6 +474,8 @@ pub fn Request.let_go(edit self, edit orders: List<Order>) {
 }
 
 pub fn Request.begin_day(edit self) {
+  claim @parties[0].has_no_misses()
+
   for edit party in @parties { party.begin_day() }
 }
 
@@ -508,12 +553,13 @@ pub spec fn Request.bears_out(self, order: Order, now: Now) -> Bool {
   }
 }
 
-// The order names a phone of theirs, the whole ring is in their hours, and it's on record as
-// ringing.
+// The order names the right phone of theirs, they aren't between tries or out of them, the whole
+// ring is in their hours, and it's on record as ringing.
 spec fn is_rung_by(party: Party, dial: Dial, now: Now) -> Bool {
   party.contact is some(contact)
     and (contact.phone == dial.phone or contact.other_phone == dial.phone)
-    and party.has_agreed_until(now, dial.ring_until)
+    and party.is_right_to_try(dial.phone)
+    and party.may_be_rung_until(now, dial.ring_until)
     and party.leg is :ringing(ringing)
     and ringing.call == dial.call
     and ringing.dialed == dial.phone
@@ -633,7 +679,7 @@ fn Request.dial(edit self, at: Size, length: Duration, now: Now, edit orders: Li
   proved require at < @parties.size and @parties[at].has_agreed_to(now)
   proved require every party in @parties {
     if party.number() == @parties[at].number() {
-      party.leg is :idle and party.has_agreed_until(now, now.moment + length)
+      party.leg is :idle and party.may_be_rung_until(now, now.moment + length)
     }
   }
 
