@@ -5,6 +5,7 @@ part of desk
 fn Desk.follow_calendar(edit self, policy: Policy, now: Now, edit orders: List<Order>) {
   spec staying = (old self).staying(policy, now)
   claim are_same_requests(staying, @line)
+  claim (old self).is_opening(policy, now) or keeps_misses(old @line, @line, [])
   claim gives_no_turn(old @line, @line)
   claim ends_no_attempt(old @line, @line)
   claim (@open_day is not none) == hours.is_agreed([policy.open], now.second)

@@ -67,6 +67,7 @@ pub fn Desk.step(edit self, happened: [Event], policy: Policy, now: Now) -> List
   }
 
   claim adds_at_back(old self, self)
+  claim (old self).is_opening(policy, now) or keeps_misses(old @line, @line, happened)
   claim are_borne_out(result, @line, now)
   claim have_own_advisers(@line, @team)
   claim turns_are_real(result, @line, @team)
@@ -92,6 +93,7 @@ pub fn Desk.stop(edit self, happened: [Event], policy: Policy, now: Now) -> List
   }
 
   claim adds_at_back(old self, self)
+  claim (old self).is_opening(policy, now) or keeps_misses(old @line, @line, happened)
   claim are_quiet(result) and is_silent(@line)
 
   var orders = List<Order>()
@@ -106,6 +108,7 @@ pub fn Desk.stop(edit self, happened: [Event], policy: Policy, now: Now) -> List
 // place is kept, but the switch has to say again who is holding and who is free.
 pub fn Desk.resume(edit self) -> List<Order> {
   claim are_same_requests(old @line, @line)
+  claim have_same_misses(old @line, @line)
   claim are_quiet(result) and is_silent(@line)
   claim every name: Text { not @team.is_on_duty(name) }
 
@@ -135,6 +138,7 @@ fn Desk.take_in(
   claim keeps_places((old self).staying(policy, now), @line, result)
   claim follows_news((old self).staying(policy, now), @line, result)
   claim follows_advisers(old @team, @team, result)
+  claim (old self).is_opening(policy, now) or keeps_misses(old @line, @line, happened)
   claim adds_at_back(old self, self)
   claim if are_quiet(old orders) { are_quiet(orders) }
   claim gives_no_turn(old @line, @line)
@@ -151,6 +155,7 @@ fn Desk.take_in(
     invariant follows_news((old self).staying(policy, now), @line, accepted)
     invariant follows_advisers(old @team, @team, accepted)
     invariant adds_at_back(old self, self)
+    invariant (old self).is_opening(policy, now) or keeps_misses(old @line, @line, happened)
     invariant gives_no_turn(old @line, @line)
     invariant ends_no_attempt(old @line, @line)
 
@@ -190,6 +195,7 @@ fn Desk.handle(edit self, event: Event, policy: Policy, now: Now, edit orders: L
   }
 
   claim if succeeds { follows_advisers(old @team, @team, [event]) }
+  claim keeps_misses(old @line, @line, [event])
   claim adds_at_back(old self, self)
 
   // First callbacks aside, just what can't be true is refused. No refusal changes anything.

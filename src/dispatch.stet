@@ -8,6 +8,7 @@ fn Desk.dispatch(edit self, policy: Policy, now: Now, edit orders: List<Order>) 
   claim have_own_advisers(@line, @team)
   claim are_same_requests(old @line, @line) and @open_day == old @open_day
   claim follows_advisers(old @team, @team, []) and @tickets_given == old @tickets_given
+  claim add_only_misses(old @line, @line)
   claim turns_are_real(orders, @line, @team)
   claim every order in orders {
     if order is :connect(connection) { (old @team).is_free(connection.adviser) }
@@ -22,6 +23,7 @@ fn Desk.dispatch(edit self, policy: Policy, now: Now, edit orders: List<Order>) 
   for edit request in @line { request.review(policy.retries, now, edit orders) }
 
   spec reviewed = @line
+  prove add_only_misses(old @line, reviewed)
   prove reviewed.size == old @line.size and every at, request in reviewed {
     request.stage == (old @line)[at].stage
       or (request.stage is :waiting and (old @line)[at].stage is :dialing(_, _))
@@ -97,6 +99,8 @@ fn Desk.dispatch(edit self, policy: Policy, now: Now, edit orders: List<Order>) 
           and reviewed[i].stage is :dialing(_, _)
           and not in_turn.has(i))
     }
+
+    invariant have_same_misses(reviewed, @line)
 
     // A call that's being dialed is only left out when an adviser has gone away.
     if @line[at].stage is :dialing(_, _) and not in_turn.has(at) { @line[at].call_off(edit orders) }
@@ -194,6 +198,7 @@ fn Desk.serve(edit self, in_turn: [Size], openings: [Opening], now: Now, edit or
   proved require are_quiet(orders)
   claim are_same_requests(old @line, @line) and @open_day == old @open_day
   claim follows_advisers(old @team, @team, []) and @tickets_given == old @tickets_given
+  claim have_same_misses(old @line, @line)
   claim every at, request in @line { in_turn.has(at) or request == (old @line)[at] }
   claim every at, request in @line {
     if (old @line)[at].rings_in_hours(now) { request.rings_in_hours(now) }
@@ -222,6 +227,7 @@ fn Desk.serve(edit self, in_turn: [Size], openings: [Opening], now: Now, edit or
 
   for turn, at in in_turn {
     invariant @line.size == old @line.size
+    invariant have_same_misses(old @line, @line)
     invariant every i, request in @line { in_turn[..turn].has(i) or request == (old @line)[i] }
     invariant every i, request in @line {
       if (old @line)[i].rings_in_hours(now) { request.rings_in_hours(now) }

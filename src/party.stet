@@ -191,6 +191,10 @@ pub spec fn Party.has_missed(self, was: Party, retries: Retries) -> Bool {
     }
 }
 
+pub spec fn Party.keeps_misses(self, was: Party) -> Bool {
+  @has_same_misses(was) or @misses_today > was.misses_today
+}
+
 pub spec fn Party.has_no_misses(self) -> Bool { @misses_today == 0 and @last_missed is none }
 
 // The first try is on `phone`. With two numbers, no try is on the one that was just missed.

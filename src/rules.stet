@@ -255,6 +255,36 @@ spec fn follows_news(before: [Request], after: [Request], accepted: [Event]) -> 
     }
 }
 
+spec fn Desk.is_opening(self, policy: Policy, now: Now) -> Bool {
+  hours.is_agreed([policy.open], now.second) and @open_day != now.date
+}
+
+spec fn may_start_afresh(event: Event, caller: Str) -> Bool {
+  (event is :call(call) and call.caller == caller)
+    or (event is :callback(callback) and callback.caller == caller)
+}
+
+// A caller gets no try back, and only a miss changes which number is next, unless they've called in
+// or given their details.
+spec fn keeps_misses(before: [Request], after: [Request], happened: [Event]) -> Bool {
+  every request in after {
+    (any event in happened { may_start_afresh(event, request.place.caller) }) or any was in before {
+      was.place == request.place and request.parties[0].keeps_misses(was.parties[0])
+    }
+  }
+}
+
+// That, where nobody has joined or left the line.
+spec fn add_only_misses(before: [Request], after: [Request]) -> Bool {
+  after.size == before.size
+    and every at, request in after { request.parties[0].keeps_misses(before[at].parties[0]) }
+}
+
+spec fn have_same_misses(before: [Request], after: [Request]) -> Bool {
+  after.size == before.size
+    and every at, request in after { request.parties[0].has_same_misses(before[at].parties[0]) }
+}
+
 // An adviser is on duty from an accepted `free` until an `away`.
 spec fn last_said_free(name: Str, before: Team, accepted: [Event]) -> Bool {
   event = accepted.last() else return before.is_on_duty(name)
