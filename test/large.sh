@@ -30,3 +30,14 @@ printf '{"event":"callback","caller":"ann","phone":"1","hours":[%s],"helpers":[%
 [ "$(grep -c '"order":"queued".*"earliest":"9999-12-30 10:00"' orders)" = 10000 ]
 grep -q '"caller":"ann","ticket":10001,"ahead":10000,"earliest":"9999-06-01 10:30"' orders
 [ "$("$PROGRAM" report far | grep -c '  9999-12-30 10:00  Tue 03:00-04:00, 9999')" = 10000 ]
+
+# With two numbers each, the first ones are rung, and the report has both for all 10,000.
+for n in $(seq 10000); do
+  printf '{"event":"callback","caller":"c%s","phone":"0%s","other_phone":"7%s",%s,%s}\n' \
+    "$n" "$n" "$n" "$hours" "$helpers"
+done > callbacks
+for n in $(seq 200); do printf '{"event":"free","adviser":"a%s"}\n' "$n"; done >> callbacks
+"$PROGRAM" run two < callbacks > orders
+sed -n 's/.*"order":"dial".*"phone":"0\([0-9]*\)","role":"caller".*/\1/p' orders | sort -n > dialed
+seq 200 | diff - dialed
+[ "$("$PROGRAM" report two | grep -c ' 0\([0-9]*\), 7\1 ')" = 10000 ]
