@@ -35,7 +35,7 @@ ends by that signal.
 | `event` | Fields | Meaning |
 |-|-|-|
 | `call` | `caller`, `call`, optional `helpers` | Somebody is holding. `caller` is their lasting id, and `call` is the switch's id for this call. |
-| `callback` | `caller`, `phone`, `hours`, optional `answer_seconds`, `helpers` and `not_before` | They've agreed to be called back. Send `ended` when they hang up. |
+| `callback` | `caller`, `phone`, `hours`, optional `other_phone`, `answer_seconds`, `helpers` and `not_before` | They've agreed to be called back. Send `ended` when they hang up. |
 | `postpone` | `caller`, `not_before` | Sets that time alone. It's refused unless they're owed a callback and aren't with an adviser. |
 | `cancel` | `caller` | They no longer need help. |
 | `answered` | `call` | A dialed phone was picked up. |
@@ -53,14 +53,22 @@ adviser is kept for it, except while the caller is on the line. An attempt under
 which isn't a miss, and the caller keeps their place. Each `callback` or `postpone` replaces the
 time, and a `callback` without one clears it.
 
+`other_phone` is a second number for the caller, with the same `hours` and `answer_seconds`. The
+first try rings `phone`, and after each of the caller's misses the next rings the number that wasn't
+just missed. Both draw on the same tries, so three are `phone`, `other_phone` and `phone`. Opening,
+calling in and changing details all start again from `phone`. Each `callback` replaces
+`other_phone`, and removes it if it's left out or is the same as `phone`. A blank one is refused.
+Helpers have one number each.
+
 A helper looks like `{"role":"captioner","phone":"18001","hours":["08:00-20:00"],"answer_seconds":10}`.
 The other role is `relative`. `answer_seconds` is 45 if it's left out, and at most 3600.
 
-Parties of one request who have the same `phone`, compared exactly, share one call. It rings for as
-long as the slowest of them needs, in hours that they all agreed to, and answering puts them all on
-the line. Its `dial` and `missed` have the role `caller` if the caller shares it, and otherwise the
-first helper's. When the caller has rung us, we can't tell from which phone, so every helper's
-number is dialed, in that helper's hours. If the caller is on that phone, it's busy, which is a miss.
+Parties of one request who are to be rung on the same number, compared exactly, share one call. It
+rings for as long as the slowest of them needs, in hours that they all agreed to, and answering puts
+them all on the line. Its `dial` and `missed` have the role `caller` if the caller shares it, and
+otherwise the first helper's. When the caller has rung us, we can't tell from which phone, so every
+helper's number is dialed, in that helper's hours. If the caller is on that phone, it's busy, which
+is a miss.
 
 | `order` | Meaning |
 |-|-|
@@ -74,7 +82,7 @@ number is dialed, in that helper's hours. If the caller is on that phone, it's b
 | `connect` | Join `calls` with `adviser`. A shared call is listed once. Later send `helped` or `cut_off`, and then `free`. |
 | `ask_outcome` | After a restart: `helped` or `cut_off` is still needed for `caller`. If the `connect` never came, send `cut_off`. |
 | `refused` | An event was ignored, for this `reason`. |
-| `report` | Connections, waits and the callbacks that are `owed`, each with `earliest` and `has_common_hours` worked out afresh. It comes at closing (`is_final`), and when the worker stops. |
+| `report` | Connections, waits and the callbacks that are `owed`, each with `earliest` and `has_common_hours` worked out afresh, and `other_phone` if there is one. It comes at closing (`is_final`), and when the worker stops. |
 
 `earliest` is the first minute, from the present one on and not before `not_before`, at whose start
 the line is open and every party's hours have room for the slowest one's first ring. It takes no
@@ -133,6 +141,15 @@ stops gives no turns. src/rules.stet has the exact words.
 - Dropping or replacing a helper doesn't itself hang up the caller's call. What the rest of the step
   does is only tested: a ring stops if a new helper's hours rule it out, and an answered call goes on.
 
+**Two numbers**
+- No `dial` order for a caller with two numbers names the one that's on record as just missed. While
+  none is on record, it names `phone`.
+- A caller's miss on either number puts that number on record, and adds one to the same count. Once
+  that reaches the day's tries, they're out of tries. No `dial` order is for anybody who is on
+  record as out of tries, or between them.
+- Except at opening, or with a `call` or `callback` of their own, no step gives a caller a try back,
+  and only one that counts a miss of theirs changes which number is next. A restart changes neither.
+
 **Saying when**
 - Given everyone's hours and a minute to start from, the search for `earliest` finds the first
   minute that suits them all, and finds none only if there's none up to the year 9999.
@@ -151,10 +168,15 @@ stops gives no turns. src/rules.stet has the exact words.
   decides `queued`, `ask_hours`, the report and which first callbacks are refused.
 - Turning the clock and the zone into a local date and time, and reading events from JSON, with
   their weekdays and dates.
-- That postponing counts no miss, and leaves earlier ones and their pause alone.
+- That postponing counts no miss, and leaves helpers' earlier ones and their pause alone.
+- That a helper's miss on either of the caller's numbers uses one of the same tries, and that a
+  caller joins a helper's call only on the number that's next.
+- That the next number, and the tries, start again at opening, on calling in and with new details,
+  but not with the same details. That's proved of one request, and tested of a whole step.
+- That a pickup is learned for the number that was rung.
 - That there's no closing report on a day when the line doesn't open.
-- Keeping track of each phone from `answered` and `ended`, of who is between tries, and of which
-  advisers on duty are free.
+- Keeping track of each phone from `answered` and `ended`, of the pause after a miss, of helpers'
+  tries, and of which advisers on duty are free.
 - How long a shared phone rings, whose role it's given, and that its misses are counted once.
 - That a caller who was cut off goes on holding through later steps, and that their helpers are rung
   again.
