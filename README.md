@@ -100,11 +100,17 @@ repeating the last one's final `hang_up` and `release` orders, in case they were
 These hold for every step of the worker, whatever the events, except that the last step before it
 stops gives no turns. src/rules.stet has the exact words.
 
+They go by the worker's own record of who is on a call, who is free, and who is between tries or out
+of them. Keeping that record true is mostly only tested. Every `dial` and `connect` is proved to be
+allowed, but it's only tested that somebody whose turn has come is then dialed and put through.
+
 **Places**
 - The line is in order of arrival, a newcomer joins at the back, and no caller id is in it twice.
-- Nobody loses their place, or a callback that they're owed, except by an accepted `helped` or
-  `cancel`, so postponing costs neither. Closing drops only those who have no callback and no call
-  on record. A restart drops nobody.
+- Somebody who is owed a callback keeps it, and their place, until an accepted `helped` or `cancel`.
+  So postponing costs neither.
+- Anybody else keeps their place until then too, unless they have no call on record at closing.
+- A restart itself drops nobody. But it forgets who is holding, so if the line closed meanwhile,
+  those who held without a callback lose their places.
 - `cut_off` doesn't hang up or forget the call that the caller is on, unless the conversation is on
   record as being from before a restart.
 - A refused event changes nothing. First callbacks aside, an event that could be read is refused
@@ -114,10 +120,11 @@ stops gives no turns. src/rules.stet has the exact words.
 **Turns**
 - When somebody's turn comes, everyone ahead of them who can be reached has had theirs, whether
   holding or called back. A turn means being put through, or having a free adviser wait while the
-  phones ring. Somebody can be reached if their `not_before` isn't holding them back, and each party
-  who isn't on a call is not between tries, and has hours that last as long as the slowest one's
-  ring.
-- The one exception is a call that was already being dialed, which may pass one that isn't yet.
+  phones ring. The one exception is a call that was already being dialed, which may pass one that
+  isn't yet.
+- Somebody can be reached if their `not_before` isn't holding them back, and every party is on a
+  call or may be rung now. To be rung, a party mustn't be between tries or out of them, and their
+  hours must last as long as the slowest party's ring.
 - Somebody who has a free adviser waiting, and can still be reached, never loses that turn to
   anybody behind them, even if the adviser goes away.
 - While the line is open, nobody who can be reached waits while a free adviser is kept for nobody.
@@ -129,9 +136,10 @@ stops gives no turns. src/rules.stet has the exact words.
   line, there's no `dial` order for the request, and each step leaves it with no adviser set aside
   and no phone on record as ringing.
 - Every `dial` order names one of those phones, and all of the ring, up to `ring_until`, is in the
-  days and hours of everybody who shares it. After each step, no phone is on record as ringing
-  outside them.
+  days and hours of everybody who is rung on that call. After each step, no phone is on record as
+  ringing outside them.
 - No number is dialed for a request while it's on record as ringing or answered for that request.
+  It may still be dialed for another request, or while the caller is calling us from it.
 - Every `dial` order names the adviser who is set aside for that request. No phone is on record as
   ringing without one, each is on duty, and no two requests that are being dialed have the same one.
 - An adviser is on duty only from an accepted `free` until an `away` or a restart.
@@ -142,11 +150,11 @@ stops gives no turns. src/rules.stet has the exact words.
   does is only tested: a ring stops if a new helper's hours rule it out, and an answered call goes on.
 
 **Two numbers**
-- No `dial` order for a caller with two numbers names the one that's on record as just missed. While
-  none is on record, it names `phone`.
-- A caller's miss on either number puts that number on record, and adds one to the same count. Once
-  that reaches the day's tries, they're out of tries. No `dial` order is for anybody who is on
-  record as out of tries, or between them.
+- A caller with two numbers is never dialed on the one that they just missed, though a helper who
+  has that number may be. A caller with no miss on record is dialed on `phone`.
+- A caller's miss on either number adds one to the same count. Once that reaches the day's tries,
+  they're out of tries. That they don't run out sooner is only tested.
+- Nobody is dialed while they're between tries or out of them.
 - Except at opening, or with a `call` or `callback` of their own, no step gives a caller a try back,
   and only one that counts a miss of theirs changes which number is next. A restart changes neither.
 
@@ -156,8 +164,9 @@ stops gives no turns. src/rules.stet has the exact words.
   src/earliest.stet has the exact words.
 
 **The worker**
-- It writes orders only after a save has succeeded, and no `dial` or `connect` but those that the
-  saved line bears out, at the time that it last read from the clock, in the machine's time zone.
+- It writes orders only after a save has succeeded.
+- Every `dial` and `connect` that it writes agrees with the line that it has just saved. Hours are
+  judged by its last look at the clock, in the machine's time zone.
 - Every save has this worker's opening hours.
 
 ## What's only tested
@@ -171,8 +180,9 @@ stops gives no turns. src/rules.stet has the exact words.
 - That postponing counts no miss, and leaves helpers' earlier ones and their pause alone.
 - That a helper's miss on either of the caller's numbers uses one of the same tries, and that a
   caller joins a helper's call only on the number that's next.
-- That the next number, and the tries, start again at opening, on calling in and with new details,
-  but not with the same details. That's proved of one request, and tested of a whole step.
+- That a caller gets their tries back, starting from `phone`, at opening, on calling in and with new
+  details, but not with the same details. It can fail when a helper shares one of their two numbers:
+  see bug 1 in REVIEWS.md.
 - That a pickup is learned for the number that was rung.
 - That there's no closing report on a day when the line doesn't open.
 - Keeping track of each phone from `answered` and `ended`, of the pause after a miss, of helpers'
