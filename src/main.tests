@@ -788,3 +788,31 @@ test "nor does a restart, but new details do" with scenarios {
     expect queued_in(output) == ["ann #1 behind 0: 2027-03-01 09:00"]
   })
 }
+
+fn answered(call: Str) -> Text { "\{\"event\":\"answered\",\"call\":\"{call}\"}" }
+
+// A machine picks up Ann's callback, and Kim gives up on it.
+fn tries_after_machine(process: HostProcess, call: Str) -> Text {
+  say(process, [answered(call)])
+  tries_after(process, [ended(call), `{"event":"cut_off","caller":"ann"}`, kim_is_free])
+}
+
+test "an answering machine uses up the caller's tries, and others are helped between them"
+    with scenarios {
+  with_tool(() => {
+    process = start_command("run line --retry-after 1s")
+    say(process, [callback_on("ann", "0101", "0770"), bob_calls, kim_is_free])
+    expect tries_after_machine(process, "out-1-1") == "out-1-2 caller 0101 120"
+    expect tries_after_machine(process, "out-1-2") == "missed caller"
+    expect orders_in(process.stdout()).last() is some(:connect(connection))
+      and (connection.caller, connection.adviser) == ("bob", "kim")
+    expect tries_after(process, [`{"event":"helped","caller":"bob"}`, kim_is_free])
+      == "out-1-3 caller 0770 180"
+    expect tries_after_machine(process, "out-1-3") == "missed caller, out-1-4 caller 0101 240"
+    expect tries_after_machine(process, "out-1-4") == "missed caller for today"
+    wait(1h)
+    process.close_input()
+    expect process.wait_for_exit(1s) == 0 and dials_in(process.stdout()).size == 4
+    expect last_owed(process.stdout()).map(owed => (owed.ticket, owed.misses_today)) == [(1, 3)]
+  })
+}
