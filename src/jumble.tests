@@ -6,12 +6,13 @@ import random
 import ./desk { Desk, Policy }
 import ./events { Adviser, Call, CallId, Callback, Caller, Event, Helper, Postpone }
 import ./helpers { at, windows }
+import ./orders { Order }
 import ./party { Retries }
 import ./referee { Referee }
 import ./hours { LocalMinute, Now, Window }
 
 // Days and postponements leave fewer phones to ring, so they have runs of their own. So do other
-// phones.
+// phones, and bad lines.
 type Dice { rng: random.Rng, has_days: Bool, has_other_phones: Bool, dialed: List<Text> = [] }
 
 fn Dice.pick<T: Copy>(edit self, choices: [T]) -> T { choices[@rng.below(choices.size)] }
@@ -90,7 +91,29 @@ fn Dice.event(edit self, now: Now) -> Event {
   }
 }
 
-fn play(seed: Int, has_days: Bool, has_other_phones: Bool = false) -> Referee {
+// What a bad line makes of the order. Most phones are picked up, and most conversations break off,
+// with any of their calls ending before the `cut_off` or after it.
+fn Dice.bad_line(edit self, order: Order) -> List<Event> {
+  if @rng.chance(0.2) { return [] }
+  match order {
+    :dial(dial) => [:answered(CallId { call: dial.call })]
+    :connect(connection) => {
+      var happened = connection.calls.map(call => Event.ended(CallId { call }))
+      happened.retain(_ => @rng.chance(0.8))
+      position = if @rng.chance(0.8) { happened.size } else { 0 }
+      happened.insert(position, :cut_off(Caller { caller: connection.caller }))
+      happened + [:free(Adviser { adviser: connection.adviser })]
+    }
+    else => []
+  }
+}
+
+fn play(
+  seed: Int,
+  has_days: Bool,
+  has_other_phones: Bool = false,
+  has_bad_lines: Bool = false,
+) -> Referee {
   var dice = Dice { rng: random.new(seed), has_days, has_other_phones }
   openings = ["09:00-10:00", "00:00-24:00", "Wed-Mon 00:00-24:00"]
   policy = Policy {
@@ -98,7 +121,7 @@ fn play(seed: Int, has_days: Bool, has_other_phones: Bool = false) -> Referee {
     retries: Retries { tries_per_day: dice.pick([1, 3]), pause: dice.pick([1s, 2m]) },
   }
 
-  var state = Desk.new(), judge = Referee.new(policy)
+  var state = Desk.new(), judge = Referee.new(policy), replies = List<Event>()
   for day in 0..3 {
     var passed = 24h * day
     while passed < 24h * day + 75m {
@@ -110,11 +133,13 @@ fn play(seed: Int, has_days: Bool, has_other_phones: Bool = false) -> Referee {
         judge.watch_restart(state.resume(), now.moment)
       }
 
-      happened = List.filled_by(dice.pick([0, 1, 1, 2, 6]), _ => dice.event(now))
+      var happened = List.filled_by(dice.pick([0, 1, 1, 2, 6]), _ => dice.event(now))
+      while not replies.is_empty() and dice.rng.chance(0.8) { happened.push(replies.remove(0)) }
       given = state.step(happened, policy, now)
       judge.watch(happened, given, now.moment)
       for order in given {
         if order is :dial(dial) { dice.dialed.push(dial.call) }
+        if has_bad_lines { replies.append(dice.bad_line(order)) }
       }
     }
   }
@@ -123,7 +148,7 @@ fn play(seed: Int, has_days: Bool, has_other_phones: Bool = false) -> Referee {
 }
 
 test "the rules hold whatever the switch says" (seed: u32) {
-  _ = play(seed, each(false, true), each(false, true))
+  _ = play(seed, each(false, true), each(false, true), each(false, true))
 }
 
 test "they hold in a fixed set of runs, in which many phones are rung early" {
@@ -145,4 +170,14 @@ test "and in a fixed set where callers have two numbers" {
   var other_dials = 0
   for seed in 0..300 { other_dials += play(seed, seed % 3 == 0, true).other_dials }
   expect other_dials >= 500
+}
+
+test "and in a fixed set with bad lines and answering machines" {
+  set_time_limit(120s)
+  var later_drops = 0
+  for seed in 0..200 {
+    later_drops += play(seed, seed % 3 == 0, seed % 2 == 0, true).later_drops
+  }
+
+  expect later_drops >= 500
 }

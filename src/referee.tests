@@ -24,6 +24,7 @@ data Party {
   contact: Contact? = none,
   phone: Phone? = none,
   misses: Int = 0,
+  drops: Int = 0,
   is_other_next: Bool = false,
   has_tries: Bool = true,
   rests_until: Moment = Moment.epoch(),
@@ -37,8 +38,9 @@ data Person {
   adviser: Text? = none,  // who is set aside, or is talking to them
   is_talking: Bool = false,
   talked_through_restart: Bool = false,
-  call_in_doubt: Text? = none,  // their own, which was put through before a restart
-  had_turn: Bool = false,       // at the end of the last step
+  call_in_doubt: Text? = none,   // their own, which was put through before a restart
+  had_turn: Bool = false,        // at the end of the last step
+  put_through_on: Text? = none,  // the number, if the caller was dialed for this conversation
 }
 
 // The orders that the present step has to give.
@@ -61,6 +63,7 @@ pub type Referee {
   due: Due = Due {},
   pub readonly early_dials: Int = 0,  // those that were made before the adviser was free
   pub readonly other_dials: Int = 0,  // those to a caller's other phone
+  pub readonly later_drops: Int = 0,  // those that were misses
 }
 
 pub fn Referee.new(policy: Policy) -> Referee { Referee { policy } }
@@ -120,7 +123,7 @@ fn Referee.follow_calendar(edit self, given: [Order], now: Moment) {
   if today is not none and today != @open_day {
     for edit person in @line {
       for edit member in person.parties {
-        (member.misses, member.has_tries, member.is_other_next) = (0, true, false)
+        (member.misses, member.drops, member.has_tries, member.is_other_next) = (0, 0, true, false)
       }
     }
   }
@@ -300,11 +303,18 @@ fn Referee.agree(edit self, at: Size, contact: Contact) {
   }
 }
 
-// The caller goes on holding, with whoever shares their call.
+// The caller goes on holding, with whoever shares their call. If we dialed it and it has ended,
+// that's a drop.
 fn Referee.cut_off(edit self, at: Size, now: Moment) {
   if @line[at].talked_through_restart { return @stop_talking(at) }
   if edit @line[at].parties[0].phone is some(phone) {
     (phone.held_since, phone.is_miss_if_ended) = (now, false)
+  } else if copy @line[at].put_through_on is some(number) {
+    @line[at].parties[0].drops += 1
+    if @line[at].parties[0].drops > 1 {
+      @miss(at, 0, number, now)
+      @later_drops += 1
+    }
   }
 
   @stop_talking(at, copy @line[at].parties[0].phone?.call)
@@ -436,6 +446,7 @@ fn Referee.check_connection(edit self, connection: Connect, now: Moment) {
   }
 
   (person.adviser, person.is_talking) = (connection.adviser, true)
+  person.put_through_on = person.parties[0].phone?.number
 }
 
 fn Referee.check_advisers(self, now: Moment) {
