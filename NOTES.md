@@ -17,6 +17,7 @@
 11. Postponing never costs me my place or my callback.
 12. If I miss a call on one of my two numbers, my next try that day is on the other, unless I've called in or changed my details.
 13. A miss on either of my numbers uses up one of the same tries.
+14. My answering machine can't keep others waiting for ever.
 
 ## Other rules
 - Nobody waits for their old adviser. The preference only chooses among advisers who are free.
@@ -34,11 +35,12 @@
 - `not_before` runs from 00:00 to 23:59, with no seconds. There's no `earliest` after the year 9999, since it couldn't be written.
 - `not_before` goes by what the clock shows. If the clocks go back to before it, the request is held back again, and an attempt under way is called off.
 - `call` and `cut_off` leave `not_before` as it is. A caller who hangs up before that time doesn't join a helper's call to their own number: that call is hung up too.
-- No call that ends while its request is held back is a miss. Events that arrive together are all taken in before an attempt is called off, so a caller whose `answered` comes with their `postpone` is on the line.
+- No call that ends while its request is held back is a miss, unless it's a later drop. Events that arrive together are all taken in before an attempt is called off, so a caller whose `answered` comes with their `postpone` is on the line.
 - The last closing report is printed with the `earliest` that it had at closing, or `-` if it's from a version that had none.
 - A phone rings for twice its `answer_seconds` plus 30 seconds, and a minute more for each miss that day. One that has proved slower rings for twice its usual time, if the hours have room. No ring begins that wouldn't fit in the agreed hours, as the clocks will show them if they change meanwhile.
 - Once one party is rung, another whose hours are about to run out is rung 10 seconds before the last moment that their ring would fit, even if they then have to hold.
 - A busy phone is a miss, and so is hanging up after answering but before being put through, unless the attempt has been called off. A caller who hangs up after being cut off isn't missed. Misses are counted for each party of a request, and start again at opening. A caller's own start again when they call in or change their details.
+- A call that the caller shares with a helper is the caller's, so it can be a drop. A drop counts at its `cut_off`, so one that spans an opening is the new day's first.
 - A shared call's miss is counted against the party whose role it's reported with, and goes if that helper is dropped. A phone's tries and its longer rings go by the misses of everybody who has it, and a caller has both of their numbers. Those two have one set of tries, which a helper's miss on either draws on too.
 - A helper at one of the caller's two numbers shares the caller's call only when that's the number that the caller is rung on. Otherwise they get a call of their own.
 - A call that's under way at opening stays on its number. If it's then missed, that's the new day's first miss, and the next try is on the number that wasn't missed. Every opening starts a new day of tries, even a second one on the same date.

@@ -91,6 +91,14 @@ account of misses, the queue or clock changes.
 After `cut_off`, helpers on other calls are hung up on, and rung again for the next turn. The next
 `connect` counts its `held_seconds` from the `cut_off`.
 
+A drop is a `cut_off` after `ended` for the call that we dialed to the caller. It may be a bad line or
+an answering machine, and they look alike. After their first drop, the caller is dialed again at once
+on the same number. Each later one is an ordinary miss of theirs. Drops start again whenever their
+misses do, and outlast a restart. A helper's own call never counts, and nor does a conversation from
+before a restart, or a call that only ends after the `cut_off`. So nothing limits how often a helper's
+machine is rung for a caller who goes on holding, and the switch has to end a call to the caller's
+machine before it sends `cut_off`.
+
 Whenever a worker starts, the switch should send `call` for everyone who is holding, any `callback`
 that got no `queued`, and then `free` for each adviser who is ready. The new worker begins by
 repeating the last one's final `hang_up` and `release` orders, in case they were lost.

@@ -223,7 +223,7 @@ fn Desk.handle(edit self, event: Event, policy: Policy, now: Now, edit orders: L
       at = @find(who.caller) else fail Refusal.not_in_line
       :talking(adviser) = @line[at].stage else fail Refusal.not_talking
       @team.end_call(adviser, false, now)
-      @line[at].cut_off(now, edit orders)
+      @line[at].cut_off(policy.retries, now, edit orders)
     }
     :free(who) => {
       if @line.any(request => request.stage == :talking(who.adviser)) { fail Refusal.still_talking }

@@ -890,3 +890,74 @@ test "a helper's miss on either number uses one of the same tries, and doesn't c
     "750: hang up out-1-3, missed caller, hang up out-1-4, release ann",
   ]
 }
+
+// Ann's phone is picked up and put through, and then the call drops.
+fn Scene.drop(edit self, id: Str) -> Text {
+  expect @tell([answered(id)]) == "connect ann to kim"
+  @tell([ended(id), cut_off("ann"), free("kim")])
+}
+
+// Ann has had her first drop, and is being rung again as out-1-2.
+fn with_one_drop() -> Scene {
+  var scene = Scene {}
+  _ = scene.tell([callback("ann"), free("kim")])
+  expect scene.drop("out-1-1") == "keep kim for ann, dial ann as out-1-2"
+  scene
+}
+
+test "a second drop is a miss, even after a restart or the same details again" {
+  var scene = with_one_drop()
+  scene.desk = bytes.try_decode<Desk>(bytes.encode(scene.desk)) else panic("the line reads back")
+  _ = scene.desk.resume()
+  _ = scene.tell([callback("ann"), free("kim")])
+  expect scene.drop("out-1-3") == "missed caller"
+  expect scene.wait(10m) == "600: keep kim for ann, dial ann as out-1-4"
+}
+
+test "drops start again at opening, on calling in and with new details" {
+  var scene = with_one_drop()
+  _ = scene.tell([away("kim")])
+  (passed, happened) = each<(Duration, List<Event>)>(
+    (24h, []),
+    (0s, [call("ann"), ended("ann")]),
+    (0s, [callback("ann", "09:00-16:00")]),
+  )
+
+  scene.passed = passed
+  _ = scene.tell(happened + [free("kim")])
+  expect scene.drop("out-1-3") == "keep kim for ann, dial ann as out-1-4"
+  expect scene.drop("out-1-4") == "missed caller"
+}
+
+test "it's no drop if the conversation is from before a restart, or the call ends afterwards" {
+  var scene = with_one_drop()
+  _ = scene.tell([answered("out-1-2")])
+  (before, after) = each<(List<Event>?, List<Event>)>(
+    ([], [ended("out-1-2"), cut_off("ann")]),
+    ([ended("out-1-2")], [cut_off("ann")]),
+    (none, [cut_off("ann"), ended("out-1-2")]),
+  )
+
+  if before is some(happened) {
+    _ = scene.tell(happened)
+    _ = scene.desk.resume()
+  }
+
+  expect scene.tell(after + [free("kim")]) == "keep kim for ann, dial ann as out-1-3"
+  expect scene.drop("out-1-3") == "missed caller"
+}
+
+test "nor if it's a helper's own call that ends, or one that the caller made" {
+  var scene = Scene {}
+  _ = scene.tell([callback("ann", helpers: [captioner()]), call("ann"), free("kim")])
+  for n in 1..=4 {
+    id = "out-1-{n}"
+    expect scene.tell([answered(id)]) == "connect ann to kim"
+    expect scene.tell([ended(id), cut_off("ann"), free("kim")])
+      == "keep kim for ann, dial captions as out-1-{n + 1}"
+  }
+
+  _ = scene.tell([answered("out-1-5")])
+  _ = scene.tell([ended("ann"), cut_off("ann")])
+  expect not scene.desk.line[0].parties[0].has_dropped
+}

@@ -38,6 +38,7 @@ pub type Party {
   pub readonly leg: Leg = :idle,
   pub readonly misses_today: Size = 0,
   pub readonly last_missed: Text? = none,  // the number of the last of those misses
+  pub readonly has_dropped: Bool = false,  // since their misses last started again
   rest: Rest = :over,
 }
 
@@ -179,6 +180,11 @@ pub spec fn Party.is_as_before(self, was: Party) -> Bool {
 }
 
 pub spec fn Party.has_same_misses(self, was: Party) -> Bool {
+  @has_same_tries(was) and @has_dropped == was.has_dropped
+}
+
+// The same, but for a drop.
+pub spec fn Party.has_same_tries(self, was: Party) -> Bool {
   @misses_today == was.misses_today and @last_missed == was.last_missed and @rest == was.rest
 }
 
@@ -186,16 +192,20 @@ pub spec fn Party.has_same_misses(self, was: Party) -> Bool {
 pub spec fn Party.has_missed(self, was: Party, retries: Retries) -> Bool {
   @last_missed == was.number()
     and @misses_today == was.misses_today + 1
+    and @has_dropped == was.has_dropped
     and if @contact is not none and @misses_today >= retries.tries_per_day {
       @rest is :until_tomorrow
     }
 }
 
 pub spec fn Party.keeps_misses(self, was: Party) -> Bool {
-  @has_same_misses(was) or @misses_today > was.misses_today
+  (@has_dropped or not was.has_dropped)
+    and (@has_same_tries(was) or @misses_today > was.misses_today)
 }
 
-pub spec fn Party.has_no_misses(self) -> Bool { @misses_today == 0 and @last_missed is none }
+pub spec fn Party.has_no_misses(self) -> Bool {
+  @misses_today == 0 and @last_missed is none and not @has_dropped
+}
 
 // The first try is on `phone`. With two numbers, no try is on the one that was just missed.
 pub spec fn Party.is_right_to_try(self, number: Str) -> Bool {
@@ -222,14 +232,18 @@ pub fn Party.miss(edit self, number: Text?, earlier: Size, retries: Retries, now
   now.moment + retries.pause
 }
 
+pub fn Party.note_drop(edit self) { @has_dropped = true }
+
 pub fn Party.begin_day(edit self) {
   @misses_today = 0
   @last_missed = none
+  @has_dropped = false
   if @rest is :until_tomorrow { @rest = :over }
 }
 
 fn Party.forget_misses(edit self) {
   @misses_today = 0
   @last_missed = none
+  @has_dropped = false
   @rest = :over
 }

@@ -37,6 +37,8 @@ pub type Request {
   // and then they're still holding on it.
   call_in_doubt: Text? = none,
   pub readonly is_inherited: Bool = false,  // The conversation began under an earlier worker.
+  // The number that we dialed the caller on, if that call has ended during the conversation.
+  pub readonly lost_number: Text? = none,
   pub readonly not_before: LocalMinute? = none,
 }
   // No phone rings unless an adviser is set aside.
@@ -54,7 +56,7 @@ pub type Request {
   claim every method except [postpone] { @not_before == old @not_before }
 
   // Nothing changes the caller's tries, or which number is next, but a miss or a fresh start.
-  claim every method except [call_ended, review, miss, call_in, agree, begin_day] {
+  claim every method except [call_ended, cut_off, review, miss, call_in, agree, begin_day] {
     @parties[0].has_same_misses((old @parties)[0])
   }
 
@@ -246,10 +248,14 @@ pub fn Request.call_ended(
     @parties[0].has_same_misses(was)
   }
 
+  claim @lost_number
+    == if @stage is :talking(_) and was.call() == call { was.number() } else { old @lost_number }
+
   at = @parties.find_where(party => party.call() == call) else return
   is_miss = @parties[at].leg is not :on_line(OnLine { is_miss_if_ended: false, .. })
   number = copy @parties[at].number()
   @forget_call(call)
+  if at == 0 and @stage is :talking(_) { @lost_number = number }
   if is_miss and @stage is :dialing(_, _) and not @is_held_back(now) {
     @miss(at, number, retries, now, edit orders)
   }
@@ -430,11 +436,28 @@ pub fn Request.break_off(edit self, edit orders: List<Order>) {
 
 // The same, but the caller goes on holding, with whoever shares their call. That's not so for an
 // inherited conversation, since its calls may have ended while no worker was there to hear of it.
-pub fn Request.cut_off(edit self, now: Now, edit orders: List<Order>) {
+pub fn Request.cut_off(edit self, retries: Retries, now: Now, edit orders: List<Order>) {
   claim if are_quiet(old orders) { are_quiet(orders) }
   claim @holds_on(old self, old orders, orders)
 
+  // The first drop costs nothing, and each later one is a miss on the number that was dialed.
+  spec was = (old @parties)[0]
+  spec is_drop = old @lost_number is not none and not old @is_inherited
+  claim @parties[0].has_dropped == (is_drop or was.has_dropped)
+  claim if is_drop and was.has_dropped {
+    @parties[0].misses_today == was.misses_today + 1 and @parties[0].last_missed == old @lost_number
+  } else {
+    @parties[0].has_same_tries(was)
+  }
+
   if @is_inherited { return @break_off(edit orders) }
+
+  // This is a drop: a bad line or an answering machine, which look alike.
+  if copy @lost_number is some(number) {
+    if @parties[0].has_dropped { @miss(0, number, retries, now, edit orders) }
+    @parties[0].note_drop()
+  }
+
   @parties[0].hold_again(now)
   @leave_adviser(copy @parties[0].call(), edit orders)
 }
@@ -455,6 +478,7 @@ fn Request.leave_adviser(edit self, spared: Text?, edit orders: List<Order>) {
   }
 
   @call_in_doubt = none
+  @lost_number = none
   @is_inherited = false
   @stage = :waiting
 }
