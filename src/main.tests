@@ -816,3 +816,29 @@ test "an answering machine uses up the caller's tries, and others are helped bet
     expect last_owed(process.stdout()).map(owed => (owed.ticket, owed.misses_today)) == [(1, 3)]
   })
 }
+
+fn cancellation(caller: Str) -> Text { "\{\"event\":\"cancel\",\"caller\":\"{caller}\"}\n" }
+
+test "a switch that repeats what went unanswered has nobody dialed who postponed or canceled"
+    with scenarios {
+  with_tool(() => {
+    said = callback_in("00:00-24:00")
+      + postponement("ann", "2099-03-05 14:00")
+      + callback_in("00:00-24:00", "bob", "0202")
+      + cancellation("bob")
+    first = run_command("run line", input: said + cancellation("cy"))
+    expect first.exit_code == 0
+    expect kinds_in(first.stdout) == "queued queued queued canceled refused report"
+    expect first.stdout.lines()[3] == `{"order":"canceled","caller":"bob"}`
+    anns: List<Text> = ["ann #1 behind 0: 2027-03-01 09:00", "ann #1 behind 0: 2099-03-05 14:00"]
+    expect queued_in(first.stdout) == anns + ["bob #2 behind 1: 2027-03-01 09:00"]
+    expect numbers_in(first.stdout) == ["ann 0101 -"]
+
+    second = run_command("run line", input: "{said}{kim_is_free}\n")
+    expect second.exit_code == 0
+    expect kinds_in(second.stdout) == "queued queued queued canceled report"
+    expect queued_in(second.stdout) == anns + ["bob #3 behind 1: 2027-03-01 09:00"]
+    expect last_owed(second.stdout).map(owed => (owed.caller, owed.earliest))
+      == [("ann", minute("2099-03-05 14:00"))]
+  })
+}
