@@ -78,6 +78,7 @@ fn count(edit tally: Tally, order: Order) {
     }
     :queued(_)
       | :ask_hours(_)
+      | :canceled(_)
       | :set_aside(_)
       | :release(_)
       | :hang_up(_)

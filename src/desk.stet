@@ -194,6 +194,9 @@ fn Desk.handle(edit self, event: Event, policy: Policy, now: Now, edit orders: L
     }
   }
 
+  // The switch repeats whatever isn't confirmed.
+  claim if succeeds { ends_by_confirming(orders, event) }
+
   claim if succeeds { follows_advisers(old @team, @team, [event]) }
   claim keeps_misses(old @line, @line, [event])
   claim adds_at_back(old self, self)

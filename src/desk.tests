@@ -34,6 +34,7 @@ fn in_short(order: Order) -> Text? {
   match order {
     :queued(_) => none
     :ask_hours(asked) => "ask {asked.caller} for hours"
+    :canceled(canceled) => "canceled {canceled.caller}"
     :set_aside(kept) => "keep {kept.adviser} for {kept.caller}"
     :release(released) => "release {released.caller}"
     :dial(dial) => "dial {dial.phone} as {dial.call}"
@@ -177,7 +178,7 @@ test "a caller who is cut off goes back to their place, and one who cancels leav
   expect scene.tell([ended("ann"), :cut_off(Caller { caller: "ann" }), free("kim")])
     == "keep kim for ann, dial ann as out-1-1"
   expect scene.tell([:cancel(Caller { caller: "ann" })])
-    == "hang up out-1-1, release ann, connect bob to kim"
+    == "hang up out-1-1, release ann, canceled ann, connect bob to kim"
   expect scene.callers() == "bob"
 }
 

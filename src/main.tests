@@ -306,6 +306,8 @@ test "whichever orders are lost, the next worker puts the switch right" with sce
 
     next = start_command("run state")
     exchange(edit board, next, [])
+    repeats = board.take_repeats()
+    exchange(edit board, next, repeats)
     holding = copy board.holding
     exchange(
       edit board,
@@ -840,5 +842,74 @@ test "a switch that repeats what went unanswered has nobody dialed who postponed
     expect queued_in(second.stdout) == anns + ["bob #3 behind 1: 2027-03-01 09:00"]
     expect last_owed(second.stdout).map(owed => (owed.caller, owed.earliest))
       == [("ann", minute("2099-03-05 14:00"))]
+  })
+}
+
+type Wish = callback | postpone | bring_forward | cancel
+type Mishap = lost_orders | signal | kill | full_disk
+
+// What Ann or Bob says, and what befalls the worker just before it, if anything does.
+data Remark { is_bobs: Bool, wish: Wish, mishap: Mishap? }
+type Remarks = List<Remark> where it.size <= 8
+
+fn Remark.caller(self) -> Str {
+  if @is_bobs { "bob" } else { "ann" }
+}
+
+fn Remark.line(self) -> Text {
+  match @wish {
+    :callback => callback_in("00:00-24:00", @caller(), @caller())
+    :postpone => postponement(@caller(), "2099-03-05 14:00")
+    :bring_forward => postponement(@caller(), "2020-01-06 09:00")
+    :cancel => cancellation(@caller())
+  }
+}
+
+// Whether the caller's last word was for a callback now.
+fn wants_a_call(caller: Str, remarks: [Remark]) -> Bool {
+  own = remarks.filter(remark => remark.caller() == caller).map(remark => remark.wish)
+  own.last_where(wish => wish is :callback | :cancel) == Wish.callback
+    and own.last() != Wish.postpone
+}
+
+fn restart(edit board: Board, last: HostProcess) -> HostProcess {
+  last.close_input()
+  _ = last.wait_for_exit(1s)
+  set_disk_fault(:ok, optional: true)
+  next = start_command("run line")
+  exchange(edit board, next, [])
+  repeats = board.take_repeats()
+  exchange(edit board, next, repeats)
+  next
+}
+
+test "whenever a worker ends, just those whose last word was for a call are dialed" (
+  remarks: Remarks,
+  is_restarted_late: Bool,
+) with scenarios {
+  with_tool(() => {
+    var board = Board {}, process = start_command("run line")
+    wait(1s)
+    for remark in remarks {
+      match remark.mishap {
+        some(:lost_orders) => process.close_output()
+        some(:signal) => process.signal(:term)
+        some(:kill) => process.signal(:kill)
+        some(:full_disk) => set_disk_fault(:full, optional: true)
+        none => {}
+      }
+
+      exchange(edit board, process, [remark.line()])
+      if remark.mishap is not none and not is_restarted_late {
+        process = restart(edit board, process)
+      }
+    }
+
+    process = restart(edit board, process)
+    expect board.unanswered.is_empty()
+    exchange(edit board, process, [kim_is_free, lee_is_free])
+    expect board.kept == Set.of(
+      ["ann", "bob"].filter(caller => wants_a_call(caller, remarks)).map(caller => "{caller}")
+    )
   })
 }

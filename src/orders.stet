@@ -7,6 +7,7 @@ import ./report { Report }
 pub type Order =
   | queued(Queued)       // A call, a callback or a postponement has been recorded.
   | ask_hours(AskHours)  // That callback has no time that suits everyone.
+  | canceled(Canceled)   // A cancellation has been recorded.
   | set_aside(SetAside)  // This adviser is now the one who is kept for the caller.
   | release(Release)     // No adviser is kept for the caller any more.
   | dial(Dial)
@@ -33,6 +34,7 @@ pub type Role = caller | relative | captioner
 pub data Queued { caller: Text, ticket: Int, ahead: Int, earliest: LocalMinute? = none }
 
 pub data AskHours { caller: Text }
+pub data Canceled { caller: Text }
 pub data SetAside { caller: Text, adviser: Text }
 pub data Release { caller: Text }
 

@@ -47,6 +47,7 @@ data Person {
 data Due {
   tickets: List<(Text, Int, Int?)> = [],  // each with the number of its `earliest`
   unsuited: List<Text> = [],              // the callers who have to be asked for other hours
+  cancellations: List<Text> = [],
   hang_ups: List<Text> = [],
   misses: List<Missed> = [],
   refusals: List<Text> = [],
@@ -232,6 +233,7 @@ fn Referee.hear(edit self, event: Event, now: Moment) {
       at = @position(who.caller)
       for index in 0..@line[at].parties.size { @must_hang_up(at, index) }
       _ = @line.remove(at)
+      @due.cancellations.push(who.caller)
     }
     :helped(who) => _ = @line.remove(@position(who.caller))
     :cut_off(who) => @cut_off(@position(who.caller), now)
@@ -384,6 +386,7 @@ fn Referee.obey(edit self, order: Order, now: Moment) {
     :queued(queued) =>
       expect @due.tickets.remove(0) == (queued.caller, queued.ticket, queued.earliest?.number)
     :ask_hours(asked) => expect @due.unsuited.remove(0) == asked.caller
+    :canceled(canceled) => expect @due.cancellations.remove(0) == canceled.caller
     :set_aside(kept) => @line[@position(kept.caller)].adviser = kept.adviser
     :release(released) => if @find(released.caller) is some(at) {
       (@line[at].adviser, @line[at].had_turn) = (none, false)

@@ -64,6 +64,19 @@ spec fn is_impossible(event: Event, line: [Request]) -> Bool? {
   }
 }
 
+// A callback, a postponement or a cancellation is answered after whatever else it brings, except
+// that `ask_hours` follows its `queued`.
+spec fn ends_by_confirming(given: [Order], event: Event) -> Bool {
+  match event {
+    :callback(Callback { caller, .. }) | :postpone(Postpone { caller, .. }) => {
+      after = if given.last() is some(:ask_hours(_)) { 1 } else { 0 }
+      given.get(given.size - 1 - after) is some(:queued(queued)) and queued.caller == caller
+    }
+    :cancel(who) => given.last() is some(:canceled(canceled)) and canceled.caller == who.caller
+    else => true
+  }
+}
+
 spec fn is_owed(caller: Str, line: [Request]) -> Bool {
   any request in line {
     request.place.caller == caller and request.parties[0].contact is not none
