@@ -18,6 +18,7 @@
 12. If I miss a call on one of my two numbers, my next try that day is on the other, unless I've called in or changed my details.
 13. A miss on either of my numbers uses up one of the same tries.
 14. My answering machine can't keep others waiting for ever.
+15. A confirmed callback, postponement or cancellation survives a restart or a second worker.
 
 ## Other rules
 - Nobody waits for their old adviser. The preference only chooses among advisers who are free.
@@ -53,4 +54,5 @@
 - After closing, no new turns are given except to those ahead of a call that's being dialed. Callbacks are still taken. A line that's always open closes and reports at midnight.
 - A wait is counted from first joining the line, nights included. A caller who is cut off and put through again counts as two connections. A connection after closing is in the next day's report.
 - Stopping or restarting the worker hangs up the calls that it dialed and that aren't with an adviser. Only the last step's `hang_up` and `release` orders are repeated after a restart, so the switch has to act on all that was written before those.
+- An event that the switch repeats after a restart is taken like any other. So a `cancel` that had been saved is refused the second time, and a `postpone` is refused until an `ask_outcome` for that caller has had its `cut_off`.
 - Who helped each caller, and how long each phone takes to answer, are kept for good in the worker's folder, which only its owner can read.

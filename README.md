@@ -74,6 +74,7 @@ is a miss.
 |-|-|
 | `queued` | The call, callback or postponement is saved, with this `ticket` and so many `ahead`. After the last two it has `earliest`, unless no time suits everyone. |
 | `ask_hours` | It follows `queued` if `caller` was already owed a callback, and after their `callback` or `postpone` no time suits everyone. They keep their place and stay owed, so ask them for other hours. Anybody else's callback is refused. |
+| `canceled` | The `cancel` for `caller` is saved. It comes after any `hang_up` and `release` for it. |
 | `set_aside`, `release` | `adviser` is now the one kept for `caller`, or nobody is any more. |
 | `dial` | Ring `phone` as `call`. Never ring after `ring_until`. |
 | `hang_up` | End `call`, if it hasn't ended. |
@@ -99,9 +100,10 @@ before a restart, or a call that only ends after the `cut_off`. So nothing limit
 machine is rung for a caller who goes on holding, and the switch has to end a call to the caller's
 machine before it sends `cut_off`.
 
-Whenever a worker starts, the switch should send `call` for everyone who is holding, any `callback`
-that got no `queued`, and then `free` for each adviser who is ready. The new worker begins by
-repeating the last one's final `hang_up` and `release` orders, in case they were lost.
+Whenever a worker starts, the switch should begin by repeating, in their first order, every
+`callback`, `postpone` and `cancel` that got no `queued`, `canceled` or `refused`. Then it should send
+`call` for everyone who is holding, and then `free` for each adviser who is ready. The new worker
+begins by repeating the last one's final `hang_up` and `release` orders, in case they were lost.
 
 ## What's proved
 

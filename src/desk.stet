@@ -8,7 +8,9 @@ import ./earliest
 import ./events { Call, Callback, Event, Helper, Postpone }
 import ./history { History }
 import ./hours { LocalMinute, Now, Window }
-import ./orders { AskHours, HangUp, Obstacle, Order, Queued, Refused, Role, Talk, are_quiet }
+import ./orders {
+  AskHours, Canceled, HangUp, Obstacle, Order, Queued, Refused, Role, Talk, are_quiet,
+}
 import ./party { Contact, Retries }
 import ./phones
 import ./report { Owed, Report, Tally }
@@ -335,6 +337,7 @@ fn Desk.cancel(edit self, caller: Str, now: Now, edit orders: List<Order>) {
   @break_off(at, now, edit orders)
   @line[at].hang_up_all(edit orders)
   _ = @line.remove(at)
+  orders.push(:canceled(Canceled { caller }))
 }
 
 fn Desk.finish(edit self, caller: Str, now: Now) {

@@ -208,11 +208,14 @@ test "agreed hours, opening hours and the report's date go by the local clock" w
 test "news that brings no order is saved too" with scenarios {
   with_tool(() => {
     process = start_command("run state")
-    say(process, [ann_wants_a_callback])
+    say(process, [ann_wants_a_callback, bob_calls])
     say(process, [`{"event":"cancel","caller":"ann"}`])
+    say(process, [ended("c1")])
     process.signal(:kill)
     wait(1s)
-    expect run_command("report state").stdout.contains("Callbacks still owed: 0")
+    expect kinds_in(process.stdout()) == "queued queued canceled"
+    expect run_command("report state").stdout
+      .ends_with("Hung up without a callback: 1\nCallbacks still owed: 0\n")
   })
 }
 
