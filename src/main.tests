@@ -1,5 +1,6 @@
 // These tests run the real main on a simulated machine, and play the switch.
 import codec
+import io
 import json
 import server/scenarios {
   HostProcess, power_loss, read_file, read_file_bytes, run_command, set_disk_fault, start_command,
@@ -914,5 +915,38 @@ test "whenever a worker ends, just those whose last word was for a call are dial
     expect board.kept == Set.of(
       ["ann", "bob"].filter(caller => wants_a_call(caller, remarks)).map(caller => "{caller}")
     )
+  })
+}
+
+// As `mv line old && cp -a old line` does.
+fn replace_folder() {
+  io.rename("line", "old")
+  io.make_folders("line")
+  if read_file_bytes("old/line") is some(saved) { write_file("line/line", saved) }
+}
+
+fn owed_callers() -> List<Text> {
+  last_owed(run_command("run line").stdout).map(owed => owed.caller)
+}
+
+test "a worker whose folder has been replaced stops, and the next one's promises are kept"
+    with scenarios {
+  with_tool(() => {
+    first = start_command("run line")
+    say(first, [ann_wants_a_callback])
+    replace_folder()
+    second = run_command("run line", input: callback_in("00:00-24:00", "bob", "0202"))
+    expect queued_in(second.stdout) == ["bob #2 behind 1: 2027-03-01 09:00"]
+
+    left = read_file_bytes("old/line")
+    match each("event", "signal", "end") {
+      "event" => say(first, [callback_in("00:00-24:00", "cy", "0303")])
+      "signal" => first.signal(:term)
+      else => first.close_input()
+    }
+
+    expect first.wait_for_exit(1s) == 1 and first.stderr().contains("replaced")
+    expect kinds_in(first.stdout()) == "queued" and read_file_bytes("old/line") == left
+    expect owed_callers() == ["ann", "bob"]
   })
 }
