@@ -6,6 +6,7 @@ import server/scenarios {
   HostProcess, power_loss, read_file, read_file_bytes, run_command, set_disk_fault, start_command,
   wait, write_file,
 }
+import sim
 import ./board { Board }
 import ./events { Call, Event }
 import ./helpers { minute }
@@ -921,7 +922,7 @@ test "whenever a worker ends, just those whose last word was for a call are dial
 // As `mv line old && cp -a old line` does.
 fn replace_folder() {
   io.rename("line", "old")
-  io.make_folders("line")
+  io.make_private_folders("line")
   if read_file_bytes("old/line") is some(saved) { write_file("line/line", saved) }
 }
 
@@ -948,5 +949,36 @@ test "a worker whose folder has been replaced stops, and the next one's promises
     expect first.wait_for_exit(1s) == 1 and first.stderr().contains("replaced")
     expect kinds_in(first.stdout()) == "queued" and read_file_bytes("old/line") == left
     expect owed_callers() == ["ann", "bob"]
+  })
+}
+
+test "whenever the folder is replaced, all that either worker has confirmed is kept"
+    with scenarios {
+  with_tool(() => {
+    _ = run_command("run line", input: callback_in("00:00-24:00", "di", "0404"))
+    operation = each(1..=100)
+    (first, second) = sim.pause_at_file_operation(
+      operation,
+      1m,
+      () => run_command("run line", input: callback_in("00:00-24:00") + cancellation("di")),
+      _ => {
+        replace_folder()
+        run_command("run line", input: callback_in("00:00-24:00", "bob", "0202"))
+      },
+    )
+
+    if operation == 100 { expect second is none }  // So no operation was left out.
+    owed = owed_callers()
+    expect owed.has("bob") == (second is not none)
+    for order in orders_in(first.stdout) {
+      if order is :queued(queued) { expect owed.has(queued.caller) }
+      if order is :canceled(canceled) { expect not owed.has(canceled.caller) }
+    }
+
+    // If it was replaced as the lock was being taken, the first worker is turned away.
+    if first.exit_code != 0 {
+      is_turned_away = first.stdout == "" and first.stderr.contains("another worker")
+      expect first.exit_code == 1 and (is_turned_away or first.stderr.contains("replaced"))
+    }
   })
 }
