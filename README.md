@@ -30,7 +30,8 @@ Kim is kept for her while Bob holds:
   It judges who can be rung by the last worker's opening hours.
 
 It exits with 1 if it can't read, save or write, and with 2 for a wrong option. After a signal, it
-ends by that signal.
+ends by that signal. A worker whose folder has been moved, removed or replaced saves nothing more and
+gives no more orders. When it would next save, even after a signal, it says why and exits with 1.
 
 | `event` | Fields | Meaning |
 |-|-|-|

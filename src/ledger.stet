@@ -58,8 +58,39 @@ fn checked_contents(saved: [u8]) -> [u8] {
   rest[4..]
 }
 
-// It has callers' phone numbers, so only its owner may read it.
-pub fn save(folder: Path, ledger: Ledger) {
+// The folder that a worker has to itself. Its lock stays with the folder, and not with the path.
+pub type Home { pub readonly path: Path, folder: io.Folder, lock: io.Lock }
+
+// Fails as busy if another worker has the folder.
+pub fn Home.open(take path: Path) -> Home {
+  folder = io.Folder.open_to_edit(path)
+  lock = folder.lock(0s)
+  Home { path, folder, lock }
+}
+
+pub data Replaced {}
+
+Replaced is Shown {
+  fn text(self) -> LogLine {
+    "the folder has been replaced or removed since this worker started"
+  }
+}
+
+fn Home.check_place(self) {
+  (ours, named) = (@folder.stat(), io.stat(@path))
+  if not (ours is some(a) and named is some(b) and a.is_same_file(b)) { fail Replaced {} }
+}
+
+// Fails unless the ledger is where the next worker will look for it. The folder can be replaced at
+// any moment, so this only writes to the one that's locked, and looks again afterwards.
+pub fn save(home: Home, ledger: Ledger) {
   contents = bytes.encode(ledger)
-  io.save_private("{folder}/line", concat([mark, crc.crc32(0, contents).le_bytes(), contents]))
+  saved = concat([mark, crc.crc32(0, contents).le_bytes(), contents])
+  home.check_place()
+
+  // It has callers' phone numbers, so only its owner may read it. Saving over the old file would
+  // keep that one's permissions.
+  home.folder.save("line.new", saved, mode: 0o600, durable: false)
+  home.folder.rename("line.new", "line")
+  home.check_place()
 }

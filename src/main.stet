@@ -51,13 +51,17 @@ fn run(folder: Path, options: Run) {
   }
 
   io.make_private_folders(folder)
-  _lock = io.lock("{folder}/", 0s) catch io.Error { reason: :busy, .. } {
+  home = ledger.Home.open(folder) catch io.Error { reason: :busy, .. } {
     fail error.other("another worker is using that folder")
   }
 
-  (_, received) = sockets.until_signal([:int, :term, :hup], grace, () => {
-    worker.run(folder, policy, local_zone)
+  // This failure is passed out as a value, so that it exits with 1 even after a signal.
+  (is_replaced, received) = sockets.until_signal([:int, :term, :hup], grace, () => {
+    worker.run(home, policy, local_zone) catch ledger.Replaced(_) { return true }
+    false
   })
+
+  if is_replaced { fail ledger.Replaced {} }
 
   // Events may be left unread, so this mustn't look like the end of the input.
   if received is some(signal) { Signals.exit_with_signal(signal) }

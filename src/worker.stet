@@ -7,7 +7,7 @@ import zone { Zone }
 import ./desk { Desk, Policy }
 import ./events { Event }
 import ./hours { Now }
-import ./ledger { Ledger }
+import ./ledger { Home, Ledger }
 import ./orders { Order, Refused }
 
 // How often the clock is looked at while the switch says nothing.
@@ -23,7 +23,7 @@ InputBroke is Shown {
 type News { events: List<Event> = [], refusals: List<Order> = [], is_last: Bool = false }
 
 // Works until the events end or the task is canceled, and then stops every phone that's ringing.
-pub fn run(folder: Path, policy: Policy, local_zone: Zone) {
+pub fn run(home: Home, policy: Policy, local_zone: Zone) {
   claim never uses Stdout except [commit]
 
   // No step is taken until the last worker's advisers and calls have been let go of.
@@ -42,21 +42,21 @@ pub fn run(folder: Path, policy: Policy, local_zone: Zone) {
   // `report` goes by the opening hours that are saved.
   claim before ledger.save(_, saved) { saved.policy == policy }
 
-  var state = ledger.load(folder) else Ledger { desk: Desk.new(), policy }
+  var state = ledger.load(home.path) else Ledger { desk: Desk.new(), policy }
   state.policy = policy
   var lines = streams.LineReader.new(system.no_limit)
   leftovers = state.endings.map(ending => ending.order()) + state.desk.resume()
-  commit(folder, edit state, leftovers)
+  commit(home, edit state, leftovers)
   loop {
     news = listen(edit lines)
     now = Now.at(Clock.now(), local_zone)
     if news.is_last {
       given = state.desk.stop(news.events, policy, now)
-      return commit(folder, edit state, news.refusals + given)
+      return commit(home, edit state, news.refusals + given)
     }
 
     given = news.refusals + state.desk.step(news.events, policy, now)
-    if not (given.is_empty() and news.events.is_empty()) { commit(folder, edit state, given) }
+    if not (given.is_empty() and news.events.is_empty()) { commit(home, edit state, given) }
   }
 }
 
@@ -87,7 +87,7 @@ fn listen(edit lines: streams.LineReader) -> News {
 }
 
 // A signal doesn't cut this short.
-fn commit(folder: Path, edit state: Ledger, given: [Order]) {
+fn commit(home: Home, edit state: Ledger, given: [Order]) {
   // Nobody is told that they have a place until it would survive a power cut.
   claim before io.write_stdout(_) { ledger.save(_, _) returned _ }
   claim before io.write_stdout(text) { text == orders.to_lines(given) }
@@ -100,7 +100,7 @@ fn commit(folder: Path, edit state: Ledger, given: [Order]) {
 
   state.endings = given.filter_map(order => ledger.ending_of(order))
   tasks.uncanceled(forever, () => {
-    ledger.save(folder, state)
+    ledger.save(home, state)
     io.write_stdout(orders.to_lines(given))
   })
 }

@@ -51,3 +51,21 @@ await '"order":"hang_up","call":"out-1-3"'
 (umask 0 && "$PROGRAM" run private < /dev/null > /dev/null)
 [ "$(ls -ld private | cut -c1-10)" = drwx------ ]
 [ "$(ls -l private/line | cut -c1-10)" = -rw------- ]
+
+# So is a saved line that was restored with other permissions.
+chmod 644 private/line
+"$PROGRAM" run private < /dev/null > /dev/null
+[ "$(ls -l private/line | cut -c1-10)" = -rw------- ]
+
+# The folder is restored while a worker runs. That one stops, and leaves the next one's line alone.
+start
+echo '{"event":"postpone","caller":"ann","not_before":"2099-03-05 14:00"}' >&3
+await '"order":"queued"'
+mv state old && cp -a old state
+echo '{"event":"callback","caller":"cy","phone":"0303","hours":["00:00-24:00"]}' |
+  "$PROGRAM" run state > /dev/null
+kill -TERM "$worker"
+status=0
+wait "$worker" || status=$?
+[ "$status" = 1 ]
+"$PROGRAM" report state | grep -q 'Callbacks still owed: 2'
