@@ -982,3 +982,47 @@ test "whenever the folder is replaced, all that either worker has confirmed is k
     }
   })
 }
+
+// Ann's callback on two numbers, with a relative on one of them.
+fn ann_with_relative_on(phone: Str) -> Text {
+  helpers = `,"helpers":[{"role":"relative","phone":"` + phone + `","hours":["00:00-24:00"]}]}`
+  callback_on("ann", "0101", "0770").replace("}", helpers)
+}
+
+test "calling in or new details give the tries back, though a relative's miss used the last"
+    with scenarios {
+  with_tool(() => {
+    process = start_command("run line --retry-after 1s")
+    say(process, [ann_with_relative_on("0101"), kim_is_free])
+    expect tries_after(process, [ended("out-1-1")])
+      == "missed caller, out-1-2 caller 0770 180, out-1-3 relative 0101 180"
+    misses = tries_after(process, [ended("out-1-2"), ended("out-1-3")])
+    wait(1s)
+
+    heard = process.stdout().size
+    (line, expected) = each<(Text, Text)>(
+      (`{"event":"call","caller":"ann","call":"c1"}`, "out-1-4 relative 0101 180"),
+      (
+        ann_with_relative_on("0101").replace(`"helpers"`, `"answer_seconds":60,"helpers"`),
+        "out-1-4 caller 0101 210",
+      ),
+    )
+
+    expect tries_after(process, [line]) == expected
+    expect kinds_in(process.stdout()[heard..]) == "queued set_aside dial"
+    expect queued_in(process.stdout()[heard..])[0].starts_with("ann #1 ")
+    expect misses == "missed caller for today, missed relative for today"
+  })
+}
+
+test "so does dropping a relative who missed" with scenarios {
+  with_tool(() => {
+    process = start_command("run line --retry-after 1s")
+    say(process, [ann_with_relative_on("0770"), kim_is_free])
+    _ = tries_after(process, [ended("out-1-2")])
+    _ = tries_after(process, [ended("out-1-4")])
+    expect tries_after(process, [ended("out-1-5")]) == "missed caller for today"
+    alone = callback_on("ann", "0101", "0770").replace("}", `,"helpers":[]}`)
+    expect tries_after(process, [alone]) == "out-1-7 caller 0770 180"
+  })
+}
