@@ -181,3 +181,82 @@ test "and in a fixed set with bad lines and answering machines" {
 
   expect later_drops >= 500
 }
+
+const house_phones: List<Text> = ["home", "mobile", "son", "work"]
+
+fn Dice.house_helpers(edit self) -> List<Helper>? {
+  if @rng.chance(0.6) { return none }
+  List.filled_by(@pick([0, 1, 1, 2]), _ => Helper {
+    role: if @rng.chance(0.7) { :relative } else { :captioner },
+    phone: @pick(house_phones),
+    hours: windows("00:00-24:00"),
+    answer_seconds: @pick([5, 60, 60]),
+  })
+}
+
+// Everybody is in all day, but they have only four phones among them, and most calls are missed.
+fn Dice.house_event(edit self, callers: [Text]) -> Event {
+  caller = @pick(callers)
+  adviser = @pick(["kim", "lee", "max"])
+  dialed = @pick(["out-0-0"] + @dialed.last_items(3))
+  match @rng.below(24) {
+    0 => :call(Call { caller, call: "from {caller}", helpers: @house_helpers() })
+    1..=2 => :callback(Callback {
+      caller,
+      phone: @pick(house_phones),
+      other_phone: @other_phone(),
+      hours: windows("00:00-24:00"),
+      answer_seconds: @pick([5, 60, 60]),
+      helpers: @house_helpers(),
+    })
+    3..=6 => :answered(CallId { call: dialed })
+    7..=14 => :ended(CallId { call: dialed })
+    15..=16 => :ended(CallId { call: "from {caller}" })
+    17..=18 => :helped(Caller { caller })
+    19 => :cut_off(Caller { caller })
+    20..=22 => :free(Adviser { adviser })
+    else => :away(Adviser { adviser })
+  }
+}
+
+// An evening in one household, until well past midnight.
+fn play_house(seed: Int, callers: [Text]) -> Referee {
+  var dice = Dice { rng: random.new(seed), has_days: false, has_other_phones: true }
+  policy = Policy {
+    open: windows("00:00-24:00")[0],
+    retries: Retries { tries_per_day: dice.pick([2, 3, 4]), pause: dice.pick([1s, 2m]) },
+  }
+
+  var state = Desk.new(), judge = Referee.new(policy), passed = 0s
+  while passed < 3h {
+    passed += dice.pick([0s, 1s, 1s, 20s, 4m])
+    now = at("22:00", passed)
+    if dice.rng.chance(0.01) {
+      state = bytes.try_decode<Desk>(bytes.encode(state)) else panic("the line reads back")
+      judge.watch_restart(state.resume(), now.moment)
+    }
+
+    happened = List.filled_by(dice.pick([0, 1, 1, 2, 6]), _ => dice.house_event(callers))
+    given = state.step(happened, policy, now)
+    judge.watch(happened, given, now.moment)
+    for order in given {
+      if order is :dial(dial) { dice.dialed.push(dial.call) }
+    }
+  }
+
+  judge
+}
+
+test "tries go by the misses that still count, whoever shares a phone" (seed: u32) {
+  _ = play_house(seed, ["ann"])
+}
+
+test "that's so in a fixed set of evenings, in which many misses come with the last try" {
+  set_time_limit(120s)
+  var withdrawn_retries = 0
+  for seed in 0..1000 {
+    withdrawn_retries += play_house(seed, ["ann"]).withdrawn_retries
+  }
+
+  expect withdrawn_retries >= 100
+}

@@ -5,7 +5,7 @@ import time
 import ./desk { Policy }
 import ./events { Callback, Event, Helper }
 import ./hours { LocalMinute, Window }
-import ./orders { Connect, Dial, Missed, Order, Role }
+import ./orders { Connect, Dial, Order, Role }
 import ./party { Contact }
 
 // A call. Each party who shares it has a copy.
@@ -26,7 +26,6 @@ data Party {
   misses: Int = 0,
   drops: Int = 0,
   is_other_next: Bool = false,
-  has_tries: Bool = true,
   rests_until: Moment = Moment.epoch(),
 }
 
@@ -43,13 +42,16 @@ data Person {
   put_through_on: Text? = none,  // the number, if the caller was dialed for this conversation
 }
 
+// A `missed` order, and the number that it's about.
+data Miss { caller: Text, role: Role, number: Text, retry_after: Moment? }
+
 // The orders that the present step has to give.
 data Due {
   tickets: List<(Text, Int, Int?)> = [],  // each with the number of its `earliest`
   unsuited: List<Text> = [],              // the callers who have to be asked for other hours
   cancellations: List<Text> = [],
   hang_ups: List<Text> = [],
-  misses: List<Missed> = [],
+  misses: List<Miss> = [],
   refusals: List<Text> = [],
   questions: List<Text> = [],  // the callers whose outcome has to be asked for
 }
@@ -62,9 +64,10 @@ pub type Referee {
   on_duty: Set<Text> = Set(),
   free: Set<Text> = Set(),
   due: Due = Due {},
-  pub readonly early_dials: Int = 0,  // those that were made before the adviser was free
-  pub readonly other_dials: Int = 0,  // those to a caller's other phone
-  pub readonly later_drops: Int = 0,  // those that were misses
+  pub readonly early_dials: Int = 0,        // those that were made before the adviser was free
+  pub readonly other_dials: Int = 0,        // those to a caller's other phone
+  pub readonly later_drops: Int = 0,        // those that were misses
+  pub readonly withdrawn_retries: Int = 0,  // misses that came with the last of the same tries
 }
 
 pub fn Referee.new(policy: Policy) -> Referee { Referee { policy } }
@@ -78,6 +81,7 @@ pub fn Referee.watch(edit self, happened: [Event], given: [Order], now: Moment) 
   for at in 0..@line.size { @share_calls(at, now) }
   before = copy self
   for order in given { @obey(order, now) }
+  @check_misses(given)
   expect @due == Due {}
   @check_advisers(now)
   @check_places(before, now)
@@ -122,9 +126,11 @@ fn Referee.follow_calendar(edit self, given: [Order], now: Moment) {
   }
 
   if today is not none and today != @open_day {
-    for edit person in @line {
-      for edit member in person.parties {
-        (member.misses, member.drops, member.has_tries, member.is_other_next) = (0, 0, true, false)
+    for at in 0..@line.size {
+      (person, policy) = (copy @line[at], copy @policy)
+      for edit member in @line[at].parties {
+        if not person.has_tries(member, policy) { member.rests_until = Moment.epoch() }
+        (member.misses, member.drops, member.is_other_next) = (0, 0, false)
       }
     }
   }
@@ -351,13 +357,13 @@ fn Referee.share_calls(edit self, at: Size, now: Moment) {
     first = person.find_number(member.next_number() else continue) else continue
     phone = person.parties[first].phone else panic("that number has a call")
     until = phone.rings_until else {
-      if @may_ring(member, now, now) { @line[at].parties[index].phone = phone }
+      if @may_ring(person, member, now, now) { @line[at].parties[index].phone = phone }
       continue
     }
 
     if now >= until { continue }
     is_long_enough = first == 0 or phone.ring_length >= person.ring_time(member)
-    if is_long_enough and @may_ring(member, now, until) {
+    if is_long_enough and @may_ring(person, member, now, until) {
       @line[at].parties[index].phone = phone
     } else {
       @must_hang_up(at, first)
@@ -369,16 +375,39 @@ fn Referee.must_hang_up(edit self, at: Size, index: Size) {
   if @line[at].end_call(index) is some(phone) { @due.hang_ups.push(phone.call) }
 }
 
-fn Referee.miss(edit self, at: Size, index: Size, number: Text?, now: Moment) {
-  caller = copy @line[at].name
-  @line[at].parties[index].misses += 1
-  has_tries = @line[at].tries_used(@line[at].parties[index]) < @policy.retries.tries_per_day
+fn Referee.miss(edit self, at: Size, index: Size, dialed: Text?, now: Moment) {
+  number = dialed else panic("only a call that was dialed is missed")
   edit member = @line[at].parties[index]
-  member.has_tries = has_tries
+  member.misses += 1
   member.is_other_next = member.numbers().size == 2 and number == member.numbers()[0]
-  if has_tries { member.rests_until = now + @policy.retries.pause }
-  retry_after = if has_tries { some(member.rests_until) } else { none }
-  @due.misses.push(Missed { caller, role: member.role, retry_after })
+  member.rests_until = now + @policy.retries.pause
+  person = copy @line[at]
+  missed = person.parties[index]
+  @due.misses.push(Miss {
+    caller: person.name,
+    role: missed.role,
+    number,
+    retry_after: missed.rests_until,
+  })
+
+  if person.has_tries(missed, @policy) { return }
+  spent = @due.misses.size - 1
+  for position, edit miss in @due.misses {
+    if miss.caller != person.name or not person.drawing_with(number).has(miss.number) { continue }
+    if position < spent and miss.retry_after is not none { @withdrawn_retries += 1 }
+    miss.retry_after = none
+  }
+}
+
+// This waits for the end of the step, since a later miss can take away an earlier one's retry.
+fn Referee.check_misses(edit self, given: [Order]) {
+  told = given.filter_map(order => {
+    :missed(missed) = order else return none
+    some((missed.caller, missed.role, missed.retry_after))
+  })
+
+  expect told == @due.misses.map(miss => (miss.caller, miss.role, miss.retry_after))
+  @due.misses.clear()
 }
 
 fn Referee.obey(edit self, order: Order, now: Moment) {
@@ -393,11 +422,10 @@ fn Referee.obey(edit self, order: Order, now: Moment) {
     }
     :dial(dial) => @check_dial(dial, now)
     :hang_up(hung_up) => @check_hang_up(hung_up.call, now)
-    :missed(missed) => expect @due.misses.remove(0) == missed
     :connect(connection) => @check_connection(connection, now)
     :refused(refused) => expect @due.refusals.remove(0) == refused.event
     :ask_outcome(talk) => expect @due.questions.remove(0) == talk.caller
-    :offer_callback(_) | :report(_) => {}
+    :missed(_) | :offer_callback(_) | :report(_) => {}
   }
 }
 
@@ -415,7 +443,7 @@ fn Referee.check_dial(edit self, dial: Dial, now: Moment) {
   for index, member in person.parties {
     if not member.awaits(dial.phone) { continue }
     expect dial.ring_until >= now + person.ring_time(member)
-    expect @may_ring(member, now, dial.ring_until)
+    expect @may_ring(person, member, now, dial.ring_until)
     @line[at].parties[index].phone = Phone {
       call: dial.call,
       number: dial.phone,
@@ -459,7 +487,7 @@ fn Referee.check_advisers(self, now: Moment) {
     expect not (person.is_dialed() and person.is_put_off(now))
     for member in person.parties {
       until = member.phone?.rings_until else continue
-      expect person.is_dialed() and now < until and @may_ring(member, now, now)
+      expect person.is_dialed() and now < until and @may_ring(person, member, now, now)
     }
   }
 
@@ -508,12 +536,13 @@ fn Referee.is_passed_over(self, person: Person, now: Moment) -> Bool {
 fn Referee.is_ready(self, person: Person, now: Moment) -> Bool {
   to_ring = person.parties.filter(member => member.phone is none)
   longest = to_ring.map(member => person.ring_time(member)).max() else 0s
-  not person.is_put_off(now) and to_ring.all(member => @may_ring(member, now, now + longest))
+  not person.is_put_off(now)
+    and to_ring.all(member => @may_ring(person, member, now, now + longest))
 }
 
-fn Referee.may_ring(self, member: Party, now: Moment, until: Moment) -> Bool {
+fn Referee.may_ring(self, person: Person, member: Party, now: Moment, until: Moment) -> Bool {
   member.contact is some(contact)
-    and member.has_tries
+    and person.has_tries(member, @policy)
     and now >= member.rests_until
     and is_within(contact.hours, now, until)
 }
@@ -551,9 +580,16 @@ fn Person.misses_on(self, numbers: [Text]) -> Int {
   @parties.filter(other => other.numbers().any(own => numbers.has(own))).sum(other => other.misses)
 }
 
-fn Person.tries_used(self, member: Party) -> Int {
+// The numbers that draw on the same tries as this one.
+fn Person.drawing_with(self, number: Str) -> List<Text> {
   callers = @parties[0].numbers()
-  @misses_on(if callers.has(member.numbers()[0]) { callers } else { member.numbers() })
+  if callers.has(number) { callers } else { [number] }
+}
+
+// It goes by the misses on the books, and not by who made the last of them.
+fn Person.has_tries(self, member: Party, policy: Policy) -> Bool {
+  number = member.contact?.phone else return true
+  @misses_on(@drawing_with(number)) < policy.retries.tries_per_day
 }
 
 fn Person.ring_time(self, member: Party) -> Duration {
