@@ -1,7 +1,7 @@
 # Notes
 
 ## Open questions
-- Should a helper's miss use up one of the caller's tries, if the helper's number is one of the caller's two? For now it does, as it does with one number. So with a relative at `phone` and `--tries 3`, a day when nobody answers has two attempts: `phone`, and then both numbers at once.
+None.
 
 ## Rules that must always hold
 1. Choosing a callback never costs me my place in line.
@@ -43,6 +43,7 @@
 - A busy phone is a miss, and so is hanging up after answering but before being put through, unless the attempt has been called off. A caller who hangs up after being cut off isn't missed. Misses are counted for each party of a request, and start again at opening. A caller's own start again when they call in or change their details.
 - A call that the caller shares with a helper is the caller's, so it can be a drop. A drop counts at its `cut_off`, so one that spans an opening is the new day's first.
 - A shared call's miss is counted against the party whose role it's reported with, and goes if that helper is dropped. A phone's tries and its longer rings go by the misses of everybody who has it, and a caller has both of their numbers. Those two have one set of tries, which a helper's miss on either draws on too.
+- Tries are judged by the present worker's `--tries`. Opening ends the pause of anybody who is out of tries, and anybody else's goes on.
 - A helper at one of the caller's two numbers shares the caller's call only when that's the number that the caller is rung on. Otherwise they get a call of their own.
 - A call that's under way at opening stays on its number. If it's then missed, that's the new day's first miss, and the next try is on the number that wasn't missed. Every opening starts a new day of tries, even a second one on the same date.
 - Swapping `phone` and `other_phone` is a change of details. Giving the same two again isn't.

@@ -59,7 +59,11 @@ first try rings `phone`, and after each of the caller's misses the next rings th
 just missed. Both draw on the same tries, so three are `phone`, `other_phone` and `phone`. Opening,
 calling in and changing details all start again from `phone`. Each `callback` replaces
 `other_phone`, and removes it if it's left out or is the same as `phone`. A blank one is refused.
-Helpers have one number each.
+Helpers have one number each, and a helper's miss at either of the caller's uses the same tries.
+
+Being out of tries goes only by the misses that still count. So tries come back when the caller's own
+misses start again, or a helper who missed is dropped. The pause after each miss that still counts
+goes on.
 
 A helper looks like `{"role":"captioner","phone":"18001","hours":["08:00-20:00"],"answer_seconds":10}`.
 The other role is `relative`. `answer_seconds` is 45 if it's left out, and at most 3600.
@@ -79,7 +83,7 @@ is a miss.
 | `set_aside`, `release` | `adviser` is now the one kept for `caller`, or nobody is any more. |
 | `dial` | Ring `phone` as `call`. Never ring after `ring_until`. |
 | `hang_up` | End `call`, if it hasn't ended. |
-| `missed` | A party didn't come to the phone. There's no `retry_after` if that was the day's last try. |
+| `missed` | A party didn't come to the phone. There's no `retry_after` if that miss, or one that comes with it, used the last of the same tries. |
 | `offer_callback` | `caller` is holding in vain, because of `closed` or `helper_unavailable`. |
 | `connect` | Join `calls` with `adviser`. A shared call is listed once. Later send `helped` or `cut_off`, and then `free`. |
 | `ask_outcome` | After a restart: `helped` or `cut_off` is still needed for `caller`. If the `connect` never came, send `cut_off`. |

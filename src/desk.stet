@@ -75,6 +75,7 @@ pub fn Desk.step(edit self, happened: [Event], policy: Policy, now: Now) -> List
   claim turns_are_real(result, @line, @team)
   claim every request in @line { request.rings_in_hours(now) }
   claim every request in @line { request.waits_until_asked(now) }
+  claim every request in @line { phones.are_counted(request.parties, policy.retries) }
   claim go_in_order(old @line, @line, now)
   claim keep_turns(old @line, @line, now)
   claim if hours.is_agreed([policy.open], now.second) { wastes_nobody(@line, @team, now) }

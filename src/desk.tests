@@ -962,3 +962,37 @@ test "nor if it's a helper's own call that ends, or one that the caller made" {
   _ = scene.tell([ended("ann"), cut_off("ann")])
   expect not scene.desk.line[0].parties[0].has_dropped
 }
+
+// Ann has missed at home, and her relative there has just used the last try.
+fn with_tries_used() -> Scene {
+  var scene = Scene {}
+  _ = scene.tell([ann_on("home", "mobile", [relative("home")]), free("kim")])
+  _ = scene.tell([ended("out-1-1")])
+  _ = scene.wait(10m)
+  expect scene.tell([ended("out-1-3")]) == "missed relative, hang up out-1-2, release ann"
+  scene
+}
+
+test "when tries come back, the pause after a miss that still counts goes on" {
+  var scene = with_tries_used()
+  expect scene.tell([call("ann")]) == "tell ann helper_unavailable"
+  expect scene.wait(10m) == "600: keep kim for ann, dial home as out-1-4"
+}
+
+test "but the pause after a miss that has gone doesn't" {
+  var scene = with_tries_used()
+  expect scene.tell([ann_on("home", "mobile", [])]) == "keep kim for ann, dial mobile as out-1-4"
+}
+
+test "only misses at the same tries lose their retry, whether they're busy or run out" {
+  var scene = Scene {}
+  _ = scene.tell([ann_on("home", "mobile", [relative("son"), relative("mobile")]), free("kim")])
+  scene.passed = 150s
+  busy = each<List<Event>>([], [ended("out-1-2")], [ended("out-1-1"), ended("out-1-2")])
+  misses = scene.desk.step(busy, policy(), scene.now()).filter_map(order => {
+    if order is :missed(missed) { some((missed.number else "", missed.retry_after)) } else { none }
+  })
+
+  expect misses.sorted_by(((number, _)) => number[..])
+    == [("home", none), ("mobile", none), ("son", scene.now().moment + 10m)]
+}

@@ -16,6 +16,7 @@ fn Desk.dispatch(edit self, policy: Policy, now: Now, edit orders: List<Order>) 
 
   claim every request in @line { request.rings_in_hours(now) }
   claim every request in @line { request.waits_until_asked(now) }
+  claim every request in @line { phones.are_counted(request.parties, policy.retries) }
   claim go_in_order(old @line, @line, now)
   claim keep_turns(old @line, @line, now)
   claim if @open_day is not none { wastes_nobody(@line, @team, now) }
@@ -108,6 +109,10 @@ fn Desk.dispatch(edit self, policy: Policy, now: Now, edit orders: List<Order>) 
   }
 
   @serve(in_turn, openings, now, edit orders)
+  prove every at, request in @line { phones.are_counted(request.parties, policy.retries) } by {
+    phones.stay_counted(request.parties, reviewed[at].parties, policy.retries)
+  }
+
   prove every at, request in @line {
     if is_passed_over(request, now) { reviewed[at].can_take_a_turn(now) }
   }

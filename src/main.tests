@@ -1026,3 +1026,25 @@ test "so does dropping a relative who missed" with scenarios {
     expect tries_after(process, [alone]) == "out-1-7 caller 0770 180"
   })
 }
+
+// Ann has missed twice, and her relative's miss has used the last try, as a worker saved it when
+// that was marked on the relative.
+const marked_line = """
+  bGluZZOJEG2DvzSTXruHgpcXDEZLMDA6MDAtMjQ6MDCC5hoJowMaQEIPYIf8AXQLa2WZfa7LR9jx36EIdxKn
+  MWZK86mnvmvrKvrr+8By6OAA4OCiBqko5j31wl3WKtcg+kQwNzcwwJKUAsCSDMH6mx6umik+oWgGhMsFmWaQ
+  f4K3YUswMDowMC0yNDowMEQwMTAxRDA3NzAYLUQwMTAxwJ9tAcCSDMAr84TLBZlmkH+Ct2FLMDA6MDAtMjQ6
+  MDBEMDEwMeAYLYOrHJKU8tYeul8IPqFoBkNhbm4BA+ABh18QzD8iSMaNDeD64+v7g8whReTa8AAAAIPMIUXk
+  2vAAAAADAIPMIUXk2vAAAAAAA4IbDEGeYGAZjlGBGwxiQ2tpbYPFcGaNS93BaHceul8IPqFoBoFXRECBV0RA
+  """
+
+test "a line that was saved with such a mark goes by its misses" with scenarios {
+  with_tool(() => {
+    saved = codec.from_base64(marked_line.replace("\n", "")) else panic("that's base64")
+    write_file("line/line", saved)
+    process = start_command("run line")
+    wait(1m)
+    expect tries_after(process, [kim_is_free]) == ""
+    expect tries_after(process, [`{"event":"call","caller":"ann","call":"c1"}`])
+      == "out-1-4 relative 0101 180"
+  })
+}

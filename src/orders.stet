@@ -50,8 +50,11 @@ pub data Dial {
 
 pub data HangUp { call: Text }
 
-// `retry_after` is none if that was the day's last try.
-pub data Missed { caller: Text, role: Role, retry_after: Moment? }
+// `retry_after` is none if this miss, or one that comes with it, used the last of the same tries.
+// The number tells the worker which tries those are, and isn't sent.
+pub data Missed { caller: Text, role: Role, retry_after: Moment?, number: Text? = none }
+
+pub Missed is Json { skip number }
 
 pub type Obstacle = closed | helper_unavailable
 pub data Offer { caller: Text, reason: Obstacle }

@@ -30,7 +30,8 @@ pub data OnLine {
 
 pub type Leg = idle | ringing(Ringing) | on_line(OnLine)
 
-type Rest = over | until(Moment) | until_tomorrow
+// The pause after a miss. Earlier versions didn't save the one after a day's last try.
+type Rest = over | until(Moment) | unsaved
 
 pub type Party {
   pub readonly role: Role,
@@ -40,9 +41,12 @@ pub type Party {
   pub readonly last_missed: Text? = none,  // the number of the last of those misses
   pub readonly has_dropped: Bool = false,  // since their misses last started again
   rest: Rest = :over,
+  // This depends on other parties' misses too, so their request works it out at every step.
+  pub readonly is_out_of_tries: Bool = false,
 }
 
 pub Party is Bytes
+Rest is Bytes { unsaved as "until_tomorrow" }
 pub OnLine is Bytes { is_miss_if_ended as "was_dialed" }
 
 pub fn Party.new(role: Role, take contact: Contact?) -> Party { Party { role, contact } }
@@ -71,9 +75,11 @@ pub spec fn Party.has_agreed_until(self, now: Now, until: Moment) -> Bool {
     and hours.is_agreed_until(contact.hours, now, until)
 }
 
-// They aren't between tries, and all of the ring would be in their hours.
+// They aren't between tries or out of them, and all of the ring would be in their hours.
 pub spec fn Party.may_be_rung_until(self, now: Now, until: Moment) -> Bool {
-  @has_agreed_until(now, until) and (@rest is :over or (@rest is :until(end) and end <= now.moment))
+  @has_agreed_until(now, until)
+    and not @is_out_of_tries
+    and if @rest is :until(end) { end <= now.moment }
 }
 
 // Whether their phone may ring from now until `length` later.
@@ -82,13 +88,8 @@ pub fn Party.may_ring_for(self, length: Duration, now: Now) -> Bool {
   claim if length >= 0s { result == @may_be_rung_until(now, now.moment + length) }
 
   contact = @contact else return false
-  is_rested = match @rest {
-    :over => true
-    :until(moment) => now.moment >= moment
-    :until_tomorrow => false
-  }
-
-  is_rested and hours.cover_until(contact.hours, now, now.moment + length)
+  if @is_out_of_tries or (@rest is :until(end) and now.moment < end) { return false }
+  hours.cover_until(contact.hours, now, now.moment + length)
 }
 
 pub fn Party.call(self) -> Str? {
@@ -189,13 +190,15 @@ pub spec fn Party.has_same_tries(self, was: Party) -> Bool {
 }
 
 // The call that they had is on record as missed. Whichever number it was to, it used up a try.
-pub spec fn Party.has_missed(self, was: Party, retries: Retries) -> Bool {
+pub spec fn Party.has_missed(self, was: Party) -> Bool {
   @last_missed == was.number()
     and @misses_today == was.misses_today + 1
     and @has_dropped == was.has_dropped
-    and if @contact is not none and @misses_today >= retries.tries_per_day {
-      @rest is :until_tomorrow
-    }
+}
+
+// All that decides whether they or anybody else is out of tries is as it was.
+pub spec fn Party.counts_as(self, was: Party) -> Bool {
+  @contact == was.contact and @misses_today == was.misses_today
 }
 
 pub spec fn Party.keeps_misses(self, was: Party) -> Bool {
@@ -218,18 +221,15 @@ pub spec fn Party.is_right_to_try(self, number: Str) -> Bool {
   }
 }
 
-// They missed a call to `number`, after `earlier` of the day's tries had been used. Returns when
-// they may be rung again, or none if that isn't today.
-pub fn Party.miss(edit self, number: Text?, earlier: Size, retries: Retries, now: Now) -> Moment? {
+// They missed a call to `number`, and aren't to be rung again before `retry_after`.
+pub fn Party.miss(edit self, number: Text?, retry_after: Moment) {
   @misses_today += 1
   @last_missed = number
-  if earlier + 1 >= retries.tries_per_day {
-    @rest = :until_tomorrow
-    return none
-  }
+  @rest = :until(retry_after)
+}
 
-  @rest = :until(now.moment + retries.pause)
-  now.moment + retries.pause
+pub fn Party.note_tries(edit self, used: Size, retries: Retries) {
+  @is_out_of_tries = used >= retries.tries_per_day
 }
 
 pub fn Party.note_drop(edit self) { @has_dropped = true }
@@ -238,7 +238,7 @@ pub fn Party.begin_day(edit self) {
   @misses_today = 0
   @last_missed = none
   @has_dropped = false
-  if @rest is :until_tomorrow { @rest = :over }
+  if @is_out_of_tries { @rest = :over }
 }
 
 fn Party.forget_misses(edit self) {

@@ -19,10 +19,12 @@ test "a phone is only rung if the whole ring fits in the agreed hours" {
 
 test "a retry comes after a pause and rings for longer, until the day's tries are used up" {
   var ann = Party.new(:caller, mornings())
-  expect ann.miss("0101", 0, twice, at("10:00")) == at("10:10").moment
+  ann.miss("0101", at("10:10").moment)
+  ann.note_tries(1, twice)
   expect not ann.may_ring(at("10:09")) and ann.may_ring(at("10:10"))
   expect ann.ring_time(ann.misses_today) == 210s
-  expect ann.miss("0101", 1, twice, at("10:15")) is none
+  ann.miss("0101", at("10:25").moment)
+  ann.note_tries(2, twice)
   expect not ann.may_ring(at("11:00"))
 }
 

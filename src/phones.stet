@@ -1,6 +1,6 @@
 // A request's parties, taken by phone. Those who have the same number share one call.
 import ./hours { Now }
-import ./party { Party }
+import ./party { Party, Retries }
 
 // Each call once, in the order of the parties.
 pub fn calls_of(parties: [Party]) -> List<Text> {
@@ -37,15 +37,69 @@ spec fn misses_of(parties: [Party], phone: Str?) -> Int {
   parties.sum(party => if party.has_phone(phone) { party.misses_today } else { 0 })
 }
 
-// How many of the day's tries have been used at the party's phone. The caller's two numbers draw on
-// the same ones.
+// Whether the numbers draw on the same tries, as the caller's two do.
+pub fn share_tries(caller: Party, a: Str?, b: Str?) -> Bool {
+  a is not none and (a == b or (caller.has_phone(a) and caller.has_phone(b)))
+}
+
+// How many of the day's tries have been used at the party's phone.
 pub fn tries_used(parties: [Party], party: Party) -> Size {
   proved require parties.size >= 1
-  claim if party == parties[0] and party.contact is not none { result >= party.misses_today }
+  claim result == tries_of(parties, party.contact?.phone)
 
-  (caller, phone) = (parties[0], party.contact?.phone)
-  if not caller.has_phone(phone) { return misses_on(parties, phone) }
-  parties.sum(other => if caller.has_phone(other.contact?.phone) { other.misses_today } else { 0 })
+  parties.sum(other => {
+    if share_tries(parties[0], party.contact?.phone, other.contact?.phone) {
+      other.misses_today
+    } else {
+      0
+    }
+  })
+}
+
+// The misses of everybody who has the phone, or either of the caller's if it's one of those.
+pub spec fn tries_of(parties: [Party], phone: Str?) -> Int {
+  caller = parties.first() else return 0
+  parties.sum(other => {
+    draws_on_them = if caller.has_phone(phone) {
+      caller.has_phone(other.contact?.phone)
+    } else {
+      other.contact is some(contact) and contact.phone == phone
+    }
+
+    if draws_on_them { other.misses_today } else { 0 }
+  })
+}
+
+// Just those are out of tries whose tries the misses on record have used up.
+pub spec fn are_counted(parties: [Party], retries: Retries) -> Bool {
+  opaque
+  every party in parties {
+    party.is_out_of_tries == (tries_of(parties, party.contact?.phone) >= retries.tries_per_day)
+  }
+}
+
+pub spec fn count_alike(a: [Party], b: [Party]) -> Bool {
+  a.size == b.size and every at, party in a { party.counts_as(b[at]) }
+}
+
+pub spec fn have_same_tries(a: [Party], b: [Party]) -> Bool {
+  count_alike(a, b) and every at, party in a { party.is_out_of_tries == b[at].is_out_of_tries }
+}
+
+pub proof fn same_tries(a: [Party], b: [Party], phone: Str?) {
+  require count_alike(a, b)
+  claim tries_of(a, phone) == tries_of(b, phone)
+}
+
+pub proof fn stay_counted(a: [Party], b: [Party], retries: Retries) {
+  require have_same_tries(a, b) and are_counted(b, retries)
+  claim are_counted(a, retries)
+
+  prove every party in a {
+    tries_of(a, party.contact?.phone) == tries_of(b, party.contact?.phone)
+  } by {
+    same_tries(a, b, party.contact?.phone)
+  }
 }
 
 // How long the party's phone has to ring for their own sake.

@@ -60,6 +60,17 @@ pub type Request {
     @parties[0].has_same_misses((old @parties)[0])
   }
 
+  // The same goes for who is out of tries, except that helpers' misses go with them.
+  claim every pub method except [
+    call_ended,
+    cut_off,
+    review,
+    call_in,
+    agree,
+    begin_day,
+    set_helpers,
+  ] { phones.have_same_tries(@parties, old @parties) }
+
   // Only `proceed` gives it an adviser.
   claim every pub method except [proceed] { @stage is :waiting or @stage == old @stage }
 
@@ -243,7 +254,7 @@ pub fn Request.call_ended(
       and was.leg is :ringing(_) | :on_line(OnLine { is_miss_if_ended: true, .. })
       and @stage is :dialing(_, _)
       and not @is_too_soon(now) {
-    @parties[0].has_missed(was, retries)
+    @parties[0].has_missed(was)
   } else {
     @parties[0].has_same_misses(was)
   }
@@ -285,9 +296,56 @@ fn Request.miss(
   now: Now,
   edit orders: List<Order>,
 ) {
-  earlier = phones.tries_used(@parties, @parties[at])
-  retry_after = @parties[at].miss(number, earlier, retries, now)
-  orders.push(:missed(Missed { caller: @place.caller, role: @parties[at].role, retry_after }))
+  claim every order in orders { order is :missed(_) or (old orders).has(order) }
+
+  retry_after = now.moment + retries.pause
+  @parties[at].miss(number, retry_after)
+  @count_tries(retries)
+  orders.push(:missed(Missed {
+    caller: @place.caller,
+    role: @parties[at].role,
+    retry_after,
+    number,
+  }))
+
+  if @parties[at].is_out_of_tries { @withdraw_retries(number, edit orders) }
+}
+
+// The number's tries are used up, so none of this step's misses at those tries has a retry.
+fn Request.withdraw_retries(self, number: Str?, edit orders: List<Order>) {
+  claim every order in orders { order is :missed(_) or (old orders).has(order) }
+
+  for edit order in orders {
+    if edit order is :missed(missed)
+        and missed.caller == @place.caller
+        and phones.share_tries(@parties[0], missed.number, number) {
+      missed.retry_after = none
+    }
+  }
+}
+
+fn Request.count_tries(edit self, retries: Retries) {
+  claim phones.are_counted(@parties, retries)
+  claim phones.count_alike(@parties, old @parties)
+
+  for at in 0..@parties.size {
+    invariant phones.count_alike(@parties, old @parties)
+    invariant every done in @parties[..at] {
+      done.is_out_of_tries
+        == (phones.tries_of(old @parties, done.contact?.phone) >= retries.tries_per_day)
+    }
+
+    proof phones.same_tries(@parties, old @parties, @parties[at].contact?.phone)
+    used = phones.tries_used(@parties, @parties[at])
+    @parties[at].note_tries(used, retries)
+  }
+
+  prove every party in @parties {
+    phones.tries_of(@parties, party.contact?.phone)
+      == phones.tries_of(old @parties, party.contact?.phone)
+  } by {
+    phones.same_tries(@parties, old @parties, party.contact?.phone)
+  }
 }
 
 // Every phone that's ringing is within the hours on record, and hasn't rung for longer than
@@ -333,6 +391,7 @@ fn Request.share_calls(edit self, now: Now, edit orders: List<Order>) {
 pub fn Request.review(edit self, retries: Retries, now: Now, edit orders: List<Order>) {
   claim if are_quiet(old orders) { are_quiet(orders) }
   claim @rings_in_hours(now) and @waits_until_asked(now)
+  claim phones.are_counted(@parties, retries)
   claim if (old self).has_turn() and @can_take_a_turn(now) { @stage == old @stage }
   claim if @stage is :waiting and @can_take_a_turn(now) { phones.are_shared(@parties, now) }
 
@@ -340,11 +399,13 @@ pub fn Request.review(edit self, retries: Retries, now: Now, edit orders: List<O
   spec was = (old @parties)[0]
   spec has_run_out = was.leg is :ringing(ringing) and now.moment >= ringing.until
   claim if has_run_out and not (old self).is_too_soon(now) {
-    @parties[0].has_missed(was, retries)
+    @parties[0].has_missed(was)
   } else {
     @parties[0].has_same_misses(was)
   }
 
+  // Since the last step, misses may have been forgotten, or have gone with a helper.
+  @count_tries(retries)
   if @stage is :talking(_) { return }
 
   // This can't wait for the check below, or a ring could count as a miss, and the caller could join
@@ -355,9 +416,10 @@ pub fn Request.review(edit self, retries: Retries, now: Now, edit orders: List<O
       if @parties[i].leg is :ringing(ringing) { now.moment < ringing.until }
     }
 
-    invariant at > 0 or @parties[0] == was
+    invariant at > 0 or @parties[0].leg == was.leg
+    invariant phones.are_counted(@parties, retries)
     invariant if at > 0 and has_run_out {
-      @parties[0].has_missed(was, retries)
+      @parties[0].has_missed(was)
     } else {
       @parties[0].has_same_misses(was)
     }

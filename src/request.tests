@@ -40,7 +40,12 @@ test "a helper who doesn't answer ends the attempt, and the caller may go on hol
   request.review(retries, at("10:02"), edit orders)
   expect orders == [
     :hang_up(HangUp { call: "out-1-2" }),
-    :missed(Missed { caller: "ann", role: :relative, retry_after: at("10:12").moment }),
+    :missed(Missed {
+      caller: "ann",
+      role: :relative,
+      retry_after: at("10:12").moment,
+      number: "0202",
+    }),
     :release(Release { caller: "ann" }),
   ]
   expect request.has_call("out-1-1") and not request.can_be_gathered(at("10:11"))

@@ -294,8 +294,10 @@ spec fn add_only_misses(before: [Request], after: [Request]) -> Bool {
 }
 
 spec fn have_same_misses(before: [Request], after: [Request]) -> Bool {
-  after.size == before.size
-    and every at, request in after { request.parties[0].has_same_misses(before[at].parties[0]) }
+  after.size == before.size and every at, request in after {
+    request.parties[0].has_same_misses(before[at].parties[0])
+      and phones.have_same_tries(request.parties, before[at].parties)
+  }
 }
 
 // An adviser is on duty from an accepted `free` until an `away`.
