@@ -1048,3 +1048,60 @@ test "a line that was saved with such a mark goes by its misses" with scenarios 
       == "out-1-4 relative 0101 180"
   })
 }
+
+// Each call that was dialed, and its number.
+fn numbers_dialed(output: Str) -> List<Text> {
+  orders_in(output).filter_map(order => {
+    if order is :dial(dial) { some("{dial.call} {dial.phone}") } else { none }
+  })
+}
+
+test "two callers on one phone aren't dialed at once, and a third goes past" with scenarios {
+  with_tool(() => {
+    input = callback_in("00:00-24:00")
+      + callback_on("bob", "0101", "0770")
+      + callback_in("00:00-24:00", "cy", "0303")
+    result = run_command("run line", input: "{input}{kim_is_free}\n{lee_is_free}\n")
+    expect result.exit_code == 0
+    expect numbers_dialed(result.stdout) == ["out-1-1 0101", "out-3-1 0303"]
+    expect not result.stdout.contains(`"set_aside","caller":"bob"`)
+    expect last_owed(result.stdout).map(owed => (owed.caller, owed.misses_today))
+      == [("ann", 0), ("bob", 0), ("cy", 0)]
+  })
+}
+
+fn callback_with(caller: Str, phone: Str, role: Str, helper_phone: Str) -> Text {
+  helper = "\{\"role\":\"{role}\",\"phone\":\"{helper_phone}\",\"hours\":[\"00:00-24:00\"]}"
+  callback_in("00:00-24:00", caller, phone).replace("}", ",\"helpers\":[{helper}]}")
+}
+
+test "a captioner's number may be dialed twice at once, but a relative's may not" with scenarios {
+  with_tool(() => {
+    input = callback_with("ann", "0101", "captioner", "18001")
+      + callback_with("bob", "0202", "captioner", "18001")
+      + callback_with("cy", "0303", "relative", "0101")
+    advisers = "{kim_is_free}\n{lee_is_free}\n" + `{"event":"free","adviser":"mo"}` + "\n"
+    result = run_command("run line", input: input + advisers)
+    expect result.exit_code == 0
+    expect numbers_dialed(result.stdout)
+      == ["out-1-1 0101", "out-1-2 18001", "out-2-1 0202", "out-2-2 18001"]
+    expect not result.stdout.contains(`"set_aside","caller":"cy"`)
+  })
+}
+
+test "the second caller on a phone is dialed once the first has been helped" with scenarios {
+  with_tool(() => {
+    process = start_command("run line --retry-after 1s")
+    say(process, [
+      ann_wants_a_callback,
+      callback_in("00:00-24:00", "bob"),
+      kim_is_free,
+      lee_is_free,
+    ])
+    say(process, [answered("out-1-1")])
+    wait(20m)
+    expect kinds_in(process.stdout()) == "queued queued set_aside dial connect"
+    expect tries_after(process, [`{"event":"helped","caller":"ann"}`]) == "out-2-1 caller 0101 120"
+    expect dials_in(process.stdout()) == ["kim for ann: out-1-1", "lee for bob: out-2-1"]
+  })
+}
