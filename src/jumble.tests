@@ -260,3 +260,16 @@ test "that's so in a fixed set of evenings, in which many misses come with the l
 
   expect withdrawn_retries >= 100
 }
+
+const household: List<Text> = ["ann", "bob", "cy", "dee"]
+
+test "no phone is dialed for two callers at once, and others go past" (seed: u32) {
+  _ = play_house(seed, household)
+}
+
+test "that's so in a fixed set of evenings, in which many attempts come to need the same phone" {
+  set_time_limit(120s)
+  var clashes = 0
+  for seed in 0..1000 { clashes += play_house(seed, household).clashes }
+  expect clashes >= 1000
+}

@@ -64,10 +64,12 @@ pub type Referee {
   on_duty: Set<Text> = Set(),
   free: Set<Text> = Set(),
   due: Due = Due {},
-  pub readonly early_dials: Int = 0,        // those that were made before the adviser was free
-  pub readonly other_dials: Int = 0,        // those to a caller's other phone
-  pub readonly later_drops: Int = 0,        // those that were misses
+  kept_back: Set<Text> = Set(),  // who had to wait for a number, as this step's turns were given
+  pub readonly early_dials: Int = 0,  // those that were made before the adviser was free
+  pub readonly other_dials: Int = 0,  // those to a caller's other phone
+  pub readonly later_drops: Int = 0,  // those that were misses
   pub readonly withdrawn_retries: Int = 0,  // misses that came with the last of the same tries
+  pub readonly clashes: Int = 0,  // attempts that came to need somebody else's number
 }
 
 pub fn Referee.new(policy: Policy) -> Referee { Referee { policy } }
@@ -80,7 +82,11 @@ pub fn Referee.watch(edit self, happened: [Event], given: [Order], now: Moment) 
 
   for at in 0..@line.size { @share_calls(at, now) }
   before = copy self
-  for order in given { @obey(order, now) }
+  turns = given.find_where(order => order is :set_aside(_) | :dial(_) | :connect(_)) else given.size
+  for order in given[..turns] { @obey(order, now) }
+  @find_kept_back(before, now)
+  for order in given[turns..] { @obey(order, now) }
+  @check_numbers()
   @check_misses(given)
   expect @due == Due {}
   @check_advisers(now)
@@ -442,6 +448,7 @@ fn Referee.check_dial(edit self, dial: Dial, now: Moment) {
   expect person.parties.first_where(member => member.awaits(dial.phone))?.role == dial.role
   for index, member in person.parties {
     if not member.awaits(dial.phone) { continue }
+    expect member.role is :captioner or not @is_anothers(dial.phone, person)
     expect dial.ring_until >= now + person.ring_time(member)
     expect @may_ring(person, member, now, dial.ring_until)
     @line[at].parties[index].phone = Phone {
@@ -478,6 +485,45 @@ fn Referee.check_connection(edit self, connection: Connect, now: Moment) {
 
   (person.adviser, person.is_talking) = (connection.adviser, true)
   person.put_through_on = person.parties[0].phone?.number
+}
+
+fn Referee.is_anothers(self, number: Str, person: Person) -> Bool {
+  @line.any(other => other.name != person.name and other.has_taken(number))
+}
+
+fn Referee.needs_anothers(self, person: Person) -> Bool {
+  person.numbers_to_dial().any(number => @is_anothers(number, person))
+}
+
+// A request waits if its attempt has just ended over a number, if another has one of its numbers,
+// or if an earlier one that needn't wait wants one too.
+fn Referee.find_kept_back(edit self, before: Referee, now: Moment) {
+  var kept_back = Set<Text>(), wanted = Set<Text>()
+  for at, person in @line {
+    if person.adviser is not none { continue }
+    if before.line[at].is_dialed() and before.needs_anothers(before.line[at]) {
+      kept_back.add(person.name)
+    } else if @may_gather(person, now) {
+      numbers = person.numbers_to_dial()
+      if @needs_anothers(person) or numbers.any(number => wanted.has(number)) {
+        kept_back.add(person.name)
+      } else {
+        wanted.extend(numbers)
+      }
+    }
+  }
+
+  @kept_back = kept_back
+  @clashes += before.line.count(person => person.is_dialed() and before.needs_anothers(person))
+}
+
+// No adviser is kept for somebody who would have to dial a number that's another's.
+fn Referee.check_numbers(self) {
+  for person in @line {
+    if person.is_dialed() {
+      expect not (@kept_back.has(person.name) or @needs_anothers(person))
+    }
+  }
 }
 
 fn Referee.check_advisers(self, now: Moment) {
@@ -532,8 +578,12 @@ fn Referee.is_passed_over(self, person: Person, now: Moment) -> Bool {
   not @has_turn(person) and (person.is_dialed() or @is_ready(person, now))
 }
 
-// Everyone who has yet to be rung may be, for as long as the slowest of them needs.
 fn Referee.is_ready(self, person: Person, now: Moment) -> Bool {
+  @may_gather(person, now) and not @kept_back.has(person.name)
+}
+
+// Everyone who has yet to be rung may be, for as long as the slowest of them needs.
+fn Referee.may_gather(self, person: Person, now: Moment) -> Bool {
   to_ring = person.parties.filter(member => member.phone is none)
   longest = to_ring.map(member => person.ring_time(member)).max() else 0s
   not person.is_put_off(now)
@@ -558,6 +608,17 @@ fn Person.is_put_off(self, now: Moment) -> Bool {
 
 fn Person.has_left(self) -> Bool {
   not @is_owed() and @adviser is none and @parties[0].phone is none
+}
+
+// Those that aren't for a captioner alone.
+fn Person.numbers_to_dial(self) -> List<Text> {
+  to_ring = @parties.filter(member => member.phone is none and member.role is not :captioner)
+  to_ring.filter_map(member => member.next_number())
+}
+
+fn Person.has_taken(self, number: Str) -> Bool {
+  @parties.any(member => member.role is not :captioner and member.phone?.number == number)
+    or (@is_dialed() and @numbers_to_dial().has(number))
 }
 
 // The first party who is on a call that was dialed to the number.
