@@ -19,12 +19,15 @@ None.
 13. A miss on either of my numbers uses up one of the same tries.
 14. My answering machine can't keep others waiting for ever.
 15. A confirmed callback, postponement or cancellation survives a restart or a second worker.
+16. My phone isn't dialed for somebody else during my callback. A call for a captioner alone is exempt.
 
 ## Other rules
 - Nobody waits for their old adviser. The preference only chooses among advisers who are free.
 - A callback that's left over is tried on the next day that its hours allow and an adviser is there. If its dates have all gone by, it stays owed. Hours belong to a request: a relative who helps two callers is rung for each in the hours given with that caller's.
 - When a callback's turn comes, a free adviser waits while the phones ring, even if others are holding.
 - While a request is postponed, or somebody needed is outside their hours or between tries, others go past, and the place is kept. A call that's already being dialed is seen through even if an earlier place then becomes reachable, or if advisers run short while an earlier caller holds.
+- An attempt that comes to need a number that's another's, as with new details, is called off, which isn't a miss. If two come to need it together, the earlier place has it.
+- A caller who holds while a relative's number is another's gets `offer_callback` with `helper_unavailable`. They don't while it's only wanted by an earlier place that hasn't begun.
 - Hanging up without a callback keeps the place until closing, even if that's midnight on a line that's always open, in case the caller calls again. They're never dialed. A restart counts as a hang-up until the switch sends `call` again, so if no worker is running at closing, somebody who held throughout without a callback goes to the back.
 - Callers are told apart by the switch's `caller` id, compared exactly, and not by phone number.
 - A newer callback replaces the phones and hours, and a turn that has come is kept if the new phone may be rung. `helpers` replaces the helpers, and leaving it out keeps them. A helper who is replaced is hung up on, unless somebody who is still needed shares their call. That's so even if the call has just been put through, and a new one is rung the next time that it is.

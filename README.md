@@ -75,6 +75,12 @@ otherwise the first helper's. When the caller has rung us, we can't tell from wh
 helper's number is dialed, in that helper's hours. If the caller is on that phone, it's busy, which
 is a miss.
 
+Different requests take turns on a number. A request can't be reached while one that it would have to
+dial is ringing or answered for another, until that call has ended or been hung up, or its caller is
+`helped`. The same goes for a number that's yet to be dialed in another's attempt. The request keeps
+its place, its tries and its next number, and others go past. If neither has begun, the earlier place
+goes first. Calls that came in, or are for a captioner alone, are exempt.
+
 | `order` | Meaning |
 |-|-|
 | `queued` | The call, callback or postponement is saved, with this `ticket` and so many `ahead`. After the last two it has `earliest`, unless no time suits everyone. |
@@ -92,7 +98,7 @@ is a miss.
 
 `earliest` is the first minute, from the present one on and not before `not_before`, at whose start
 the line is open and every party's hours have room for the slowest one's first ring. It takes no
-account of misses, the queue or clock changes.
+account of misses, the queue, other requests' calls or clock changes.
 
 After `cut_off`, helpers on other calls are hung up on, and rung again for the next turn. The next
 `connect` counts its `held_seconds` from the `cut_off`.

@@ -1,5 +1,5 @@
 // The whole state of the line, and how each event changes it. Nothing here reads a clock or a pipe.
-part dispatch, calendar, rules
+part dispatch, numbers, calendar, rules
 
 import bytes { Bytes }
 import json
@@ -81,8 +81,9 @@ pub fn Desk.step(edit self, happened: [Event], policy: Policy, now: Now) -> List
   claim if hours.is_agreed([policy.open], now.second) { wastes_nobody(@line, @team, now) }
 
   var orders = List<Order>()
+  reserved = @reserved_numbers()
   _ = @take_in(happened, policy, now, edit orders)
-  @dispatch(policy, now, edit orders)
+  @dispatch(reserved, policy, now, edit orders)
   for order in orders { count(edit @tally, order) }
   orders
 }

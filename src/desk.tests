@@ -996,3 +996,110 @@ test "only misses at the same tries lose their retry, whether they're busy or ru
   expect misses.sorted_by(((number, _)) => number[..])
     == [("home", none), ("mobile", none), ("son", scene.now().moment + 10m)]
 }
+
+// A callback on a phone that may be somebody else's too.
+fn callback_at(caller: Str, phone: Str, helpers: List<Helper>? = none) -> Event {
+  hours = windows("09:00-17:00")
+  :callback(Callback { caller, phone, hours, answer_seconds: 60, helpers })
+}
+
+test "a phone is another's until their call has ended, been hung up or been helped" {
+  var scene = Scene {}
+  _ = scene.tell([callback("ann"), callback_at("bob", "ann"), free("kim"), free("lee")])
+  expect scene.tell([answered("out-1-1")]) == "connect ann to kim"
+  if each(false, true) {
+    _ = scene.desk.resume()
+    expect scene.tell([free("lee")]) == ""
+  }
+
+  last = each(ended("out-1-1"), helped("ann"), Event.cancel(Caller { caller: "ann" }))
+  expect scene.tell([last]).ends_with("keep lee for bob, dial ann as out-2-1")
+}
+
+test "so is one that a caller holds on after being cut off, even for an earlier place" {
+  var scene = Scene {}
+  _ = scene.tell([callback_from("10:01"), callback_at("bob", "ann"), free("kim")])
+  _ = scene.tell([answered("out-2-1")])
+  scene.passed = 1m
+  expect scene.tell([cut_off("bob"), free("lee")]) == "connect bob to lee"
+}
+
+// Bob's slow relative is ringing, and his own phone at home is yet to be dialed.
+fn Scene.ring_bobs_relative(edit self) {
+  bob = callback_at("bob", "home", [relative("son", answer_seconds: 120)])
+  expect @tell([bob, free("lee")]).ends_with("keep lee for bob, dial son as out-2-1")
+}
+
+test "a number that's yet to be dialed in an attempt is kept for it" {
+  var scene = Scene {}
+  _ = scene.tell([callback_from("14:00")])
+  scene.ring_bobs_relative()
+  expect scene.tell([callback_at("ann", "home"), free("kim")]) == ""
+  expect scene.wait(1m) == "60: dial home as out-2-2"
+}
+
+test "an attempt that comes to need another's number is called off, and that's no miss" {
+  var scene = Scene {}
+  _ = scene.tell([callback("ann"), free("kim")])
+  scene.ring_bobs_relative()
+  expect scene.tell([callback_at("ann", each("home", "son")), call("cy")])
+    == "hang up out-1-1, release ann, connect cy to kim"
+  expect scene.callers() == "ann bob cy" and scene.report().tally.misses == 0
+}
+
+test "whoever was waiting for the phone that it leaves is next" {
+  var scene = Scene {}
+  _ = scene.tell([callback("ann"), free("kim")])
+  scene.ring_bobs_relative()
+  _ = scene.tell([callback_at("cy", "ann"), call("dee")])
+  expect scene.tell([callback("ann", helpers: [relative("son")])])
+    == "hang up out-1-1, release ann, keep kim for cy, dial ann as out-3-1"
+}
+
+test "a slow answerer isn't rung ahead of an earlier place on the same phone" {
+  var scene = with_kim_busy()
+  _ = scene.tell([call("yan"), free("lee")])
+  for _ in 0..3 {
+    scene.passed += 5m
+    _ = scene.tell([
+      helped("zed"),
+      helped("yan"),
+      free("kim"),
+      free("lee"),
+      call("zed"),
+      call("yan"),
+    ])
+  }
+
+  slow = Callback {
+    caller: "bob",
+    phone: "ann",
+    hours: windows("09:00-17:00"),
+    answer_seconds: 200,
+  }
+
+  _ = scene.tell([callback("ann"), :callback(slow)])
+  expect scene.wait(5m) == "255: keep kim for ann, dial ann as out-12-1"
+}
+
+test "a caller who holds for a relative on that phone is told once the other's callback begins" {
+  var scene = Scene {}
+  bob: Event = :call(Call { caller: "bob", call: "bob", helpers: [relative("ann")] })
+  expect scene.tell([callback("ann"), bob]) == ""
+  expect scene.tell([free("kim"), free("lee")])
+    == "tell bob helper_unavailable, keep kim for ann, dial ann as out-1-1"
+  expect scene.wait(1m) == ""
+  expect scene.tell([ended("out-1-1")])
+    == "missed caller, release ann, keep kim for bob, dial ann as out-2-1"
+}
+
+test "a call that came in is exempt, and so is a captioner's unless somebody shares it" {
+  var scene = Scene {}
+  _ = scene.tell([callback("ann"), call("ann"), free("kim")])
+  expect scene.tell([callback_at("bob", "ann", [captioner()]), free("lee")])
+    == "keep lee for bob, dial ann as out-2-1"
+  _ = scene.wait(50s)
+  expect scene.tell([callback_at("cy", "captions", [captioner()]), free("max")])
+    == "keep max for cy, dial captions as out-3-1"
+  expect scene.tell([callback_at("dee", "captions"), free("nat")]) == ""
+}

@@ -2,7 +2,13 @@
 // finishes first goes to the earliest place, whatever had been predicted.
 part of desk
 
-fn Desk.dispatch(edit self, policy: Policy, now: Now, edit orders: List<Order>) {
+fn Desk.dispatch(
+  edit self,
+  had: Map<Text, Size>,
+  policy: Policy,
+  now: Now,
+  edit orders: List<Order>,
+) {
   proved require are_quiet(orders)
   claim are_borne_out(orders, @line, now)
   claim have_own_advisers(@line, @team)
@@ -42,7 +48,9 @@ fn Desk.dispatch(edit self, policy: Policy, now: Now, edit orders: List<Order>) 
     }
   }
 
-  standings = @standings(now)
+  stopped = @give_way(had, edit orders)
+  kept_back = @kept_back(stopped, now)
+  standings = @standings(kept_back, now)
   var openings = @team.openings(now)
   var in_turn = turns.in_turn(standings, openings.size)
   in_turn.truncate(openings.size)
@@ -92,7 +100,7 @@ fn Desk.dispatch(edit self, policy: Policy, now: Now, edit orders: List<Order>) 
 
   prove openings.all_distinct(opening => opening.adviser)
 
-  obstacle: Obstacle = if @open_day is none { :closed } else { :helper_unavailable }
+  obstacles = @obstacles(standings, kept_back, in_turn, openings)
   for at in 0..@line.size {
     invariant every i, request in @line {
       (request.stage == reviewed[i].stage and request.parties == reviewed[i].parties)
@@ -105,7 +113,7 @@ fn Desk.dispatch(edit self, policy: Policy, now: Now, edit orders: List<Order>) 
 
     // A call that's being dialed is only left out when an adviser has gone away.
     if @line[at].stage is :dialing(_, _) and not in_turn.has(at) { @line[at].call_off(edit orders) }
-    @line[at].explain(if standings[at] is :unreachable { obstacle } else { none }, edit orders)
+    @line[at].explain(obstacles[at], edit orders)
   }
 
   @serve(in_turn, openings, now, edit orders)
@@ -178,6 +186,29 @@ fn Desk.dispatch(edit self, policy: Policy, now: Now, edit orders: List<Order>) 
       }
     }
   }
+}
+
+// Why each caller would be holding in vain. That's not yet so of one who is only kept back for an
+// earlier place that doesn't begin in this step.
+fn Desk.obstacles(
+  self,
+  standings: [Standing],
+  kept_back: Set<Size>,
+  in_turn: [Size],
+  openings: [Opening],
+) -> List<Obstacle?> {
+  var taken = @taken_numbers()
+  for turn, at in in_turn {
+    if openings[turn].outlook is :free(_) { taken.extend(@line[at].numbers_to_dial()) }
+  }
+
+  List.filled_by(standings.size, at => {
+    if standings[at] is not :unreachable { return none }
+    if @open_day is none { return :closed }
+    is_only_behind =
+      kept_back.has(at) and not @line[at].numbers_to_dial().any(number => taken.has(number))
+    if is_only_behind { none } else { :helper_unavailable }
+  })
 }
 
 spec fn is_served(request: Request, opening: Opening) -> Bool {
@@ -269,7 +300,7 @@ fn Desk.serve(edit self, in_turn: [Size], openings: [Opening], now: Now, edit or
 
 // After closing, a call that's being dialed is seen through, so those ahead of it are still served.
 // Nobody else is, since a caller who went on holding would then pass those who chose a callback.
-fn Desk.standings(self, now: Now) -> List<Standing> {
+fn Desk.standings(self, kept_back: Set<Size>, now: Now) -> List<Standing> {
   claim result.size == @line.size
   claim every at, request in @line {
     (result[at] is :dialed | :promised) == (request.stage is :dialing(_, _))
@@ -296,7 +327,12 @@ fn Desk.standings(self, now: Now) -> List<Standing> {
       if @line[i].stage is :dialing(_, true) { standings[i] is :promised }
     }
 
-    found = standing(request, promises > 0, now)
+    found: Standing = if kept_back.has(at) {
+      :unreachable
+    } else {
+      standing(request, promises > 0, now)
+    }
+
     if found is :promised { promises -= 1 }
     standings.push(found)
   }

@@ -123,6 +123,11 @@ pub fn Party.number(self) -> Str? {
   }
 }
 
+// The same, unless it's a captioner's, which many may be rung on at once.
+pub fn Party.private_number(self) -> Text? {
+  if @role is :captioner { none } else { @number() }
+}
+
 pub fn Party.ring(edit self, call: Str, length: Duration, now: Now) {
   @leg =
     :ringing(Ringing { call, since: now.moment, until: now.moment + length, dialed: @next_phone() })

@@ -143,6 +143,15 @@ pub fn Request.adviser_set_aside(self) -> Text? {
 
 pub fn Request.has_call(self, call: Str) -> Bool { @parties.any(party => party.call() == call) }
 
+// These two leave out a number that's for a captioner alone.
+pub fn Request.numbers_in_use(self) -> List<Text> {
+  @parties.filter_map(party => if party.leg is :idle { none } else { party.private_number() })
+}
+
+pub fn Request.numbers_to_dial(self) -> List<Text> {
+  @parties.filter_map(party => if party.leg is :idle { party.private_number() } else { none })
+}
+
 // Whether it's the call that they were last known to be on.
 pub fn Request.knows_call(self, call: Str) -> Bool { @has_call(call) or @call_in_doubt == call }
 

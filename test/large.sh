@@ -41,3 +41,13 @@ for n in $(seq 200); do printf '{"event":"free","adviser":"a%s"}\n' "$n"; done >
 sed -n 's/.*"order":"dial".*"phone":"0\([0-9]*\)","role":"caller".*/\1/p' orders | sort -n > dialed
 seq 200 | diff - dialed
 [ "$("$PROGRAM" report two | grep -c ' 0\([0-9]*\), 7\1 ')" = 10000 ]
+
+# With a hundred callers to each phone, only the first on each is rung.
+for n in $(seq 10000); do
+  printf '{"event":"callback","caller":"c%s","phone":"0%s",%s,%s}\n' \
+    "$n" "$(((n - 1) / 100))" "$hours" "$helpers"
+done > callbacks
+for n in $(seq 200); do printf '{"event":"free","adviser":"a%s"}\n' "$n"; done >> callbacks
+"$PROGRAM" run shared < callbacks > orders
+sed -n 's/.*"order":"dial".*"role":"caller","caller":"c\([0-9]*\)".*/\1/p' orders | sort -n > dialed
+seq 1 100 10000 | diff - dialed
