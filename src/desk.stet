@@ -76,9 +76,14 @@ pub fn Desk.step(edit self, happened: [Event], policy: Policy, now: Now) -> List
   claim every request in @line { request.rings_in_hours(now) }
   claim every request in @line { request.waits_until_asked(now) }
   claim every request in @line { phones.are_counted(request.parties, policy.retries) }
-  claim go_in_order(old @line, @line, now)
-  claim keep_turns(old @line, @line, now)
-  claim if hours.is_agreed([policy.open], now.second) { wastes_nobody(@line, @team, now) }
+  claim are_numbers_apart(@line) and dial_nobody_elses(result, @line)
+  claim any Desk.kept_back(_) returned kept_back {
+    go_in_order(old @line, @line, kept_back, now)
+      and keep_turns(old @line, @line, kept_back, now)
+      and if hours.is_agreed([policy.open], now.second) {
+        wastes_nobody(@line, @team, kept_back, now)
+      }
+  }
 
   var orders = List<Order>()
   reserved = @reserved_numbers()

@@ -23,9 +23,17 @@ fn Desk.dispatch(
   claim every request in @line { request.rings_in_hours(now) }
   claim every request in @line { request.waits_until_asked(now) }
   claim every request in @line { phones.are_counted(request.parties, policy.retries) }
-  claim go_in_order(old @line, @line, now)
-  claim keep_turns(old @line, @line, now)
-  claim if @open_day is not none { wastes_nobody(@line, @team, now) }
+  claim are_numbers_apart(@line) and dial_nobody_elses(orders, @line)
+  claim any Desk.kept_back(_) returned kept_back {
+    go_in_order(old @line, @line, kept_back, now)
+      and keep_turns(old @line, @line, kept_back, now)
+      and if @open_day is not none { wastes_nobody(@line, @team, kept_back, now) }
+  }
+
+  // The only attempts that are kept back are those that had to give way.
+  claim before Desk.kept_back(_, given, _) {
+    last Desk.give_way returned stopped and given == stopped
+  }
 
   for edit request in @line { request.review(policy.retries, now, edit orders) }
 
@@ -50,6 +58,91 @@ fn Desk.dispatch(
 
   stopped = @give_way(had, edit orders)
   kept_back = @kept_back(stopped, now)
+  spec settled = @line
+  prove every at, request in settled { kept_back.has(at) or request == reviewed[at] }
+  prove every request in settled {
+    request.rings_in_hours(now) and request.waits_until_asked(now)
+  }
+
+  prove every at, request in settled {
+    if request.stage is :waiting and request.can_take_a_turn(now) and not kept_back.has(at) {
+      phones.are_shared(request.parties, now)
+    }
+  }
+
+  @give_turns(kept_back, now, edit orders)
+  proof numbers_stay_apart(orders, settled, @line, kept_back, now)
+  prove every at, request in @line { phones.are_counted(request.parties, policy.retries) } by {
+    phones.stay_counted(request.parties, reviewed[at].parties, policy.retries)
+  }
+
+  prove every at in 0..@line.size {
+    if is_passed_over(at, @line, kept_back, now) and (old @line)[at].stage is :dialing(_, true) {
+      settled[at].stage is :dialing(_, true)
+    }
+  }
+
+  prove go_in_order(old @line, @line, kept_back, now)
+  prove keep_turns(old @line, @line, kept_back, now)
+}
+
+// Gives the advisers to those who can be reached, except the positions that are `kept_back`.
+fn Desk.give_turns(edit self, kept_back: Set<Size>, now: Now, edit orders: List<Order>) {
+  proved require are_quiet(orders)
+  proved require every request in @line {
+    request.rings_in_hours(now) and request.waits_until_asked(now)
+  }
+
+  proved require every at, request in @line {
+    if kept_back.has(at) {
+      request.stage is :waiting
+    } else if request.stage is :waiting and request.can_take_a_turn(now) {
+      phones.are_shared(request.parties, now)
+    } else {
+      true
+    }
+  }
+
+  claim are_borne_out(orders, @line, now)
+  claim have_own_advisers(@line, @team)
+  claim are_same_requests(old @line, @line) and @open_day == old @open_day
+  claim follows_advisers(old @team, @team, []) and @tickets_given == old @tickets_given
+  claim have_same_misses(old @line, @line)
+  claim turns_are_real(orders, @line, @team)
+  claim every order in orders {
+    if order is :connect(connection) { (old @team).is_free(connection.adviser) }
+  }
+
+  claim every request in @line { request.rings_in_hours(now) }
+  claim every request in @line { request.waits_until_asked(now) }
+  claim take_only_their_own(old @line, @line, kept_back, now)
+  claim dial_only_new_numbers(orders, old @line, @line)
+  claim every at in 0..@line.size {
+    if is_passed_over(at, @line, kept_back, now) { (old @line)[at].can_take_a_turn(now) }
+  }
+
+  claim every j in 0..@line.size {
+    every i in 0..j {
+      if @line[j].has_turn()
+          and not (old @line)[j].has_turn()
+          and is_passed_over(i, @line, kept_back, now) {
+        (old @line)[j].stage is :dialing(_, _) and @line[i].stage is :waiting
+      }
+    }
+  }
+
+  claim every j in 0..@line.size {
+    every i in 0..j {
+      if @line[j].has_turn()
+          and is_passed_over(i, @line, kept_back, now)
+          and (old @line)[i].stage is :dialing(_, true) {
+        (old @line)[j].stage is :talking(_)
+      }
+    }
+  }
+
+  claim if @open_day is not none { wastes_nobody(@line, @team, kept_back, now) }
+
   standings = @standings(kept_back, now)
   var openings = @team.openings(now)
   var in_turn = turns.in_turn(standings, openings.size)
@@ -103,13 +196,14 @@ fn Desk.dispatch(
   obstacles = @obstacles(standings, kept_back, in_turn, openings)
   for at in 0..@line.size {
     invariant every i, request in @line {
-      (request.stage == reviewed[i].stage and request.parties == reviewed[i].parties)
+      (request.stage == (old @line)[i].stage and request.parties == (old @line)[i].parties)
         or (request.stage is :waiting
-          and reviewed[i].stage is :dialing(_, _)
+          and (old @line)[i].stage is :dialing(_, _)
+          and phones.have_only_hung_up(request.parties, (old @line)[i].parties)
           and not in_turn.has(i))
     }
 
-    invariant have_same_misses(reviewed, @line)
+    invariant have_same_misses(old @line, @line)
 
     // A call that's being dialed is only left out when an adviser has gone away.
     if @line[at].stage is :dialing(_, _) and not in_turn.has(at) { @line[at].call_off(edit orders) }
@@ -117,12 +211,8 @@ fn Desk.dispatch(
   }
 
   @serve(in_turn, openings, now, edit orders)
-  prove every at, request in @line { phones.are_counted(request.parties, policy.retries) } by {
-    phones.stay_counted(request.parties, reviewed[at].parties, policy.retries)
-  }
-
-  prove every at, request in @line {
-    if is_passed_over(request, now) { reviewed[at].can_take_a_turn(now) }
+  prove every at in 0..@line.size {
+    if is_passed_over(at, @line, kept_back, now) { (old @line)[at].can_take_a_turn(now) }
   }
 
   prove every at, request in @line {
@@ -143,29 +233,24 @@ fn Desk.dispatch(
 
   prove every j in in_turn {
     every i in 0..j {
-      if @line[j].has_turn() and standings[j] is not :promised and is_passed_over(@line[i], now) {
+      if @line[j].has_turn()
+          and standings[j] is not :promised
+          and is_passed_over(i, @line, kept_back, now) {
         standings[j] is :dialed and not in_turn.has(i)
       }
     }
   }
 
   // If somebody is passed over while the line is open, every free adviser was given to a turn.
-  prove if @open_day is not none and any request in @line { is_passed_over(request, now) } {
+  prove if @open_day is not none
+      and any at in 0..@line.size { is_passed_over(at, @line, kept_back, now) } {
     every turn, opening in openings { opening.outlook is not :free(_) or turn < in_turn.size }
   }
 
   prove every turn, j in in_turn {
     every i in 0..j {
-      if @line[j].has_turn() and is_passed_over(@line[i], now) {
+      if @line[j].has_turn() and is_passed_over(i, @line, kept_back, now) {
         standings[i] is not :unreachable and not in_turn[..turn].has(i)
-      }
-    }
-  }
-
-  prove every j in 0..@line.size {
-    every i in 0..j {
-      if @line[j].has_turn() and not (old @line)[j].has_turn() and is_passed_over(@line[i], now) {
-        (old @line)[j].stage is :dialing(_, _) and @line[i].stage is :waiting
       }
     }
   }
@@ -173,17 +258,7 @@ fn Desk.dispatch(
   // Whoever was promised an adviser gets one before anybody behind them.
   prove every turn, j in in_turn {
     every i in 0..j {
-      if reviewed[i].stage is :dialing(_, true) { in_turn[..turn].has(i) }
-    }
-  }
-
-  prove every j in 0..@line.size {
-    every i in 0..j {
-      if @line[j].has_turn()
-          and is_passed_over(@line[i], now)
-          and (old @line)[i].stage is :dialing(_, true) {
-        (old @line)[j].stage is :talking(_)
-      }
+      if (old @line)[i].stage is :dialing(_, true) { in_turn[..turn].has(i) }
     }
   }
 }
@@ -197,6 +272,8 @@ fn Desk.obstacles(
   in_turn: [Size],
   openings: [Opening],
 ) -> List<Obstacle?> {
+  claim result.size == standings.size
+
   var taken = @taken_numbers()
   for turn, at in in_turn {
     if openings[turn].outlook is :free(_) { taken.extend(@line[at].numbers_to_dial()) }
@@ -246,6 +323,8 @@ fn Desk.serve(edit self, in_turn: [Size], openings: [Opening], now: Now, edit or
     }
   }
 
+  claim every at, request in @line { request.has_same_numbers((old @line)[at]) }
+  claim dial_only_new_numbers(orders, old @line, @line)
   claim every at in in_turn { not @line[at].is_too_soon(now) }
   claim every turn, at in in_turn { is_served(@line[at], openings[turn]) }
   claim every name: Text {
@@ -269,6 +348,8 @@ fn Desk.serve(edit self, in_turn: [Size], openings: [Opening], now: Now, edit or
       if (old @line)[i].rings_in_hours(now) { request.rings_in_hours(now) }
     }
 
+    invariant every i, request in @line { request.has_same_numbers((old @line)[i]) }
+    invariant dial_only_new_numbers(orders, old @line, @line)
     invariant every i in in_turn { not @line[i].is_too_soon(now) }
     invariant every t in 0..turn { is_served(@line[in_turn[t]], openings[t]) }
     invariant every name: Text {
@@ -301,15 +382,19 @@ fn Desk.serve(edit self, in_turn: [Size], openings: [Opening], now: Now, edit or
 // After closing, a call that's being dialed is seen through, so those ahead of it are still served.
 // Nobody else is, since a caller who went on holding would then pass those who chose a callback.
 fn Desk.standings(self, kept_back: Set<Size>, now: Now) -> List<Standing> {
+  proved require every at, request in @line {
+    if kept_back.has(at) { request.stage is :waiting }
+  }
+
   claim result.size == @line.size
   claim every at, request in @line {
     (result[at] is :dialed | :promised) == (request.stage is :dialing(_, _))
       and (result[at] is not :promised or request.has_turn())
-      and (result[at] is :unreachable or request.can_take_a_turn(now))
+      and (result[at] is :unreachable or (request.can_take_a_turn(now) and not kept_back.has(at)))
   }
 
   claim every at, request in @line {
-    if request.can_take_a_turn(now) and result[at] is :unreachable {
+    if request.can_take_a_turn(now) and not kept_back.has(at) and result[at] is :unreachable {
       @open_day is none and every later in at..result.size { result[later] is :unreachable }
     }
   }
@@ -327,6 +412,10 @@ fn Desk.standings(self, kept_back: Set<Size>, now: Now) -> List<Standing> {
       if @line[i].stage is :dialing(_, true) { standings[i] is :promised }
     }
 
+    invariant every i in 0..at {
+      standings[i] is not :unreachable or kept_back.has(i) or not @line[i].can_take_a_turn(now)
+    }
+
     found: Standing = if kept_back.has(at) {
       :unreachable
     } else {
@@ -339,6 +428,11 @@ fn Desk.standings(self, kept_back: Set<Size>, now: Now) -> List<Standing> {
 
   if @open_day is none {
     for at in reverse 0..standings.size {
+      invariant every later in at..standings.size { standings[later] is :unreachable }
+      invariant every i in 0..at {
+        standings[i] is not :unreachable or kept_back.has(i) or not @line[i].can_take_a_turn(now)
+      }
+
       if standings[at] is :dialed | :promised { break }
       standings[at] = :unreachable
     }

@@ -4,6 +4,10 @@ part of desk
 
 // Those that are ringing or answered.
 fn Desk.numbers_in_use(self) -> Set<Text> {
+  claim every number: Text {
+    result.has(number) == any request in @line { request.is_using(number) }
+  }
+
   var numbers = Set<Text>()
   for request in @line { numbers.extend(request.numbers_in_use()) }
   numbers
@@ -12,6 +16,20 @@ fn Desk.numbers_in_use(self) -> Set<Text> {
 // Each number that's yet to be dialed in an attempt, with that request's ticket. If several need
 // it, it stays with the one that `had` it, or else goes to the earliest place.
 fn Desk.reserved_numbers(self, had: Map<Text, Size> = Map()) -> Map<Text, Size> {
+  claim every request in @line {
+    every number: Text {
+      if request.stage is :dialing(_, _) and request.has_to_dial(number) { result.has(number) }
+    }
+  }
+
+  claim every number, ticket in result {
+    any request in @line {
+      request.place.ticket == ticket
+        and request.stage is :dialing(_, _)
+        and request.has_to_dial(number)
+    }
+  }
+
   var reserved = Map<Text, Size>()
   for request in @line {
     if request.stage is not :dialing(_, _) { continue }
@@ -25,6 +43,10 @@ fn Desk.reserved_numbers(self, had: Map<Text, Size> = Map()) -> Map<Text, Size> 
 }
 
 fn Desk.taken_numbers(self) -> Set<Text> {
+  claim every number: Text {
+    result.has(number) == any request in @line { request.has_taken(number) }
+  }
+
   var numbers = @numbers_in_use()
   numbers.extend(@reserved_numbers().keys())
   numbers
@@ -33,9 +55,43 @@ fn Desk.taken_numbers(self) -> Set<Text> {
 // Ends each attempt that has come to need another's number, as it may with new details, and returns
 // their positions. `had` is what was reserved as the step began.
 fn Desk.give_way(edit self, had: Map<Text, Size>, edit orders: List<Order>) -> Set<Size> {
+  proved require are_quiet(orders)
+  claim are_quiet(orders) and are_numbers_apart(@line)
+  claim are_same_requests(old @line, @line) and have_same_misses(old @line, @line)
+  claim identical(self, Desk { ..old self, line: @line })
+  claim every at in result { at < @line.size }
+  claim every at, request in @line {
+    if result.has(at) {
+      has_given_way(request, (old @line)[at])
+    } else {
+      request == (old @line)[at]
+    }
+  }
+
+  // No attempt is ended unless a number that it has to dial is in use, or is in another attempt.
+  claim every at in result { has_clash(at, old @line) }
+
   (in_use, reserved) = (@numbers_in_use(), @reserved_numbers(had))
   var stopped = Set<Size>()
   for at in 0..@line.size {
+    invariant are_same_requests(old @line, @line) and have_same_misses(old @line, @line)
+    invariant every i in stopped { i < at and has_clash(i, old @line) }
+    invariant every i, request in @line {
+      if stopped.has(i) {
+        has_given_way(request, (old @line)[i])
+      } else {
+        request == (old @line)[i]
+      }
+    }
+
+    invariant every request in @line[..at] {
+      every number: Text {
+        if request.stage is :dialing(_, _) and request.has_to_dial(number) {
+          not in_use.has(number) and reserved.get(number) == request.place.ticket
+        }
+      }
+    }
+
     if @line[at].stage is not :dialing(_, _) { continue }
     ticket = @line[at].place.ticket
     if @line[at].numbers_to_dial()
@@ -51,8 +107,39 @@ fn Desk.give_way(edit self, had: Map<Text, Size>, edit orders: List<Order>) -> S
 // The positions of those who get no turn in this step because of a number: the ones that were just
 // `stopped`, and any that would have to dial one that's taken, or that an earlier place is to dial.
 fn Desk.kept_back(self, stopped: Set<Size>, now: Now) -> Set<Size> {
+  proved require are_numbers_apart(@line)
+  claim every at in stopped { result.has(at) }
+  claim may_all_dial(@line, result, now)
+
+  // Nobody else is kept back.
+  claim every at in result {
+    stopped.has(at)
+      or (at < @line.size and @line[at].stage is :waiting and has_to_wait(at, @line, result, now))
+  }
+
   var taken = @taken_numbers(), kept_back = copy stopped
   for at, request in @line {
+    invariant every i in stopped { kept_back.has(i) }
+    invariant every i in kept_back {
+      stopped.has(i)
+        or (i < at and @line[i].stage is :waiting and has_to_wait(i, @line, kept_back, now))
+    }
+
+    invariant every number: Text {
+      taken.has(number)
+        == ((any other in @line { other.has_taken(number) })
+          or any i in 0..at { is_to_dial(i, number, @line, kept_back, now) })
+    }
+
+    invariant every i in 0..at {
+      every number: Text {
+        if is_to_dial(i, number, @line, kept_back, now) and @line[i].stage is :waiting {
+          (every other in @line { not other.has_taken(number) })
+            and every j in 0..i { not is_to_dial(j, number, @line, kept_back, now) }
+        }
+      }
+    }
+
     if request.stage is not :waiting or stopped.has(at) or not request.can_be_gathered(now) {
       continue
     }
@@ -62,4 +149,93 @@ fn Desk.kept_back(self, stopped: Set<Size>, now: Now) -> Set<Size> {
   }
 
   kept_back
+}
+
+spec fn has_given_way(request: Request, was: Request) -> Bool {
+  was.stage is :dialing(_, _)
+    and request.stage is :waiting
+    and phones.have_only_hung_up(request.parties, was.parties)
+}
+
+spec fn has_clash(at: Int, line: [Request]) -> Bool {
+  0 <= at < line.size and any number: Text {
+    line[at].has_to_dial(number) and any i, other in line {
+      other.is_using(number) or (i != at and other.has_taken(number))
+    }
+  }
+}
+
+// The request at that position would dial the number, if it had an adviser.
+spec fn is_to_dial(at: Int, number: Str, line: [Request], kept_back: Set<Size>, now: Now) -> Bool {
+  0 <= at < line.size
+    and line[at].can_take_a_turn(now)
+    and not kept_back.has(at)
+    and line[at].has_to_dial(number)
+}
+
+spec fn has_to_wait(at: Int, line: [Request], kept_back: Set<Size>, now: Now) -> Bool {
+  0 <= at < line.size and any number: Text {
+    line[at].has_to_dial(number) and any i, other in line {
+      other.has_taken(number) or (i < at and is_to_dial(i, number, line, kept_back, now))
+    }
+  }
+}
+
+// Whichever of those who aren't kept back get an adviser, none will dial another's number.
+spec fn may_all_dial(line: [Request], kept_back: Set<Size>, now: Now) -> Bool {
+  opaque
+  every i in 0..line.size {
+    every j, other in line {
+      every number: Text {
+        if i != j and is_to_dial(i, number, line, kept_back, now) {
+          not other.is_using(number) and not is_to_dial(j, number, line, kept_back, now)
+        }
+      }
+    }
+  }
+}
+
+// Since `before`, only those who could dial have begun to, and on the numbers that they had.
+spec fn take_only_their_own(
+  before: [Request],
+  after: [Request],
+  kept_back: Set<Size>,
+  now: Now,
+) -> Bool {
+  opaque
+  after.size == before.size and every at, request in after {
+    every number: Text {
+      (if request.is_using(number) {
+        before[at].is_using(number) or is_to_dial(at, number, before, kept_back, now)
+      })
+        and if request.stage is :dialing(_, _) and request.has_to_dial(number) {
+          is_to_dial(at, number, before, kept_back, now)
+        }
+    }
+  }
+}
+
+spec fn dial_only_new_numbers(given: [Order], before: [Request], after: [Request]) -> Bool {
+  every order in given {
+    if order is :dial(dial) {
+      any at, request in after {
+        request.place.caller == dial.caller
+          and at < before.size
+          and not before[at].is_using(dial.phone)
+      }
+    }
+  }
+}
+
+proof fn numbers_stay_apart(
+  given: [Order],
+  before: [Request],
+  after: [Request],
+  kept_back: Set<Size>,
+  now: Now,
+) {
+  require may_all_dial(before, kept_back, now)
+    and take_only_their_own(before, after, kept_back, now)
+  require dial_only_new_numbers(given, before, after)
+  claim are_numbers_apart(after) and dial_nobody_elses(given, after)
 }

@@ -180,6 +180,11 @@ pub fn Party.excuse(edit self) {
 
 pub fn Party.forget_call(edit self) { @leg = :idle }
 
+// At most, they've been rung on the number that was next.
+pub spec fn Party.has_same_number(self, was: Party) -> Bool {
+  @role == was.role and @number() == was.number() and (@leg is not :idle or was.leg is :idle)
+}
+
 // At most, their call has ended.
 pub spec fn Party.is_as_before(self, was: Party) -> Bool {
   self == was or self == Party { ..was, leg: :idle }

@@ -143,12 +143,38 @@ pub fn Request.adviser_set_aside(self) -> Text? {
 
 pub fn Request.has_call(self, call: Str) -> Bool { @parties.any(party => party.call() == call) }
 
-// These two leave out a number that's for a captioner alone.
+// The number is ringing or answered for somebody other than a captioner.
+pub spec fn Request.is_using(self, number: Str) -> Bool {
+  any party in @parties {
+    party.role is not :captioner and party.leg is not :idle and party.number() == number
+  }
+}
+
+// Somebody other than a captioner has yet to be rung there.
+pub spec fn Request.has_to_dial(self, number: Str) -> Bool {
+  any party in @parties {
+    party.role is not :captioner and party.leg is :idle and party.number() == number
+  }
+}
+
+pub spec fn Request.has_taken(self, number: Str) -> Bool {
+  @is_using(number) or (@stage is :dialing(_, _) and @has_to_dial(number))
+}
+
+pub spec fn Request.has_same_numbers(self, was: Request) -> Bool {
+  @parties.size == was.parties.size
+    and every at, party in @parties { party.has_same_number(was.parties[at]) }
+}
+
 pub fn Request.numbers_in_use(self) -> List<Text> {
+  claim every number: Text { result.has(number) == @is_using(number) }
+
   @parties.filter_map(party => if party.leg is :idle { none } else { party.private_number() })
 }
 
 pub fn Request.numbers_to_dial(self) -> List<Text> {
+  claim every number: Text { result.has(number) == @has_to_dial(number) }
+
   @parties.filter_map(party => if party.leg is :idle { party.private_number() } else { none })
 }
 
@@ -684,6 +710,13 @@ pub fn Request.proceed(
     not order.begins_a_call() or (old orders).has(order) or @bears_out(order, now)
   }
 
+  claim @has_same_numbers(old self)
+  claim every order in orders {
+    if order is :dial(dial) {
+      (old orders).has(order) or not (old self).is_using(dial.phone)
+    }
+  }
+
   if opening.outlook is :free(_) and @parties.all(party => party.leg is :on_line(_)) {
     return @connect(opening.adviser, history, now, edit orders)
   }
@@ -714,6 +747,13 @@ pub fn Request.proceed(
       not order.begins_a_call()
         or (old orders).has(order)
         or (order is :dial(_) and @bears_out(order, now))
+    }
+
+    invariant @has_same_numbers(old self)
+    invariant every order in orders {
+      if order is :dial(dial) {
+        (old orders).has(order) or not (old self).is_using(dial.phone)
+      }
     }
 
     // Once anybody is rung, the others' rings are put off only as long as their hours allow.

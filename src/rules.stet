@@ -144,17 +144,21 @@ spec fn keeps_stages(before: [Request], after: [Request]) -> Bool {
   }
 }
 
-// It could have had a turn now, and hasn't got one.
-spec fn is_passed_over(request: Request, now: Now) -> Bool {
-  request.can_take_a_turn(now) and not request.has_turn()
+// The request at that position could have had a turn now, and hasn't got one. `kept_back` has the
+// positions of those who have to wait for a number.
+spec fn is_passed_over(at: Int, line: [Request], kept_back: Set<Size>, now: Now) -> Bool {
+  0 <= at < line.size
+    and line[at].can_take_a_turn(now)
+    and not line[at].has_turn()
+    and not kept_back.has(at)
 }
 
 // When somebody's turn comes, nobody ahead of them is passed over, whether holding or called back.
 // The exception is a call that was already being dialed, which may pass one that isn't yet.
-spec fn go_in_order(before: [Request], after: [Request], now: Now) -> Bool {
+spec fn go_in_order(before: [Request], after: [Request], kept_back: Set<Size>, now: Now) -> Bool {
   every j in 0..after.size {
     every i in 0..j {
-      if after[j].has_turn() and is_passed_over(after[i], now) {
+      if after[j].has_turn() and is_passed_over(i, after, kept_back, now) {
         any was in before {
           was.place == after[j].place
             and (was.has_turn() or (was.stage is :dialing(_, _) and after[i].stage is :waiting))
@@ -172,10 +176,12 @@ spec fn was_promised(request: Request, before: [Request]) -> Bool {
 
 // If somebody's turn has come and they lose it, though they can still be reached, then nobody
 // behind them has one, except those who had been put through already.
-spec fn keep_turns(before: [Request], after: [Request], now: Now) -> Bool {
+spec fn keep_turns(before: [Request], after: [Request], kept_back: Set<Size>, now: Now) -> Bool {
   every j in 0..after.size {
     every i in 0..j {
-      if after[j].has_turn() and is_passed_over(after[i], now) and was_promised(after[i], before) {
+      if after[j].has_turn()
+          and is_passed_over(i, after, kept_back, now)
+          and was_promised(after[i], before) {
         any was in before { was.place == after[j].place and was.stage is :talking(_) }
       }
     }
@@ -183,10 +189,39 @@ spec fn keep_turns(before: [Request], after: [Request], now: Now) -> Bool {
 }
 
 // Nobody is passed over while a free adviser isn't set aside for anybody.
-spec fn wastes_nobody(line: [Request], advisers: Team, now: Now) -> Bool {
+spec fn wastes_nobody(line: [Request], advisers: Team, kept_back: Set<Size>, now: Now) -> Bool {
   every name: Text {
-    if advisers.is_free(name) and any request in line { is_passed_over(request, now) } {
+    if advisers.is_free(name)
+        and any at in 0..line.size { is_passed_over(at, line, kept_back, now) } {
       any request in line { request.stage is :dialing(adviser, _) and adviser == name }
+    }
+  }
+}
+
+// No number that's yet to be dialed in an attempt is another request's too.
+spec fn are_numbers_apart(line: [Request]) -> Bool {
+  opaque
+  every i, request in line {
+    every j, other in line {
+      every number: Text {
+        if i != j and request.stage is :dialing(_, _) and request.has_to_dial(number) {
+          not other.has_taken(number)
+        }
+      }
+    }
+  }
+}
+
+// Nor is one that has just been dialed, unless it's for a captioner alone.
+spec fn dial_nobody_elses(given: [Order], line: [Request]) -> Bool {
+  opaque
+  every order in given {
+    if order is :dial(dial) {
+      any i, request in line {
+        request.place.caller == dial.caller and every j, other in line {
+          if i != j and request.is_using(dial.phone) { not other.has_taken(dial.phone) }
+        }
+      }
     }
   }
 }
