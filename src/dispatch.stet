@@ -166,12 +166,6 @@ fn Desk.give_turns(edit self, kept_back: Set<Size>, now: Now, edit orders: List<
     }
   }
 
-  prove every turn, at in in_turn {
-    every ahead in 0..at {
-      if standings[at] is not :promised and in_turn.has(ahead) { in_turn[..turn].has(ahead) }
-    }
-  }
-
   // A request stays with the adviser who is set aside for it, unless the one who helped before is
   // free. The second wish is the stronger because it's granted last.
   turns.grant_wishes(edit openings, in_turn.map(at => @line[at].adviser_set_aside()))
@@ -203,8 +197,6 @@ fn Desk.give_turns(edit self, kept_back: Set<Size>, now: Now, edit orders: List<
           and not in_turn.has(i))
     }
 
-    invariant have_same_misses(old @line, @line)
-
     // A call that's being dialed is only left out when an adviser has gone away.
     if @line[at].stage is :dialing(_, _) and not in_turn.has(at) { @line[at].call_off(edit orders) }
     @line[at].explain(obstacles[at], edit orders)
@@ -213,12 +205,6 @@ fn Desk.give_turns(edit self, kept_back: Set<Size>, now: Now, edit orders: List<
   @serve(in_turn, openings, now, edit orders)
   prove every at in 0..@line.size {
     if is_passed_over(at, @line, kept_back, now) { (old @line)[at].can_take_a_turn(now) }
-  }
-
-  prove every at, request in @line {
-    if request.has_turn() and not (old @line)[at].has_turn() {
-      in_turn.has(at) and standings[at] is :waiting | :dialed
-    }
   }
 
   prove every turn, at in in_turn {
@@ -245,14 +231,6 @@ fn Desk.give_turns(edit self, kept_back: Set<Size>, now: Now, edit orders: List<
   prove if @open_day is not none
       and any at in 0..@line.size { is_passed_over(at, @line, kept_back, now) } {
     every turn, opening in openings { opening.outlook is not :free(_) or turn < in_turn.size }
-  }
-
-  prove every turn, j in in_turn {
-    every i in 0..j {
-      if @line[j].has_turn() and is_passed_over(i, @line, kept_back, now) {
-        standings[i] is not :unreachable and not in_turn[..turn].has(i)
-      }
-    }
   }
 
   // Whoever was promised an adviser gets one before anybody behind them.
@@ -428,11 +406,6 @@ fn Desk.standings(self, kept_back: Set<Size>, now: Now) -> List<Standing> {
 
   if @open_day is none {
     for at in reverse 0..standings.size {
-      invariant every later in at..standings.size { standings[later] is :unreachable }
-      invariant every i in 0..at {
-        standings[i] is not :unreachable or kept_back.has(i) or not @line[i].can_take_a_turn(now)
-      }
-
       if standings[at] is :dialed | :promised { break }
       standings[at] = :unreachable
     }

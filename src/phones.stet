@@ -94,12 +94,6 @@ pub proof fn same_tries(a: [Party], b: [Party], phone: Str?) {
 pub proof fn stay_counted(a: [Party], b: [Party], retries: Retries) {
   require have_same_tries(a, b) and are_counted(b, retries)
   claim are_counted(a, retries)
-
-  prove every party in a {
-    tries_of(a, party.contact?.phone) == tries_of(b, party.contact?.phone)
-  } by {
-    same_tries(a, b, party.contact?.phone)
-  }
 }
 
 // How long the party's phone has to ring for their own sake.

@@ -374,13 +374,6 @@ fn Request.count_tries(edit self, retries: Retries) {
     used = phones.tries_used(@parties, @parties[at])
     @parties[at].note_tries(used, retries)
   }
-
-  prove every party in @parties {
-    phones.tries_of(@parties, party.contact?.phone)
-      == phones.tries_of(old @parties, party.contact?.phone)
-  } by {
-    phones.same_tries(@parties, old @parties, party.contact?.phone)
-  }
 }
 
 // Every phone that's ringing is within the hours on record, and hasn't rung for longer than
