@@ -183,12 +183,7 @@ fn Desk.handle(edit self, event: Event, policy: Policy, now: Now, edit orders: L
   // Hanging up, choosing a callback and calling again all leave a caller where they were.
   claim every was in old @line { dismisses(event, was.place.caller) or is_kept(was, @line) }
 
-  claim if succeeds {
-    every entry: Entry {
-      is_on_record(entry, @line) == (says_of(entry, event) else is_on_record(entry, old @line))
-    }
-  }
-
+  claim if succeeds { records_people(event, old @line, @line) }
   claim if succeeds {
     every asked: Asked {
       is_time_on_record(asked, @line)
@@ -266,6 +261,7 @@ fn Desk.join(edit self, caller: Str, now: Now) -> Size {
 fn Desk.take_call(edit self, call: Call, now: Now, edit orders: List<Order>) {
   claim if are_quiet(old orders) { are_quiet(orders) }
   claim keeps_stages(old @line, @line)
+  claim if succeeds { records_people(:call(call), old @line, @line) }
 
   known = @find_call(call.call)
   if known is not none and known != @find(call.caller) { fail Refusal.call_in_use }
@@ -285,6 +281,7 @@ fn Desk.take_callback(
 ) {
   claim if are_quiet(old orders) { are_quiet(orders) }
   claim keeps_stages(old @line, @line)
+  claim if succeeds { records_people(:callback(callback), old @line, @line) }
 
   Callback { caller, phone, hours, answer_seconds, helpers, not_before, .. } = callback
   other_phone = if callback.other_phone == phone { none } else { callback.other_phone }

@@ -264,6 +264,12 @@ spec fn says_of(entry: Entry, event: Event) -> Bool? {
   }
 }
 
+spec fn records_people(event: Event, before: [Request], after: [Request]) -> Bool {
+  every entry: Entry {
+    is_on_record(entry, after) == (says_of(entry, event) else is_on_record(entry, before))
+  }
+}
+
 spec fn was_last_given(entry: Entry, before: [Request], accepted: [Event]) -> Bool {
   event = accepted.last() else return is_on_record(entry, before)
   says_of(entry, event) else was_last_given(entry, before, accepted[..accepted.size - 1])
