@@ -191,11 +191,11 @@ pub spec fn Party.is_as_before(self, was: Party) -> Bool {
 }
 
 pub spec fn Party.has_same_misses(self, was: Party) -> Bool {
-  @has_same_tries(was) and @has_dropped == was.has_dropped
+  @has_missed_no_more(was) and @has_dropped == was.has_dropped
 }
 
 // The same, but for a drop.
-pub spec fn Party.has_same_tries(self, was: Party) -> Bool {
+pub spec fn Party.has_missed_no_more(self, was: Party) -> Bool {
   @misses_today == was.misses_today and @last_missed == was.last_missed and @rest == was.rest
 }
 
@@ -213,7 +213,7 @@ pub spec fn Party.counts_as(self, was: Party) -> Bool {
 
 pub spec fn Party.keeps_misses(self, was: Party) -> Bool {
   (@has_dropped or not was.has_dropped)
-    and (@has_same_tries(was) or @misses_today > was.misses_today)
+    and (@has_missed_no_more(was) or @misses_today > was.misses_today)
 }
 
 pub spec fn Party.has_no_misses(self) -> Bool {

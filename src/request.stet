@@ -55,7 +55,7 @@ pub type Request {
   // Only `postpone` changes the time that was asked for.
   claim every method except [postpone] { @not_before == old @not_before }
 
-  // Nothing changes the caller's tries, or which number is next, but a miss or a fresh start.
+  // Nothing changes the caller's tries, or their next number, but a miss, a drop or a fresh start.
   claim every method except [call_ended, cut_off, review, miss, call_in, agree, begin_day] {
     @parties[0].has_same_misses((old @parties)[0])
   }
@@ -537,7 +537,7 @@ pub fn Request.cut_off(edit self, retries: Retries, now: Now, edit orders: List<
   claim if is_drop and was.has_dropped {
     @parties[0].misses_today == was.misses_today + 1 and @parties[0].last_missed == old @lost_number
   } else {
-    @parties[0].has_same_tries(was)
+    @parties[0].has_missed_no_more(was)
   }
 
   if @is_inherited { return @break_off(edit orders) }
