@@ -1,7 +1,7 @@
 # Notes
 
 ## Open questions
-None.
+- Should a repeated `postpone` be taken from somebody whose conversation is from before a restart? If their `cut_off` was lost along with it, they're still on record as being with an adviser, so for now it's refused as any other would be. The switch has to send it again after the `cut_off`.
 
 ## Rules that must always hold
 1. Choosing a callback never costs me my place in line.
@@ -58,5 +58,5 @@ None.
 - After closing, no new turns are given except to those ahead of a call that's being dialed. Callbacks are still taken. A line that's always open closes and reports at midnight.
 - A wait is counted from first joining the line, nights included. A caller who is cut off and put through again counts as two connections. A connection after closing is in the next day's report.
 - Stopping or restarting the worker hangs up the calls that it dialed and that aren't with an adviser. Only the last step's `hang_up` and `release` orders are repeated after a restart, so the switch has to act on all that was written before those.
-- An event that the switch repeats after a restart is taken like any other. So a `cancel` that had been saved is refused the second time, and a `postpone` is refused until an `ask_outcome` for that caller has had its `cut_off`.
+- An event that the switch repeats after a restart is taken like any other. So a `cancel` that had been saved is refused the second time, and a `callback` that's repeated before it gets a new ticket.
 - Who helped each caller, and how long each phone takes to answer, are kept for good in the worker's folder, which only its owner can read.

@@ -121,9 +121,9 @@ begins by repeating the last one's final `hang_up` and `release` orders, in case
 These hold for every step of the worker, whatever the events, except that the last step before it
 stops gives no turns. src/rules.stet has the exact words.
 
-They go by the worker's own record of who is on a call, who is free, and who is between tries or out
-of them. Keeping that record true is mostly only tested. Every `dial` and `connect` is proved to be
-allowed, but it's only tested that somebody whose turn has come is then dialed and put through.
+They go by the worker's own record of who is on a call, who is free, who has missed and who is
+between tries. Keeping that record true is mostly only tested. Every `dial` and `connect` is proved to
+be allowed, but it's only tested that somebody whose turn has come is then dialed and put through.
 
 **Places**
 - The line is in order of arrival, a newcomer joins at the back, and no caller id is in it twice.
@@ -137,15 +137,20 @@ allowed, but it's only tested that somebody whose turn has come is then dialed a
 - A refused event changes nothing. First callbacks aside, an event that could be read is refused
   exactly when it can't be true, such as `helped` for somebody who wasn't put through. So new hours
   from somebody who is owed a callback are never refused.
+- An accepted `callback` or `postpone` brings a `queued`. The last order that an accepted `cancel`
+  brings is `canceled`.
 
 **Turns**
 - When somebody's turn comes, everyone ahead of them who can be reached has had theirs, whether
   holding or called back. A turn means being put through, or having a free adviser wait while the
   phones ring. The one exception is a call that was already being dialed, which may pass one that
   isn't yet.
-- Somebody can be reached if their `not_before` isn't holding them back, and every party is on a
-  call or may be rung now. To be rung, a party mustn't be between tries or out of them, and their
-  hours must last as long as the slowest party's ring.
+- Somebody can be reached if their `not_before` isn't holding them back, they aren't waiting for a
+  number, and every party is on a call or may be rung now. To be rung, a party mustn't be between
+  tries or out of them, and their hours must last as long as the slowest party's ring.
+- Somebody waits for a number only if one that they have to dial is ringing or answered, is yet to be
+  dialed in another's attempt, or is wanted by an earlier place that can be reached. That's judged
+  before the step's turns are given, and lasts for the whole step.
 - Somebody who has a free adviser waiting, and can still be reached, never loses that turn to
   anybody behind them, even if the adviser goes away.
 - While the line is open, nobody who can be reached waits while a free adviser is kept for nobody.
@@ -160,7 +165,9 @@ allowed, but it's only tested that somebody whose turn has come is then dialed a
   days and hours of everybody who is rung on that call. After each step, no phone is on record as
   ringing outside them.
 - No number is dialed for a request while it's on record as ringing or answered for that request.
-  It may still be dialed for another request, or while the caller is calling us from it.
+  It may still be dialed while the caller is calling us from it.
+- No number is dialed for a request while it's on record as ringing or answered for another, or is
+  yet to be dialed in another's attempt, unless one of the two calls is for a captioner alone.
 - Every `dial` order names the adviser who is set aside for that request. No phone is on record as
   ringing without one, each is on duty, and no two requests that are being dialed have the same one.
 - An adviser is on duty only from an accepted `free` until an `away` or a restart.
@@ -170,14 +177,17 @@ allowed, but it's only tested that somebody whose turn has come is then dialed a
 - Dropping or replacing a helper doesn't itself hang up the caller's call. What the rest of the step
   does is only tested: a ring stops if a new helper's hours rule it out, and an answered call goes on.
 
-**Two numbers**
+**Tries and two numbers**
 - A caller with two numbers is never dialed on the one that they just missed, though a helper who
   has that number may be. A caller with no miss on record is dialed on `phone`.
-- A caller's miss on either number adds one to the same count. Once that reaches the day's tries,
-  they're out of tries. That they don't run out sooner is only tested.
+- A caller's miss on either number adds one to the same count. A caller's first drop adds none, each
+  later one adds one, and a conversation from before a restart adds neither a drop nor a miss.
+- Whenever turns are given, somebody is out of tries exactly when the misses on record for everybody
+  at their number have reached the day's tries. The caller's two numbers count as one.
 - Nobody is dialed while they're between tries or out of them.
-- Except at opening, or with a `call` or `callback` of their own, no step gives a caller a try back,
-  and only one that counts a miss of theirs changes which number is next. A restart changes neither.
+- Except at opening, or with a `call` or `callback` of their own, no step takes a miss or a drop off
+  a caller's record, and only one that counts a miss of theirs changes which number is next. A restart
+  changes none of these.
 
 **Saying when**
 - Given everyone's hours and a minute to start from, the search for `earliest` finds the first
@@ -199,15 +209,17 @@ allowed, but it's only tested that somebody whose turn has come is then dialed a
 - Turning the clock and the zone into a local date and time, and reading events from JSON, with
   their weekdays and dates.
 - That postponing counts no miss, and leaves helpers' earlier ones and their pause alone.
-- That a helper's miss on either of the caller's numbers uses one of the same tries, and that a
-  caller joins a helper's call only on the number that's next.
-- That a caller gets their tries back, starting from `phone`, at opening, on calling in and with new
-  details, but not with the same details. It can fail when a helper shares one of their two numbers:
-  see bug 1 in REVIEWS.md.
+- That a helper's miss is put on record, and that a caller joins a helper's call only on the number
+  that's next.
+- That a caller's misses and drops start again at opening, on calling in and with new details, but
+  not with the same details, and that a dropped helper's misses go.
+- That just the right `cut_off` is taken for a drop, and which `missed` orders have a `retry_after`.
+- Which of two attempts keeps a number that both come to need, and when somebody who waits for one is
+  offered a callback.
 - That a pickup is learned for the number that was rung.
 - That there's no closing report on a day when the line doesn't open.
-- Keeping track of each phone from `answered` and `ended`, of the pause after a miss, of helpers'
-  tries, and of which advisers on duty are free.
+- Keeping track of each phone from `answered` and `ended`, of the pause after a miss, and of
+  which advisers on duty are free.
 - How long a shared phone rings, whose role it's given, and that its misses are counted once.
 - That a caller who was cut off goes on holding through later steps, and that their helpers are rung
   again.
@@ -216,13 +228,16 @@ allowed, but it's only tested that somebody whose turn has come is then dialed a
 - Dial timing, predictions, the preference and the report's figures.
 - That `report` judges who can be rung by the opening hours that were saved.
 - Writing the line to disk, reading it back after a crash, and making up for orders that were lost.
+- That a switch which repeats what went unanswered loses no callback, postponement or cancellation.
+- That a worker whose folder has been replaced stops, and that nothing which was confirmed is lost.
 
 An independent referee, src/referee.tests, keeps its own books and checks the rules against the
 orders. It watches whole days on a made-up switch, some with restarts and refused events
-(src/days.tests), and events in any order, with a clock that jumps (src/jumble.tests). On the busy
-days, at least three in four who pick up are put through at once, and nine in ten within 15 seconds.
-A prediction can be wrong, and then the caller holds until an adviser is free. The scripts in test/
-use real pipes and signals, a line of 10,000 callbacks, and dates as far off as the year 9999.
+(src/days.tests), and events in any order, with a clock that jumps, bad lines and shared phones
+(src/jumble.tests). On the busy days, at least three in four who pick up are put through at once, and
+nine in ten within 15 seconds. A prediction can be wrong, and then the caller holds until an adviser
+is free. The scripts in test/ use real pipes and signals, a line of 10,000 callbacks, and dates as far
+off as the year 9999.
 
 ## What's checked as it runs
 
