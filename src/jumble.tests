@@ -251,7 +251,11 @@ test "tries go by the misses that still count, whoever shares a phone" (seed: u3
   _ = play_house(seed, ["ann"])
 }
 
-test "that's so in a fixed set of evenings, in which many misses come with the last try" {
+test "a caller doesn't join a helper's call as another's ring runs out with her last try" {
+  _ = play_house(4001745438, ["ann"])
+}
+
+test "tries hold in a fixed set of evenings, in which many misses come with the last try" {
   set_time_limit(120s)
   var withdrawn_retries = 0
   for seed in 0..1000 {

@@ -356,6 +356,15 @@ fn Referee.share_calls(edit self, at: Size, now: Moment) {
     for index in 0..@line[at].parties.size { @must_hang_up(at, index) }
   }
 
+  // A ring that has run out comes first, since it may have used the last of somebody's tries.
+  for index in 0..@line[at].parties.size {
+    phone = copy @line[at].parties[index].phone else continue
+    if phone.rings_until is some(until) and now >= until {
+      @must_hang_up(at, index)
+      @miss(at, index, phone.number, now)
+    }
+  }
+
   for index in 0..@line[at].parties.size {
     person = copy @line[at]
     member = person.parties[index]
@@ -367,7 +376,6 @@ fn Referee.share_calls(edit self, at: Size, now: Moment) {
       continue
     }
 
-    if now >= until { continue }
     is_long_enough = first == 0 or phone.ring_length >= person.ring_time(member)
     if is_long_enough and @may_ring(person, member, now, until) {
       @line[at].parties[index].phone = phone
@@ -427,7 +435,7 @@ fn Referee.obey(edit self, order: Order, now: Moment) {
       (@line[at].adviser, @line[at].had_turn) = (none, false)
     }
     :dial(dial) => @check_dial(dial, now)
-    :hang_up(hung_up) => @check_hang_up(hung_up.call, now)
+    :hang_up(hung_up) => @check_hang_up(hung_up.call)
     :connect(connection) => @check_connection(connection, now)
     :refused(refused) => expect @due.refusals.remove(0) == refused.event
     :ask_outcome(talk) => expect @due.questions.remove(0) == talk.caller
@@ -461,7 +469,7 @@ fn Referee.check_dial(edit self, dial: Dial, now: Moment) {
   }
 }
 
-fn Referee.check_hang_up(edit self, call: Str, now: Moment) {
+fn Referee.check_hang_up(edit self, call: Str) {
   if @due.hang_ups.find_where(due => due == call) is some(found) {
     _ = @due.hang_ups.remove(found)
     return
@@ -469,8 +477,7 @@ fn Referee.check_hang_up(edit self, call: Str, now: Moment) {
 
   (at, index) = @find_call(call) else panic("there's no call {call} to hang up")
   expect index > 0 or not @line[at].parties[0].is_on_line()
-  phone = @line[at].end_call(index)
-  if phone?.rings_until is some(until) and now >= until { @miss(at, index, phone?.number, now) }
+  _ = @line[at].end_call(index)
 }
 
 fn Referee.check_connection(edit self, connection: Connect, now: Moment) {
