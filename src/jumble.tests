@@ -271,9 +271,13 @@ test "no phone is dialed for two callers at once, and others go past" (seed: u32
   _ = play_house(seed, household)
 }
 
-test "that's so in a fixed set of evenings, in which many attempts come to need the same phone" {
+test "nobody waits for the number of an attempt that ends in the same step" {
+  _ = play_house(3997760, household)
+}
+
+test "numbers are kept apart in a fixed set of evenings, in which many attempts clash" {
   set_time_limit(120s)
   var clashes = 0
-  for seed in 0..1000 { clashes += play_house(seed, household).clashes }
+  for seed in 0..2000 { clashes += play_house(seed, household).clashes }
   expect clashes >= 1000
 }

@@ -502,13 +502,49 @@ fn Referee.needs_anothers(self, person: Person) -> Bool {
   person.numbers_to_dial().any(number => @is_anothers(number, person))
 }
 
+// Whether the attempt would go on if no other request needed its numbers.
+fn Referee.may_go_on(self, person: Person, now: Moment) -> Bool {
+  (person.had_turn or person.parties.any(member => member.phone is not none))
+    and not person.is_put_off(now)
+    and person.parties.all(member => {
+      there = person.parties.filter(
+        other => other.phone is none and other.next_number() == member.next_number()
+      )
+      ring = if member.phone is none {
+        there.map(other => person.ring_time(other)).max()
+      } else {
+        none
+      }
+
+      member.is_on_line() or @may_ring(person, member, now, now + (ring else 0s))
+    })
+}
+
+// The callers whose attempts need another's number, once those that end anyway have ended.
+fn Referee.clashing(self, now: Moment) -> List<Text> {
+  var books = copy self
+  for edit person in books.line {
+    if not person.is_dialed() or @may_go_on(person, now) { continue }
+    held = if person.parties[0].is_on_line() { copy person.parties[0].phone?.call } else { none }
+    person.adviser = none
+    for edit member in person.parties {
+      if member.phone?.call != held { member.phone = none }
+    }
+  }
+
+  books.line
+    .filter(person => person.is_dialed() and books.needs_anothers(person))
+    .map(person => person.name)
+}
+
 // A request waits if its attempt has just ended over a number, if another has one of its numbers,
 // or if an earlier one that needn't wait wants one too.
 fn Referee.find_kept_back(edit self, before: Referee, now: Moment) {
   var kept_back = Set<Text>(), wanted = Set<Text>()
-  for at, person in @line {
+  clashing = before.clashing(now)
+  for person in @line {
     if person.adviser is not none { continue }
-    if before.line[at].is_dialed() and before.needs_anothers(before.line[at]) {
+    if clashing.has(person.name) {
       kept_back.add(person.name)
     } else if @may_gather(person, now) {
       numbers = person.numbers_to_dial()
@@ -521,7 +557,7 @@ fn Referee.find_kept_back(edit self, before: Referee, now: Moment) {
   }
 
   @kept_back = kept_back
-  @clashes += before.line.count(person => person.is_dialed() and before.needs_anothers(person))
+  @clashes += clashing.size
 }
 
 // No adviser is kept for somebody who would have to dial a number that's another's.
