@@ -1,8 +1,5 @@
 # Notes
 
-## Open questions
-- Should a repeated `postpone` be taken from somebody whose conversation is from before a restart? If their `cut_off` was lost along with it, they're still on record as being with an adviser, so for now it's refused as any other would be. The switch has to send it again after the `cut_off`.
-
 ## Rules that must always hold
 1. Choosing a callback never costs me my place in line.
 2. Nobody rings me, my relative or my captioner outside the hours that each of us agreed to, or on a day that we didn't.
@@ -40,7 +37,7 @@
 - `not_before` goes by what the clock shows. If the clocks go back to before it, the request is held back again, and an attempt under way is called off.
 - `call` and `cut_off` leave `not_before` as it is. A caller who hangs up before that time doesn't join a helper's call to their own number: that call is hung up too.
 - No call that ends while its request is held back is a miss, unless it's a later drop. Events that arrive together are all taken in before an attempt is called off, so a caller whose `answered` comes with their `postpone` is on the line.
-- The last closing report is printed with the `earliest` that it had at closing, or `-` if it's from a version that had none.
+- The last closing report is printed with each `earliest` as it was when the report was made, or `-` if it's from a version that had none. If no worker was running at closing, the next one makes the report as it starts, so each `earliest` is as of that restart.
 - A phone rings for twice its `answer_seconds` plus 30 seconds, and a minute more for each miss that day. One that has proved slower rings for twice its usual time, if the hours have room. No ring begins that wouldn't fit in the agreed hours, as the clocks will show them if they change meanwhile.
 - Once one party is rung, another whose hours are about to run out is rung 10 seconds before the last moment that their ring would fit, even if they then have to hold.
 - A busy phone is a miss, and so is hanging up after answering but before being put through, unless the attempt has been called off. A caller who hangs up after being cut off isn't missed. Misses are counted for each party of a request, and start again at opening. A caller's own start again when they call in or change their details.

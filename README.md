@@ -115,6 +115,8 @@ Whenever a worker starts, the switch should begin by repeating, in their first o
 `callback`, `postpone` and `cancel` that got no `queued`, `canceled` or `refused`. Then it should send
 `call` for everyone who is holding, and then `free` for each adviser who is ready. The new worker
 begins by repeating the last one's final `hang_up` and `release` orders, in case they were lost.
+A repeated `postpone` is refused while its caller is on record as talking, so the switch has to send
+it again after their `cut_off`.
 
 ## What's proved
 
