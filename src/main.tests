@@ -3,13 +3,15 @@ import codec
 import io
 import json
 import server/scenarios {
-  HostProcess, power_loss, read_file, read_file_bytes, run_command, set_disk_fault, start_command,
-  wait, write_file,
+  CommandResult, HostProcess, power_loss, read_file, read_file_bytes, run_command, set_disk_fault,
+  start_command, wait, write_file,
 }
 import sim
 import ./board { Board }
-import ./events { Call, Event }
 import ./helpers { minute }
+import ./main_tests/wire {
+  answered, away, call, callback, cancel, cut_off, ended, free, helped, helper, postpone,
+}
 import ./orders { Order }
 import ./report { Owed }
 
@@ -17,16 +19,14 @@ fn with_tool(scene: fn()) {
   scenarios.run(main, autostart: false, settings: ["TZ=UTC"], scene)
 }
 
-const kim_is_free = `{"event":"free","adviser":"kim"}`
-
-const ann_wants_a_callback =
-  `{"event":"callback","caller":"ann","phone":"0101","hours":["00:00-24:00"]}`
-
-const bob_calls = `{"event":"call","caller":"bob","call":"c1"}`
-
-fn say(process: HostProcess, lines: [Str]) {
+fn say(process: HostProcess, lines: [Text]) {
   process.type_text(lines.join("\n") + "\n")
   wait(100ms)
+}
+
+// Runs a worker on the folder "line" until it has read the lines.
+fn run_worker(lines: [Text], options: Str = "") -> CommandResult {
+  run_command("run line {options}", input: lines.map(line => "{line}\n").join(""))
 }
 
 fn orders_in(output: Str) -> List<Order> { output.lines().map(line => json.decode<Order>(line)) }
@@ -37,11 +37,11 @@ fn kinds_in(output: Str) -> Text {
 
 test "the worker answers events as they come, and retries by the clock" with scenarios {
   with_tool(() => {
-    process = start_command("run state --retry-after 1m")
-    say(process, [ann_wants_a_callback, kim_is_free])
+    process = start_command("run line --retry-after 1m")
+    say(process, [callback("ann", "0101"), free("kim")])
     expect kinds_in(process.stdout()) == "queued set_aside dial"
     wait(190s)
-    say(process, [`{"event":"answered","call":"out-1-2"}`])
+    say(process, [answered("out-1-2")])
     process.close_input()
     expect process.wait_for_exit(1s) == 0
     expect kinds_in(process.stdout())
@@ -51,8 +51,8 @@ test "the worker answers events as they come, and retries by the clock" with sce
 
 test "a signal stops the ringing, and reports what's owed" with scenarios {
   with_tool(() => {
-    process = start_command("run state")
-    say(process, [ann_wants_a_callback, kim_is_free])
+    process = start_command("run line")
+    say(process, [callback("ann", "0101"), free("kim")])
     is_ctrl_c = each(false, true)
     process.signal(if is_ctrl_c { :int } else { :term })
     expect process.wait_for_exit(1s) == if is_ctrl_c { 130 } else { 143 }
@@ -63,26 +63,36 @@ test "a signal stops the ringing, and reports what's owed" with scenarios {
 
 test "a line may come in pieces, with the clock running between them" with scenarios {
   with_tool(() => {
-    process = start_command("run state")
-    process.type_text(bob_calls[..20])
+    process = start_command("run line")
+    line = call("bob", "c1")
+    process.type_text(line[..20])
     wait(5s)
-    say(process, [bob_calls[20..], kim_is_free])
+    say(process, [copy line[20..], free("kim")])
     expect kinds_in(process.stdout()) == "queued connect"
+  })
+}
+
+test "a last line with no newline is taken in and saved" with scenarios {
+  with_tool(() => {
+    expect kinds_in(run_command("run line", input: callback("ann", "0101")).stdout)
+      == "queued report"
+    expect run_command("report line").stdout.contains("Callbacks still owed: 1")
   })
 }
 
 test "a bad line is refused, and the rest still count" with scenarios {
   with_tool(() => {
-    result = run_command("run state", input: concat(["nonsense\n\n", [0xff], "\n", bob_calls]))
+    result =
+      run_command("run line", input: concat(["nonsense\n\n", [0xff], "\n", call("bob", "c1")]))
     expect result.exit_code == 0 and kinds_in(result.stdout) == "refused refused queued report"
   })
 }
 
 test "the worker fails if nobody takes its orders" with scenarios {
   with_tool(() => {
-    process = start_command("run state")
+    process = start_command("run line")
     process.close_output()
-    say(process, [bob_calls])
+    say(process, [call("bob", "c1")])
     expect process.wait_for_exit(1s) == 1
   })
 }
@@ -96,7 +106,7 @@ test "a wrong option is refused" with scenarios {
       "--tries 0",
       "--retry-after 0s",
     ] {
-      expect run_command("run state {wrong}").exit_code == 2
+      expect run_command("run line {wrong}").exit_code == 2
     }
   })
 }
@@ -104,12 +114,12 @@ test "a wrong option is refused" with scenarios {
 test "after a kill or a power cut, the ring is stopped and the place is still first"
     with scenarios {
   with_tool(() => {
-    first = start_command("run state")
-    say(first, [ann_wants_a_callback, bob_calls, kim_is_free])
+    first = start_command("run line")
+    say(first, [callback("ann", "0101"), call("bob", "c1"), free("kim")])
     if each(true, false) { first.signal(:kill) } else { power_loss() }
     wait(1s)
-    second = start_command("run state")
-    say(second, [bob_calls, kim_is_free])
+    second = start_command("run line")
+    say(second, [call("bob", "c1"), free("kim")])
     expect kinds_in(second.stdout()) == "hang_up release queued set_aside dial"
     expect orders_in(second.stdout())[4] is :dial(dial) and dial.call == "out-1-2"
   })
@@ -117,12 +127,11 @@ test "after a kill or a power cut, the ring is stopped and the place is still fi
 
 test "a restart asks how a conversation went, rather than guessing" with scenarios {
   with_tool(() => {
-    first = start_command("run state")
-    say(first, [bob_calls, kim_is_free])
+    first = start_command("run line")
+    say(first, [call("bob", "c1"), free("kim")])
     first.signal(:kill)
     wait(1s)
-    result =
-      run_command("run state", input: `{"event":"cut_off","caller":"bob"}` + "\n" + bob_calls)
+    result = run_worker([cut_off("bob"), call("bob", "c1")])
     expect kinds_in(result.stdout) == "ask_outcome queued report"
     expect result.stdout.contains(`"ticket":1`)
   })
@@ -130,62 +139,63 @@ test "a restart asks how a conversation went, rather than guessing" with scenari
 
 test "a promise that can't be saved isn't made" with scenarios {
   with_tool(() => {
-    process = start_command("run state")
+    process = start_command("run line")
     wait(1s)
     set_disk_fault(:full)
-    say(process, [ann_wants_a_callback, kim_is_free])
+    say(process, [callback("ann", "0101"), free("kim")])
     expect process.wait_for_exit(1s) == 1 and process.stdout() == ""
   })
 }
 
 test "whatever fails during a save, the line is the old one or the new one" with scenarios {
   with_tool(() => {
-    _ = run_command("run state", input: bob_calls)
+    _ = run_worker([call("bob", "c1")])
 
     // Her hours are far off, so that the report's `earliest` doesn't move as the clock runs.
-    scenarios.check_all_or_nothing("run state", callback_in("23:00-24:00"), reads: ["report state"])
+    asked = callback("ann", "0101", "23:00-24:00")
+    scenarios.check_all_or_nothing("run line", "{asked}\n", reads: ["report line"])
   })
 }
 
 test "a second worker is turned away, but a report can be read meanwhile" with scenarios {
   with_tool(() => {
-    say(start_command("run state"), [ann_wants_a_callback])
-    second = run_command("run state", input: bob_calls)
+    say(start_command("run line"), [callback("ann", "0101")])
+    second = run_worker([call("bob", "c1")])
     expect second.exit_code == 1 and second.stderr.contains("another worker")
-    expect run_command("report state").stdout.contains("Callbacks still owed: 1")
+    expect run_command("report line").stdout.contains("Callbacks still owed: 1")
   })
 }
 
 test "the closing report comes by the clock, and can be read again" with scenarios {
   with_tool(() => {
-    process = start_command("run state")
-    say(process, [ann_wants_a_callback])
+    process = start_command("run line")
+    say(process, [callback("ann", "0101")])
     scenarios.move_clock(24h)
     wait(2s)
     expect orders_in(process.stdout())[1] is :report(closing) and closing.is_final
-    expect run_command("report state").stdout.contains("at closing")
+    expect run_command("report line").stdout.contains("at closing")
   })
 }
 
 test "a damaged line is left alone" with scenarios {
   with_tool(() => {
-    expect run_command("report state").exit_code == 1
-    write_file("state/line", "nonsense")
-    expect run_command("run state").stderr.contains("damaged")
-    expect read_file("state/line") == "nonsense"
+    expect run_command("report line").exit_code == 1
+    write_file("line/line", "nonsense")
+    expect run_worker([]).stderr.contains("damaged")
+    expect read_file("line/line") == "nonsense"
   })
 }
 
 test "after a restart nobody is rung until an adviser says that they're free" with scenarios {
   with_tool(() => {
-    first = start_command("run state")
-    say(first, [ann_wants_a_callback, kim_is_free])
+    first = start_command("run line")
+    say(first, [callback("ann", "0101"), free("kim")])
     first.signal(each(:kill, :term))
     wait(1s)
-    second = start_command("run state")
+    second = start_command("run line")
     wait(1m)
     expect not kinds_in(second.stdout()).contains("dial")
-    say(second, [kim_is_free])
+    say(second, [free("kim")])
     expect kinds_in(second.stdout()).ends_with("set_aside dial")
   })
 }
@@ -193,30 +203,30 @@ test "after a restart nobody is rung until an adviser says that they're free" wi
 // The simulated clock starts just after 09:00 UTC on 1 March, which is 23:00 the day before here.
 test "agreed hours, opening hours and the report's date go by the local clock" with scenarios {
   scenarios.run(main, autostart: false, settings: ["TZ=HST10"], () => {
-    process = start_command("run state --open 08:00-23:30")
+    process = start_command("run line --open 08:00-23:30")
     say(process, [
-      `{"event":"callback","caller":"ann","phone":"0101","hours":["08:00-12:00"]}`,
-      `{"event":"callback","caller":"bob","phone":"0202","hours":["22:00-24:00"]}`,
-      kim_is_free,
+      callback("ann", "0101", "08:00-12:00"),
+      callback("bob", "0202", "22:00-24:00"),
+      free("kim"),
     ])
     expect orders_in(process.stdout()).last() is some(:dial(dial)) and dial.phone == "0202"
     scenarios.move_clock(30m)
     wait(2s)
-    reports = run_command("report state").stdout
+    reports = run_command("report line").stdout
     expect reports.contains("2027-02-28, at closing") and reports.contains("2027-02-28, so far")
   })
 }
 
 test "news that brings no order is saved too" with scenarios {
   with_tool(() => {
-    process = start_command("run state")
-    say(process, [ann_wants_a_callback, bob_calls])
-    say(process, [`{"event":"cancel","caller":"ann"}`])
+    process = start_command("run line")
+    say(process, [callback("ann", "0101"), call("bob", "c1")])
+    say(process, [cancel("ann")])
     say(process, [ended("c1")])
     process.signal(:kill)
     wait(1s)
     expect kinds_in(process.stdout()) == "queued queued canceled"
-    expect run_command("report state").stdout
+    expect run_command("report line").stdout
       .ends_with("Hung up without a callback: 1\nCallbacks still owed: 0\n")
   })
 }
@@ -224,8 +234,8 @@ test "news that brings no order is saved too" with scenarios {
 test "a phone gets as many tries in a day as the option says" with scenarios {
   with_tool(() => {
     tries = each(1, 2)
-    process = start_command("run state --tries {tries} --retry-after 1s")
-    say(process, [ann_wants_a_callback, kim_is_free])
+    process = start_command("run line --tries {tries} --retry-after 1s")
+    say(process, [callback("ann", "0101"), free("kim")])
     wait(10m)
     expect orders_in(process.stdout()).count(order => order is :dial(_)) == tries
   })
@@ -233,50 +243,42 @@ test "a phone gets as many tries in a day as the option says" with scenarios {
 
 test "a phone is still hung up if the switch went down before it heard the order" with scenarios {
   with_tool(() => {
-    first = start_command("run state")
-    say(first, [ann_wants_a_callback, kim_is_free])
+    first = start_command("run line")
+    say(first, [callback("ann", "0101"), free("kim")])
     first.close_output()
     first.close_input()
     expect first.wait_for_exit(1s) == 1
-    expect kinds_in(run_command("run state").stdout) == "hang_up release report"
+    expect kinds_in(run_worker([]).stdout) == "hang_up release report"
   })
 }
 
-fn ann_needs(phone: Str) -> Text {
-  `{"event":"call","caller":"ann","call":"c2","helpers":[{"role":"relative","phone":"`
-    + phone
-    + `","hours":["00:00-24:00"]}]}`
-}
-
-const lee_is_free = `{"event":"free","adviser":"lee"}`
-
 // A morning with each way that an event can end a call, or put one through.
 const morning: List<Text> = [
-  bob_calls,
-  kim_is_free,
-  ann_needs("son"),
-  ann_wants_a_callback,
-  `{"event":"ended","call":"c2"}`,
-  lee_is_free,
-  `{"event":"answered","call":"out-2-2"}`,
-  `{"event":"ended","call":"out-2-1"}`,
-  ann_needs("son"),
-  ann_needs("aunt"),
-  `{"event":"away","adviser":"lee"}`,
-  lee_is_free,
-  `{"event":"answered","call":"out-2-5"}`,
-  `{"event":"cut_off","caller":"ann"}`,
-  `{"event":"ended","call":"c2"}`,
-  lee_is_free,
-  `{"event":"answered","call":"out-2-6"}`,
-  `{"event":"cancel","caller":"ann"}`,
+  call("bob", "c1"),
+  free("kim"),
+  call("ann", "c2", [helper("relative", "son")]),
+  callback("ann", "0101"),
+  ended("c2"),
+  free("lee"),
+  answered("out-2-2"),
+  ended("out-2-1"),
+  call("ann", "c2", [helper("relative", "son")]),
+  call("ann", "c2", [helper("relative", "aunt")]),
+  away("lee"),
+  free("lee"),
+  answered("out-2-5"),
+  cut_off("ann"),
+  ended("c2"),
+  free("lee"),
+  answered("out-2-6"),
+  cancel("ann"),
 ]
 
 // Says the lines, and obeys the orders that they bring.
 fn exchange(edit board: Board, process: HostProcess, lines: [Text]) {
   heard = process.stdout().size
   for line in lines { board.note(line) }
-  say(process, lines.map(line => line[..]))
+  say(process, lines)
   board.obey(orders_in(process.stdout()[heard..]))
 }
 
@@ -287,7 +289,7 @@ test "whichever orders are lost, the next worker puts the switch right" with sce
   with_tool(() => {
     var board = Board {}
     lost = each(0..morning.size)
-    first = start_command("run state")
+    first = start_command("run line")
     for line in morning[..lost] { exchange(edit board, first, [line]) }
 
     first.close_output()
@@ -303,13 +305,13 @@ test "whichever orders are lost, the next worker puts the switch right" with sce
 
     // Another worker may come and go before anybody listens.
     if each(false, true) {
-      unheard = start_command("run state")
+      unheard = start_command("run line")
       unheard.close_output()
       unheard.close_input()
       expect unheard.wait_for_exit(1s) == 1
     }
 
-    next = start_command("run state")
+    next = start_command("run line")
     exchange(edit board, next, [])
     repeats = board.take_repeats()
     exchange(edit board, next, repeats)
@@ -323,9 +325,8 @@ test "whichever orders are lost, the next worker puts the switch right" with sce
 
     // Whoever was holding still is, and is put through once they need nobody else.
     expect board.holding == holding
-    for call, caller in holding {
-      alone = Event.call(Call { caller, call, helpers: [] })
-      exchange(edit board, next, [json.encode(alone), `{"event":"free","adviser":"max"}`])
+    for id, caller in holding {
+      exchange(edit board, next, [call(caller, id, helpers: []), free("max")])
       expect board.talking.has(caller)
     }
   })
@@ -333,41 +334,54 @@ test "whichever orders are lost, the next worker puts the switch right" with sce
 
 test "a caller whose connection never got out isn't hung up on after the restart" with scenarios {
   with_tool(() => {
-    first = start_command("run state")
-    say(first, [bob_calls])
+    first = start_command("run line")
+    say(first, [call("bob", "c1")])
     first.close_output()
-    say(first, [kim_is_free])
+    say(first, [free("kim")])
     expect first.wait_for_exit(1s) == 1
 
-    second = start_command("run state")
-    never_began = `{"event":"cut_off","caller":"bob"}`
-    say(second, if each(true, false) { [bob_calls, never_began] } else { [never_began, bob_calls] })
-    say(second, [kim_is_free])
+    second = start_command("run line")
+    never_began = cut_off("bob")
+    say(
+      second,
+      if each(true, false) {
+        [call("bob", "c1"), never_began]
+      } else {
+        [never_began, call("bob", "c1")]
+      },
+    )
+    say(second, [free("kim")])
     expect kinds_in(second.stdout()) == "ask_outcome queued connect"
   })
 }
 
 test "a saved line whose hours have been damaged isn't dialed from" with scenarios {
   with_tool(() => {
-    _ = run_command("run state", input: ann_wants_a_callback.replace("00:00-", "19:00-"))
-    saved = read_file_bytes("state/line") else panic("the line was saved")
-    write_file("state/line", saved.replace("19:00-", "09:00-"))
-    result = run_command("run state", input: kim_is_free + "\n")
+    _ = run_worker([callback("ann", "0101", "19:00-24:00")])
+    saved = read_file_bytes("line/line") else panic("the line was saved")
+    write_file("line/line", saved.replace("19:00-", "09:00-"))
+    result = run_worker([free("kim")])
     expect result.exit_code == 1 and result.stderr.contains("damaged") and result.stdout == ""
   })
 }
 
 test "a saved line is refused if any byte is changed, or it's cut short" with scenarios {
   with_tool(() => {
-    process = start_command("run state")
-    say(process, [bob_calls, kim_is_free, ann_wants_a_callback, ann_needs("son"), lee_is_free])
+    process = start_command("run line")
+    say(process, [
+      call("bob", "c1"),
+      free("kim"),
+      callback("ann", "0101"),
+      call("ann", "c2", [helper("relative", "son")]),
+      free("lee"),
+    ])
     process.signal(:kill)
-    saved = read_file_bytes("state/line") else panic("the line was saved")
-    expect run_command("report state").exit_code == 0
+    saved = read_file_bytes("line/line") else panic("the line was saved")
+    expect run_command("report line").exit_code == 0
     for at in 0..saved.size {
       for damaged in [concat([saved[..at], [saved[at] ^ 1], saved[at + 1..]]), copy saved[..at]] {
-        write_file("state/line", damaged)
-        expect run_command("report state").stderr.contains("damaged")
+        write_file("line/line", damaged)
+        expect run_command("report line").stderr.contains("damaged")
       }
     }
   })
@@ -384,9 +398,9 @@ const earlier_line = """
 test "a line that an earlier version saved is taken over" with scenarios {
   with_tool(() => {
     saved = codec.from_base64(earlier_line.replace("\n", "")) else panic("that's base64")
-    write_file("state/line", saved)
-    expect run_command("run state").exit_code == 0
-    expect run_command("report state").stdout
+    write_file("line/line", saved)
+    expect run_worker([]).exit_code == 0
+    expect run_command("report line").stdout
       .contains("ann     0101         0       0  2027-03-01 09:00  09:00-12:00")
   })
 }
@@ -407,23 +421,21 @@ const unshared_line = """
 test "so are the calls that an earlier version left" with scenarios {
   with_tool(() => {
     saved = codec.from_base64(unshared_line.replace("\n", "")) else panic("that's base64")
-    write_file("state/line", saved)
-    process = start_command("run state")
-    say(process, [`{"event":"cut_off","caller":"bob"}`, kim_is_free, lee_is_free])
+    write_file("line/line", saved)
+    process = start_command("run line")
+    say(process, [cut_off("bob"), free("kim"), free("lee")])
     expect kinds_in(process.stdout())
       == "ask_outcome hang_up hang_up release report hang_up set_aside dial set_aside dial"
   })
 }
 
-const ann_shares_her_phone =
-  `{"event":"callback","caller":"ann","phone":"0101","hours":["00:00-24:00"],"answer_seconds":45,`
-    + `"helpers":[{"role":"relative","phone":"0101","hours":["00:00-24:00"],"answer_seconds":90}]}`
-
 test "a phone that's shared is dialed once, for as long as the slower of them needs"
     with scenarios {
   with_tool(() => {
     began = Clock.now()
-    result = run_command("run line", input: "{ann_shares_her_phone}\n{kim_is_free}\n")
+    husband = helper("relative", "0101", answer_seconds: 90)
+    asked = callback("ann", "0101", answer_seconds: 45, helpers: [husband])
+    result = run_worker([asked, free("kim")])
     expect result.exit_code == 0
     expect kinds_in(result.stdout) == "queued set_aside dial report hang_up release"
     given = orders_in(result.stdout)
@@ -434,17 +446,6 @@ test "a phone that's shared is dialed once, for as long as the slower of them ne
   })
 }
 
-fn callback_in(hours: Str, caller: Str = "ann", phone: Str = "0101") -> Text {
-  `{"event":"callback","caller":"`
-    + caller
-    + `","phone":"`
-    + phone
-    + `","hours":["`
-    + hours
-    + `"]}`
-    + "\n"
-}
-
 // Who is owed a callback in the last report, in which hours, and whether any of them suit.
 fn owed_in(output: Str) -> Text {
   some(:report(last)) = orders_in(output).last() else panic("a report comes last")
@@ -453,8 +454,9 @@ fn owed_in(output: Str) -> Text {
 
 test "new hours are taken even if they can't be met, and others are asked for" with scenarios {
   with_tool(() => {
-    command = "run line --open 09:00-17:00"
-    first = run_command(command, input: callback_in("10:00-13:00") + callback_in("19:00-20:00"))
+    open = "--open 09:00-17:00"
+    evenings = callback("ann", "0101", "19:00-20:00")
+    first = run_worker([callback("ann", "0101", "10:00-13:00"), evenings], open)
     first_in_line = `{"order":"queued","caller":"ann","ticket":1,"ahead":0`
     expect first.stdout.lines()[..3] == [
       first_in_line + `,"earliest":"2027-03-01 10:00"}`,
@@ -464,8 +466,8 @@ test "new hours are taken even if they can't be met, and others are asked for" w
     expect first.exit_code == 0 and kinds_in(first.stdout) == "queued queued ask_hours report"
     expect owed_in(first.stdout) == "ann [19:00-20:00] false"
 
-    input = callback_in("19:00-20:00", "bob", "0202") + callback_in("14:00-16:00")
-    second = run_command(command, input: input)
+    afternoons = callback("ann", "0101", "14:00-16:00")
+    second = run_worker([callback("bob", "0202", "19:00-20:00"), afternoons], open)
     expect second.exit_code == 0 and kinds_in(second.stdout) == "refused queued report"
     expect second.stdout.lines()[1] == first_in_line + `,"earliest":"2027-03-01 14:00"}`
     expect owed_in(second.stdout) == "ann [14:00-16:00] true"
@@ -475,8 +477,8 @@ test "new hours are taken even if they can't be met, and others are asked for" w
 test "nobody is rung in hours that they've withdrawn" with scenarios {
   with_tool(() => {
     process = start_command("run line --open 09:00-17:00")
-    say(process, [callback_in("09:00-13:00"), kim_is_free])
-    say(process, [callback_in("19:00-20:00")])
+    say(process, [callback("ann", "0101", "09:00-13:00"), free("kim")])
+    say(process, [callback("ann", "0101", "19:00-20:00")])
     wait(20m)
     expect kinds_in(process.stdout()) == "queued set_aside dial hang_up queued ask_hours release"
   })
@@ -484,11 +486,11 @@ test "nobody is rung in hours that they've withdrawn" with scenarios {
 
 test "the report judges who can be rung by the last worker's opening hours" with scenarios {
   with_tool(() => {
-    _ = run_command("run line", input: callback_in("19:00-20:00"))
+    _ = run_worker([callback("ann", "0101", "19:00-20:00")])
     expect run_command("report line").stdout.ends_with("19:00-20:00\n")
-    _ = run_command("run line --open 09:00-17:00")
+    _ = run_worker([], "--open 09:00-17:00")
     expect run_command("report line").stdout.ends_with("19:00-20:00 (no time suits everyone)\n")
-    _ = run_command("run line --open 09:00-21:00")
+    _ = run_worker([], "--open 09:00-21:00")
     expect run_command("report line").stdout.ends_with("19:00-20:00\n")
   })
 }
@@ -500,10 +502,10 @@ test "on its other days the line stays closed, and makes no closing report" with
     var days = List<Text>()
     for day in 0..8 {
       heard = process.stdout().size
-      if day == 1 { say(process, [ann_wants_a_callback, kim_is_free]) }
+      if day == 1 { say(process, [callback("ann", "0101"), free("kim")]) }
       wait(2s)
       days.push(kinds_in(process.stdout()[heard..]))
-      if day == 5 { say(process, [`{"event":"cancel","caller":"ann"}`]) }
+      if day == 5 { say(process, [cancel("ann")]) }
       scenarios.move_clock(24h)
     }
 
@@ -520,16 +522,11 @@ fn queued_in(output: Str) -> List<Text> {
   })
 }
 
-const ann_wants_thursday =
-  `{"event":"callback","caller":"ann","phone":"0101","hours":["00:00-24:00"],`
-    + `"not_before":"2099-03-05 14:00"`
-
 test "a caller who rings before their time is served, and their helper is rung" with scenarios {
   with_tool(() => {
-    helpers = `,"helpers":[{"role":"relative","phone":"0202","hours":["00:00-24:00"]}]}`
-    ann_calls = `{"event":"call","caller":"ann","call":"c1"}`
-    result =
-      run_command("run line", input: "{ann_wants_thursday}{helpers}\n{kim_is_free}\n{ann_calls}\n")
+    relative = helper("relative", "0202")
+    asked = callback("ann", "0101", helpers: [relative], not_before: "2099-03-05 14:00")
+    result = run_worker([asked, free("kim"), call("ann", "c1")])
     expect result.exit_code == 0
     expect kinds_in(result.stdout) == "queued queued set_aside dial report hang_up release"
     expect queued_in(result.stdout) == ["ann #1 behind 0: 2099-03-05 14:00", "ann #1 behind 0: -"]
@@ -542,20 +539,15 @@ test "a caller who rings before their time is served, and their helper is rung" 
 // The simulated clock starts at 23:00 on 28 February here.
 test "the time is local, and lasts through a closing and a restart" with scenarios {
   scenarios.run(main, autostart: false, settings: ["TZ=HST10"], () => {
-    asked = ann_wants_thursday.replace("2099-03-05 14:00", "2027-03-01 08:00") + "}"
-    _ = run_command("run line", input: asked)
+    _ = run_worker([callback("ann", "0101", not_before: "2027-03-01 08:00")])
     process = start_command("run line")
-    say(process, [kim_is_free])
+    say(process, [free("kim")])
     scenarios.move_clock(8h + 58m)
     wait(1m)
     expect kinds_in(process.stdout()) == "report"
     wait(1m)
     expect kinds_in(process.stdout()) == "report set_aside dial"
   })
-}
-
-fn postponement(caller: Str, not_before: Str) -> Text {
-  "\{\"event\":\"postpone\",\"caller\":\"{caller}\",\"not_before\":\"{not_before}\"}\n"
 }
 
 fn last_owed(output: Str) -> List<Owed> {
@@ -567,17 +559,21 @@ fn last_owed(output: Str) -> List<Owed> {
 
 test "the earliest minute suits the line, the caller and their relative" with scenarios {
   with_tool(() => {
-    command = `run line --open "Mon-Fri 09:00-17:00"`
-    asked = `{"event":"callback","caller":"ann","phone":"0101",`
-      + `"hours":["Tue 14:00-16:00","Thu-Sat 08:00-10:00"],"not_before":"2099-03-05 09:00",`
-      + `"helpers":[{"role":"relative","phone":"0202","hours":["Fri-Tue 09:30-15:00"]}]}`
-    first = run_command(command, input: asked)
+    open = `--open "Mon-Fri 09:00-17:00"`
+    asked = callback(
+      "ann",
+      "0101",
+      "Tue 14:00-16:00, Thu-Sat 08:00-10:00",
+      helpers: [helper("relative", "0202", "Fri-Tue 09:30-15:00")],
+      not_before: "2099-03-05 09:00",
+    )
+    first = run_worker([asked], open)
     expect first.exit_code == 0 and kinds_in(first.stdout) == "queued report"
     expect queued_in(first.stdout) == ["ann #1 behind 0: 2099-03-06 09:30"]
     expect last_owed(first.stdout).map(owed => owed.earliest) == [minute("2099-03-06 09:30")]
 
-    input = postponement("ann", "2099-03-06 09:59") + postponement("bob", "2099-03-06 09:59")
-    second = run_command(command, input: input)
+    later = "2099-03-06 09:59"
+    second = run_worker([postpone("ann", later), postpone("bob", later)], open)
     expect second.exit_code == 0 and kinds_in(second.stdout) == "queued refused report"
     expect queued_in(second.stdout) == ["ann #1 behind 0: 2099-03-10 14:00"]
 
@@ -600,15 +596,14 @@ fn dials_in(output: Str) -> List<Text> {
 
 test "a later caller goes past, until the first postpones to a time that has gone" with scenarios {
   with_tool(() => {
-    bob = callback_in("00:00-24:00", "bob", "0303")
-    first = run_command("run line", input: "{ann_wants_thursday}}\n{bob}{kim_is_free}\n")
+    ann = callback("ann", "0101", not_before: "2099-03-05 14:00")
+    first = run_worker([ann, callback("bob", "0303"), free("kim")])
     expect first.exit_code == 0 and dials_in(first.stdout) == ["kim for bob: out-2-1"]
     expect kinds_in(first.stdout) == "queued queued set_aside dial report hang_up release"
     expect queued_in(first.stdout)
       == ["ann #1 behind 0: 2099-03-05 14:00", "bob #2 behind 1: 2027-03-01 09:00"]
 
-    input = postponement("ann", "2020-01-06 09:00") + kim_is_free + "\n"
-    second = run_command("run line", input: input)
+    second = run_worker([postpone("ann", "2020-01-06 09:00"), free("kim")])
     expect second.exit_code == 0 and dials_in(second.stdout) == ["kim for ann: out-1-1"]
     expect kinds_in(second.stdout) == "hang_up release queued set_aside dial report hang_up release"
     expect queued_in(second.stdout) == ["ann #1 behind 0: 2027-03-01 09:00"]
@@ -618,13 +613,14 @@ test "a later caller goes past, until the first postpones to a time that has gon
 test "a ring may cross from one date to the next, and hours with no room are asked for again"
     with scenarios {
   with_tool(() => {
-    input = callback_in(`2099-03-05 23:59-24:00","2099-03-06 00:00-00:05`)
-      + callback_in("2099-03-05 23:59-24:00", "bob", "0303")
-      + callback_in("2020-01-06 10:00-12:00", "cy", "0404")
-      + callback_in("2099-02-29 10:00-12:00", "di", "0505")
-      + callback_in("tue 10:00-12:00", "ed", "0606")
-      + postponement("ann", "2099-03-06 00:04")
-    result = run_command("run line", input: input)
+    result = run_worker([
+      callback("ann", "0101", "2099-03-05 23:59-24:00, 2099-03-06 00:00-00:05"),
+      callback("bob", "0303", "2099-03-05 23:59-24:00"),
+      callback("cy", "0404", "2020-01-06 10:00-12:00"),
+      callback("di", "0505", "2099-02-29 10:00-12:00"),
+      callback("ed", "0606", "tue 10:00-12:00"),
+      postpone("ann", "2099-03-06 00:04"),
+    ])
     expect result.exit_code == 0
 
     // Lines that can't be read are refused before the others are taken in.
@@ -646,17 +642,17 @@ test "postponing ends an attempt with no miss, but not while the caller is on th
     with scenarios {
   with_tool(() => {
     process = start_command("run line")
-    captioner = `,"helpers":[{"role":"captioner","phone":"18001","hours":["00:00-24:00"]}]}`
-    say(process, [ann_wants_a_callback.replace("}", captioner), kim_is_free])
+    captioner = helper("captioner", "18001")
+    say(process, [callback("ann", "0101", helpers: [captioner]), free("kim")])
     expect dials_in(process.stdout()) == ["kim for ann: out-1-1", "kim for ann: out-1-2"]
     has_answered = each(false, true)
-    if has_answered { say(process, [`{"event":"answered","call":"out-1-1"}`]) }
+    if has_answered { say(process, [answered("out-1-1")]) }
 
     heard = process.stdout().size
-    say(process, [postponement("ann", "2099-03-05 14:00")])
+    say(process, [postpone("ann", "2099-03-05 14:00")])
     if has_answered {
       expect kinds_in(process.stdout()[heard..]) == "queued"
-      say(process, [`{"event":"ended","call":"out-1-1"}`])
+      say(process, [ended("out-1-1")])
     }
 
     wait(20m)
@@ -670,10 +666,6 @@ test "postponing ends an attempt with no miss, but not while the caller is on th
   })
 }
 
-fn callback_on(caller: Str, phone: Str, other_phone: Str) -> Text {
-  callback_in("00:00-24:00", caller, phone).replace("}", ",\"other_phone\":\"{other_phone}\"}")
-}
-
 // Who is owed a callback in the last report, and on which numbers.
 fn numbers_in(output: Str) -> List<Text> {
   last_owed(output).map(owed => "{owed.caller} {owed.phone} {owed.other_phone else "-"}")
@@ -681,8 +673,8 @@ fn numbers_in(output: Str) -> List<Text> {
 
 test "the other phone is reported, and only a callback replaces it" with scenarios {
   with_tool(() => {
-    input = callback_on("ann", "0101", "0770") + callback_in("00:00-24:00", "bob", "0303")
-    first = run_command("run line", input: "{input}{kim_is_free}\n")
+    ann = callback("ann", "0101", other_phone: "0770")
+    first = run_worker([ann, callback("bob", "0303"), free("kim")])
     expect first.exit_code == 0 and dials_in(first.stdout) == ["kim for ann: out-1-1"]
     expect orders_in(first.stdout)[3] is :dial(dial) and dial.phone == "0101"
     expect numbers_in(first.stdout) == ["ann 0101 0770", "bob 0303 -"]
@@ -696,13 +688,11 @@ test "the other phone is reported, and only a callback replaces it" with scenari
         "     2  bob     0303              0       0  2027-03-01 09:00  00:00-24:00",
       ]
 
-    third = run_command(
-      "run line",
-      input: postponement("ann", "2099-03-05 14:00")
-        + `{"event":"call","caller":"ann","call":"c1"}`
-        + "\n"
-        + callback_on("bob", "0303", "0880"),
-    )
+    third = run_worker([
+      postpone("ann", "2099-03-05 14:00"),
+      call("ann", "c1"),
+      callback("bob", "0303", other_phone: "0880"),
+    ])
     expect third.exit_code == 0
     expect queued_in(third.stdout) == [
       "ann #1 behind 0: 2099-03-05 14:00",
@@ -711,12 +701,11 @@ test "the other phone is reported, and only a callback replaces it" with scenari
     ]
     expect numbers_in(third.stdout) == ["ann 0101 0770", "bob 0303 0880"]
 
-    fourth = run_command(
-      "run line",
-      input: callback_in("00:00-24:00")
-        + callback_on("cy", "0404", "0404")
-        + callback_on("di", "0505", " "),
-    )
+    fourth = run_worker([
+      callback("ann", "0101"),
+      callback("cy", "0404", other_phone: "0404"),
+      callback("di", "0505", other_phone: " "),
+    ])
     expect fourth.exit_code == 0 and kinds_in(fourth.stdout) == "refused queued queued report"
     expect orders_in(fourth.stdout)[0] is :refused(refused)
       and refused.reason.contains("can't be blank")
@@ -737,7 +726,7 @@ fn tries_in(output: Str, began: Moment) -> List<Text> {
 }
 
 // Says the lines, and gives a retry time to begin.
-fn tries_after(process: HostProcess, lines: [Str]) -> Text {
+fn tries_after(process: HostProcess, lines: [Text]) -> Text {
   (heard, began) = (process.stdout().size, Clock.now())
   say(process, lines)
   at_once = tries_in(process.stdout()[heard..], began)
@@ -746,12 +735,10 @@ fn tries_after(process: HostProcess, lines: [Str]) -> Text {
   (at_once + tries_in(process.stdout()[later..], began + 1s)).join(", ")
 }
 
-fn ended(call: Str) -> Text { "\{\"event\":\"ended\",\"call\":\"{call}\"}" }
-
 test "two numbers are rung by turns, from the same tries" with scenarios {
   with_tool(() => {
     process = start_command("run line --retry-after 1s")
-    expect tries_after(process, [callback_on("ann", "0101", "0770"), kim_is_free])
+    expect tries_after(process, [callback("ann", "0101", other_phone: "0770"), free("kim")])
       == "out-1-1 caller 0101 120"
     expect tries_after(process, [ended("out-1-1")]) == "missed caller, out-1-2 caller 0770 180"
     expect tries_after(process, [ended("out-1-2")]) == "missed caller, out-1-3 caller 0101 240"
@@ -764,13 +751,13 @@ test "two numbers are rung by turns, from the same tries" with scenarios {
 test "a helper's miss doesn't change which number is next" with scenarios {
   with_tool(() => {
     process = start_command("run line --retry-after 1s")
-    captioner = `,"helpers":[{"role":"captioner","phone":"18001","hours":["00:00-24:00"]}]}`
-    say(process, [callback_on("ann", "0101", "0770").replace("}", captioner), kim_is_free])
+    captioner = helper("captioner", "18001")
+    say(process, [callback("ann", "0101", other_phone: "0770", helpers: [captioner]), free("kim")])
     expect tries_after(process, [ended("out-1-2")])
       == "missed captioner, out-1-3 caller 0101 120, out-1-4 captioner 18001 180"
     expect tries_after(process, [ended("out-1-3")])
       == "missed caller, out-1-5 caller 0770 180, out-1-6 captioner 18001 180"
-    say(process, [`{"event":"answered","call":"out-1-5"}`, `{"event":"answered","call":"out-1-6"}`])
+    say(process, [answered("out-1-5"), answered("out-1-6")])
     expect orders_in(process.stdout()).last() is some(:connect(connection))
       and connection.calls == ["out-1-5", "out-1-6"]
       and connection.kind is :callback
@@ -780,15 +767,15 @@ test "a helper's miss doesn't change which number is next" with scenarios {
 test "nor does a restart, but new details do" with scenarios {
   with_tool(() => {
     first = start_command("run line --retry-after 1s")
-    say(first, [callback_on("ann", "0101", "0770"), kim_is_free])
+    say(first, [callback("ann", "0101", other_phone: "0770"), free("kim")])
     expect tries_after(first, [ended("out-1-1")]) == "missed caller, out-1-2 caller 0770 180"
     first.signal(each(:term, :kill))
     wait(1s)
     second = start_command("run line --retry-after 1s")
-    expect tries_after(second, [kim_is_free]) == "out-1-3 caller 0770 180"
+    expect tries_after(second, [free("kim")]) == "out-1-3 caller 0770 180"
 
     heard = second.stdout().size
-    expect tries_after(second, [ann_wants_a_callback]) == "out-1-4 caller 0101 120"
+    expect tries_after(second, [callback("ann", "0101")]) == "out-1-4 caller 0101 120"
     output = second.stdout()[heard..]
     expect kinds_in(output) == "hang_up queued dial"
     expect output.lines()[0] == `{"order":"hang_up","call":"out-1-3"}`
@@ -796,25 +783,22 @@ test "nor does a restart, but new details do" with scenarios {
   })
 }
 
-fn answered(call: Str) -> Text { "\{\"event\":\"answered\",\"call\":\"{call}\"}" }
-
 // A machine picks up Ann's callback, and Kim gives up on it.
-fn tries_after_machine(process: HostProcess, call: Str) -> Text {
-  say(process, [answered(call)])
-  tries_after(process, [ended(call), `{"event":"cut_off","caller":"ann"}`, kim_is_free])
+fn tries_after_machine(process: HostProcess, id: Str) -> Text {
+  say(process, [answered(id)])
+  tries_after(process, [ended(id), cut_off("ann"), free("kim")])
 }
 
 test "an answering machine uses up the caller's tries, and others are helped between them"
     with scenarios {
   with_tool(() => {
     process = start_command("run line --retry-after 1s")
-    say(process, [callback_on("ann", "0101", "0770"), bob_calls, kim_is_free])
+    say(process, [callback("ann", "0101", other_phone: "0770"), call("bob", "c1"), free("kim")])
     expect tries_after_machine(process, "out-1-1") == "out-1-2 caller 0101 120"
     expect tries_after_machine(process, "out-1-2") == "missed caller"
     expect orders_in(process.stdout()).last() is some(:connect(connection))
       and (connection.caller, connection.adviser) == ("bob", "kim")
-    expect tries_after(process, [`{"event":"helped","caller":"bob"}`, kim_is_free])
-      == "out-1-3 caller 0770 180"
+    expect tries_after(process, [helped("bob"), free("kim")]) == "out-1-3 caller 0770 180"
     expect tries_after_machine(process, "out-1-3") == "missed caller, out-1-4 caller 0101 240"
     expect tries_after_machine(process, "out-1-4") == "missed caller for today"
     wait(1h)
@@ -824,16 +808,16 @@ test "an answering machine uses up the caller's tries, and others are helped bet
   })
 }
 
-fn cancellation(caller: Str) -> Text { "\{\"event\":\"cancel\",\"caller\":\"{caller}\"}\n" }
-
 test "a switch that repeats what went unanswered has nobody dialed who postponed or canceled"
     with scenarios {
   with_tool(() => {
-    said = callback_in("00:00-24:00")
-      + postponement("ann", "2099-03-05 14:00")
-      + callback_in("00:00-24:00", "bob", "0202")
-      + cancellation("bob")
-    first = run_command("run line", input: said + cancellation("cy"))
+    said: List<Text> = [
+      callback("ann", "0101"),
+      postpone("ann", "2099-03-05 14:00"),
+      callback("bob", "0202"),
+      cancel("bob"),
+    ]
+    first = run_worker(said + [cancel("cy")])
     expect first.exit_code == 0
     expect kinds_in(first.stdout) == "queued queued queued canceled refused report"
     expect first.stdout.lines()[3] == `{"order":"canceled","caller":"bob"}`
@@ -841,7 +825,7 @@ test "a switch that repeats what went unanswered has nobody dialed who postponed
     expect queued_in(first.stdout) == anns + ["bob #2 behind 1: 2027-03-01 09:00"]
     expect numbers_in(first.stdout) == ["ann 0101 -"]
 
-    second = run_command("run line", input: "{said}{kim_is_free}\n")
+    second = run_worker(said + [free("kim")])
     expect second.exit_code == 0
     expect kinds_in(second.stdout) == "queued queued queued canceled report"
     expect queued_in(second.stdout) == anns + ["bob #3 behind 1: 2027-03-01 09:00"]
@@ -863,10 +847,10 @@ fn Remark.caller(self) -> Str {
 
 fn Remark.line(self) -> Text {
   match @wish {
-    :callback => callback_in("00:00-24:00", @caller(), @caller())
-    :postpone => postponement(@caller(), "2099-03-05 14:00")
-    :bring_forward => postponement(@caller(), "2020-01-06 09:00")
-    :cancel => cancellation(@caller())
+    :callback => callback(@caller(), @caller())
+    :postpone => postpone(@caller(), "2099-03-05 14:00")
+    :bring_forward => postpone(@caller(), "2020-01-06 09:00")
+    :cancel => cancel(@caller())
   }
 }
 
@@ -912,7 +896,7 @@ test "whenever a worker ends, just those whose last word was for a call are dial
 
     process = restart(edit board, process)
     expect board.unanswered.is_empty()
-    exchange(edit board, process, [kim_is_free, lee_is_free])
+    exchange(edit board, process, [free("kim"), free("lee")])
     expect board.kept == Set.of(
       ["ann", "bob"].filter(caller => wants_a_call(caller, remarks)).map(caller => "{caller}")
     )
@@ -926,22 +910,20 @@ fn replace_folder() {
   if read_file_bytes("old/line") is some(saved) { write_file("line/line", saved) }
 }
 
-fn owed_callers() -> List<Text> {
-  last_owed(run_command("run line").stdout).map(owed => owed.caller)
-}
+fn owed_callers() -> List<Text> { last_owed(run_worker([]).stdout).map(owed => owed.caller) }
 
 test "a worker whose folder has been replaced stops, and the next one's promises are kept"
     with scenarios {
   with_tool(() => {
     first = start_command("run line")
-    say(first, [ann_wants_a_callback])
+    say(first, [callback("ann", "0101")])
     replace_folder()
-    second = run_command("run line", input: callback_in("00:00-24:00", "bob", "0202"))
+    second = run_worker([callback("bob", "0202")])
     expect queued_in(second.stdout) == ["bob #2 behind 1: 2027-03-01 09:00"]
 
     left = read_file_bytes("old/line")
     match each("event", "signal", "end") {
-      "event" => say(first, [callback_in("00:00-24:00", "cy", "0303")])
+      "event" => say(first, [callback("cy", "0303")])
       "signal" => first.signal(:term)
       else => first.close_input()
     }
@@ -955,15 +937,15 @@ test "a worker whose folder has been replaced stops, and the next one's promises
 test "whenever the folder is replaced, all that either worker has confirmed is kept"
     with scenarios {
   with_tool(() => {
-    _ = run_command("run line", input: callback_in("00:00-24:00", "di", "0404"))
+    _ = run_worker([callback("di", "0404")])
     operation = each(1..=100)
     (first, second) = sim.pause_at_file_operation(
       operation,
       1m,
-      () => run_command("run line", input: callback_in("00:00-24:00") + cancellation("di")),
+      () => run_worker([callback("ann", "0101"), cancel("di")]),
       _ => {
         replace_folder()
-        run_command("run line", input: callback_in("00:00-24:00", "bob", "0202"))
+        run_worker([callback("bob", "0202")])
       },
     )
 
@@ -983,17 +965,12 @@ test "whenever the folder is replaced, all that either worker has confirmed is k
   })
 }
 
-// Ann's callback on two numbers, with a relative on one of them.
-fn ann_with_relative_on(phone: Str) -> Text {
-  helpers = `,"helpers":[{"role":"relative","phone":"` + phone + `","hours":["00:00-24:00"]}]}`
-  callback_on("ann", "0101", "0770").replace("}", helpers)
-}
-
 test "calling in or new details give the tries back, though a relative's miss used the last"
     with scenarios {
   with_tool(() => {
     process = start_command("run line --retry-after 1s")
-    say(process, [ann_with_relative_on("0101"), kim_is_free])
+    helpers: List<Text> = [helper("relative", "0101")]
+    say(process, [callback("ann", "0101", other_phone: "0770", helpers: helpers), free("kim")])
     expect tries_after(process, [ended("out-1-1")])
       == "missed caller, out-1-2 caller 0770 180, out-1-3 relative 0101 180"
     misses = tries_after(process, [ended("out-1-2"), ended("out-1-3")])
@@ -1001,9 +978,9 @@ test "calling in or new details give the tries back, though a relative's miss us
 
     heard = process.stdout().size
     (line, expected) = each<(Text, Text)>(
-      (`{"event":"call","caller":"ann","call":"c1"}`, "out-1-4 relative 0101 180"),
+      (call("ann", "c1"), "out-1-4 relative 0101 180"),
       (
-        ann_with_relative_on("0101").replace(`"helpers"`, `"answer_seconds":60,"helpers"`),
+        callback("ann", "0101", other_phone: "0770", answer_seconds: 60, helpers: helpers),
         "out-1-4 caller 0101 210",
       ),
     )
@@ -1018,11 +995,12 @@ test "calling in or new details give the tries back, though a relative's miss us
 test "so does dropping a relative who missed" with scenarios {
   with_tool(() => {
     process = start_command("run line --retry-after 1s")
-    say(process, [ann_with_relative_on("0770"), kim_is_free])
+    relative = helper("relative", "0770")
+    say(process, [callback("ann", "0101", other_phone: "0770", helpers: [relative]), free("kim")])
     _ = tries_after(process, [ended("out-1-2")])
     _ = tries_after(process, [ended("out-1-4")])
     expect tries_after(process, [ended("out-1-5")]) == "missed caller for today"
-    alone = callback_on("ann", "0101", "0770").replace("}", `,"helpers":[]}`)
+    alone = callback("ann", "0101", other_phone: "0770", helpers: [])
     expect tries_after(process, [alone]) == "out-1-7 caller 0770 180"
   })
 }
@@ -1043,9 +1021,8 @@ test "a line that was saved with such a mark goes by its misses" with scenarios 
     write_file("line/line", saved)
     process = start_command("run line")
     wait(1m)
-    expect tries_after(process, [kim_is_free]) == ""
-    expect tries_after(process, [`{"event":"call","caller":"ann","call":"c1"}`])
-      == "out-1-4 relative 0101 180"
+    expect tries_after(process, [free("kim")]) == ""
+    expect tries_after(process, [call("ann", "c1")]) == "out-1-4 relative 0101 180"
   })
 }
 
@@ -1058,10 +1035,13 @@ fn numbers_dialed(output: Str) -> List<Text> {
 
 test "two callers on one phone aren't dialed at once, and a third goes past" with scenarios {
   with_tool(() => {
-    input = callback_in("00:00-24:00")
-      + callback_on("bob", "0101", "0770")
-      + callback_in("00:00-24:00", "cy", "0303")
-    result = run_command("run line", input: "{input}{kim_is_free}\n{lee_is_free}\n")
+    result = run_worker([
+      callback("ann", "0101"),
+      callback("bob", "0101", other_phone: "0770"),
+      callback("cy", "0303"),
+      free("kim"),
+      free("lee"),
+    ])
     expect result.exit_code == 0
     expect numbers_dialed(result.stdout) == ["out-1-1 0101", "out-3-1 0303"]
     expect not result.stdout.contains(`"set_aside","caller":"bob"`)
@@ -1070,18 +1050,16 @@ test "two callers on one phone aren't dialed at once, and a third goes past" wit
   })
 }
 
-fn callback_with(caller: Str, phone: Str, role: Str, helper_phone: Str) -> Text {
-  helper = "\{\"role\":\"{role}\",\"phone\":\"{helper_phone}\",\"hours\":[\"00:00-24:00\"]}"
-  callback_in("00:00-24:00", caller, phone).replace("}", ",\"helpers\":[{helper}]}")
-}
-
 test "a captioner's number may be dialed twice at once, but a relative's may not" with scenarios {
   with_tool(() => {
-    input = callback_with("ann", "0101", "captioner", "18001")
-      + callback_with("bob", "0202", "captioner", "18001")
-      + callback_with("cy", "0303", "relative", "0101")
-    advisers = "{kim_is_free}\n{lee_is_free}\n" + `{"event":"free","adviser":"mo"}` + "\n"
-    result = run_command("run line", input: input + advisers)
+    result = run_worker([
+      callback("ann", "0101", helpers: [helper("captioner", "18001")]),
+      callback("bob", "0202", helpers: [helper("captioner", "18001")]),
+      callback("cy", "0303", helpers: [helper("relative", "0101")]),
+      free("kim"),
+      free("lee"),
+      free("mo"),
+    ])
     expect result.exit_code == 0
     expect numbers_dialed(result.stdout)
       == ["out-1-1 0101", "out-1-2 18001", "out-2-1 0202", "out-2-2 18001"]
@@ -1092,16 +1070,11 @@ test "a captioner's number may be dialed twice at once, but a relative's may not
 test "the second caller on a phone is dialed once the first has been helped" with scenarios {
   with_tool(() => {
     process = start_command("run line --retry-after 1s")
-    say(process, [
-      ann_wants_a_callback,
-      callback_in("00:00-24:00", "bob"),
-      kim_is_free,
-      lee_is_free,
-    ])
+    say(process, [callback("ann", "0101"), callback("bob", "0101"), free("kim"), free("lee")])
     say(process, [answered("out-1-1")])
     wait(20m)
     expect kinds_in(process.stdout()) == "queued queued set_aside dial connect"
-    expect tries_after(process, [`{"event":"helped","caller":"ann"}`]) == "out-2-1 caller 0101 120"
+    expect tries_after(process, [helped("ann")]) == "out-2-1 caller 0101 120"
     expect dials_in(process.stdout()) == ["kim for ann: out-1-1", "lee for bob: out-2-1"]
   })
 }
