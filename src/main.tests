@@ -1,19 +1,17 @@
 // These tests run the real main on a simulated machine, and play the switch.
 import codec
 import io
-import json
 import server/scenarios {
   CommandResult, HostProcess, power_loss, read_file, read_file_bytes, run_command, set_disk_fault,
   start_command, wait, write_file,
 }
 import sim
 import ./board { Board }
-import ./helpers { minute }
+import ./helpers { minute, windows }
 import ./main_tests/wire {
-  answered, away, call, callback, cancel, cut_off, ended, free, helped, helper, postpone,
+  dials_in, kinds_in, orders_in, owed_in, queued_in, answered, away, call, callback, cancel,
+  cut_off, ended, free, helped, helper, postpone,
 }
-import ./orders { Order }
-import ./report { Owed }
 
 fn with_tool(scene: fn()) {
   scenarios.run(main, autostart: false, settings: ["TZ=UTC"], scene)
@@ -29,10 +27,38 @@ fn run_worker(lines: [Text], options: Str = "") -> CommandResult {
   run_command("run line {options}", input: lines.map(line => "{line}\n").join(""))
 }
 
-fn orders_in(output: Str) -> List<Order> { output.lines().map(line => json.decode<Order>(line)) }
+// Says the lines, and obeys the orders that they bring.
+fn exchange(edit board: Board, process: HostProcess, lines: [Text]) {
+  heard = process.stdout().size
+  for line in lines { board.note(line) }
+  say(process, lines)
+  board.obey(orders_in(process.stdout()[heard..]))
+}
 
-fn kinds_in(output: Str) -> Text {
-  output.lines().map(line => copy json.parse(line).at("order").text()).join(" ")
+// Says the lines, and gives a retry a second to begin. Returns the dials and misses that follow, in
+// short, with the seconds that each dial is to ring for.
+fn tries_after(process: HostProcess, lines: [Text]) -> Text {
+  (heard, began) = (process.stdout().size, Clock.now())
+  say(process, lines)
+  at_once = orders_in(process.stdout()[heard..]).size
+  wait(1s)
+  var told = List<Text>()
+  for at, order in orders_in(process.stdout()[heard..]) {
+    if order is :dial(dial) {
+      ring = dial.ring_until - if at < at_once { began } else { began + 1s }
+      told.push("{dial.call} {dial.role.name} {dial.phone} {ring.seconds()}")
+    } else if order is :missed(missed) {
+      how_long = if missed.retry_after is none { " for today" } else { "" }
+      told.push("missed {missed.role.name}{how_long}")
+    }
+  }
+
+  told.join(", ")
+}
+
+// Puts a saved line, given in base64, in the folder "line".
+fn restore_line(encoded: Str) {
+  write_file("line/line", codec.from_base64(encoded.replace("\n", "")) else panic("that's base64"))
 }
 
 test "the worker answers events as they come, and retries by the clock" with scenarios {
@@ -274,14 +300,6 @@ const morning: List<Text> = [
   cancel("ann"),
 ]
 
-// Says the lines, and obeys the orders that they bring.
-fn exchange(edit board: Board, process: HostProcess, lines: [Text]) {
-  heard = process.stdout().size
-  for line in lines { board.note(line) }
-  say(process, lines)
-  board.obey(orders_in(process.stdout()[heard..]))
-}
-
 type Outage = next_event | signal | rings_run_out
 
 test "whichever orders are lost, the next worker puts the switch right" with scenarios {
@@ -397,8 +415,7 @@ const earlier_line = """
 
 test "a line that an earlier version saved is taken over" with scenarios {
   with_tool(() => {
-    saved = codec.from_base64(earlier_line.replace("\n", "")) else panic("that's base64")
-    write_file("line/line", saved)
+    restore_line(earlier_line)
     expect run_worker([]).exit_code == 0
     expect run_command("report line").stdout
       .contains("ann     0101         0       0  2027-03-01 09:00  09:00-12:00")
@@ -420,8 +437,7 @@ const unshared_line = """
 
 test "so are the calls that an earlier version left" with scenarios {
   with_tool(() => {
-    saved = codec.from_base64(unshared_line.replace("\n", "")) else panic("that's base64")
-    write_file("line/line", saved)
+    restore_line(unshared_line)
     process = start_command("run line")
     say(process, [cut_off("bob"), free("kim"), free("lee")])
     expect kinds_in(process.stdout())
@@ -446,12 +462,6 @@ test "a phone that's shared is dialed once, for as long as the slower of them ne
   })
 }
 
-// Who is owed a callback in the last report, in which hours, and whether any of them suit.
-fn owed_in(output: Str) -> Text {
-  some(:report(last)) = orders_in(output).last() else panic("a report comes last")
-  last.owed.map(owed => "{owed.caller} {owed.hours} {owed.has_common_hours}").join(", ")
-}
-
 test "new hours are taken even if they can't be met, and others are asked for" with scenarios {
   with_tool(() => {
     open = "--open 09:00-17:00"
@@ -464,13 +474,15 @@ test "new hours are taken even if they can't be met, and others are asked for" w
       `{"order":"ask_hours","caller":"ann"}`,
     ]
     expect first.exit_code == 0 and kinds_in(first.stdout) == "queued queued ask_hours report"
-    expect owed_in(first.stdout) == "ann [19:00-20:00] false"
+    expect owed_in(first.stdout).map(owed => (owed.caller, owed.hours, owed.has_common_hours))
+      == [("ann", windows("19:00-20:00"), false)]
 
     afternoons = callback("ann", "0101", "14:00-16:00")
     second = run_worker([callback("bob", "0202", "19:00-20:00"), afternoons], open)
     expect second.exit_code == 0 and kinds_in(second.stdout) == "refused queued report"
     expect second.stdout.lines()[1] == first_in_line + `,"earliest":"2027-03-01 14:00"}`
-    expect owed_in(second.stdout) == "ann [14:00-16:00] true"
+    expect owed_in(second.stdout).map(owed => (owed.caller, owed.hours, owed.has_common_hours))
+      == [("ann", windows("14:00-16:00"), true)]
   })
 }
 
@@ -513,15 +525,6 @@ test "on its other days the line stays closed, and makes no closing report" with
   })
 }
 
-// The `queued` orders, in short.
-fn queued_in(output: Str) -> List<Text> {
-  orders_in(output).filter_map(order => {
-    :queued(queued) = order else return none
-    earliest = queued.earliest.map(found => "{found}") else "-"
-    some("{queued.caller} #{queued.ticket} behind {queued.ahead}: {earliest}")
-  })
-}
-
 test "a caller who rings before their time is served, and their helper is rung" with scenarios {
   with_tool(() => {
     relative = helper("relative", "0202")
@@ -550,13 +553,6 @@ test "the time is local, and lasts through a closing and a restart" with scenari
   })
 }
 
-fn last_owed(output: Str) -> List<Owed> {
-  given = orders_in(output)
-  some(:report(last)) =
-    given.last_where(order => order is :report(_)) else panic("there's a report")
-  last.owed
-}
-
 test "the earliest minute suits the line, the caller and their relative" with scenarios {
   with_tool(() => {
     open = `--open "Mon-Fri 09:00-17:00"`
@@ -570,7 +566,7 @@ test "the earliest minute suits the line, the caller and their relative" with sc
     first = run_worker([asked], open)
     expect first.exit_code == 0 and kinds_in(first.stdout) == "queued report"
     expect queued_in(first.stdout) == ["ann #1 behind 0: 2099-03-06 09:30"]
-    expect last_owed(first.stdout).map(owed => owed.earliest) == [minute("2099-03-06 09:30")]
+    expect owed_in(first.stdout).map(owed => owed.earliest) == [minute("2099-03-06 09:30")]
 
     later = "2099-03-06 09:59"
     second = run_worker([postpone("ann", later), postpone("bob", later)], open)
@@ -586,25 +582,21 @@ test "the earliest minute suits the line, the caller and their relative" with sc
   })
 }
 
-// Who was kept for whom in each `dial`, and as which call.
-fn dials_in(output: Str) -> List<Text> {
-  orders_in(output).filter_map(order => {
-    :dial(dial) = order else return none
-    some("{dial.adviser} for {dial.caller}: {dial.call}")
-  })
-}
-
 test "a later caller goes past, until the first postpones to a time that has gone" with scenarios {
   with_tool(() => {
     ann = callback("ann", "0101", not_before: "2099-03-05 14:00")
     first = run_worker([ann, callback("bob", "0303"), free("kim")])
-    expect first.exit_code == 0 and dials_in(first.stdout) == ["kim for bob: out-2-1"]
+    expect first.exit_code == 0
+    expect dials_in(first.stdout).map(dial => (dial.call, dial.caller, dial.adviser))
+      == [("out-2-1", "bob", "kim")]
     expect kinds_in(first.stdout) == "queued queued set_aside dial report hang_up release"
     expect queued_in(first.stdout)
       == ["ann #1 behind 0: 2099-03-05 14:00", "bob #2 behind 1: 2027-03-01 09:00"]
 
     second = run_worker([postpone("ann", "2020-01-06 09:00"), free("kim")])
-    expect second.exit_code == 0 and dials_in(second.stdout) == ["kim for ann: out-1-1"]
+    expect second.exit_code == 0
+    expect dials_in(second.stdout).map(dial => (dial.call, dial.caller, dial.adviser))
+      == [("out-1-1", "ann", "kim")]
     expect kinds_in(second.stdout) == "hang_up release queued set_aside dial report hang_up release"
     expect queued_in(second.stdout) == ["ann #1 behind 0: 2027-03-01 09:00"]
   })
@@ -633,7 +625,8 @@ test "a ring may cross from one date to the next, and hours with no room are ask
     expect reasons[..2].all(reason => reason.contains("must be hours"))
     expect reasons[2..].all(reason => reason.contains("never open"))
     expect queued_in(result.stdout) == ["ann #1 behind 0: 2099-03-05 23:59", "ann #1 behind 0: -"]
-    expect owed_in(result.stdout) == "ann [2099-03-05 23:59-24:00, 2099-03-06 00:00-00:05] false"
+    expect owed_in(result.stdout).map(owed => (owed.caller, owed.hours, owed.has_common_hours))
+      == [("ann", windows("2099-03-05 23:59-24:00, 2099-03-06 00:00-00:05"), false)]
     expect result.stdout.count("earliest") == 1
   })
 }
@@ -644,7 +637,8 @@ test "postponing ends an attempt with no miss, but not while the caller is on th
     process = start_command("run line")
     captioner = helper("captioner", "18001")
     say(process, [callback("ann", "0101", helpers: [captioner]), free("kim")])
-    expect dials_in(process.stdout()) == ["kim for ann: out-1-1", "kim for ann: out-1-2"]
+    expect dials_in(process.stdout()).map(dial => (dial.call, dial.caller, dial.adviser))
+      == [("out-1-1", "ann", "kim"), ("out-1-2", "ann", "kim")]
     has_answered = each(false, true)
     if has_answered { say(process, [answered("out-1-1")]) }
 
@@ -666,18 +660,16 @@ test "postponing ends an attempt with no miss, but not while the caller is on th
   })
 }
 
-// Who is owed a callback in the last report, and on which numbers.
-fn numbers_in(output: Str) -> List<Text> {
-  last_owed(output).map(owed => "{owed.caller} {owed.phone} {owed.other_phone else "-"}")
-}
-
 test "the other phone is reported, and only a callback replaces it" with scenarios {
   with_tool(() => {
     ann = callback("ann", "0101", other_phone: "0770")
     first = run_worker([ann, callback("bob", "0303"), free("kim")])
-    expect first.exit_code == 0 and dials_in(first.stdout) == ["kim for ann: out-1-1"]
+    expect first.exit_code == 0
+    expect dials_in(first.stdout).map(dial => (dial.call, dial.caller, dial.adviser))
+      == [("out-1-1", "ann", "kim")]
     expect orders_in(first.stdout)[3] is :dial(dial) and dial.phone == "0101"
-    expect numbers_in(first.stdout) == ["ann 0101 0770", "bob 0303 -"]
+    expect owed_in(first.stdout).map(owed => (owed.caller, owed.phone, owed.other_phone))
+      == [("ann", "0101", "0770"), ("bob", "0303", none)]
     expect first.stdout.count("other_phone") == 1
 
     printed = run_command("report line")
@@ -699,7 +691,8 @@ test "the other phone is reported, and only a callback replaces it" with scenari
       "ann #1 behind 0: -",
       "bob #2 behind 1: 2027-03-01 09:00",
     ]
-    expect numbers_in(third.stdout) == ["ann 0101 0770", "bob 0303 0880"]
+    expect owed_in(third.stdout).map(owed => (owed.caller, owed.phone, owed.other_phone))
+      == [("ann", "0101", "0770"), ("bob", "0303", "0880")]
 
     fourth = run_worker([
       callback("ann", "0101"),
@@ -710,29 +703,9 @@ test "the other phone is reported, and only a callback replaces it" with scenari
     expect orders_in(fourth.stdout)[0] is :refused(refused)
       and refused.reason.contains("can't be blank")
     expect queued_in(fourth.stdout)[1] == "cy #3 behind 2: 2027-03-01 09:00"
-    expect numbers_in(fourth.stdout) == ["ann 0101 -", "bob 0303 0880", "cy 0404 -"]
+    expect owed_in(fourth.stdout).map(owed => (owed.caller, owed.phone, owed.other_phone))
+      == [("ann", "0101", none), ("bob", "0303", "0880"), ("cy", "0404", none)]
   })
-}
-
-// The dials and misses, in short. Each ring is timed from `began`.
-fn tries_in(output: Str, began: Moment) -> List<Text> {
-  orders_in(output).filter_map(order => match order {
-    :dial(dial) =>
-      some("{dial.call} {dial.role.name} {dial.phone} {(dial.ring_until - began).seconds()}")
-    :missed(missed) =>
-      some("missed {missed.role.name}{if missed.retry_after is none { " for today" } else { "" }}")
-    else => none
-  })
-}
-
-// Says the lines, and gives a retry time to begin.
-fn tries_after(process: HostProcess, lines: [Text]) -> Text {
-  (heard, began) = (process.stdout().size, Clock.now())
-  say(process, lines)
-  at_once = tries_in(process.stdout()[heard..], began)
-  later = process.stdout().size
-  wait(1s)
-  (at_once + tries_in(process.stdout()[later..], began + 1s)).join(", ")
 }
 
 test "two numbers are rung by turns, from the same tries" with scenarios {
@@ -804,7 +777,7 @@ test "an answering machine uses up the caller's tries, and others are helped bet
     wait(1h)
     process.close_input()
     expect process.wait_for_exit(1s) == 0 and dials_in(process.stdout()).size == 4
-    expect last_owed(process.stdout()).map(owed => (owed.ticket, owed.misses_today)) == [(1, 3)]
+    expect owed_in(process.stdout()).map(owed => (owed.ticket, owed.misses_today)) == [(1, 3)]
   })
 }
 
@@ -823,13 +796,14 @@ test "a switch that repeats what went unanswered has nobody dialed who postponed
     expect first.stdout.lines()[3] == `{"order":"canceled","caller":"bob"}`
     anns: List<Text> = ["ann #1 behind 0: 2027-03-01 09:00", "ann #1 behind 0: 2099-03-05 14:00"]
     expect queued_in(first.stdout) == anns + ["bob #2 behind 1: 2027-03-01 09:00"]
-    expect numbers_in(first.stdout) == ["ann 0101 -"]
+    expect owed_in(first.stdout).map(owed => (owed.caller, owed.phone, owed.other_phone))
+      == [("ann", "0101", none)]
 
     second = run_worker(said + [free("kim")])
     expect second.exit_code == 0
     expect kinds_in(second.stdout) == "queued queued queued canceled report"
     expect queued_in(second.stdout) == anns + ["bob #3 behind 1: 2027-03-01 09:00"]
-    expect last_owed(second.stdout).map(owed => (owed.caller, owed.earliest))
+    expect owed_in(second.stdout).map(owed => (owed.caller, owed.earliest))
       == [("ann", minute("2099-03-05 14:00"))]
   })
 }
@@ -910,8 +884,6 @@ fn replace_folder() {
   if read_file_bytes("old/line") is some(saved) { write_file("line/line", saved) }
 }
 
-fn owed_callers() -> List<Text> { last_owed(run_worker([]).stdout).map(owed => owed.caller) }
-
 test "a worker whose folder has been replaced stops, and the next one's promises are kept"
     with scenarios {
   with_tool(() => {
@@ -930,7 +902,7 @@ test "a worker whose folder has been replaced stops, and the next one's promises
 
     expect first.wait_for_exit(1s) == 1 and first.stderr().contains("replaced")
     expect kinds_in(first.stdout()) == "queued" and read_file_bytes("old/line") == left
-    expect owed_callers() == ["ann", "bob"]
+    expect owed_in(run_worker([]).stdout).map(owed => owed.caller) == ["ann", "bob"]
   })
 }
 
@@ -950,7 +922,7 @@ test "whenever the folder is replaced, all that either worker has confirmed is k
     )
 
     if operation == 100 { expect second is none }  // So no operation was left out.
-    owed = owed_callers()
+    owed = owed_in(run_worker([]).stdout).map(entry => entry.caller)
     expect owed.has("bob") == (second is not none)
     for order in orders_in(first.stdout) {
       if order is :queued(queued) { expect owed.has(queued.caller) }
@@ -1017,19 +989,11 @@ const marked_line = """
 
 test "a line that was saved with such a mark goes by its misses" with scenarios {
   with_tool(() => {
-    saved = codec.from_base64(marked_line.replace("\n", "")) else panic("that's base64")
-    write_file("line/line", saved)
+    restore_line(marked_line)
     process = start_command("run line")
     wait(1m)
     expect tries_after(process, [free("kim")]) == ""
     expect tries_after(process, [call("ann", "c1")]) == "out-1-4 relative 0101 180"
-  })
-}
-
-// Each call that was dialed, and its number.
-fn numbers_dialed(output: Str) -> List<Text> {
-  orders_in(output).filter_map(order => {
-    if order is :dial(dial) { some("{dial.call} {dial.phone}") } else { none }
   })
 }
 
@@ -1043,9 +1007,10 @@ test "two callers on one phone aren't dialed at once, and a third goes past" wit
       free("lee"),
     ])
     expect result.exit_code == 0
-    expect numbers_dialed(result.stdout) == ["out-1-1 0101", "out-3-1 0303"]
+    expect dials_in(result.stdout).map(dial => (dial.call, dial.phone))
+      == [("out-1-1", "0101"), ("out-3-1", "0303")]
     expect not result.stdout.contains(`"set_aside","caller":"bob"`)
-    expect last_owed(result.stdout).map(owed => (owed.caller, owed.misses_today))
+    expect owed_in(result.stdout).map(owed => (owed.caller, owed.misses_today))
       == [("ann", 0), ("bob", 0), ("cy", 0)]
   })
 }
@@ -1061,8 +1026,8 @@ test "a captioner's number may be dialed twice at once, but a relative's may not
       free("mo"),
     ])
     expect result.exit_code == 0
-    expect numbers_dialed(result.stdout)
-      == ["out-1-1 0101", "out-1-2 18001", "out-2-1 0202", "out-2-2 18001"]
+    expect dials_in(result.stdout).map(dial => (dial.call, dial.phone))
+      == [("out-1-1", "0101"), ("out-1-2", "18001"), ("out-2-1", "0202"), ("out-2-2", "18001")]
     expect not result.stdout.contains(`"set_aside","caller":"cy"`)
   })
 }
@@ -1075,6 +1040,7 @@ test "the second caller on a phone is dialed once the first has been helped" wit
     wait(20m)
     expect kinds_in(process.stdout()) == "queued queued set_aside dial connect"
     expect tries_after(process, [helped("ann")]) == "out-2-1 caller 0101 120"
-    expect dials_in(process.stdout()) == ["kim for ann: out-1-1", "lee for bob: out-2-1"]
+    expect dials_in(process.stdout()).map(dial => (dial.call, dial.caller, dial.adviser))
+      == [("out-1-1", "ann", "kim"), ("out-2-1", "bob", "lee")]
   })
 }

@@ -1,5 +1,8 @@
 // The lines that pass between the switch and the worker. Events are spelled out here, and not made
 // by the program's own encoder, so a change to their format fails the tests. None has a newline.
+import json
+import ../orders { Dial, Order }
+import ../report { Owed }
 
 const all_day = "00:00-24:00"
 
@@ -58,3 +61,32 @@ fn text_field(name: Str, value: Str?) -> Text? { "\"{name}\":\"{try value}\"" }
 fn hours_field(hours: Str) -> Text? { "\"hours\":[\"{hours.replace(", ", `","`)}\"]" }
 fn seconds_field(seconds: Int?) -> Text? { "\"answer_seconds\":{try seconds}" }
 fn helpers_field(helpers: List<Text>?) -> Text? { "\"helpers\":[{(try helpers).join(",")}]" }
+
+pub fn orders_in(output: Str) -> List<Order> {
+  output.lines().map(line => json.decode<Order>(line))
+}
+
+pub fn kinds_in(output: Str) -> Text {
+  output.lines().map(line => copy json.parse(line).at("order").text()).join(" ")
+}
+
+// The `queued` orders, in short.
+pub fn queued_in(output: Str) -> List<Text> {
+  orders_in(output).filter_map(order => {
+    :queued(queued) = order else return none
+    earliest = queued.earliest.map(found => "{found}") else "-"
+    some("{queued.caller} #{queued.ticket} behind {queued.ahead}: {earliest}")
+  })
+}
+
+pub fn dials_in(output: Str) -> List<Dial> {
+  orders_in(output).filter_map(order => if order is :dial(dial) { some(dial) } else { none })
+}
+
+// The callbacks that the last report owes.
+pub fn owed_in(output: Str) -> List<Owed> {
+  given = orders_in(output)
+  some(:report(last)) =
+    given.last_where(order => order is :report(_)) else panic("there's a report")
+  last.owed
+}
