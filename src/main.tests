@@ -1,7 +1,7 @@
 // These tests run the real main on a simulated machine, and play the switch. Those here are about
 // its input, output and options. The rest are in main_tests/, by topic, and share these helpers.
 import server/scenarios { CommandResult, HostProcess, run_command, start_command, wait }
-import ./main_tests/wire { answered, call, callback, free, kinds_in, orders_in }
+import ./main_tests/wire { answered, call, callback, free, kinds_in, orders_in, owed_in, queued_in }
 
 // The simulated clock starts just after 09:00 UTC on Monday 1 March 2027.
 pub fn with_tool(scene: fn()) { with_tool_in("UTC", scene) }
@@ -94,6 +94,24 @@ test "a bad line is refused, and the rest still count" with scenarios {
   })
 }
 
+test "a misspelled field or a value out of range is refused, and an unknown call is hung up"
+    with scenarios {
+  with_tool(() => {
+    result = run_worker([
+      `{"event":"call","caller":"ann","call":"c1","helper":[]}`,
+      call("bob", "out-1"),
+      callback("cy", "0303", answer_seconds: 3601),
+      callback("di", "0404", answer_seconds: 3600),
+      answered("out-9-9"),
+    ])
+    expect result.exit_code == 0
+    expect kinds_in(result.stdout) == "refused refused refused queued hang_up report"
+    expect queued_in(result.stdout) == ["di #1 behind 0: 2027-03-01 09:00"]
+    expect result.stdout.lines()[4] == `{"order":"hang_up","call":"out-9-9"}`
+    expect owed_in(result.stdout).map(owed => owed.caller) == ["di"]
+  })
+}
+
 test "the worker fails if nobody takes its orders" with scenarios {
   with_tool(() => {
     process = start_command("run line")
@@ -103,7 +121,7 @@ test "the worker fails if nobody takes its orders" with scenarios {
   })
 }
 
-test "a wrong option is refused" with scenarios {
+test "a wrong option is refused, and named" with scenarios {
   with_tool(() => {
     for wrong in [
       "--open 17:00-09:00",
@@ -112,7 +130,9 @@ test "a wrong option is refused" with scenarios {
       "--tries 0",
       "--retry-after 0s",
     ] {
-      expect run_command("run line {wrong}").exit_code == 2
+      result = run_worker([], wrong)
+      expect result.exit_code == 2 and result.stdout == ""
+      expect result.stderr.contains(wrong.cut(' ').0)
     }
   })
 }

@@ -59,11 +59,18 @@ test "a second worker is turned away, but a report can be read meanwhile" with s
   })
 }
 
+test "there's no report on a folder that no worker has used" with scenarios {
+  with_tool(() => {
+    result = run_command("report line")
+    expect result.exit_code == 1 and result.stderr.contains("no worker") and result.stdout == ""
+  })
+}
+
 test "a damaged line is left alone" with scenarios {
   with_tool(() => {
-    expect run_command("report line").exit_code == 1
     write_file("line/line", "nonsense")
-    expect run_worker([]).stderr.contains("damaged")
+    result = run_worker([free("kim")])
+    expect result.exit_code == 1 and result.stderr.contains("damaged") and result.stdout == ""
     expect read_file("line/line") == "nonsense"
   })
 }

@@ -4,8 +4,8 @@ import ../board { Board }
 import ../helpers { minute }
 import ../main { run_worker, say, with_tool }
 import ./wire {
-  answered, away, call, callback, cancel, cut_off, ended, free, helper, kinds_in, orders_in,
-  owed_in, postpone, queued_in,
+  answered, away, call, callback, cancel, cut_off, ended, free, helped, helper, kinds_in, orders_in,
+  owed_in, postpone, queued_in, report_in,
 }
 
 // A morning with each way that an event can end a call, or put one through.
@@ -116,6 +116,51 @@ test "a restart asks how a conversation went, rather than guessing" with scenari
     result = run_worker([cut_off("bob"), call("bob", "c1")])
     expect kinds_in(result.stdout) == "ask_outcome queued report"
     expect result.stdout.contains(`"ticket":1`)
+  })
+}
+
+test "three workers in turn keep the places, and a postponement waits for the lost `cut_off`"
+    with scenarios {
+  with_tool(() => {
+    first = run_worker([
+      call("ann", "c1"),
+      ended("c1"),
+      call("bob", "c2"),
+      call("ann", "c3"),
+      callback("ann", "0101"),
+      free("kim"),
+    ])
+    expect first.exit_code == 0
+    expect kinds_in(first.stdout) == "queued queued queued queued connect report"
+    expect queued_in(first.stdout) == [
+      "ann #1 behind 0: -",
+      "bob #2 behind 0: -",
+      "ann #1 behind 0: -",
+      "ann #1 behind 0: 2027-03-01 09:00",
+    ]
+    expect orders_in(first.stdout)[4] is :connect(anns)
+      and (anns.caller, anns.adviser, anns.kind) == ("ann", "kim", :live)
+      and anns.calls == ["c3"]
+    expect report_in(first.stdout).holding == 1 and owed_in(first.stdout).is_empty()
+
+    later = postpone("ann", "2099-03-05 14:00")
+    second = run_worker([later, call("bob", "c2"), cut_off("ann"), later, free("lee")])
+    expect second.exit_code == 0
+    expect kinds_in(second.stdout) == "ask_outcome refused queued queued connect report"
+    expect second.stdout.lines()[0] == `{"order":"ask_outcome","caller":"ann","adviser":"kim"}`
+    expect queued_in(second.stdout) == ["bob #2 behind 0: -", "ann #1 behind 0: 2099-03-05 14:00"]
+    expect orders_in(second.stdout)[4] is :connect(bobs)
+      and (bobs.caller, bobs.adviser) == ("bob", "lee")
+    expect owed_in(second.stdout).map(owed => owed.caller) == ["ann"]
+
+    third = run_worker([helped("bob"), call("bob", "c4"), free("kim"), free("lee")])
+    expect third.exit_code == 0 and kinds_in(third.stdout) == "ask_outcome queued connect report"
+    expect third.stdout.lines()[0] == `{"order":"ask_outcome","caller":"bob","adviser":"lee"}`
+    expect queued_in(third.stdout) == ["bob #3 behind 1: -"]
+    expect orders_in(third.stdout)[2] is :connect(again)
+      and (again.caller, again.adviser, again.previous_adviser) == ("bob", "lee", "lee")
+    tally = report_in(third.stdout).tally
+    expect (tally.live.count, tally.returning, tally.same_adviser) == (3, 1, 1)
   })
 }
 

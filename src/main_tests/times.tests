@@ -4,7 +4,7 @@ import ../helpers { minute, windows }
 import ../main { run_worker, say, with_tool, with_tool_in }
 import ./wire {
   answered, call, callback, cancel, dials_in, ended, free, helper, kinds_in, orders_in, owed_in,
-  postpone, queued_in,
+  postpone, queued_in, report_in,
 }
 
 test "the closing report comes by the clock, and can be read again" with scenarios {
@@ -96,6 +96,21 @@ test "nobody is rung in hours that they've withdrawn" with scenarios {
     say(process, [callback("ann", "0101", "19:00-20:00")])
     wait(20m)
     expect kinds_in(process.stdout()) == "queued set_aside dial hang_up queued ask_hours release"
+  })
+}
+
+test "a caller whose captioner isn't there today is offered a callback, and the next goes past"
+    with scenarios {
+  with_tool(() => {
+    captioner = helper("captioner", "18001", "2099-03-05 10:00-12:00")
+    result = run_worker([call("ann", "c1", [captioner]), call("bob", "c2"), free("kim")])
+    expect result.exit_code == 0
+    expect kinds_in(result.stdout) == "queued queued offer_callback connect report"
+    expect result.stdout.lines()[2]
+      == `{"order":"offer_callback","caller":"ann","reason":"helper_unavailable"}`
+    expect orders_in(result.stdout)[3] is :connect(connection)
+      and (connection.caller, connection.adviser) == ("bob", "kim")
+    expect report_in(result.stdout).holding == 1
   })
 }
 

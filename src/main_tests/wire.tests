@@ -2,7 +2,7 @@
 // by the program's own encoder, so a change to their format fails the tests. None has a newline.
 import json
 import ../orders { Dial, Order }
-import ../report { Owed }
+import ../report { Owed, Report }
 
 const all_day = "00:00-24:00"
 
@@ -83,10 +83,12 @@ pub fn dials_in(output: Str) -> List<Dial> {
   orders_in(output).filter_map(order => if order is :dial(dial) { some(dial) } else { none })
 }
 
-// The callbacks that the last report owes.
-pub fn owed_in(output: Str) -> List<Owed> {
+// The last report.
+pub fn report_in(output: Str) -> Report {
   given = orders_in(output)
   some(:report(last)) =
     given.last_where(order => order is :report(_)) else panic("there's a report")
-  last.owed
+  last
 }
+
+pub fn owed_in(output: Str) -> List<Owed> { report_in(output).owed }
