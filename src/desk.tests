@@ -48,11 +48,30 @@ fn in_short(order: Order) -> Text? {
   }
 }
 
-// A caller's phone number is their name, and so is the id of their first call.
-fn call(caller: Str) -> Event { :call(Call { caller, call: caller }) }
+// Unless a test says otherwise, a caller's name is also their phone number and their call's id.
+fn call(caller: Str, helpers: List<Helper>? = none, id: Str? = none) -> Event {
+  :call(Call { caller, call: id else caller, helpers })
+}
 
-fn callback(caller: Str, hours: Str = "09:00-17:00", helpers: List<Helper>? = none) -> Event {
-  :callback(Callback { caller, phone: caller, hours: windows(hours), answer_seconds: 60, helpers })
+// `phones` may be two numbers, as in "home, mobile". `not_before` is a time on the first day.
+fn callback(
+  caller: Str,
+  hours: Str = "09:00-17:00",
+  helpers: List<Helper>? = none,
+  phones: Str? = none,
+  answer_seconds: Int = 60,
+  not_before: Str? = none,
+) -> Event {
+  (phone, other_phone) = (phones else caller).cut_text(", ")
+  :callback(Callback {
+    caller,
+    phone,
+    other_phone,
+    hours: windows(hours),
+    answer_seconds,
+    helpers,
+    not_before: not_before.map(clock => minute("2027-01-11 {clock}")),
+  })
 }
 
 fn captioner(hours: Str = "09:00-17:00") -> Helper {
@@ -61,6 +80,7 @@ fn captioner(hours: Str = "09:00-17:00") -> Helper {
 
 fn answered(id: Str) -> Event { :answered(CallId { call: id }) }
 fn ended(id: Str) -> Event { :ended(CallId { call: id }) }
+fn cancel(caller: Str) -> Event { :cancel(Caller { caller }) }
 fn helped(caller: Str) -> Event { :helped(Caller { caller }) }
 fn free(adviser: Str) -> Event { :free(Adviser { adviser }) }
 fn away(adviser: Str) -> Event { :away(Adviser { adviser }) }
@@ -77,7 +97,7 @@ test "somebody who chose a callback is helped before a later caller who holds" {
 test "calling again keeps one request at the earlier place, even after just hanging up" {
   var scene = Scene {}
   _ = scene.tell([call("ann"), ended("ann"), callback("bob"), call("cy")])
-  again: List<Event> = [call("bob"), callback("bob"), :call(Call { caller: "ann", call: "again" })]
+  again: List<Event> = [call("bob"), callback("bob"), call("ann", id: "again")]
   expect scene.desk.step(again, policy(), scene.now()).last()
     == :queued(Queued { caller: "ann", ticket: 1, ahead: 0 })
   expect scene.callers() == "ann bob cy"
@@ -112,7 +132,7 @@ test "an unanswered call is tried again, and is still owed after the day's last 
 
 test "a live caller's captioner is dialed, and they're told once if there's none to be had" {
   var scene = Scene {}
-  with_captions: Event = :call(Call { caller: "ann", call: "ann", helpers: [captioner()] })
+  with_captions = call("ann", [captioner()])
   expect scene.tell([with_captions, free("kim")]) == "keep kim for ann, dial captions as out-1-1"
   expect scene.tell([ended("out-1-1")])
     == "missed captioner, release ann, tell ann helper_unavailable"
@@ -136,6 +156,25 @@ fn with_kim_busy() -> Scene {
   for _ in 0..3 {
     scene.passed += 5m
     _ = scene.tell([helped("zed"), free("kim"), call("zed")])
+  }
+
+  scene
+}
+
+// Kim's and Lee's calls take five minutes, and they have just begun theirs with Zed and Yan.
+fn with_kim_and_lee_busy() -> Scene {
+  var scene = Scene {}
+  _ = scene.tell([call("zed"), free("kim"), call("yan"), free("lee")])
+  for _ in 0..3 {
+    scene.passed += 5m
+    _ = scene.tell([
+      helped("zed"),
+      helped("yan"),
+      free("kim"),
+      free("lee"),
+      call("zed"),
+      call("yan"),
+    ])
   }
 
   scene
@@ -175,9 +214,9 @@ test "asking for a callback just as the call is put through keeps the place" {
 test "a caller who is cut off goes back to their place, and one who cancels leaves" {
   var scene = Scene {}
   _ = scene.tell([call("ann"), callback("ann"), call("bob"), free("kim")])
-  expect scene.tell([ended("ann"), :cut_off(Caller { caller: "ann" }), free("kim")])
+  expect scene.tell([ended("ann"), cut_off("ann"), free("kim")])
     == "keep kim for ann, dial ann as out-1-1"
-  expect scene.tell([:cancel(Caller { caller: "ann" })])
+  expect scene.tell([cancel("ann")])
     == "hang up out-1-1, release ann, canceled ann, connect bob to kim"
   expect scene.callers() == "bob"
 }
@@ -188,15 +227,14 @@ test "news that can't be true is refused" {
   expect scene.tell([free("kim")]) == "refused: {Refusal.still_talking.reason}"
   expect scene.tell([helped("bob")]) == "refused: {Refusal.not_talking.reason}"
   expect scene.tell([helped("cy")]) == "refused: {Refusal.not_in_line.reason}"
-  expect scene.tell([:call(Call { caller: "cy", call: "bob" })])
-    == "refused: {Refusal.call_in_use.reason}"
+  expect scene.tell([call("cy", id: "bob")]) == "refused: {Refusal.call_in_use.reason}"
   expect scene.tell([call("ann")]) == "" and scene.callers() == "ann bob"
 }
 
 test "a callback that could never be made is refused, and the caller keeps their place" {
   var scene = Scene {}
   refusal = "refused: {Refusal.no_common_hours.reason}"
-  _ = scene.tell([:call(Call { caller: "ann", call: "ann", helpers: [captioner("09:00-11:00")] })])
+  _ = scene.tell([call("ann", [captioner("09:00-11:00")])])
   expect scene.tell([callback("ann", "11:00-12:00")]) == refusal
   expect scene.tell([callback("bob", "17:00-20:00")]) == refusal
   expect scene.tell([callback("bob", "12:00-12:02")]) == refusal
@@ -263,8 +301,7 @@ test "the closing report has the connections, the waits and what's owed" {
 
 test "the report points out a callback that new helpers have made impossible" {
   var scene = Scene {}
-  late_captions: Event =
-    :call(Call { caller: "ann", call: "ann", helpers: [captioner("15:00-16:00")] })
+  late_captions = call("ann", [captioner("15:00-16:00")])
   _ = scene.tell([callback("ann", "09:00-12:00"), late_captions, ended("ann")])
   expect scene.desk.report_so_far(policy(), scene.now()).text().contains("no time suits everyone")
 }
@@ -272,8 +309,8 @@ test "the report points out a callback that new helpers have made impossible" {
 test "helpers who are named just as the call is put through are still recorded" {
   var scene = Scene {}
   _ = scene.tell([call("ann"), free("kim")])
-  expect scene.tell([:call(Call { caller: "ann", call: "ann", helpers: [captioner()] })]) == ""
-  _ = scene.tell([:cut_off(Caller { caller: "ann" })])
+  expect scene.tell([call("ann", [captioner()])]) == ""
+  _ = scene.tell([cut_off("ann")])
   expect scene.tell([call("ann"), free("kim")]) == "keep kim for ann, dial captions as out-1-1"
 }
 
@@ -305,7 +342,7 @@ test "conversations that broke off don't get anybody rung early" {
   _ = scene.tell([call("zed"), free("kim")])
   for _ in 0..3 {
     scene.passed += 5m
-    _ = scene.tell([:cut_off(Caller { caller: "zed" }), free("kim"), call("zed")])
+    _ = scene.tell([cut_off("zed"), free("kim"), call("zed")])
   }
 
   expect scene.tell([callback("ann")]) == "" and scene.wait(5m) == ""
@@ -314,8 +351,7 @@ test "conversations that broke off don't get anybody rung early" {
 test "somebody who calls again after closing is told again" {
   var scene = Scene { passed: 8h }
   expect scene.tell([call("ann")]) == "tell ann closed"
-  expect scene.tell([ended("ann"), :call(Call { caller: "ann", call: "again" })])
-    == "tell ann closed"
+  expect scene.tell([ended("ann"), call("ann", id: "again")]) == "tell ann closed"
 }
 
 test "a miss in a worker's last step is in its report" {
@@ -345,13 +381,13 @@ test "giving a new phone while being rung doesn't lose the turn" {
   _ = scene.tell([callback("zed", "10:01-11:00"), callback("ann"), callback("bob")])
   _ = scene.tell([free("kim"), free("lee")])
   _ = scene.wait(1m)
-  mobile = Callback { caller: "ann", phone: "mobile", hours: windows("09:00-17:00") }
-  expect scene.tell([:callback(mobile)]) == "hang up out-2-1, dial mobile as out-2-2"
+  mobile = callback("ann", phones: "mobile", answer_seconds: 45)
+  expect scene.tell([mobile]) == "hang up out-2-1, dial mobile as out-2-2"
 }
 
 test "a quick helper is rung before their hours run out, once the caller's phone is ringing" {
   var scene = Scene {}
-  son = Helper { role: :relative, phone: "son", hours: windows("09:00-11:00"), answer_seconds: 60 }
+  son = relative("son", "09:00-11:00")
 
   // He has picked up at once before.
   _ = scene.tell([callback("ann", helpers: [son]), free("kim")])
@@ -435,20 +471,7 @@ test "a callback still counts as one if a helper is added after picking up" {
 }
 
 test "if advisers run short, a phone that was rung early passes an earlier caller who is holding" {
-  var scene = Scene {}
-  _ = scene.tell([call("zed"), free("kim"), call("yan"), free("lee")])
-  for _ in 0..3 {
-    scene.passed += 5m
-    _ = scene.tell([
-      helped("zed"),
-      helped("yan"),
-      free("kim"),
-      free("lee"),
-      call("zed"),
-      call("yan"),
-    ])
-  }
-
+  var scene = with_kim_and_lee_busy()
   _ = scene.tell([call("ann"), callback("bob")])
   expect scene.wait(5m) == "255: keep lee for bob, dial bob as out-10-1"
   expect scene.tell([away("lee")]) == "keep kim for bob"
@@ -517,7 +540,7 @@ test "a shared phone gets one phone's tries, and each rings for a minute longer"
 test "helpers who share a phone are dialed once, in the first one's role" {
   var scene = Scene {}
   helpers = [captioner(), relative("captions")]
-  expect scene.tell([:call(Call { caller: "ann", call: "ann", helpers }), free("kim")])
+  expect scene.tell([call("ann", helpers), free("kim")])
     == "keep kim for ann, dial captions as out-1-1"
   expect scene.tell([ended("out-1-1")])
     == "missed captioner, release ann, tell ann helper_unavailable"
@@ -549,15 +572,9 @@ test "when another helper misses, those on the caller's phone go on holding with
 
 test "a number that has been answered isn't dialed again, even once the caller has given another" {
   var scene = with_shared_phone()
-  mobile = Callback {
-    caller: "ann",
-    phone: "mobile",
-    hours: windows("09:00-17:00"),
-    helpers: [relative("ann", answer_seconds: 5)],
-  }
-
-  expect scene.tell([answered("out-1-1"), :callback(mobile)])
-    == "hang up out-1-2, connect ann to kim"
+  quick = relative("ann", answer_seconds: 5)
+  mobile = callback("ann", helpers: [quick], phones: "mobile", answer_seconds: 45)
+  expect scene.tell([answered("out-1-1"), mobile]) == "hang up out-1-2, connect ann to kim"
 }
 
 test "a helper on the phone of a caller who rang us is dialed, and the caller may then join them" {
@@ -667,15 +684,9 @@ test "somebody whose dates have all gone by stays owed, and isn't rung" {
     .ends_with("  -         2027-01-11 09:00-17:00 (no time suits everyone)\n")
 }
 
-// Ann's callback, for no sooner than that time on the first day.
-fn callback_from(clock: Str, helpers: List<Helper>? = none) -> Event {
-  :callback(usual) = callback("ann", helpers: helpers) else panic("that's a callback")
-  :callback(Callback { ..usual, not_before: minute("2027-01-11 {clock}") })
-}
-
 test "others go past until the time that was asked for, and then the old place counts" {
   var scene = Scene {}
-  expect scene.tell([callback_from("10:05"), call("bob"), call("cy"), free("kim")])
+  expect scene.tell([callback("ann", not_before: "10:05"), call("bob"), call("cy"), free("kim")])
     == "connect bob to kim"
   expect scene.wait(5m) == ""
   expect scene.tell([helped("bob"), free("kim")]) == "keep kim for ann, dial ann as out-1-1"
@@ -683,35 +694,44 @@ test "others go past until the time that was asked for, and then the old place c
 
 test "nobody is rung ahead of that time for an adviser who is due" {
   var scene = with_kim_busy()
-  _ = scene.tell([callback_from("10:20")])
+  _ = scene.tell([callback("ann", not_before: "10:20")])
   expect scene.wait(5m) == ""
   expect scene.tell([helped("zed"), free("kim")]) == "keep kim for ann, dial ann as out-5-1"
 }
 
 test "a callback without a time clears the earlier one, and a past time holds nothing back" {
   var scene = Scene {}
-  expect scene.tell([callback_from("14:00"), free("kim")]) == ""
-  expect scene.tell([each(callback("ann"), callback_from("10:00"), callback_from("09:00"))])
-    == "keep kim for ann, dial ann as out-1-1"
+  expect scene.tell([callback("ann", not_before: "14:00"), free("kim")]) == ""
+  expect scene.tell([
+    each(
+      callback("ann"),
+      callback("ann", not_before: "10:00"),
+      callback("ann", not_before: "09:00"),
+    ),
+  ]) == "keep kim for ann, dial ann as out-1-1"
 }
 
 test "a later time calls off an attempt, and neither a busy phone nor a spent ring is then a miss" {
   var scene = with_shared_phone()
   scene.passed = 150s
-  expect scene.tell([callback_from("14:00"), ended("out-1-2")]) == "hang up out-1-1, release ann"
+  expect scene.tell([callback("ann", not_before: "14:00"), ended("out-1-2")])
+    == "hang up out-1-1, release ann"
   expect scene.report().owed[0].misses_today == 0
 }
 
 test "a caller who hangs up before their time doesn't join a helper's call to their number" {
   var scene = Scene {}
-  expect scene.tell([call("ann"), callback_from("14:00", [relative("ann")]), free("kim")])
-    == "keep kim for ann, dial ann as out-1-1"
+  expect scene.tell([
+    call("ann"),
+    callback("ann", helpers: [relative("ann")], not_before: "14:00"),
+    free("kim"),
+  ]) == "keep kim for ann, dial ann as out-1-1"
   expect scene.tell([answered("out-1-1"), ended("ann")]) == "hang up out-1-1, release ann"
 }
 
 test "a clock that's set back to before the time holds the request back again" {
   var scene = Scene {}
-  _ = scene.tell([callback_from("10:00"), free("kim")])
+  _ = scene.tell([callback("ann", not_before: "10:00"), free("kim")])
   scene.passed = -1s
   expect scene.tell([]) == "hang up out-1-1, release ann"
 }
@@ -732,7 +752,7 @@ test "changing only the time leaves the misses, and the pause after one" {
   var scene = Scene {}
   _ = scene.tell([callback("ann"), free("kim")])
   expect scene.tell([ended("out-1-1")]) == "missed caller, release ann"
-  expect scene.tell([each(postpone("ann", "10:05"), callback_from("10:05"))]) == ""
+  expect scene.tell([each(postpone("ann", "10:05"), callback("ann", not_before: "10:05"))]) == ""
   expect scene.wait(1h).split_text("; ").list() == [
     "600: keep kim for ann, dial ann as out-1-2",
     "810: hang up out-1-2, missed caller, release ann",
@@ -755,22 +775,17 @@ test "hanging up the call on which they postponed isn't a miss, even once the ti
   expect scene.tell([ended("out-1-1")]) == "dial ann as out-1-3"
 }
 
-fn ann_on(phone: Str, other_phone: Text?, helpers: List<Helper>? = none) -> Event {
-  hours = windows("00:00-24:00")
-  :callback(Callback { caller: "ann", phone, other_phone, hours, answer_seconds: 60, helpers })
-}
-
 // Ann didn't answer at home, and her mobile has just begun to ring.
 fn with_mobile_ringing() -> Scene {
   var scene = Scene {}
-  _ = scene.tell([ann_on("home", "mobile"), free("kim")])
+  _ = scene.tell([callback("ann", phones: "home, mobile"), free("kim")])
   expect scene.wait(750s).ends_with("750: keep kim for ann, dial mobile as out-1-2")
   scene
 }
 
 test "the same details again, a postponement and a call-off all leave the other phone next" {
   var scene = with_mobile_ringing()
-  expect scene.tell([ann_on("home", "mobile")]) == ""
+  expect scene.tell([callback("ann", phones: "home, mobile")]) == ""
   expect scene.tell([each(postpone("ann", "10:13"), away("kim"))]) == "hang up out-1-2, release ann"
   scene.passed = 13m
   expect scene.tell([free("kim")]) == "keep kim for ann, dial mobile as out-1-3"
@@ -787,9 +802,9 @@ test "calling in or changing either number starts again from the first" {
   var scene = with_mobile_ringing()
   (happened, first) = each<(List<Event>, Text)>(
     ([call("ann"), ended("ann")], "home"),
-    ([ann_on("home", "work")], "home"),
-    ([ann_on("home", "home")], "home"),
-    ([ann_on("mobile", "home")], "mobile"),
+    ([callback("ann", phones: "home, work")], "home"),
+    ([callback("ann", phones: "home, home")], "home"),
+    ([callback("ann", phones: "mobile, home")], "mobile"),
   )
 
   expect scene.tell(happened) == "hang up out-1-2, dial {first} as out-1-3"
@@ -798,10 +813,11 @@ test "calling in or changing either number starts again from the first" {
 
 test "adding another phone is a change of details, unless it's the same number" {
   var scene = Scene {}
-  _ = scene.tell([ann_on("home", none), free("kim")])
+  _ = scene.tell([callback("ann", phones: "home"), free("kim")])
   _ = scene.tell([ended("out-1-1")])
-  expect scene.tell([ann_on("home", "home")]) == ""
-  expect scene.tell([ann_on("home", "mobile")]) == "keep kim for ann, dial home as out-1-2"
+  expect scene.tell([callback("ann", phones: "home, home")]) == ""
+  expect scene.tell([callback("ann", phones: "home, mobile")])
+    == "keep kim for ann, dial home as out-1-2"
 }
 
 test "a new day begins with the first number" {
@@ -815,13 +831,23 @@ test "a ring that spans midnight stays on its number, and a miss there is follow
   var scene = Scene { passed: 13h + 49m }
   all_day = Policy { ..policy(), open: windows("00:00-24:00")[0] }
   var agenda: List<(Duration, List<Event>)> = [
-    (0s, [ann_on("home", "mobile"), free("kim")]),
+    (0s, [callback("ann", "00:00-24:00", phones: "home, mobile"), free("kim")]),
     (0s, [ended("out-1-1")]),
     (10m, []),
 
     // It's midnight, and a relative at home can't join the ring on her mobile.
-    (1m, [ann_on("home", "mobile", [relative("home", "00:00-24:00", 300)])]),
-    (0s, [ann_on("home", "mobile", [])]),
+    (
+      1m,
+      [
+        callback(
+          "ann",
+          "00:00-24:00",
+          [relative("home", "00:00-24:00", 300)],
+          phones: "home, mobile",
+        ),
+      ],
+    ),
+    (0s, [callback("ann", "00:00-24:00", [], phones: "home, mobile")]),
   ]
 
   if each(false, true) { agenda.push((0s, [answered("out-1-2"), ended("out-1-2")])) }
@@ -842,7 +868,7 @@ test "a pickup is learned for the number that was rung, and times only that numb
   var scene = with_mobile_ringing()
   scene.passed += 200s
   _ = scene.tell([answered("out-1-2")])
-  _ = scene.tell([helped("ann"), ann_on("home", "mobile"), free("kim")])
+  _ = scene.tell([helped("ann"), callback("ann", phones: "home, mobile"), free("kim")])
   expect scene.wait(1h).split_text("; ").list() == [
     "150: hang up out-2-1, missed caller, release ann",
     "750: keep kim for ann, dial mobile as out-2-2",
@@ -857,8 +883,10 @@ test "a helper at one of the numbers shares the call only when that one is rung"
     ("mobile", "dial home as out-1-1, dial mobile as out-1-2", "dial mobile as out-1-3"),
   )
 
-  expect scene.tell([ann_on("home", "mobile", [relative(number)]), free("kim")])
-    == "keep kim for ann, {first}"
+  expect scene.tell([
+    callback("ann", helpers: [relative(number)], phones: "home, mobile"),
+    free("kim"),
+  ]) == "keep kim for ann, {first}"
   _ = scene.tell([ended("out-1-1")])
   expect scene.wait(10m) == "600: keep kim for ann, {second}"
 
@@ -871,7 +899,10 @@ test "a helper at one of the numbers shares the call only when that one is rung"
 
 test "a slow helper lengthens only the ring that they share" {
   var scene = Scene {}
-  _ = scene.tell([ann_on("home", "mobile", [relative("home", answer_seconds: 90)]), free("kim")])
+  _ = scene.tell([
+    callback("ann", helpers: [relative("home", answer_seconds: 90)], phones: "home, mobile"),
+    free("kim"),
+  ])
   expect scene.wait(1h).split_text("; ").list() == [
     "210: hang up out-1-1, missed caller, release ann",
     "810: keep kim for ann, dial home as out-1-2",
@@ -882,7 +913,10 @@ test "a slow helper lengthens only the ring that they share" {
 
 test "a helper's miss on either number uses one of the same tries, and doesn't change the next" {
   var scene = Scene {}
-  _ = scene.tell([ann_on("home", "mobile", [relative("mobile")]), free("kim")])
+  _ = scene.tell([
+    callback("ann", helpers: [relative("mobile")], phones: "home, mobile"),
+    free("kim"),
+  ])
   expect scene.tell([ended("out-1-2")]) == "missed relative, hang up out-1-1, release ann"
 
   // Only the mobile has been missed, so only it rings for longer.
@@ -966,7 +1000,10 @@ test "nor if it's a helper's own call that ends, or one that the caller made" {
 // Ann has missed at home, and her relative there has just used the last try.
 fn with_tries_used() -> Scene {
   var scene = Scene {}
-  _ = scene.tell([ann_on("home", "mobile", [relative("home")]), free("kim")])
+  _ = scene.tell([
+    callback("ann", helpers: [relative("home")], phones: "home, mobile"),
+    free("kim"),
+  ])
   _ = scene.tell([ended("out-1-1")])
   _ = scene.wait(10m)
   expect scene.tell([ended("out-1-3")]) == "missed relative, hang up out-1-2, release ann"
@@ -981,12 +1018,16 @@ test "when tries come back, the pause after a miss that still counts goes on" {
 
 test "but the pause after a miss that has gone doesn't" {
   var scene = with_tries_used()
-  expect scene.tell([ann_on("home", "mobile", [])]) == "keep kim for ann, dial mobile as out-1-4"
+  expect scene.tell([callback("ann", helpers: [], phones: "home, mobile")])
+    == "keep kim for ann, dial mobile as out-1-4"
 }
 
 test "only misses at the same tries lose their retry, whether they're busy or run out" {
   var scene = Scene {}
-  _ = scene.tell([ann_on("home", "mobile", [relative("son"), relative("mobile")]), free("kim")])
+  _ = scene.tell([
+    callback("ann", helpers: [relative("son"), relative("mobile")], phones: "home, mobile"),
+    free("kim"),
+  ])
   scene.passed = 150s
   busy = each<List<Event>>([], [ended("out-1-2")], [ended("out-1-1"), ended("out-1-2")])
   misses = scene.desk.step(busy, policy(), scene.now()).filter_map(order => {
@@ -997,28 +1038,26 @@ test "only misses at the same tries lose their retry, whether they're busy or ru
     == [("home", none), ("mobile", none), ("son", scene.now().moment + 10m)]
 }
 
-// A callback on a phone that may be somebody else's too.
-fn callback_at(caller: Str, phone: Str, helpers: List<Helper>? = none) -> Event {
-  hours = windows("09:00-17:00")
-  :callback(Callback { caller, phone, hours, answer_seconds: 60, helpers })
-}
-
 test "a phone is another's until their call has ended, been hung up or been helped" {
   var scene = Scene {}
-  _ = scene.tell([callback("ann"), callback_at("bob", "ann"), free("kim"), free("lee")])
+  _ = scene.tell([callback("ann"), callback("bob", phones: "ann"), free("kim"), free("lee")])
   expect scene.tell([answered("out-1-1")]) == "connect ann to kim"
   if each(false, true) {
     _ = scene.desk.resume()
     expect scene.tell([free("lee")]) == ""
   }
 
-  last = each(ended("out-1-1"), helped("ann"), Event.cancel(Caller { caller: "ann" }))
+  last = each(ended("out-1-1"), helped("ann"), cancel("ann"))
   expect scene.tell([last]).ends_with("keep lee for bob, dial ann as out-2-1")
 }
 
 test "so is one that a caller holds on after being cut off, even for an earlier place" {
   var scene = Scene {}
-  _ = scene.tell([callback_from("10:01"), callback_at("bob", "ann"), free("kim")])
+  _ = scene.tell([
+    callback("ann", not_before: "10:01"),
+    callback("bob", phones: "ann"),
+    free("kim"),
+  ])
   _ = scene.tell([answered("out-2-1")])
   scene.passed = 1m
   expect scene.tell([cut_off("bob"), free("lee")]) == "connect bob to lee"
@@ -1026,15 +1065,15 @@ test "so is one that a caller holds on after being cut off, even for an earlier 
 
 // Bob's slow relative is ringing, and his own phone at home is yet to be dialed.
 fn Scene.ring_bobs_relative(edit self) {
-  bob = callback_at("bob", "home", [relative("son", answer_seconds: 120)])
+  bob = callback("bob", helpers: [relative("son", answer_seconds: 120)], phones: "home")
   expect @tell([bob, free("lee")]).ends_with("keep lee for bob, dial son as out-2-1")
 }
 
 test "a number that's yet to be dialed in an attempt is kept for it" {
   var scene = Scene {}
-  _ = scene.tell([callback_from("14:00")])
+  _ = scene.tell([callback("ann", not_before: "14:00")])
   scene.ring_bobs_relative()
-  expect scene.tell([callback_at("ann", "home"), free("kim")]) == ""
+  expect scene.tell([callback("ann", phones: "home"), free("kim")]) == ""
   expect scene.wait(1m) == "60: dial home as out-2-2"
 }
 
@@ -1042,7 +1081,7 @@ test "an attempt that comes to need another's number is called off, and that's n
   var scene = Scene {}
   _ = scene.tell([callback("ann"), free("kim")])
   scene.ring_bobs_relative()
-  expect scene.tell([callback_at("ann", each("home", "son")), call("cy")])
+  expect scene.tell([callback("ann", phones: each("home", "son")), call("cy")])
     == "hang up out-1-1, release ann, connect cy to kim"
   expect scene.callers() == "ann bob cy" and scene.report().tally.misses == 0
 }
@@ -1051,40 +1090,20 @@ test "whoever was waiting for the phone that it leaves is next" {
   var scene = Scene {}
   _ = scene.tell([callback("ann"), free("kim")])
   scene.ring_bobs_relative()
-  _ = scene.tell([callback_at("cy", "ann"), call("dee")])
+  _ = scene.tell([callback("cy", phones: "ann"), call("dee")])
   expect scene.tell([callback("ann", helpers: [relative("son")])])
     == "hang up out-1-1, release ann, keep kim for cy, dial ann as out-3-1"
 }
 
 test "a slow answerer isn't rung ahead of an earlier place on the same phone" {
-  var scene = with_kim_busy()
-  _ = scene.tell([call("yan"), free("lee")])
-  for _ in 0..3 {
-    scene.passed += 5m
-    _ = scene.tell([
-      helped("zed"),
-      helped("yan"),
-      free("kim"),
-      free("lee"),
-      call("zed"),
-      call("yan"),
-    ])
-  }
-
-  slow = Callback {
-    caller: "bob",
-    phone: "ann",
-    hours: windows("09:00-17:00"),
-    answer_seconds: 200,
-  }
-
-  _ = scene.tell([callback("ann"), :callback(slow)])
-  expect scene.wait(5m) == "255: keep kim for ann, dial ann as out-12-1"
+  var scene = with_kim_and_lee_busy()
+  _ = scene.tell([callback("ann"), callback("bob", phones: "ann", answer_seconds: 200)])
+  expect scene.wait(5m) == "255: keep kim for ann, dial ann as out-9-1"
 }
 
 test "a caller who holds for a relative on that phone is told once the other's callback begins" {
   var scene = Scene {}
-  bob: Event = :call(Call { caller: "bob", call: "bob", helpers: [relative("ann")] })
+  bob = call("bob", [relative("ann")])
   expect scene.tell([callback("ann"), bob]) == ""
   expect scene.tell([free("kim"), free("lee")])
     == "tell bob helper_unavailable, keep kim for ann, dial ann as out-1-1"
@@ -1096,10 +1115,10 @@ test "a caller who holds for a relative on that phone is told once the other's c
 test "a call that came in is exempt, and so is a captioner's unless somebody shares it" {
   var scene = Scene {}
   _ = scene.tell([callback("ann"), call("ann"), free("kim")])
-  expect scene.tell([callback_at("bob", "ann", [captioner()]), free("lee")])
+  expect scene.tell([callback("bob", helpers: [captioner()], phones: "ann"), free("lee")])
     == "keep lee for bob, dial ann as out-2-1"
   _ = scene.wait(50s)
-  expect scene.tell([callback_at("cy", "captions", [captioner()]), free("max")])
+  expect scene.tell([callback("cy", helpers: [captioner()], phones: "captions"), free("max")])
     == "keep max for cy, dial captions as out-3-1"
-  expect scene.tell([callback_at("dee", "captions"), free("nat")]) == ""
+  expect scene.tell([callback("dee", phones: "captions"), free("nat")]) == ""
 }
