@@ -29,7 +29,7 @@ test "a quick party's hours need room for the slowest one's ring" {
     == minute("2099-03-05 10:00")
 }
 
-test "it may be a whole week away, and there's none if the days never meet" {
+test "the earliest minute may be a whole week away, and there's none if the days never meet" {
   thursday = "2099-03-05 10:00"
   expect earliest_for(["Thu 09:00-10:00"], "00:00-24:00", thursday) == "2099-03-12 09:00"
   expect earliest_for(["09:00-10:00"], "Sat-Mon 00:00-24:00", thursday) == "2099-03-07 09:00"
@@ -59,7 +59,7 @@ fn some_window(edit rng: random.Rng, first_day: Int) -> Window {
   Window { days, from: edges[start], to: edges[rng.between(start + 1, edges.size - 1)] }
 }
 
-test "it's the minute that trying each in turn finds" {
+test "the earliest minute is the one that trying each in turn finds" {
   var rng = random.new(1), found = 0, far = 0
   for _ in 0..3000 {
     first_day = rng.between(-20, 20)

@@ -56,7 +56,7 @@ test "a stretch of time may cross windows that touch, but no gap" {
   expect not cover_for(windows("20:00-24:00"), 24 * 3600 - 30, 300)
 }
 
-test "it may cross midnight only into a day that's agreed too" {
+test "a stretch of time may cross midnight only into a day that's agreed too" {
   monday_night = at("23:59").second
   expect not cover_for(windows("Mon 00:00-24:00"), monday_night, 120)
   expect cover_for(windows("Mon 23:00-24:00, Tue 00:00-01:00"), monday_night, 120)

@@ -26,7 +26,7 @@ test "a date is for that day alone, and has to exist" {
   expect Days.read(text) is none
 }
 
-test "only those names are read, and a range has two that differ" {
+test "only the weekdays' short names are read, and a range has two that differ" {
   text = each("tue", "TUE", "Tues", "Tue-Tue", "Mon-", "-Fri", "Mon-Wed-Fri", "Mon,Tue", "")
   expect Days.read(text) is none
 }
