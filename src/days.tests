@@ -1,6 +1,5 @@
 // Whole days on a made-up switch, with the referee watching every step.
-import bytes
-import ./desk { Desk, Policy }
+import ./desk { Desk, Policy, restart }
 import ./helpers { at, windows }
 import ./orders { Order }
 import ./party { Retries }
@@ -22,8 +21,7 @@ fn rehearse(
     for second in 0..length.seconds() {
       now = at("09:00", start + 1s * second)
       if habits.seconds_between_restarts is some(period) and second % period == period - 1 {
-        state = bytes.try_decode<Desk>(bytes.encode(state)) else panic("the line reads back")
-        leftovers = state.resume()
+        leftovers = restart(edit state)
         judge.watch_restart(leftovers, now.moment)
         phones.obey(leftovers, now)
         phones.restart(now)

@@ -62,6 +62,12 @@ fn in_short(order: Order) -> Text? {
   }
 }
 
+// Saves the desk and reads it back for a new worker, and returns that worker's first orders.
+pub fn restart(edit saved: Desk) -> List<Order> {
+  saved = bytes.try_decode<Desk>(bytes.encode(saved)) else panic("the line reads back")
+  saved.resume()
+}
+
 // Unless a test says otherwise, a caller's name is also their phone number and their call's id.
 pub fn call(caller: Str, helpers: List<Helper>? = none, id: Str? = none) -> Event {
   :call(Call { caller, call: id else caller, helpers })

@@ -1,9 +1,8 @@
 // Events in any order, whether or not they make sense, among a few callers and advisers. Unlike a
 // simulated day, this has them collide within a step, at closing and at the end of the agreed
 // hours.
-import bytes
 import random
-import ./desk { Desk, Policy }
+import ./desk { Desk, Policy, restart }
 import ./events { Adviser, Call, CallId, Callback, Caller, Event, Helper, Postpone }
 import ./helpers { at, windows }
 import ./orders { Order }
@@ -128,10 +127,7 @@ fn play(
       // The clock is sometimes set back.
       passed += dice.pick([0s, 300ms, 1s, 9700ms, 20s, 45s, 2m, -30s])
       now = at("08:58", passed)
-      if dice.rng.chance(0.01) {
-        state = bytes.try_decode<Desk>(bytes.encode(state)) else panic("the line reads back")
-        judge.watch_restart(state.resume(), now.moment)
-      }
+      if dice.rng.chance(0.01) { judge.watch_restart(restart(edit state), now.moment) }
 
       var happened = List.filled_by(dice.pick([0, 1, 1, 2, 6]), _ => dice.event(now))
       while not replies.is_empty() and dice.rng.chance(0.8) { happened.push(replies.remove(0)) }
@@ -231,10 +227,7 @@ fn play_house(seed: Int, callers: [Text]) -> Referee {
   while passed < 3h {
     passed += dice.pick([0s, 1s, 1s, 20s, 4m])
     now = at("22:00", passed)
-    if dice.rng.chance(0.01) {
-      state = bytes.try_decode<Desk>(bytes.encode(state)) else panic("the line reads back")
-      judge.watch_restart(state.resume(), now.moment)
-    }
+    if dice.rng.chance(0.01) { judge.watch_restart(restart(edit state), now.moment) }
 
     happened = List.filled_by(dice.pick([0, 1, 1, 2, 6]), _ => dice.house_event(callers))
     given = state.step(happened, policy, now)

@@ -1,7 +1,6 @@
 // Conversations that break off, and which of those are drops.
-import bytes
 import ../desk {
-  Desk, Scene, answered, away, call, callback, cancel, captioner, cut_off, ended, free,
+  Scene, answered, away, call, callback, cancel, captioner, cut_off, ended, free, restart,
   with_ann_called_back,
 }
 import ../events { Event }
@@ -62,7 +61,7 @@ test "hanging up after being cut off isn't a miss, so it doesn't cost the turn" 
 
 test "a conversation from before a restart is hung up when it's cut off, but the next one isn't" {
   var scene = with_ann_called_back()
-  _ = scene.desk.resume()
+  _ = restart(edit scene.desk)
   expect scene.tell([cut_off("ann")]) == "hang up out-1-1, hang up out-1-2"
   _ = scene.tell([free("lee")])
   expect scene.tell([answered("out-1-3"), answered("out-1-4")]) == "connect ann to lee"
@@ -71,8 +70,7 @@ test "a conversation from before a restart is hung up when it's cut off, but the
 
 test "a second drop is a miss, even after a restart or the same details again" {
   var scene = with_one_drop()
-  scene.desk = bytes.try_decode<Desk>(bytes.encode(scene.desk)) else panic("the line reads back")
-  _ = scene.desk.resume()
+  _ = restart(edit scene.desk)
   _ = scene.tell([callback("ann"), free("kim")])
   expect scene.drop("out-1-3") == "missed caller"
   expect scene.wait(10m) == "600: keep kim for ann, dial ann as out-1-4"
@@ -104,7 +102,7 @@ test "it's no drop if the conversation is from before a restart, or the call end
 
   if before is some(happened) {
     _ = scene.tell(happened)
-    _ = scene.desk.resume()
+    _ = restart(edit scene.desk)
   }
 
   expect scene.tell(after + [free("kim")]) == "keep kim for ann, dial ann as out-1-3"

@@ -1,5 +1,5 @@
 // Opening, closing, agreed days and the reports.
-import ../desk { Scene, answered, call, callback, captioner, ended, free, helped, policy }
+import ../desk { Scene, answered, call, callback, captioner, ended, free, helped, policy, restart }
 import ../report { Tally }
 
 test "at closing a ring is seen through, holders are told, and callbacks are first next day" {
@@ -23,7 +23,7 @@ test "somebody who calls again after closing is told again" {
 test "if no worker is running at closing, only those with a callback keep their places" {
   var scene = Scene {}
   _ = scene.tell([call("ann"), callback("bob")])
-  _ = scene.desk.resume()
+  _ = restart(edit scene.desk)
   scene.passed = 7h
   _ = scene.tell([call("ann")])
   expect scene.callers() == "bob ann"

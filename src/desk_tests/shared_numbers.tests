@@ -1,7 +1,7 @@
 // Different requests that have to take turns on one number.
 import ../desk {
   Scene, answered, call, callback, cancel, captioner, cut_off, ended, free, helped, relative,
-  with_kim_and_lee_busy,
+  restart, with_kim_and_lee_busy,
 }
 
 // Bob's slow relative is ringing, and his own phone at home is yet to be dialed.
@@ -15,7 +15,7 @@ test "a phone is another's until their call has ended, been hung up or been help
   _ = scene.tell([callback("ann"), callback("bob", phones: "ann"), free("kim"), free("lee")])
   expect scene.tell([answered("out-1-1")]) == "connect ann to kim"
   if each(false, true) {
-    _ = scene.desk.resume()
+    _ = restart(edit scene.desk)
     expect scene.tell([free("lee")]) == ""
   }
 
