@@ -10,15 +10,28 @@ import ./party { Retries }
 import ./referee { Referee }
 import ./hours { LocalMinute, Now, Window }
 
-// Days and postponements leave fewer phones to ring, so they have runs of their own. So do other
-// phones, and bad lines.
-type Dice { rng: random.Rng, has_days: Bool, has_other_phones: Bool, dialed: List<Text> = [] }
+// Each of these leaves fewer phones to ring in the ordinary way, so only some runs have it.
+data Extras {
+  has_days: Bool = false,  // hours on certain days, and postponements
+  has_other_phones: Bool = false,
+  has_bad_lines: Bool = false,
+}
+
+// When a run's steps come. It covers the same stretch of each day, in gaps that are drawn from
+// these.
+data Timetable { start: Str, length: Duration, days: Int, gaps: List<Duration> }
+
+// A seed's run depends on the order of the draws, so changing that loses the seeds that are kept.
+type Dice { rng: random.Rng, extras: Extras, dialed: List<Text> = [] }
+
+const house_phones: List<Text> = ["home", "mobile", "son", "work"]
+const household: List<Text> = ["ann", "bob", "cy", "dee"]
 
 fn Dice.pick<T: Copy>(edit self, choices: [T]) -> T { choices[@rng.below(choices.size)] }
 
 fn Dice.hours(edit self) -> List<Window> {
   if @rng.chance(0.05) { return windows("19:00-20:00") }
-  if @has_days and @rng.chance(0.15) {
+  if @extras.has_days and @rng.chance(0.15) {
     return windows(@pick([
       "Tue 00:00-24:00",
       "Wed-Mon 09:00-09:30, Tue 09:20-11:00",
@@ -41,7 +54,11 @@ fn Dice.phone(edit self, own: Str) -> Text {
 
 // It may be the same as their first, or a helper's.
 fn Dice.other_phone(edit self) -> Text? {
-  if @has_other_phones and @rng.chance(0.8) { @pick(["mobile", "home", "son"]) } else { none }
+  if @extras.has_other_phones and @rng.chance(0.8) {
+    @pick(["mobile", "home", "son"])
+  } else {
+    none
+  }
 }
 
 fn Dice.helpers(edit self) -> List<Helper>? {
@@ -67,7 +84,7 @@ fn Dice.event(edit self, now: Now) -> Event {
   adviser = @pick(["kim", "lee", "max"])
   incoming = if @rng.chance(0.8) { "from {caller}" } else { "shared" }
   dialed = @pick(["out-0-0"] + @dialed.last_items(3))
-  match @rng.below(if @has_days { 22 } else { 20 }) {
+  match @rng.below(if @extras.has_days { 22 } else { 20 }) {
     0..=1 => :call(Call { caller, call: incoming, helpers: @helpers() })
     2..=3 => :callback(Callback {
       caller,
@@ -76,7 +93,7 @@ fn Dice.event(edit self, now: Now) -> Event {
       hours: @hours(),
       answer_seconds: @pick([0, 60]),
       helpers: @helpers(),
-      not_before: if @has_days and @rng.chance(0.2) { @not_before(now) } else { none },
+      not_before: if @extras.has_days and @rng.chance(0.2) { @not_before(now) } else { none },
     })
     4 => :cancel(Caller { caller })
     5..=7 => :answered(CallId { call: dialed })
@@ -106,79 +123,6 @@ fn Dice.bad_line(edit self, order: Order) -> List<Event> {
     else => []
   }
 }
-
-fn play(
-  seed: Int,
-  has_days: Bool,
-  has_other_phones: Bool = false,
-  has_bad_lines: Bool = false,
-) -> Referee {
-  var dice = Dice { rng: random.new(seed), has_days, has_other_phones }
-  openings = ["09:00-10:00", "00:00-24:00", "Wed-Mon 00:00-24:00"]
-  policy = Policy {
-    open: windows(dice.pick(openings[..if has_days { 3 } else { 2 }]))[0],
-    retries: Retries { tries_per_day: dice.pick([1, 3]), pause: dice.pick([1s, 2m]) },
-  }
-
-  var state = Desk.new(), judge = Referee.new(policy), replies = List<Event>()
-  for day in 0..3 {
-    var passed = 24h * day
-    while passed < 24h * day + 75m {
-      // The clock is sometimes set back.
-      passed += dice.pick([0s, 300ms, 1s, 9700ms, 20s, 45s, 2m, -30s])
-      now = at("08:58", passed)
-      if dice.rng.chance(0.01) { judge.watch_restart(restart(edit state), now.moment) }
-
-      var happened = List.filled_by(dice.pick([0, 1, 1, 2, 6]), _ => dice.event(now))
-      while not replies.is_empty() and dice.rng.chance(0.8) { happened.push(replies.remove(0)) }
-      given = state.step(happened, policy, now)
-      judge.watch(happened, given, now.moment)
-      for order in given {
-        if order is :dial(dial) { dice.dialed.push(dial.call) }
-        if has_bad_lines { replies.append(dice.bad_line(order)) }
-      }
-    }
-  }
-
-  judge
-}
-
-test "the rules hold whatever the switch says" (seed: u32) {
-  _ = play(seed, each(false, true), each(false, true), each(false, true))
-}
-
-test "they hold in a fixed set of runs, in which many phones are rung early" {
-  set_time_limit(120s)
-  var early_dials = 0
-  for seed in 0..300 { early_dials += play(seed, false).early_dials }
-  expect early_dials >= 100
-}
-
-test "and in a fixed set with days and postponements" {
-  set_time_limit(120s)
-  var early_dials = 0
-  for seed in 0..500 { early_dials += play(seed, true).early_dials }
-  expect early_dials >= 50
-}
-
-test "and in a fixed set where callers have two numbers" {
-  set_time_limit(120s)
-  var other_dials = 0
-  for seed in 0..300 { other_dials += play(seed, seed % 3 == 0, true).other_dials }
-  expect other_dials >= 500
-}
-
-test "and in a fixed set with bad lines and answering machines" {
-  set_time_limit(120s)
-  var later_drops = 0
-  for seed in 0..200 {
-    later_drops += play(seed, seed % 3 == 0, seed % 2 == 0, true).later_drops
-  }
-
-  expect later_drops >= 500
-}
-
-const house_phones: List<Text> = ["home", "mobile", "son", "work"]
 
 fn Dice.house_helpers(edit self) -> List<Helper>? {
   if @rng.chance(0.6) { return none }
@@ -215,62 +159,144 @@ fn Dice.house_event(edit self, callers: [Text]) -> Event {
   }
 }
 
-// An evening in one household, until well past midnight.
-fn play_house(seed: Int, callers: [Text]) -> Referee {
-  var dice = Dice { rng: random.new(seed), has_days: false, has_other_phones: true }
-  policy = Policy {
-    open: windows("00:00-24:00")[0],
-    retries: Retries { tries_per_day: dice.pick([2, 3, 4]), pause: dice.pick([1s, 2m]) },
-  }
+// Takes a desk through the timetable with events that are drawn, and has the referee watch.
+fn play(
+  edit dice: Dice,
+  policy: Policy,
+  timetable: Timetable,
+  draw_event: fn(edit Dice, Now) -> Event,
+) -> Referee {
+  var state = Desk.new(), judge = Referee.new(policy), replies = List<Event>()
+  for day in 0..timetable.days {
+    var passed = 24h * day
+    while passed < 24h * day + timetable.length {
+      passed += dice.pick(timetable.gaps)
+      now = at(timetable.start, passed)
+      if dice.rng.chance(0.01) { judge.watch_restart(restart(edit state), now.moment) }
 
-  var state = Desk.new(), judge = Referee.new(policy), passed = 0s
-  while passed < 3h {
-    passed += dice.pick([0s, 1s, 1s, 20s, 4m])
-    now = at("22:00", passed)
-    if dice.rng.chance(0.01) { judge.watch_restart(restart(edit state), now.moment) }
-
-    happened = List.filled_by(dice.pick([0, 1, 1, 2, 6]), _ => dice.house_event(callers))
-    given = state.step(happened, policy, now)
-    judge.watch(happened, given, now.moment)
-    for order in given {
-      if order is :dial(dial) { dice.dialed.push(dial.call) }
+      var happened = List.filled_by(dice.pick([0, 1, 1, 2, 6]), _ => draw_event(edit dice, now))
+      while not replies.is_empty() and dice.rng.chance(0.8) { happened.push(replies.remove(0)) }
+      given = state.step(happened, policy, now)
+      judge.watch(happened, given, now.moment)
+      for order in given {
+        if order is :dial(dial) { dice.dialed.push(dial.call) }
+        if dice.extras.has_bad_lines { replies.append(dice.bad_line(order)) }
+      }
     }
   }
 
   judge
 }
 
+// Three mornings, on which the clock is sometimes set back.
+fn play_mornings(seed: Int, extras: Extras = Extras {}) -> Referee {
+  var dice = Dice { rng: random.new(seed), extras }
+  opening_hours = ["09:00-10:00", "00:00-24:00", "Wed-Mon 00:00-24:00"]
+  policy = Policy {
+    open: windows(dice.pick(opening_hours[..if extras.has_days { 3 } else { 2 }]))[0],
+    retries: Retries { tries_per_day: dice.pick([1, 3]), pause: dice.pick([1s, 2m]) },
+  }
+
+  gaps: List<Duration> = [0s, 300ms, 1s, 9700ms, 20s, 45s, 2m, -30s]
+  timetable = Timetable { start: "08:58", length: 75m, days: 3, gaps }
+  play(edit dice, policy, timetable, (edit drawn, now) => drawn.event(now))
+}
+
+// An evening in one household, until well past midnight.
+fn play_evening(seed: Int, callers: [Text]) -> Referee {
+  var dice = Dice { rng: random.new(seed), extras: Extras { has_other_phones: true } }
+  policy = Policy {
+    open: windows("00:00-24:00")[0],
+    retries: Retries { tries_per_day: dice.pick([2, 3, 4]), pause: dice.pick([1s, 2m]) },
+  }
+
+  timetable = Timetable { start: "22:00", length: 3h, days: 1, gaps: [0s, 1s, 1s, 20s, 4m] }
+  play(edit dice, policy, timetable, (edit drawn, _) => drawn.house_event(callers))
+}
+
+test "the rules hold whatever the switch says" (seed: u32) {
+  extras = Extras {
+    has_days: each(false, true),
+    has_other_phones: each(false, true),
+    has_bad_lines: each(false, true),
+  }
+
+  _ = play_mornings(seed, extras)
+}
+
+test "the rules hold in a fixed set of mornings, in which many phones are rung early" {
+  set_time_limit(120s)
+  var early_dials = 0
+  for seed in 0..300 { early_dials += play_mornings(seed).early_dials }
+  expect early_dials >= 100
+}
+
+test "the rules hold in a fixed set of mornings with days and postponements" {
+  set_time_limit(120s)
+  var early_dials = 0
+  for seed in 0..500 {
+    early_dials += play_mornings(seed, Extras { has_days: true }).early_dials
+  }
+
+  expect early_dials >= 50
+}
+
+test "the rules hold in a fixed set of mornings where callers have two numbers" {
+  set_time_limit(120s)
+  var other_dials = 0
+  for seed in 0..300 {
+    extras = Extras { has_days: seed % 3 == 0, has_other_phones: true }
+    other_dials += play_mornings(seed, extras).other_dials
+  }
+
+  expect other_dials >= 500
+}
+
+test "the rules hold in a fixed set of mornings with bad lines and answering machines" {
+  set_time_limit(120s)
+  var later_drops = 0
+  for seed in 0..200 {
+    extras = Extras {
+      has_days: seed % 3 == 0,
+      has_other_phones: seed % 2 == 0,
+      has_bad_lines: true,
+    }
+
+    later_drops += play_mornings(seed, extras).later_drops
+  }
+
+  expect later_drops >= 500
+}
+
 test "tries go by the misses that still count, whoever shares a phone" (seed: u32) {
-  _ = play_house(seed, ["ann"])
+  _ = play_evening(seed, ["ann"])
 }
 
 test "a caller doesn't join a helper's call as another's ring runs out with her last try" {
-  _ = play_house(4001745438, ["ann"])
+  expect play_evening(4001745438, ["ann"]).joins_lost_to_last_try >= 1
 }
 
 test "tries hold in a fixed set of evenings, in which many misses come with the last try" {
   set_time_limit(120s)
   var withdrawn_retries = 0
   for seed in 0..1000 {
-    withdrawn_retries += play_house(seed, ["ann"]).withdrawn_retries
+    withdrawn_retries += play_evening(seed, ["ann"]).withdrawn_retries
   }
 
   expect withdrawn_retries >= 100
 }
 
-const household: List<Text> = ["ann", "bob", "cy", "dee"]
-
 test "no phone is dialed for two callers at once, and others go past" (seed: u32) {
-  _ = play_house(seed, household)
+  _ = play_evening(seed, household)
 }
 
 test "nobody waits for the number of an attempt that ends in the same step" {
-  _ = play_house(3997760, household)
+  expect play_evening(3997760, household).numbers_freed_in_time >= 1
 }
 
 test "numbers are kept apart in a fixed set of evenings, in which many attempts clash" {
   set_time_limit(120s)
   var clashes = 0
-  for seed in 0..2000 { clashes += play_house(seed, household).clashes }
+  for seed in 0..2000 { clashes += play_evening(seed, household).clashes }
   expect clashes >= 1000
 }

@@ -70,6 +70,10 @@ pub type Referee {
   pub readonly later_drops: Int = 0,  // those that were misses
   pub readonly withdrawn_retries: Int = 0,  // misses that came with the last of the same tries
   pub readonly clashes: Int = 0,  // attempts that came to need somebody else's number
+  // Callers who could have joined a helper's call, until a ring ran out with their last try.
+  pub readonly joins_lost_to_last_try: Int = 0,
+  // Attempts that came to need a number, and went ahead because the one that had it ended.
+  pub readonly numbers_freed_in_time: Int = 0,
 }
 
 pub fn Referee.new(policy: Policy) -> Referee { Referee { policy } }
@@ -92,6 +96,7 @@ pub fn Referee.watch(edit self, happened: [Event], given: [Order], now: Moment) 
   @check_advisers(now)
   @check_places(before, now)
   @check_turns(before, now)
+  @count_freed_numbers(before, now)
   for at in 0..@line.size { @line[at].had_turn = @has_turn(@line[at]) }
 }
 
@@ -356,6 +361,8 @@ fn Referee.share_calls(edit self, at: Size, now: Moment) {
     for index in 0..@line[at].parties.size { @must_hang_up(at, index) }
   }
 
+  caller_had_tries = @line[at].has_tries(@line[at].parties[0], @policy)
+
   // A ring that has run out comes first, since it may have used the last of somebody's tries.
   for index in 0..@line[at].parties.size {
     phone = copy @line[at].parties[index].phone else continue
@@ -371,6 +378,10 @@ fn Referee.share_calls(edit self, at: Size, now: Moment) {
     if member.phone is not none { continue }
     first = person.find_number(member.next_number() else continue) else continue
     phone = person.parties[first].phone else panic("that number has a call")
+    if index == 0 and caller_had_tries and not person.has_tries(member, @policy) {
+      @joins_lost_to_last_try += 1
+    }
+
     until = phone.rings_until else {
       if @may_ring(person, member, now, now) { @line[at].parties[index].phone = phone }
       continue
@@ -558,6 +569,15 @@ fn Referee.find_kept_back(edit self, before: Referee, now: Moment) {
 
   @kept_back = kept_back
   @clashes += clashing.size
+}
+
+fn Referee.count_freed_numbers(edit self, before: Referee, now: Moment) {
+  for at, was in before.line {
+    has_gone_ahead = was.is_dialed() and @line[at].adviser is not none
+    if has_gone_ahead and before.needs_anothers(was) and not before.clashing(now).has(was.name) {
+      @numbers_freed_in_time += 1
+    }
+  }
 }
 
 // No adviser is kept for somebody who would have to dial a number that's another's.
