@@ -2,7 +2,7 @@
 import codec
 import server/scenarios { run_command, start_command, wait, write_file }
 import ../main { run_worker, say, tries_after, with_tool }
-import ./wire { call, cut_off, free, kinds_in }
+import ./wire { answered, away, call, cut_off, ended, free, helped, kinds_in }
 
 // Puts a saved line, given in base64, in the folder "line".
 fn restore_line(encoded: Str) {
@@ -66,5 +66,33 @@ test "a line that an earlier version marked as out of tries goes by its misses" 
     wait(1m)
     expect tries_after(process, [free("kim")]) == ""
     expect tries_after(process, [call("ann", "c1")]) == "out-1-4 relative 0101 180"
+  })
+}
+
+// Ann's second drop has just been a miss on 0101, and Bob is talking to Kim on his own call, as a
+// worker left them when those were loose fields of a party and of a request.
+const loose_line = """
+  bGluZX89hSiDvzSTXruHgpcXDEZLMDA6MDAtMjQ6MDCC5hoJowMbAEbDI2CH/AF0C2tlmX2uy0fY8d+iCXcS
+  pzFmSvOpQ7mnvmvrKvrr+8By6OAA4ODgoQipKOY92GK7ivXCXdYq1yD6RDAxMDHAkpQAAQHAkgzB+psebmnR
+  YaFoBoTLBZlmkH+Ct2FLMDA6MDAtMjQ6MDBEMDEwMUQwNzcwGC2DqxySlPLWHrpfCD6haAZDYW5uAQLB855D
+  a2lt4AFCYzHg4KEIqSjmPdhiu4r1wl3WKtcg+uDAkpQAAADAkgzA+WPgg6sckpTy1h66Xwg+oWgGQ2JvYgIA
+  4AKHXxDMPyJIxo0N4Prj6/uDzCFF5NrwAAEAg8whReTa8AACAAEAg8whReTa8AACAAACghsMQZ5gYkQwMTAx
+  gVdE6gLULwEAoIYBABmOUYEbDGJDa2ltg8VwZo1L3cHznh5uIw4+oWgGgVdEQIFXREA=
+  """
+
+test "an earlier version's conversation, miss, pause and drop all still count" with scenarios {
+  with_tool(() => {
+    restore_line(loose_line)
+    process = start_command("run line")
+
+    // It's the call that he was on, so the conversation hasn't broken off, and `helped` is taken.
+    say(process, [call("bob", "c1"), helped("bob")])
+    expect kinds_in(process.stdout()) == "ask_outcome queued"
+    expect tries_after(process, [free("kim")]) == ""
+    say(process, [away("kim")])
+    wait(10m)
+    expect tries_after(process, [free("kim")]) == "out-1-3 caller 0770 180"
+    say(process, [answered("out-1-3")])
+    expect tries_after(process, [ended("out-1-3"), cut_off("ann")]) == "missed caller"
   })
 }
