@@ -1,0 +1,76 @@
+// How a conversation breaks off, and what's left of it after a restart.
+part of request
+
+// Whether it's the call that they were last known to be on.
+pub fn Request.knows_call(self, call: Str) -> Bool { @has_call(call) or @call_in_doubt == call }
+
+// Goes back to waiting from a conversation. Everyone is hung up on, except a caller whom the switch
+// has said, since a restart, to be holding.
+pub fn Request.break_off(edit self, edit orders: List<Order>) {
+  claim if are_quiet(old orders) { are_quiet(orders) }
+
+  @leave_adviser(copy @call_in_doubt, edit orders)
+}
+
+// The same, but the caller goes on holding, with whoever shares their call. That's not so for an
+// inherited conversation, since its calls may have ended while no worker was there to hear of it.
+pub fn Request.cut_off(edit self, retries: Retries, now: Now, edit orders: List<Order>) {
+  claim if are_quiet(old orders) { are_quiet(orders) }
+  claim @holds_on(old self, old orders, orders)
+
+  // The first drop costs nothing, and each later one is a miss on the number that was dialed.
+  spec was = (old @parties)[0]
+  spec is_drop = old @lost_number is not none and not old @is_inherited
+  claim @parties[0].has_dropped == (is_drop or was.has_dropped)
+  claim if is_drop and was.has_dropped {
+    @parties[0].misses_today == was.misses_today + 1 and @parties[0].last_missed == old @lost_number
+  } else {
+    @parties[0].has_missed_no_more(was)
+  }
+
+  if @is_inherited { return @break_off(edit orders) }
+
+  // This is a drop: a bad line or an answering machine, which look alike.
+  if copy @lost_number is some(number) {
+    if @parties[0].has_dropped { @miss(0, number, retries, now, edit orders) }
+    @parties[0].note_drop()
+  }
+
+  @parties[0].hold_again(now)
+  @leave_adviser(copy @parties[0].call(), edit orders)
+}
+
+// If the caller was on a call in a conversation that this worker began, they still are.
+pub spec fn Request.holds_on(self, was: Request, before: [Order], after: [Order]) -> Bool {
+  :on_line(had) = was.parties[0].leg else return true
+  was.is_inherited
+    or (@parties[0].leg is :on_line(has)
+      and has.call == had.call
+      and spares(had.call, before, after))
+}
+
+fn Request.leave_adviser(edit self, spared: Text?, edit orders: List<Order>) {
+  if @stage is not :talking(_) { return }
+  for at in 0..@parties.size {
+    if @parties[at].call() != spared { @hang_up(at, edit orders) }
+  }
+
+  @call_in_doubt = none
+  @lost_number = none
+  @is_inherited = false
+  @stage = :waiting
+}
+
+// For when the worker won't hear what becomes of the calls. Those that it dialed are hung up, and
+// one that the caller made is left to the switch. A conversation goes on.
+pub fn Request.let_go(edit self, edit orders: List<Order>) {
+  claim if are_quiet(old orders) { are_quiet(orders) }
+  claim @stage is not :dialing(_, _)
+
+  if @parties[0].call() is some(call) and not events.is_dialed(call) {
+    if @stage is :talking(_) { @call_in_doubt = call }
+    @parties[0].forget_call()
+  }
+
+  if @stage is :talking(_) { @is_inherited = true } else { @hang_up_all(edit orders) }
+}

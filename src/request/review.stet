@@ -1,0 +1,118 @@
+// Brings a request up to date with the clock and the latest events, before any turns are given.
+part of request
+
+// Gives up on phones that have rung for long enough, puts people on the calls that their numbers
+// have, and gives up on an attempt that can't succeed.
+pub fn Request.review(edit self, retries: Retries, now: Now, edit orders: List<Order>) {
+  claim if are_quiet(old orders) { are_quiet(orders) }
+  claim @rings_in_hours(now) and @waits_until_asked(now)
+  claim phones.are_counted(@parties, retries)
+  claim if (old self).has_turn() and @can_take_a_turn(now) { @stage == old @stage }
+  claim if @stage is :waiting and @can_take_a_turn(now) { phones.are_shared(@parties, now) }
+
+  // A ring of the caller's that has run out is a miss, unless the request is held back.
+  spec was = (old @parties)[0]
+  spec has_run_out = was.leg is :ringing(ringing) and now.moment >= ringing.until
+  claim if has_run_out and not (old self).is_too_soon(now) {
+    @parties[0].has_missed(was)
+  } else {
+    @parties[0].has_same_misses(was)
+  }
+
+  // Since the last step, misses may have been forgotten, or have gone with a helper.
+  @count_tries(retries)
+  if @stage is :talking(_) { return }
+
+  // This can't wait for the check below, or a ring could count as a miss, and the caller could join
+  // a helper's call.
+  if @is_held_back(now) { return @call_off(edit orders) }
+  for at in 0..@parties.size {
+    invariant every i in 0..at {
+      if @parties[i].leg is :ringing(ringing) { now.moment < ringing.until }
+    }
+
+    invariant at > 0 or @parties[0].leg == was.leg
+    invariant phones.are_counted(@parties, retries)
+    invariant if at > 0 and has_run_out {
+      @parties[0].has_missed(was)
+    } else {
+      @parties[0].has_same_misses(was)
+    }
+
+    if @parties[at].leg is :ringing(ringing) and now.moment >= ringing.until {
+      number = copy ringing.dialed
+      @hang_up(at, edit orders)
+      @miss(at, number, retries, now, edit orders)
+    }
+  }
+
+  @share_calls(now, edit orders)
+  if @stage is :waiting { return }
+  can_go_on = not @is_held_back(now) and @parties.all(party => match party.leg {
+    :idle => party.may_ring_for(phones.ring_time(@parties, party), now)
+    :ringing(_) => party.may_ring_for(0s, now)
+    :on_line(_) => true
+  })
+
+  // With no call left there's nothing to see through, but a turn that has come is kept.
+  is_abandoned = not @has_turn() and @parties.all(party => party.leg is :idle)
+  spec before = @parties
+  if not can_go_on or is_abandoned { @call_off(edit orders) }
+
+  // Hanging up changes nobody's ring time, so whoever couldn't be rung still can't be.
+  prove every party in before {
+    phones.need_of(@parties, party) == phones.need_of(before, party)
+  } by {
+    phones.same_misses(@parties, before, party.next_phone())
+  }
+
+  prove every at, party in @parties {
+    phones.need_of(@parties, party) == phones.need_of(before, before[at])
+  }
+
+  prove if @is_reachable(now) {
+    every party in @parties {
+      if party.leg is :idle { party.may_be_rung_until(now, now.moment) }
+    }
+  }
+
+  prove if not can_go_on { not @is_reachable(now) }
+}
+
+// Somebody may come to be needed at a number that already has a call, as a new helper is, or a
+// caller who hangs up their own. They join it. A ring that they can't join is stopped, to be dialed
+// again for all of them.
+fn Request.share_calls(edit self, now: Now, edit orders: List<Order>) {
+  claim if are_quiet(old orders) { are_quiet(orders) }
+  claim every party in @parties {
+    party.leg is :idle or any was in old @parties { was.leg == party.leg }
+  }
+
+  claim if @stage is :waiting { phones.are_shared(@parties, now) }
+
+  for at in 0..@parties.size {
+    if @parties[at].leg is not :idle { continue }
+    first = phones.find_call_to(@parties, @parties[at]) else continue
+    leg = copy @parties[first].leg
+
+    // The caller isn't hung up on just because a new helper is slower.
+    is_too_short = first > 0
+      and leg is :ringing(ringing)
+      and ringing.until - ringing.since < phones.time_needed(@parties, @parties[at])
+    if not is_too_short { @parties[at].join(leg, now) }
+    if @parties[at].leg is :idle and leg is :ringing(_) { @hang_up(first, edit orders) }
+  }
+}
+
+// Every phone that's ringing is within the hours on record, and hasn't rung for longer than
+// ordered.
+pub spec fn Request.rings_in_hours(self, now: Now) -> Bool {
+  every party in @parties {
+    if party.leg is :ringing(ringing) { party.has_agreed_to(now) and now.moment <= ringing.until }
+  }
+}
+
+// While it's too soon, no adviser is kept for it, and so no phone is ringing.
+pub spec fn Request.waits_until_asked(self, now: Now) -> Bool {
+  @stage is not :dialing(_, _) or not @is_too_soon(now)
+}
