@@ -109,7 +109,7 @@ pub fn Desk.stop(edit self, happened: [Event], policy: Policy, now: Now) -> List
   _ = @take_in(happened, policy, now, edit orders)
   for order in orders { count(edit @tally, order) }
   orders.push(:report(@report_so_far(policy, now)))
-  for edit request in @line { request.let_go(edit orders) }
+  for edit request in @line { request.hand_over_to_next_worker(edit orders) }
   orders
 }
 
@@ -124,7 +124,7 @@ pub fn Desk.resume(edit self) -> List<Order> {
   var orders = List<Order>()
   @team.set_all_away()
   for edit request in @line {
-    request.let_go(edit orders)
+    request.hand_over_to_next_worker(edit orders)
     if request.stage is :talking(adviser) {
       orders.push(:ask_outcome(Talk { caller: request.place.caller, adviser }))
     }
@@ -230,7 +230,7 @@ fn Desk.handle(edit self, event: Event, policy: Policy, now: Now, edit orders: L
       at = @find(who.caller) else fail Refusal.not_in_line
       :talking(adviser) = @line[at].stage else fail Refusal.not_talking
       @team.end_call(adviser, false, now)
-      @line[at].cut_off(policy.retries, now, edit orders)
+      @line[at].end_conversation_and_hold(policy.retries, now, edit orders)
     }
     :free(who) => {
       if @line.any(request => request.stage == :talking(who.adviser)) { fail Refusal.still_talking }
@@ -266,7 +266,7 @@ fn Desk.take_call(edit self, call: Call, now: Now, edit orders: List<Order>) {
   known = @find_call(call.call)
   if known is not none and known != @find(call.caller) { fail Refusal.call_in_use }
   at = @join(call.caller, now)
-  if not @line[at].knows_call(call.call) { @break_off(at, now, edit orders) }
+  if not @line[at].knows_call(call.call) { @end_any_conversation(at, now, edit orders) }
   @line[at].call_in(call.call, now, edit orders)
   if call.helpers is some(helpers) { @line[at].set_helpers(helpers, edit orders) }
   @confirm(at, none, edit orders)
@@ -297,7 +297,7 @@ fn Desk.take_callback(
   soonest = earliest.find(contacts, policy.open, earliest.start(not_before, now))
   if soonest is none and not @owes_a_callback(caller) { fail Refusal.no_common_hours }
   at = @join(caller, now)
-  @break_off(at, now, edit orders)
+  @end_any_conversation(at, now, edit orders)
   @line[at].agree(contact, edit orders)
   @line[at].postpone(not_before)
   if helpers is some(named) { @line[at].set_helpers(named, edit orders) }
@@ -329,17 +329,17 @@ fn Desk.confirm(self, at: Size, soonest: LocalMinute?, edit orders: List<Order>)
 }
 
 // If the request had been put through, it goes back to waiting at the place that it had.
-fn Desk.break_off(edit self, at: Size, now: Now, edit orders: List<Order>) {
+fn Desk.end_any_conversation(edit self, at: Size, now: Now, edit orders: List<Order>) {
   if @line[at].stage is :talking(adviser) {
     @team.end_call(adviser, false, now)
-    @line[at].break_off(edit orders)
+    @line[at].end_conversation_and_hang_up(edit orders)
   }
 }
 
 fn Desk.cancel(edit self, caller: Str, now: Now, edit orders: List<Order>) {
   at = @find(caller) else fail Refusal.not_in_line
-  @break_off(at, now, edit orders)
-  @line[at].hang_up_all(edit orders)
+  @end_any_conversation(at, now, edit orders)
+  @line[at].hang_up_every_call(edit orders)
   _ = @line.remove(at)
   orders.push(:canceled(Canceled { caller }))
 }

@@ -198,7 +198,10 @@ fn Desk.give_turns(edit self, kept_back: Set<Size>, now: Now, edit orders: List<
     }
 
     // A call that's being dialed is only left out when an adviser has gone away.
-    if @line[at].stage is :dialing(_, _) and not in_turn.has(at) { @line[at].call_off(edit orders) }
+    if @line[at].stage is :dialing(_, _) and not in_turn.has(at) {
+      @line[at].call_off_attempt(edit orders)
+    }
+
     @line[at].explain(obstacles[at], edit orders)
   }
 

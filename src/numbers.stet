@@ -96,7 +96,7 @@ fn Desk.give_way(edit self, had: Map<Text, Size>, edit orders: List<Order>) -> S
     ticket = @line[at].place.ticket
     if @line[at].numbers_to_dial()
         .any(number => in_use.has(number) or reserved.get(number) != ticket) {
-      @line[at].call_off(edit orders)
+      @line[at].call_off_attempt(edit orders)
       stopped.add(at)
     }
   }

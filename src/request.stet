@@ -52,14 +52,20 @@ pub type Request {
   claim every method except [postpone] { @not_before == old @not_before }
 
   // Nothing changes the caller's tries, or their next number, but a miss, a drop or a fresh start.
-  claim every method except [call_ended, cut_off, review, miss, call_in, agree, begin_day] {
-    @parties[0].has_same_misses((old @parties)[0])
-  }
+  claim every method except [
+    call_ended,
+    end_conversation_and_hold,
+    review,
+    miss,
+    call_in,
+    agree,
+    begin_day,
+  ] { @parties[0].has_same_misses((old @parties)[0]) }
 
   // The same goes for who is out of tries, except that helpers' misses go with them.
   claim every pub method except [
     call_ended,
-    cut_off,
+    end_conversation_and_hold,
     review,
     call_in,
     agree,
@@ -71,7 +77,7 @@ pub type Request {
   claim every pub method except [proceed] { @stage is :waiting or @stage == old @stage }
 
   // Only a worker's end makes a conversation an inherited one.
-  claim every method except [let_go] { old @is_inherited or not @is_inherited }
+  claim every method except [hand_over_to_next_worker] { old @is_inherited or not @is_inherited }
 
   // Nothing that happens to a request moves it, or takes back a callback that was promised.
   claim every method { @place == old @place }
@@ -183,7 +189,7 @@ pub fn Request.call_in(edit self, call: Str, now: Now, edit orders: List<Order>)
 
   if not @has_call(call) { @explained = none }
   if @parties[0].call() == call { return }
-  @hang_up(0, edit orders)
+  @hang_up_call_of(0, edit orders)
   @parties[0].call_in(call, now)
 }
 
@@ -201,7 +207,10 @@ pub fn Request.agree(edit self, take contact: Contact, edit orders: List<Order>)
     @parties[0].has_no_misses()
   }
 
-  if @parties[0].leg is :ringing(_) and @parties[0].contact != contact { @hang_up(0, edit orders) }
+  if @parties[0].leg is :ringing(_) and @parties[0].contact != contact {
+    @hang_up_call_of(0, edit orders)
+  }
+
   @parties[0].agree(contact)
 }
 

@@ -47,7 +47,7 @@ pub fn Request.call_ended(
 }
 
 // Ends an attempt. A caller who is on the line may go on holding, with whoever shares their call.
-pub fn Request.call_off(edit self, edit orders: List<Order>) {
+pub fn Request.call_off_attempt(edit self, edit orders: List<Order>) {
   claim @stage is not :dialing(_, _)
   claim if are_quiet(old orders) { are_quiet(orders) }
   claim phones.have_only_hung_up(@parties, old @parties)
@@ -55,23 +55,26 @@ pub fn Request.call_off(edit self, edit orders: List<Order>) {
   if @stage is not :dialing(_, _) { return }
   for at in 0..@parties.size {
     party = @parties[at]
-    if party.leg is :ringing(_) or party.call() != @parties[0].call() { @hang_up(at, edit orders) }
+    if party.leg is :ringing(_) or party.call() != @parties[0].call() {
+      @hang_up_call_of(at, edit orders)
+    }
   }
 
   @stage = :waiting
   orders.push(:release(Release { caller: @place.caller }))
 }
 
-pub fn Request.hang_up_all(edit self, edit orders: List<Order>) {
+// Ends any attempt, and hangs up on a caller who is holding too.
+pub fn Request.hang_up_every_call(edit self, edit orders: List<Order>) {
   claim if are_quiet(old orders) { are_quiet(orders) }
 
-  @call_off(edit orders)
-  for at in 0..@parties.size { @hang_up(at, edit orders) }
+  @call_off_attempt(edit orders)
+  for at in 0..@parties.size { @hang_up_call_of(at, edit orders) }
   @stage = :waiting
 }
 
 // Ends the party's call, for everybody who shares it.
-fn Request.hang_up(edit self, at: Size, edit orders: List<Order>) {
+fn Request.hang_up_call_of(edit self, at: Size, edit orders: List<Order>) {
   claim @parties[at].leg is :idle
   claim every i, party in @parties { party.is_as_before((old @parties)[i]) }
 

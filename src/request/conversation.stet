@@ -6,15 +6,21 @@ pub fn Request.knows_call(self, call: Str) -> Bool { @has_call(call) or @call_in
 
 // Goes back to waiting from a conversation. Everyone is hung up on, except a caller whom the switch
 // has said, since a restart, to be holding.
-pub fn Request.break_off(edit self, edit orders: List<Order>) {
+pub fn Request.end_conversation_and_hang_up(edit self, edit orders: List<Order>) {
   claim if are_quiet(old orders) { are_quiet(orders) }
 
-  @leave_adviser(copy @call_in_doubt, edit orders)
+  @end_conversation_sparing(copy @call_in_doubt, edit orders)
 }
 
-// The same, but the caller goes on holding, with whoever shares their call. That's not so for an
-// inherited conversation, since its calls may have ended while no worker was there to hear of it.
-pub fn Request.cut_off(edit self, retries: Retries, now: Now, edit orders: List<Order>) {
+// Goes back to waiting after a `cut_off`. The caller goes on holding, with whoever shares their
+// call. An inherited conversation is hung up, since its calls may have ended while no worker was
+// there to hear of it.
+pub fn Request.end_conversation_and_hold(
+  edit self,
+  retries: Retries,
+  now: Now,
+  edit orders: List<Order>,
+) {
   claim if are_quiet(old orders) { are_quiet(orders) }
   claim @holds_on(old self, old orders, orders)
 
@@ -28,7 +34,7 @@ pub fn Request.cut_off(edit self, retries: Retries, now: Now, edit orders: List<
     @parties[0].has_missed_no_more(was)
   }
 
-  if @is_inherited { return @break_off(edit orders) }
+  if @is_inherited { return @end_conversation_and_hang_up(edit orders) }
 
   // This is a drop: a bad line or an answering machine, which look alike.
   if copy @lost_number is some(number) {
@@ -37,7 +43,7 @@ pub fn Request.cut_off(edit self, retries: Retries, now: Now, edit orders: List<
   }
 
   @parties[0].hold_again(now)
-  @leave_adviser(copy @parties[0].call(), edit orders)
+  @end_conversation_sparing(copy @parties[0].call(), edit orders)
 }
 
 // If the caller was on a call in a conversation that this worker began, they still are.
@@ -49,10 +55,11 @@ pub spec fn Request.holds_on(self, was: Request, before: [Order], after: [Order]
       and spares(had.call, before, after))
 }
 
-fn Request.leave_adviser(edit self, spared: Text?, edit orders: List<Order>) {
+// Goes back to waiting, and hangs up every call but the one that's `spared`.
+fn Request.end_conversation_sparing(edit self, spared: Text?, edit orders: List<Order>) {
   if @stage is not :talking(_) { return }
   for at in 0..@parties.size {
-    if @parties[at].call() != spared { @hang_up(at, edit orders) }
+    if @parties[at].call() != spared { @hang_up_call_of(at, edit orders) }
   }
 
   @call_in_doubt = none
@@ -63,7 +70,7 @@ fn Request.leave_adviser(edit self, spared: Text?, edit orders: List<Order>) {
 
 // For when the worker won't hear what becomes of the calls. Those that it dialed are hung up, and
 // one that the caller made is left to the switch. A conversation goes on.
-pub fn Request.let_go(edit self, edit orders: List<Order>) {
+pub fn Request.hand_over_to_next_worker(edit self, edit orders: List<Order>) {
   claim if are_quiet(old orders) { are_quiet(orders) }
   claim @stage is not :dialing(_, _)
 
@@ -72,5 +79,5 @@ pub fn Request.let_go(edit self, edit orders: List<Order>) {
     @parties[0].forget_call()
   }
 
-  if @stage is :talking(_) { @is_inherited = true } else { @hang_up_all(edit orders) }
+  if @stage is :talking(_) { @is_inherited = true } else { @hang_up_every_call(edit orders) }
 }

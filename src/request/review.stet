@@ -25,7 +25,7 @@ pub fn Request.review(edit self, retries: Retries, now: Now, edit orders: List<O
 
   // This can't wait for the check below, or a ring could count as a miss, and the caller could join
   // a helper's call.
-  if @is_held_back(now) { return @call_off(edit orders) }
+  if @is_held_back(now) { return @call_off_attempt(edit orders) }
   for at in 0..@parties.size {
     invariant every i in 0..at {
       if @parties[i].leg is :ringing(ringing) { now.moment < ringing.until }
@@ -41,7 +41,7 @@ pub fn Request.review(edit self, retries: Retries, now: Now, edit orders: List<O
 
     if @parties[at].leg is :ringing(ringing) and now.moment >= ringing.until {
       number = copy ringing.dialed
-      @hang_up(at, edit orders)
+      @hang_up_call_of(at, edit orders)
       @miss(at, number, retries, now, edit orders)
     }
   }
@@ -57,7 +57,7 @@ pub fn Request.review(edit self, retries: Retries, now: Now, edit orders: List<O
   // With no call left there's nothing to see through, but a turn that has come is kept.
   is_abandoned = not @has_turn() and @parties.all(party => party.leg is :idle)
   spec before = @parties
-  if not can_go_on or is_abandoned { @call_off(edit orders) }
+  if not can_go_on or is_abandoned { @call_off_attempt(edit orders) }
 
   // Hanging up changes nobody's ring time, so whoever couldn't be rung still can't be.
   prove every party in before {
@@ -100,7 +100,7 @@ fn Request.share_calls(edit self, now: Now, edit orders: List<Order>) {
       and leg is :ringing(ringing)
       and ringing.until - ringing.since < phones.time_needed(@parties, @parties[at])
     if not is_too_short { @parties[at].join(leg, now) }
-    if @parties[at].leg is :idle and leg is :ringing(_) { @hang_up(first, edit orders) }
+    if @parties[at].leg is :idle and leg is :ringing(_) { @hang_up_call_of(first, edit orders) }
   }
 }
 
