@@ -56,6 +56,7 @@ pub type Request {
     call_ended,
     end_conversation_and_hold,
     review,
+    give_up_on_spent_rings,
     miss,
     call_in,
     agree,

@@ -1,8 +1,8 @@
 // Brings a request up to date with the clock and the latest events, before any turns are given.
 part of request
 
-// Gives up on phones that have rung for long enough, puts people on the calls that their numbers
-// have, and gives up on an attempt that can't succeed.
+// Works out who is out of tries, gives up on phones that have rung for long enough, puts people on
+// the calls that their numbers have, and calls off an attempt that's postponed or can't succeed.
 pub fn Request.review(edit self, retries: Retries, now: Now, edit orders: List<Order>) {
   claim if are_quiet(old orders) { are_quiet(orders) }
   claim @rings_in_hours(now) and @waits_until_asked(now)
@@ -23,9 +23,27 @@ pub fn Request.review(edit self, retries: Retries, now: Now, edit orders: List<O
   @count_tries(retries)
   if @stage is :talking(_) { return }
 
-  // This can't wait for the check below, or a ring could count as a miss, and the caller could join
-  // a helper's call.
+  // This has to come first, or a ring could count as a miss, and the caller could join a helper's
+  // call.
   if @is_held_back(now) { return @call_off_attempt(edit orders) }
+  @give_up_on_spent_rings(retries, now, edit orders)
+  @share_calls(now, edit orders)
+  @call_off_if_hopeless(now, edit orders)
+}
+
+// Each phone that has rung for as long as it was ordered to is hung up, and is a miss.
+fn Request.give_up_on_spent_rings(edit self, retries: Retries, now: Now, edit orders: List<Order>) {
+  proved require phones.are_counted(@parties, retries)
+  claim phones.are_counted(@parties, retries)
+  claim if are_quiet(old orders) { are_quiet(orders) }
+  claim every party in @parties {
+    if party.leg is :ringing(ringing) { now.moment < ringing.until }
+  }
+
+  spec was = (old @parties)[0]
+  spec has_run_out = was.leg is :ringing(ringing) and now.moment >= ringing.until
+  claim if has_run_out { @parties[0].has_missed(was) } else { @parties[0].has_same_misses(was) }
+
   for at in 0..@parties.size {
     invariant every i in 0..at {
       if @parties[i].leg is :ringing(ringing) { now.moment < ringing.until }
@@ -45,9 +63,47 @@ pub fn Request.review(edit self, retries: Retries, now: Now, edit orders: List<O
       @miss(at, number, retries, now, edit orders)
     }
   }
+}
 
-  @share_calls(now, edit orders)
-  if @stage is :waiting { return }
+// Somebody may come to be needed at a number that already has a call, as a new helper is, or a
+// caller who hangs up their own. They join it. A ring that they can't join is stopped, to be dialed
+// again for all of them.
+fn Request.share_calls(edit self, now: Now, edit orders: List<Order>) {
+  claim if are_quiet(old orders) { are_quiet(orders) }
+  claim every party in @parties {
+    party.leg is :idle or any was in old @parties { was.leg == party.leg }
+  }
+
+  claim if @stage is :waiting { phones.are_shared(@parties, now) }
+
+  for at in 0..@parties.size {
+    if @parties[at].leg is not :idle { continue }
+    first = phones.find_call_to(@parties, @parties[at]) else continue
+    leg = copy @parties[first].leg
+
+    // The caller isn't hung up on just because a new helper is slower.
+    is_too_short = first > 0
+      and leg is :ringing(ringing)
+      and ringing.until - ringing.since < phones.time_needed(@parties, @parties[at])
+    if not is_too_short { @parties[at].join(leg, now) }
+    if @parties[at].leg is :idle and leg is :ringing(_) { @hang_up_call_of(first, edit orders) }
+  }
+}
+
+// Calls off an attempt if somebody who is needed can no longer be rung, or no call is left.
+fn Request.call_off_if_hopeless(edit self, now: Now, edit orders: List<Order>) {
+  proved require every party in @parties {
+    if party.leg is :ringing(ringing) { now.moment < ringing.until }
+  }
+
+  proved require if @stage is :waiting { phones.are_shared(@parties, now) }
+  claim if are_quiet(old orders) { are_quiet(orders) }
+  claim phones.have_only_hung_up(@parties, old @parties)
+  claim @rings_in_hours(now) and @waits_until_asked(now)
+  claim if (old self).has_turn() and @can_take_a_turn(now) { @stage == old @stage }
+  claim if @stage is :waiting and @can_take_a_turn(now) { phones.are_shared(@parties, now) }
+
+  if @stage is not :dialing(_, _) { return }
   can_go_on = not @is_held_back(now) and @parties.all(party => match party.leg {
     :idle => party.may_ring_for(phones.ring_time(@parties, party), now)
     :ringing(_) => party.may_ring_for(0s, now)
@@ -77,31 +133,6 @@ pub fn Request.review(edit self, retries: Retries, now: Now, edit orders: List<O
   }
 
   prove if not can_go_on { not @is_reachable(now) }
-}
-
-// Somebody may come to be needed at a number that already has a call, as a new helper is, or a
-// caller who hangs up their own. They join it. A ring that they can't join is stopped, to be dialed
-// again for all of them.
-fn Request.share_calls(edit self, now: Now, edit orders: List<Order>) {
-  claim if are_quiet(old orders) { are_quiet(orders) }
-  claim every party in @parties {
-    party.leg is :idle or any was in old @parties { was.leg == party.leg }
-  }
-
-  claim if @stage is :waiting { phones.are_shared(@parties, now) }
-
-  for at in 0..@parties.size {
-    if @parties[at].leg is not :idle { continue }
-    first = phones.find_call_to(@parties, @parties[at]) else continue
-    leg = copy @parties[first].leg
-
-    // The caller isn't hung up on just because a new helper is slower.
-    is_too_short = first > 0
-      and leg is :ringing(ringing)
-      and ringing.until - ringing.since < phones.time_needed(@parties, @parties[at])
-    if not is_too_short { @parties[at].join(leg, now) }
-    if @parties[at].leg is :idle and leg is :ringing(_) { @hang_up_call_of(first, edit orders) }
-  }
 }
 
 // Every phone that's ringing is within the hours on record, and hasn't rung for longer than
