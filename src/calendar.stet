@@ -32,7 +32,7 @@ fn Desk.close(edit self, policy: Policy, now: Now, edit orders: List<Order>) {
 }
 
 pub fn Desk.report_so_far(self, policy: Policy, now: Now) -> Report {
-  unserved = @line.filter(request => request.stage is not :talking(_))
+  unserved = @line.filter(request => request.stage is not :talking(_, _))
   Report {
     date: @open_day else now.date,
     is_final: false,

@@ -41,7 +41,7 @@ pub type Desk {
 
   // Whoever has been put through is with an adviser of the team.
   claim every request in @line {
-    if request.stage is :talking(adviser) { @team.has(adviser) }
+    if request.stage is :talking(adviser, _) { @team.has(adviser) }
   }
 
 table Refusal     | reason: Str {
@@ -125,7 +125,7 @@ pub fn Desk.resume(edit self) -> List<Order> {
   @team.set_all_away()
   for edit request in @line {
     request.hand_over_to_next_worker(edit orders)
-    if request.stage is :talking(adviser) {
+    if request.stage is :talking(adviser, _) {
       orders.push(:ask_outcome(Talk { caller: request.place.caller, adviser }))
     }
   }
@@ -228,12 +228,12 @@ fn Desk.handle(edit self, event: Event, policy: Policy, now: Now, edit orders: L
     :helped(who) => @finish(who.caller, now)
     :cut_off(who) => {
       at = @find(who.caller) else fail Refusal.not_in_line
-      :talking(adviser) = @line[at].stage else fail Refusal.not_talking
+      :talking(adviser, _) = @line[at].stage else fail Refusal.not_talking
       @team.end_call(adviser, false, now)
       @line[at].end_conversation_and_hold(policy.retries, now, edit orders)
     }
     :free(who) => {
-      if @line.any(request => request.stage == :talking(who.adviser)) { fail Refusal.still_talking }
+      if @line.any(request => request.is_talking_to(who.adviser)) { fail Refusal.still_talking }
       @team.set_free(who.adviser, now)
     }
     :away(who) => @team.set_away(who.adviser)
@@ -310,7 +310,7 @@ fn Desk.postpone(edit self, asked: Postpone, policy: Policy, now: Now, edit orde
 
   at = @find(asked.caller) else fail Refusal.not_in_line
   if not @line[at].is_owed_a_callback() { fail Refusal.not_owed }
-  if @line[at].stage is :talking(_) { fail Refusal.put_through }
+  if @line[at].stage is :talking(_, _) { fail Refusal.put_through }
   @line[at].postpone(asked.not_before)
   @say_when(at, @line[at].earliest(policy.open, now), edit orders)
 }
@@ -324,13 +324,14 @@ fn Desk.say_when(self, at: Size, soonest: LocalMinute?, edit orders: List<Order>
 
 fn Desk.confirm(self, at: Size, soonest: LocalMinute?, edit orders: List<Order>) {
   Place { caller, ticket, .. } = @line[at].place
-  ahead = @line[..at].count(request => request.stage is not :talking(_) and not request.has_left())
+  ahead =
+    @line[..at].count(request => request.stage is not :talking(_, _) and not request.has_left())
   orders.push(:queued(Queued { caller, ticket, ahead, earliest: soonest }))
 }
 
 // If the request had been put through, it goes back to waiting at the place that it had.
 fn Desk.end_any_conversation(edit self, at: Size, now: Now, edit orders: List<Order>) {
-  if @line[at].stage is :talking(adviser) {
+  if @line[at].stage is :talking(adviser, _) {
     @team.end_call(adviser, false, now)
     @line[at].end_conversation_and_hang_up(edit orders)
   }
@@ -346,7 +347,7 @@ fn Desk.cancel(edit self, caller: Str, now: Now, edit orders: List<Order>) {
 
 fn Desk.finish(edit self, caller: Str, now: Now) {
   at = @find(caller) else fail Refusal.not_in_line
-  :talking(adviser) = @line[at].stage else fail Refusal.not_talking
+  :talking(adviser, _) = @line[at].stage else fail Refusal.not_talking
   @team.end_call(adviser, true, now)
   @history.note_help(caller, adviser)
   _ = @line.remove(at)

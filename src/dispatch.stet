@@ -136,7 +136,7 @@ fn Desk.give_turns(edit self, kept_back: Set<Size>, now: Now, edit orders: List<
       if @line[j].has_turn()
           and is_passed_over(i, @line, kept_back, now)
           and (old @line)[i].stage is :dialing(_, true) {
-        (old @line)[j].stage is :talking(_)
+        (old @line)[j].stage is :talking(_, _)
       }
     }
   }
@@ -271,7 +271,9 @@ fn Desk.obstacles(
 
 spec fn is_served(request: Request, opening: Opening) -> Bool {
   request.has_turn() == (opening.outlook is :free(_))
-    and if request.stage is :dialing(adviser, _) | :talking(adviser) { adviser == opening.adviser }
+    and if request.stage is :dialing(adviser, _) | :talking(adviser, _) {
+      adviser == opening.adviser
+    }
 }
 
 fn Desk.serve(edit self, in_turn: [Size], openings: [Opening], now: Now, edit orders: List<Order>) {
@@ -311,7 +313,7 @@ fn Desk.serve(edit self, in_turn: [Size], openings: [Opening], now: Now, edit or
   claim every name: Text {
     @team.is_free(name)
       == ((old @team).is_free(name)
-        and not any at in in_turn { @line[at].stage is :talking(adviser) and adviser == name })
+        and not any at in in_turn { @line[at].stage is :talking(adviser, _) and adviser == name })
   }
 
   claim every opening in openings { @team.is_on_duty(opening.adviser) }
@@ -336,7 +338,7 @@ fn Desk.serve(edit self, in_turn: [Size], openings: [Opening], now: Now, edit or
     invariant every name: Text {
       @team.is_free(name)
         == ((old @team).is_free(name) and not any t in 0..turn {
-          @line[in_turn[t]].stage is :talking(adviser) and adviser == name
+          @line[in_turn[t]].stage is :talking(adviser, _) and adviser == name
         })
     }
 
@@ -356,7 +358,7 @@ fn Desk.serve(edit self, in_turn: [Size], openings: [Opening], now: Now, edit or
     }
 
     @line[at].proceed(openings[turn], @history, now, edit orders)
-    if @line[at].stage is :talking(adviser) { @team.begin_call(adviser, now) }
+    if @line[at].stage is :talking(adviser, _) { @team.begin_call(adviser, now) }
   }
 }
 
@@ -431,6 +433,6 @@ fn standing(request: Request, can_keep_promise: Bool, now: Now) -> Standing {
   match request.stage {
     :waiting => if request.can_be_gathered(now) { :waiting } else { :unreachable }
     :dialing(_, is_promised) => if is_promised and can_keep_promise { :promised } else { :dialed }
-    :talking(_) => :unreachable
+    :talking(_, _) => :unreachable
   }
 }

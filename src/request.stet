@@ -1,5 +1,5 @@
 // One caller's wish for help: the people who have to be on the call, and how far it has got.
-part request/calls, request/conversation, request/dialing, request/review
+part request/calls, request/conversation, request/dialing, request/review, request/version_1
 
 import bytes { Bytes }
 import ./earliest
@@ -19,7 +19,16 @@ pub data Place { caller: Text, ticket: Size, since: Moment }
 pub type Stage =
   | waiting
   | dialing(adviser: Text, is_promised: Bool)  // It's promised once its turn has come.
-  | talking(adviser: Text)
+  | talking(adviser: Text, conversation: Conversation)
+
+// It's the same stage with the same adviser, whatever has been noted about a conversation since.
+pub spec fn Stage.is_still(self, was: Stage) -> Bool {
+  if self is :talking(adviser, _) {
+    was is :talking(former, _) and former == adviser
+  } else {
+    self == was
+  }
+}
 
 // A live caller and a callback are the same thing. They differ only in whether the caller's phone
 // is on the line, or has yet to be rung.
@@ -29,12 +38,6 @@ pub type Request {
   pub readonly stage: Stage = :waiting,
   dials: Size = 0,
   explained: Obstacle? = none,  // what the caller has been told on their present call
-  // The caller's own call, if it was put through before a restart. The order may have been lost,
-  // and then they're still holding on it.
-  call_in_doubt: Text? = none,
-  pub readonly is_inherited: Bool = false,  // The conversation began under an earlier worker.
-  // The number that we dialed the caller on, if that call has ended during the conversation.
-  pub readonly lost_number: Text? = none,
   pub readonly not_before: LocalMinute? = none,
 }
   // No phone rings unless an adviser is set aside.
@@ -75,10 +78,12 @@ pub type Request {
   ] { phones.have_same_tries(@parties, old @parties) }
 
   // Only `proceed` gives it an adviser.
-  claim every pub method except [proceed] { @stage is :waiting or @stage == old @stage }
+  claim every pub method except [proceed] { @stage is :waiting or @stage.is_still(old @stage) }
 
   // Only a worker's end makes a conversation an inherited one.
-  claim every method except [hand_over_to_next_worker] { old @is_inherited or not @is_inherited }
+  claim every method except [hand_over_to_next_worker] {
+    (old self).is_inherited() or not @is_inherited()
+  }
 
   // Nothing that happens to a request moves it, or takes back a callback that was promised.
   claim every method { @place == old @place }
@@ -88,7 +93,10 @@ pub type Request {
 
 type Parties = List<Party> where it.size >= 1
 
-pub Request is Bytes
+pub Request is Bytes {
+  version = 2
+  fn upgrade(take old: RequestV1) -> Request { from_version_1(old) }
+}
 
 pub fn Request.new(take place: Place) -> Request {
   Request { place, parties: [Party.new(:caller, none)] }
@@ -142,6 +150,10 @@ pub fn Request.has_left(self) -> Bool {
 
 pub fn Request.adviser_set_aside(self) -> Text? {
   if @stage is :dialing(adviser, _) { adviser } else { none }
+}
+
+pub fn Request.is_talking_to(self, name: Str) -> Bool {
+  @stage is :talking(adviser, _) and adviser == name
 }
 
 pub fn Request.has_call(self, call: Str) -> Bool { @parties.any(party => party.call() == call) }
@@ -344,4 +356,4 @@ pub fn Request.explain(edit self, obstacle: Obstacle?, edit orders: List<Order>)
 }
 
 // It has been put through, or a free adviser is waiting while its phones ring.
-pub fn Request.has_turn(self) -> Bool { @stage is :talking(_) | :dialing(_, true) }
+pub fn Request.has_turn(self) -> Bool { @stage is :talking(_, _) | :dialing(_, true) }

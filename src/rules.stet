@@ -23,7 +23,7 @@ spec fn keeps_promises(before: [Request], after: [Request], happened: [Event]) -
   every was in before {
     if was.is_owed_a_callback() {
       is_kept(was, after) or any event in happened {
-        dismisses(event, was.place.caller) and (event is :cancel(_) or was.stage is :talking(_))
+        dismisses(event, was.place.caller) and (event is :cancel(_) or was.stage is :talking(_, _))
       }
     }
   }
@@ -51,14 +51,14 @@ spec fn is_impossible(event: Event, line: [Request]) -> Bool? {
       and owner.place.caller != call.caller
     :callback(callback) => if is_owed(callback.caller, line) { false } else { none }
     :postpone(asked) => not is_owed(asked.caller, line) or any request in line {
-      request.place.caller == asked.caller and request.stage is :talking(_)
+      request.place.caller == asked.caller and request.stage is :talking(_, _)
     }
     :cancel(who) => not any request in line { request.place.caller == who.caller }
     :helped(who) | :cut_off(who) => not any request in line {
-      request.place.caller == who.caller and request.stage is :talking(_)
+      request.place.caller == who.caller and request.stage is :talking(_, _)
     }
     :free(who) => any request in line {
-      request.stage is :talking(adviser) and adviser == who.adviser
+      request.stage is :talking(adviser, _) and adviser == who.adviser
     }
     :answered(_) | :ended(_) | :away(_) => false
   }
@@ -120,8 +120,9 @@ spec fn is_silent(line: [Request]) -> Bool {
 
 spec fn gives_no_turn(before: [Request], after: [Request]) -> Bool {
   every request in after {
-    request.stage is :waiting
-      or any was in before { was.place == request.place and was.stage == request.stage }
+    request.stage is :waiting or any was in before {
+      was.place == request.place and request.stage.is_still(was.stage)
+    }
   }
 }
 
@@ -140,7 +141,7 @@ spec fn keeps_stages(before: [Request], after: [Request]) -> Bool {
     (request.stage is :waiting and not (at < before.size and before[at].stage is :dialing(_, _)))
       or (at < before.size
         and request.place == before[at].place
-        and request.stage == before[at].stage)
+        and request.stage.is_still(before[at].stage))
   }
 }
 
@@ -182,7 +183,7 @@ spec fn keep_turns(before: [Request], after: [Request], kept_back: Set<Size>, no
       if after[j].has_turn()
           and is_passed_over(i, after, kept_back, now)
           and was_promised(after[i], before) {
-        any was in before { was.place == after[j].place and was.stage is :talking(_) }
+        any was in before { was.place == after[j].place and was.stage is :talking(_, _) }
       }
     }
   }

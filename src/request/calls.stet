@@ -33,14 +33,18 @@ pub fn Request.call_ended(
     @parties[0].has_same_misses(was)
   }
 
-  claim @lost_number
-    == if @stage is :talking(_) and was.call() == call { was.number() } else { old @lost_number }
+  claim @lost_number()
+    == if @stage is :talking(_, _) and was.call() == call {
+      was.number()
+    } else {
+      (old self).lost_number()
+    }
 
   at = @parties.find_where(party => party.call() == call) else return
   is_miss = @parties[at].leg is not :on_line(OnLine { is_miss_if_ended: false, .. })
   number = copy @parties[at].number()
   @forget_call(call)
-  if at == 0 and @stage is :talking(_) { @lost_number = number }
+  if at == 0 and edit @stage is :talking(_, conversation) { conversation.lost_number = number }
   if is_miss and @stage is :dialing(_, _) and not @is_held_back(now) {
     @miss(at, number, retries, now, edit orders)
   }

@@ -62,7 +62,7 @@ pub fn Request.proceed(
   claim if (old self).rings_in_hours(now) { @rings_in_hours(now) }
   claim if (old self).can_take_a_turn(now) {
     @has_turn() == (opening.outlook is :free(_))
-      and if @stage is :talking(adviser) { adviser == opening.adviser }
+      and if @stage is :talking(adviser, _) { adviser == opening.adviser }
   }
 
   claim every order in orders {
@@ -96,7 +96,8 @@ pub fn Request.proceed(
 
     invariant if (old self).rings_in_hours(now) { @rings_in_hours(now) }
     invariant not @is_too_soon(now)
-    invariant (@stage is :talking(_)) == (old @stage is :talking(_)) or @stage is :dialing(_, _)
+    invariant (@stage is :talking(_, _)) == (old @stage is :talking(_, _))
+      or @stage is :dialing(_, _)
     invariant if @stage is :waiting { @parties == old @parties and old @stage is :waiting }
     invariant if @stage is :waiting and (old self).is_reachable(now) {
       every done in @parties[..at] { not is_due(done, meeting, history, now) }
@@ -231,7 +232,7 @@ fn Request.connect(edit self, adviser: Str, history: History, now: Now, edit ord
     previous_adviser: history.last_adviser(@place.caller),
   }))
 
-  @stage = :talking(adviser)
+  @stage = :talking(adviser, Conversation {})
 }
 
 // What has to be true of a request, once a phone has been rung for it or it has been put through.
@@ -246,7 +247,7 @@ pub spec fn Request.bears_out(self, order: Order, now: Now) -> Bool {
         if party.number() == dial.phone { is_rung_by(party, dial, now) }
       }
     :connect(connection) => connection.caller == @place.caller
-      and @stage is :talking(adviser)
+      and @stage is :talking(adviser, _)
       and adviser == connection.adviser
       and phones.are_calls_of(connection.calls, @parties)
       and (every party in @parties { party.leg is :on_line(_) })

@@ -21,7 +21,7 @@ pub fn Request.review(edit self, retries: Retries, now: Now, edit orders: List<O
 
   // Since the last step, misses may have been forgotten, or have gone with a helper.
   @count_tries(retries)
-  if @stage is :talking(_) { return }
+  if @stage is :talking(_, _) { return }
 
   // This has to come first, or a ring could count as a miss, and the caller could join a helper's
   // call.
