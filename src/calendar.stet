@@ -5,7 +5,7 @@ part of desk
 fn Desk.follow_calendar(edit self, policy: Policy, now: Now, edit orders: List<Order>) {
   spec staying = (old self).staying(policy, now)
   claim are_same_requests(staying, @line)
-  claim (old self).is_opening(policy, now) or keeps_misses(old @line, @line, [])
+  claim (old self).is_opening(policy, now) or gives_no_try_back(old @line, @line, [])
   claim gives_no_turn(old @line, @line)
   claim ends_no_attempt(old @line, @line)
   claim (@open_day is not none) == hours.is_agreed([policy.open], now.second)
@@ -54,7 +54,7 @@ fn owed_to(request: Request, policy: Policy, now: Now) -> Owed? {
     other_phone: contact.other_phone,
     hours: contact.hours,
     helpers: request.parties.size - 1,
-    misses_today: request.parties.sum(person => person.misses_today),
+    misses_today: request.parties.sum(person => person.tries.misses),
     has_common_hours: soonest is not none,
     earliest: soonest,
   }

@@ -2,7 +2,7 @@
 import ./desk { Desk, Policy, restart }
 import ./helpers { at, windows }
 import ./orders { Order }
-import ./party { Retries }
+import ./tries { Retries }
 import ./referee { Referee }
 import ./switch { Habits, Switch }
 

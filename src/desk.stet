@@ -11,11 +11,12 @@ import ./hours { LocalMinute, Now, Window }
 import ./orders {
   AskHours, Canceled, HangUp, Obstacle, Order, Queued, Refused, Role, Talk, are_quiet,
 }
-import ./party { Contact, Retries }
+import ./party { Contact }
 import ./phones
 import ./report { Owed, Report, Tally }
 import ./request { Place, Request }
 import ./team { Opening, Team }
+import ./tries { Retries }
 import ./turns { Standing }
 
 pub data Policy { open: Window, retries: Retries }
@@ -69,13 +70,13 @@ pub fn Desk.step(edit self, happened: [Event], policy: Policy, now: Now) -> List
   }
 
   claim adds_at_back(old self, self)
-  claim (old self).is_opening(policy, now) or keeps_misses(old @line, @line, happened)
+  claim (old self).is_opening(policy, now) or gives_no_try_back(old @line, @line, happened)
   claim are_borne_out(result, @line, now)
   claim have_own_advisers(@line, @team)
   claim turns_are_real(result, @line, @team)
   claim every request in @line { request.rings_in_hours(now) }
   claim every request in @line { request.waits_until_asked(now) }
-  claim every request in @line { phones.are_counted(request.parties, policy.retries) }
+  claim every request in @line { tries.are_counted(request.parties, policy.retries) }
   claim are_numbers_apart(@line) and dial_nobody_elses(result, @line)
   claim any Desk.kept_back(_) returned kept_back {
     go_in_order(old @line, @line, kept_back, now)
@@ -102,7 +103,7 @@ pub fn Desk.stop(edit self, happened: [Event], policy: Policy, now: Now) -> List
   }
 
   claim adds_at_back(old self, self)
-  claim (old self).is_opening(policy, now) or keeps_misses(old @line, @line, happened)
+  claim (old self).is_opening(policy, now) or gives_no_try_back(old @line, @line, happened)
   claim are_quiet(result) and is_silent(@line)
 
   var orders = List<Order>()
@@ -117,7 +118,7 @@ pub fn Desk.stop(edit self, happened: [Event], policy: Policy, now: Now) -> List
 // place is kept, but the switch has to say again who is holding and who is free.
 pub fn Desk.resume(edit self) -> List<Order> {
   claim are_same_requests(old @line, @line)
-  claim have_same_misses(old @line, @line)
+  claim leaves_tries_untouched(old @line, @line)
   claim are_quiet(result) and is_silent(@line)
   claim every name: Text { not @team.is_on_duty(name) }
 
@@ -147,7 +148,7 @@ fn Desk.take_in(
   claim keeps_places((old self).staying(policy, now), @line, result)
   claim follows_news((old self).staying(policy, now), @line, result)
   claim follows_advisers(old @team, @team, result)
-  claim (old self).is_opening(policy, now) or keeps_misses(old @line, @line, happened)
+  claim (old self).is_opening(policy, now) or gives_no_try_back(old @line, @line, happened)
   claim adds_at_back(old self, self)
   claim if are_quiet(old orders) { are_quiet(orders) }
   claim gives_no_turn(old @line, @line)
@@ -164,7 +165,7 @@ fn Desk.take_in(
     invariant follows_news((old self).staying(policy, now), @line, accepted)
     invariant follows_advisers(old @team, @team, accepted)
     invariant adds_at_back(old self, self)
-    invariant (old self).is_opening(policy, now) or keeps_misses(old @line, @line, happened)
+    invariant (old self).is_opening(policy, now) or gives_no_try_back(old @line, @line, happened)
     invariant gives_no_turn(old @line, @line)
     invariant ends_no_attempt(old @line, @line)
 
@@ -202,7 +203,7 @@ fn Desk.handle(edit self, event: Event, policy: Policy, now: Now, edit orders: L
   claim if succeeds { ends_by_confirming(orders, event) }
 
   claim if succeeds { follows_advisers(old @team, @team, [event]) }
-  claim keeps_misses(old @line, @line, [event])
+  claim gives_no_try_back(old @line, @line, [event])
   claim adds_at_back(old self, self)
 
   // First callbacks aside, just what can't be true is refused. No refusal changes anything.

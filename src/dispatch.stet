@@ -14,7 +14,7 @@ fn Desk.dispatch(
   claim have_own_advisers(@line, @team)
   claim are_same_requests(old @line, @line) and @open_day == old @open_day
   claim follows_advisers(old @team, @team, []) and @tickets_given == old @tickets_given
-  claim add_only_misses(old @line, @line)
+  claim callers_forget_nothing(old @line, @line)
   claim turns_are_real(orders, @line, @team)
   claim every order in orders {
     if order is :connect(connection) { (old @team).is_free(connection.adviser) }
@@ -22,7 +22,7 @@ fn Desk.dispatch(
 
   claim every request in @line { request.rings_in_hours(now) }
   claim every request in @line { request.waits_until_asked(now) }
-  claim every request in @line { phones.are_counted(request.parties, policy.retries) }
+  claim every request in @line { tries.are_counted(request.parties, policy.retries) }
   claim are_numbers_apart(@line) and dial_nobody_elses(orders, @line)
   claim any Desk.kept_back(_) returned kept_back {
     go_in_order(old @line, @line, kept_back, now)
@@ -38,7 +38,7 @@ fn Desk.dispatch(
   for edit request in @line { request.review(policy.retries, now, edit orders) }
 
   spec reviewed = @line
-  prove add_only_misses(old @line, reviewed)
+  prove callers_forget_nothing(old @line, reviewed)
   prove reviewed.size == old @line.size and every at, request in reviewed {
     request.stage == (old @line)[at].stage
       or (request.stage is :waiting and (old @line)[at].stage is :dialing(_, _))
@@ -72,8 +72,8 @@ fn Desk.dispatch(
 
   @give_turns(kept_back, now, edit orders)
   proof numbers_stay_apart(orders, settled, @line, kept_back, now)
-  prove every at, request in @line { phones.are_counted(request.parties, policy.retries) } by {
-    phones.stay_counted(request.parties, reviewed[at].parties, policy.retries)
+  prove every at, request in @line { tries.are_counted(request.parties, policy.retries) } by {
+    tries.stay_counted(request.parties, reviewed[at].parties, policy.retries)
   }
 
   prove every at in 0..@line.size {
@@ -107,7 +107,7 @@ fn Desk.give_turns(edit self, kept_back: Set<Size>, now: Now, edit orders: List<
   claim have_own_advisers(@line, @team)
   claim are_same_requests(old @line, @line) and @open_day == old @open_day
   claim follows_advisers(old @team, @team, []) and @tickets_given == old @tickets_given
-  claim have_same_misses(old @line, @line)
+  claim leaves_tries_untouched(old @line, @line)
   claim turns_are_real(orders, @line, @team)
   claim every order in orders {
     if order is :connect(connection) { (old @team).is_free(connection.adviser) }
@@ -294,7 +294,7 @@ fn Desk.serve(edit self, in_turn: [Size], openings: [Opening], now: Now, edit or
   proved require are_quiet(orders)
   claim are_same_requests(old @line, @line) and @open_day == old @open_day
   claim follows_advisers(old @team, @team, []) and @tickets_given == old @tickets_given
-  claim have_same_misses(old @line, @line)
+  claim leaves_tries_untouched(old @line, @line)
   claim every at, request in @line { in_turn.has(at) or request == (old @line)[at] }
   claim every at, request in @line {
     if (old @line)[at].rings_in_hours(now) { request.rings_in_hours(now) }
@@ -325,7 +325,7 @@ fn Desk.serve(edit self, in_turn: [Size], openings: [Opening], now: Now, edit or
 
   for turn, at in in_turn {
     invariant @line.size == old @line.size
-    invariant have_same_misses(old @line, @line)
+    invariant leaves_tries_untouched(old @line, @line)
     invariant every i, request in @line { in_turn[..turn].has(i) or request == (old @line)[i] }
     invariant every i, request in @line {
       if (old @line)[i].rings_in_hours(now) { request.rings_in_hours(now) }

@@ -6,7 +6,7 @@ import ./desk { Desk, Policy, restart }
 import ./events { Adviser, Call, CallId, Callback, Caller, Event, Helper, Postpone }
 import ./helpers { at, windows }
 import ./orders { Order }
-import ./party { Retries }
+import ./tries { Retries }
 import ./referee { Referee }
 import ./hours { LocalMinute, Now, Window }
 

@@ -8,7 +8,7 @@ import zone
 import ./desk { Policy }
 import ./hours { Now, Window }
 import ./ledger
-import ./party { Retries }
+import ./tries { Retries }
 import ./worker
 
 // Holds callers' places after they hang up, and calls them back when an adviser will be free.
@@ -19,12 +19,12 @@ type Command =
 data Run {
   // the line's opening hours, such as "Mon-Fri 09:00-17:00"
   open: OpeningHours = Window { from: 0, to: 24 * 60 },
-  tries: Tries = 3,          // how often a phone may be missed in a day
+  tries: TriesPerDay = 3,    // how often a phone may be missed in a day
   retry_after: Pause = 10m,  // how long to wait after a miss
 }
 
 type OpeningHours = Window where it.days is not :dated(_), "can't have a date"
-type Tries = Int where it >= 1, "must be at least 1"
+type TriesPerDay = Int where it >= 1, "must be at least 1"
 type Pause = Duration where it >= 1s, "must be at least 1s"
 
 Command is cli.Cli

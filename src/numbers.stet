@@ -57,7 +57,7 @@ fn Desk.taken_numbers(self) -> Set<Text> {
 fn Desk.give_way(edit self, had: Map<Text, Size>, edit orders: List<Order>) -> Set<Size> {
   proved require are_quiet(orders)
   claim are_quiet(orders) and are_numbers_apart(@line)
-  claim are_same_requests(old @line, @line) and have_same_misses(old @line, @line)
+  claim are_same_requests(old @line, @line) and leaves_tries_untouched(old @line, @line)
   claim identical(self, Desk { ..old self, line: @line })
   claim every at in result { at < @line.size }
   claim every at, request in @line {
@@ -74,7 +74,7 @@ fn Desk.give_way(edit self, had: Map<Text, Size>, edit orders: List<Order>) -> S
   (in_use, reserved) = (@numbers_in_use(), @reserved_numbers(had))
   var stopped = Set<Size>()
   for at in 0..@line.size {
-    invariant are_same_requests(old @line, @line) and have_same_misses(old @line, @line)
+    invariant are_same_requests(old @line, @line) and leaves_tries_untouched(old @line, @line)
     invariant every i in stopped { i < at and has_clash(i, old @line) }
     invariant every i, request in @line {
       if stopped.has(i) {

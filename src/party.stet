@@ -1,8 +1,11 @@
 // One person who has to be on a call: when they may be rung, and what their phone is doing.
+part party/version_1
+
 import bytes { Bytes }
 import ./events { AnswerSeconds }
 import ./hours { Now, Window }
 import ./orders { Role }
+import ./tries { Tries }
 
 // How to reach somebody who has agreed to be rung.
 pub data Contact {
@@ -11,8 +14,6 @@ pub data Contact {
   hours: List<Window>,
   answer_seconds: AnswerSeconds,
 }
-
-pub data Retries { tries_per_day: Int, pause: Duration }
 
 pub data Ringing {
   call: Text,
@@ -30,23 +31,18 @@ pub data OnLine {
 
 pub type Leg = idle | ringing(Ringing) | on_line(OnLine)
 
-// The pause after a miss. Earlier versions didn't save the one after a day's last try.
-type Rest = over | until(Moment) | unsaved
-
 pub type Party {
   pub readonly role: Role,
   pub readonly contact: Contact?,  // A caller has none until they ask for a callback.
   pub readonly leg: Leg = :idle,
-  pub readonly misses_today: Size = 0,
-  pub readonly last_missed: Text? = none,  // the number of the last of those misses
-  pub readonly has_dropped: Bool = false,  // since their misses last started again
-  rest: Rest = :over,
-  // This depends on other parties' misses too, so their request works it out at every step.
-  pub readonly is_out_of_tries: Bool = false,
+  pub tries: Tries = Tries.new(),
 }
 
-pub Party is Bytes
-Rest is Bytes { unsaved as "until_tomorrow" }
+pub Party is Bytes {
+  version = 2
+  fn upgrade(take old: PartyV1) -> Party { from_version_1(old) }
+}
+
 pub OnLine is Bytes { is_miss_if_ended as "was_dialed" }
 
 pub fn Party.new(role: Role, take contact: Contact?) -> Party { Party { role, contact } }
@@ -78,8 +74,8 @@ pub spec fn Party.has_agreed_until(self, now: Now, until: Moment) -> Bool {
 // They aren't between tries or out of them, and all of the ring would be in their hours.
 pub spec fn Party.may_be_rung_until(self, now: Now, until: Moment) -> Bool {
   @has_agreed_until(now, until)
-    and not @is_out_of_tries
-    and if @rest is :until(end) { end <= now.moment }
+    and not @tries.are_used_up
+    and if @tries.rests_until is some(end) { end <= now.moment }
 }
 
 // Whether their phone may ring from now until `length` later.
@@ -88,7 +84,7 @@ pub fn Party.may_ring_for(self, length: Duration, now: Now) -> Bool {
   claim if length >= 0s { result == @may_be_rung_until(now, now.moment + length) }
 
   contact = @contact else return false
-  if @is_out_of_tries or (@rest is :until(end) and now.moment < end) { return false }
+  if not @tries.allow_a_ring(now) { return false }
   hours.cover_until(contact.hours, now, now.moment + length)
 }
 
@@ -109,7 +105,7 @@ pub fn Party.has_phone(self, phone: Str?) -> Bool {
 // The number for their next try. Somebody who has two is rung on the one that wasn't just missed.
 pub fn Party.next_phone(self) -> Str? {
   contact = try @contact
-  if contact.other_phone is some(other) and @last_missed == contact.phone { return other }
+  if contact.other_phone is some(other) and @tries.last_missed == contact.phone { return other }
   contact.phone
 }
 
@@ -160,7 +156,7 @@ pub fn Party.hold_again(edit self, now: Now) {
 // They've called us, so their misses are forgotten.
 pub fn Party.call_in(edit self, call: Str, now: Now) {
   @leg = :on_line(OnLine { call, since: now.moment, is_miss_if_ended: false })
-  @forget_misses()
+  @tries.start_again()
 }
 
 // Takes their newest word on where and when to ring them.
@@ -168,7 +164,7 @@ pub fn Party.agree(edit self, take contact: Contact) {
   @excuse()
   if @contact == contact { return }
   @contact = contact
-  @forget_misses()
+  @tries.start_again()
 }
 
 // They've asked to be called back, so hanging up the call that they're on isn't a miss.
@@ -188,72 +184,4 @@ pub spec fn Party.has_same_number(self, was: Party) -> Bool {
 // At most, their call has ended.
 pub spec fn Party.is_as_before(self, was: Party) -> Bool {
   self == was or self == Party { ..was, leg: :idle }
-}
-
-pub spec fn Party.has_same_misses(self, was: Party) -> Bool {
-  @has_missed_no_more(was) and @has_dropped == was.has_dropped
-}
-
-// The same, but for a drop.
-pub spec fn Party.has_missed_no_more(self, was: Party) -> Bool {
-  @misses_today == was.misses_today and @last_missed == was.last_missed and @rest == was.rest
-}
-
-// The call that they had is on record as missed. Whichever number it was to, it used up a try.
-pub spec fn Party.has_missed(self, was: Party) -> Bool {
-  @last_missed == was.number()
-    and @misses_today == was.misses_today + 1
-    and @has_dropped == was.has_dropped
-}
-
-// All that decides whether they or anybody else is out of tries is as it was.
-pub spec fn Party.counts_as(self, was: Party) -> Bool {
-  @contact == was.contact and @misses_today == was.misses_today
-}
-
-pub spec fn Party.keeps_misses(self, was: Party) -> Bool {
-  (@has_dropped or not was.has_dropped)
-    and (@has_missed_no_more(was) or @misses_today > was.misses_today)
-}
-
-pub spec fn Party.has_no_misses(self) -> Bool {
-  @misses_today == 0 and @last_missed is none and not @has_dropped
-}
-
-// The first try is on `phone`. With two numbers, no try is on the one that was just missed.
-pub spec fn Party.is_right_to_try(self, number: Str) -> Bool {
-  contact = @contact else return false
-  missed = @last_missed else return number == contact.phone
-  if contact.other_phone is some(other) and other != contact.phone {
-    number != missed
-  } else {
-    true
-  }
-}
-
-// They missed a call to `number`, and aren't to be rung again before `retry_after`.
-pub fn Party.miss(edit self, number: Text?, retry_after: Moment) {
-  @misses_today += 1
-  @last_missed = number
-  @rest = :until(retry_after)
-}
-
-pub fn Party.note_tries(edit self, used: Size, retries: Retries) {
-  @is_out_of_tries = used >= retries.tries_per_day
-}
-
-pub fn Party.note_drop(edit self) { @has_dropped = true }
-
-pub fn Party.begin_day(edit self) {
-  @misses_today = 0
-  @last_missed = none
-  @has_dropped = false
-  if @is_out_of_tries { @rest = :over }
-}
-
-fn Party.forget_misses(edit self) {
-  @misses_today = 0
-  @last_missed = none
-  @has_dropped = false
-  @rest = :over
 }

@@ -1,5 +1,7 @@
 import time
 import ./helpers { at, london, windows }
+import ./orders { Order }
+import ./tries { Retries }
 
 const twice = Retries { tries_per_day: 2, pause: 10m }
 
@@ -7,7 +9,7 @@ fn mornings() -> Contact {
   Contact { phone: "0101", hours: windows("09:00-12:00"), answer_seconds: 60 }
 }
 
-fn Party.may_ring(self, now: Now) -> Bool { @may_ring_for(@ring_time(@misses_today), now) }
+fn Party.may_ring(self, now: Now) -> Bool { @may_ring_for(@ring_time(@tries.misses), now) }
 
 test "a phone is only rung if the whole ring fits in the agreed hours" {
   ann = Party.new(:caller, mornings())
@@ -18,14 +20,12 @@ test "a phone is only rung if the whole ring fits in the agreed hours" {
 }
 
 test "a retry comes after a pause and rings for longer, until the day's tries are used up" {
-  var ann = Party.new(:caller, mornings())
-  ann.miss("0101", at("10:10").moment)
-  ann.note_tries(1, twice)
-  expect not ann.may_ring(at("10:09")) and ann.may_ring(at("10:10"))
-  expect ann.ring_time(ann.misses_today) == 210s
-  ann.miss("0101", at("10:25").moment)
-  ann.note_tries(2, twice)
-  expect not ann.may_ring(at("11:00"))
+  var parties = [Party.new(:caller, mornings())], orders = List<Order>()
+  tries.count_miss(edit parties, 0, "0101", "ann", twice, at("10:00"), edit orders)
+  expect not parties[0].may_ring(at("10:09")) and parties[0].may_ring(at("10:10"))
+  expect parties[0].ring_time(parties[0].tries.misses) == 210s
+  tries.count_miss(edit parties, 0, "0101", "ann", twice, at("10:15"), edit orders)
+  expect not parties[0].may_ring(at("11:00"))
 }
 
 test "a ring can't overrun the agreed hours by a part of a second" {

@@ -1,6 +1,7 @@
 // A request's parties, taken by phone. Those who have the same number share one call.
 import ./hours { Now }
-import ./party { Party, Retries }
+import ./party { Party }
+import ./tries
 
 // Each call once, in the order of the parties.
 pub fn calls_of(parties: [Party]) -> List<Text> {
@@ -26,88 +27,18 @@ pub spec fn are_calls_of(calls: [Text], parties: [Party]) -> Bool {
     }
 }
 
-// A miss is counted against the first party on the call, so a phone's are those of all who have it.
-pub fn misses_on(parties: [Party], phone: Str?) -> Size {
-  claim result == misses_of(parties, phone)
-
-  parties.sum(party => if party.has_phone(phone) { party.misses_today } else { 0 })
-}
-
-spec fn misses_of(parties: [Party], phone: Str?) -> Int {
-  parties.sum(party => if party.has_phone(phone) { party.misses_today } else { 0 })
-}
-
-// Whether the numbers draw on the same tries, as the caller's two do.
-pub fn share_tries(caller: Party, a: Str?, b: Str?) -> Bool {
-  a is not none and (a == b or (caller.has_phone(a) and caller.has_phone(b)))
-}
-
-// How many of the day's tries have been used at the party's phone.
-pub fn tries_used(parties: [Party], party: Party) -> Size {
-  proved require parties.size >= 1
-  claim result == tries_of(parties, party.contact?.phone)
-
-  parties.sum(other => {
-    if share_tries(parties[0], party.contact?.phone, other.contact?.phone) {
-      other.misses_today
-    } else {
-      0
-    }
-  })
-}
-
-// The misses of everybody who has the phone, or either of the caller's if it's one of those.
-pub spec fn tries_of(parties: [Party], phone: Str?) -> Int {
-  caller = parties.first() else return 0
-  parties.sum(other => {
-    draws_on_them = if caller.has_phone(phone) {
-      caller.has_phone(other.contact?.phone)
-    } else {
-      other.contact is some(contact) and contact.phone == phone
-    }
-
-    if draws_on_them { other.misses_today } else { 0 }
-  })
-}
-
-// Just those are out of tries whose tries the misses on record have used up.
-pub spec fn are_counted(parties: [Party], retries: Retries) -> Bool {
-  opaque
-  every party in parties {
-    party.is_out_of_tries == (tries_of(parties, party.contact?.phone) >= retries.tries_per_day)
-  }
-}
-
-pub spec fn count_alike(a: [Party], b: [Party]) -> Bool {
-  a.size == b.size and every at, party in a { party.counts_as(b[at]) }
-}
-
-pub spec fn have_same_tries(a: [Party], b: [Party]) -> Bool {
-  count_alike(a, b) and every at, party in a { party.is_out_of_tries == b[at].is_out_of_tries }
-}
-
-pub proof fn same_tries(a: [Party], b: [Party], phone: Str?) {
-  require count_alike(a, b)
-  claim tries_of(a, phone) == tries_of(b, phone)
-}
-
-pub proof fn stay_counted(a: [Party], b: [Party], retries: Retries) {
-  require have_same_tries(a, b) and are_counted(b, retries)
-  claim are_counted(a, retries)
-}
-
 // How long the party's phone has to ring for their own sake.
 pub fn time_needed(parties: [Party], party: Party) -> Duration {
   claim result == need_of(parties, party)
 
-  party.ring_time(misses_on(parties, party.next_phone()))
+  party.ring_time(tries.misses_on(parties, party.next_phone()))
 }
 
 pub spec fn need_of(parties: [Party], party: Party) -> Duration {
   claim result >= 0s
 
   contact = party.contact else return 0s
-  misses = min(misses_of(parties, party.next_phone()), Int.max_value())
+  misses = min(tries.total_misses_on(parties, party.next_phone()), Int.max_value())
   1s * (2 * contact.answer_seconds + 30) + 1m * misses
 }
 
@@ -117,7 +48,7 @@ pub fn ring_time(parties: [Party], party: Party) -> Duration {
   claim result == 0s
     or any other in parties { other.leg is :idle and result == need_of(parties, other) }
 
-  misses = misses_on(parties, party.next_phone())
+  misses = tries.misses_on(parties, party.next_phone())
   var longest = 0s
   for other in parties {
     if other.leg is :idle and other.next_phone() == party.next_phone() {
@@ -157,10 +88,4 @@ pub spec fn are_shared(parties: [Party], now: Now) -> Bool {
 
 pub spec fn have_only_hung_up(a: [Party], b: [Party]) -> Bool {
   a.size == b.size and every at, party in a { party.is_as_before(b[at]) }
-}
-
-// Hanging up leaves each phone's misses as they were.
-pub proof fn same_misses(a: [Party], b: [Party], phone: Str?) {
-  require have_only_hung_up(a, b)
-  claim misses_of(a, phone) == misses_of(b, phone)
 }

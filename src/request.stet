@@ -7,11 +7,12 @@ import ./events { Helper }
 import ./history { History }
 import ./hours { LocalMinute, Now, Window }
 import ./orders {
-  Connect, Dial, HangUp, Missed, Obstacle, Offer, Order, Release, Role, SetAside, are_quiet,
+  Connect, Dial, HangUp, Obstacle, Offer, Order, Release, Role, SetAside, are_quiet,
 }
-import ./party { Contact, OnLine, Party, Retries }
+import ./party { Contact, OnLine, Party }
 import ./phones
 import ./team { Opening, Outlook }
+import ./tries { Retries }
 
 // Tickets count up, so a lower one is an earlier place.
 pub data Place { caller: Text, ticket: Size, since: Moment }
@@ -60,13 +61,15 @@ pub type Request {
     end_conversation_and_hold,
     review,
     give_up_on_spent_rings,
-    miss,
     call_in,
     agree,
     begin_day,
-  ] { @parties[0].has_same_misses((old @parties)[0]) }
+  ] {
+    @parties[0].tries.have_same_misses_and_drop((old @parties)[0].tries)
+  }
 
-  // The same goes for who is out of tries, except that helpers' misses go with them.
+  // Anybody's record, or their being out of tries, changes only by a miss, a drop, a fresh start or
+  // a change of helpers.
   claim every pub method except [
     call_ended,
     end_conversation_and_hold,
@@ -75,7 +78,7 @@ pub type Request {
     agree,
     begin_day,
     set_helpers,
-  ] { phones.have_same_tries(@parties, old @parties) }
+  ] { tries.are_untouched(@parties, old @parties) }
 
   // Only `proceed` gives it an adviser.
   claim every pub method except [proceed] { @stage is :waiting or @stage.is_still(old @stage) }
@@ -195,9 +198,9 @@ pub fn Request.numbers_to_dial(self) -> List<Text> {
 
 pub fn Request.call_in(edit self, call: Str, now: Now, edit orders: List<Order>) {
   claim if (old @parties)[0].call() == call {
-    @parties[0].has_same_misses((old @parties)[0])
+    @parties[0].tries.have_same_misses_and_drop((old @parties)[0].tries)
   } else {
-    @parties[0].has_no_misses()
+    @parties[0].tries.are_fresh()
   }
 
   if not @has_call(call) { @explained = none }
@@ -215,9 +218,9 @@ pub fn Request.agree(edit self, take contact: Contact, edit orders: List<Order>)
   }
 
   claim if (old @parties)[0].contact == contact {
-    @parties[0].has_same_misses((old @parties)[0])
+    @parties[0].tries.have_same_misses_and_drop((old @parties)[0].tries)
   } else {
-    @parties[0].has_no_misses()
+    @parties[0].tries.are_fresh()
   }
 
   if @parties[0].leg is :ringing(_) and @parties[0].contact != contact {
@@ -285,63 +288,10 @@ fn helper_party(helper: Helper) -> Party {
 
 fn is_same_person(a: Party, b: Party) -> Bool { a.role == b.role and a.contact == b.contact }
 
-fn Request.miss(
-  edit self,
-  at: Size,
-  number: Text?,
-  retries: Retries,
-  now: Now,
-  edit orders: List<Order>,
-) {
-  claim every order in orders { order is :missed(_) or (old orders).has(order) }
-
-  retry_after = now.moment + retries.pause
-  @parties[at].miss(number, retry_after)
-  @count_tries(retries)
-  orders.push(:missed(Missed {
-    caller: @place.caller,
-    role: @parties[at].role,
-    retry_after,
-    number,
-  }))
-
-  if @parties[at].is_out_of_tries { @withdraw_retries(number, edit orders) }
-}
-
-// The number's tries are used up, so none of this step's misses at those tries has a retry.
-fn Request.withdraw_retries(self, number: Str?, edit orders: List<Order>) {
-  claim every order in orders { order is :missed(_) or (old orders).has(order) }
-
-  for edit order in orders {
-    if edit order is :missed(missed)
-        and missed.caller == @place.caller
-        and phones.share_tries(@parties[0], missed.number, number) {
-      missed.retry_after = none
-    }
-  }
-}
-
-fn Request.count_tries(edit self, retries: Retries) {
-  claim phones.are_counted(@parties, retries)
-  claim phones.count_alike(@parties, old @parties)
-
-  for at in 0..@parties.size {
-    invariant phones.count_alike(@parties, old @parties)
-    invariant every done in @parties[..at] {
-      done.is_out_of_tries
-        == (phones.tries_of(old @parties, done.contact?.phone) >= retries.tries_per_day)
-    }
-
-    proof phones.same_tries(@parties, old @parties, @parties[at].contact?.phone)
-    used = phones.tries_used(@parties, @parties[at])
-    @parties[at].note_tries(used, retries)
-  }
-}
-
 pub fn Request.begin_day(edit self) {
-  claim @parties[0].has_no_misses()
+  claim @parties[0].tries.are_fresh()
 
-  for edit party in @parties { party.begin_day() }
+  for edit party in @parties { party.tries.begin_day() }
 }
 
 // Tells a caller who is holding, once, that they'd be holding in vain.

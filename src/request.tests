@@ -1,4 +1,5 @@
 import ./helpers { at, windows }
+import ./orders { Missed }
 
 const retries = Retries { tries_per_day: 3, pause: 10m }
 

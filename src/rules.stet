@@ -321,25 +321,26 @@ spec fn may_start_afresh(event: Event, caller: Str) -> Bool {
 
 // A caller gets no try back, and only a miss changes which number is next, unless they've called in
 // or given their details.
-spec fn keeps_misses(before: [Request], after: [Request], happened: [Event]) -> Bool {
+spec fn gives_no_try_back(before: [Request], after: [Request], happened: [Event]) -> Bool {
   every request in after {
     (any event in happened { may_start_afresh(event, request.place.caller) }) or any was in before {
-      was.place == request.place and request.parties[0].keeps_misses(was.parties[0])
+      was.place == request.place and request.parties[0].tries.forget_nothing(was.parties[0].tries)
     }
   }
 }
 
-// That, where nobody has joined or left the line.
-spec fn add_only_misses(before: [Request], after: [Request]) -> Bool {
-  after.size == before.size
-    and every at, request in after { request.parties[0].keeps_misses(before[at].parties[0]) }
+// Nobody has joined or left the line, and no caller has had a miss or a drop taken off their
+// record.
+spec fn callers_forget_nothing(before: [Request], after: [Request]) -> Bool {
+  after.size == before.size and every at, request in after {
+    request.parties[0].tries.forget_nothing(before[at].parties[0].tries)
+  }
 }
 
-spec fn have_same_misses(before: [Request], after: [Request]) -> Bool {
-  after.size == before.size and every at, request in after {
-    request.parties[0].has_same_misses(before[at].parties[0])
-      and phones.have_same_tries(request.parties, before[at].parties)
-  }
+// Nobody has joined or left the line, and no party's misses, drop or tries have changed at all.
+spec fn leaves_tries_untouched(before: [Request], after: [Request]) -> Bool {
+  after.size == before.size
+    and every at, request in after { tries.are_untouched(request.parties, before[at].parties) }
 }
 
 // An adviser is on duty from an accepted `free` until an `away`.

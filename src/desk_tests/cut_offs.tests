@@ -121,5 +121,5 @@ test "it's no drop if a helper's own call ends, or one that the caller made" {
 
   _ = scene.tell([answered("out-1-5")])
   _ = scene.tell([ended("ann"), cut_off("ann")])
-  expect not scene.desk.line[0].parties[0].has_dropped
+  expect not scene.desk.line[0].parties[0].tries.has_dropped
 }

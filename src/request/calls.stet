@@ -28,9 +28,9 @@ pub fn Request.call_ended(
       and was.leg is :ringing(_) | :on_line(OnLine { is_miss_if_ended: true, .. })
       and @stage is :dialing(_, _)
       and not @is_too_soon(now) {
-    @parties[0].has_missed(was)
+    @parties[0].tries.have_one_more_miss(was.tries, was.number())
   } else {
-    @parties[0].has_same_misses(was)
+    @parties[0].tries.have_same_misses_and_drop(was.tries)
   }
 
   claim @lost_number()
@@ -46,7 +46,7 @@ pub fn Request.call_ended(
   @forget_call(call)
   if at == 0 and edit @stage is :talking(_, conversation) { conversation.lost_number = number }
   if is_miss and @stage is :dialing(_, _) and not @is_held_back(now) {
-    @miss(at, number, retries, now, edit orders)
+    tries.count_miss(edit @parties, at, number, @place.caller, retries, now, edit orders)
   }
 }
 

@@ -46,23 +46,21 @@ pub fn Request.end_conversation_and_hold(
   claim @holds_on(old self, old orders, orders)
 
   // The first drop costs nothing, and each later one is a miss on the number that was dialed.
-  spec was = (old @parties)[0]
+  spec was = (old @parties)[0].tries
   spec is_drop = (old self).lost_number() is not none and not (old self).is_inherited()
-  claim @parties[0].has_dropped == (is_drop or was.has_dropped)
+  claim @parties[0].tries.has_dropped == (is_drop or was.has_dropped)
   claim if is_drop and was.has_dropped {
-    @parties[0].misses_today == was.misses_today + 1
-      and @parties[0].last_missed == (old self).lost_number()
+    @parties[0].tries.misses == was.misses + 1
+      and @parties[0].tries.last_missed == (old self).lost_number()
   } else {
-    @parties[0].has_missed_no_more(was)
+    @parties[0].tries.have_same_misses(was)
   }
 
   :talking(_, conversation) = copy @stage else panic("only a conversation is cut off")
   if conversation.is_inherited { return @end_conversation_and_hang_up(edit orders) }
 
-  // This is a drop: a bad line or an answering machine, which look alike.
   if conversation.lost_number is some(number) {
-    if @parties[0].has_dropped { @miss(0, number, retries, now, edit orders) }
-    @parties[0].note_drop()
+    tries.count_drop(edit @parties, number, @place.caller, retries, now, edit orders)
   }
 
   @parties[0].hold_again(now)

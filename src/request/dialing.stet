@@ -261,7 +261,7 @@ pub spec fn Request.bears_out(self, order: Order, now: Now) -> Bool {
 spec fn is_rung_by(party: Party, dial: Dial, now: Now) -> Bool {
   party.contact is some(contact)
     and (contact.phone == dial.phone or contact.other_phone == dial.phone)
-    and party.is_right_to_try(dial.phone)
+    and tries.is_right_number(party, dial.phone)
     and party.may_be_rung_until(now, dial.ring_until)
     and party.leg is :ringing(ringing)
     and ringing.call == dial.call

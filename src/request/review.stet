@@ -6,7 +6,7 @@ part of request
 pub fn Request.review(edit self, retries: Retries, now: Now, edit orders: List<Order>) {
   claim if are_quiet(old orders) { are_quiet(orders) }
   claim @rings_in_hours(now) and @waits_until_asked(now)
-  claim phones.are_counted(@parties, retries)
+  claim tries.are_counted(@parties, retries)
   claim if (old self).has_turn() and @can_take_a_turn(now) { @stage == old @stage }
   claim if @stage is :waiting and @can_take_a_turn(now) { phones.are_shared(@parties, now) }
 
@@ -14,13 +14,13 @@ pub fn Request.review(edit self, retries: Retries, now: Now, edit orders: List<O
   spec was = (old @parties)[0]
   spec has_run_out = was.leg is :ringing(ringing) and now.moment >= ringing.until
   claim if has_run_out and not (old self).is_too_soon(now) {
-    @parties[0].has_missed(was)
+    @parties[0].tries.have_one_more_miss(was.tries, was.number())
   } else {
-    @parties[0].has_same_misses(was)
+    @parties[0].tries.have_same_misses_and_drop(was.tries)
   }
 
   // Since the last step, misses may have been forgotten, or have gone with a helper.
-  @count_tries(retries)
+  tries.recount(edit @parties, retries)
   if @stage is :talking(_, _) { return }
 
   // This has to come first, or a ring could count as a miss, and the caller could join a helper's
@@ -33,8 +33,8 @@ pub fn Request.review(edit self, retries: Retries, now: Now, edit orders: List<O
 
 // Each phone that has rung for as long as it was ordered to is hung up, and is a miss.
 fn Request.give_up_on_spent_rings(edit self, retries: Retries, now: Now, edit orders: List<Order>) {
-  proved require phones.are_counted(@parties, retries)
-  claim phones.are_counted(@parties, retries)
+  proved require tries.are_counted(@parties, retries)
+  claim tries.are_counted(@parties, retries)
   claim if are_quiet(old orders) { are_quiet(orders) }
   claim every party in @parties {
     if party.leg is :ringing(ringing) { now.moment < ringing.until }
@@ -42,7 +42,11 @@ fn Request.give_up_on_spent_rings(edit self, retries: Retries, now: Now, edit or
 
   spec was = (old @parties)[0]
   spec has_run_out = was.leg is :ringing(ringing) and now.moment >= ringing.until
-  claim if has_run_out { @parties[0].has_missed(was) } else { @parties[0].has_same_misses(was) }
+  claim if has_run_out {
+    @parties[0].tries.have_one_more_miss(was.tries, was.number())
+  } else {
+    @parties[0].tries.have_same_misses_and_drop(was.tries)
+  }
 
   for at in 0..@parties.size {
     invariant every i in 0..at {
@@ -50,17 +54,17 @@ fn Request.give_up_on_spent_rings(edit self, retries: Retries, now: Now, edit or
     }
 
     invariant at > 0 or @parties[0].leg == was.leg
-    invariant phones.are_counted(@parties, retries)
+    invariant tries.are_counted(@parties, retries)
     invariant if at > 0 and has_run_out {
-      @parties[0].has_missed(was)
+      @parties[0].tries.have_one_more_miss(was.tries, was.number())
     } else {
-      @parties[0].has_same_misses(was)
+      @parties[0].tries.have_same_misses_and_drop(was.tries)
     }
 
     if @parties[at].leg is :ringing(ringing) and now.moment >= ringing.until {
       number = copy ringing.dialed
       @hang_up_call_of(at, edit orders)
-      @miss(at, number, retries, now, edit orders)
+      tries.count_miss(edit @parties, at, number, @place.caller, retries, now, edit orders)
     }
   }
 }
@@ -119,7 +123,7 @@ fn Request.call_off_if_hopeless(edit self, now: Now, edit orders: List<Order>) {
   prove every party in before {
     phones.need_of(@parties, party) == phones.need_of(before, party)
   } by {
-    phones.same_misses(@parties, before, party.next_phone())
+    tries.totals_agree(@parties, before, party.next_phone())
   }
 
   prove every at, party in @parties {
