@@ -21,7 +21,7 @@ pub fn find(contacts: [Contact], open: Window, from: LocalMinute) -> LocalMinute
 
   claim has_no_room(contacts, open, from.number, result?.number else (hours.last_minute + 1))
 
-  ring = contacts.map(contact => contact.ring_time()).max() else 0s
+  ring = contacts.map(contact => contact.first_ring_length()).max() else 0s
   if suits(contacts, open, ring, from.number) { return from }
 
   // Any later one is a minute at which the line opens, or somebody's hours begin.

@@ -48,17 +48,17 @@ pub OnLine is Bytes { is_miss_if_ended as "was_dialed" }
 pub fn Party.new(role: Role, take contact: Contact?) -> Party { Party { role, contact } }
 
 // Long enough for somebody who is having a slow day.
-pub fn Contact.ring_time(self) -> Duration { 2s * @answer_seconds + 30s }
+pub fn Contact.first_ring_length(self) -> Duration { 2s * @answer_seconds + 30s }
 
 // Each retry rings for longer, in case they were on their way when the last one stopped.
-pub fn Party.ring_time(self, misses: Size) -> Duration {
+pub fn Party.ring_length_after(self, misses: Size) -> Duration {
   claim result >= 0s
   claim if @contact is some(contact) {
     result == 1s * (2 * contact.answer_seconds + 30) + 1m * misses
   }
 
   contact = @contact else return 0s
-  contact.ring_time() + 1m * misses
+  contact.first_ring_length() + 1m * misses
 }
 
 pub spec fn Party.has_agreed_to(self, now: Now) -> Bool {
@@ -119,7 +119,7 @@ pub fn Party.number(self) -> Str? {
   }
 }
 
-// The same, unless it's a captioner's, which many may be rung on at once.
+// Their number, if no other request may use it at once. A captioning service has many lines.
 pub fn Party.private_number(self) -> Text? {
   if @role is :captioner { none } else { @number() }
 }

@@ -9,11 +9,11 @@ fn mornings() -> Contact {
   Contact { phone: "0101", hours: windows("09:00-12:00"), answer_seconds: 60 }
 }
 
-fn Party.may_ring(self, now: Now) -> Bool { @may_ring_for(@ring_time(@tries.misses), now) }
+fn Party.may_ring(self, now: Now) -> Bool { @may_ring_for(@ring_length_after(@tries.misses), now) }
 
 test "a phone is only rung if the whole ring fits in the agreed hours" {
   ann = Party.new(:caller, mornings())
-  expect ann.ring_time(0) == 150s
+  expect ann.ring_length_after(0) == 150s
   expect not ann.may_ring(at("08:59", 59s)) and ann.may_ring(at("09:00"))
   expect ann.may_ring(at("11:57")) and not ann.may_ring(at("11:58"))
   expect not Party.new(:caller, none).may_ring(at("10:00"))
@@ -23,7 +23,7 @@ test "a retry comes after a pause and rings for longer, until the day's tries ar
   var parties = [Party.new(:caller, mornings())], orders = List<Order>()
   tries.count_miss(edit parties, 0, "0101", "ann", twice, at("10:00"), edit orders)
   expect not parties[0].may_ring(at("10:09")) and parties[0].may_ring(at("10:10"))
-  expect parties[0].ring_time(parties[0].tries.misses) == 210s
+  expect parties[0].ring_length_after(parties[0].tries.misses) == 210s
   tries.count_miss(edit parties, 0, "0101", "ann", twice, at("10:15"), edit orders)
   expect not parties[0].may_ring(at("11:00"))
 }

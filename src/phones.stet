@@ -28,13 +28,13 @@ pub spec fn are_calls_of(calls: [Text], parties: [Party]) -> Bool {
 }
 
 // How long the party's phone has to ring for their own sake.
-pub fn time_needed(parties: [Party], party: Party) -> Duration {
-  claim result == need_of(parties, party)
+pub fn own_ring_length(parties: [Party], party: Party) -> Duration {
+  claim result == ring_needed_by(parties, party)
 
-  party.ring_time(tries.misses_on(parties, party.next_phone()))
+  party.ring_length_after(tries.misses_on(parties, party.next_phone()))
 }
 
-pub spec fn need_of(parties: [Party], party: Party) -> Duration {
+pub spec fn ring_needed_by(parties: [Party], party: Party) -> Duration {
   claim result >= 0s
 
   contact = party.contact else return 0s
@@ -42,17 +42,18 @@ pub spec fn need_of(parties: [Party], party: Party) -> Duration {
   1s * (2 * contact.answer_seconds + 30) + 1m * misses
 }
 
-// How long it has to ring for the slowest of those who have yet to be rung there.
-pub fn ring_time(parties: [Party], party: Party) -> Duration {
+// How long the party's phone has to ring for the slowest of those who have yet to be rung there.
+pub fn shared_ring_length(parties: [Party], party: Party) -> Duration {
   claim result >= 0s
-  claim result == 0s
-    or any other in parties { other.leg is :idle and result == need_of(parties, other) }
+  claim result == 0s or any other in parties {
+    other.leg is :idle and result == ring_needed_by(parties, other)
+  }
 
   misses = tries.misses_on(parties, party.next_phone())
   var longest = 0s
   for other in parties {
     if other.leg is :idle and other.next_phone() == party.next_phone() {
-      longest = max(longest, other.ring_time(misses))
+      longest = max(longest, other.ring_length_after(misses))
     }
   }
 

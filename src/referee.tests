@@ -387,7 +387,7 @@ fn Referee.share_calls(edit self, at: Size, now: Moment) {
       continue
     }
 
-    is_long_enough = first == 0 or phone.ring_length >= person.ring_time(member)
+    is_long_enough = first == 0 or phone.ring_length >= person.own_ring_length(member)
     if is_long_enough and @may_ring(person, member, now, until) {
       @line[at].parties[index].phone = phone
     } else {
@@ -468,7 +468,7 @@ fn Referee.check_dial(edit self, dial: Dial, now: Moment) {
   for index, member in person.parties {
     if not member.awaits(dial.phone) { continue }
     expect member.role is :captioner or not @is_anothers(dial.phone, person)
-    expect dial.ring_until >= now + person.ring_time(member)
+    expect dial.ring_until >= now + person.own_ring_length(member)
     expect @may_ring(person, member, now, dial.ring_until)
     @line[at].parties[index].phone = Phone {
       call: dial.call,
@@ -522,7 +522,7 @@ fn Referee.may_go_on(self, person: Person, now: Moment) -> Bool {
         other => other.phone is none and other.next_number() == member.next_number()
       )
       ring = if member.phone is none {
-        there.map(other => person.ring_time(other)).max()
+        there.map(other => person.own_ring_length(other)).max()
       } else {
         none
       }
@@ -648,7 +648,7 @@ fn Referee.is_ready(self, person: Person, now: Moment) -> Bool {
 // Everyone who has yet to be rung may be, for as long as the slowest of them needs.
 fn Referee.may_gather(self, person: Person, now: Moment) -> Bool {
   to_ring = person.parties.filter(member => member.phone is none)
-  longest = to_ring.map(member => person.ring_time(member)).max() else 0s
+  longest = to_ring.map(member => person.own_ring_length(member)).max() else 0s
   not person.is_put_off(now)
     and to_ring.all(member => @may_ring(person, member, now, now + longest))
 }
@@ -716,7 +716,7 @@ fn Person.has_tries(self, member: Party, policy: Policy) -> Bool {
   @misses_on(@drawing_with(number)) < policy.retries.tries_per_day
 }
 
-fn Person.ring_time(self, member: Party) -> Duration {
+fn Person.own_ring_length(self, member: Party) -> Duration {
   misses = @misses_on([member.next_number() else return 30s])
   2s * (member.contact?.answer_seconds else 0) + 30s + 1m * misses
 }

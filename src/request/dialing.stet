@@ -17,14 +17,16 @@ pub fn Request.can_be_gathered(self, now: Now) -> Bool {
   for at, party in @parties {
     invariant longest >= 0s
     invariant every done in @parties[..at] {
-      if done.leg is :idle { phones.need_of(@parties, done) <= longest }
+      if done.leg is :idle { phones.ring_needed_by(@parties, done) <= longest }
     }
 
     invariant longest == 0s or any done in @parties {
-      done.leg is :idle and phones.need_of(@parties, done) == longest
+      done.leg is :idle and phones.ring_needed_by(@parties, done) == longest
     }
 
-    if party.leg is :idle { longest = max(longest, phones.time_needed(@parties, party)) }
+    if party.leg is :idle {
+      longest = max(longest, phones.own_ring_length(@parties, party))
+    }
   }
 
   @parties.all(party => party.leg is not :idle or party.may_ring_for(longest, now))
@@ -36,7 +38,7 @@ spec fn Request.is_reachable(self, now: Now) -> Bool {
   not @is_too_soon(now) and every party in @parties {
     every other in @parties {
       if party.leg is :idle and other.leg is :idle {
-        party.may_be_rung_until(now, now.moment + phones.need_of(@parties, other))
+        party.may_be_rung_until(now, now.moment + phones.ring_needed_by(@parties, other))
       }
     }
   }
@@ -119,7 +121,7 @@ pub fn Request.proceed(
     // Once anybody is rung, the others' rings are put off only as long as their hours allow.
     party = @parties[at]
     if party.leg is not :idle { continue }
-    needed = phones.ring_time(@parties, party)
+    needed = phones.shared_ring_length(@parties, party)
     is_last_chance = is_under_way and not party.may_ring_for(needed + leeway, now)
     if not (is_last_chance or is_due(party, meeting, history, now)) { continue }
 

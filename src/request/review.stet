@@ -88,7 +88,7 @@ fn Request.share_calls(edit self, now: Now, edit orders: List<Order>) {
     // The caller isn't hung up on just because a new helper is slower.
     is_too_short = first > 0
       and leg is :ringing(ringing)
-      and ringing.until - ringing.since < phones.time_needed(@parties, @parties[at])
+      and ringing.until - ringing.since < phones.own_ring_length(@parties, @parties[at])
     if not is_too_short { @parties[at].join(leg, now) }
     if @parties[at].leg is :idle and leg is :ringing(_) { @hang_up_call_of(first, edit orders) }
   }
@@ -109,7 +109,7 @@ fn Request.call_off_if_hopeless(edit self, now: Now, edit orders: List<Order>) {
 
   if @stage is not :dialing(_, _) { return }
   can_go_on = not @is_held_back(now) and @parties.all(party => match party.leg {
-    :idle => party.may_ring_for(phones.ring_time(@parties, party), now)
+    :idle => party.may_ring_for(phones.shared_ring_length(@parties, party), now)
     :ringing(_) => party.may_ring_for(0s, now)
     :on_line(_) => true
   })
@@ -121,13 +121,13 @@ fn Request.call_off_if_hopeless(edit self, now: Now, edit orders: List<Order>) {
 
   // Hanging up changes nobody's ring time, so whoever couldn't be rung still can't be.
   prove every party in before {
-    phones.need_of(@parties, party) == phones.need_of(before, party)
+    phones.ring_needed_by(@parties, party) == phones.ring_needed_by(before, party)
   } by {
     tries.totals_agree(@parties, before, party.next_phone())
   }
 
   prove every at, party in @parties {
-    phones.need_of(@parties, party) == phones.need_of(before, before[at])
+    phones.ring_needed_by(@parties, party) == phones.ring_needed_by(before, before[at])
   }
 
   prove if @is_reachable(now) {
