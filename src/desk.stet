@@ -15,7 +15,7 @@ import ./party { Contact }
 import ./phones
 import ./report { Owed, Report, Tally }
 import ./request { Place, Request }
-import ./team { Opening, Team }
+import ./team { OnDuty, Team }
 import ./tries { Retries }
 import ./turns { Standing }
 
@@ -78,18 +78,18 @@ pub fn Desk.step(edit self, happened: [Event], policy: Policy, now: Now) -> List
   claim every request in @line { request.waits_until_asked(now) }
   claim every request in @line { tries.are_counted(request.parties, policy.retries) }
   claim are_numbers_apart(@line) and dial_nobody_elses(result, @line)
-  claim any Desk.kept_back(_) returned kept_back {
-    go_in_order(old @line, @line, kept_back, now)
-      and keep_turns(old @line, @line, kept_back, now)
+  claim any Desk.find_waiting_for_number(_) returned waiting_for_number {
+    go_in_order(old @line, @line, waiting_for_number, now)
+      and keep_turns(old @line, @line, waiting_for_number, now)
       and if hours.is_agreed([policy.open], now.second) {
-        wastes_nobody(@line, @team, kept_back, now)
+        wastes_nobody(@line, @team, waiting_for_number, now)
       }
   }
 
   var orders = List<Order>()
-  reserved = @reserved_numbers()
+  reserved_before = @reserved_numbers()
   _ = @take_in(happened, policy, now, edit orders)
-  @dispatch(reserved, policy, now, edit orders)
+  @dispatch(reserved_before, policy, now, edit orders)
   for order in orders { count(edit @tally, order) }
   orders
 }

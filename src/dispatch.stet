@@ -2,9 +2,12 @@
 // finishes first goes to the earliest place, whatever had been predicted.
 part of desk
 
+// Reviews every request, settles who has which number, and gives the turns. `reserved_before` has
+// the ticket that each number was reserved for before this step's events, since an attempt that had
+// a number keeps it from one that has just come to need it.
 fn Desk.dispatch(
   edit self,
-  had: Map<Text, Size>,
+  reserved_before: Map<Text, Size>,
   policy: Policy,
   now: Now,
   edit orders: List<Order>,
@@ -24,14 +27,14 @@ fn Desk.dispatch(
   claim every request in @line { request.waits_until_asked(now) }
   claim every request in @line { tries.are_counted(request.parties, policy.retries) }
   claim are_numbers_apart(@line) and dial_nobody_elses(orders, @line)
-  claim any Desk.kept_back(_) returned kept_back {
-    go_in_order(old @line, @line, kept_back, now)
-      and keep_turns(old @line, @line, kept_back, now)
-      and if @open_day is not none { wastes_nobody(@line, @team, kept_back, now) }
+  claim any Desk.find_waiting_for_number(_) returned waiting_for_number {
+    go_in_order(old @line, @line, waiting_for_number, now)
+      and keep_turns(old @line, @line, waiting_for_number, now)
+      and if @open_day is not none { wastes_nobody(@line, @team, waiting_for_number, now) }
   }
 
-  // The only attempts that are kept back are those that had to give way.
-  claim before Desk.kept_back(_, given, _) {
+  // The only attempts that wait for a number are those that had to give way.
+  claim before Desk.find_waiting_for_number(_, given, _) {
     last Desk.give_way returned stopped and given == stopped
   }
 
@@ -56,45 +59,49 @@ fn Desk.dispatch(
     }
   }
 
-  stopped = @give_way(had, edit orders)
-  kept_back = @kept_back(stopped, now)
+  stopped = @give_way(reserved_before, edit orders)
+  waiting_for_number = @find_waiting_for_number(stopped, now)
   spec settled = @line
-  prove every at, request in settled { kept_back.has(at) or request == reviewed[at] }
+  prove every at, request in settled { waiting_for_number.has(at) or request == reviewed[at] }
   prove every request in settled {
     request.rings_in_hours(now) and request.waits_until_asked(now)
   }
 
   prove every at, request in settled {
-    if request.stage is :waiting and request.can_take_a_turn(now) and not kept_back.has(at) {
+    if request.stage is :waiting
+        and request.can_take_a_turn(now)
+        and not waiting_for_number.has(at) {
       phones.are_shared(request.parties, now)
     }
   }
 
-  @give_turns(kept_back, now, edit orders)
-  proof numbers_stay_apart(orders, settled, @line, kept_back, now)
+  @give_turns(waiting_for_number, now, edit orders)
+  proof numbers_stay_apart(orders, settled, @line, waiting_for_number, now)
   prove every at, request in @line { tries.are_counted(request.parties, policy.retries) } by {
     tries.stay_counted(request.parties, reviewed[at].parties, policy.retries)
   }
 
   prove every at in 0..@line.size {
-    if is_passed_over(at, @line, kept_back, now) and (old @line)[at].stage is :dialing(_, true) {
+    if is_passed_over(at, @line, waiting_for_number, now)
+        and (old @line)[at].stage is :dialing(_, true) {
       settled[at].stage is :dialing(_, true)
     }
   }
 
-  prove go_in_order(old @line, @line, kept_back, now)
-  prove keep_turns(old @line, @line, kept_back, now)
+  prove go_in_order(old @line, @line, waiting_for_number, now)
+  prove keep_turns(old @line, @line, waiting_for_number, now)
 }
 
-// Gives the advisers to those who can be reached, except the positions that are `kept_back`.
-fn Desk.give_turns(edit self, kept_back: Set<Size>, now: Now, edit orders: List<Order>) {
+// Gives the advisers to those who can be reached, except the positions that are
+// `waiting_for_number`.
+fn Desk.give_turns(edit self, waiting_for_number: Set<Size>, now: Now, edit orders: List<Order>) {
   proved require are_quiet(orders)
   proved require every request in @line {
     request.rings_in_hours(now) and request.waits_until_asked(now)
   }
 
   proved require every at, request in @line {
-    if kept_back.has(at) {
+    if waiting_for_number.has(at) {
       request.stage is :waiting
     } else if request.stage is :waiting and request.can_take_a_turn(now) {
       phones.are_shared(request.parties, now)
@@ -115,17 +122,17 @@ fn Desk.give_turns(edit self, kept_back: Set<Size>, now: Now, edit orders: List<
 
   claim every request in @line { request.rings_in_hours(now) }
   claim every request in @line { request.waits_until_asked(now) }
-  claim take_only_their_own(old @line, @line, kept_back, now)
+  claim take_only_their_own(old @line, @line, waiting_for_number, now)
   claim dial_only_new_numbers(orders, old @line, @line)
   claim every at in 0..@line.size {
-    if is_passed_over(at, @line, kept_back, now) { (old @line)[at].can_take_a_turn(now) }
+    if is_passed_over(at, @line, waiting_for_number, now) { (old @line)[at].can_take_a_turn(now) }
   }
 
   claim every j in 0..@line.size {
     every i in 0..j {
       if @line[j].has_turn()
           and not (old @line)[j].has_turn()
-          and is_passed_over(i, @line, kept_back, now) {
+          and is_passed_over(i, @line, waiting_for_number, now) {
         (old @line)[j].stage is :dialing(_, _) and @line[i].stage is :waiting
       }
     }
@@ -134,19 +141,19 @@ fn Desk.give_turns(edit self, kept_back: Set<Size>, now: Now, edit orders: List<
   claim every j in 0..@line.size {
     every i in 0..j {
       if @line[j].has_turn()
-          and is_passed_over(i, @line, kept_back, now)
+          and is_passed_over(i, @line, waiting_for_number, now)
           and (old @line)[i].stage is :dialing(_, true) {
         (old @line)[j].stage is :talking(_, _)
       }
     }
   }
 
-  claim if @open_day is not none { wastes_nobody(@line, @team, kept_back, now) }
+  claim if @open_day is not none { wastes_nobody(@line, @team, waiting_for_number, now) }
 
-  standings = @standings(kept_back, now)
-  var openings = @team.openings(now)
-  var in_turn = turns.in_turn(standings, openings.size)
-  in_turn.truncate(openings.size)
+  standings = @standings(waiting_for_number, now)
+  var advisers = @team.on_duty(now)
+  var in_turn = turns.in_turn(standings, advisers.size)
+  in_turn.truncate(advisers.size)
 
   // What the order of turns still says, now that the last of them may have been cut.
   prove every turn, at in in_turn {
@@ -168,26 +175,24 @@ fn Desk.give_turns(edit self, kept_back: Set<Size>, now: Now, edit orders: List<
 
   // A request stays with the adviser who is set aside for it, unless the one who helped before is
   // free. The second wish is the stronger because it's granted last.
-  turns.grant_wishes(edit openings, in_turn.map(at => @line[at].adviser_set_aside()))
+  turns.grant_wishes(edit advisers, in_turn.map(at => @line[at].adviser_set_aside()))
   turns.grant_wishes(
-    edit openings,
+    edit advisers,
     in_turn.map(at => @history.last_adviser(@line[at].place.caller)),
   )
 
-  prove team.has_free_first(openings)
-  prove every opening in openings {
-    (opening.outlook is :free(_)) == @team.is_free(opening.adviser)
-  }
+  prove team.has_free_first(advisers)
+  prove every adviser in advisers { (adviser.outlook is :free(_)) == @team.is_free(adviser.name) }
 
   prove every name: Text {
     if @team.is_free(name) {
-      any opening in openings { opening.adviser == name }
+      any adviser in advisers { adviser.name == name }
     }
   }
 
-  prove openings.all_distinct(opening => opening.adviser)
+  prove advisers.all_distinct(adviser => adviser.name)
 
-  obstacles = @obstacles(standings, kept_back, in_turn, openings)
+  obstacles = @obstacles(standings, waiting_for_number, in_turn, advisers)
   for at in 0..@line.size {
     invariant every i, request in @line {
       (request.stage == (old @line)[i].stage and request.parties == (old @line)[i].parties)
@@ -205,9 +210,9 @@ fn Desk.give_turns(edit self, kept_back: Set<Size>, now: Now, edit orders: List<
     @line[at].explain(obstacles[at], edit orders)
   }
 
-  @serve(in_turn, openings, now, edit orders)
+  @serve(in_turn, advisers, now, edit orders)
   prove every at in 0..@line.size {
-    if is_passed_over(at, @line, kept_back, now) { (old @line)[at].can_take_a_turn(now) }
+    if is_passed_over(at, @line, waiting_for_number, now) { (old @line)[at].can_take_a_turn(now) }
   }
 
   prove every turn, at in in_turn {
@@ -224,7 +229,7 @@ fn Desk.give_turns(edit self, kept_back: Set<Size>, now: Now, edit orders: List<
     every i in 0..j {
       if @line[j].has_turn()
           and standings[j] is not :promised
-          and is_passed_over(i, @line, kept_back, now) {
+          and is_passed_over(i, @line, waiting_for_number, now) {
         standings[j] is :dialed and not in_turn.has(i)
       }
     }
@@ -232,8 +237,8 @@ fn Desk.give_turns(edit self, kept_back: Set<Size>, now: Now, edit orders: List<
 
   // If somebody is passed over while the line is open, every free adviser was given to a turn.
   prove if @open_day is not none
-      and any at in 0..@line.size { is_passed_over(at, @line, kept_back, now) } {
-    every turn, opening in openings { opening.outlook is not :free(_) or turn < in_turn.size }
+      and any at in 0..@line.size { is_passed_over(at, @line, waiting_for_number, now) } {
+    every turn, adviser in advisers { adviser.outlook is not :free(_) or turn < in_turn.size }
   }
 
   // Whoever was promised an adviser gets one before anybody behind them.
@@ -244,41 +249,39 @@ fn Desk.give_turns(edit self, kept_back: Set<Size>, now: Now, edit orders: List<
   }
 }
 
-// Why each caller would be holding in vain. That's not yet so of one who is only kept back for an
-// earlier place that doesn't begin in this step.
+// Why each caller would be holding in vain. That's not yet so of one who only waits for the number
+// of an earlier place that doesn't begin in this step.
 fn Desk.obstacles(
   self,
   standings: [Standing],
-  kept_back: Set<Size>,
+  waiting_for_number: Set<Size>,
   in_turn: [Size],
-  openings: [Opening],
+  advisers: [OnDuty],
 ) -> List<Obstacle?> {
   claim result.size == standings.size
 
   var taken = @taken_numbers()
   for turn, at in in_turn {
-    if openings[turn].outlook is :free(_) { taken.extend(@line[at].numbers_to_dial()) }
+    if advisers[turn].outlook is :free(_) { taken.extend(@line[at].numbers_to_dial()) }
   }
 
   List.filled_by(standings.size, at => {
     if standings[at] is not :unreachable { return none }
     if @open_day is none { return :closed }
-    is_only_behind =
-      kept_back.has(at) and not @line[at].numbers_to_dial().any(number => taken.has(number))
+    is_only_behind = waiting_for_number.has(at)
+      and not @line[at].numbers_to_dial().any(number => taken.has(number))
     if is_only_behind { none } else { :helper_unavailable }
   })
 }
 
-spec fn is_served(request: Request, opening: Opening) -> Bool {
-  request.has_turn() == (opening.outlook is :free(_))
-    and if request.stage is :dialing(adviser, _) | :talking(adviser, _) {
-      adviser == opening.adviser
-    }
+spec fn is_served(request: Request, adviser: OnDuty) -> Bool {
+  request.has_turn() == (adviser.outlook is :free(_))
+    and if request.stage is :dialing(name, _) | :talking(name, _) { name == adviser.name }
 }
 
-fn Desk.serve(edit self, in_turn: [Size], openings: [Opening], now: Now, edit orders: List<Order>) {
-  proved require in_turn.size <= openings.size
-  proved require every opening in openings { @team.is_on_duty(opening.adviser) }
+fn Desk.serve(edit self, in_turn: [Size], advisers: [OnDuty], now: Now, edit orders: List<Order>) {
+  proved require in_turn.size <= advisers.size
+  proved require every adviser in advisers { @team.is_on_duty(adviser.name) }
   proved require every at, request in @line {
     request.stage is not :dialing(_, _) or in_turn.has(at)
   }
@@ -290,7 +293,7 @@ fn Desk.serve(edit self, in_turn: [Size], openings: [Opening], now: Now, edit or
     @line[at].stage is not :waiting or phones.are_shared(@line[at].parties, now)
   }
 
-  proved require openings.all_distinct(opening => opening.adviser)
+  proved require advisers.all_distinct(adviser => adviser.name)
   proved require are_quiet(orders)
   claim are_same_requests(old @line, @line) and @open_day == old @open_day
   claim follows_advisers(old @team, @team, []) and @tickets_given == old @tickets_given
@@ -309,17 +312,16 @@ fn Desk.serve(edit self, in_turn: [Size], openings: [Opening], now: Now, edit or
   claim every at, request in @line { request.has_same_numbers((old @line)[at]) }
   claim dial_only_new_numbers(orders, old @line, @line)
   claim every at in in_turn { not @line[at].is_too_soon(now) }
-  claim every turn, at in in_turn { is_served(@line[at], openings[turn]) }
+  claim every turn, at in in_turn { is_served(@line[at], advisers[turn]) }
   claim every name: Text {
     @team.is_free(name)
-      == ((old @team).is_free(name)
-        and not any at in in_turn { @line[at].stage is :talking(adviser, _) and adviser == name })
+      == ((old @team).is_free(name) and not any at in in_turn { @line[at].is_talking_to(name) })
   }
 
-  claim every opening in openings { @team.is_on_duty(opening.adviser) }
+  claim every adviser in advisers { @team.is_on_duty(adviser.name) }
   claim every at, request in @line {
-    if request.stage is :dialing(adviser, _) {
-      any turn in 0..in_turn.size { in_turn[turn] == at and openings[turn].adviser == adviser }
+    if request.stage is :dialing(name, _) {
+      any turn in 0..in_turn.size { in_turn[turn] == at and advisers[turn].name == name }
     }
   }
 
@@ -334,12 +336,11 @@ fn Desk.serve(edit self, in_turn: [Size], openings: [Opening], now: Now, edit or
     invariant every i, request in @line { request.has_same_numbers((old @line)[i]) }
     invariant dial_only_new_numbers(orders, old @line, @line)
     invariant every i in in_turn { not @line[i].is_too_soon(now) }
-    invariant every t in 0..turn { is_served(@line[in_turn[t]], openings[t]) }
+    invariant every t in 0..turn { is_served(@line[in_turn[t]], advisers[t]) }
     invariant every name: Text {
       @team.is_free(name)
-        == ((old @team).is_free(name) and not any t in 0..turn {
-          @line[in_turn[t]].stage is :talking(adviser, _) and adviser == name
-        })
+        == ((old @team).is_free(name)
+          and not any t in 0..turn { @line[in_turn[t]].is_talking_to(name) })
     }
 
     invariant every order in orders {
@@ -348,36 +349,37 @@ fn Desk.serve(edit self, in_turn: [Size], openings: [Opening], now: Now, edit or
       }
     }
 
-    invariant every opening in openings { @team.is_on_duty(opening.adviser) }
+    invariant every adviser in advisers { @team.is_on_duty(adviser.name) }
     invariant every i, request in @line {
-      if request.stage is :dialing(adviser, _) {
-        any t in 0..in_turn.size {
-          in_turn[t] == i and (t >= turn or openings[t].adviser == adviser)
-        }
+      if request.stage is :dialing(name, _) {
+        any t in 0..in_turn.size { in_turn[t] == i and (t >= turn or advisers[t].name == name) }
       }
     }
 
-    @line[at].proceed(openings[turn], @history, now, edit orders)
-    if @line[at].stage is :talking(adviser, _) { @team.begin_call(adviser, now) }
+    @line[at].proceed(advisers[turn], @history, now, edit orders)
+    if @line[at].stage is :talking(name, _) { @team.begin_call(name, now) }
   }
 }
 
 // After closing, a call that's being dialed is seen through, so those ahead of it are still served.
 // Nobody else is, since a caller who went on holding would then pass those who chose a callback.
-fn Desk.standings(self, kept_back: Set<Size>, now: Now) -> List<Standing> {
+fn Desk.standings(self, waiting_for_number: Set<Size>, now: Now) -> List<Standing> {
   proved require every at, request in @line {
-    if kept_back.has(at) { request.stage is :waiting }
+    if waiting_for_number.has(at) { request.stage is :waiting }
   }
 
   claim result.size == @line.size
   claim every at, request in @line {
     (result[at] is :dialed | :promised) == (request.stage is :dialing(_, _))
       and (result[at] is not :promised or request.has_turn())
-      and (result[at] is :unreachable or (request.can_take_a_turn(now) and not kept_back.has(at)))
+      and (result[at] is :unreachable
+        or (request.can_take_a_turn(now) and not waiting_for_number.has(at)))
   }
 
   claim every at, request in @line {
-    if request.can_take_a_turn(now) and not kept_back.has(at) and result[at] is :unreachable {
+    if request.can_take_a_turn(now)
+        and not waiting_for_number.has(at)
+        and result[at] is :unreachable {
       @open_day is none and every later in at..result.size { result[later] is :unreachable }
     }
   }
@@ -396,10 +398,12 @@ fn Desk.standings(self, kept_back: Set<Size>, now: Now) -> List<Standing> {
     }
 
     invariant every i in 0..at {
-      standings[i] is not :unreachable or kept_back.has(i) or not @line[i].can_take_a_turn(now)
+      standings[i] is not :unreachable
+        or waiting_for_number.has(i)
+        or not @line[i].can_take_a_turn(now)
     }
 
-    found: Standing = if kept_back.has(at) {
+    found: Standing = if waiting_for_number.has(at) {
       :unreachable
     } else {
       standing(request, promises > 0, now)

@@ -14,8 +14,8 @@ fn Desk.numbers_in_use(self) -> Set<Text> {
 }
 
 // Each number that's yet to be dialed in an attempt, with that request's ticket. If several need
-// it, it stays with the one that `had` it, or else goes to the earliest place.
-fn Desk.reserved_numbers(self, had: Map<Text, Size> = Map()) -> Map<Text, Size> {
+// it, it stays with the one that it was `reserved_before` for, or else goes to the earliest place.
+fn Desk.reserved_numbers(self, reserved_before: Map<Text, Size> = Map()) -> Map<Text, Size> {
   claim every request in @line {
     every number: Text {
       if request.stage is :dialing(_, _) and request.has_to_dial(number) { result.has(number) }
@@ -35,7 +35,9 @@ fn Desk.reserved_numbers(self, had: Map<Text, Size> = Map()) -> Map<Text, Size> 
     if request.stage is not :dialing(_, _) { continue }
     ticket = request.place.ticket
     for number in request.numbers_to_dial() {
-      if not reserved.has(number) or had.get(number) == ticket { reserved[number] = ticket }
+      if not reserved.has(number) or reserved_before.get(number) == ticket {
+        reserved[number] = ticket
+      }
     }
   }
 
@@ -53,8 +55,12 @@ fn Desk.taken_numbers(self) -> Set<Text> {
 }
 
 // Ends each attempt that has come to need another's number, as it may with new details, and returns
-// their positions. `had` is what was reserved as the step began.
-fn Desk.give_way(edit self, had: Map<Text, Size>, edit orders: List<Order>) -> Set<Size> {
+// their positions. `reserved_before` is what was reserved as the step began.
+fn Desk.give_way(
+  edit self,
+  reserved_before: Map<Text, Size>,
+  edit orders: List<Order>,
+) -> Set<Size> {
   proved require are_quiet(orders)
   claim are_quiet(orders) and are_numbers_apart(@line)
   claim are_same_requests(old @line, @line) and leaves_tries_untouched(old @line, @line)
@@ -71,7 +77,7 @@ fn Desk.give_way(edit self, had: Map<Text, Size>, edit orders: List<Order>) -> S
   // No attempt is ended unless a number that it has to dial is in use, or is in another attempt.
   claim every at in result { has_clash(at, old @line) }
 
-  (in_use, reserved) = (@numbers_in_use(), @reserved_numbers(had))
+  (in_use, reserved) = (@numbers_in_use(), @reserved_numbers(reserved_before))
   var stopped = Set<Size>()
   for at in 0..@line.size {
     invariant are_same_requests(old @line, @line) and leaves_tries_untouched(old @line, @line)
@@ -106,36 +112,38 @@ fn Desk.give_way(edit self, had: Map<Text, Size>, edit orders: List<Order>) -> S
 
 // The positions of those who get no turn in this step because of a number: the ones that were just
 // `stopped`, and any that would have to dial one that's taken, or that an earlier place is to dial.
-fn Desk.kept_back(self, stopped: Set<Size>, now: Now) -> Set<Size> {
+fn Desk.find_waiting_for_number(self, stopped: Set<Size>, now: Now) -> Set<Size> {
   proved require are_numbers_apart(@line)
   claim every at in stopped { result.has(at) }
   claim may_all_dial(@line, result, now)
 
-  // Nobody else is kept back.
+  // Nobody else has to wait.
   claim every at in result {
     stopped.has(at)
       or (at < @line.size and @line[at].stage is :waiting and has_to_wait(at, @line, result, now))
   }
 
-  var taken = @taken_numbers(), kept_back = copy stopped
+  var taken = @taken_numbers(), waiting_for_number = copy stopped
   for at, request in @line {
-    invariant every i in stopped { kept_back.has(i) }
-    invariant every i in kept_back {
+    invariant every i in stopped { waiting_for_number.has(i) }
+    invariant every i in waiting_for_number {
       stopped.has(i)
-        or (i < at and @line[i].stage is :waiting and has_to_wait(i, @line, kept_back, now))
+        or (i < at
+          and @line[i].stage is :waiting
+          and has_to_wait(i, @line, waiting_for_number, now))
     }
 
     invariant every number: Text {
       taken.has(number)
         == ((any other in @line { other.has_taken(number) })
-          or any i in 0..at { is_to_dial(i, number, @line, kept_back, now) })
+          or any i in 0..at { is_to_dial(i, number, @line, waiting_for_number, now) })
     }
 
     invariant every i in 0..at {
       every number: Text {
-        if is_to_dial(i, number, @line, kept_back, now) and @line[i].stage is :waiting {
+        if is_to_dial(i, number, @line, waiting_for_number, now) and @line[i].stage is :waiting {
           (every other in @line { not other.has_taken(number) })
-            and every j in 0..i { not is_to_dial(j, number, @line, kept_back, now) }
+            and every j in 0..i { not is_to_dial(j, number, @line, waiting_for_number, now) }
         }
       }
     }
@@ -145,10 +153,14 @@ fn Desk.kept_back(self, stopped: Set<Size>, now: Now) -> Set<Size> {
     }
 
     wanted = request.numbers_to_dial()
-    if wanted.any(number => taken.has(number)) { kept_back.add(at) } else { taken.extend(wanted) }
+    if wanted.any(number => taken.has(number)) {
+      waiting_for_number.add(at)
+    } else {
+      taken.extend(wanted)
+    }
   }
 
-  kept_back
+  waiting_for_number
 }
 
 spec fn has_given_way(request: Request, was: Request) -> Bool {
@@ -166,29 +178,35 @@ spec fn has_clash(at: Int, line: [Request]) -> Bool {
 }
 
 // The request at that position would dial the number, if it had an adviser.
-spec fn is_to_dial(at: Int, number: Str, line: [Request], kept_back: Set<Size>, now: Now) -> Bool {
+spec fn is_to_dial(
+  at: Int,
+  number: Str,
+  line: [Request],
+  waiting_for_number: Set<Size>,
+  now: Now,
+) -> Bool {
   0 <= at < line.size
     and line[at].can_take_a_turn(now)
-    and not kept_back.has(at)
+    and not waiting_for_number.has(at)
     and line[at].has_to_dial(number)
 }
 
-spec fn has_to_wait(at: Int, line: [Request], kept_back: Set<Size>, now: Now) -> Bool {
+spec fn has_to_wait(at: Int, line: [Request], waiting_for_number: Set<Size>, now: Now) -> Bool {
   0 <= at < line.size and any number: Text {
     line[at].has_to_dial(number) and any i, other in line {
-      other.has_taken(number) or (i < at and is_to_dial(i, number, line, kept_back, now))
+      other.has_taken(number) or (i < at and is_to_dial(i, number, line, waiting_for_number, now))
     }
   }
 }
 
-// Whichever of those who aren't kept back get an adviser, none will dial another's number.
-spec fn may_all_dial(line: [Request], kept_back: Set<Size>, now: Now) -> Bool {
+// Whichever of those who needn't wait for a number get an adviser, none will dial another's number.
+spec fn may_all_dial(line: [Request], waiting_for_number: Set<Size>, now: Now) -> Bool {
   opaque
   every i in 0..line.size {
     every j, other in line {
       every number: Text {
-        if i != j and is_to_dial(i, number, line, kept_back, now) {
-          not other.is_using(number) and not is_to_dial(j, number, line, kept_back, now)
+        if i != j and is_to_dial(i, number, line, waiting_for_number, now) {
+          not other.is_using(number) and not is_to_dial(j, number, line, waiting_for_number, now)
         }
       }
     }
@@ -199,17 +217,17 @@ spec fn may_all_dial(line: [Request], kept_back: Set<Size>, now: Now) -> Bool {
 spec fn take_only_their_own(
   before: [Request],
   after: [Request],
-  kept_back: Set<Size>,
+  waiting_for_number: Set<Size>,
   now: Now,
 ) -> Bool {
   opaque
   after.size == before.size and every at, request in after {
     every number: Text {
       (if request.is_using(number) {
-        before[at].is_using(number) or is_to_dial(at, number, before, kept_back, now)
+        before[at].is_using(number) or is_to_dial(at, number, before, waiting_for_number, now)
       })
         and if request.stage is :dialing(_, _) and request.has_to_dial(number) {
-          is_to_dial(at, number, before, kept_back, now)
+          is_to_dial(at, number, before, waiting_for_number, now)
         }
     }
   }
@@ -231,11 +249,11 @@ proof fn numbers_stay_apart(
   given: [Order],
   before: [Request],
   after: [Request],
-  kept_back: Set<Size>,
+  waiting_for_number: Set<Size>,
   now: Now,
 ) {
-  require may_all_dial(before, kept_back, now)
-    and take_only_their_own(before, after, kept_back, now)
+  require may_all_dial(before, waiting_for_number, now)
+    and take_only_their_own(before, after, waiting_for_number, now)
   require dial_only_new_numbers(given, before, after)
   claim are_numbers_apart(after) and dial_nobody_elses(given, after)
 }

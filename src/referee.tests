@@ -64,12 +64,13 @@ pub type Referee {
   on_duty: Set<Text> = Set(),
   free: Set<Text> = Set(),
   due: Due = Due {},
-  kept_back: Set<Text> = Set(),  // who had to wait for a number, as this step's turns were given
-  pub readonly early_dials: Int = 0,  // those that were made before the adviser was free
-  pub readonly other_dials: Int = 0,  // those to a caller's other phone
-  pub readonly later_drops: Int = 0,  // those that were misses
+  // who had to wait for a number, as this step's turns were given
+  waiting_for_number: Set<Text> = Set(),
+  pub readonly early_dials: Int = 0,        // those that were made before the adviser was free
+  pub readonly other_dials: Int = 0,        // those to a caller's other phone
+  pub readonly later_drops: Int = 0,        // those that were misses
   pub readonly withdrawn_retries: Int = 0,  // misses that came with the last of the same tries
-  pub readonly clashes: Int = 0,  // attempts that came to need somebody else's number
+  pub readonly clashes: Int = 0,            // attempts that came to need somebody else's number
   // Callers who could have joined a helper's call, until a ring ran out with their last try.
   pub readonly joins_lost_to_last_try: Int = 0,
   // Attempts that came to need a number, and went ahead because the one that had it ended.
@@ -88,7 +89,7 @@ pub fn Referee.watch(edit self, happened: [Event], given: [Order], now: Moment) 
   before = copy self
   turns = given.find_where(order => order is :set_aside(_) | :dial(_) | :connect(_)) else given.size
   for order in given[..turns] { @obey(order, now) }
-  @find_kept_back(before, now)
+  @find_waiting_for_number(before, now)
   for order in given[turns..] { @obey(order, now) }
   @check_numbers()
   @check_misses(given)
@@ -550,24 +551,24 @@ fn Referee.clashing(self, now: Moment) -> List<Text> {
 
 // A request waits if its attempt has just ended over a number, if another has one of its numbers,
 // or if an earlier one that needn't wait wants one too.
-fn Referee.find_kept_back(edit self, before: Referee, now: Moment) {
-  var kept_back = Set<Text>(), wanted = Set<Text>()
+fn Referee.find_waiting_for_number(edit self, before: Referee, now: Moment) {
+  var waiting_for_number = Set<Text>(), wanted = Set<Text>()
   clashing = before.clashing(now)
   for person in @line {
     if person.adviser is not none { continue }
     if clashing.has(person.name) {
-      kept_back.add(person.name)
+      waiting_for_number.add(person.name)
     } else if @may_gather(person, now) {
       numbers = person.numbers_to_dial()
       if @needs_anothers(person) or numbers.any(number => wanted.has(number)) {
-        kept_back.add(person.name)
+        waiting_for_number.add(person.name)
       } else {
         wanted.extend(numbers)
       }
     }
   }
 
-  @kept_back = kept_back
+  @waiting_for_number = waiting_for_number
   @clashes += clashing.size
 }
 
@@ -584,7 +585,7 @@ fn Referee.count_freed_numbers(edit self, before: Referee, now: Moment) {
 fn Referee.check_numbers(self) {
   for person in @line {
     if person.is_dialed() {
-      expect not (@kept_back.has(person.name) or @needs_anothers(person))
+      expect not (@waiting_for_number.has(person.name) or @needs_anothers(person))
     }
   }
 }
@@ -642,7 +643,7 @@ fn Referee.is_passed_over(self, person: Person, now: Moment) -> Bool {
 }
 
 fn Referee.is_ready(self, person: Person, now: Moment) -> Bool {
-  @may_gather(person, now) and not @kept_back.has(person.name)
+  @may_gather(person, now) and not @waiting_for_number.has(person.name)
 }
 
 // Everyone who has yet to be rung may be, for as long as the slowest of them needs.

@@ -11,7 +11,7 @@ import ./orders {
 }
 import ./party { Contact, OnLine, Party }
 import ./phones
-import ./team { Opening, Outlook }
+import ./team { OnDuty, Outlook }
 import ./tries { Retries }
 
 // Tickets count up, so a lower one is an earlier place.
@@ -139,7 +139,7 @@ pub spec fn Request.is_too_soon(self, now: Now) -> Bool {
     and @parties[0].leg is not :on_line(_)
 }
 
-fn Request.is_held_back(self, now: Now) -> Bool {
+fn Request.is_postponed(self, now: Now) -> Bool {
   claim result == @is_too_soon(now)
 
   asked = @not_before else return false
@@ -230,7 +230,7 @@ pub fn Request.agree(edit self, take contact: Contact, edit orders: List<Order>)
   @parties[0].agree(contact)
 }
 
-// If that holds the request back, the next review calls off any attempt.
+// If it's now too soon, the next review calls off any attempt.
 pub fn Request.postpone(edit self, not_before: LocalMinute?) {
   claim @not_before == not_before
 

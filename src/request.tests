@@ -97,12 +97,7 @@ fn dial_times(take request: Request, outlook: Outlook, history: History) -> List
   var times = List<Text>()
   for second in 0..300 {
     var orders = List<Order>()
-    request.proceed(
-      Opening { adviser: "kim", outlook },
-      history,
-      at("10:00", 1s * second),
-      edit orders,
-    )
+    request.proceed(OnDuty { name: "kim", outlook }, history, at("10:00", 1s * second), edit orders)
     for order in orders {
       if order is :dial(dial) { times.push("{dial.role.name} {second}") }
     }
@@ -135,11 +130,11 @@ test "how long a phone really took counts for more than what its owner said" {
 
 test "a call is put through only when the adviser and every party are there" {
   var request = ringing_both(), history = History.new(), orders = List<Order>()
-  free_kim = Opening { adviser: "kim", outlook: :free(at("09:00").moment) }
+  free_kim = OnDuty { name: "kim", outlook: :free(at("09:00").moment) }
   request.call_answered("out-1-1", edit history, at("10:01"))
   request.proceed(free_kim, history, at("10:01"), edit orders)
   request.call_answered("out-1-2", edit history, at("10:01", 5s))
-  request.proceed(Opening { ..free_kim, outlook: :unknown }, history, at("10:01", 5s), edit orders)
+  request.proceed(OnDuty { ..free_kim, outlook: :unknown }, history, at("10:01", 5s), edit orders)
   expect orders.is_empty()
   request.proceed(free_kim, history, at("10:01", 9s), edit orders)
   expect orders == [
@@ -158,7 +153,7 @@ test "a call is put through only when the adviser and every party are there" {
 test "a phone that took longer than its usual ring is rung for longer" {
   var history = History.new(), request = callback_for_ann([]), orders = List<Order>()
   history.note_pickup("0101", 4m)
-  free_kim = Opening { adviser: "kim", outlook: :free(at("09:00").moment) }
+  free_kim = OnDuty { name: "kim", outlook: :free(at("09:00").moment) }
   request.proceed(free_kim, history, at("10:00"), edit orders)
   expect orders[1] is :dial(dial) and dial.ring_until == at("10:08").moment
 }
@@ -167,7 +162,7 @@ test "the longer ring is only given while it fits in the agreed hours" {
   (start, until) = each(("11:51", at("11:59")), ("11:52", at("11:55", 30s)))
   var history = History.new(), request = callback_for_ann([]), orders = List<Order>()
   history.note_pickup("0101", 4m)
-  free_kim = Opening { adviser: "kim", outlook: :free(at("09:00").moment) }
+  free_kim = OnDuty { name: "kim", outlook: :free(at("09:00").moment) }
   request.proceed(free_kim, history, at(start), edit orders)
   expect orders[1] is :dial(dial) and dial.ring_until == until.moment
 }

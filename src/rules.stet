@@ -145,21 +145,26 @@ spec fn keeps_stages(before: [Request], after: [Request]) -> Bool {
   }
 }
 
-// The request at that position could have had a turn now, and hasn't got one. `kept_back` has the
-// positions of those who have to wait for a number.
-spec fn is_passed_over(at: Int, line: [Request], kept_back: Set<Size>, now: Now) -> Bool {
+// The request at that position could have had a turn now, and hasn't got one. Those at the
+// positions in `waiting_for_number` couldn't have.
+spec fn is_passed_over(at: Int, line: [Request], waiting_for_number: Set<Size>, now: Now) -> Bool {
   0 <= at < line.size
     and line[at].can_take_a_turn(now)
     and not line[at].has_turn()
-    and not kept_back.has(at)
+    and not waiting_for_number.has(at)
 }
 
 // When somebody's turn comes, nobody ahead of them is passed over, whether holding or called back.
 // The exception is a call that was already being dialed, which may pass one that isn't yet.
-spec fn go_in_order(before: [Request], after: [Request], kept_back: Set<Size>, now: Now) -> Bool {
+spec fn go_in_order(
+  before: [Request],
+  after: [Request],
+  waiting_for_number: Set<Size>,
+  now: Now,
+) -> Bool {
   every j in 0..after.size {
     every i in 0..j {
-      if after[j].has_turn() and is_passed_over(i, after, kept_back, now) {
+      if after[j].has_turn() and is_passed_over(i, after, waiting_for_number, now) {
         any was in before {
           was.place == after[j].place
             and (was.has_turn() or (was.stage is :dialing(_, _) and after[i].stage is :waiting))
@@ -177,11 +182,16 @@ spec fn was_promised(request: Request, before: [Request]) -> Bool {
 
 // If somebody's turn has come and they lose it, though they can still be reached, then nobody
 // behind them has one, except those who had been put through already.
-spec fn keep_turns(before: [Request], after: [Request], kept_back: Set<Size>, now: Now) -> Bool {
+spec fn keep_turns(
+  before: [Request],
+  after: [Request],
+  waiting_for_number: Set<Size>,
+  now: Now,
+) -> Bool {
   every j in 0..after.size {
     every i in 0..j {
       if after[j].has_turn()
-          and is_passed_over(i, after, kept_back, now)
+          and is_passed_over(i, after, waiting_for_number, now)
           and was_promised(after[i], before) {
         any was in before { was.place == after[j].place and was.stage is :talking(_, _) }
       }
@@ -190,10 +200,15 @@ spec fn keep_turns(before: [Request], after: [Request], kept_back: Set<Size>, no
 }
 
 // Nobody is passed over while a free adviser isn't set aside for anybody.
-spec fn wastes_nobody(line: [Request], advisers: Team, kept_back: Set<Size>, now: Now) -> Bool {
+spec fn wastes_nobody(
+  line: [Request],
+  advisers: Team,
+  waiting_for_number: Set<Size>,
+  now: Now,
+) -> Bool {
   every name: Text {
     if advisers.is_free(name)
-        and any at in 0..line.size { is_passed_over(at, line, kept_back, now) } {
+        and any at in 0..line.size { is_passed_over(at, line, waiting_for_number, now) } {
       any request in line { request.stage is :dialing(adviser, _) and adviser == name }
     }
   }

@@ -18,13 +18,13 @@ type Adviser {
 
 pub type Outlook = free(since: Moment) | due(at: Moment) | unknown
 
-// An adviser who is on duty.
-pub data Opening { adviser: Text, outlook: Outlook }
+// An adviser who is on duty, and when they're likely to be free.
+pub data OnDuty { name: Text, outlook: Outlook }
 
-pub spec fn has_free_first(openings: [Opening]) -> Bool {
-  every j in 0..openings.size {
+pub spec fn has_free_first(advisers: [OnDuty]) -> Bool {
+  every j in 0..advisers.size {
     every i in 0..j {
-      openings[i].outlook is :free(_) or openings[j].outlook is not :free(_)
+      advisers[i].outlook is :free(_) or advisers[j].outlook is not :free(_)
     }
   }
 }
@@ -66,7 +66,7 @@ pub fn Team.set_all_away(edit self) {
 }
 
 pub fn Team.begin_call(edit self, name: Str, now: Now) {
-  edit adviser = @advisers.get(name) else panic("an opening names an adviser of the team")
+  edit adviser = @advisers.get(name) else panic("an adviser on duty is one of the team")
   adviser.activity = :talking(now.moment)
 }
 
@@ -80,24 +80,24 @@ pub fn Team.end_call(edit self, name: Str, was_finished: Bool, now: Now) {
 
 // The advisers on duty: first the free ones, by how long they've been free, and then the others,
 // by when they're due.
-pub fn Team.openings(self, now: Now) -> List<Opening> {
-  claim result.all_distinct(opening => opening.adviser)
-  claim every opening in result { @is_on_duty(opening.adviser) }
-  claim every opening in result { (opening.outlook is :free(_)) == @is_free(opening.adviser) }
+pub fn Team.on_duty(self, now: Now) -> List<OnDuty> {
+  claim result.all_distinct(adviser => adviser.name)
+  claim every adviser in result { @is_on_duty(adviser.name) }
+  claim every adviser in result { (adviser.outlook is :free(_)) == @is_free(adviser.name) }
   claim every name: Text {
     if @is_free(name) {
-      any opening in result { opening.adviser == name }
+      any adviser in result { adviser.name == name }
     }
   }
 
   claim has_free_first(result)
 
-  var openings = List<Opening>()
+  var found = List<OnDuty>()
   for name, adviser in @advisers {
-    if adviser.outlook(now) is some(outlook) { openings.push(Opening { adviser: name, outlook }) }
+    if adviser.outlook(now) is some(outlook) { found.push(OnDuty { name, outlook }) }
   }
 
-  openings.sorted_by(opening => match opening.outlook {
+  found.sorted_by(adviser => match adviser.outlook {
     :free(since) => (0, since)
     :due(at) => (1, at)
     :unknown => (2, now.moment)

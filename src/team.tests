@@ -16,15 +16,15 @@ fn team_that_knows_kim() -> Team {
 test "a call is expected to last as long as the adviser's others, unless it overruns" {
   var team = team_that_knows_kim()
   team.begin_call("kim", at("10:00"))
-  expect team.openings(at("10:01"))[0].outlook == :due(at("10:06").moment)
-  expect team.openings(at("10:06"))[0].outlook == :unknown
+  expect team.on_duty(at("10:01"))[0].outlook == :due(at("10:06").moment)
+  expect team.on_duty(at("10:06"))[0].outlook == :unknown
 }
 
 test "once the conversation is over, only the notes are left" {
   var team = team_that_knows_kim()
   team.begin_call("kim", at("10:00"))
   team.end_call("kim", true, at("10:02"))
-  expect team.openings(at("10:02"))[0].outlook == :due(at("10:03").moment)
+  expect team.on_duty(at("10:02"))[0].outlook == :due(at("10:03").moment)
 }
 
 test "free advisers come first, then those who are due, and nobody who is away" {
@@ -35,5 +35,5 @@ test "free advisers come first, then those who are due, and nobody who is away" 
   for name in ["new", "kim", "gone"] { team.begin_call(name, at("10:00")) }
   team.set_away("gone")
   team.end_call("gone", true, at("10:01"))
-  expect team.openings(at("10:01")).map(opening => opening.adviser) == ["max", "lee", "kim", "new"]
+  expect team.on_duty(at("10:01")).map(adviser => adviser.name) == ["max", "lee", "kim", "new"]
 }

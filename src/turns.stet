@@ -1,6 +1,6 @@
 // Who gets which adviser. Nothing here can tell a caller who is holding from one who chose a
 // callback, so that choice can't cost anybody a turn.
-import ./team { Opening }
+import ./team { OnDuty }
 
 pub type Standing =
   | unreachable  // Somebody who is needed can't be rung now. The request keeps its place.
@@ -77,19 +77,19 @@ pub fn in_turn(standings: [Standing], on_duty: Size) -> List<Size> {
 
 // Trades free advisers among the turns, to give each the one that it wishes for. Where two wish for
 // the same, the earlier turn wins. Whoever had a free adviser still has one.
-pub fn grant_wishes(edit openings: [Opening], wishes: [Text?]) {
-  claim is_permutation(openings, old openings)
-  claim every turn, opening in openings {
-    (opening.outlook is :free(_)) == ((old openings)[turn].outlook is :free(_))
+pub fn grant_wishes(edit advisers: [OnDuty], wishes: [Text?]) {
+  claim is_permutation(advisers, old advisers)
+  claim every turn, adviser in advisers {
+    (adviser.outlook is :free(_)) == ((old advisers)[turn].outlook is :free(_))
   }
 
-  for turn, wish in wishes.first_items(openings.size) {
-    wished = openings.find_where(opening => opening.adviser == wish) else continue
+  for turn, wish in wishes.first_items(advisers.size) {
+    wished = advisers.find_where(adviser => adviser.name == wish) else continue
     is_taken = wished < turn and wishes[wished] == wish
     if not is_taken
-        and openings[turn].outlook is :free(_)
-        and openings[wished].outlook is :free(_) {
-      openings.swap(turn, wished)
+        and advisers[turn].outlook is :free(_)
+        and advisers[wished].outlook is :free(_) {
+      advisers.swap(turn, wished)
     }
   }
 }

@@ -1,9 +1,9 @@
-fn free(adviser: Str) -> Opening { Opening { adviser, outlook: :free(Moment.epoch()) } }
-fn busy(adviser: Str) -> Opening { Opening { adviser, outlook: :unknown } }
+fn free(name: Str) -> OnDuty { OnDuty { name, outlook: :free(Moment.epoch()) } }
+fn busy(name: Str) -> OnDuty { OnDuty { name, outlook: :unknown } }
 
-fn after_wishes(take openings: List<Opening>, wishes: List<Text?>) -> Text {
-  grant_wishes(edit openings, wishes)
-  openings.map(opening => opening.adviser).join(" ")
+fn after_wishes(take advisers: List<OnDuty>, wishes: List<Text?>) -> Text {
+  grant_wishes(edit advisers, wishes)
+  advisers.map(adviser => adviser.name).join(" ")
 }
 
 test "turns go from the front, past those who can't be reached" {
@@ -46,11 +46,9 @@ table Wish | adviser: Text? {
 
 test "each free adviser goes to the first turn that wishes for them" (a: Wish, b: Wish, c: Wish) {
   wishes: List<Text?> = [a.adviser, b.adviser, c.adviser]
-  var openings: List<Opening> = [free("kim"), free("lee"), free("max")]
-  grant_wishes(edit openings, wishes)
+  var advisers: List<OnDuty> = [free("kim"), free("lee"), free("max")]
+  grant_wishes(edit advisers, wishes)
   for name in ["kim", "lee", "max"] {
-    if wishes.find_where(wish => wish == name) is some(turn) {
-      expect openings[turn].adviser == name
-    }
+    if wishes.find_where(wish => wish == name) is some(turn) { expect advisers[turn].name == name }
   }
 }

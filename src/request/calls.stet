@@ -45,7 +45,7 @@ pub fn Request.call_ended(
   number = copy @parties[at].number()
   @forget_call(call)
   if at == 0 and edit @stage is :talking(_, conversation) { conversation.lost_number = number }
-  if is_miss and @stage is :dialing(_, _) and not @is_held_back(now) {
+  if is_miss and @stage is :dialing(_, _) and not @is_postponed(now) {
     tries.count_miss(edit @parties, at, number, @place.caller, retries, now, edit orders)
   }
 }

@@ -12,7 +12,7 @@ const leeway = 10s
 pub fn Request.can_be_gathered(self, now: Now) -> Bool {
   claim result == @is_reachable(now)
 
-  if @is_held_back(now) { return false }
+  if @is_postponed(now) { return false }
   var longest = 0s
   for at, party in @parties {
     invariant longest >= 0s
@@ -52,7 +52,7 @@ pub spec fn Request.can_take_a_turn(self, now: Now) -> Bool {
 // and otherwise each phone is rung when that should bring its owner there as the adviser is free.
 pub fn Request.proceed(
   edit self,
-  opening: Opening,
+  adviser: OnDuty,
   history: History,
   now: Now,
   edit orders: List<Order>,
@@ -60,11 +60,11 @@ pub fn Request.proceed(
   proved require @stage is not :waiting or phones.are_shared(@parties, now)
   proved require not @is_too_soon(now)
   claim not @is_too_soon(now)
-  claim if @stage is :dialing(adviser, _) { adviser == opening.adviser }
+  claim if @stage is :dialing(name, _) { name == adviser.name }
   claim if (old self).rings_in_hours(now) { @rings_in_hours(now) }
   claim if (old self).can_take_a_turn(now) {
-    @has_turn() == (opening.outlook is :free(_))
-      and if @stage is :talking(adviser, _) { adviser == opening.adviser }
+    @has_turn() == (adviser.outlook is :free(_))
+      and if @stage is :talking(name, _) { name == adviser.name }
   }
 
   claim every order in orders {
@@ -78,22 +78,22 @@ pub fn Request.proceed(
     }
   }
 
-  if opening.outlook is :free(_) and @parties.all(party => party.leg is :on_line(_)) {
-    return @connect(opening.adviser, history, now, edit orders)
+  if adviser.outlook is :free(_) and @parties.all(party => party.leg is :on_line(_)) {
+    return @connect(adviser.name, history, now, edit orders)
   }
 
   if @stage is :dialing(_, _) {
-    @set_aside(opening, edit orders)
-  } else if opening.outlook is :unknown {
+    @set_aside(adviser, edit orders)
+  } else if adviser.outlook is :unknown {
     return
   }
 
-  meeting = @meeting_time(opening.outlook, history, now)
+  meeting = @meeting_time(adviser.outlook, history, now)
   is_under_way =
     @stage is :dialing(_, _) or @parties.any(party => is_due(party, meeting, history, now))
   for at in 0..@parties.size {
-    invariant if @stage is :dialing(adviser, is_promised) {
-      adviser == opening.adviser and is_promised == (opening.outlook is :free(_))
+    invariant if @stage is :dialing(name, is_promised) {
+      name == adviser.name and is_promised == (adviser.outlook is :free(_))
     }
 
     invariant if (old self).rings_in_hours(now) { @rings_in_hours(now) }
@@ -129,7 +129,7 @@ pub fn Request.proceed(
     generous = max(needed, history.time_to_answer(party) * 2)
     length = if phones.may_dial(@parties, party, generous, now) { generous } else { needed }
     if phones.may_dial(@parties, party, length, now) {
-      @set_aside(opening, edit orders)
+      @set_aside(adviser, edit orders)
       @dial(at, length, now, edit orders)
     }
   }
@@ -163,12 +163,12 @@ fn Request.meeting_time(self, outlook: Outlook, history: History, now: Now) -> M
   meeting
 }
 
-fn Request.set_aside(edit self, opening: Opening, edit orders: List<Order>) {
-  if not (@stage is :dialing(adviser, _) and adviser == opening.adviser) {
-    orders.push(:set_aside(SetAside { caller: @place.caller, adviser: opening.adviser }))
+fn Request.set_aside(edit self, adviser: OnDuty, edit orders: List<Order>) {
+  if not (@stage is :dialing(name, _) and name == adviser.name) {
+    orders.push(:set_aside(SetAside { caller: @place.caller, adviser: adviser.name }))
   }
 
-  @stage = :dialing(opening.adviser, opening.outlook is :free(_))
+  @stage = :dialing(adviser.name, adviser.outlook is :free(_))
 }
 
 // Rings the party's number, for everybody who shares it.

@@ -10,7 +10,7 @@ pub fn Request.review(edit self, retries: Retries, now: Now, edit orders: List<O
   claim if (old self).has_turn() and @can_take_a_turn(now) { @stage == old @stage }
   claim if @stage is :waiting and @can_take_a_turn(now) { phones.are_shared(@parties, now) }
 
-  // A ring of the caller's that has run out is a miss, unless the request is held back.
+  // A ring of the caller's that has run out is a miss, unless the request is postponed.
   spec was = (old @parties)[0]
   spec has_run_out = was.leg is :ringing(ringing) and now.moment >= ringing.until
   claim if has_run_out and not (old self).is_too_soon(now) {
@@ -25,7 +25,7 @@ pub fn Request.review(edit self, retries: Retries, now: Now, edit orders: List<O
 
   // This has to come first, or a ring could count as a miss, and the caller could join a helper's
   // call.
-  if @is_held_back(now) { return @call_off_attempt(edit orders) }
+  if @is_postponed(now) { return @call_off_attempt(edit orders) }
   @give_up_on_spent_rings(retries, now, edit orders)
   @share_calls(now, edit orders)
   @call_off_if_hopeless(now, edit orders)
@@ -108,7 +108,7 @@ fn Request.call_off_if_hopeless(edit self, now: Now, edit orders: List<Order>) {
   claim if @stage is :waiting and @can_take_a_turn(now) { phones.are_shared(@parties, now) }
 
   if @stage is not :dialing(_, _) { return }
-  can_go_on = not @is_held_back(now) and @parties.all(party => match party.leg {
+  can_go_on = not @is_postponed(now) and @parties.all(party => match party.leg {
     :idle => party.may_ring_for(phones.shared_ring_length(@parties, party), now)
     :ringing(_) => party.may_ring_for(0s, now)
     :on_line(_) => true
