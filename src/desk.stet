@@ -1,5 +1,5 @@
 // The whole state of the line, and how each event changes it. Nothing here reads a clock or a pipe.
-part dispatch, numbers, calendar, rules
+part dispatch, dispatch_proof, numbers, calendar, rules
 
 import bytes { Bytes }
 import json

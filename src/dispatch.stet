@@ -18,11 +18,7 @@ fn Desk.dispatch(
   claim are_same_requests(old @line, @line) and @open_day == old @open_day
   claim follows_advisers(old @team, @team, []) and @tickets_given == old @tickets_given
   claim callers_forget_nothing(old @line, @line)
-  claim turns_are_real(orders, @line, @team)
-  claim every order in orders {
-    if order is :connect(connection) { (old @team).is_free(connection.adviser) }
-  }
-
+  claim turns_are_real(orders, @line, @team) and connect_only_the_free(orders, old @team)
   claim every request in @line { request.rings_in_hours(now) }
   claim every request in @line { request.waits_until_asked(now) }
   claim every request in @line { tries.are_counted(request.parties, policy.retries) }
@@ -38,214 +34,115 @@ fn Desk.dispatch(
     last Desk.give_way returned stopped and given == stopped
   }
 
-  for edit request in @line { request.review(policy.retries, now, edit orders) }
-
+  @review_line(policy.retries, now, edit orders)
   spec reviewed = @line
-  prove callers_forget_nothing(old @line, reviewed)
-  prove reviewed.size == old @line.size and every at, request in reviewed {
-    request.stage == (old @line)[at].stage
-      or (request.stage is :waiting and (old @line)[at].stage is :dialing(_, _))
-  }
-
-  prove every at, request in reviewed {
-    if (old @line)[at].stage is :dialing(_, true) and request.can_take_a_turn(now) {
-      request.stage is :dialing(_, true)
-    }
-  }
-
-  prove every request in reviewed {
-    if request.stage is :waiting and request.can_take_a_turn(now) {
-      phones.are_shared(request.parties, now)
-    }
-  }
-
   stopped = @give_way(reserved_before, edit orders)
   waiting_for_number = @find_waiting_for_number(stopped, now)
   spec settled = @line
-  prove every at, request in settled { waiting_for_number.has(at) or request == reviewed[at] }
-  prove every request in settled {
-    request.rings_in_hours(now) and request.waits_until_asked(now)
-  }
-
-  prove every at, request in settled {
-    if request.stage is :waiting
-        and request.can_take_a_turn(now)
-        and not waiting_for_number.has(at) {
-      phones.are_shared(request.parties, now)
-    }
-  }
-
   @give_turns(waiting_for_number, now, edit orders)
+
   proof numbers_stay_apart(orders, settled, @line, waiting_for_number, now)
+  proof places_are_respected(old @line, reviewed, settled, @line, waiting_for_number, now)
   prove every at, request in @line { tries.are_counted(request.parties, policy.retries) } by {
     tries.stay_counted(request.parties, reviewed[at].parties, policy.retries)
   }
-
-  prove every at in 0..@line.size {
-    if is_passed_over(at, @line, waiting_for_number, now)
-        and (old @line)[at].stage is :dialing(_, true) {
-      settled[at].stage is :dialing(_, true)
-    }
-  }
-
-  prove go_in_order(old @line, @line, waiting_for_number, now)
-  prove keep_turns(old @line, @line, waiting_for_number, now)
 }
 
-// Gives the advisers to those who can be reached, except the positions that are
-// `waiting_for_number`.
-fn Desk.give_turns(edit self, waiting_for_number: Set<Size>, now: Now, edit orders: List<Order>) {
+fn Desk.review_line(edit self, retries: Retries, now: Now, edit orders: List<Order>) {
   proved require are_quiet(orders)
-  proved require every request in @line {
-    request.rings_in_hours(now) and request.waits_until_asked(now)
-  }
+  claim are_quiet(orders) and identical(self, Desk { ..old self, line: @line })
+  claim are_same_requests(old @line, @line) and callers_forget_nothing(old @line, @line)
+  claim only_end_attempts(old @line, @line, now) and are_ready_for_turns(@line, Set(), now)
+  claim every request in @line { tries.are_counted(request.parties, retries) }
 
-  proved require every at, request in @line {
-    if waiting_for_number.has(at) {
-      request.stage is :waiting
-    } else if request.stage is :waiting and request.can_take_a_turn(now) {
-      phones.are_shared(request.parties, now)
-    } else {
-      true
-    }
-  }
+  for edit request in @line { request.review(retries, now, edit orders) }
+}
 
+// Gives the advisers to those who can be reached, except the positions in `waiting_for_number`.
+fn Desk.give_turns(edit self, waiting_for_number: Set<Size>, now: Now, edit orders: List<Order>) {
+  proved require are_quiet(orders) and are_ready_for_turns(@line, waiting_for_number, now)
   claim are_borne_out(orders, @line, now)
   claim have_own_advisers(@line, @team)
   claim are_same_requests(old @line, @line) and @open_day == old @open_day
   claim follows_advisers(old @team, @team, []) and @tickets_given == old @tickets_given
   claim leaves_tries_untouched(old @line, @line)
-  claim turns_are_real(orders, @line, @team)
-  claim every order in orders {
-    if order is :connect(connection) { (old @team).is_free(connection.adviser) }
+  claim turns_are_real(orders, @line, @team) and connect_only_the_free(orders, old @team)
+  claim every request in @line {
+    request.rings_in_hours(now) and request.waits_until_asked(now)
   }
 
-  claim every request in @line { request.rings_in_hours(now) }
-  claim every request in @line { request.waits_until_asked(now) }
   claim take_only_their_own(old @line, @line, waiting_for_number, now)
   claim dial_only_new_numbers(orders, old @line, @line)
-  claim every at in 0..@line.size {
-    if is_passed_over(at, @line, waiting_for_number, now) { (old @line)[at].can_take_a_turn(now) }
-  }
-
-  claim every j in 0..@line.size {
-    every i in 0..j {
-      if @line[j].has_turn()
-          and not (old @line)[j].has_turn()
-          and is_passed_over(i, @line, waiting_for_number, now) {
-        (old @line)[j].stage is :dialing(_, _) and @line[i].stage is :waiting
-      }
-    }
-  }
-
-  claim every j in 0..@line.size {
-    every i in 0..j {
-      if @line[j].has_turn()
-          and is_passed_over(i, @line, waiting_for_number, now)
-          and (old @line)[i].stage is :dialing(_, true) {
-        (old @line)[j].stage is :talking(_, _)
-      }
-    }
-  }
-
+  claim pass_over_fairly(old @line, @line, waiting_for_number, now)
   claim if @open_day is not none { wastes_nobody(@line, @team, waiting_for_number, now) }
 
   standings = @standings(waiting_for_number, now)
   var advisers = @team.on_duty(now)
-  var in_turn = turns.in_turn(standings, advisers.size)
-  in_turn.truncate(advisers.size)
+  in_turn = turns.with_an_adviser(standings, advisers.size)
+  @grant_preferences(edit advisers, in_turn)
+  obstacles = @obstacles(standings, waiting_for_number, in_turn, advisers)
+  @leave_the_rest_waiting(in_turn, obstacles, edit orders)
+  @serve(in_turn, advisers, now, edit orders)
 
-  // What the order of turns still says, now that the last of them may have been cut.
-  prove every turn, at in in_turn {
-    every ahead in 0..at {
-      if standings[ahead] is :promised
-          or (standings[ahead] is :dialed and standings[at] is not :promised) {
-        in_turn[..turn].has(ahead)
-      }
-    }
-  }
+  proof turns_are_fair(old @line, @line, standings, in_turn, advisers, waiting_for_number, now)
+  proof no_adviser_is_left_over(
+    old @line,
+    @line,
+    standings,
+    in_turn,
+    advisers,
+    waiting_for_number,
+    now,
+  )
+}
 
-  prove every turn, at in in_turn {
-    every ahead in 0..at {
-      if standings[at] is :waiting and standings[ahead] is not :unreachable {
-        in_turn[..turn].has(ahead)
-      }
-    }
-  }
+// Trades the free advisers among the turns. A request stays with the adviser who is set aside for
+// it, unless the one who helped before is free. That wish is the stronger because it's granted
+// last.
+fn Desk.grant_preferences(self, edit advisers: [OnDuty], in_turn: [Size]) {
+  proved require are_on_duty(advisers, @team)
+  claim are_on_duty(advisers, @team)
 
-  // A request stays with the adviser who is set aside for it, unless the one who helped before is
-  // free. The second wish is the stronger because it's granted last.
   turns.grant_wishes(edit advisers, in_turn.map(at => @line[at].adviser_set_aside()))
   turns.grant_wishes(
     edit advisers,
     in_turn.map(at => @history.last_adviser(@line[at].place.caller)),
   )
+}
 
-  prove team.has_free_first(advisers)
-  prove every adviser in advisers { (adviser.outlook is :free(_)) == @team.is_free(adviser.name) }
-
-  prove every name: Text {
-    if @team.is_free(name) {
-      any adviser in advisers { adviser.name == name }
+// Calls off each attempt that has no turn, which only happens when an adviser has gone away, and
+// tells whoever would be holding in vain.
+fn Desk.leave_the_rest_waiting(
+  edit self,
+  in_turn: [Size],
+  obstacles: [Obstacle?],
+  edit orders: List<Order>,
+) {
+  proved require are_quiet(orders)
+  claim are_quiet(orders) and identical(self, Desk { ..old self, line: @line })
+  claim are_same_requests(old @line, @line) and leaves_tries_untouched(old @line, @line)
+  claim every at, request in @line {
+    if in_turn.has(at) {
+      stands_still(request, (old @line)[at])
+    } else {
+      is_left_out(request, (old @line)[at])
     }
   }
 
-  prove advisers.all_distinct(adviser => adviser.name)
-
-  obstacles = @obstacles(standings, waiting_for_number, in_turn, advisers)
   for at in 0..@line.size {
     invariant every i, request in @line {
-      (request.stage == (old @line)[i].stage and request.parties == (old @line)[i].parties)
-        or (request.stage is :waiting
-          and (old @line)[i].stage is :dialing(_, _)
-          and phones.have_only_hung_up(request.parties, (old @line)[i].parties)
-          and not in_turn.has(i))
+      if i >= at or in_turn.has(i) {
+        stands_still(request, (old @line)[i])
+      } else {
+        is_left_out(request, (old @line)[i])
+      }
     }
 
-    // A call that's being dialed is only left out when an adviser has gone away.
     if @line[at].stage is :dialing(_, _) and not in_turn.has(at) {
       @line[at].call_off_attempt(edit orders)
     }
 
     @line[at].explain(obstacles[at], edit orders)
-  }
-
-  @serve(in_turn, advisers, now, edit orders)
-  prove every at in 0..@line.size {
-    if is_passed_over(at, @line, waiting_for_number, now) { (old @line)[at].can_take_a_turn(now) }
-  }
-
-  prove every turn, at in in_turn {
-    if @line[at].has_turn() {
-      every earlier in in_turn[..turn] { @line[earlier].has_turn() }
-    }
-  }
-
-  prove every at, request in @line {
-    if request.stage is :dialing(_, _) { in_turn.has(at) }
-  }
-
-  prove every j in in_turn {
-    every i in 0..j {
-      if @line[j].has_turn()
-          and standings[j] is not :promised
-          and is_passed_over(i, @line, waiting_for_number, now) {
-        standings[j] is :dialed and not in_turn.has(i)
-      }
-    }
-  }
-
-  // If somebody is passed over while the line is open, every free adviser was given to a turn.
-  prove if @open_day is not none
-      and any at in 0..@line.size { is_passed_over(at, @line, waiting_for_number, now) } {
-    every turn, adviser in advisers { adviser.outlook is not :free(_) or turn < in_turn.size }
-  }
-
-  // Whoever was promised an adviser gets one before anybody behind them.
-  prove every turn, j in in_turn {
-    every i in 0..j {
-      if (old @line)[i].stage is :dialing(_, true) { in_turn[..turn].has(i) }
-    }
   }
 }
 
@@ -274,11 +171,7 @@ fn Desk.obstacles(
   })
 }
 
-spec fn is_served(request: Request, adviser: OnDuty) -> Bool {
-  request.has_turn() == (adviser.outlook is :free(_))
-    and if request.stage is :dialing(name, _) | :talking(name, _) { name == adviser.name }
-}
-
+// Moves on each request that has a turn, with the adviser at the same position.
 fn Desk.serve(edit self, in_turn: [Size], advisers: [OnDuty], now: Now, edit orders: List<Order>) {
   proved require in_turn.size <= advisers.size
   proved require every adviser in advisers { @team.is_on_duty(adviser.name) }
@@ -368,23 +261,8 @@ fn Desk.standings(self, waiting_for_number: Set<Size>, now: Now) -> List<Standin
     if waiting_for_number.has(at) { request.stage is :waiting }
   }
 
-  claim result.size == @line.size
-  claim every at, request in @line {
-    (result[at] is :dialed | :promised) == (request.stage is :dialing(_, _))
-      and (result[at] is not :promised or request.has_turn())
-      and (result[at] is :unreachable
-        or (request.can_take_a_turn(now) and not waiting_for_number.has(at)))
-  }
-
-  claim every at, request in @line {
-    if request.can_take_a_turn(now)
-        and not waiting_for_number.has(at)
-        and result[at] is :unreachable {
-      @open_day is none and every later in at..result.size { result[later] is :unreachable }
-    }
-  }
-
-  claim keeps_first_promises(result, @line)
+  claim stand_as(@line, result, waiting_for_number, now)
+  claim if @open_day is not none { all_take_part(@line, result, waiting_for_number, now) }
 
   // If advisers who were promised have gone, those who are left go to the earliest promises.
   var promises = @line.count(request => {
@@ -421,16 +299,6 @@ fn Desk.standings(self, waiting_for_number: Set<Size>, now: Now) -> List<Standin
   }
 
   standings
-}
-
-spec fn keeps_first_promises(standings: [Standing], line: [Request]) -> Bool {
-  standings.size <= line.size and every j in 0..standings.size {
-    every i in 0..j {
-      if standings[j] is :promised and line[i].stage is :dialing(_, true) {
-        standings[i] is :promised
-      }
-    }
-  }
 }
 
 fn standing(request: Request, can_keep_promise: Bool, now: Now) -> Standing {

@@ -6,7 +6,7 @@ pub type Standing =
   | unreachable  // Somebody who is needed can't be rung now. The request keeps its place.
   | waiting
   | dialed    // Phones have been rung, so it has to keep an adviser, though not a certain one.
-  | promised  // The same, and its turn has come: a free adviser is waiting for it.
+  | promised  // Phones have been rung, and its turn has come: a free adviser is waiting for it.
 
 // Takes the line's standings from front to back, and returns the positions of those who get an
 // adviser. The first gets the one who is free soonest, and so on.
@@ -73,6 +73,48 @@ pub fn in_turn(standings: [Standing], on_duty: Size) -> List<Size> {
   }
 
   turns
+}
+
+// The turns that there are advisers for. Some who are being dialed lose theirs if one has gone
+// away.
+pub fn with_an_adviser(standings: [Standing], on_duty: Size) -> List<Size> {
+  claim result.size <= on_duty and leave_nobody_out(result, standings, on_duty)
+  claim are_in_order(result, standings)
+
+  var turns = in_turn(standings, on_duty)
+  turns.truncate(on_duty)
+  turns
+}
+
+// Everybody who can be reached has a turn, unless the advisers have run out.
+pub spec fn leave_nobody_out(turns: [Size], standings: [Standing], on_duty: Int) -> Bool {
+  turns.size >= on_duty
+    or every at, standing in standings { standing is :unreachable or turns.has(at) }
+}
+
+// Each turn is for a different place that can be reached, and comes after those of the earlier
+// places that it has to follow. Among those who get a turn, only a promise puts a later place
+// first.
+pub spec fn are_in_order(turns: [Size], standings: [Standing]) -> Bool {
+  every turn, at in turns {
+    at < standings.size
+      and standings[at] is not :unreachable
+      and not turns[..turn].has(at)
+      and (every ahead in 0..at {
+        if must_follow(standings[at], standings[ahead]) { turns[..turn].has(ahead) }
+      })
+      and every later in turns[turn..] { later >= at or standings[at] is :promised }
+  }
+}
+
+// A later place only has a turn without an earlier one's coming first if it has got further.
+spec fn must_follow(later: Standing, earlier: Standing) -> Bool {
+  match earlier {
+    :unreachable => false
+    :waiting => later is :waiting
+    :dialed => later is not :promised
+    :promised => true
+  }
 }
 
 // Trades free advisers among the turns, to give each the one that it wishes for. Where two wish for
