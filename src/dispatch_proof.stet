@@ -108,7 +108,14 @@ spec fn stands_still(request: Request, was: Request) -> Bool {
     and request.not_before == was.not_before
 }
 
-// It has no attempt, and at most the one that it had has been called off.
+// The request's attempt has been called off, and nothing else has happened to its parties.
+spec fn has_given_way(request: Request, was: Request) -> Bool {
+  was.stage is :dialing(_, _)
+    and request.stage is :waiting
+    and phones.have_only_hung_up(request.parties, was.parties)
+}
+
+// The request got no turn, so any attempt that it had has been called off.
 spec fn is_left_out(request: Request, was: Request) -> Bool {
   if was.stage is :dialing(_, _) { has_given_way(request, was) } else { stands_still(request, was) }
 }
@@ -253,4 +260,63 @@ proof fn places_are_respected(
       settled[at].stage is :dialing(_, true)
     }
   }
+}
+
+// Whichever of those who needn't wait for a number get an adviser, none will dial another's number.
+spec fn may_all_dial(line: [Request], waiting_for_number: Set<Size>, now: Now) -> Bool {
+  opaque
+  every i in 0..line.size {
+    every j, other in line {
+      every number: Text {
+        if i != j and is_to_dial(i, number, line, waiting_for_number, now) {
+          not other.is_using(number) and not is_to_dial(j, number, line, waiting_for_number, now)
+        }
+      }
+    }
+  }
+}
+
+// Since `before`, only those who could dial have begun to, and on the numbers that they had.
+spec fn take_only_their_own(
+  before: [Request],
+  after: [Request],
+  waiting_for_number: Set<Size>,
+  now: Now,
+) -> Bool {
+  opaque
+  after.size == before.size and every at, request in after {
+    every number: Text {
+      (if request.is_using(number) {
+        before[at].is_using(number) or is_to_dial(at, number, before, waiting_for_number, now)
+      })
+        and if request.stage is :dialing(_, _) and request.has_to_dial(number) {
+          is_to_dial(at, number, before, waiting_for_number, now)
+        }
+    }
+  }
+}
+
+spec fn dial_only_new_numbers(given: [Order], before: [Request], after: [Request]) -> Bool {
+  every order in given {
+    if order is :dial(dial) {
+      any at, request in after {
+        request.place.caller == dial.caller
+          and at < before.size
+          and not before[at].is_using(dial.phone)
+      }
+    }
+  }
+}
+
+proof fn numbers_stay_apart(
+  given: [Order],
+  before: [Request],
+  after: [Request],
+  waiting_for_number: Set<Size>,
+  now: Now,
+) {
+  require may_all_dial(before, waiting_for_number, now)
+    and take_only_their_own(before, after, waiting_for_number, now)
+  require dial_only_new_numbers(given, before, after)
+  claim are_numbers_apart(after) and dial_nobody_elses(given, after)
 }

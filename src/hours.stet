@@ -103,7 +103,8 @@ pub spec fn is_agreed_for(hours: [Window], start: Int, seconds: Int) -> Bool {
   every second in start..=start + seconds { is_agreed(hours, second) }
 }
 
-// The same, from now until a moment. If the clocks change before then, it goes by what they show.
+// Each second is agreed, from now until a moment. If the clocks change before then, it goes by what
+// they show.
 pub spec fn is_agreed_until(hours: [Window], now: Now, until: Moment) -> Bool {
   seconds = until.seconds() - now.moment.seconds()
   if now.next_change is some(change) and seconds >= change.seconds_away {
@@ -140,7 +141,7 @@ pub fn cover_for(hours: [Window], start: Int, seconds: Int) -> Bool {
   true
 }
 
-// The same, from now until a moment, even if the clocks change in between.
+// Whether the hours last without a break from now until a moment, even if the clocks change.
 pub fn cover_until(hours: [Window], now: Now, until: Moment) -> Bool {
   claim if result { is_agreed(hours, now.second) }
   claim if until >= now.moment { result == is_agreed_until(hours, now, until) }

@@ -2,7 +2,7 @@
 // one for a captioner alone doesn't count, since a captioning service has many lines.
 part of desk
 
-// Those that are ringing or answered.
+// The numbers that are ringing or answered.
 fn Desk.numbers_in_use(self) -> Set<Text> {
   claim every number: Text {
     result.has(number) == any request in @line { request.is_using(number) }
@@ -44,6 +44,7 @@ fn Desk.reserved_numbers(self, reserved_before: Map<Text, Size> = Map()) -> Map<
   reserved
 }
 
+// The numbers that are in use or reserved.
 fn Desk.taken_numbers(self) -> Set<Text> {
   claim every number: Text {
     result.has(number) == any request in @line { request.has_taken(number) }
@@ -161,99 +162,4 @@ fn Desk.find_waiting_for_number(self, stopped: Set<Size>, now: Now) -> Set<Size>
   }
 
   waiting_for_number
-}
-
-spec fn has_given_way(request: Request, was: Request) -> Bool {
-  was.stage is :dialing(_, _)
-    and request.stage is :waiting
-    and phones.have_only_hung_up(request.parties, was.parties)
-}
-
-spec fn has_clash(at: Int, line: [Request]) -> Bool {
-  0 <= at < line.size and any number: Text {
-    line[at].has_to_dial(number) and any i, other in line {
-      other.is_using(number) or (i != at and other.has_taken(number))
-    }
-  }
-}
-
-// The request at that position would dial the number, if it had an adviser.
-spec fn is_to_dial(
-  at: Int,
-  number: Str,
-  line: [Request],
-  waiting_for_number: Set<Size>,
-  now: Now,
-) -> Bool {
-  0 <= at < line.size
-    and line[at].can_take_a_turn(now)
-    and not waiting_for_number.has(at)
-    and line[at].has_to_dial(number)
-}
-
-spec fn has_to_wait(at: Int, line: [Request], waiting_for_number: Set<Size>, now: Now) -> Bool {
-  0 <= at < line.size and any number: Text {
-    line[at].has_to_dial(number) and any i, other in line {
-      other.has_taken(number) or (i < at and is_to_dial(i, number, line, waiting_for_number, now))
-    }
-  }
-}
-
-// Whichever of those who needn't wait for a number get an adviser, none will dial another's number.
-spec fn may_all_dial(line: [Request], waiting_for_number: Set<Size>, now: Now) -> Bool {
-  opaque
-  every i in 0..line.size {
-    every j, other in line {
-      every number: Text {
-        if i != j and is_to_dial(i, number, line, waiting_for_number, now) {
-          not other.is_using(number) and not is_to_dial(j, number, line, waiting_for_number, now)
-        }
-      }
-    }
-  }
-}
-
-// Since `before`, only those who could dial have begun to, and on the numbers that they had.
-spec fn take_only_their_own(
-  before: [Request],
-  after: [Request],
-  waiting_for_number: Set<Size>,
-  now: Now,
-) -> Bool {
-  opaque
-  after.size == before.size and every at, request in after {
-    every number: Text {
-      (if request.is_using(number) {
-        before[at].is_using(number) or is_to_dial(at, number, before, waiting_for_number, now)
-      })
-        and if request.stage is :dialing(_, _) and request.has_to_dial(number) {
-          is_to_dial(at, number, before, waiting_for_number, now)
-        }
-    }
-  }
-}
-
-spec fn dial_only_new_numbers(given: [Order], before: [Request], after: [Request]) -> Bool {
-  every order in given {
-    if order is :dial(dial) {
-      any at, request in after {
-        request.place.caller == dial.caller
-          and at < before.size
-          and not before[at].is_using(dial.phone)
-      }
-    }
-  }
-}
-
-proof fn numbers_stay_apart(
-  given: [Order],
-  before: [Request],
-  after: [Request],
-  waiting_for_number: Set<Size>,
-  now: Now,
-) {
-  require may_all_dial(before, waiting_for_number, now)
-    and take_only_their_own(before, after, waiting_for_number, now)
-  require dial_only_new_numbers(given, before, after)
-  claim are_numbers_apart(after) and dial_nobody_elses(given, after)
 }

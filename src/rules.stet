@@ -1,4 +1,6 @@
-// The rules in NOTES.md, in the words that the desk's claims use. None of this is ever run.
+// The rules about the whole line, in the words that the desk's claims use. Their terms for a single
+// request are spec functions beside its code, and those for misses are in tries.stet. None of this
+// is ever run.
 part of desk
 
 spec fn dismisses(event: Event, caller: Str) -> Bool {
@@ -118,6 +120,7 @@ spec fn is_silent(line: [Request]) -> Bool {
   every request in line { request.stage is not :dialing(_, _) }
 }
 
+// Whoever has an adviser had the same one, at the same stage, before.
 spec fn gives_no_turn(before: [Request], after: [Request]) -> Bool {
   every request in after {
     request.stage is :waiting or any was in before {
@@ -135,7 +138,7 @@ spec fn ends_no_attempt(before: [Request], after: [Request]) -> Bool {
   }
 }
 
-// Both of those, where nobody has left the line.
+// Nobody has left the line, been given a turn or had an attempt ended.
 spec fn keeps_stages(before: [Request], after: [Request]) -> Bool {
   every at, request in after {
     (request.stage is :waiting and not (at < before.size and before[at].stage is :dialing(_, _)))
@@ -214,6 +217,40 @@ spec fn wastes_nobody(
   }
 }
 
+// Who may be made to wait for a number: somebody who has to dial one that another request has
+// taken, or that an earlier place is about to dial.
+spec fn has_to_wait(at: Int, line: [Request], waiting_for_number: Set<Size>, now: Now) -> Bool {
+  0 <= at < line.size and any number: Text {
+    line[at].has_to_dial(number) and any i, other in line {
+      other.has_taken(number) or (i < at and is_to_dial(i, number, line, waiting_for_number, now))
+    }
+  }
+}
+
+// The request at that position would dial the number, if it had an adviser.
+spec fn is_to_dial(
+  at: Int,
+  number: Str,
+  line: [Request],
+  waiting_for_number: Set<Size>,
+  now: Now,
+) -> Bool {
+  0 <= at < line.size
+    and line[at].can_take_a_turn(now)
+    and not waiting_for_number.has(at)
+    and line[at].has_to_dial(number)
+}
+
+// Whose attempt may be called off over a number: somebody who has to dial one that's in use, or
+// that's yet to be dialed in another attempt.
+spec fn has_clash(at: Int, line: [Request]) -> Bool {
+  0 <= at < line.size and any number: Text {
+    line[at].has_to_dial(number) and any i, other in line {
+      other.is_using(number) or (i != at and other.has_taken(number))
+    }
+  }
+}
+
 // No number that's yet to be dialed in an attempt is another request's too.
 spec fn are_numbers_apart(line: [Request]) -> Bool {
   opaque
@@ -228,7 +265,7 @@ spec fn are_numbers_apart(line: [Request]) -> Bool {
   }
 }
 
-// Nor is one that has just been dialed, unless it's for a captioner alone.
+// No number that has just been dialed is another request's too, unless it's for a captioner alone.
 spec fn dial_nobody_elses(given: [Order], line: [Request]) -> Bool {
   opaque
   every order in given {
@@ -325,6 +362,7 @@ spec fn follows_news(before: [Request], after: [Request], accepted: [Event]) -> 
     }
 }
 
+// The line opens in this step, which starts a new day of tries.
 spec fn Desk.is_opening(self, policy: Policy, now: Now) -> Bool {
   hours.is_agreed([policy.open], now.second) and @open_day != now.date
 }

@@ -32,7 +32,8 @@ pub fn in_turn(standings: [Standing], on_duty: Size) -> List<Size> {
     }
   }
 
-  // Even then, only a promise puts them before an earlier place, and only if that has none.
+  // Among those who get a turn, only a promise puts a later place first, and only if the earlier
+  // one has none.
   claim every turn, at in result {
     every later in result[turn..] {
       later >= at or (standings[at] is :promised and standings[later] is not :promised)
