@@ -1,129 +1,239 @@
 # Patient Callback Line
 
-A worker for a hearing aid support line. It keeps live callers and callback requests in one line,
-predicts when each adviser will finish, and rings the caller, their relative and their captioner so
-that they all reach the phone just after an adviser is free. It prefers the adviser who helped
-before, retries missed calls within agreed hours, and reports at closing.
+This program runs the queue of a hearing aid support line. Many of its callers need a long time to
+reach the phone, and some need a relative or a captioner on the call. So it lets them hang up without
+losing their place. It predicts when each adviser will finish, and rings everybody who is needed so
+that they reach the phone just after an adviser is free. It prefers the adviser who helped before,
+tries missed calls again within agreed hours, and reports at closing.
 
-## Running it
+The program doesn't make calls itself. A phone switch tells it what has happened, and it tells the
+switch what to do.
 
-`stet build` writes `tmp/main`. The phone switch sends it events on standard input and reads orders
-from standard output, one JSON object to a line. Here Ann asks for a callback before Bob calls, so
-Kim is kept for her while Bob holds:
+## Try it
+
+Run `stet build`, which writes the program to `tmp/main`. Then paste this into a shell, where it
+plays the switch. Ann asks for a callback, Bob calls and holds, and Cy asks for a callback on a
+distant date. The adviser Kim comes free, and two seconds later Ann picks up.
 
 ```sh
+folder=$(mktemp -d)
 {
   echo '{"event":"callback","caller":"ann","phone":"0101","hours":["00:00-24:00"],"answer_seconds":90}'
   echo '{"event":"call","caller":"bob","call":"c1"}'
+  echo '{"event":"callback","caller":"cy","phone":"0303","hours":["2099-03-05 14:00-16:00"]}'
   echo '{"event":"free","adviser":"kim"}'
   sleep 2
   echo '{"event":"answered","call":"out-1-1"}'
-} | tmp/main run "$(mktemp -d)"
+} | tmp/main run "$folder"
 ```
 
-- `run FOLDER` works until its input ends or it gets a signal, and keeps the line in FOLDER. Its
-  options are `--open 09:00-17:00` (all day by default), `--tries 3` for each phone in a day, and
-  `--retry-after 10m`. `--open` may have weekdays, as in `"Mon-Fri 09:00-17:00"`, but no date. On
-  other days the line stays closed, and makes no closing report. All days and times are in the
-  machine's time zone, or in `TZ`.
-- `report FOLDER` prints the last closing report and how things stand now, even while a worker runs.
-  It judges who can be rung by the last worker's opening hours.
+Ann was first, so Kim is kept for her while Bob holds. This comes back, with your own date and time.
+The last line is cut short here.
 
-It exits with 1 if it can't read, save or write, and with 2 for a wrong option. After a signal, it
-ends by that signal. A worker whose folder has been moved, removed or replaced saves nothing more and
-gives no more orders. When it would next save, even after a signal, it says why and exits with 1.
+```json
+{"order":"queued","caller":"ann","ticket":1,"ahead":0,"earliest":"2027-01-09 06:52"}
+{"order":"queued","caller":"bob","ticket":2,"ahead":1}
+{"order":"queued","caller":"cy","ticket":3,"ahead":2,"earliest":"2099-03-05 14:00"}
+{"order":"set_aside","caller":"ann","adviser":"kim"}
+{"order":"dial","call":"out-1-1","phone":"0101","role":"caller","caller":"ann","adviser":"kim","ring_until":"2027-01-09T06:56:16.777073Z"}
+{"order":"connect","caller":"ann","adviser":"kim","calls":["out-1-1"],"kind":"callback","waited_seconds":2,"held_seconds":0}
+{"order":"report","date":"2027-01-09","is_final":false,"tally":{…},"holding":1,"hung_up":0,"owed":[{"caller":"cy",…}]}
+```
+
+The line is saved in the folder, and you can ask how it stands:
+
+```sh
+tmp/main report "$folder"
+```
+
+```text
+Report for 2027-01-09, so far
+                       calls  mean wait  longest
+Connected live             0          -        -
+Connected by callback      1      0m02s    0m02s
+  after picking up         1      0m00s    0m00s
+Same adviser as before: 0 of 0
+Phones dialed: 1, of which missed: 0
+Still holding: 0
+Hung up without a callback: 1
+Callbacks still owed: 1
+ticket  caller  phone  helpers  misses  earliest          hours
+     3  cy      0303         0       0  2099-03-05 14:00  2099-03-05 14:00-16:00
+```
+
+Bob counts as having hung up, because the program has stopped and can't know that he's still there.
+
+## The words used here
+
+- The **worker** is this program while it runs. The switch sends it **events**, and it gives the
+  switch **orders**.
+- A **step** is one round of the worker's, in which it takes in the events that have come, looks at
+  the clock and gives orders. It takes one whenever events come, and otherwise every second.
+- A **request** is one caller's place in line, whether they're holding or waiting to be called back.
+  A callback is **owed** from when it's accepted until the caller is helped or cancels.
+- A **helper** is a relative or a captioner whom the caller needs on the call. A request's
+  **parties** are its caller and their helpers.
+- An **attempt** is the ringing of a request's phones, with an adviser **set aside** for it. It may
+  begin while that adviser is still busy. It ends when the caller is **put through** to the adviser,
+  or when it's **called off**.
+- A request has its **turn** when it's put through, or a free adviser is waiting while its phones ring.
+- A **miss** is a call of ours that somebody didn't come to, or didn't stay on. Each uses up one of
+  that phone's **tries** for the day.
+- A **drop** is a call of ours to the caller that has ended by the time that the switch says the
+  conversation was cut off.
+
+## Commands
+
+`tmp/main run FOLDER` starts a worker, which keeps the line in FOLDER. It reads events from standard
+input and writes orders to standard output, until its input ends or it gets a signal.
+
+| Option | Default | Meaning |
+|-|-|-|
+| `--open` | all day | These are the line's opening hours, such as `09:00-17:00` or `"Mon-Fri 09:00-17:00"`. They can't have a date. On other days the line stays closed, and makes no closing report. |
+| `--tries` | `3` | Each phone may be missed this often in a day. |
+| `--retry-after` | `10m` | Somebody who misses a call isn't rung again for this long. |
+
+`tmp/main report FOLDER` prints the last closing report and how things stand now, even while a worker
+runs. It judges who can be rung by the last worker's opening hours.
+
+All days and times are in the machine's time zone, or in `TZ`. The program exits with 1 if it can't
+read, save or write, and with 2 for a wrong option. After a signal, it ends by that signal. A worker
+whose folder has been moved, removed or replaced saves nothing more and gives no more orders. When it
+would next save, even after a signal, it says why and exits with 1.
+
+## Connecting a switch
+
+Each event and each order is one JSON object on a line of its own.
+
+### What the switch has to do
+
+While a worker runs:
+- Give each caller one lasting id, and each incoming call an id that doesn't begin with `out-`.
+- Send `ended` whenever a call ends, including the one on which a caller agreed to a callback.
+- Act on every order, and never let a phone ring after its `ring_until`.
+- After each `connect`, send `helped` or `cut_off`, and then `free` when the adviser is ready again.
+- If the caller has gone, send `ended` before `cut_off`, or they're taken to be still holding. If an
+  answering machine picked up, end that call first, or it isn't counted as a drop.
+- After `ask_hours`, ask the caller for other hours.
+
+When a new worker starts:
+1. Act on all the orders that the last worker wrote. In case they were lost, the new one repeats the
+   `hang_up` and `release` orders of that worker's last step, but no others.
+2. Repeat, in their first order, every `callback`, `postpone` and `cancel` that got no `queued`,
+   `canceled` or `refused`. Each is taken like any other event. So a `cancel` that had been saved is
+   refused the second time, and a `callback` that's repeated before it gets a new ticket.
+3. Send `call` for everyone who is holding, and then `free` for each adviser who is ready.
+4. Answer each `ask_outcome` with `helped` or `cut_off` once that conversation is over. If its
+   `connect` never came, send `cut_off`.
+5. A `postpone` is refused while its caller is on record as being with an adviser, so send it again
+   after their `cut_off`.
+6. That `cut_off` hangs up the calls that we dialed for the old conversation, but not one that the
+   caller made. Either end that call, or send `call` with the same id, before or after the `cut_off`,
+   so that they go on holding.
+
+### Events
 
 | `event` | Fields | Meaning |
 |-|-|-|
-| `call` | `caller`, `call`, optional `helpers` | Somebody is holding. `caller` is their lasting id, and `call` is the switch's id for this call. |
-| `callback` | `caller`, `phone`, `hours`, optional `other_phone`, `answer_seconds`, `helpers` and `not_before` | They've agreed to be called back. Send `ended` when they hang up. |
-| `postpone` | `caller`, `not_before` | Sets that time alone. It's refused unless they're owed a callback and aren't with an adviser. |
+| `call` | `caller`, `call`, optional `helpers` | Somebody has called, and is holding. `caller` is their id, and `call` is the call's. |
+| `callback` | `caller`, `phone`, `hours`, optional `other_phone`, `answer_seconds`, `helpers` and `not_before` | They've agreed to be called back. |
+| `postpone` | `caller`, `not_before` | They don't want the callback before that time. It's refused unless they're owed one and aren't with an adviser. |
 | `cancel` | `caller` | They no longer need help. |
-| `answered` | `call` | A dialed phone was picked up. |
+| `answered` | `call` | A phone that we dialed was picked up. If the worker has no such call, it orders `hang_up`. |
 | `ended` | `call` | A call was hung up, was busy or failed. |
 | `helped` | `caller` | The conversation is over, and the adviser is writing notes. |
-| `cut_off` | `caller` | The conversation never began, or broke off. They go on holding at their place, so send `ended` first if they've gone. |
-| `free`, `away` | `adviser` | An adviser is ready for a caller, or takes no more for now. |
+| `cut_off` | `caller` | The conversation never began, or broke off. The caller goes back to their place. |
+| `free` | `adviser` | An adviser is ready for a caller. |
+| `away` | `adviser` | An adviser takes no more callers for now. |
 
-An entry in `hours` is for every day, as `09:00-12:00` is, or begins with a weekday, a range of them
-or a date: `Tue 14:00-16:00`, `Sat-Mon 09:00-12:00`, `2099-03-05 10:00-12:00`. Entries add up, and a
-ring may run across two that touch, even over midnight.
+- `hours` lists when somebody may be rung. An entry is for every day, as `09:00-12:00` is, or begins
+  with a weekday, a range of them or a date: `Tue 14:00-16:00`, `Sat-Mon 09:00-12:00`,
+  `2099-03-05 10:00-12:00`. Entries add up, and a ring may run across two that touch, even over
+  midnight.
+- `answer_seconds` is how long they need to reach the phone. It's 45 if it's left out, and at most 3600.
+- `helpers` lists people such as
+  `{"role":"captioner","phone":"18001","hours":["08:00-20:00"],"answer_seconds":10}`. The other role
+  is `relative`, and a helper has only one number.
+- `other_phone` is a second number for the caller, with the same `hours` and `answer_seconds`. It
+  counts as left out if it's the same as `phone`, and it's refused if it's blank.
+- `not_before` is a time such as `2099-03-05 14:00`. Only a `callback` or a `postpone` changes it.
 
-`not_before` looks like `2099-03-05 14:00`. Until then, nobody is dialed for the request and no
-adviser is kept for it, except while the caller is on the line. An attempt under way is called off,
-which isn't a miss, and the caller keeps their place. Each `callback` or `postpone` replaces the
-time, and a `callback` without one clears it.
+A newer `callback` replaces the phones, the hours and `not_before`, so leaving out `other_phone` or
+`not_before` removes it. In a `call` or a `callback`, `helpers` replaces the helpers, but leaving it
+out keeps them. An event with an unknown field is refused.
 
-`other_phone` is a second number for the caller, with the same `hours` and `answer_seconds`. The
-first try rings `phone`, and after each of the caller's misses the next rings the number that wasn't
-just missed. Both draw on the same tries, so three are `phone`, `other_phone` and `phone`. Opening,
-calling in and changing details all start again from `phone`. Each `callback` replaces
-`other_phone`, and removes it if it's left out or is the same as `phone`. A blank one is refused.
-Helpers have one number each, and a helper's miss at either of the caller's uses the same tries.
-
-Being out of tries goes only by the misses that still count. So tries come back when the caller's own
-misses start again, or a helper who missed is dropped. The pause after each miss that still counts
-goes on.
-
-A helper looks like `{"role":"captioner","phone":"18001","hours":["08:00-20:00"],"answer_seconds":10}`.
-The other role is `relative`. `answer_seconds` is 45 if it's left out, and at most 3600.
-
-Parties of one request who are to be rung on the same number, compared exactly, share one call. It
-rings for as long as the slowest of them needs, in hours that they all agreed to, and answering puts
-them all on the line. Its `dial` and `missed` have the role `caller` if the caller shares it, and
-otherwise the first helper's. When the caller has rung us, we can't tell from which phone, so every
-helper's number is dialed, in that helper's hours. If the caller is on that phone, it's busy, which
-is a miss.
-
-Different requests take turns on a number. A request can't be reached while one that it would have to
-dial is ringing or answered for another, until that call has ended or been hung up, or its caller is
-`helped`. The same goes for a number that's yet to be dialed in another's attempt. The request keeps
-its place, its tries and its next number, and others go past. If neither has begun, the earlier place
-goes first. Calls that came in, or are for a captioner alone, are exempt.
+### Orders
 
 | `order` | Meaning |
 |-|-|
 | `queued` | The call, callback or postponement is saved, with this `ticket` and so many `ahead`. After the last two it has `earliest`, unless no time suits everyone. |
-| `ask_hours` | It follows `queued` if `caller` was already owed a callback, and after their `callback` or `postpone` no time suits everyone. They keep their place and stay owed, so ask them for other hours. Anybody else's callback is refused. |
+| `ask_hours` | It follows `queued` if no time suits everyone after a `callback` or `postpone` from somebody who was already owed a callback. They keep their place and stay owed. Anybody else's callback would be refused. |
 | `canceled` | The `cancel` for `caller` is saved. It comes after any `hang_up` and `release` for it. |
-| `set_aside`, `release` | `adviser` is now the one kept for `caller`, or nobody is any more. |
-| `dial` | Ring `phone` as `call`. Never ring after `ring_until`. |
+| `set_aside` | `adviser` is now the one who is kept for `caller`. |
+| `release` | Nobody is kept for `caller` any more. |
+| `dial` | Ring `phone`, as the call with the id `call`, until `ring_until`. |
 | `hang_up` | End `call`, if it hasn't ended. |
-| `missed` | A party didn't come to the phone. There's no `retry_after` if that miss, or one that comes with it, used the last of the same tries. |
+| `missed` | A party missed a call. There's no `retry_after` if that miss, or one that comes with it, used the last of the same tries. |
 | `offer_callback` | `caller` is holding in vain, because of `closed` or `helper_unavailable`. |
-| `connect` | Join `calls` with `adviser`. A shared call is listed once. Later send `helped` or `cut_off`, and then `free`. |
-| `ask_outcome` | After a restart: `helped` or `cut_off` is still needed for `caller`. If the `connect` never came, send `cut_off`. |
+| `connect` | Join `calls` with `adviser`. A call that several parties share is listed once. |
+| `ask_outcome` | The last worker never heard how `caller`'s conversation ended. |
 | `refused` | An event was ignored, for this `reason`. |
-| `report` | Connections, waits and the callbacks that are `owed`, each with `earliest` and `has_common_hours` worked out afresh, and `other_phone` if there is one. It comes at closing (`is_final`), and when the worker stops. |
+| `report` | It has the connections, the waits and the callbacks that are `owed`, each with `earliest` and `has_common_hours` worked out afresh, and `other_phone` if there is one. It comes at closing (`is_final`), and when the worker stops. |
 
 `earliest` is the first minute, from the present one on and not before `not_before`, at whose start
 the line is open and every party's hours have room for the slowest one's first ring. It takes no
 account of misses, the queue, other requests' calls or clock changes.
 
-After `cut_off`, helpers on other calls are hung up on, and rung again for the next turn. The next
-`connect` counts its `held_seconds` from the `cut_off`.
+## How the line behaves
 
-A drop is a `cut_off` after `ended` for the call that we dialed to the caller. It may be a bad line or
-an answering machine, and they look alike. After their first drop, the caller is dialed again at once
-on the same number. Each later one is an ordinary miss of theirs. Drops start again whenever their
-misses do, and outlast a restart. A helper's own call never counts, and nor does a conversation from
-before a restart, or a call that only ends after the `cut_off`. So nothing limits how often a helper's
-machine is rung for a caller who goes on holding, and the switch has to end a call to the caller's
-machine before it sends `cut_off`.
+These are the main rules, and NOTES.md has the finer ones.
 
-Whenever a worker starts, the switch should begin by repeating, in their first order, every
-`callback`, `postpone` and `cancel` that got no `queued`, `canceled` or `refused`. Then it should send
-`call` for everyone who is holding, and then `free` for each adviser who is ready. The new worker
-begins by repeating the last one's final `hang_up` and `release` orders, in case they were lost.
-A repeated `postpone` is refused while its caller is on record as talking, so the switch has to send
-it again after their `cut_off`.
+**Turns go in order of arrival,** whether somebody holds or is called back. If a request can't be
+reached for now, others go past it, and it keeps its place.
+
+**A postponed request waits.** Until its `not_before`, nobody is dialed for it and no adviser is kept
+for it, except while the caller is on the line. An attempt that's under way is called off, which
+isn't a miss.
+
+**A missed call is tried again** after a pause, until the day's tries are used up. A caller with two
+numbers is rung on `phone` first, and after each miss on the number that wasn't just missed. Both draw
+on the same tries, so three are `phone`, `other_phone` and `phone`. A caller's misses and drops start
+again, and `phone` is next, when the line opens, when they call in and when they change their details.
+
+**A caller who is cut off goes on holding** at their place, if their call hasn't ended. Helpers on
+other calls are hung up on, and are rung again for the next turn.
+
+**A drop may be a bad line or an answering machine,** and those look alike. So after a first drop the
+caller is dialed again at once on the same number, and each later one is an ordinary miss.
+
+**Parties of one request who are at the same number share one call.** It rings for as long as the
+slowest of them needs, in hours that they all agreed to, and answering puts them all on the line.
+
+**Different requests take turns on a number.** One waits while a number that it has to dial is in use
+for another. Calls that came in, or are for a captioner alone, don't count.
+
+## Limits
+
+- `cut_off` and `helped` name no adviser, so a late one is taken for the caller's next conversation.
+  If the switch reuses a call's id after a restart, a late `helped` can drop somebody who is holding.
+- Somebody whom we rang gets no `offer_callback` when the last adviser leaves.
+- A ring that's called off has no pause after it, so the phone may be rung again at once.
+- No `ask_hours` comes when a caller's date goes by, or when a `call` names a helper who has no hours
+  in common with them.
+- `owed` leaves out anybody who is on record as talking, even after a crash.
+- After opening, `report` shows yesterday's misses until an event or an order comes.
+- A helper's own call is never a drop, so nothing limits how often a helper's answering machine is
+  rung for a caller who goes on holding. The same is true of the caller's machine if the switch sends
+  `cut_off` before `ended`.
 
 ## What's proved
 
-These hold for every step of the worker, whatever the events, except that the last step before it
-stops gives no turns. src/rules.stet has the exact words.
+The compiler has proved that these rules hold for every step of the worker, whatever the events,
+except that the last step before it stops gives no turns. The exact words are the claims on
+`Desk.step` in src/desk.stet, on the functions that it calls, and in src/worker.stet. src/rules.stet
+defines their terms for the whole line, including who may be made to wait for a number.
 
-They go by the worker's own record of who is on a call, who is free, who has missed and who is
+The rules go by the worker's own record of who is on a call, who is free, who has missed and who is
 between tries. Keeping that record true is mostly only tested. Every `dial` and `connect` is proved to
 be allowed, but it's only tested that somebody whose turn has come is then dialed and put through.
 
@@ -131,7 +241,8 @@ be allowed, but it's only tested that somebody whose turn has come is then diale
 - The line is in order of arrival, a newcomer joins at the back, and no caller id is in it twice.
 - Somebody who is owed a callback keeps it, and their place, until an accepted `helped` or `cancel`.
   So postponing costs neither.
-- Anybody else keeps their place until then too, unless they have no call on record at closing.
+- Somebody who isn't owed a callback keeps their place until an accepted `helped` or `cancel`, unless
+  they have no call on record at closing.
 - A restart itself drops nobody. But it forgets who is holding, so if the line closed meanwhile,
   those who held without a callback lose their places.
 - `cut_off` doesn't hang up or forget the call that the caller is on, unless the conversation is on
@@ -144,10 +255,9 @@ be allowed, but it's only tested that somebody whose turn has come is then diale
 
 **Turns**
 - When somebody's turn comes, everyone ahead of them who can be reached has had theirs, whether
-  holding or called back. A turn means being put through, or having a free adviser wait while the
-  phones ring. The one exception is a call that was already being dialed, which may pass one that
-  isn't yet.
-- Somebody can be reached if their `not_before` isn't holding them back, they aren't waiting for a
+  holding or called back. The one exception is a call that was already being dialed, which may pass
+  one that isn't yet.
+- Somebody can be reached if their `not_before` doesn't rule it out, they aren't waiting for a
   number, and every party is on a call or may be rung now. To be rung, a party mustn't be between
   tries or out of them, and their hours must last as long as the slowest party's ring.
 - Somebody waits for a number only if one that they have to dial is ringing or answered, is yet to be
@@ -160,11 +270,11 @@ be allowed, but it's only tested that somebody whose turn has come is then diale
 **Dialing and connecting**
 - The people, phones and hours on a request are those in the last accepted event that gave them, and
   its `not_before` is that of the last accepted `callback` or `postpone`.
-- While the clock shows an earlier time than that, and the caller isn't on record as being on the
-  line, there's no `dial` order for the request, and each step leaves it with no adviser set aside
+- While the clock shows an earlier time than `not_before`, and the caller isn't on record as being on
+  the line, there's no `dial` order for the request, and each step leaves it with no adviser set aside
   and no phone on record as ringing.
-- Every `dial` order names one of those phones, and all of the ring, up to `ring_until`, is in the
-  days and hours of everybody who is rung on that call. After each step, no phone is on record as
+- Every `dial` order names one of the request's phones, and all of the ring, up to `ring_until`, is in
+  the days and hours of everybody who is rung on that call. After each step, no phone is on record as
   ringing outside them.
 - No number is dialed for a request while it's on record as ringing or answered for that request.
   It may still be dialed while the caller is calling us from it.
@@ -197,41 +307,51 @@ be allowed, but it's only tested that somebody whose turn has come is then diale
   src/earliest.stet has the exact words.
 
 **The worker**
-- It writes orders only after a save has succeeded.
+- The worker writes orders only after a save has succeeded.
 - Every `dial` and `connect` that it writes agrees with the line that it has just saved. Hours are
   judged by its last look at the clock, in the machine's time zone.
 - Every save has this worker's opening hours.
 
 ## What's only tested
 
-- That the exception above only applies when there aren't advisers enough for both, and that nobody
-  is rung ahead of time unless there are enough for those ahead of them.
-- That the search for `earliest` is given the right people and starting minute, and that its answer
-  decides `queued`, `ask_hours`, the report and which first callbacks are refused.
-- Turning the clock and the zone into a local date and time, and reading events from JSON, with
-  their weekdays and dates.
-- That postponing counts no miss, and leaves helpers' earlier ones and their pause alone.
-- That a helper's miss is put on record, and that a caller joins a helper's call only on the number
-  that's next.
-- That a caller's misses and drops start again at opening, on calling in and with new details, but
-  not with the same details, and that a dropped helper's misses go.
-- That just the right `cut_off` is taken for a drop, and which `missed` orders have a `retry_after`.
-- Which of two attempts keeps a number that both come to need, and when somebody who waits for one is
-  offered a callback.
-- That a pickup is learned for the number that was rung.
-- That there's no closing report on a day when the line doesn't open.
-- Keeping track of each phone from `answered` and `ended`, of the pause after a miss, and of
-  which advisers on duty are free.
-- How long a shared phone rings, whose role it's given, and that its misses are counted once.
-- That a caller who was cut off goes on holding through later steps, and that their helpers are rung
-  again.
-- That the other orders, such as `set_aside` and `hang_up`, tell the switch of each change.
-- That an attempt isn't called off while everybody picks up, even as somebody's hours run out.
-- Dial timing, predictions, the preference and the report's figures.
-- That `report` judges who can be rung by the opening hours that were saved.
-- Writing the line to disk, reading it back after a crash, and making up for orders that were lost.
-- That a switch which repeats what went unanswered loses no callback, postponement or cancellation.
-- That a worker whose folder has been replaced stops, and that nothing which was confirmed is lost.
+These are checked by tests, and aren't proved.
+
+**Turns and timing**
+- A call that's being dialed only passes an earlier place when there aren't advisers enough for both,
+  and nobody is rung ahead of time unless there are enough for those ahead of them.
+- An attempt isn't called off while everybody picks up, even as somebody's hours run out.
+- Advisers' finishes are predicted, phones are dialed at the right moment, the adviser who helped
+  before is preferred, and a pickup is learned for the number that was rung.
+- The record of each phone follows `answered` and `ended`, and the records of the pause after a miss
+  and of which advisers on duty are free are kept true.
+- A caller who was cut off goes on holding through later steps, and their helpers are rung again.
+- The orders other than `dial` and `connect`, such as `set_aside` and `hang_up`, tell the switch of
+  each change.
+
+**Misses and shared numbers**
+- A helper's miss is put on record, and goes when that helper is dropped.
+- Postponing counts no miss, and leaves helpers' earlier ones and their pause alone.
+- A caller's misses and drops start again at opening, on calling in and with new details, but not with
+  the same details.
+- Just the right `cut_off` is taken for a drop, and just the right `missed` orders have a `retry_after`.
+- A shared phone rings for long enough and is given the right role, and its misses are counted once. A
+  caller joins a helper's call only on the number that's next.
+- If two attempts come to need one number, the right one keeps it, and a caller who holds for a number
+  is offered a callback at the right time.
+
+**Times and reports**
+- The clock and the zone give the right local date and time, and events are read correctly from JSON,
+  with their weekdays and dates.
+- The search for `earliest` is given the right people and starting minute, and its answer decides
+  `queued`, `ask_hours`, the report and which first callbacks are refused.
+- The report's figures are right, and it judges who can be rung by the opening hours that were saved.
+  There's no closing report on a day when the line doesn't open.
+
+**Saving and restarting**
+- The line is written to disk and read back after a crash, and orders that were lost are made up for.
+- Lines that earlier versions saved still open.
+- A switch that repeats what went unanswered loses no callback, postponement or cancellation.
+- A worker whose folder has been replaced stops, and nothing that was confirmed is lost.
 
 An independent referee, src/referee.tests, keeps its own books and checks the rules against the
 orders. It watches whole days on a made-up switch, some with restarts and refused events
@@ -246,3 +366,12 @@ off as the year 9999.
 A saved line is refused as damaged if its checksum is wrong. So is one that's out of order, has a
 caller twice, has a phone ringing with no adviser set aside, or has a conversation with an unknown
 adviser.
+
+## Working on it
+
+`stet test --scripts` runs the tests, and `stet prove` checks the proofs. The code is in src/:
+- worker.stet is the loop that reads events, saves the line and writes orders.
+- desk.stet takes in the events, and dispatch.stet gives the turns.
+- request.stet and request/ have one caller's request, and party.stet has one person on it.
+- tries.stet has the misses, drops and tries.
+- desk_tests/ plays short scenes at the desk, and main_tests/ runs the whole program.

@@ -1,5 +1,5 @@
-// Watches the events and the orders, and checks the rules in NOTES.md. It keeps its own books, and
-// calls none of the desk's logic. Its local time is UTC.
+// Watches the events and the orders, and checks the rules in README.md and NOTES.md. It keeps its
+// own books, and calls none of the desk's logic. Its local time is UTC.
 import json
 import time
 import ./desk { Policy }
