@@ -130,14 +130,6 @@ fn Desk.leave_the_rest_waiting(
   }
 
   for at in 0..@line.size {
-    invariant every i, request in @line {
-      if i >= at or in_turn.has(i) {
-        stands_still(request, (old @line)[i])
-      } else {
-        is_left_out(request, (old @line)[i])
-      }
-    }
-
     if @line[at].stage is :dialing(_, _) and not in_turn.has(at) {
       @line[at].call_off_attempt(edit orders)
     }

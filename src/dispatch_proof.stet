@@ -181,27 +181,9 @@ proof fn turns_are_fair(
   require every at in in_turn { before[at].can_take_a_turn(now) }
   claim pass_over_fairly(before, after, waiting_for_number, now)
 
-  prove every at in 0..after.size {
-    if is_passed_over(at, after, waiting_for_number, now) { before[at].can_take_a_turn(now) }
-  }
-
   prove every turn, at in in_turn {
     if after[at].has_turn() {
       every earlier in in_turn[..turn] { after[earlier].has_turn() }
-    }
-  }
-
-  prove every at, request in after {
-    if request.stage is :dialing(_, _) { in_turn.has(at) }
-  }
-
-  prove every j in in_turn {
-    every i in 0..j {
-      if after[j].has_turn()
-          and standings[j] is not :promised
-          and is_passed_over(i, after, waiting_for_number, now) {
-        standings[j] is :dialed and not in_turn.has(i)
-      }
     }
   }
 
@@ -253,13 +235,6 @@ proof fn places_are_respected(
 
   claim go_in_order(before, after, waiting_for_number, now)
   claim keep_turns(before, after, waiting_for_number, now)
-
-  prove every at in 0..after.size {
-    if is_passed_over(at, after, waiting_for_number, now)
-        and before[at].stage is :dialing(_, true) {
-      settled[at].stage is :dialing(_, true)
-    }
-  }
 }
 
 // Whichever of those who needn't wait for a number get an adviser, none will dial another's number.

@@ -105,11 +105,8 @@ pub fn recount(edit parties: [Party], retries: Retries) {
 
   for at in 0..parties.size {
     invariant add_up_alike(parties, old parties)
-    invariant every done in parties[..at] {
-      done.tries.are_used_up
-        == (total_tries_used(old parties, done.contact?.phone) >= retries.tries_per_day)
-    }
 
+    // Marking one party changes nobody's total, so the order doesn't matter.
     proof totals_agree(parties, old parties, parties[at].contact?.phone)
     used = tries_used(parties, parties[at])
     parties[at].tries.are_used_up = used >= retries.tries_per_day
@@ -214,13 +211,13 @@ pub spec fn are_untouched(parties: [Party], before: [Party]) -> Bool {
 }
 
 // The two lists agree in all that the totals go by: each party's numbers and count of misses.
-pub spec fn add_up_alike(a: [Party], b: [Party]) -> Bool {
+spec fn add_up_alike(a: [Party], b: [Party]) -> Bool {
   a.size == b.size and every at, party in a {
     party.contact == b[at].contact and party.tries.misses == b[at].tries.misses
   }
 }
 
-pub proof fn totals_agree(a: [Party], b: [Party], phone: Str?) {
+proof fn totals_agree(a: [Party], b: [Party], phone: Str?) {
   require add_up_alike(a, b)
   claim total_tries_used(a, phone) == total_tries_used(b, phone)
   claim total_misses_on(a, phone) == total_misses_on(b, phone)

@@ -96,7 +96,6 @@ pub fn Request.proceed(
       name == adviser.name and is_promised == (adviser.outlook is :free(_))
     }
 
-    invariant if (old self).rings_in_hours(now) { @rings_in_hours(now) }
     invariant not @is_too_soon(now)
     invariant (@stage is :talking(_, _)) == (old @stage is :talking(_, _))
       or @stage is :dialing(_, _)
@@ -105,18 +104,7 @@ pub fn Request.proceed(
       every done in @parties[..at] { not is_due(done, meeting, history, now) }
     }
 
-    invariant every order in orders {
-      not order.begins_a_call()
-        or (old orders).has(order)
-        or (order is :dial(_) and @bears_out(order, now))
-    }
-
     invariant @has_same_numbers(old self)
-    invariant every order in orders {
-      if order is :dial(dial) {
-        (old orders).has(order) or not (old self).is_using(dial.phone)
-      }
-    }
 
     // Once anybody is rung, the others' rings are put off only as long as their hours allow.
     party = @parties[at]

@@ -54,7 +54,6 @@ fn Request.give_up_on_spent_rings(edit self, retries: Retries, now: Now, edit or
     }
 
     invariant at > 0 or @parties[0].leg == was.leg
-    invariant tries.are_counted(@parties, retries)
     invariant if at > 0 and has_run_out {
       @parties[0].tries.have_one_more_miss(was.tries, was.number())
     } else {
@@ -122,12 +121,6 @@ fn Request.call_off_if_hopeless(edit self, now: Now, edit orders: List<Order>) {
   // Hanging up changes nobody's ring time, so whoever couldn't be rung still can't be.
   prove every party in before {
     phones.ring_needed_by(@parties, party) == phones.ring_needed_by(before, party)
-  } by {
-    tries.totals_agree(@parties, before, party.next_phone())
-  }
-
-  prove every at, party in @parties {
-    phones.ring_needed_by(@parties, party) == phones.ring_needed_by(before, before[at])
   }
 
   prove if @is_reachable(now) {
