@@ -148,7 +148,8 @@ fn Request.is_postponed(self, now: Now) -> Bool {
 
 // They hung up without asking for a callback. Their place is kept in case they call again.
 pub fn Request.has_left(self) -> Bool {
-  @stage is :waiting and @parties[0].leg is :idle and not @is_owed_a_callback()
+  // Every `queued` asks this of the whole line, and in a long one most are owed a callback.
+  @stage is :waiting and not @is_owed_a_callback() and @parties[0].leg is :idle
 }
 
 pub fn Request.adviser_set_aside(self) -> Text? {
