@@ -33,10 +33,9 @@ pub type Desk {
   // The line is in order of arrival, and nobody is in it twice.
   claim every request in @line { request.place.ticket <= @tickets_given }
   // allow(slow-guard): it only runs as the saved line is read, and takes under a second for 10,000.
-  claim every j in 0..@line.size {
-    every i in 0..j {
-      @line[i].place.ticket < @line[j].place.ticket
-        and @line[i].place.caller != @line[j].place.caller
+  claim every at, later in @line {
+    every earlier in @line[..at] {
+      earlier.place.ticket < later.place.ticket and earlier.place.caller != later.place.caller
     }
   }
 
