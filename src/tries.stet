@@ -65,7 +65,7 @@ pub fn count_miss(
   record.rests_until = retry_after
   recount(edit parties, retries)
   orders.push(:missed(Missed { caller, role: parties[at].role, retry_after, number }))
-  if parties[at].tries.are_used_up { withdraw_retries(parties[0], number, caller, edit orders) }
+  if parties[at].tries.are_used_up { withdraw_retries(parties, number, caller, edit orders) }
 }
 
 // A drop may be a bad line or an answering machine, which look alike. So the caller's first costs
@@ -86,13 +86,13 @@ pub fn count_drop(
 }
 
 // The number's tries are used up, so none of this step's misses at those tries has a retry.
-fn withdraw_retries(callers: Party, number: Str?, caller: Str, edit orders: List<Order>) {
+fn withdraw_retries(parties: [Party], number: Str?, caller: Str, edit orders: List<Order>) {
   claim every order in orders { order is :missed(_) or (old orders).has(order) }
 
   for edit order in orders {
     if edit order is :missed(missed)
         and missed.caller == caller
-        and share_tries(callers, missed.number, number) {
+        and share_tries(parties[0], missed.number, number) {
       missed.retry_after = none
     }
   }
